@@ -1,0 +1,7 @@
+// Each way in which the desk can turn a change down, with what it tells the analyst.
+pub table Refusal | message: Str {
+  wrong_stage     | "The case isn't at a stage where that can happen."
+  no_amount       | "Enter an amount above zero."
+  more_than_open  | "That's more than is still open."
+  too_early       | "That date is before the case reached this stage."
+}
