@@ -1,4 +1,32 @@
 import time { Date }
+import ./rulebook { Kind, Reason, Rulebook }
 
 // March 1, 2027 is a Monday.
 pub fn march(day: Int) -> Date { Date.of(2027, 3, day) else panic("March has no such day") }
+
+// These are the ids in `small_book`.
+pub const receipt = 1
+pub const tracking = 2
+pub const signature = 3
+pub const photo = 4
+pub const not_received = 5
+
+pub fn small_book() -> Rulebook {
+  var book = Rulebook()
+  book.save_kind(none, Kind { name: "Receipt", minutes: 10 })
+  book.save_kind(none, Kind { name: "Tracking", minutes: 20 })
+  book.save_kind(none, Kind { name: "Signature", minutes: 45 })
+  book.save_kind(none, Kind { name: "Photo", minutes: 5 })
+  book.save_reason(none, Reason {
+    name: "Not received",
+    days_to_answer: 10,
+    days_to_review: 15,
+    days_to_reply: 5,
+    answer_fee: 15.00,
+    arbitration_fee: 200.00,
+    writing_minutes: 30,
+    sets: [[receipt, signature], [receipt, tracking]],
+  })
+
+  book
+}

@@ -1,7 +1,10 @@
 // Each way in which the desk can turn a change down, with what it tells the analyst.
-pub table Refusal | message: Str {
-  wrong_stage     | "The case isn't at a stage where that can happen."
-  no_amount       | "Enter an amount above zero."
-  more_than_open  | "That's more than is still open."
-  too_early       | "That date is before the case reached this stage."
+pub table Refusal     | message: Str {
+  wrong_stage         | "The case isn't at a stage where that can happen."
+  no_amount           | "Enter an amount above zero."
+  more_than_open      | "That's more than is still open."
+  too_early           | "That date is before the case reached this stage."
+  evidence_incomplete | "No acceptable set of evidence is complete yet."
+  kind_in_use         | "A reason still accepts this evidence, so take it out of that reason first."
+  gone                | "Something that this needs has been removed, perhaps in another tab."
 }

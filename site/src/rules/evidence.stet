@@ -1,0 +1,90 @@
+// The evidence that a case has, what it still lacks, and the response that can be made of it.
+import json { Json }
+import time { Date }
+import ./refusal { Refusal }
+import ./rulebook { EvidenceSet, KindId, Reason, Rulebook }
+
+pub type Status = missing | in_hand(filed: Date) | unavailable
+
+// `note` says where to find it, such as a file's name or a tracking number.
+pub data Piece { status: Status = :missing, note: Text = "" }
+
+pub data Evidence { pieces: Map<KindId, Piece> = Map() }
+
+pub Evidence is Json
+
+pub fn Evidence.piece(self, kind: KindId) -> Piece { @pieces.get(kind) else Piece {} }
+
+pub fn Evidence.has(self, kind: KindId) -> Bool { @piece(kind).status is :in_hand(_) }
+
+pub fn Evidence.mark(edit self, kind: KindId, status: Status) {
+  claim @has(kind) == (status is :in_hand(_))
+  claim every other: KindId { other == kind or @has(other) == old @has(other) }
+
+  @pieces.get_or_insert(kind, Piece {}).status = status
+}
+
+pub fn Evidence.annotate(edit self, kind: KindId, note: Str) {
+  @pieces.get_or_insert(kind, Piece {}).note = note
+}
+
+pub fn Evidence.missing(self, set: EvidenceSet) -> List<KindId> {
+  set.filter(kind => not @has(kind))
+}
+
+pub fn Evidence.minutes_to_complete(self, set: EvidenceSet, book: Rulebook) -> Int {
+  @missing(set).sum(kind => book.kind(kind).minutes)
+}
+
+pub fn Evidence.rules_out(self, set: EvidenceSet) -> Bool {
+  set.any(kind => @piece(kind).status == :unavailable)
+}
+
+pub fn Evidence.is_enough_for(self, reason: Reason) -> Bool {
+  reason.sets.any(set => set.all(kind => @has(kind)))
+}
+
+// Returns the set that's nearest to complete, by time, or none if every set is ruled out.
+pub fn Evidence.quickest_set(self, reason: Reason, book: Rulebook) -> EvidenceSet? {
+  possible = reason.sets.filter(set => not @rules_out(set))
+  possible.min_by(set => @minutes_to_complete(set, book))
+}
+
+pub data Exhibit { kind: KindId, name: Text, note: Text }
+
+// What was sent. It's a copy, so it stays true when the rules or the case's evidence change later.
+pub type Response { pub readonly exhibits: List<Exhibit> }
+  claim @exhibits.size >= 1
+
+pub Response is Json
+
+// A response leads with one complete set, and adds whatever else the reason accepts that's in hand.
+pub fn Evidence.assemble(self, reason: Reason, book: Rulebook) -> Response {
+  claim succeeds == any set in reason.sets {
+    every kind in set { @has(kind) }
+  }
+
+  claim if succeeds {
+    any set in reason.sets { result.covers(set) }
+  }
+
+  claim if succeeds {
+    every exhibit in result.exhibits { @has(exhibit.kind) }
+  }
+
+  set = reason.sets.first_where(set => set.all(kind => @has(kind)))
+    else fail Refusal.evidence_incomplete
+  extras =
+    book.kinds.keys().filter(kind => @has(kind) and reason.accepts(kind) and not set.has(kind))
+  exhibits = (set + extras).map(kind => Exhibit {
+    kind,
+    name: book.kind(kind).name,
+    note: @piece(kind).note,
+  })
+
+  Response { exhibits }
+}
+
+pub spec fn Response.covers(self, set: [KindId]) -> Bool {
+  set.size <= @exhibits.size and every at, kind in set { @exhibits[at].kind == kind }
+}

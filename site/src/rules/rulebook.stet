@@ -1,0 +1,80 @@
+// The editable table of reasons, with the deadlines, fees and acceptable evidence of each.
+import json { Json }
+import ./ledger { Amount }
+import ./refusal { Refusal }
+
+pub type KindId = Int
+pub type ReasonId = Int
+pub type Days = Int where 1 <= it <= 999, "Enter from 1 to 999 days."
+pub type Effort = Int where 1 <= it <= 1440, "Enter from 1 to 1,440 minutes."
+
+// An empty set would be complete with no evidence at all.
+pub type EvidenceSet = List<KindId> where it.size >= 1
+
+// A kind of evidence, with the time that it takes to find and prepare.
+pub data Kind { name: Text, minutes: Effort }
+
+pub data Reason {
+  name: Text,
+  days_to_answer: Days,
+  days_to_review: Days,     // How long the other side has, after an answer or a reply.
+  days_to_reply: Days,      // How long the analyst has, after an escalation.
+  answer_fee: Amount,       // This is paid to answer, win or lose.
+  arbitration_fee: Amount,  // This is paid only if an arbitration is lost.
+  writing_minutes: Effort,
+  sets: List<EvidenceSet>,  // Any one of these is enough.
+}
+
+// Ids are never used again, so a new kind can't inherit the ticks of one that was removed.
+pub type Rulebook {
+  pub readonly kinds: Map<KindId, Kind> = Map(),
+  pub readonly reasons: Map<ReasonId, Reason> = Map(),
+  last_id: Int = 0,
+}
+  // allow(slow-guard): A rulebook has a few dozen reasons, each with a few small sets.
+  claim every _, reason in @reasons { reason.uses_only(@kinds) }
+
+pub Rulebook is Json
+
+pub fn Rulebook.new() -> Rulebook { Rulebook {} }
+
+pub fn Rulebook.kind(self, id: KindId) -> read Kind {
+  @kinds.get(id) else panic("a kind can't be removed while a set has it")
+}
+
+pub fn Rulebook.reason(self, id: ReasonId) -> read Reason {
+  @reasons.get(id) else panic("a reason can't be removed while a case has it")
+}
+
+pub fn Reason.accepts(self, kind: KindId) -> Bool { @sets.any(set => set.has(kind)) }
+
+fn Reason.uses_only(self, kinds: Map<KindId, Kind>) -> Bool {
+  @sets.all(set => set.all(kind => kinds.has(kind)))
+}
+
+// Adds the kind if it has no id yet.
+pub fn Rulebook.save_kind(edit self, id: KindId?, take kind: Kind) -> ignorable KindId {
+  if id is none { @last_id += 1 }
+  saved_id = id else @last_id
+  @kinds[saved_id] = kind
+  saved_id
+}
+
+// Adds the reason if it has no id yet.
+pub fn Rulebook.save_reason(edit self, id: ReasonId?, take reason: Reason) -> ignorable ReasonId {
+  if not reason.uses_only(@kinds) { fail Refusal.gone }
+  if id is none { @last_id += 1 }
+  saved_id = id else @last_id
+  @reasons[saved_id] = reason
+  saved_id
+}
+
+// Dropping a kind from the sets that have it would quietly make them easier to complete.
+pub fn Rulebook.remove_kind(edit self, id: KindId) {
+  if @reasons.any((_, reason) => reason.accepts(id)) { fail Refusal.kind_in_use }
+  @kinds.retain((other, _) => other != id)
+}
+
+pub fn Rulebook.remove_reason(edit self, id: ReasonId) {
+  @reasons.retain((other, _) => other != id)
+}
