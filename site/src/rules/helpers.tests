@@ -1,4 +1,6 @@
 import time { Date }
+import ./dispute { Facts }
+import ./ledger { Amount }
 import ./rulebook { Kind, Reason, Rulebook }
 
 // March 1, 2027 is a Monday.
@@ -29,4 +31,8 @@ pub fn small_book() -> Rulebook {
   })
 
   book
+}
+
+pub fn facts_of(amount: Amount, received: Date) -> Facts {
+  Facts { merchant: "Acme", shopper: "Ann", reason: not_received, amount, received }
 }

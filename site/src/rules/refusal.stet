@@ -7,4 +7,8 @@ pub table Refusal     | message: Str {
   evidence_incomplete | "No acceptable set of evidence is complete yet."
   kind_in_use         | "A reason still accepts this evidence, so take it out of that reason first."
   gone                | "Something that this needs has been removed, perhaps in another tab."
+  in_the_future       | "That date hasn't come yet."
+  past_deadline       | "The deadline had passed by that date."
+  already_answered    | "The reason and the date received can't change once the case has been answered."
+  history_conflict    | "What's already recorded in the case's history doesn't fit that amount or date."
 }

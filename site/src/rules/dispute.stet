@@ -1,0 +1,160 @@
+// One case: its facts, its evidence, its history and whose turn it is.
+import json { Json }
+import time { Date }
+import ./evidence { Evidence, Response }
+import ./ledger { Amount }
+import ./refusal { Refusal }
+import ./rulebook { Reason, ReasonId, Rulebook }
+import ./standing { Standing, Step }
+
+pub type DisputeId = Int
+pub type Odds = Int where 0 <= it <= 100, "Enter from 0 to 100."
+
+pub table Turn | label: Str {
+  analyst      | "Your turn"
+  merchant     | "With the merchant"
+  issuer       | "With the shopper's bank"
+  network      | "With the card network"
+  nobody       | "Closed"
+}
+
+pub data Facts { merchant: Text, shopper: Text, reason: ReasonId, amount: Amount, received: Date }
+
+pub type Entry { pub readonly day: Date, pub readonly step: Step, pub readonly sent: Response? }
+  claim (@step == :answer) == (@sent is not none)
+
+pub Entry is Json
+
+pub type Dispute {
+  pub readonly facts: Facts,
+  pub readonly standing: Standing,
+  pub readonly history: List<Entry> = [],
+  pub evidence: Evidence = Evidence {},
+  pub odds: Odds,
+  pub notes: Text = "",
+}
+  claim @standing.ledger.disputed == @facts.amount
+  claim if follows_an_answer(@standing) {
+    any entry in @history { entry.sent is not none }
+  }
+
+pub Dispute is Json
+
+fn follows_an_answer(standing: Standing) -> Bool {
+  standing.phase is :answered | :escalated | :in_arbitration
+}
+
+pub fn Dispute.new(take facts: Facts, odds: Odds, today: Date) -> Dispute {
+  if facts.received > today { fail Refusal.in_the_future }
+  Dispute { standing: Standing(facts.amount, facts.received), facts, odds }
+}
+
+pub fn Dispute.is_open(self) -> Bool { @standing.phase != :decided }
+
+// Returns the last day for whoever has the case, or none if it's closed.
+pub fn Dispute.deadline(self, reason: Reason) -> Date? {
+  days = match @standing.phase {
+    :received | :gathering => reason.days_to_answer
+    :escalated => reason.days_to_reply
+    :answered | :in_arbitration => reason.days_to_review
+    :decided => return none
+  }
+
+  @standing.since.plus_days(days)
+}
+
+pub fn Dispute.turn(self, reason: Reason, today: Date) -> Turn {
+  claim (result is :analyst | :merchant) == (@standing.phase is :received | :gathering | :escalated)
+
+  match @standing.phase {
+    :gathering if @waits_for_merchant(reason, today) => :merchant
+    :received | :gathering | :escalated => :analyst
+    :answered => :issuer
+    :in_arbitration => :network
+    :decided => :nobody
+  }
+}
+
+fn Dispute.waits_for_merchant(self, reason: Reason, today: Date) -> Bool {
+  // However long the merchant was given, the case is back with the analyst on its last day.
+  claim if @deadline(reason) is some(deadline) and today >= deadline { not result }
+
+  chase_on = @standing.chase_on else return false
+  deadline = @deadline(reason) else return false
+  today < chase_on and today < deadline and not @evidence.is_enough_for(reason)
+}
+
+// Records a step that was taken on `day`, which may be earlier than today.
+pub fn Dispute.record(edit self, step: Step, day: Date, book: Rulebook, today: Date) {
+  spec rule = book.reason(old @facts.reason)
+  claim if has_gone_out(old @standing, @standing) {
+    any set in rule.sets {
+      every kind in set { @evidence.has(kind) }
+    }
+  }
+
+  claim if has_gone_out(old @standing, @standing) and old @deadline(rule) is some(deadline) {
+    day <= deadline
+  }
+
+  claim if succeeds { @standing == (old @standing).after(step, day) }
+  claim if fails { identical(self, old self) }
+
+  reason = book.reason(@facts.reason)
+  if day > today { fail Refusal.in_the_future }
+  standing = @standing.after(step, day)
+  var sent: Response? = none
+  if step == :answer {
+    if @deadline(reason) is some(deadline) and day > deadline { fail Refusal.past_deadline }
+    sent = @evidence.assemble(reason, book)
+  }
+
+  @history.push(Entry { day, step, sent })
+  @standing = standing
+}
+
+// Whether the case has passed to the other side, by whatever step.
+spec fn has_gone_out(before: Standing, after: Standing) -> Bool {
+  after.phase != before.phase and after.phase is :answered | :in_arbitration
+}
+
+pub fn Dispute.last_response(self) -> Response? {
+  (try @history.last_where(entry => entry.step == :answer)).sent
+}
+
+// Removes the latest entry of the history, as if its step had never been taken.
+pub fn Dispute.take_back(edit self) {
+  if @history.is_empty() { return }
+  kept = @history.size - 1
+  @standing = replay(@facts, @history[..kept])
+  @history.truncate(kept)
+}
+
+pub fn Dispute.correct(edit self, take facts: Facts, today: Date) {
+  // Otherwise a case could be answered under an easy reason, and then be given its real one.
+  claim if follows_an_answer(@standing) { @facts.reason == old @facts.reason }
+  claim if fails { identical(self, old self) }
+
+  if facts.received > today { fail Refusal.in_the_future }
+  changes_terms = facts.reason != @facts.reason or facts.received != @facts.received
+  if changes_terms and @history.any(entry => entry.step == :answer) {
+    fail Refusal.already_answered
+  }
+
+  @standing = replay(facts, @history)
+  @facts = facts
+}
+
+fn replay(facts: Facts, history: [Entry]) -> Standing {
+  claim if succeeds { result.ledger.disputed == facts.amount }
+  claim if succeeds and follows_an_answer(result) {
+    any entry in history { entry.step == :answer }
+  }
+
+  var standing = Standing(facts.amount, facts.received)
+  for entry in history {
+    standing = standing.after(entry.step, entry.day) catch _ { fail Refusal.history_conflict }
+  }
+
+  standing
+}

@@ -1,0 +1,78 @@
+import ./helpers { facts_of, march, not_received, receipt, small_book, tracking }
+
+// It's due on March 11.
+fn fresh() -> Dispute { Dispute(facts_of(100.00, march(1)), 50, march(1)) }
+
+fn ready() -> Dispute {
+  var dispute = fresh()
+  for kind in [receipt, tracking] { dispute.evidence.mark(kind, :in_hand(march(1))) }
+  dispute
+}
+
+fn take_step(edit dispute: Dispute, step: Step, day: Int) {
+  dispute.record(step, march(day), small_book(), march(30))
+}
+
+fn state_on(dispute: Dispute, day: Int) -> (Turn, Date?) {
+  book = small_book()
+  reason = book.reason(not_received)
+  (dispute.turn(reason, march(day)), dispute.deadline(reason))
+}
+
+test "the turn and the deadline follow the case" {
+  var dispute = ready()
+  expect state_on(dispute, 1) == (:analyst, some(march(11)))
+  take_step(edit dispute, :answer, 3)
+  expect state_on(dispute, 3) == (:issuer, some(march(18)))
+  expect state_on(dispute, 30).0 == :issuer
+  take_step(edit dispute, :escalate, 7)
+  expect state_on(dispute, 7) == (:analyst, some(march(12)))
+  take_step(edit dispute, :answer, 12)
+  expect state_on(dispute, 12) == (:network, some(march(27)))
+  take_step(edit dispute, :decide(0), 20)
+  expect state_on(dispute, 20) == (:nobody, none)
+}
+
+test "an answer needs its evidence, and a date from receipt to the deadline" {
+  var bare = fresh(), dispute = ready()
+  expect take_step(edit bare, :answer, 2) fails Refusal.evidence_incomplete
+  expect take_step(edit dispute, :answer, 12) fails Refusal.past_deadline
+  expect take_step(edit dispute, :answer, 31) fails Refusal.in_the_future
+  take_step(edit dispute, :answer, 11)
+  expect dispute.last_response()?.exhibits.size == 2
+}
+
+test "a case comes back from the merchant on the day to chase, its last day, or with its evidence" {
+  var dispute = fresh()
+  take_step(edit dispute, :ask_merchant(march(5)), 1)
+  expect (state_on(dispute, 4).0, state_on(dispute, 5).0) == (:merchant, :analyst)
+  take_step(edit dispute, :ask_merchant(march(25)), 5)
+  expect (state_on(dispute, 10).0, state_on(dispute, 11).0) == (:merchant, :analyst)
+  dispute.evidence = ready().evidence
+  expect state_on(dispute, 6).0 == :analyst
+}
+
+test "taking a step back leaves the case as it was" (steps: List<Step>) {
+  var dispute = ready()
+  for at, step in steps {
+    before = copy dispute
+    take_step(edit dispute, step, min(at + 1, 30)) catch _ { continue }
+    var undone = copy dispute
+    undone.take_back()
+    expect undone == before
+  }
+}
+
+test "a correction has to fit what has already happened" {
+  var dispute = ready()
+  take_step(edit dispute, :refund(40.00), 2)
+  expect dispute.correct(facts_of(39.99, march(1)), march(9)) fails Refusal.history_conflict
+  dispute.correct(facts_of(70.00, march(2)), march(9))
+  expect dispute.standing.ledger.open == 30.00 and state_on(dispute, 9).1 == march(12)
+
+  take_step(edit dispute, :answer, 9)
+  expect dispute.correct(
+    Facts { ..copy dispute.facts, reason: 8 },
+    march(9),
+  ) fails Refusal.already_answered
+}
