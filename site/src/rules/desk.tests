@@ -1,0 +1,40 @@
+import ./helpers { facts_of, march, not_received, receipt, small_book, tracking }
+
+fn desk_with_a_case() -> Desk {
+  var desk = Desk(small_book())
+  desk.add(facts_of(100.00, march(1)), 50, 25.00, march(1))
+  desk
+}
+
+test "a case can come in partly refunded, but not refunded by more than it's for" {
+  var desk = desk_with_a_case()
+  expect desk.disputes.get(1001)?.standing.ledger.open == 75.00
+  expect desk.add(facts_of(10.00, march(1)), 50, 10.01, march(1)) fails Refusal.more_than_open
+  expect desk.add(facts_of(10.00, march(2)), 50, 0, march(1)) fails Refusal.in_the_future
+  expect desk == desk_with_a_case()
+}
+
+test "ticking evidence starts the gathering, and an answer locks it" {
+  var desk = desk_with_a_case()
+  for kind in [receipt, tracking] { desk.change(1001, :mark(kind, :in_hand(march(1))), march(1)) }
+  expect desk.disputes.get(1001)?.standing.phase == :gathering
+  desk.change(1001, :record(:answer, march(1)), march(1))
+  expect desk.change(1001, :mark(receipt, :missing), march(1)) fails Refusal.wrong_stage
+}
+
+test "a reason stays while a case has it" {
+  var desk = desk_with_a_case()
+  expect desk.remove_reason(not_received) fails Refusal.reason_in_use
+  desk.remove([1001])
+  desk.remove_reason(not_received)
+  expect desk.add(facts_of(10.00, march(1)), 50, 0, march(1)) fails Refusal.gone
+}
+
+test "a desk reads back as it was saved" (changes: List<CaseChange>) {
+  var desk = desk_with_a_case()
+  for change in changes {
+    desk.change(1001, change, march(5)) catch _ { continue }
+  }
+
+  expect json.try_decode<Desk>(json.encode(desk)) == desk
+}

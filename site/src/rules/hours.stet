@@ -1,0 +1,18 @@
+// The time that the analyst has for disputes.
+import json { Json }
+import time { Date }
+
+pub type DayMinutes = Int where 0 <= it <= 1440
+
+pub data Hours {
+  usual: [DayMinutes; 7] = [240, 240, 240, 240, 240, 0, 0],  // The week starts on Monday.
+  // One day can differ from the usual week. It has its date, so that it lapses by itself.
+  exception: (Date, DayMinutes)? = none,
+}
+
+pub Hours is Json
+
+pub fn Hours.minutes_on(self, day: Date) -> DayMinutes {
+  if @exception is some((date, minutes)) and date == day { return minutes }
+  @usual[day.weekday() - 1]
+}

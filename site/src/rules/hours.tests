@@ -1,0 +1,6 @@
+import ./helpers { march }
+
+test "an exception covers its own date, and not the same day next week" {
+  hours = Hours { exception: (march(1), 90) }
+  expect [1, 2, 5, 6, 7, 8].map(day => hours.minutes_on(march(day))) == [90, 240, 240, 0, 0, 240]
+}
