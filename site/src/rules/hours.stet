@@ -16,3 +16,8 @@ pub fn Hours.minutes_on(self, day: Date) -> DayMinutes {
   if @exception is some((date, minutes)) and date == day { return minutes }
   @usual[day.weekday() - 1]
 }
+
+// Adds up the minutes from the day after `day` to the end of `last`.
+pub fn Hours.minutes_after(self, day: Date, last: Date) -> Size {
+  day.through(last).sum(other => if other == day { 0 } else { @minutes_on(other) })
+}

@@ -1,0 +1,60 @@
+import ./helpers { facts_of, march, receipt, small_book, tracking }
+import ./hours { Hours }
+import ./ledger { Amount }
+
+// Today is Friday the 12th. A case takes an hour, which is all that a weekday has, and is due ten
+// days after it came.
+fn desk_of(cases: [(Amount, Int)]) -> Desk {
+  var desk = Desk(small_book())
+  desk.hours = Hours { usual: [60, 60, 60, 60, 60, 0, 0] }
+  for (amount, due) in cases {
+    desk.add(facts_of(amount, march(due - 10)), 50, 0, march(12))
+  }
+
+  desk
+}
+
+fn planned(desk: Desk) -> List<DisputeId> { make_plan(desk, march(12)).tasks.map(task => task.id) }
+
+fn obstacles(desk: Desk) -> List<(DisputeId, Obstacle)> {
+  make_plan(desk, march(12)).left_out.map(it => (it.id, it.obstacle))
+}
+
+expect planned(desk_of([])).is_empty()
+
+test "a case that's due over the weekend competes for Friday" {
+  desk = desk_of([(900.00, 15), (100.00, 12), (200.00, 14)])
+  expect planned(desk) == [1003, 1001]
+  expect obstacles(desk) == [(1002, :no_time)]
+}
+
+test "of two cases with one deadline, the one that gains more goes first" {
+  expect planned(desk_of([(100.00, 20), (900.00, 20)])) == [1002, 1001]
+}
+
+test "each case that's left out has its reason" {
+  var desk = desk_of([(900.00, 11), (30.00, 20), (30.02, 20), (900.00, 20)])
+  desk.change(1004, :mark(receipt, :unavailable), march(12))
+  expect planned(desk) == [1003]
+  expect obstacles(desk) == [(1001, :past_deadline), (1002, :not_worth_it), (1004, :no_evidence)]
+}
+
+test "a case that's with the merchant gives up its place" {
+  var desk = desk_of([(900.00, 14), (100.00, 14)])
+  expect planned(desk) == [1001]
+  desk.change(1001, :record(:ask_merchant(march(13)), march(12)), march(12))
+  expect planned(desk) == [1002] and obstacles(desk).is_empty()
+}
+
+test "the hour that an answer took today isn't planned again" {
+  var desk = desk_of([(900.00, 12), (100.00, 12)])
+  for kind in [receipt, tracking] {
+    desk.change(1001, :mark(kind, :in_hand(march(12))), march(12))
+  }
+
+  expect planned(desk) == [1001]
+  desk.change(1001, :record(:answer, march(12)), march(12))
+  expect planned(desk).is_empty() and obstacles(desk) == [(1002, :no_time)]
+  desk.hours.exception = (march(12), 120)
+  expect planned(desk) == [1002]
+}

@@ -1,0 +1,57 @@
+// What a case is worth fighting for, and how much work that would take.
+import time { Date }
+import ./desk { Desk }
+import ./dispute { Dispute }
+import ./ledger { Amount, Usd }
+import ./rulebook { KindId, Reason, Rulebook }
+
+// The expected result of fighting, compared with conceding what's open.
+pub data Stakes { recovery: Usd, fee: Usd }
+
+pub fn Stakes.gain(self) -> Usd { @recovery - @fee }
+
+pub fn stakes_of(dispute: Dispute, reason: Reason) -> Stakes {
+  // Money that has been refunded or conceded is never counted on, and a fee is never a profit.
+  claim result.gain() <= dispute.standing.ledger.open
+
+  fee = if dispute.standing.phase.stage == :escalated {
+    percent_of(reason.arbitration_fee, 100 - dispute.odds)
+  } else {
+    reason.answer_fee
+  }
+
+  Stakes { recovery: percent_of(dispute.standing.ledger.open, dispute.odds), fee }
+}
+
+// Rounds to the nearest cent.
+fn percent_of(amount: Amount, percent: Int) -> Usd {
+  Usd.units((amount.units * percent + 50) / 100)
+}
+
+// `minutes` covers the evidence in `to_gather`, and writing the response.
+pub data Work { to_gather: List<KindId>, minutes: Size }
+
+// Returns none if no acceptable set can be completed.
+pub fn work_for(dispute: Dispute, book: Rulebook) -> Work? {
+  reason = book.reason(dispute.facts.reason)
+  set = try dispute.evidence.quickest_set(reason, book)
+  minutes = dispute.evidence.minutes_to_complete(set, book) + reason.writing_minutes
+  Work { to_gather: dispute.evidence.missing(set), minutes }
+}
+
+// Work that's been done is counted at its estimate, or the plan would refill the day for ever.
+pub fn minutes_spent(desk: Desk, today: Date) -> Size {
+  var spent = 0
+  for _, dispute in desk.disputes {
+    for id, piece in dispute.evidence.pieces {
+      if piece.status == :in_hand(today) and desk.book.kinds.get(id) is some(kind) {
+        spent += kind.minutes
+      }
+    }
+
+    answers = dispute.history.count(entry => entry.step == :answer and entry.day == today)
+    spent += answers * desk.reason_for(dispute).writing_minutes
+  }
+
+  spent
+}
