@@ -22,6 +22,7 @@ pub type Desk {
   pub readonly book: Rulebook,
   pub readonly disputes: Map<DisputeId, Dispute> = Map(),
   pub hours: Hours = Hours {},
+  pub samples: List<DisputeId> = [],  // These cases came with the page, to show what it does.
   last_id: DisputeId = 1000,
 }
   claim every id, dispute in @disputes {
@@ -71,7 +72,10 @@ pub fn Desk.change(edit self, id: DisputeId, change: CaseChange, today: Date) {
   }
 }
 
-pub fn Desk.remove(edit self, ids: [DisputeId]) { @disputes.retain((id, _) => not ids.has(id)) }
+pub fn Desk.remove(edit self, ids: [DisputeId]) {
+  @disputes.retain((id, _) => not ids.has(id))
+  @samples.retain(id => not ids.has(id))
+}
 
 pub fn Desk.save_kind(edit self, id: KindId?, kind: Kind) { @book.save_kind(id, kind) }
 
