@@ -1,0 +1,34 @@
+// The cases as the screens list them, and their totals.
+import time { Date }
+import ./desk { Desk }
+import ./dispute { Dispute, DisputeId, Turn }
+import ./ledger { Part, Usd }
+import ./rulebook { Reason }
+
+// A dispute, with what the rulebook and today's date make of it.
+pub data Case { key id: DisputeId, dispute: Dispute, reason: Reason, turn: Turn, deadline: Date? }
+
+// The nearest deadline comes first. Closed cases come last, from the latest back.
+pub fn list_cases(desk: Desk, today: Date) -> List<Case> {
+  cases = desk.disputes.map((id, dispute) => {
+    reason = desk.reason_for(dispute)
+    Case {
+      id,
+      dispute,
+      reason,
+      turn: dispute.turn(reason, today),
+      deadline: dispute.deadline(reason),
+    }
+  })
+
+  cases.sorted_by(case => match case.deadline {
+    some(deadline) => (0, Int(deadline.day_number()))
+    none => (1, -case.dispute.standing.since.day_number())
+  })
+}
+
+pub fn Case.is_waiting(self) -> Bool { @turn is :merchant | :issuer | :network }
+
+pub fn total(cases: [Case], part: Part) -> Usd {
+  cases.sum(case => case.dispute.standing.ledger.amount(part))
+}

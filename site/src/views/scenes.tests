@@ -1,0 +1,50 @@
+// Desks for the page tests. Their clock starts on Monday, March 1, 2027.
+import json
+import test_tabs { BrowserTab, open_tab }
+import time { Date }
+import ../rules/desk { Desk }
+import ../rules/dispute { DisputeId, Facts, Odds }
+import ../rules/helpers { facts_of, march, receipt, small_book, tracking }
+import ../rules/hours { Hours }
+import ../rules/ledger { Amount }
+
+pub fn days_ago(days: Int) -> Date { march(1).plus_days(-days) else panic("that's a date") }
+
+pub fn add_case(
+  edit desk: Desk,
+  merchant: Str,
+  amount: Amount,
+  odds: Odds,
+  age: Int,
+) -> ignorable DisputeId {
+  desk.add(Facts { ..facts_of(amount, days_ago(age)), merchant }, odds, 0, march(1))
+}
+
+fn answer(edit desk: Desk, id: DisputeId, day: Date) {
+  for kind in [receipt, tracking] { desk.change(id, :mark(kind, :in_hand(day)), day) }
+  desk.change(id, :record(:answer, day), day)
+}
+
+// A weekday has two hours, and a case with no evidence takes one.
+pub fn busy_desk() -> Desk {
+  var desk = Desk(small_book())
+  desk.hours = Hours { usual: [120, 120, 120, 120, 120, 0, 0] }
+  bikes = add_case(edit desk, "Bikes", 1_000.00, 60, 5)
+  desk.change(bikes, :record(:refund(200.00), days_ago(4)), march(1))
+  add_case(edit desk, "Cafe", 100.00, 80, 10)
+  add_case(edit desk, "Gym", 20.00, 50, 2)
+  hotel = add_case(edit desk, "Hotel", 700.00, 70, 20)
+  answer(edit desk, hotel, days_ago(15))
+  desk.change(hotel, :record(:escalate, days_ago(3)), march(1))
+  piano = add_case(edit desk, "Piano", 5_000.00, 90, 9)
+  answer(edit desk, piano, days_ago(9))
+  add_case(edit desk, "Rugs", 300.00, 50, 0)
+  desk
+}
+
+pub fn open_desk(desk: Desk, address: Str = "/") -> BrowserTab {
+  tab = open_tab(address)
+  tab.store(:unsent, "desk", json.encode(desk))
+  tab.reload()
+  tab
+}

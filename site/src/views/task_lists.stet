@@ -1,0 +1,128 @@
+// The cases that are the analyst's turn: those for today, those for later, and those left out.
+import icons { Icon }
+import ../rules/agenda { Sitting }
+import ../rules/overview { Case }
+import ../rules/plan { Obstacle }
+import ../rules/weighing { stakes_of }
+import ../store
+import ./badges { CaseLink, DeadlineBadge }
+import ./words { money, time_span }
+
+pub view TodaysTasks() {
+  <section class="stack" id="tasks">
+    <hgroup>
+      <h2>"In this order"</h2>
+      <p>"The cases that gain most together within your hours, with the nearest deadline first."</p>
+    </hgroup>
+    if store.agenda.today.sittings.is_empty() {
+      <p class="panel muted">{why_nothing_is_planned()}</p>
+    } else {
+      <ol class="bare stack">
+        for sitting in store.agenda.today.sittings key sitting.task.id {
+          case = store.find(sitting.task.id) else continue
+          <TaskCard sitting={sitting} case={case}/>
+        }
+      </ol>
+    }
+  </section>
+}
+
+fn why_nothing_is_planned() -> Str {
+  if store.cases.is_empty() {
+    return "There are no disputes yet. Add one when it comes in."
+  }
+
+  if store.agenda.today.available == 0 {
+    return "There's no time left today. Add hours to plan more."
+  }
+
+  "Nothing is planned for today."
+}
+
+view TaskCard(sitting: Sitting, case: Case) {
+  dispute = case.dispute
+  fee = stakes_of(dispute, case.reason).fee
+  is_escalated = dispute.standing.phase == :escalated
+
+  <li class="panel task">
+    <div class="what">
+      <div class="row">
+        <CaseLink case={case}/>
+        <DeadlineBadge case={case}/>
+        if is_escalated { <span class="badge hue-2">"Escalated"</span> }
+      </div>
+      <small class="muted">"#{case.id} · {case.reason.name}"</small>
+      <ul class="bare to-do">
+        for id in sitting.task.work.to_gather {
+          kind = store.desk.book.kinds.get(id) else continue
+          <li><Icon name={icons.file_search}/>{kind.name}</li>
+        }
+        <li>
+          <Icon name={icons.pen_line}/>
+          if is_escalated { "Write the reply" } else { "Write the answer" }
+        </li>
+      </ul>
+    </div>
+    <div class="worth figure">
+      <strong class="success">"+{money(sitting.task.gain)}"</strong>
+      <small class="muted">
+        "{money(dispute.standing.ledger.open)} × {dispute.odds}% − {money(fee)}"
+      </small>
+      <span class="time">
+        {time_span(sitting.minutes)}
+        if not sitting.finishes { " of {time_span(sitting.task.work.minutes)}" }
+      </span>
+    </div>
+  </li>
+}
+
+pub view LaterTasks() {
+  later = store.agenda.tasks[store.agenda.today.sittings.size..]
+
+  if later.is_empty() { return }
+  <section class="stack" id="later">
+    <hgroup><h2>"Can wait"</h2><p>"There's time for each of these before its deadline."</p></hgroup>
+    <ul class="panel rows">
+      for task in later {
+        case = store.find(task.id) else continue
+        <li>
+          <div>
+            <CaseLink case={case}/>
+            <small>"+{money(task.gain)} for {time_span(task.work.minutes)}"</small>
+          </div>
+          <DeadlineBadge case={case}/>
+        </li>
+      }
+    </ul>
+  </section>
+}
+
+pub view LeftOutCases() {
+  if store.agenda.left_out.is_empty() { return }
+  <section class="stack" id="left-out">
+    <hgroup>
+      <h2>"Left out"</h2><p>"It's your turn on these, but the plan gives them no time."</p>
+    </hgroup>
+    <ul class="panel rows">
+      for left_out in store.agenda.left_out {
+        case = store.find(left_out.id) else continue
+        <li>
+          <div>
+            <CaseLink case={case}/>
+            <small>
+              "{money(case.dispute.standing.ledger.open)} · {explain(left_out.obstacle)}"
+            </small>
+          </div>
+          <DeadlineBadge case={case}/>
+        </li>
+      }
+    </ul>
+  </section>
+}
+
+pub table explain(obstacle: Obstacle) -> Str {
+  :past_deadline => "Its deadline has passed, so record the outcome."
+  :not_worth_it  => "The fee would eat all that it's likely to recover. Consider conceding."
+  :no_evidence   => "No acceptable set of evidence can be completed. Consider conceding."
+  :no_time       => "There isn't time for it before its deadline. Add hours, or concede."
+}

@@ -1,0 +1,114 @@
+// The first screen: what to work on today, what can wait, and who has the rest.
+import locale
+import ../rules/overview { total }
+import ../rules/weighing { minutes_spent }
+import ../store
+import ./badges { CaseLink, DeadlineBadge }
+import ./day_bar { DayBar }
+import ./task_lists { LaterTasks, LeftOutCases, TodaysTasks }
+import ./words { money, time_span }
+import ./frame { Frame }
+
+view Today() at "/" in Frame {
+  live spent = minutes_spent(store.desk, store.today)
+
+  <title>"Today · Dispute Desk"</title>
+  <main class="flow">
+    <header>
+      <hgroup><h1>"Today's work"</h1><p>{locale.date(store.today, :full)}</p></hgroup>
+    </header>
+    <div class="panel stack">
+      <Figures/>
+      <DayBar
+        day={store.agenda.today}
+        spent={@spent}
+        scale={@spent + store.agenda.today.available}
+      />
+    </div>
+    <div class="layout">
+      <div class="pile"><TodaysTasks/><LeftOutCases/><LaterTasks/></div>
+      <div class="pile"><ComingDays/><Waiting/></div>
+    </div>
+  </main>
+}
+
+view Figures() {
+  day = store.agenda.today
+  finished = day.sittings.filter(sitting => sitting.finishes)
+  ours = store.cases.filter(case => case.turn == :analyst)
+  theirs = store.cases.filter(case => case.is_waiting())
+
+  <dl class="figures">
+    <Figure
+      label="Planned"
+      value={time_span(day.planned())}
+      note="of {time_span(day.available)} left today"
+    />
+    <Figure
+      label="Expected gain"
+      value={money(finished.sum(sitting => sitting.task.gain))}
+      note="from {finished.size.with_noun("response", "responses")}, after fees"
+    />
+    <Figure
+      label="Your turn"
+      value={money(total(ours, :open))}
+      note="open in {ours.size.with_noun("case", "cases")}"
+    />
+    <Figure
+      label="With others"
+      value={money(total(theirs, :open))}
+      note="open in {theirs.size.with_noun("case", "cases")}"
+    />
+  </dl>
+}
+
+view Figure(label: Str, value: Str, note: Str) {
+  <div><dt>{label}</dt><dd class="big figure">{value}</dd><dd class="muted">{note}</dd></div>
+}
+
+view ComingDays() {
+  longest = store.agenda.coming.map(day => day.available).max() else 0
+
+  <section class="stack">
+    <h2>"The week ahead"</h2>
+    <ul class="panel week">
+      for day in store.agenda.coming {
+        due = store.cases.count(
+          case => case.dispute.standing.phase.is_ours and case.deadline == day.date
+        )
+        <li>
+          <span>"{locale.date(day.date, :short_weekday)} {day.date.day}"</span>
+          if day.available == 0 {
+            <small class="muted">"Day off"</small>
+          } else {
+            <div>
+              <DayBar day={day} scale={longest} is_thin={true}/>
+              <span class="sr-only">"{time_span(day.planned())} planned"</span>
+            </div>
+          }
+          if due > 0 { <small class="warning figure">"{due} due"</small> }
+        </li>
+      }
+    </ul>
+  </section>
+}
+
+view Waiting() {
+  waiting = store.cases.filter(case => case.is_waiting())
+
+  <section class="stack" id="waiting">
+    <hgroup><h2>"With others"</h2><p>"These take none of your planned time."</p></hgroup>
+    <ul class="panel rows">
+      for case in waiting {
+        <li>
+          <div>
+            <CaseLink case={case}/>
+            <small>"{money(case.dispute.standing.ledger.open)} · {case.turn.label}"</small>
+          </div>
+          <DeadlineBadge case={case}/>
+        </li>
+      }
+      if waiting.is_empty() { <li class="muted">"You aren't waiting on anyone."</li> }
+    </ul>
+  </section>
+}

@@ -1,0 +1,28 @@
+// How amounts, times and deadlines are written.
+import locale
+import time { Date }
+import ../rules/ledger { Usd }
+
+pub fn money(amount: Usd) -> Text { locale.money(amount, "USD") }
+
+pub fn short_date(day: Date) -> Text { locale.date(day, :month_and_day) }
+
+pub fn time_span(minutes: Int) -> Text {
+  match (minutes / 60, minutes % 60) {
+    (0, rest) => "{rest} min"
+    (hours, 0) => "{hours} h"
+    (hours, rest) => "{hours} h {rest} min"
+  }
+}
+
+pub fn due_in(days: Int) -> Text {
+  match days {
+    0 => "Due today"
+    1 => "Due tomorrow"
+    _ if days < 0 => "{(-days).with_noun("day", "days")} late"
+    else => "Due in {days} days"
+  }
+}
+
+expect [0, 59, 60, 135].map(time_span) == ["0 min", "59 min", "1 h", "2 h 15 min"]
+expect [-1, 0, 1, 2].map(due_in) == ["1 day late", "Due today", "Due tomorrow", "Due in 2 days"]
