@@ -10,10 +10,10 @@
 
 body { background: var(--paper) }
 h1 { font-size: 2.1rem; letter-spacing: -0.01em }
-h2 { font-size: 1.3rem }
-h3 { font-size: 1.15rem }
+h2 { font: 700 1.45rem/1.25 var(--font-heading) }
+h3 { font: 700 1.2rem/1.25 var(--font-heading) }
 
-.shell > header { background: var(--card) }
+.shell > header { background: var(--card); padding-inline: clamp(1rem, 3vw, 2rem) }
 .brand { font-family: var(--font-heading); font-size: 1.2rem }
 main.flow { max-width: 82rem }
 main.flow section { border-top: 0 }

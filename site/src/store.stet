@@ -2,9 +2,13 @@
 import locale
 import storage
 import time { Date }
+import extra/undo { History }
+import widgets/toasts
 import ./rules/agenda { make_agenda }
+import ./rules/desk { Desk }
 import ./rules/dispute { DisputeId }
 import ./rules/overview { Case, list_cases }
+import ./rules/refusal { Refusal }
 import ./samples/sample_desk { sample_desk }
 
 const days_ahead = 7
@@ -12,14 +16,55 @@ const days_ahead = 7
 pub var today = local_today()
 
 var first_desk = sample_desk(local_today())
+var history = History<Desk>.new(max_steps: 100)
 
-live saved = storage.slot("desk", @first_desk, area: :unsent)
+live saved = storage.slot("desk", @first_desk, area: :unsent, on.outside_change: forget_history())
 
 pub live desk = @saved.value
 pub live agenda = make_agenda(@desk, @today, days_ahead)
 pub live cases = list_cases(@desk, @today)
+pub live can_undo = @history.can_undo()
+pub live can_redo = @history.can_redo()
 
 pub fn find(id: DisputeId) -> Case? { @cases.first_where(case => case.id == id) }
+
+// Makes a change and saves it, as one step for Undo. A change that's refused does nothing.
+pub fn change(make_change: pure fn(edit Desk) fails Refusal) fails Refusal {
+  before = @saved.change(latest => {
+    unchanged = copy latest
+    make_change(edit latest)
+    unchanged
+  })
+
+  if before == @desk { return }
+  @history.record(before)
+  announce.stop()
+}
+
+// Says what has just been done, and offers to undo it. The offer ends at the next change, since
+// it would undo that one instead.
+pub action announce(text: Text) {
+  restart if running
+
+  if await toasts.show_with_button(text, "Undo") { undo() }
+}
+
+pub fn undo() {
+  var restored = copy @desk
+  if @history.undo(edit restored) { @saved.set(restored) }
+  announce.stop()
+}
+
+pub fn redo() {
+  var restored = copy @desk
+  if @history.redo(edit restored) { @saved.set(restored) }
+}
+
+// Undo would otherwise erase what another tab has done.
+fn forget_history() {
+  @history.clear()
+  announce.stop()
+}
 
 fn local_today() -> Date {
   locale.local_date(Clock.now()) else panic("the clock is far off")

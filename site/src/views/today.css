@@ -1,4 +1,4 @@
-.layout { display: grid; grid-template-columns: minmax(0, 1fr) 26rem; gap: 2rem; align-items: start }
+.layout { display: grid; grid-template-columns: minmax(0, 1fr) 26rem; gap: 2rem; align-items: start; margin-top: 2rem }
 .pile { display: grid; grid-template-columns: minmax(0, 1fr); gap: 2rem }
 
 .figures { display: grid; grid-template-columns: repeat(auto-fit, minmax(8.5rem, 1fr)); gap: 1rem; margin: 0 }

@@ -1,13 +1,15 @@
 // The first screen: what to work on today, what can wait, and who has the rest.
 import locale
+import ../rules/hours { DayMinutes }
 import ../rules/overview { total }
 import ../rules/weighing { minutes_spent }
 import ../store
 import ./badges { CaseLink, DeadlineBadge }
 import ./day_bar { DayBar }
+import ./frame { Frame }
+import ./hours_stepper { HoursStepper }
 import ./task_lists { LaterTasks, LeftOutCases, TodaysTasks }
 import ./words { money, time_span }
-import ./frame { Frame }
 
 view Today() at "/" in Frame {
   live spent = minutes_spent(store.desk, store.today)
@@ -16,6 +18,11 @@ view Today() at "/" in Frame {
   <main class="flow">
     <header>
       <hgroup><h1>"Today's work"</h1><p>{locale.date(store.today, :full)}</p></hgroup>
+      <HoursStepper
+        label="Time today"
+        minutes={store.desk.hours.minutes_on(store.today)}
+        on.change={set_time_today(value)}
+      />
     </header>
     <div class="panel stack">
       <Figures/>
@@ -30,6 +37,11 @@ view Today() at "/" in Frame {
       <div class="pile"><ComingDays/><Waiting/></div>
     </div>
   </main>
+}
+
+fn set_time_today(minutes: DayMinutes) {
+  today = store.today
+  store.change(desk => desk.hours.exception = (today, minutes))
 }
 
 view Figures() {

@@ -1,0 +1,36 @@
+import test_tabs { css, open_tab, wait }
+import ./views/scenes { busy_desk, open_desk }
+
+with test_tabs
+
+test "a shorter day drops the case that can't be finished in time, and Undo brings it back" {
+  tab = open_desk(busy_desk())
+  expect tab.is_disabled("Undo the last change")
+  for _ in 0..3 { tab.click("Time today: less") }
+  expect tab.texts(css("#tasks .case-link")) == ["Hotel"]
+  expect tab.has_text(css("#left-out"), "$100.00 · There isn't time for it")
+  tab.click("Undo the last change")
+  expect tab.texts(css("#tasks .case-link")) == ["Cafe"]
+  tab.click("Redo")
+  tab.click("Time today: less")
+  expect tab.is_disabled("Time today: less")
+  expect tab.is_visible("There's no time left today. Add hours to plan more.")
+}
+
+test "today's time outlasts a reload, but not the day" {
+  tab = open_desk(busy_desk())
+  tab.click("Time today: more")
+  tab.reload()
+  expect tab.texts(css("output")) == ["2 h 30 min"]
+  wait(16h)
+  expect tab.texts(css("output")) == ["2 h"]
+}
+
+test "two tabs build on each other's changes, and neither can undo the other's" {
+  first = open_desk(busy_desk())
+  second = open_tab("/")
+  first.click("Time today: more")
+  second.click("Time today: more")
+  expect first.texts(css("output")) == ["3 h"]
+  expect first.is_disabled("Undo the last change") and second.is_enabled("Undo the last change")
+}
