@@ -35,3 +35,13 @@ main.flow section { border-top: 0 }
 .rows > li:has(.case-link):hover { background: var(--muted) }
 .rows > li > div { flex: 1; min-width: 0; display: grid; justify-items: start }
 .rows small { color: var(--muted-foreground) }
+
+/* A case's name opens it, and so does the rest of its row. */
+.case-link { font-weight: 650; text-align: start; overflow-wrap: anywhere; white-space: normal; cursor: pointer }
+:is(.rows, .task) .case-link::after { content: ""; position: absolute; inset: 0 }
+
+.part-refunded { --part: light-dark(#4f8fd6, #6aa7ea) }
+.part-conceded { --part: light-dark(#e0a030, #e8b04c) }
+.part-won { --part: light-dark(#2c9a5f, #4cc183) }
+.part-lost { --part: light-dark(#cf4a44, #ea6f68) }
+.part-open { --part: light-dark(#b9b4a8, #69655d) }

@@ -5,7 +5,7 @@ import time { Date }
 import extra/undo { History }
 import widgets/toasts
 import ./rules/agenda { make_agenda }
-import ./rules/desk { Desk }
+import ./rules/desk { CaseChange, Desk }
 import ./rules/dispute { DisputeId }
 import ./rules/overview { Case, list_cases }
 import ./rules/refusal { Refusal }
@@ -17,6 +17,7 @@ pub var today = local_today()
 
 var first_desk = sample_desk(local_today())
 var history = History<Desk>.new(max_steps: 100)
+var last_field: Text? = none
 
 live saved = storage.slot("desk", @first_desk, area: :unsent, on.outside_change: forget_history())
 
@@ -29,7 +30,8 @@ pub live can_redo = @history.can_redo()
 pub fn find(id: DisputeId) -> Case? { @cases.first_where(case => case.id == id) }
 
 // Makes a change and saves it, as one step for Undo. A change that's refused does nothing.
-pub fn change(make_change: pure fn(edit Desk) fails Refusal) fails Refusal {
+// A run of changes that name the same `field`, as typing makes, is one step in all.
+pub fn change(make_change: pure fn(edit Desk) fails Refusal, field: Text? = none) fails Refusal {
   before = @saved.change(latest => {
     unchanged = copy latest
     make_change(edit latest)
@@ -37,8 +39,14 @@ pub fn change(make_change: pure fn(edit Desk) fails Refusal) fails Refusal {
   })
 
   if before == @desk { return }
-  @history.record(before)
+  if field is none or field != @last_field { @history.record(before) }
+  @last_field = field
   announce.stop()
+}
+
+pub fn change_case(id: DisputeId, case_change: CaseChange, field: Str? = none) fails Refusal {
+  day = @today
+  change(it => it.change(id, case_change, day), field: field.map(name => "{id} {name}"))
 }
 
 // Says what has just been done, and offers to undo it. The offer ends at the next change, since
@@ -52,7 +60,7 @@ pub action announce(text: Text) {
 pub fn undo() {
   var restored = copy @desk
   if @history.undo(edit restored) { @saved.set(restored) }
-  announce.stop()
+  end_step()
 }
 
 pub fn redo() {
@@ -63,6 +71,11 @@ pub fn redo() {
 // Undo would otherwise erase what another tab has done.
 fn forget_history() {
   @history.clear()
+  end_step()
+}
+
+fn end_step() {
+  @last_field = none
   announce.stop()
 }
 

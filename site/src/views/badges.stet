@@ -3,6 +3,7 @@ import time
 import ../rules/dispute { Turn }
 import ../rules/overview { Case }
 import ../store
+import ./opened
 import ./words { due_in, short_date }
 
 const soon_days = 3
@@ -34,5 +35,7 @@ pub view TurnLabel(turn: Turn) {
 }
 
 pub view CaseLink(case: Case) {
-  <b class="case-link">{case.dispute.facts.merchant}</b>
+  <button class="plain case-link" on.click={opened.open(case.id)}>
+    {case.dispute.facts.merchant}
+  </button>
 }

@@ -4,6 +4,8 @@ import router
 import widgets/toasts
 import widgets/tooltips
 import ../store
+import ./case_sheet { CaseSheet }
+import ./opened
 
 pub view Frame(children: view()) {
   live section = router.segments().first() else ""
@@ -19,6 +21,7 @@ pub view Frame(children: view()) {
       <Tools/>
     </header>
     children()
+    if opened.case is some(case) { <CaseSheet key={case.id} case={case}/> }
     <toasts.ToastList/>
     <tooltips.Tooltips/>
   </div>

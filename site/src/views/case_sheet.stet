@@ -1,0 +1,74 @@
+// One case in full, in a drawer over the screen.
+import icons { Icon }
+import widgets/dialog
+import ../rules/overview { Case }
+import ../rules/standing { Stage }
+import ../store
+import ./badges { DeadlineBadge, TurnLabel }
+import ./money_bar { MoneyBar, MoneyParts }
+import ./opened
+import ./worth { Worth }
+
+pub view CaseSheet(case: Case) {
+  <dialog.Sheet
+    side={:right}
+    class="case-sheet"
+    aria-label="Case {case.id}"
+    on.close={opened.close()}
+  >
+    <Heading case={case}/>
+    <div class="body">
+      <div class="stack">
+        <Notes case={case}/>
+      </div>
+      <div class="stack">
+        <section class="panel stack" id="money">
+          <h3>"The money"</h3>
+          <MoneyBar cases={[case]}/>
+          <MoneyParts cases={[case]}/>
+        </section>
+        if case.dispute.standing.phase.is_ours { <Worth case={case}/> }
+      </div>
+    </div>
+  </dialog.Sheet>
+}
+
+view Heading(case: Case) {
+  facts = case.dispute.facts
+
+  <div class="heading">
+    <div class="title">
+      <hgroup>
+        <h2>{facts.merchant}</h2>
+        <p>"#{case.id} · {facts.shopper} · {case.reason.name}"</p>
+      </hgroup>
+      <button class="ghost icon" aria-label="Close" autofocus on.click={opened.close()}>
+        <Icon name={icons.x}/>
+      </button>
+    </div>
+    <div class="row">
+      <ol class="bare stages" aria-label="Stage">
+        for stage in Stage.all {
+          <li aria-current={if stage == case.dispute.standing.phase.stage { "step" }}>
+            {stage.label}
+          </li>
+        }
+      </ol>
+      <TurnLabel turn={case.turn}/>
+      <DeadlineBadge case={case}/>
+    </div>
+  </div>
+}
+
+// Each key is saved, so that closing the drawer can't lose a half-written note.
+view Notes(case: Case) {
+  <section class="panel stack">
+    <h3>"Notes"</h3>
+    <textarea
+      aria-label="Notes"
+      placeholder="These are for you, and stay out of the response."
+      value={case.dispute.notes}
+      on.input={store.change_case(case.id, :set_notes(value), field: "notes")}
+    ></textarea>
+  </section>
+}

@@ -1,0 +1,40 @@
+import test_tabs { css }
+import ./scenes { busy_desk, open_desk }
+
+with test_tabs
+
+test "a case shows its stage, its turn and where its money is" {
+  tab = open_desk(busy_desk())
+  tab.click("Bikes")
+  expect tab.is_visible("#1001 · Ann · Not received")
+  expect tab.texts(css("dialog [aria-current], dialog .turn")) == ["Received", "Your turn"]
+  expect tab.texts(css("#money dd"))
+    == ["$200.00", "$0.00", "$0.00", "$0.00", "$800.00", "$1,000.00"]
+  expect tab.attribute(css(".money-bar .part-refunded"), "style") == "width: 20%;"
+  expect tab.texts(css("#worth dd")) == ["$480.00", "-$15.00", "$465.00"]
+  expect tab.is_visible("It has 30 min of today's plan.")
+}
+
+test "poor odds take an escalated case out of the plan, and one Undo takes back the whole slide" {
+  tab = open_desk(busy_desk())
+  tab.click("Hotel")
+  for odds in ["50", "30", "20"] { tab.type("Odds of winning", odds) }
+  expect tab.is_visible("80% risk of a $200.00 fee")
+  expect tab.texts(css("#worth dd")) == ["$140.00", "-$160.00", "-$20.00"]
+  tab.click("Close")
+  expect tab.texts(css("#left-out .case-link")) == ["Gym", "Hotel"]
+  tab.click("Undo the last change")
+  expect tab.is_visible("$700.00 × 70% − $60.00")
+}
+
+test "a note that's interrupted by Escape is kept, with its own case" {
+  tab = open_desk(busy_desk())
+  tab.click("Cafe")
+  tab.type("Notes", "Call the courier")
+  tab.press("escape")
+  tab.click("Rugs")
+  expect tab.value("Notes") == ""
+  tab.reload()
+  tab.click("Cafe")
+  expect tab.value("Notes") == "Call the courier"
+}
