@@ -5,6 +5,7 @@ import ../rules/overview { Case }
 import ../rules/standing { Stage }
 import ../store
 import ./badges { DeadlineBadge, TurnLabel }
+import ./checklist { Checklist }
 import ./money_bar { MoneyBar, MoneyParts }
 import ./opened
 import ./worth { Worth }
@@ -19,6 +20,7 @@ pub view CaseSheet(case: Case) {
     <Heading case={case}/>
     <div class="body">
       <div class="stack">
+        if case.dispute.standing.phase.is_ours { <Checklist case={case}/> }
         <Notes case={case}/>
       </div>
       <div class="stack">

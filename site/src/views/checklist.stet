@@ -1,0 +1,93 @@
+// The evidence checklist: the sets that would do, and each piece to tick off.
+import icons { Icon }
+import ../rules/evidence { Status }
+import ../rules/overview { Case }
+import ../rules/rulebook { EvidenceSet, Kind, KindId }
+import ../store
+import ./words { time_span }
+
+pub view Checklist(case: Case) {
+  <section class="panel stack" id="checklist">
+    <hgroup><h3>"Evidence"</h3><p>"A response needs one of these sets in full."</p></hgroup>
+    <ul class="bare sets">
+      for at, set in case.reason.sets key at { <SetCard case={case} set={set}/> }
+    </ul>
+    <ul class="bare">
+      for id, kind in store.desk.book.kinds if case.reason.accepts(id) {
+        <PieceRow case={case} id={id} kind={kind}/>
+      }
+    </ul>
+  </section>
+}
+
+view SetCard(case: Case, set: EvidenceSet) {
+  evidence = case.dispute.evidence
+  is_complete = evidence.missing(set).is_empty()
+  is_quickest = evidence.quickest_set(case.reason, store.desk.book) == set
+
+  <li
+    class="set"
+    class.complete={is_complete}
+    class.quickest={is_quickest}
+    class.ruled-out={evidence.rules_out(set)}
+  >
+    <b class="set-state">
+      if is_complete {
+        "Complete"
+      } else if evidence.rules_out(set) {
+        "Ruled out"
+      } else {
+        if is_quickest { "Quickest: " }
+        "{time_span(evidence.minutes_to_complete(set, store.desk.book))} to go"
+      }
+    </b>
+    for id in set {
+      <span><StatusIcon status={evidence.piece(id).status}/>{store.desk.book.kind(id).name}</span>
+    }
+  </li>
+}
+
+view StatusIcon(status: Status) {
+  match status {
+    :in_hand(_) => <Icon name={icons.circle_check} class="success"/>
+    :missing => <Icon name={icons.circle_dashed} class="muted"/>
+    :unavailable => <Icon name={icons.circle_x} class="danger"/>
+  }
+}
+
+view PieceRow(case: Case, id: KindId, kind: Kind) {
+  live piece = case.dispute.evidence.piece(id)
+  live is_unavailable = @piece.status == :unavailable
+
+  fn mark(status: Status) { store.change_case(case.id, :mark(id, status)) }
+
+  <li class="piece">
+    <label>
+      <input
+        type="checkbox"
+        checked={case.dispute.evidence.has(id)}
+        on.change={mark(if checked { :in_hand(store.today) } else { :missing })}
+      />
+      <span class.struck={@is_unavailable}>{kind.name}</span>
+    </label>
+    if case.dispute.evidence.has(id) {
+      <input
+        class="reference"
+        aria-label="Reference for {kind.name}"
+        placeholder="File name or number"
+        value={@piece.note}
+        on.input={store.change_case(case.id, :annotate(id, value), field: "reference {id}")}
+      />
+    } else {
+      <small class="muted figure">{time_span(kind.minutes)}</small>
+      <button
+        class="small ghost"
+        aria-label="Can't get {kind.name}"
+        aria-pressed={@is_unavailable}
+        on.click={mark(if @is_unavailable { :missing } else { :unavailable })}
+      >
+        "Can't get"
+      </button>
+    }
+  </li>
+}

@@ -1,0 +1,34 @@
+import test_tabs { css, role }
+import ./scenes { busy_desk, open_desk }
+
+with test_tabs
+
+test "ticking evidence completes a set, and uses up the day's time" {
+  tab = open_desk(busy_desk())
+  tab.click("Cafe")
+  expect tab.texts(css(".piece label")) == ["Receipt", "Tracking", "Signature"]
+  expect tab.texts(css(".set-state")) == ["55 min to go", "Quickest: 30 min to go"]
+  tab.click(role(:checkbox, "Receipt"))
+  tab.click(role(:checkbox, "Tracking"))
+  expect tab.texts(css(".set-state")) == ["45 min to go", "Complete"]
+  expect tab.texts(css("dialog [aria-current]")) == ["Gathering evidence"]
+
+  tab.click(role(:checkbox, "Receipt"))
+  expect tab.texts(css(".set-state")) == ["55 min to go", "Quickest: 10 min to go"]
+  tab.click("Close")
+  expect tab.is_visible("of 1 h 40 min left today")
+  expect tab.attribute(css(".spent"), "data-tip") == "Done, 20 min"
+  expect tab.texts(css(".worth .time")) == ["40 min", "30 min", "30 min of 1 h"]
+}
+
+test "evidence that can't be had moves the plan to another set, and then drops the case" {
+  tab = open_desk(busy_desk())
+  tab.click("Cafe")
+  tab.click("Can't get Tracking")
+  expect tab.texts(css(".set-state")) == ["Quickest: 55 min to go", "Ruled out"]
+  expect tab.is_visible("It has 1 h 25 min of today's plan.")
+  tab.click("Can't get Signature")
+  expect tab.has_text(css("#worth"), "No acceptable set of evidence can be completed.")
+  tab.click("Can't get Tracking")
+  expect tab.is_visible("It has 1 h of today's plan.")
+}
