@@ -25,6 +25,10 @@ main.flow section { border-top: 0 }
   padding: 1.1rem 1.25rem;
 }
 
+/* Toasts stay clear of the buttons at the foot of a case. */
+.toasts { --toasts-inset: auto auto 1rem 1rem }
+@media (width < 80rem) { .toasts { --toasts-inset: auto 1rem 7.5rem auto } }
+
 .bare { list-style: none; margin: 0; padding: 0 }
 .figure { font-variant-numeric: tabular-nums; white-space: nowrap }
 

@@ -7,6 +7,7 @@ import ../store
 import ./badges { DeadlineBadge, TurnLabel }
 import ./checklist { Checklist }
 import ./money_bar { MoneyBar, MoneyParts }
+import ./next_steps { NextSteps }
 import ./opened
 import ./worth { Worth }
 
@@ -32,6 +33,7 @@ pub view CaseSheet(case: Case) {
         if case.dispute.standing.phase.is_ours { <Worth case={case}/> }
       </div>
     </div>
+    if case.dispute.is_open() { <NextSteps case={case}/> }
   </dialog.Sheet>
 }
 

@@ -2,6 +2,7 @@
 import locale
 import time { Date }
 import ../rules/ledger { Usd }
+import ../rules/standing { Step }
 
 pub fn money(amount: Usd) -> Text { locale.money(amount, "USD") }
 
@@ -21,6 +22,18 @@ pub fn due_in(days: Int) -> Text {
     1 => "Due tomorrow"
     _ if days < 0 => "{(-days).with_noun("day", "days")} late"
     else => "Due in {days} days"
+  }
+}
+
+pub fn describe_step(step: Step) -> Text {
+  match step {
+    :gather => "Gathering evidence"
+    :ask_merchant(chase_on) => "Waiting for the merchant until {short_date(chase_on)}"
+    :answer => "Response sent"
+    :escalate => "Escalated by the shopper's bank"
+    :refund(amount) => "{money(amount)} refunded"
+    :concede(amount) => "{money(amount)} conceded"
+    :decide(won) => "Decided, with {if won == 0 { "nothing" } else { money(won) }} won"
   }
 }
 

@@ -1,0 +1,50 @@
+// The buttons for whatever can happen to a case next.
+import icons { Icon }
+import ../rules/overview { Case }
+import ../store
+import ./step_dialog { Question, StepDialog }
+
+pub view NextSteps(case: Case) {
+  var asking: Question? = none
+  live phase = case.dispute.standing.phase
+
+  <div class="next-steps row">
+    <button on.click={@asking = :refund}>"Refund"</button>
+    <button on.click={@asking = :concede}>"Concede"</button>
+    if @phase.is_ours {
+      <button on.click={@asking = :decide}>"Record outcome"</button>
+      <div class="row end"><Respond case={case} on.ask={@asking = value}/></div>
+    } else {
+      <div class="row end">
+        if @phase == :answered {
+          <button on.click={@asking = :escalate}>"They escalated"</button>
+        }
+        <button class="primary" on.click={@asking = :decide}>"Record outcome"</button>
+      </div>
+    }
+  </div>
+  if @asking is some(question) {
+    <StepDialog case={case} question={question} on.close={@asking = none}/>
+  }
+}
+
+view Respond(case: Case, on.ask: Question) {
+  live is_escalated = case.dispute.standing.phase == :escalated
+  live is_ready = case.dispute.evidence.is_enough_for(case.reason)
+
+  if case.turn == :merchant {
+    <button on.click={store.change_case(case.id, :record(:gather, store.today))}>
+      "Stop waiting"
+    </button>
+  } else if not @is_ready and not @is_escalated and (case.deadline else store.today) > store.today {
+    <button on.click={on.ask(:ask_merchant)}>"Wait for the merchant"</button>
+  }
+  <button
+    class="primary"
+    disabled={not @is_ready}
+    on.click={on.ask(if @is_escalated { :reply } else { :answer })}
+  >
+    <Icon name={if @is_ready { icons.send } else { icons.lock }}/>
+    if not @is_ready { "Needs evidence" } else if @is_escalated { "Reply" } else { "Answer" }
+  </button>
+}

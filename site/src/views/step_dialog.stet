@@ -1,0 +1,108 @@
+// Asks for the amount and the date of a step, and records it.
+import time { Date }
+import widgets/dialog
+import ../rules/ledger { Amount }
+import ../rules/overview { Case }
+import ../rules/standing { Step }
+import ../store
+import ./words { describe_step, money }
+
+pub table Question | title: Str                     | amount_label: Str?  | date_label: Str? | button: Str {
+  answer           | "Answer the dispute"           | none                | "Sent on"        | "Mark as answered"
+  reply            | "Reply to the escalation"      | none                | "Sent on"        | "Mark as replied"
+  ask_merchant     | "Wait for the merchant"        | none                | "Chase on"       | "Wait"
+  escalate         | "The shopper's bank escalated" | none                | "Escalated on"   | "Record the escalation"
+  refund           | "Record a refund"              | "Amount refunded"   | none             | "Record the refund"
+  concede          | "Concede some or all"          | "Amount to concede" | none             | "Concede this amount"
+  decide           | "How was it decided?"          | "Amount won"        | "Decided on"     | "Close the case"
+}
+
+table explain(question: Question) -> Str {
+  :answer       => "The case goes to the shopper's bank, and takes no more of your time unless they escalate."
+  :reply        => "The case goes to the card network for a ruling."
+  :ask_merchant => "The case leaves your plan until this date, or until its evidence is complete."
+  :escalate     => "Your time to reply is counted from this date."
+  :refund       => "This is money that the merchant has given back to the shopper."
+  :concede      => "This is money that you won't fight for. Conceding all of it closes the case."
+  :decide       => "Whatever isn't won is lost. If the shopper has withdrawn, it's all won."
+}
+
+const usual_wait_days = 3
+
+pub view StepDialog(case: Case, question: Question, on.close) {
+  var amount: Amount? = none
+  var date: Date? = if question == :ask_merchant { usual_chase_date(case) } else { store.today }
+  var problem = ""
+
+  fn submit() {
+    (step, day) = read_step(question, @amount, @date) else return
+    store.change_case(case.id, :record(step, day)) catch refusal {
+      @problem = refusal.message
+      return
+    }
+
+    store.announce("{case.dispute.facts.merchant}: {describe_step(step)}")
+    on.close()
+  }
+
+  <dialog.Dialog aria-label={question.title} on.close={on.close()}>
+    <form on.submit={submit()} on.input={@problem = ""}>
+      <hgroup><h2>{question.title}</h2><p>{explain(question)}</p></hgroup>
+      if question.amount_label is some(label) {
+        <AmountField
+          label={label}
+          open={case.dispute.standing.ledger.open}
+          is_outcome={question == :decide}
+          amount={edit @amount}
+        />
+      }
+      if question.date_label is some(label) {
+        (earliest, latest) = date_range(case, question)
+        <label>
+          {label} <input type="date" required min={earliest} max={latest} value={edit @date}/>
+        </label>
+      }
+      if not @problem.is_empty() { <p class="alert danger" role="alert">{@problem}</p> }
+      <footer>
+        <button type="button" on.click={on.close()}>"Cancel"</button>
+        <button class="primary">{question.button}</button>
+      </footer>
+    </form>
+  </dialog.Dialog>
+}
+
+view AmountField(label: Str, open: Amount, is_outcome: Bool, edit amount: Amount?) {
+  <label>{label} <input inputmode="decimal" required autofocus value={edit @amount}/></label>
+  <div class="row">
+    <button type="button" class="small" on.click={@amount = open}>"All {money(open)}"</button>
+    if is_outcome {
+      <button type="button" class="small" on.click={@amount = 0}>"Nothing"</button>
+    }
+    if @amount is some(entered) and entered <= open {
+      <small class="muted end">
+        "{money(open - entered)} " if is_outcome { "is lost" } else { "stays open" }
+      </small>
+    }
+  </div>
+}
+
+fn usual_chase_date(case: Case) -> Date? {
+  min(try store.today.plus_days(usual_wait_days), try case.deadline)
+}
+
+// Other dates are left for the rules to judge, since they say what's wrong more plainly.
+fn date_range(case: Case, question: Question) -> (Date?, Date?) {
+  if question == :ask_merchant { (store.today.plus_days(1), case.deadline) } else { (none, none) }
+}
+
+// Returns the step and the day that it was taken, or none if a field that it needs is blank.
+fn read_step(question: Question, amount: Amount?, date: Date?) -> (Step, Date)? {
+  match question {
+    :answer | :reply => (:answer, try date)
+    :ask_merchant => (:ask_merchant(try date), store.today)
+    :escalate => (:escalate, try date)
+    :refund => (:refund(try amount), store.today)
+    :concede => (:concede(try amount), store.today)
+    :decide => (:decide(try amount), try date)
+  }
+}

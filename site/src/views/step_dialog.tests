@@ -1,0 +1,108 @@
+import test_tabs { BrowserTab, css, open_tab, role, wait }
+import ./scenes { busy_desk, open_desk }
+
+with test_tabs
+
+fn open_case(merchant: Str) -> BrowserTab {
+  tab = open_desk(busy_desk())
+  tab.click(merchant)
+  tab
+}
+
+fn state(tab: BrowserTab) -> Text {
+  tab.texts(css("dialog [aria-current], dialog .turn, dialog .deadline")).join(", ")
+}
+
+// Refunded, conceded, won, lost, open and disputed.
+fn amounts(tab: BrowserTab) -> Text { tab.texts(css("#money dd")).join(" ") }
+
+test "a case is answered, escalated, partly conceded and split" {
+  tab = open_case("Bikes")
+  tab.click(role(:checkbox, "Tracking"))
+  tab.click(role(:checkbox, "Signature"))
+  expect tab.is_disabled("Needs evidence")
+  tab.click(role(:checkbox, "Receipt"))
+  tab.click("Answer")
+  tab.type("Sent on", "2027-02-26")
+  tab.click("Mark as answered")
+  expect state(tab) == "Answered, With the shopper's bank, Expected by Mar 13"
+
+  tab.click("They escalated")
+  tab.type("Escalated on", "2027-02-28")
+  tab.click("Record the escalation")
+  expect state(tab) == "Escalated, Your turn, Due in 4 days"
+  tab.click("Concede")
+  tab.type("Amount to concede", "99.50")
+  expect tab.is_visible("$700.50 stays open")
+  tab.click("Concede this amount")
+  tab.click("Reply")
+  tab.click("Mark as replied")
+  expect state(tab) == "Escalated, With the card network, Expected by Mar 16"
+
+  tab.click("Record outcome")
+  tab.type("Amount won", "600")
+  expect tab.is_visible("$100.50 is lost")
+  tab.click("Close the case")
+  expect state(tab) == "Decided, Closed"
+  expect amounts(tab) == "$200.00 $99.50 $600.00 $100.50 $0.00 $1,000.00"
+}
+
+test "a refund of too much is refused, and can be put right and undone" {
+  tab = open_case("Bikes")
+  tab.click("Refund")
+  tab.type("Amount refunded", "800.01")
+  tab.click("Record the refund")
+  expect tab.is_visible("That's more than is still open.")
+  tab.click("All $800.00")
+  tab.click("Record the refund")
+  expect amounts(tab) == "$1,000.00 $0.00 $0.00 $0.00 $0.00 $1,000.00"
+  expect state(tab) == "Decided, Closed"
+  tab.click("Undo")
+  expect amounts(tab) == "$200.00 $0.00 $0.00 $0.00 $800.00 $1,000.00"
+}
+
+test "a form that's blank or abandoned records nothing" {
+  tab = open_case("Cafe")
+  tab.click("Refund")
+  tab.click("Record the refund")
+  tab.type("Amount refunded", "40")
+  tab.press("escape")
+  tab.click("Concede")
+  expect tab.value("Amount to concede") == ""
+  tab.click("Cancel")
+  expect amounts(tab) == "$0.00 $0.00 $0.00 $0.00 $100.00 $100.00"
+}
+
+test "the offer to undo a step goes when something else is changed" {
+  tab = open_case("Rugs")
+  tab.click("Wait for the merchant")
+  tab.click("Wait")
+  expect tab.is_visible("Undo")
+  tab.type("Notes", "Emailed")
+  expect not tab.is_visible("Undo")
+}
+
+test "a case that's with the merchant is out of the plan until the day to chase it" {
+  tab = open_case("Bikes")
+  tab.click("Wait for the merchant")
+  expect tab.value("Chase on") == "2027-03-04"
+  tab.type("Chase on", "2027-03-02")
+  tab.click("Wait")
+  tab.click("Close")
+  expect tab.texts(css("#tasks .case-link")) == ["Cafe", "Hotel", "Rugs"]
+  expect tab.texts(css("#waiting .case-link")) == ["Bikes", "Piano"]
+  tab.close()
+  wait(16h)
+  expect open_tab("/").texts(css("#tasks .case-link")) == ["Hotel", "Bikes", "Rugs"]
+}
+
+test "an answer is refused if another tab has taken its evidence away meanwhile" {
+  tab = open_case("Hotel")
+  tab.click("Reply")
+  other = open_tab("/")
+  other.click("Hotel")
+  other.click(role(:checkbox, "Tracking"))
+  tab.click("Mark as replied")
+  expect tab.is_visible("No acceptable set of evidence is complete yet.")
+  expect state(other) == "Escalated, Your turn, Due in 2 days"
+}
