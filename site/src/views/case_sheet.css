@@ -9,6 +9,8 @@
   background: var(--paper);
 }
 
+.case-sheet > :global(dialog) { margin: auto }
+
 .heading { display: grid; gap: 0.8rem; margin: 0; padding: 1.1rem 1.5rem; border-bottom: 1px solid var(--border); background: var(--card) }
 .title { display: flex; align-items: start; gap: 0.25rem }
 .title hgroup { flex: 1; min-width: 0; overflow-wrap: anywhere }

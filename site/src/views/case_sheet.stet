@@ -5,10 +5,12 @@ import ../rules/overview { Case }
 import ../rules/standing { Stage }
 import ../store
 import ./badges { DeadlineBadge, TurnLabel }
+import ./case_history { CaseHistory }
 import ./checklist { Checklist }
 import ./money_bar { MoneyBar, MoneyParts }
 import ./next_steps { NextSteps }
 import ./opened
+import ./paperwork { ResponseList }
 import ./worth { Worth }
 
 pub view CaseSheet(case: Case) {
@@ -22,7 +24,14 @@ pub view CaseSheet(case: Case) {
     <div class="body">
       <div class="stack">
         if case.dispute.standing.phase.is_ours { <Checklist case={case}/> }
+        if case.dispute.last_response() is some(response) {
+          <section class="panel stack">
+            <h3>"What was sent"</h3>
+            <ResponseList case={case} response={response}/>
+          </section>
+        }
         <Notes case={case}/>
+        <CaseHistory case={case}/>
       </div>
       <div class="stack">
         <section class="panel stack" id="money">

@@ -3,7 +3,7 @@
 
 .parts { display: grid; grid-template-columns: 1fr; gap: 0.15rem; margin: 0 }
 .parts > div { display: flex; justify-content: space-between }
-.parts dt { color: inherit; font-weight: inherit }
+.parts dt { color: inherit; font: inherit }
 .parts dd { margin: 0 }
 
 .parts > :not(.whole) dt::before {

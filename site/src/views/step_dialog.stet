@@ -5,6 +5,7 @@ import ../rules/ledger { Amount }
 import ../rules/overview { Case }
 import ../rules/standing { Step }
 import ../store
+import ./paperwork { DraftResponse, MerchantRequest }
 import ./words { describe_step, money }
 
 pub table Question | title: Str                     | amount_label: Str?  | date_label: Str? | button: Str {
@@ -48,6 +49,8 @@ pub view StepDialog(case: Case, question: Question, on.close) {
   <dialog.Dialog aria-label={question.title} on.close={on.close()}>
     <form on.submit={submit()} on.input={@problem = ""}>
       <hgroup><h2>{question.title}</h2><p>{explain(question)}</p></hgroup>
+      if question is :answer | :reply { <DraftResponse case={case}/> }
+      if question == :ask_merchant { <MerchantRequest case={case}/> }
       if question.amount_label is some(label) {
         <AmountField
           label={label}

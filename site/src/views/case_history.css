@@ -1,0 +1,2 @@
+li { display: grid; grid-template-columns: 4rem 1fr }
+time { color: var(--muted-foreground) }

@@ -1,0 +1,31 @@
+// What has happened to a case, from the latest step back.
+import ../rules/overview { Case }
+import ../store
+import ./words { describe_step, money, short_date }
+
+pub view CaseHistory(case: Case) {
+  live history = case.dispute.history
+
+  fn take_back() {
+    store.change_case(case.id, :take_back)
+    store.announce("The last step was taken back")
+  }
+
+  <section class="panel stack" id="history" tabindex="-1">
+    <div class="row">
+      <h3>"History"</h3>
+      if not @history.is_empty() {
+        <button class="small ghost end" on.click={take_back()}>"Take back the last step"</button>
+      }
+    </div>
+    <ol class="bare">
+      for at, entry in @history.reversed() key at {
+        <li><time>{short_date(entry.day)}</time><span>{describe_step(entry.step)}</span></li>
+      }
+      <li>
+        <time>{short_date(case.dispute.facts.received)}</time>
+        <span>"Dispute for {money(case.dispute.facts.amount)} received"</span>
+      </li>
+    </ol>
+  </section>
+}
