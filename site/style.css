@@ -29,6 +29,10 @@ main.flow section { border-top: 0 }
 .toasts { --toasts-inset: auto auto 1rem 1rem }
 @media (width < 80rem) { .toasts { --toasts-inset: auto 1rem 7.5rem auto } }
 
+.form-dialog { width: min(34rem, 100vw - 1.5rem); max-width: none }
+.fields { display: grid; grid-template-columns: repeat(auto-fill, minmax(var(--field-width, 12rem), 1fr)); gap: 0.9rem; align-items: end }
+.fields :is(input, select) { width: 100%; min-width: 0 }
+
 .bare { list-style: none; margin: 0; padding: 0 }
 .figure { font-variant-numeric: tabular-nums; white-space: nowrap }
 

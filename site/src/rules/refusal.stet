@@ -12,4 +12,5 @@ pub table Refusal     | message: Str {
   already_answered    | "The reason and the date received can't change once the case has been answered."
   history_conflict    | "What's already recorded in the case's history doesn't fit that amount or date."
   reason_in_use       | "A case has this reason, so it can't be removed."
+  blank               | "Fill in every field."
 }

@@ -7,6 +7,8 @@ import ../store
 import ./badges { DeadlineBadge, TurnLabel }
 import ./case_history { CaseHistory }
 import ./checklist { Checklist }
+import ./dispute_form { DisputeForm }
+import ./icon_button { IconButton }
 import ./money_bar { MoneyBar, MoneyParts }
 import ./next_steps { NextSteps }
 import ./opened
@@ -55,6 +57,7 @@ view Heading(case: Case) {
         <h2>{facts.merchant}</h2>
         <p>"#{case.id} · {facts.shopper} · {case.reason.name}"</p>
       </hgroup>
+      <EditButtons case={case}/>
       <button class="ghost icon" aria-label="Close" autofocus on.click={opened.close()}>
         <Icon name={icons.x}/>
       </button>
@@ -71,6 +74,22 @@ view Heading(case: Case) {
       <DeadlineBadge case={case}/>
     </div>
   </div>
+}
+
+view EditButtons(case: Case) {
+  var is_editing = false
+
+  fn delete() {
+    id = case.id
+    store.change(desk => desk.remove([id]))
+    store.announce("Case #{id} was deleted")
+  }
+
+  <IconButton label="Edit this case" icon={icons.pencil} on.click={@is_editing = true}/>
+  <IconButton label="Delete this case" icon={icons.trash_2} on.click={delete()}/>
+  if @is_editing {
+    <DisputeForm case={case} on.close={@is_editing = false}/>
+  }
 }
 
 // Each key is saved, so that closing the drawer can't lose a half-written note.

@@ -5,7 +5,11 @@ import widgets/toasts
 import widgets/tooltips
 import ../store
 import ./case_sheet { CaseSheet }
+import ./dispute_form { DisputeForm }
+import ./icon_button { IconButton }
 import ./opened
+
+var is_adding = false
 
 pub view Frame(children: view()) {
   live section = router.segments().first() else ""
@@ -22,6 +26,7 @@ pub view Frame(children: view()) {
     </header>
     children()
     if opened.case is some(case) { <CaseSheet key={case.id} case={case}/> }
+    if @is_adding { <DisputeForm on.close={@is_adding = false}/> }
     <toasts.ToastList/>
     <tooltips.Tooltips/>
   </div>
@@ -29,23 +34,21 @@ pub view Frame(children: view()) {
 
 view Tools() {
   <div class="row">
-    <button
-      class="ghost icon"
-      aria-label="Undo the last change"
-      data-tip="Undo"
+    <IconButton
+      label="Undo the last change"
+      icon={icons.undo_2}
       disabled={not store.can_undo}
       on.click={store.undo()}
-    >
-      <Icon name={icons.undo_2}/>
-    </button>
-    <button
-      class="ghost icon wide-only"
-      aria-label="Redo"
-      data-tip="Redo"
+    />
+    <IconButton
+      label="Redo"
+      icon={icons.redo_2}
+      class="wide-only"
       disabled={not store.can_redo}
       on.click={store.redo()}
-    >
-      <Icon name={icons.redo_2}/>
+    />
+    <button class="primary" aria-label="Add a dispute" on.click={@is_adding = true}>
+      <Icon name={icons.plus}/><span class="wide-only">"Add a dispute"</span>
     </button>
   </div>
 }

@@ -1,10 +1,11 @@
 // Asks for the amount and the date of a step, and records it.
 import time { Date }
-import widgets/dialog
 import ../rules/ledger { Amount }
 import ../rules/overview { Case }
+import ../rules/refusal { Refusal }
 import ../rules/standing { Step }
 import ../store
+import ./form_dialog { FormDialog }
 import ./paperwork { DraftResponse, MerchantRequest }
 import ./words { describe_step, money }
 
@@ -35,43 +36,38 @@ pub view StepDialog(case: Case, question: Question, on.close) {
   var date: Date? = if question == :ask_merchant { usual_chase_date(case) } else { store.today }
   var problem = ""
 
-  fn submit() {
-    (step, day) = read_step(question, @amount, @date) else return
-    store.change_case(case.id, :record(step, day)) catch refusal {
-      @problem = refusal.message
-      return
-    }
-
+  fn record() {
+    (step, day) = read_step(question, @amount, @date) else fail Refusal.blank
+    store.change_case(case.id, :record(step, day))
     store.announce("{case.dispute.facts.merchant}: {describe_step(step)}")
     on.close()
   }
 
-  <dialog.Dialog aria-label={question.title} on.close={on.close()}>
-    <form on.submit={submit()} on.input={@problem = ""}>
-      <hgroup><h2>{question.title}</h2><p>{explain(question)}</p></hgroup>
-      if question is :answer | :reply { <DraftResponse case={case}/> }
-      if question == :ask_merchant { <MerchantRequest case={case}/> }
-      if question.amount_label is some(label) {
-        <AmountField
-          label={label}
-          open={case.dispute.standing.ledger.open}
-          is_outcome={question == :decide}
-          amount={edit @amount}
-        />
-      }
-      if question.date_label is some(label) {
-        (earliest, latest) = date_range(case, question)
-        <label>
-          {label} <input type="date" required min={earliest} max={latest} value={edit @date}/>
-        </label>
-      }
-      if not @problem.is_empty() { <p class="alert danger" role="alert">{@problem}</p> }
-      <footer>
-        <button type="button" on.click={on.close()}>"Cancel"</button>
-        <button class="primary">{question.button}</button>
-      </footer>
-    </form>
-  </dialog.Dialog>
+  <FormDialog
+    title={question.title}
+    detail={explain(question)}
+    button={question.button}
+    problem={edit @problem}
+    on.submit={record() catch refusal { @problem = refusal.message }}
+    on.close={on.close()}
+  >
+    if question is :answer | :reply { <DraftResponse case={case}/> }
+    if question == :ask_merchant { <MerchantRequest case={case}/> }
+    if question.amount_label is some(label) {
+      <AmountField
+        label={label}
+        open={case.dispute.standing.ledger.open}
+        is_outcome={question == :decide}
+        amount={edit @amount}
+      />
+    }
+    if question.date_label is some(label) {
+      (earliest, latest) = date_range(case, question)
+      <label>
+        {label} <input type="date" required min={earliest} max={latest} value={edit @date}/>
+      </label>
+    }
+  </FormDialog>
 }
 
 view AmountField(label: Str, open: Amount, is_outcome: Bool, edit amount: Amount?) {

@@ -1,0 +1,62 @@
+import test_tabs { BrowserTab, css }
+import ./scenes { busy_desk, open_desk }
+
+with test_tabs
+
+fn fill_in_a_dispute() -> BrowserTab {
+  tab = open_desk(busy_desk())
+  tab.click("Add a dispute")
+  tab.type("Merchant", " Toys ")
+  tab.type("Shopper", "Bo")
+  tab.type("Reason", "Not received")
+  tab.type("Received on", "2027-02-25")
+  tab.type("Amount disputed", "250.50")
+  tab.type("Already refunded", "50.50")
+  tab.type("Odds of winning, in %", "75")
+  tab
+}
+
+test "a new dispute opens with its deadline, its refund and its odds" {
+  tab = fill_in_a_dispute()
+  tab.click("Add the dispute")
+  expect tab.texts(css("dialog h2, dialog .deadline")) == ["Toys", "Due in 6 days"]
+  expect tab.texts(css("#money dd")).join(" ") == "$50.50 $0.00 $0.00 $0.00 $200.00 $250.50"
+  expect tab.texts(css("#worth dd")) == ["$150.00", "-$15.00", "$135.00"]
+}
+
+test "a mistake in the form is explained, and adds nothing" {
+  (field, typed, message) = each(
+    ("Merchant", "  ", "Fill in every field."),
+    ("Amount disputed", "0", "Enter an amount above zero."),
+    ("Already refunded", "250.51", "That's more than is still open."),
+    ("Received on", "2027-03-02", "That date hasn't come yet."),
+  )
+  tab = fill_in_a_dispute()
+  tab.type(field, typed)
+  tab.click("Add the dispute")
+  expect tab.is_visible(message) and tab.value("Shopper") == "Bo"
+  tab.click("Cancel")
+  expect tab.is_visible("open in 5 cases") and tab.is_disabled("Undo the last change")
+}
+
+test "correcting the amount keeps the refund, and can't go below it" {
+  tab = open_desk(busy_desk())
+  tab.click("Bikes")
+  tab.click("Edit this case")
+  tab.type("Amount disputed", "199")
+  tab.click("Save")
+  expect tab.has_text(css("form"), "doesn't fit that amount or date")
+  tab.type("Amount disputed", "900")
+  tab.click("Save")
+  expect tab.texts(css("#money dd")).join(" ") == "$200.00 $0.00 $0.00 $0.00 $700.00 $900.00"
+}
+
+test "a deleted case comes back with Undo, and stays closed" {
+  tab = open_desk(busy_desk())
+  tab.click("Cafe")
+  tab.click("Delete this case")
+  expect tab.texts(css("#tasks .case-link")) == ["Hotel", "Bikes", "Rugs"]
+  tab.click("Undo")
+  expect tab.texts(css("#tasks .case-link")) == ["Cafe", "Hotel", "Bikes"]
+  expect tab.count(css("dialog")) == 0
+}
