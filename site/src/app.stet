@@ -1,4 +1,5 @@
 import calls { CallError }
+import ./views/board
 import ./views/frame { Frame }
 import ./views/today
 

@@ -4,6 +4,7 @@ import ./desk { Desk }
 import ./dispute { Dispute, DisputeId, Turn }
 import ./ledger { Part, Usd }
 import ./rulebook { Reason }
+import ./standing { Stage }
 
 // A dispute, with what the rulebook and today's date make of it.
 pub data Case { key id: DisputeId, dispute: Dispute, reason: Reason, turn: Turn, deadline: Date? }
@@ -26,6 +27,8 @@ pub fn list_cases(desk: Desk, today: Date) -> List<Case> {
     none => (1, -case.dispute.standing.since.day_number())
   })
 }
+
+pub fn Case.stage(self) -> Stage { @dispute.standing.phase.stage }
 
 pub fn Case.is_waiting(self) -> Bool { @turn is :merchant | :issuer | :network }
 

@@ -1,5 +1,5 @@
 // The bar along the top, and everything that can open over any screen.
-import icons { Icon }
+import icons { Drawing, Icon }
 import router
 import widgets/toasts
 import widgets/tooltips
@@ -12,15 +12,12 @@ import ./opened
 var is_adding = false
 
 pub view Frame(children: view()) {
-  live section = router.segments().first() else ""
-
   <div class="shell">
     <header>
       <a class="brand" href="/"><Icon name={icons.scale}/>"Dispute Desk"</a>
       <nav>
-        <a href="/" aria-current={if @section == "" { "page" }}>
-          <Icon name={icons.sun}/>"Today"
-        </a>
+        <NavLink section="" label="Today" icon={icons.sun}/>
+        <NavLink section="board" label="Board" icon={icons.square_kanban}/>
       </nav>
       <Tools/>
     </header>
@@ -30,6 +27,11 @@ pub view Frame(children: view()) {
     <toasts.ToastList/>
     <tooltips.Tooltips/>
   </div>
+}
+
+view NavLink(section: Str, label: Str, icon: Drawing) {
+  is_current = section == (router.segments().first() else "")
+  <a href="/{section}" aria-current={if is_current { "page" }}><Icon name={icon}/>{label}</a>
 }
 
 view Tools() {
