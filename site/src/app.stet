@@ -1,6 +1,7 @@
 import calls { CallError }
 import ./views/board
 import ./views/frame { Frame }
+import ./views/ledger_screen
 import ./views/today
 
 view NotFound(error: CallError) at else in Frame {

@@ -11,6 +11,7 @@ import ./words { money }
 
 pub view BoardCard(case: Case) {
   ledger = case.dispute.standing.ledger
+
   <div class="case-card" on.click={opened.open(case.id)}>
     <div class="name">
       <CaseLink case={case}/>
@@ -19,7 +20,9 @@ pub view BoardCard(case: Case) {
     if case.dispute.is_open() {
       <div class="amount figure">
         <b>{money(ledger.open)}</b>
-        if ledger.open < ledger.disputed { <small class="muted">" of {money(ledger.disputed)}"</small> }
+        if ledger.open < ledger.disputed {
+          <small class="muted">" of {money(ledger.disputed)}"</small>
+        }
       </div>
       if ledger.open < ledger.disputed { <MoneyBar cases={[case]}/> }
       if case.dispute.standing.phase.is_ours { <WhatsMissing case={case}/> }
@@ -44,8 +47,12 @@ pub view BoardCard(case: Case) {
 view WhatsMissing(case: Case) {
   <small class="evidence">
     match work_for(case.dispute, store.desk.book) {
-      none => { <Icon name={icons.circle_x} class="danger"/> "Every set is ruled out" }
-      some(work) if work.to_gather.is_empty() => { <Icon name={icons.circle_check} class="success"/> "Evidence is complete" }
+      none => {
+        <Icon name={icons.circle_x} class="danger"/> "Every set is ruled out"
+      }
+      some(work) if work.to_gather.is_empty() => {
+        <Icon name={icons.circle_check} class="success"/> "Evidence is complete"
+      }
       some(work) => {
         <Icon name={icons.file_search} class="warning"/>
         "Missing: {work.to_gather.map(id => store.desk.book.kind(id).name).join(", ")}"

@@ -18,6 +18,7 @@ pub view Frame(children: view()) {
       <nav>
         <NavLink section="" label="Today" icon={icons.sun}/>
         <NavLink section="board" label="Board" icon={icons.square_kanban}/>
+        <NavLink section="ledger" label="Ledger" icon={icons.wallet}/>
       </nav>
       <Tools/>
     </header>
@@ -31,7 +32,10 @@ pub view Frame(children: view()) {
 
 view NavLink(section: Str, label: Str, icon: Drawing) {
   is_current = section == (router.segments().first() else "")
-  <a href="/{section}" aria-current={if is_current { "page" }}><Icon name={icon}/>{label}</a>
+
+  <a href="/{section}" aria-current={if is_current { "page" }}>
+    <Icon name={icon}/>{label}
+  </a>
 }
 
 view Tools() {

@@ -1,0 +1,120 @@
+// Every case's money in one table, with totals that follow the search and the filters.
+import browser
+import csv
+import fields
+import icons { Icon }
+import time { Date }
+import extra/data_table { DataTable, column }
+import ../rules/dispute { DisputeId }
+import ../rules/ledger { Part, Usd }
+import ../rules/overview { Case }
+import ../store
+import ./badges { CaseLink }
+import ./frame { Frame }
+import ./money_bar { MoneyBar, MoneyParts }
+import ./words { money }
+
+pub data Line {
+  id: DisputeId,
+  merchant: Text,
+  shopper: Text,
+  reason: Text,
+  stage: Text,
+  received: Date,
+  refunded: Usd,
+  conceded: Usd,
+  won: Usd,
+  lost: Usd,
+  open: Usd,
+  disputed: Usd,
+}
+
+pub Line is fields.Fields
+Line is csv.Csv
+
+view LedgerScreen() at "/ledger" in Frame {
+  live columns = [
+    column("merchant", "Case", cell_class: "wrap", also_shows: ["id", "shopper"]),
+    column("reason", "Reason", filter: true),
+    column("stage", "Stage", filter: true),
+    column("received", "Received"),
+  ]
+    + Part.all.map(part => column(part.name, part.label))
+    + [column("disputed", "Disputed")]
+  live table = data_table.table(
+    store.cases.map(line_for),
+    line => "{line.id}",
+    @columns,
+    default_sort: "-received",
+  )
+  live shown = @table.matching_rows().filter_map(line => store.find(line.id))
+
+  <title>"Ledger · Dispute Desk"</title>
+  <main class="flow">
+    <header>
+      <hgroup>
+        <h1>"Ledger"</h1>
+        <p>"Every disputed cent is refunded, conceded, won, lost or still open."</p>
+      </hgroup>
+      <button on.click={download(@table.matching_rows())}>
+        <Icon name={icons.download}/>"Download as CSV"
+      </button>
+    </header>
+    <div class="panel stack" id="totals">
+      <MoneyParts cases={@shown} is_across={true}/>
+      if not @shown.is_empty() { <MoneyBar cases={@shown}/> }
+    </div>
+    <div class="panel">
+      <DataTable table={@table} label="Cases" empty="There are no disputes yet.">
+        view cell(line, field) {
+          <Cell id={line.id} field={field} text={@table.cell_text(line, field)}/>
+        }
+      </DataTable>
+    </div>
+  </main>
+}
+
+view Cell(id: DisputeId, field: Str, text: Str) {
+  case = store.find(id) else return
+
+  if Part.from_name(field) is some(part) {
+    amount = case.dispute.standing.ledger.amount(part)
+    if amount == 0 { <span class="muted">"–"</span> } else { {money(amount)} }
+  } else {
+    match field {
+      "merchant" => <div class="case">
+        <CaseLink case={case}/><small class="muted">"#{id} · {case.dispute.facts.shopper}"</small>
+      </div>
+      "disputed" => <b>{money(case.dispute.facts.amount)}</b>
+      else => "{text}"
+    }
+  }
+}
+
+fn line_for(case: Case) -> Line {
+  facts = case.dispute.facts
+  ledger = case.dispute.standing.ledger
+  Line {
+    id: case.id,
+    merchant: facts.merchant,
+    shopper: facts.shopper,
+    reason: case.reason.name,
+    stage: case.stage().label,
+    received: facts.received,
+    refunded: ledger.refunded,
+    conceded: ledger.conceded,
+    won: ledger.won,
+    lost: ledger.lost,
+    open: ledger.open,
+    disputed: ledger.disputed,
+  }
+}
+
+fn download(lines: [Line]) {
+  var writer = csv.Writer.for_people(',')
+  writer.write_header<Line>()
+  for line in lines { writer.write_record(line) }
+
+  // Excel needs the byte-order mark to read the file as UTF-8.
+  Files.download(File(["\u{feff}{writer.take_text()}"], "disputes-{store.today}.csv"))
+}
