@@ -30,6 +30,7 @@ main.flow section { border-top: 0 }
 @media (width < 80rem) { .toasts { --toasts-inset: auto 1rem 7.5rem auto } }
 
 .form-dialog { width: min(34rem, 100vw - 1.5rem); max-width: none }
+.form-dialog footer .danger { margin-inline-end: auto }
 .fields { display: grid; grid-template-columns: repeat(auto-fill, minmax(var(--field-width, 12rem), 1fr)); gap: 0.9rem; align-items: end }
 .fields :is(input, select) { width: 100%; min-width: 0 }
 

@@ -2,6 +2,7 @@ import calls { CallError }
 import ./views/board
 import ./views/frame { Frame }
 import ./views/ledger_screen
+import ./views/rules_screen
 import ./views/today
 
 view NotFound(error: CallError) at else in Frame {

@@ -8,6 +8,7 @@ pub view FormDialog(
   button: Str,
   edit problem: Text,
   children: view(),
+  other_buttons: view(),
   on.submit,
   on.close,
 ) {
@@ -19,6 +20,7 @@ pub view FormDialog(
       children()
       if not @problem.is_empty() { <p class="alert danger" role="alert">{@problem}</p> }
       <footer>
+        other_buttons()
         <button type="button" on.click={on.close()}>"Cancel"</button>
         <button class="primary">{button}</button>
       </footer>

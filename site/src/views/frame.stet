@@ -16,9 +16,10 @@ pub view Frame(children: view()) {
     <header>
       <a class="brand" href="/"><Icon name={icons.scale}/>"Dispute Desk"</a>
       <nav>
-        <NavLink section="" label="Today" icon={icons.sun}/>
-        <NavLink section="board" label="Board" icon={icons.square_kanban}/>
-        <NavLink section="ledger" label="Ledger" icon={icons.wallet}/>
+        <NavLink to="/" label="Today" icon={icons.sun}/>
+        <NavLink to="/board" label="Board" icon={icons.square_kanban}/>
+        <NavLink to="/ledger" label="Ledger" icon={icons.wallet}/>
+        <NavLink to="/rules" label="Rules" icon={icons.book_open}/>
       </nav>
       <Tools/>
     </header>
@@ -30,10 +31,10 @@ pub view Frame(children: view()) {
   </div>
 }
 
-view NavLink(section: Str, label: Str, icon: Drawing) {
-  is_current = section == (router.segments().first() else "")
+view NavLink(to: Href, label: Str, icon: Drawing) {
+  is_current = "{to}" == "/{router.segments().join("/")}"
 
-  <a href="/{section}" aria-current={if is_current { "page" }}>
+  <a href={to} aria-current={if is_current { "page" }}>
     <Icon name={icon}/>{label}
   </a>
 }
