@@ -19,6 +19,7 @@ main.flow { max-width: 82rem }
 main.flow section { border-top: 0 }
 
 .panel {
+  --background: var(--card);
   background: var(--card);
   border: 1px solid var(--border);
   border-radius: 12px;
@@ -29,7 +30,7 @@ main.flow section { border-top: 0 }
 .toasts { --toasts-inset: auto auto 1rem 1rem }
 @media (width < 80rem) { .toasts { --toasts-inset: auto 1rem 7.5rem auto } }
 
-.form-dialog { width: min(34rem, 100vw - 1.5rem); max-width: none }
+.form-dialog { width: min(39rem, 100vw - 1.5rem); max-width: none }
 .form-dialog footer .danger { margin-inline-end: auto }
 .fields { display: grid; grid-template-columns: repeat(auto-fill, minmax(var(--field-width, 12rem), 1fr)); gap: 0.9rem; align-items: end }
 .fields :is(input, select) { width: 100%; min-width: 0 }

@@ -3,6 +3,7 @@ import browser
 import csv
 import fields
 import icons { Icon }
+import locale
 import time { Date }
 import extra/data_table { DataTable, column }
 import ../rules/dispute { DisputeId }
@@ -85,6 +86,7 @@ view Cell(id: DisputeId, field: Str, text: Str) {
       "merchant" => <div class="case">
         <CaseLink case={case}/><small class="muted">"#{id} · {case.dispute.facts.shopper}"</small>
       </div>
+      "received" => "{locale.date(case.dispute.facts.received)}"
       "disputed" => <b>{money(case.dispute.facts.amount)}</b>
       else => "{text}"
     }

@@ -25,13 +25,13 @@ pub view ReasonTable() {
   var is_adding = false
   var editing: ReasonId? = none
   live columns = [
-    column("name", "Reason", cell_class: "wrap"),
-    column("sets", "Acceptable evidence", cell_class: "wrap", has_data: false),
-    column("answer", "Answer in"),
-    column("review", "Their review"),
-    column("reply", "Reply in"),
-    column("answer_fee", "Answer fee"),
-    column("arbitration_fee", "Arbitration fee"),
+    column("name", "Reason", width: 175, cell_class: "wrap"),
+    column("sets", "Acceptable evidence", width: 400, cell_class: "wrap", has_data: false),
+    column("answer", "Answer in", width: 100),
+    column("review", "Their review", width: 115),
+    column("reply", "Reply in", width: 95),
+    column("answer_fee", "Answer fee", width: 110),
+    column("arbitration_fee", "Arbitration fee", width: 125),
     data_table.actions_column("Edit"),
   ]
   live table = data_table.table(
