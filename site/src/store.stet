@@ -24,6 +24,7 @@ live saved = storage.slot("desk", @first_desk, area: :unsent, on.outside_change:
 pub live desk = @saved.value
 pub live agenda = make_agenda(@desk, @today, days_ahead)
 pub live cases = list_cases(@desk, @today)
+pub live is_unreadable = @saved.is_unreadable
 pub live can_undo = @history.can_undo()
 pub live can_redo = @history.can_redo()
 

@@ -53,7 +53,7 @@ fn build(today: Date) -> Desk {
   var desk = Desk(standard_book())
 
   // Someone who first comes on a weekend should still see a plan.
-  desk.hours.exception = (today, desk.hours.usual[0])
+  if desk.hours.minutes_on(today) == 0 { desk.hours.exception = (today, desk.hours.usual[0]) }
   for sample in Sample.all {
     received = days_ago(today, sample.age)
     facts = Facts {

@@ -1,9 +1,11 @@
 // The bar along the top, and everything that can open over any screen.
 import icons { Drawing, Icon }
 import router
+import widgets/dialog
 import widgets/toasts
 import widgets/tooltips
 import ../store
+import ./backups { DataNotice }
 import ./case_sheet { CaseSheet }
 import ./dispute_form { DisputeForm }
 import ./icon_button { IconButton }
@@ -23,9 +25,11 @@ pub view Frame(children: view()) {
       </nav>
       <Tools/>
     </header>
+    <DataNotice/>
     children()
     if opened.case is some(case) { <CaseSheet key={case.id} case={case}/> }
     if @is_adding { <DisputeForm on.close={@is_adding = false}/> }
+    <dialog.ConfirmDialog/>
     <toasts.ToastList/>
     <tooltips.Tooltips/>
   </div>

@@ -2,6 +2,7 @@
 import locale
 import ../rules/hours { DayMinutes }
 import ../store
+import ./backups { Backups }
 import ./frame { Frame }
 import ./hours_stepper { HoursStepper }
 import ./kind_table { KindTable }
@@ -19,7 +20,7 @@ view RulesScreen() at "/rules" in Frame {
       </hgroup>
     </header>
     <ReasonTable/>
-    <div class="columns"><div class="wide"><KindTable/></div><div><UsualWeek/></div></div>
+    <div class="columns"><div class="wide"><KindTable/></div><div class="stack"><UsualWeek/><Backups/></div></div>
   </main>
 }
 

@@ -1,0 +1,68 @@
+// Downloads the desk as a file and restores one, and says when the cases aren't the analyst's own.
+import browser
+import icons { Icon }
+import json
+import uploads
+import widgets/dialog
+import widgets/toasts
+import ../rules/desk { Desk }
+import ../store
+
+pub view Backups() {
+  <div class="panel stack">
+    <hgroup>
+      <h2>"Your data"</h2><p>"It's kept in this browser alone, so back it up now and then."</p>
+    </hgroup>
+    <button
+      on.click={Files.download(File([json.encode(store.desk)], "dispute-desk-{store.today}.json"))}
+    >
+      <Icon name={icons.download}/>"Download a backup"
+    </button>
+    <uploads.FileButton
+      accept=".json"
+      multiple={false}
+      on.files={for file in value { restore(file) }}
+    >
+      <Icon name={icons.upload}/>"Restore a backup"
+    </uploads.FileButton>
+  </div>
+}
+
+action restore(file: File) {
+  skip if running
+
+  text = await Files.read_text(file)
+  restored = json.try_decode<Desk>(text else "") else {
+    toasts.show("That file isn't a backup of a desk, or it's damaged.", kind: :error)
+    return
+  }
+
+  detail = "Its rules and {restored.disputes.size.with_noun("case", "cases")} will replace all that's here."
+  if await dialog.confirm(
+    "Restore this backup?",
+    detail: detail,
+    accept: "Restore",
+    is_destructive: true,
+  ) {
+    store.change(desk => desk = copy restored)
+    store.announce("The backup was restored")
+  }
+}
+
+pub view DataNotice() {
+  if store.is_unreadable {
+    <p class="notice danger" role="alert">
+      "Your saved desk couldn't be read, so these are sample cases. You can restore a backup under Rules."
+    </p>
+  } else if not store.desk.samples.is_empty() {
+    <p class="notice">
+      "This desk has sample cases for you to try. "
+      <button class="link" on.click={remove_samples()}>"Remove the samples"</button>
+    </p>
+  }
+}
+
+fn remove_samples() {
+  store.change(desk => desk.remove(copy desk.samples))
+  store.announce("The samples were removed")
+}
