@@ -7,14 +7,12 @@ import widgets/tooltips
 import ../store
 import ./backups { DataNotice }
 import ./case_sheet { CaseSheet }
-import ./dispute_form { DisputeForm }
+import ./commands { CommandDialogs }
 import ./icon_button { IconButton }
 import ./opened
 
-var is_adding = false
-
 pub view Frame(children: view()) {
-  <div class="shell">
+  <div class="shell" on.keydown={commands.press(event)}>
     <header>
       <a class="brand" href="/"><Icon name={icons.scale}/>"Dispute Desk"</a>
       <nav>
@@ -28,7 +26,7 @@ pub view Frame(children: view()) {
     <DataNotice/>
     children()
     if opened.case is some(case) { <CaseSheet key={case.id} case={case}/> }
-    if @is_adding { <DisputeForm on.close={@is_adding = false}/> }
+    <CommandDialogs/>
     <dialog.ConfirmDialog/>
     <toasts.ToastList/>
     <tooltips.Tooltips/>
@@ -45,6 +43,7 @@ view NavLink(to: Href, label: Str, icon: Drawing) {
 
 view Tools() {
   <div class="row">
+    <IconButton label="Find a case or a command" icon={icons.search} on.click={commands.run(:find)}/>
     <IconButton
       label="Undo the last change"
       icon={icons.undo_2}
@@ -58,7 +57,7 @@ view Tools() {
       disabled={not store.can_redo}
       on.click={store.redo()}
     />
-    <button class="primary" aria-label="Add a dispute" on.click={@is_adding = true}>
+    <button class="primary" aria-label="Add a dispute" on.click={commands.run(:add_dispute)}>
       <Icon name={icons.plus}/><span class="wide-only">"Add a dispute"</span>
     </button>
   </div>
