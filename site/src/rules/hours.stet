@@ -21,3 +21,8 @@ pub fn Hours.minutes_on(self, day: Date) -> DayMinutes {
 pub fn Hours.minutes_after(self, day: Date, last: Date) -> Size {
   day.through(last).sum(other => if other == day { 0 } else { @minutes_on(other) })
 }
+
+// Returns the last day after `day`, and up to `last`, that has any time.
+pub fn Hours.last_working_day(self, day: Date, last: Date) -> Date? {
+  day.through(last).last_where(other => other > day and @minutes_on(other) > 0)
+}

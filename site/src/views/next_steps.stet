@@ -2,7 +2,7 @@
 import icons { Icon }
 import ../rules/overview { Case }
 import ../store
-import ./step_dialog { Question, StepDialog }
+import ./step_dialog { Question, StepDialog, latest_chase_date }
 
 pub view NextSteps(case: Case) {
   var asking: Question? = none
@@ -36,7 +36,7 @@ view Respond(case: Case, on.ask: Question) {
     <button on.click={store.change_case(case.id, :record(:gather, store.today))}>
       "Stop waiting"
     </button>
-  } else if not @is_ready and not @is_escalated and (case.deadline else store.today) > store.today {
+  } else if not @is_ready and not @is_escalated and latest_chase_date(case) is not none {
     <button on.click={on.ask(:ask_merchant)}>"Wait for the merchant"</button>
   }
   <button

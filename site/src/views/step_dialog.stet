@@ -22,7 +22,7 @@ pub table Question | title: Str                     | amount_label: Str?  | date
 table explain(question: Question) -> Str {
   :answer       => "The case goes to the shopper's bank, and takes no more of your time unless they escalate."
   :reply        => "The case goes to the card network for a ruling."
-  :ask_merchant => "The case leaves your plan until this date, or until its evidence is complete."
+  :ask_merchant => "The case leaves your plan until the day to chase it, or until its evidence is complete."
   :escalate     => "Your time to reply is counted from this date."
   :refund       => "This is money that the merchant has given back to the shopper."
   :concede      => "This is money that you won't fight for. Conceding all of it closes the case."
@@ -85,13 +85,22 @@ view AmountField(label: Str, open: Amount, is_outcome: Bool, edit amount: Amount
   </div>
 }
 
+// A case that came back on a day off could lapse before anyone saw it.
+pub fn latest_chase_date(case: Case) -> Date? {
+  store.desk.hours.last_working_day(store.today, try case.deadline)
+}
+
 fn usual_chase_date(case: Case) -> Date? {
-  min(try store.today.plus_days(usual_wait_days), try case.deadline)
+  min(try store.today.plus_days(usual_wait_days), try latest_chase_date(case))
 }
 
 // Other dates are left for the rules to judge, since they say what's wrong more plainly.
 fn date_range(case: Case, question: Question) -> (Date?, Date?) {
-  if question == :ask_merchant { (store.today.plus_days(1), case.deadline) } else { (none, none) }
+  if question == :ask_merchant {
+    (store.today.plus_days(1), latest_chase_date(case))
+  } else {
+    (none, none)
+  }
 }
 
 // Returns the step and the day that it was taken, or none if a field that it needs is blank.

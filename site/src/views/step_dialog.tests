@@ -106,3 +106,28 @@ test "an answer is refused if another tab has taken its evidence away meanwhile"
   expect tab.is_visible("No acceptable set of evidence is complete yet.")
   expect state(other) == "Escalated, Your turn, Due in 2 days"
 }
+
+test "a case that's due on Saturday can't be left with the merchant past Friday" {
+  open_desk(busy_desk()).close()
+  wait(72h)
+  tab = open_tab("/")
+  tab.click("Bikes")
+  tab.click("Wait for the merchant")
+  expect tab.value("Chase on") == "2027-03-05"
+  tab.type("Chase on", "2027-03-06")
+  tab.click("Wait")
+  tab.click("Cancel")
+  expect state(tab) == "Received, Your turn, Due in 2 days"
+}
+
+test "the analyst can stop waiting, and can't start on a case's last day" {
+  tab = open_case("Rugs")
+  tab.click("Wait for the merchant")
+  tab.click("Wait")
+  expect state(tab) == "Gathering evidence, With the merchant, Due in 10 days"
+  tab.click("Stop waiting")
+  expect state(tab) == "Gathering evidence, Your turn, Due in 10 days"
+  tab.click("Close")
+  tab.click("Cafe")
+  expect not tab.is_visible("Wait for the merchant")
+}
