@@ -97,6 +97,7 @@ pub fn Dispute.record(edit self, step: Step, day: Date, book: Rulebook, today: D
     day <= deadline
   }
 
+  claim if step == :answer and old @may_answer(rule, day, today) { succeeds }
   claim if succeeds { @standing == (old @standing).after(step, day) }
   claim if fails { identical(self, old self) }
 
@@ -111,6 +112,17 @@ pub fn Dispute.record(edit self, step: Step, day: Date, book: Rulebook, today: D
 
   @history.push(Entry { day, step, sent })
   @standing = standing
+}
+
+spec fn Dispute.may_answer(self, reason: Reason, day: Date, today: Date) -> Bool {
+  deadline = @deadline(reason) else return false
+  @standing.phase is :received | :gathering | :escalated
+    and @standing.since <= day
+    and day <= today
+    and day <= deadline
+    and any set in reason.sets {
+      every kind in set { @evidence.has(kind) }
+    }
 }
 
 // Whether the case has passed to the other side, by whatever step.

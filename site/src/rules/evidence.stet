@@ -15,7 +15,11 @@ pub Evidence is Json
 
 pub fn Evidence.piece(self, kind: KindId) -> Piece { @pieces.get(kind) else Piece {} }
 
-pub fn Evidence.has(self, kind: KindId) -> Bool { @piece(kind).status is :in_hand(_) }
+pub fn Evidence.has(self, kind: KindId) -> Bool {
+  claim result == (@pieces.get(kind) is some(piece) and piece.status is :in_hand(_))
+
+  @piece(kind).status is :in_hand(_)
+}
 
 pub fn Evidence.mark(edit self, kind: KindId, status: Status) {
   claim @has(kind) == (status is :in_hand(_))

@@ -69,3 +69,20 @@ pub fn Ledger.decide(edit self, won: Amount) {
   @lost += @open - won
   @open = 0
 }
+
+// Any number of ledgers, added together.
+pub type Totals { pub readonly disputed: Usd = 0, parts: [Usd; 5] = [0, 0, 0, 0, 0] }
+  claim @parts.sum() == @disputed
+
+pub fn Totals.new() -> Totals { Totals {} }
+
+pub fn Totals.amount(self, part: Part) -> Usd { @parts[Int(part)] }
+
+pub fn Totals.plus(self, ledger: Ledger) -> Totals {
+  claim result.disputed == @disputed + ledger.disputed
+  claim every part: Part { result.amount(part) == @amount(part) + ledger.amount(part) }
+
+  var parts = @parts
+  for part in Part.all { parts[Int(part)] += ledger.amount(part) }
+  Totals { disputed: @disputed + ledger.disputed, parts }
+}

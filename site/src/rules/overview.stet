@@ -2,7 +2,7 @@
 import time { Date }
 import ./desk { Desk }
 import ./dispute { Dispute, DisputeId, Turn }
-import ./ledger { Part, Usd }
+import ./ledger { Totals }
 import ./rulebook { Reason }
 import ./standing { Stage }
 
@@ -32,6 +32,10 @@ pub fn Case.stage(self) -> Stage { @dispute.standing.phase.stage }
 
 pub fn Case.is_waiting(self) -> Bool { @turn is :merchant | :issuer | :network }
 
-pub fn total(cases: [Case], part: Part) -> Usd {
-  cases.sum(case => case.dispute.standing.ledger.amount(part))
+pub fn Case.totals(self) -> Totals { Totals().plus(@dispute.standing.ledger) }
+
+pub fn totals_of(cases: [Case]) -> Totals {
+  var totals = Totals()
+  for case in cases { totals = totals.plus(case.dispute.standing.ledger) }
+  totals
 }

@@ -13,5 +13,5 @@ pub table Refusal     | message: Str {
   history_conflict    | "What's already recorded in the case's history doesn't fit that amount or date."
   reason_in_use       | "A case has this reason, so it can't be removed."
   blank               | "Fill in every field."
-  empty_set | "Each set needs at least one piece of evidence."
+  empty_set           | "Each set needs at least one piece of evidence."
 }

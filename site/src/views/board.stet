@@ -4,7 +4,7 @@ import text_search
 import extra/sortable
 import widgets/toasts
 import ../rules/dispute { DisputeId }
-import ../rules/overview { Case, total }
+import ../rules/overview { Case, totals_of }
 import ../rules/refusal { Refusal }
 import ../rules/standing { Stage }
 import ../store
@@ -73,9 +73,9 @@ view ColumnHeading(stage: Stage, cases: [Case]) {
     <h2>"{stage.label} " <span class="muted count">"{cases.size}"</span></h2>
     <small class="muted figure">
       if stage == :decided {
-        "{money(total(cases, :won))} won"
+        "{money(totals_of(cases).amount(:won))} won"
       } else {
-        "{money(total(cases, :open))} open"
+        "{money(totals_of(cases).amount(:open))} open"
       }
     </small>
   </div>

@@ -12,7 +12,8 @@ import ./words { money }
 pub view BoardCard(case: Case) {
   ledger = case.dispute.standing.ledger
 
-  <div class="case-card" on.click={opened.open(case.id)}>
+  // The keyboard opens a card by its name, which is a button.
+  <div class="case-card" role="presentation" on.click={opened.open(case.id)}>
     <div class="name">
       <CaseLink case={case}/>
       <small class="muted">"#{case.id} · {case.reason.name}"</small>
@@ -24,7 +25,7 @@ pub view BoardCard(case: Case) {
           <small class="muted">" of {money(ledger.disputed)}"</small>
         }
       </div>
-      if ledger.open < ledger.disputed { <MoneyBar cases={[case]}/> }
+      if ledger.open < ledger.disputed { <MoneyBar totals={case.totals()}/> }
       if case.dispute.standing.phase.is_ours { <WhatsMissing case={case}/> }
       <TurnLabel turn={case.turn}/>
       <div class="row">
@@ -34,7 +35,7 @@ pub view BoardCard(case: Case) {
         }
       </div>
     } else {
-      <MoneyBar cases={[case]}/>
+      <MoneyBar totals={case.totals()}/>
       <div class="outcome">
         for part in Part.all if ledger.amount(part) > 0 {
           <div><b class="figure">{money(ledger.amount(part))}</b> " {part.name}"</div>

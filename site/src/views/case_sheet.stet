@@ -38,8 +38,8 @@ pub view CaseSheet(case: Case) {
       <div class="stack">
         <section class="panel stack" id="money">
           <h3>"The money"</h3>
-          <MoneyBar cases={[case]}/>
-          <MoneyParts cases={[case]}/>
+          <MoneyBar totals={case.totals()}/>
+          <MoneyParts totals={case.totals()}/>
         </section>
         if case.dispute.standing.phase.is_ours { <Worth case={case}/> }
       </div>
@@ -88,7 +88,7 @@ view EditButtons(case: Case) {
   <IconButton label="Edit this case" icon={icons.pencil} on.click={@is_editing = true}/>
   <IconButton label="Delete this case" icon={icons.trash_2} on.click={delete()}/>
   if @is_editing {
-    <DisputeForm case={case} on.close={@is_editing = false}/>
+    <DisputeForm key={case.id} case={copy case} on.close={@is_editing = false}/>
   }
 }
 

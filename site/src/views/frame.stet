@@ -43,7 +43,11 @@ view NavLink(to: Href, label: Str, icon: Drawing) {
 
 view Tools() {
   <div class="row">
-    <IconButton label="Find a case or a command" icon={icons.search} on.click={commands.run(:find)}/>
+    <IconButton
+      label="Find a case or a command"
+      icon={icons.search}
+      on.click={commands.run(:find)}
+    />
     <IconButton
       label="Undo the last change"
       icon={icons.undo_2}

@@ -8,7 +8,7 @@ import time { Date }
 import extra/data_table { DataTable, column }
 import ../rules/dispute { DisputeId }
 import ../rules/ledger { Part, Usd }
-import ../rules/overview { Case }
+import ../rules/overview { Case, totals_of }
 import ../store
 import ./badges { CaseLink }
 import ./frame { Frame }
@@ -48,7 +48,7 @@ view LedgerScreen() at "/ledger" in Frame {
     @columns,
     default_sort: "-received",
   )
-  live shown = @table.matching_rows().filter_map(line => store.find(line.id))
+  live totals = totals_of(@table.matching_rows().filter_map(line => store.find(line.id)))
 
   <title>"Ledger · Dispute Desk"</title>
   <main class="flow">
@@ -62,8 +62,8 @@ view LedgerScreen() at "/ledger" in Frame {
       </button>
     </header>
     <div class="panel stack" id="totals">
-      <MoneyParts cases={@shown} is_across={true}/>
-      if not @shown.is_empty() { <MoneyBar cases={@shown}/> }
+      <MoneyParts totals={@totals} is_across={true}/>
+      if @totals.disputed > 0 { <MoneyBar totals={@totals}/> }
     </div>
     <div class="panel">
       <DataTable table={@table} label="Cases" empty="There are no disputes yet.">

@@ -1,32 +1,29 @@
 // The five parts of a disputed amount, drawn to scale.
-import ../rules/ledger { Part }
-import ../rules/overview { Case, total }
+import ../rules/ledger { Part, Totals }
 import ./words { money }
 
-pub view MoneyBar(cases: [Case]) {
-  disputed = cases.sum(case => case.dispute.facts.amount)
-
+pub view MoneyBar(totals: Totals) {
   <div class="money-bar" aria-hidden="true">
-    for part in Part.all if total(cases, part) > 0 {
+    for part in Part.all if totals.amount(part) > 0 {
       <div
         class="part-{part.name}"
-        style.width="{F64(total(cases, part).units) * 100.0 / F64(disputed.units)}%"
+        style.width="{F64(totals.amount(part).units) * 100.0 / F64(totals.disputed.units)}%"
       ></div>
     }
   </div>
 }
 
-pub view MoneyParts(cases: [Case], is_across: Bool = false) {
+pub view MoneyParts(totals: Totals, is_across: Bool = false) {
   <dl class="parts" class.across={is_across}>
     for part in Part.all {
-      <div class="part-{part.name}" class.muted={total(cases, part) == 0}>
+      <div class="part-{part.name}" class.muted={totals.amount(part) == 0}>
         <dt>{part.label}</dt>
-        <dd class="figure">{money(total(cases, part))}</dd>
+        <dd class="figure">{money(totals.amount(part))}</dd>
       </div>
     }
     <div class="whole">
       <dt>"Disputed"</dt>
-      <dd class="figure">{money(cases.sum(case => case.dispute.facts.amount))}</dd>
+      <dd class="figure">{money(totals.disputed)}</dd>
     </div>
   </dl>
 }

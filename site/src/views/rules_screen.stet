@@ -20,7 +20,9 @@ view RulesScreen() at "/rules" in Frame {
       </hgroup>
     </header>
     <ReasonTable/>
-    <div class="columns"><div class="wide"><KindTable/></div><div class="stack"><UsualWeek/><Backups/></div></div>
+    <div class="columns">
+      <div class="wide"><KindTable/></div><div class="stack"><UsualWeek/><Backups/></div>
+    </div>
   </main>
 }
 

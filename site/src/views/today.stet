@@ -1,7 +1,7 @@
 // The first screen: what to work on today, what can wait, and who has the rest.
 import locale
 import ../rules/hours { DayMinutes }
-import ../rules/overview { total }
+import ../rules/overview { totals_of }
 import ../rules/weighing { minutes_spent }
 import ../store
 import ./badges { CaseLink, DeadlineBadge }
@@ -63,12 +63,12 @@ view Figures() {
     />
     <Figure
       label="Your turn"
-      value={money(total(ours, :open))}
+      value={money(totals_of(ours).amount(:open))}
       note="open in {ours.size.with_noun("case", "cases")}"
     />
     <Figure
       label="With others"
-      value={money(total(theirs, :open))}
+      value={money(totals_of(theirs).amount(:open))}
       note="open in {theirs.size.with_noun("case", "cases")}"
     />
   </dl>
