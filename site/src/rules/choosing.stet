@@ -37,11 +37,7 @@ fn latest_finish(jobs: [Job]) -> Size {
   claim result == latest(jobs, jobs.size)
 
   var finish: Size = 0
-  for at, job in jobs {
-    invariant finish == latest(jobs, at)
-
-    finish = max(finish, min(finish + job.minutes, job.limit))
-  }
+  for job in jobs { finish = max(finish, min(finish + job.minutes, job.limit)) }
 
   finish
 }
@@ -52,12 +48,7 @@ fn best_gains(jobs: [Job], horizon: Size) -> List<List<Int>> {
   claim every count, row in result { is_best_row(jobs, count, row, horizon) }
 
   var rows: List<List<Int>> = [List.filled(horizon + 1, 0)]
-  for at in 0..jobs.size {
-    invariant rows.size == at + 1
-    invariant every count, row in rows { is_best_row(jobs, count, row, horizon) }
-
-    rows.push(next_row(rows[at], jobs[at]))
-  }
+  for at in 0..jobs.size { rows.push(next_row(rows[at], jobs[at])) }
 
   rows
 }

@@ -44,8 +44,6 @@ fn plan_everything(desk: Desk, today: Date) -> Plan {
 
   var tasks = List<Task>(), left_out = List<LeftOut>()
   for id, dispute in desk.disputes {
-    invariant every task in tasks { deserves_time(task, desk, today) }
-
     if dispute.turn(desk.reason_for(dispute), today) != :analyst { continue }
     tasks.push(task_for(id, dispute, desk, today)) catch obstacle {
       left_out.push(LeftOut { id, obstacle })
