@@ -65,3 +65,19 @@ test "only the latest decisions have cards, but the heading counts them all" {
   expect column(tab, :decided) == List.filled_by(12, age => "Shop {age}")
   expect tab.is_visible("$130.00 won") and tab.is_visible("The rest are in the ledger")
 }
+
+test "a case that has its evidence can be dragged to Answered, to Escalated and to a loss" {
+  var desk = busy_desk()
+  desk.change(1005, :take_back, march(1))
+  tab = open_desk(desk, address: "/board")
+  tab.resize(1400, 1200)
+  drag(tab, 1005, :answered)
+  tab.click("Mark as answered")
+  drag(tab, 1005, :escalated)
+  tab.click("Record the escalation")
+  expect column(tab, :escalated) == ["Hotel", "Piano"]
+  drag(tab, 1005, :decided)
+  tab.click("Nothing")
+  tab.click("Close the case")
+  expect tab.texts(css(".outcome div")) == ["$5,000.00 lost"]
+}

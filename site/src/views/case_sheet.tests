@@ -38,3 +38,16 @@ test "a note that's interrupted by Escape is kept, with its own case" {
   tab.click("Cafe")
   expect tab.value("Notes") == "Call the courier"
 }
+
+test "notes on two cases are two steps for Undo" {
+  tab = open_desk(busy_desk())
+  for merchant in ["Cafe", "Rugs"] {
+    tab.click(merchant)
+    tab.type("Notes", "Called")
+    tab.click("Close")
+  }
+
+  tab.click("Undo the last change")
+  tab.click("Cafe")
+  expect tab.value("Notes") == "Called"
+}

@@ -18,6 +18,7 @@ test "ticking evidence completes a set, and uses up the day's time" {
   tab.click("Close")
   expect tab.is_visible("of 1 h 40 min left today")
   expect tab.attribute(css(".spent"), "data-tip") == "Done, 20 min"
+  expect tab.attribute(css("[data-tip='Hotel, 30 min']"), "style") == "width: 25%;"
   expect tab.texts(css(".worth .time")) == ["40 min", "30 min", "30 min of 1 h"]
 }
 

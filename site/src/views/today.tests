@@ -9,6 +9,8 @@ test "today's tasks come by deadline, each with its sum and its missing evidence
   tab = open_desk(busy_desk())
   expect tab.texts(css("#tasks .case-link")) == ["Cafe", "Hotel", "Bikes"]
   expect tab.texts(css("#tasks .deadline")) == ["Due today", "Due in 2 days", "Due in 5 days"]
+  expect tab.texts(css(".deadline.danger")) == ["Due today"]
+  expect tab.texts(css(".deadline.warning")) == ["Due in 2 days"]
   expect tab.texts(css(".worth strong")) == ["+$65.00", "+$430.00", "+$465.00"]
   expect tab.texts(css(".worth small"))
     == ["$100.00 × 80% − $15.00", "$700.00 × 70% − $60.00", "$800.00 × 60% − $15.00"]
