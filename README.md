@@ -24,7 +24,7 @@ Any change can be undone until the page is reloaded or another tab saves, and a 
 The claims are in site/src/rules, and cover calls that return.
 
 **Refunded, conceded, won, lost and open amounts add up to the disputed amount.**
-- Proved: this holds for every case and every total, and no part of a case is negative. A step moves just the amount that it names. A case is closed exactly when nothing is open.
+- Proved: this holds for every case and every total, and no part of a case is negative. A step moves just the amount that it names, and a decision loses the rest. A case is closed exactly when nothing is open.
 - Only tested: that taking a step back leaves the case as it was, and that a saved desk or a backup that doesn't add up is refused.
 
 **A case can't be answered without one complete set of acceptable evidence.**
@@ -33,7 +33,7 @@ The claims are in site/src/rules, and cover calls that return.
 
 **A case awaiting the other side never takes up planned hours.**
 - Proved: no day of the plan has time for a case that's with the shopper's bank, the card network or the merchant, or that's closed. No day is planned beyond its hours.
-- Only tested: when a case counts as being with the merchant, except that it's proved to be back on its last day.
+- Only tested: looking up a day's hours, and when a case counts as being with the merchant, except that it's proved to be back on its last day.
 
 **The plan is the best use of the time.**
 - Proved: given each case's minutes, its gain and the time before its deadline, the chosen cases all finish in time, and no other choice that's worked in the same order gains more.
