@@ -24,6 +24,7 @@ main.flow section { border-top: 0 }
   border: 1px solid var(--border);
   border-radius: 12px;
   padding: 1.1rem 1.25rem;
+  max-width: none;
 }
 
 /* Toasts stay clear of the buttons at the foot of a case. */

@@ -3,7 +3,7 @@ import ../rules/ledger { Amount }
 import ../rules/rulebook { Days, Effort, EvidenceSet, Kind, KindId, Reason, ReasonId, Rulebook }
 
 pub table StandardKind | title: Str                       | minutes: Effort {
-  receipt              | "Receipt or invoice"             | 5
+  receipt              | "Receipt"                        | 5
   secure_check         | "3-D Secure record"              | 10
   address_match        | "Address and CVV match"          | 10
   device_history       | "Earlier orders from the device" | 35

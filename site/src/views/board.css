@@ -1,5 +1,5 @@
 main.flow { max-width: 110rem }
-input[type="search"] { width: min(18rem, 100%) }
+input[type="search"] { flex: none; width: min(18rem, 100%) }
 
 .board { display: grid; grid-template-columns: repeat(5, minmax(14.5rem, 1fr)); gap: 0.6rem; overflow-x: auto; position: relative }
 .column { display: flex; flex-direction: column; gap: 0.5rem; padding: 0.5rem; border-radius: 12px; background: var(--tray) }
