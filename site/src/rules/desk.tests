@@ -38,3 +38,39 @@ test "a desk reads back as it was saved" (changes: List<CaseChange>) {
 
   expect json.try_decode<Desk>(json.encode(desk)) == desk
 }
+
+fn answered_desk() -> Desk {
+  var desk = Desk(small_book())
+  id = desk.add(facts_of(500.00, march(1)), 50, 100.00, march(1))
+  for kind in [receipt, tracking] { desk.change(id, :mark(kind, :in_hand(march(1))), march(1)) }
+  desk.change(id, :record(:answer, march(2)), march(2))
+  desk
+}
+
+// Saves the desk, changes the text as if by hand, and reads it back.
+fn tampered(desk: Desk, from: Str, to: Str) -> Desk? {
+  saved = json.encode(desk)
+  if not saved.contains(from) { panic("the test's edit changes nothing") }
+  json.try_decode<Desk>(saved.replace(from, to))
+}
+
+test "a saved case isn't read unless it stands where its history leads" {
+  expect tampered(answered_desk(), `"odds":50`, `"odds":60`) is not none
+  (from, to) = each(
+    (`"phase":"answered"`, `"phase":"gathering"`),
+    (`"phase":"answered"`, `"phase":"escalated"`),
+    (`"refunded":100.00,"conceded":0.00`, `"refunded":0.00,"conceded":100.00`),
+    (`"since":"2027-03-02"`, `"since":"2027-03-09"`),
+    (`"since":"2027-03-02"`, `"since":"2027-03-02","chase_on":"2027-03-05"`),
+    (`{"refund":100.00}`, `{"refund":99.99}`),
+    (`"step":"gather"`, `"step":"escalate"`),
+  )
+  expect tampered(answered_desk(), from, to) is none
+}
+
+// The sample desk, with every phase and step, as the page's first version saved it.
+const first_backup: [u8] = embed "golden/first_backup.json"
+
+test "a backup from the first version is still read" {
+  expect json.decode_saved<Desk>(first_backup).disputes.size == 16
+}

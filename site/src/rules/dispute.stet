@@ -33,6 +33,8 @@ pub type Dispute {
   pub odds: Odds,
   pub notes: Text = "",
 }
+  // A case stands just where its history leads, so a saved one that doesn't isn't read.
+  claim replay(@facts, @history) == @standing
   claim @standing.ledger.disputed == @facts.amount
   claim if follows_an_answer(@standing) {
     any entry in @history { entry.sent is not none }
@@ -136,9 +138,13 @@ pub fn Dispute.last_response(self) -> Response? {
 
 // Removes the latest entry of the history, as if its step had never been taken.
 pub fn Dispute.take_back(edit self) {
+  claim succeeds
+  claim @history == (old @history)[..max(0, old @history.size - 1)]
+  claim @facts == old @facts
+
   if @history.is_empty() { return }
   kept = @history.size - 1
-  @standing = replay(@facts, @history[..kept])
+  @standing = replay(@facts, @history[..kept]) else fail Refusal.history_conflict
   @history.truncate(kept)
 }
 
@@ -153,20 +159,56 @@ pub fn Dispute.correct(edit self, take facts: Facts, today: Date) {
     fail Refusal.already_answered
   }
 
-  @standing = replay(facts, @history)
+  @standing = replay(facts, @history) else fail Refusal.history_conflict
   @facts = facts
 }
 
-fn replay(facts: Facts, history: [Entry]) -> Standing {
-  claim if succeeds { result.ledger.disputed == facts.amount }
-  claim if succeeds and follows_an_answer(result) {
-    any entry in history { entry.step == :answer }
-  }
+// Returns where these steps lead, or none if one of them can't be taken.
+fn replay(facts: Facts, history: [Entry]) -> Standing? {
+  claim result == standing_after(facts, history)
 
-  var standing = Standing(facts.amount, facts.received)
-  for entry in history {
-    standing = standing.after(entry.step, entry.day) catch _ { fail Refusal.history_conflict }
+  var standing = Standing(facts.amount, facts.received) catch _ { return none }
+  for at, entry in history {
+    invariant standing_after(facts, history[..at]) == standing
+
+    standing = standing.after(entry.step, entry.day) catch _ { return none }
   }
 
   standing
+}
+
+spec fn standing_after(facts: Facts, history: [Entry]) -> Standing? {
+  claim if result is some(standing) { standing.ledger.disputed == facts.amount }
+  claim if result is some(standing) and follows_an_answer(standing) {
+    any entry in history { entry.step == :answer }
+  }
+
+  claim if result is some(standing) { agrees_with(standing, history) }
+
+  last = history.last() else return (Standing(facts.amount, facts.received) catch _ { return none })
+  before = try standing_after(facts, history[..history.size - 1])
+  before.after(last.step, last.day) catch _ { return none }
+}
+
+// This says what a history means without `Standing.after`, so that a slip there can't hide here.
+spec fn agrees_with(standing: Standing, history: [Entry]) -> Bool {
+  ledger = standing.ledger
+  answers = history.count(entry => entry.step == :answer)
+  escalations = history.count(entry => entry.step == :escalate)
+  ledger.refunded.units == history.sum(entry => entry.step.cents_to(:refunded))
+    and ledger.conceded.units == history.sum(entry => entry.step.cents_to(:conceded))
+    and ledger.won.units == history.sum(entry => entry.step.cents_to(:won))
+    and (ledger.lost == 0 or any entry in history { entry.step is :decide(_) })
+    and match standing.phase {
+      :received | :gathering => answers == 0 and escalations == 0
+      :answered => answers == 1 and escalations == 0
+      :escalated => answers == 1 and escalations == 1
+      :in_arbitration => answers == 2 and escalations == 1
+      :decided => ledger.open == 0
+    }
+}
+
+// Any case's stage and amounts are those that its history records, however the case was made.
+pub proof fn history_accounts_for(dispute: Dispute) {
+  claim agrees_with(dispute.standing, dispute.history)
 }

@@ -1,7 +1,7 @@
 // How far a dispute has got, and the steps that can take it further.
 import json { Json }
 import time { Date }
-import ./ledger { Amount, Ledger }
+import ./ledger { Amount, Ledger, Part }
 import ./refusal { Refusal }
 
 // The columns of the board.
@@ -62,7 +62,14 @@ pub fn Standing.new(amount: Amount, received: Date) -> Standing {
 }
 
 pub fn Standing.after(self, step: Step, day: Date) -> Standing {
+  claim succeeds == (phase_after(@phase, step) is not none and day >= @since and step.fits(@ledger))
   claim if succeeds { moves_money(step, @ledger, result.ledger) }
+
+  // Nothing but an answer, an escalation or the case's end restarts its clock.
+  claim if succeeds {
+    result.since
+      == if step is :answer | :escalate or result.phase == :decided { day } else { @since }
+  }
 
   next = phase_after(@phase, step) else fail Refusal.wrong_stage
   if day < @since { fail Refusal.too_early }
@@ -99,4 +106,20 @@ spec fn moves_money(step: Step, before: Ledger, after: Ledger) -> Bool {
     and after.conceded == before.conceded + (if step is :concede(amount) { amount } else { 0 })
     and after.won == before.won + (if step is :decide(won) { won } else { 0 })
     and (if step is :decide(_) { after.open == 0 } else { after.lost == before.lost })
+}
+
+pub spec fn Step.fits(self, ledger: Ledger) -> Bool {
+  match self {
+    :refund(amount) | :concede(amount) => 0 < amount <= ledger.open
+    :decide(won) => won <= ledger.open
+    :gather | :ask_merchant(_) | :answer | :escalate => true
+  }
+}
+
+pub spec fn Step.cents_to(self, part: Part) -> Int {
+  match (self, part) {
+    (:refund(amount), :refunded) | (:concede(amount), :conceded) | (:decide(amount), :won) =>
+      amount.units
+    else => 0
+  }
 }
