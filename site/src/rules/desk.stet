@@ -22,14 +22,26 @@ pub type Desk {
   pub readonly book: Rulebook,
   pub readonly disputes: Map<DisputeId, Dispute> = Map(),
   pub hours: Hours = Hours {},
-  pub samples: List<DisputeId> = [],  // These cases came with the page, to show what it does.
+  // These cases came with the page, to show what it does.
+  pub readonly samples: List<DisputeId> = [],
   last_id: DisputeId = 1000,
 }
   claim every id, dispute in @disputes {
     id <= @last_id and @book.reasons.has(dispute.facts.reason)
   }
+  // A new case is never taken for a sample, and a new kind of evidence is in no case's hands.
+  claim every id in @samples { id <= @last_id }
+  claim every _, dispute in @disputes {
+    every kind, _ in dispute.evidence.pieces { kind <= @book.last_id }
+  }
+  claim every method {
+    @book.reuses_no_id_of(old @book) and @last_id >= old @last_id
+  }
+  claim every method {
+    every id, _ in @disputes { (old @disputes).has(id) or id > old @last_id }
+  }
 
-pub Desk is Json
+pub Desk is Json { is_saved = true }
 
 pub fn Desk.new(take book: Rulebook) -> Desk { Desk { book } }
 
@@ -60,6 +72,7 @@ pub fn Desk.change(edit self, id: DisputeId, change: CaseChange, today: Date) {
     :take_back => dispute.take_back()
     :correct(facts) if not @book.reasons.has(facts.reason) => fail Refusal.gone
     :correct(facts) => dispute.correct(facts, today)
+    :mark(kind, _) | :annotate(kind, _) if not @book.kinds.has(kind) => fail Refusal.gone
     :mark(_, _) if not dispute.standing.phase.is_ours => fail Refusal.wrong_stage
     :mark(kind, status) => {
       // Working on its evidence moves a new case along the board.
@@ -71,6 +84,8 @@ pub fn Desk.change(edit self, id: DisputeId, change: CaseChange, today: Date) {
     :set_notes(notes) => dispute.notes = notes
   }
 }
+
+pub fn Desk.mark_all_as_samples(edit self) { @samples = @disputes.keys() }
 
 pub fn Desk.remove(edit self, ids: [DisputeId]) {
   @disputes.retain((id, _) => not ids.has(id))

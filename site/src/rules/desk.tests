@@ -1,4 +1,4 @@
-import ./helpers { facts_of, march, not_received, receipt, small_book, tracking }
+import ./helpers { facts_of, march, not_received, photo, receipt, small_book, tracking }
 
 fn desk_with_a_case() -> Desk {
   var desk = Desk(small_book())
@@ -73,4 +73,30 @@ const first_backup: [u8] = embed "golden/first_backup.json"
 
 test "a backup from the first version is still read" {
   expect json.decode_saved<Desk>(first_backup).disputes.size == 16
+}
+
+test "a first version's rulebook whose last id is too low is mended" {
+  var desk = json.decode<Desk>(first_backup.replace(`"last_id":19`, `"last_id":0`))
+  expect desk == json.decode<Desk>(first_backup)
+  desk.save_kind(none, Kind { name: "Chat", minutes: 5 })
+  expect desk.book.kind(1).name == "Receipt" and desk.book.kind(20).name == "Chat"
+}
+
+test "a saved desk that would use an id again isn't read" {
+  (from, to) = each(
+    (`"last_id":5`, `"last_id":0`),
+    (`"last_id":5`, `"last_id":4`),
+    (`"last_id":1001`, `"last_id":1000`),
+    (`"samples":[]`, `"samples":[1002]`),
+    (`"pieces":[[1,`, `"pieces":[[6,`),
+  )
+  expect tampered(answered_desk(), from, to) is none
+}
+
+test "evidence that isn't in the rulebook can't be ticked or given a reference" {
+  var desk = desk_with_a_case()
+  desk.remove_kind(photo)
+  kind = each(photo, 6)
+  expect desk.change(1001, :mark(kind, :in_hand(march(1))), march(1)) fails Refusal.gone
+  expect desk.change(1001, :annotate(kind, "a.png"), march(1)) fails Refusal.gone
 }

@@ -29,12 +29,43 @@ pub data Reason {
 pub type Rulebook {
   pub readonly kinds: Map<KindId, Kind> = Map(),
   pub readonly reasons: Map<ReasonId, Reason> = Map(),
-  last_id: Int = 0,
+  pub readonly last_id: Int = 0,
 }
   // allow(slow-guard): A rulebook has a few dozen reasons, each with a few small sets.
   claim every _, reason in @reasons { reason.uses_only(@kinds) }
+  claim every id, _ in @kinds { id <= @last_id }
+  claim every id, _ in @reasons { id <= @last_id }
+  claim every method { @reuses_no_id_of(old self) }
 
-pub Rulebook is Json
+pub Rulebook is Json {
+  version = 2
+
+  // The first version could save an entry whose adding had been undone, and so leave `last_id`
+  // below it. That mustn't cost the analyst the whole desk.
+  fn upgrade(take old: RulebookV1) -> Rulebook {
+    var last_id = old.last_id
+    for id, _ in old.kinds { last_id = max(last_id, id) }
+    for id, _ in old.reasons { last_id = max(last_id, id) }
+    Rulebook { kinds: old.kinds, reasons: old.reasons, last_id }
+  }
+}
+
+type RulebookV1 {
+  kinds: Map<KindId, Kind> = Map(),
+  reasons: Map<ReasonId, Reason> = Map(),
+  last_id: Int = 0,
+}
+  // allow(slow-guard): It's as small as a Rulebook.
+  claim every _, reason in @reasons { reason.uses_only(@kinds) }
+
+pub RulebookV1 is Json
+
+// Whatever is new has an id above all that were given out before, even to what's been removed.
+pub spec fn Rulebook.reuses_no_id_of(self, before: Rulebook) -> Bool {
+  @last_id >= before.last_id
+    and (every id, _ in @kinds { before.kinds.has(id) or id > before.last_id })
+    and (every id, _ in @reasons { before.reasons.has(id) or id > before.last_id })
+}
 
 pub fn Rulebook.new() -> Rulebook { Rulebook {} }
 
@@ -54,6 +85,16 @@ fn Reason.uses_only(self, kinds: Map<KindId, Kind>) -> Bool {
 
 // Adds the kind if it has no id yet.
 pub fn Rulebook.save_kind(edit self, id: KindId?, take kind: Kind) -> ignorable KindId {
+  claim fails == (id is some(given) and not old @kinds.has(given))
+  claim if fails { identical(self, old self) }
+  claim if succeeds {
+    result == (id else old @last_id + 1) and @kinds.get(result) == old kind
+  }
+
+  claim every other, kept in old @kinds { other == id or @kinds.get(other) == kept }
+  claim identical(@reasons, old @reasons)
+
+  if id is some(given) and not @kinds.has(given) { fail Refusal.gone }
   if id is none { @last_id += 1 }
   saved_id = id else @last_id
   @kinds[saved_id] = kind
@@ -62,6 +103,17 @@ pub fn Rulebook.save_kind(edit self, id: KindId?, take kind: Kind) -> ignorable 
 
 // Adds the reason if it has no id yet.
 pub fn Rulebook.save_reason(edit self, id: ReasonId?, take reason: Reason) -> ignorable ReasonId {
+  claim fails
+    == ((id is some(given) and not old @reasons.has(given)) or not (old reason).uses_only(@kinds))
+  claim if fails { identical(self, old self) }
+  claim if succeeds {
+    result == (id else old @last_id + 1) and @reasons.get(result) == old reason
+  }
+
+  claim every other, kept in old @reasons { other == id or @reasons.get(other) == kept }
+  claim identical(@kinds, old @kinds)
+
+  if id is some(given) and not @reasons.has(given) { fail Refusal.gone }
   if not reason.uses_only(@kinds) { fail Refusal.gone }
   if id is none { @last_id += 1 }
   saved_id = id else @last_id

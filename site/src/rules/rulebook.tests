@@ -19,3 +19,13 @@ test "a saved rulebook with an empty set or an unknown kind isn't read" {
   expect json.try_decode<Rulebook>(saved) == small_book()
   expect json.try_decode<Rulebook>(saved.replace("[1,3]", each("[]", "[1,99]"))) is none
 }
+
+test "saving a kind or a reason that has been removed doesn't bring its id back" {
+  var book = small_book()
+  (kind, reason) = (copy book.kind(photo), copy book.reason(not_received))
+  book.remove_kind(photo)
+  book.remove_reason(not_received)
+  id = each(photo, not_received, 6)
+  expect book.save_kind(id, kind) fails Refusal.gone
+  expect book.save_reason(id, reason) fails Refusal.gone
+}

@@ -65,13 +65,13 @@ fn build(today: Date) -> Desk {
     }
 
     id = desk.add(facts, sample.odds, 0, received)
-    desk.samples.push(id)
     for event in story_of(sample) {
       (change, day) = change_for(event, received, today)
       desk.change(id, change, day)
     }
   }
 
+  desk.mark_all_as_samples()
   desk
 }
 

@@ -1,4 +1,4 @@
-import test_tabs { css, role }
+import test_tabs { css, open_tab, role }
 import ./scenes { busy_desk, open_desk }
 
 with test_tabs
@@ -33,4 +33,15 @@ test "a weekday's usual time sets today's, and no other day's" {
   expect tab.texts(css("output")) == ["2 h 30 min", "2 h", "2 h", "2 h", "2 h", "0 min", "0 min"]
   tab.click("Today")
   expect tab.is_visible("of 2 h 30 min left today")
+}
+
+test "a kind that another tab has deleted isn't brought back by saving its form" {
+  tab = open_desk(busy_desk(), address: "/rules")
+  tab.click("Edit Photo")
+  other = open_tab("/rules")
+  other.click("Edit Photo")
+  other.click("Delete")
+  tab.click("Save")
+  expect tab.has_text(css("form"), "has been removed, perhaps in another tab")
+  expect other.texts(css("#kinds td:first-child")) == ["Receipt", "Tracking", "Signature"]
 }
