@@ -59,7 +59,7 @@ test "every task gets all its time by its deadline, and no case of ours is forgo
 
   listed = agenda.tasks.map(it => it.id) + agenda.left_out.map(it => it.id)
   for id, dispute in desk.disputes {
-    is_ours = dispute.turn(desk.reason_for(dispute), march(12)) == :analyst
+    is_ours = desk.turn_of(dispute, march(12)) == :analyst
     expect listed.count(other => other == id) == if is_ours { 1 } else { 0 }
   }
 }

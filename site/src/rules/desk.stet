@@ -1,7 +1,7 @@
 // Everything that's saved: the rulebook, the cases and the analyst's hours.
 import json { Json }
 import time { Date }
-import ./dispute { Dispute, DisputeId, Facts, Odds }
+import ./dispute { Dispute, DisputeId, Facts, Odds, Turn }
 import ./evidence { Status }
 import ./hours { Hours }
 import ./ledger { Amount }
@@ -47,6 +47,10 @@ pub fn Desk.new(take book: Rulebook) -> Desk { Desk { book } }
 
 pub fn Desk.reason_for(self, dispute: Dispute) -> read Reason { @book.reason(dispute.facts.reason) }
 
+pub fn Desk.turn_of(self, dispute: Dispute, today: Date) -> Turn {
+  dispute.turn(@reason_for(dispute), @hours, today)
+}
+
 // `refunded` is what the merchant had given back before the dispute came.
 pub fn Desk.add(
   edit self,
@@ -59,7 +63,10 @@ pub fn Desk.add(
 
   if not @book.reasons.has(facts.reason) { fail Refusal.gone }
   var dispute = Dispute(facts, odds, today)
-  if refunded > 0 { dispute.record(:refund(refunded), today, @book, today) }
+  if refunded > 0 {
+    dispute.record(:refund(refunded), today, @book, @hours, today)
+  }
+
   @last_id += 1
   @disputes[@last_id] = dispute
   @last_id
@@ -68,7 +75,7 @@ pub fn Desk.add(
 pub fn Desk.change(edit self, id: DisputeId, change: CaseChange, today: Date) {
   edit dispute = @disputes.get(id) else fail Refusal.gone
   match change {
-    :record(step, day) => dispute.record(step, day, @book, today)
+    :record(step, day) => dispute.record(step, day, @book, @hours, today)
     :take_back => dispute.take_back()
     :correct(facts) if not @book.reasons.has(facts.reason) => fail Refusal.gone
     :correct(facts) => dispute.correct(facts, today)
@@ -76,7 +83,10 @@ pub fn Desk.change(edit self, id: DisputeId, change: CaseChange, today: Date) {
     :mark(_, _) if not dispute.standing.phase.is_ours => fail Refusal.wrong_stage
     :mark(kind, status) => {
       // Working on its evidence moves a new case along the board.
-      if dispute.standing.phase == :received { dispute.record(:gather, today, @book, today) }
+      if dispute.standing.phase == :received {
+        dispute.record(:gather, today, @book, @hours, today)
+      }
+
       dispute.evidence.mark(kind, status)
     }
     :annotate(kind, note) => dispute.evidence.annotate(kind, note)

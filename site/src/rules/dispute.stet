@@ -2,6 +2,7 @@
 import json { Json }
 import time { Date }
 import ./evidence { Evidence, Response }
+import ./hours { Hours }
 import ./ledger { Amount }
 import ./refusal { Refusal }
 import ./rulebook { Reason, ReasonId, Rulebook }
@@ -65,11 +66,20 @@ pub fn Dispute.deadline(self, reason: Reason) -> Date? {
   @standing.since.plus_days(days)
 }
 
-pub fn Dispute.turn(self, reason: Reason, today: Date) -> Turn {
+// A case that came back on a day off could lapse before anyone saw it. Returns none if there's no
+// working day between `day` and the deadline.
+pub fn Dispute.latest_chase_date(self, reason: Reason, hours: Hours, day: Date) -> Date? {
+  hours.last_working_day(day, try @deadline(reason))
+}
+
+pub fn Dispute.turn(self, reason: Reason, hours: Hours, today: Date) -> Turn {
   claim (result is :analyst | :merchant) == (@standing.phase is :received | :gathering | :escalated)
+  claim (result == :merchant) == @is_with_merchant(reason, hours, today)
+  claim (result == :issuer) == (@standing.phase == :answered)
+  claim (result == :network) == (@standing.phase == :in_arbitration)
 
   match @standing.phase {
-    :gathering if @waits_for_merchant(reason, today) => :merchant
+    :gathering if @waits_for_merchant(reason, hours, today) => :merchant
     :received | :gathering | :escalated => :analyst
     :answered => :issuer
     :in_arbitration => :network
@@ -77,17 +87,37 @@ pub fn Dispute.turn(self, reason: Reason, today: Date) -> Turn {
   }
 }
 
-fn Dispute.waits_for_merchant(self, reason: Reason, today: Date) -> Bool {
+// The deadline and the hours may have changed since the day to chase was chosen.
+fn Dispute.waits_for_merchant(self, reason: Reason, hours: Hours, today: Date) -> Bool {
   // However long the merchant was given, the case is back with the analyst on its last day.
   claim if @deadline(reason) is some(deadline) and today >= deadline { not result }
 
   chase_on = @standing.chase_on else return false
+  today < chase_on
+    and not @evidence.is_enough_for(reason)
+    and @latest_chase_date(reason, hours, today) is not none
+}
+
+// The day to chase hasn't come, no set is complete, and a later day could still save the case.
+pub spec fn Dispute.is_with_merchant(self, reason: Reason, hours: Hours, today: Date) -> Bool {
+  chase_on = @standing.chase_on else return false
   deadline = @deadline(reason) else return false
-  today < chase_on and today < deadline and not @evidence.is_enough_for(reason)
+  @standing.phase == :gathering
+    and today < chase_on
+    and not @has_complete_set(reason)
+    and any later: Date {
+      today < later and later <= deadline and hours.minutes_on(later) > 0
+    }
+}
+
+pub spec fn Dispute.has_complete_set(self, reason: Reason) -> Bool {
+  any set in reason.sets {
+    every kind in set { @evidence.has(kind) }
+  }
 }
 
 // Records a step that was taken on `day`, which may be earlier than today.
-pub fn Dispute.record(edit self, step: Step, day: Date, book: Rulebook, today: Date) {
+pub fn Dispute.record(edit self, step: Step, day: Date, book: Rulebook, hours: Hours, today: Date) {
   spec rule = book.reason(old @facts.reason)
   claim if has_gone_out(old @standing, @standing) {
     any set in rule.sets {
@@ -99,6 +129,16 @@ pub fn Dispute.record(edit self, step: Step, day: Date, book: Rulebook, today: D
     day <= deadline
   }
 
+  // A case that's left with the merchant stays there until the day to chase it, and there's still a
+  // working day for it then.
+  claim if succeeds and step is :ask_merchant(chase_on) {
+    old @may_wait(rule, hours, day, chase_on) and every sooner: Date {
+      if sooner < chase_on and not @has_complete_set(rule) {
+        @is_with_merchant(rule, hours, sooner)
+      }
+    }
+  }
+
   claim if step == :answer and old @may_answer(rule, day, today) { succeeds }
   claim if succeeds { @standing == (old @standing).after(step, day) }
   claim if fails { identical(self, old self) }
@@ -106,6 +146,11 @@ pub fn Dispute.record(edit self, step: Step, day: Date, book: Rulebook, today: D
   reason = book.reason(@facts.reason)
   if day > today { fail Refusal.in_the_future }
   standing = @standing.after(step, day)
+  if step is :ask_merchant(chase_on) {
+    latest = @latest_chase_date(reason, hours, day) else fail Refusal.bad_chase_date
+    if chase_on <= day or chase_on > latest { fail Refusal.bad_chase_date }
+  }
+
   var sent: Response? = none
   if step == :answer {
     if @deadline(reason) is some(deadline) and day > deadline { fail Refusal.past_deadline }
@@ -125,6 +170,13 @@ spec fn Dispute.may_answer(self, reason: Reason, day: Date, today: Date) -> Bool
     and any set in reason.sets {
       every kind in set { @evidence.has(kind) }
     }
+}
+
+spec fn Dispute.may_wait(self, reason: Reason, hours: Hours, day: Date, chase_on: Date) -> Bool {
+  deadline = @deadline(reason) else return false
+  day < chase_on and any later: Date {
+    chase_on <= later and later <= deadline and hours.minutes_on(later) > 0
+  }
 }
 
 // Whether the case has passed to the other side, by whatever step.

@@ -10,13 +10,13 @@ fn ready() -> Dispute {
 }
 
 fn take_step(edit dispute: Dispute, step: Step, day: Int) {
-  dispute.record(step, march(day), small_book(), march(30))
+  dispute.record(step, march(day), small_book(), Hours {}, march(30))
 }
 
 fn state_on(dispute: Dispute, day: Int) -> (Turn, Date?) {
   book = small_book()
   reason = book.reason(not_received)
-  (dispute.turn(reason, march(day)), dispute.deadline(reason))
+  (dispute.turn(reason, Hours {}, march(day)), dispute.deadline(reason))
 }
 
 test "the turn and the deadline follow the case" {
@@ -46,10 +46,22 @@ test "a case comes back from the merchant on the day to chase, its last day, or 
   var dispute = fresh()
   take_step(edit dispute, :ask_merchant(march(5)), 1)
   expect (state_on(dispute, 4).0, state_on(dispute, 5).0) == (:merchant, :analyst)
-  take_step(edit dispute, :ask_merchant(march(25)), 5)
+  take_step(edit dispute, :ask_merchant(march(11)), 5)
   expect (state_on(dispute, 10).0, state_on(dispute, 11).0) == (:merchant, :analyst)
   dispute.evidence = ready().evidence
   expect state_on(dispute, 6).0 == :analyst
+}
+
+test "the day to chase is from tomorrow to the last working day before the deadline" {
+  // It's due on Sunday the 14th.
+  var dispute = Dispute(facts_of(100.00, march(4)), 50, march(4))
+  expect take_step(
+    edit dispute,
+    :ask_merchant(march(each(3, 4, 13, 14, 25))),
+    4,
+  ) fails Refusal.bad_chase_date
+  expect take_step(edit dispute, :ask_merchant(march(13)), 12) fails Refusal.bad_chase_date
+  expect take_step(edit dispute, :ask_merchant(march(each(5, 6, 12))), 4) succeeds
 }
 
 test "taking a step back leaves the case as it was" (steps: List<Step>) {

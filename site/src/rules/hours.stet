@@ -24,5 +24,12 @@ pub fn Hours.minutes_after(self, day: Date, last: Date) -> Size {
 
 // Returns the last day after `day`, and up to `last`, that has any time.
 pub fn Hours.last_working_day(self, day: Date, last: Date) -> Date? {
+  claim if result is some(found) { day < found and found <= last and @minutes_on(found) > 0 }
+  claim every other: Date {
+    if day < other and other <= last and @minutes_on(other) > 0 {
+      result is some(found) and other <= found
+    }
+  }
+
   day.through(last).last_where(other => other > day and @minutes_on(other) > 0)
 }

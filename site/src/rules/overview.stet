@@ -17,7 +17,7 @@ pub fn list_cases(desk: Desk, today: Date) -> List<Case> {
       id,
       dispute,
       reason,
-      turn: dispute.turn(reason, today),
+      turn: desk.turn_of(dispute, today),
       deadline: dispute.deadline(reason),
     }
   })

@@ -44,7 +44,7 @@ fn plan_everything(desk: Desk, today: Date) -> Plan {
 
   var tasks = List<Task>(), left_out = List<LeftOut>()
   for id, dispute in desk.disputes {
-    if dispute.turn(desk.reason_for(dispute), today) != :analyst { continue }
+    if desk.turn_of(dispute, today) != :analyst { continue }
     tasks.push(task_for(id, dispute, desk, today)) catch obstacle {
       left_out.push(LeftOut { id, obstacle })
     }
@@ -70,7 +70,8 @@ pub spec fn deserves_time(task: Task, desk: Desk, today: Date) -> Bool {
 spec fn is_analysts_turn(desk: Desk, id: DisputeId, today: Date) -> Bool {
   dispute = desk.disputes.get(id) else return false
   dispute.standing.phase is not :answered | :in_arbitration | :decided
-    and dispute.turn(desk.reason_for(dispute), today) == :analyst
+    and not dispute.is_with_merchant(desk.reason_for(dispute), desk.hours, today)
+    and desk.turn_of(dispute, today) == :analyst
 }
 
 fn task_for(id: DisputeId, dispute: Dispute, desk: Desk, today: Date) -> Task {

@@ -1,6 +1,7 @@
-import ./helpers { facts_of, march, receipt, small_book, tracking }
+import ./helpers { facts_of, march, not_received, receipt, small_book, tracking }
 import ./hours { Hours }
 import ./ledger { Amount }
+import ./rulebook { Reason }
 
 // Today is Friday the 12th. A case takes an hour, which is all that a weekday has, and is due ten
 // days after it came.
@@ -41,6 +42,7 @@ test "each case that's left out has its reason" {
 
 test "a case that's with the merchant gives up its place" {
   var desk = desk_of([(900.00, 14), (100.00, 14)])
+  desk.hours.usual[5] = 30  // With no time on Saturday, it couldn't be left until then.
   expect planned(desk) == [1001]
   desk.change(1001, :record(:ask_merchant(march(13)), march(12)), march(12))
   expect planned(desk) == [1002] and obstacles(desk).is_empty()
@@ -57,4 +59,22 @@ test "the hour that an answer took today isn't planned again" {
   expect planned(desk).is_empty() and obstacles(desk) == [(1002, :no_time)]
   desk.hours.exception = (march(12), 120)
   expect planned(desk) == [1002]
+}
+
+type Upset = shorter_deadline | earlier_receipt | monday_off
+
+test "a case is back from the merchant on Friday, if that has become its last working day" {
+  var desk = desk_of([(900.00, 15)])
+  desk.change(1001, :record(:ask_merchant(march(15)), march(8)), march(8))
+  expect planned(desk).is_empty()
+  match each(Upset.shorter_deadline, :earlier_receipt, :monday_off) {
+    :shorter_deadline => desk.save_reason(not_received, Reason {
+      ..copy desk.book.reason(not_received),
+      days_to_answer: 9,
+    })
+    :earlier_receipt => desk.change(1001, :correct(facts_of(900.00, march(4))), march(12))
+    :monday_off => desk.hours.usual[0] = 0
+  }
+
+  expect planned(desk) == [1001]
 }

@@ -9,6 +9,7 @@ pub table Refusal     | message: Str {
   gone                | "Something that this needs has been removed, perhaps in another tab."
   in_the_future       | "That date hasn't come yet."
   past_deadline       | "The deadline had passed by that date."
+  bad_chase_date      | "Chase it after today, and no later than the last working day before it's due."
   already_answered    | "The reason and the date received can't change once the case has been answered."
   history_conflict    | "What's already recorded in the case's history doesn't fit that amount or date."
   reason_in_use       | "A case has this reason, so it can't be removed."

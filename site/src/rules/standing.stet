@@ -71,6 +71,16 @@ pub fn Standing.after(self, step: Step, day: Date) -> Standing {
       == if step is :answer | :escalate or result.phase == :decided { day } else { @since }
   }
 
+  // A wait for the merchant outlasts a refund or a concession, and any other step ends it.
+  claim if succeeds and step is :ask_merchant(date) {
+    result.chase_on == date and result.phase == :gathering
+  }
+
+  claim if succeeds and step is :refund(_) | :concede(_) { result.chase_on == @chase_on }
+  claim if succeeds and step is :gather | :answer | :escalate | :decide(_) {
+    result.chase_on is none
+  }
+
   next = phase_after(@phase, step) else fail Refusal.wrong_stage
   if day < @since { fail Refusal.too_early }
   ledger = ledger_after(@ledger, step)

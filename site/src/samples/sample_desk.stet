@@ -94,5 +94,5 @@ test "the samples show every stage and every turn, on any day of the week" {
   desk = sample_desk(today)
   cases = desk.disputes.values()
   expect Set.of(cases.map(it => it.standing.phase)).size == 6
-  expect Set.of(cases.map(it => it.turn(desk.reason_for(it), today))).size == 5
+  expect Set.of(cases.map(it => desk.turn_of(it, today))).size == 5
 }

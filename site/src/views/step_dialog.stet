@@ -85,9 +85,8 @@ view AmountField(label: Str, open: Amount, is_outcome: Bool, edit amount: Amount
   </div>
 }
 
-// A case that came back on a day off could lapse before anyone saw it.
 pub fn latest_chase_date(case: Case) -> Date? {
-  store.desk.hours.last_working_day(store.today, try case.deadline)
+  case.dispute.latest_chase_date(case.reason, store.desk.hours, store.today)
 }
 
 fn usual_chase_date(case: Case) -> Date? {
