@@ -48,6 +48,8 @@ fn follows_an_answer(standing: Standing) -> Bool {
 }
 
 pub fn Dispute.new(take facts: Facts, odds: Odds, today: Date) -> Dispute {
+  claim succeeds == (old facts.received <= today and old facts.amount > 0)
+
   if facts.received > today { fail Refusal.in_the_future }
   Dispute { standing: Standing(facts.amount, facts.received), facts, odds }
 }
@@ -140,7 +142,9 @@ pub fn Dispute.record(edit self, step: Step, day: Date, book: Rulebook, hours: H
   }
 
   claim if step == :answer and old @may_answer(rule, day, today) { succeeds }
+  claim succeeds == old @may_record(step, day, rule, hours, today)
   claim if succeeds { @standing == (old @standing).after(step, day) }
+  claim if succeeds { @has_recorded(old self, step, day, book) }
   claim if fails { identical(self, old self) }
 
   reason = book.reason(@facts.reason)
@@ -161,15 +165,51 @@ pub fn Dispute.record(edit self, step: Step, day: Date, book: Rulebook, hours: H
   @standing = standing
 }
 
+// The history has one more entry, with the response if it's an answer. The standing follows from
+// the history, and nothing else has changed.
+pub spec fn Dispute.has_recorded(
+  self,
+  before: Dispute,
+  step: Step,
+  day: Date,
+  book: Rulebook,
+) -> Bool {
+  entry = @history.last() else return false
+  reason = book.reasons.get(@facts.reason) else return false
+  @history == before.history + [entry]
+    and entry.step == step
+    and entry.day == day
+    and (step != :answer
+      or (entry.sent is some(sent) and sent.is_made_of(before.evidence, reason, book)))
+    and @facts == before.facts
+    and @keeps_work_of(before)
+}
+
+pub spec fn Dispute.keeps_work_of(self, before: Dispute) -> Bool {
+  identical(@evidence, before.evidence) and @odds == before.odds and @notes == before.notes
+}
+
+pub spec fn Dispute.may_record(
+  self,
+  step: Step,
+  day: Date,
+  reason: Reason,
+  hours: Hours,
+  today: Date,
+) -> Bool {
+  day <= today and @standing.after(step, day) succeeds and match step {
+    :answer => @may_answer(reason, day, today)
+    :ask_merchant(chase_on) => @may_wait(reason, hours, day, chase_on)
+    :gather | :escalate | :refund(_) | :concede(_) | :decide(_) => true
+  }
+}
+
 spec fn Dispute.may_answer(self, reason: Reason, day: Date, today: Date) -> Bool {
-  deadline = @deadline(reason) else return false
   @standing.phase is :received | :gathering | :escalated
     and @standing.since <= day
     and day <= today
-    and day <= deadline
-    and any set in reason.sets {
-      every kind in set { @evidence.has(kind) }
-    }
+    and (if @deadline(reason) is some(deadline) { day <= deadline } else { true })
+    and @has_complete_set(reason)
 }
 
 spec fn Dispute.may_wait(self, reason: Reason, hours: Hours, day: Date, chase_on: Date) -> Bool {
@@ -185,14 +225,20 @@ spec fn has_gone_out(before: Standing, after: Standing) -> Bool {
 }
 
 pub fn Dispute.last_response(self) -> Response? {
+  claim (result is none) == every entry in @history { entry.step != :answer }
+  claim every at, entry in @history {
+    if entry.step == :answer and (every later in @history[at + 1..] { later.step != :answer }) {
+      result == entry.sent
+    }
+  }
+
   (try @history.last_where(entry => entry.step == :answer)).sent
 }
 
 // Removes the latest entry of the history, as if its step had never been taken.
 pub fn Dispute.take_back(edit self) {
   claim succeeds
-  claim @history == (old @history)[..max(0, old @history.size - 1)]
-  claim @facts == old @facts
+  claim @has_taken_back(old self)
 
   if @history.is_empty() { return }
   kept = @history.size - 1
@@ -200,9 +246,29 @@ pub fn Dispute.take_back(edit self) {
   @history.truncate(kept)
 }
 
+pub spec fn Dispute.has_taken_back(self, before: Dispute) -> Bool {
+  @history == before.history[..max(0, before.history.size - 1)]
+    and @facts == before.facts
+    and @keeps_work_of(before)
+}
+
+pub proof fn taking_back_undoes(
+  before: Dispute,
+  after: Dispute,
+  undone: Dispute,
+  step: Step,
+  day: Date,
+  book: Rulebook,
+) {
+  require after.has_recorded(before, step, day, book) and undone.has_taken_back(after)
+  claim identical(undone, before)
+}
+
 pub fn Dispute.correct(edit self, take facts: Facts, today: Date) {
   // Otherwise a case could be answered under an easy reason, and then be given its real one.
   claim if follows_an_answer(@standing) { @facts.reason == old @facts.reason }
+  claim succeeds == (old self).may_correct(old facts, today)
+  claim if succeeds { @has_corrected(old self, old facts) }
   claim if fails { identical(self, old self) }
 
   if facts.received > today { fail Refusal.in_the_future }
@@ -213,6 +279,23 @@ pub fn Dispute.correct(edit self, take facts: Facts, today: Date) {
 
   @standing = replay(facts, @history) else fail Refusal.history_conflict
   @facts = facts
+}
+
+pub spec fn Dispute.may_correct(self, facts: Facts, today: Date) -> Bool {
+  keeps_terms = facts.reason == @facts.reason and facts.received == @facts.received
+  facts.received <= today
+    and (keeps_terms or every entry in @history { entry.sent is none })
+    and standing_after(facts, @history) is not none
+}
+
+// A new amount changes only what's open or lost.
+pub spec fn Dispute.has_corrected(self, before: Dispute, facts: Facts) -> Bool {
+  @facts == facts
+    and @history == before.history
+    and @standing.ledger.refunded == before.standing.ledger.refunded
+    and @standing.ledger.conceded == before.standing.ledger.conceded
+    and @standing.ledger.won == before.standing.ledger.won
+    and @keeps_work_of(before)
 }
 
 // Returns where these steps lead, or none if one of them can't be taken.

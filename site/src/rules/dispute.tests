@@ -1,4 +1,4 @@
-import ./helpers { facts_of, march, not_received, receipt, small_book, tracking }
+import ./helpers { facts_of, march, not_received, receipt, signature, small_book, tracking }
 
 // It's due on March 11.
 fn fresh() -> Dispute { Dispute(facts_of(100.00, march(1)), 50, march(1)) }
@@ -87,4 +87,29 @@ test "a correction has to fit what has already happened" {
     Facts { ..copy dispute.facts, reason: 8 },
     march(9),
   ) fails Refusal.already_answered
+}
+
+test "a corrected amount changes what was lost, and not what was refunded, conceded or won" {
+  var dispute = ready()
+  for step in [Step.refund(10.00), :concede(20.00), :answer, :decide(30.00)] {
+    take_step(edit dispute, step, 2)
+  }
+
+  dispute.correct(facts_of(65.00, march(1)), march(9))
+  ledger = copy dispute.standing.ledger
+  expect [ledger.refunded, ledger.conceded, ledger.won, ledger.lost] == [10.00, 20.00, 30.00, 5.00]
+  expect dispute.correct(facts_of(59.99, march(1)), march(9)) fails Refusal.history_conflict
+  expect dispute.correct(facts_of(65.00, march(2)), march(9)) fails Refusal.already_answered
+}
+
+test "an answer and a reply each keep the evidence that they were sent with" {
+  var dispute = ready()
+  for step in [Step.answer, :escalate] { take_step(edit dispute, step, 2) }
+  dispute.evidence.mark(tracking, :missing)
+  dispute.evidence.mark(signature, :in_hand(march(3)))
+  take_step(edit dispute, :answer, 3)
+  sent = dispute.history.filter_map(entry => entry.sent)
+  expect sent.map(it => it.exhibits.map(exhibit => exhibit.name).join(" "))
+    == ["Receipt Tracking", "Receipt Signature"]
+  expect dispute.last_response() == sent[1]
 }

@@ -24,12 +24,20 @@ pub fn Evidence.has(self, kind: KindId) -> Bool {
 pub fn Evidence.mark(edit self, kind: KindId, status: Status) {
   claim @has(kind) == (status is :in_hand(_))
   claim every other: KindId { other == kind or @has(other) == old @has(other) }
+  claim @is_with_piece(old self, kind, Piece { ..old @piece(kind), status })
 
   @pieces.get_or_insert(kind, Piece {}).status = status
 }
 
 pub fn Evidence.annotate(edit self, kind: KindId, note: Str) {
+  claim @is_with_piece(old self, kind, Piece { ..old @piece(kind), note })
+
   @pieces.get_or_insert(kind, Piece {}).note = note
+}
+
+pub spec fn Evidence.is_with_piece(self, before: Evidence, kind: KindId, piece: Piece) -> Bool {
+  @piece(kind) == piece
+    and every other: KindId { other == kind or @piece(other) == before.piece(other) }
 }
 
 pub fn Evidence.missing(self, set: EvidenceSet) -> List<KindId> {
@@ -76,6 +84,8 @@ pub fn Evidence.assemble(self, reason: Reason, book: Rulebook) -> Response {
     every exhibit in result.exhibits { @has(exhibit.kind) }
   }
 
+  claim if succeeds { result.is_made_of(self, reason, book) }
+
   set = reason.sets.first_where(set => set.all(kind => @has(kind)))
     else fail Refusal.evidence_incomplete
   extras =
@@ -91,4 +101,21 @@ pub fn Evidence.assemble(self, reason: Reason, book: Rulebook) -> Response {
 
 pub spec fn Response.covers(self, set: [KindId]) -> Bool {
   set.size <= @exhibits.size and every at, kind in set { @exhibits[at].kind == kind }
+}
+
+// It leads with a complete set, and has just the acceptable pieces that are in hand, each with its
+// name and reference.
+pub spec fn Response.is_made_of(self, evidence: Evidence, reason: Reason, book: Rulebook) -> Bool {
+  (any set in reason.sets { @covers(set) })
+    and (every exhibit in @exhibits {
+      evidence.has(exhibit.kind)
+        and reason.accepts(exhibit.kind)
+        and book.kinds.get(exhibit.kind)?.name == exhibit.name
+        and exhibit.note == evidence.piece(exhibit.kind).note
+    })
+    and every kind, _ in book.kinds {
+      if evidence.has(kind) and reason.accepts(kind) {
+        any exhibit in @exhibits { exhibit.kind == kind }
+      }
+    }
 }
