@@ -2,7 +2,7 @@
 import json { Json }
 import time { Date }
 import ./dispute { Dispute, DisputeId, Facts, Odds, Turn }
-import ./evidence { Status }
+import ./evidence { Piece, Status }
 import ./hours { Hours }
 import ./ledger { Amount }
 import ./refusal { Refusal }
@@ -40,6 +40,10 @@ pub type Desk {
   claim every method {
     every id, _ in @disputes { (old @disputes).has(id) or id > old @last_id }
   }
+  // Only `change` alters a case.
+  claim every method except [change] {
+    every id, dispute in old @disputes { not @disputes.has(id) or @disputes.get(id) == dispute }
+  }
 
 pub Desk is Json { is_saved = true }
 
@@ -60,6 +64,21 @@ pub fn Desk.add(
   today: Date,
 ) -> ignorable DisputeId {
   claim every id, dispute in old @disputes { @disputes.get(id) == dispute }
+  claim succeeds
+    == (@book.reasons.has(facts.reason)
+      and facts.received <= today
+      and facts.amount > 0
+      and refunded <= facts.amount)
+  claim if fails { identical(self, old self) }
+  claim if succeeds {
+    not (old @disputes).has(result)
+      and @disputes.get(result) is some(added)
+      and added.facts == facts
+      and added.odds == odds
+      and added.evidence.pieces.size == 0
+      and added.standing.ledger.refunded == refunded
+      and added.standing.ledger.open == facts.amount - refunded
+  }
 
   if not @book.reasons.has(facts.reason) { fail Refusal.gone }
   var dispute = Dispute(facts, odds, today)
@@ -73,6 +92,25 @@ pub fn Desk.add(
 }
 
 pub fn Desk.change(edit self, id: DisputeId, change: CaseChange, today: Date) {
+  claim succeeds == (old self).allows(id, change, today)
+  claim if fails { self == old self }
+  claim if succeeds {
+    (old @disputes).get(id) is some(before)
+      and @disputes.get(id) is some(after)
+      and does_just(change, before, after, @book, today)
+  }
+
+  claim every other: DisputeId {
+    other == id or @disputes.get(other) == (old @disputes).get(other)
+  }
+
+  claim identical(@book, old @book) and @hours == old @hours and @samples == old @samples
+
+  // This holds of any kind of change, including one that's added later.
+  claim if (old @disputes).get(id) is some(before) and @disputes.get(id) is some(after) {
+    change == :take_back or keeps_the_record(before, after, @book)
+  }
+
   edit dispute = @disputes.get(id) else fail Refusal.gone
   match change {
     :record(step, day) => dispute.record(step, day, @book, @hours, today)
@@ -95,9 +133,83 @@ pub fn Desk.change(edit self, id: DisputeId, change: CaseChange, today: Date) {
   }
 }
 
+spec fn Desk.allows(self, id: DisputeId, change: CaseChange, today: Date) -> Bool {
+  dispute = @disputes.get(id) else return false
+  reason = @book.reasons.get(dispute.facts.reason) else return false
+  match change {
+    :record(step, day) => dispute.may_record(step, day, reason, @hours, today)
+    :correct(facts) => @book.reasons.has(facts.reason) and dispute.may_correct(facts, today)
+    :mark(kind, _) => @book.kinds.has(kind)
+      and dispute.standing.phase is :received | :gathering | :escalated
+      and (dispute.standing.phase != :received or dispute.standing.since <= today)
+    :annotate(kind, _) => @book.kinds.has(kind)
+    :take_back | :set_odds(_) | :set_notes(_) => true
+  }
+}
+
+// A case's stage and amounts follow from its facts and its history, so this settles those too.
+spec fn does_just(
+  change: CaseChange,
+  before: Dispute,
+  after: Dispute,
+  book: Rulebook,
+  today: Date,
+) -> Bool {
+  match change {
+    :record(step, day) => after.has_recorded(before, step, day, book)
+    :take_back => after.has_taken_back(before)
+    :correct(facts) => after.has_corrected(before, facts)
+    :mark(_, _) | :annotate(_, _) | :set_odds(_) | :set_notes(_) =>
+      edits_just(change, before, after, today)
+  }
+}
+
+spec fn edits_just(change: CaseChange, before: Dispute, after: Dispute, today: Date) -> Bool {
+  starts_gathering = change is :mark(_, _) and before.standing.phase == :received
+  history_is_right = if starts_gathering {
+    after.history.last() is some(entry)
+      and after.history == before.history + [entry]
+      and entry.step == :gather
+      and entry.day == today
+  } else {
+    after.history == before.history
+  }
+
+  evidence_is_right = match change {
+    :mark(kind, status) => after.evidence.is_with_piece(before.evidence, kind, Piece {
+      ..before.evidence.piece(kind),
+      status,
+    })
+    :annotate(kind, note) => after.evidence.is_with_piece(before.evidence, kind, Piece {
+      ..before.evidence.piece(kind),
+      note,
+    })
+    else => identical(after.evidence, before.evidence)
+  }
+
+  history_is_right
+    and evidence_is_right
+    and after.facts == before.facts
+    and after.odds == (if change is :set_odds(odds) { odds } else { before.odds })
+    and after.notes == (if change is :set_notes(notes) { notes } else { before.notes })
+}
+
+// Nothing that has been recorded is altered, and no answer is added without a complete set.
+spec fn keeps_the_record(before: Dispute, after: Dispute, book: Rulebook) -> Bool {
+  reason = book.reasons.get(after.facts.reason) else return false
+  before.history.is_prefix_of(after.history)
+    and every at in before.history.size..after.history.size {
+      after.history[at].step != :answer or after.has_complete_set(reason)
+    }
+}
+
 pub fn Desk.mark_all_as_samples(edit self) { @samples = @disputes.keys() }
 
 pub fn Desk.remove(edit self, ids: [DisputeId]) {
+  claim every id: DisputeId {
+    if ids.has(id) { not @disputes.has(id) } else { @disputes.get(id) == (old @disputes).get(id) }
+  }
+
   @disputes.retain((id, _) => not ids.has(id))
   @samples.retain(id => not ids.has(id))
 }
