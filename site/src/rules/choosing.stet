@@ -85,7 +85,7 @@ pub spec fn minutes_of(jobs: [Job], picks: [Bool]) -> Int {
   minutes_of(jobs, picks[..last]) + (if picks[last] { jobs[last].minutes } else { 0 })
 }
 
-spec fn gain_of(jobs: [Job], picks: [Bool]) -> Int {
+pub spec fn gain_of(jobs: [Job], picks: [Bool]) -> Int {
   require picks.size <= jobs.size
 
   if picks.is_empty() { return 0 }

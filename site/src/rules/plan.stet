@@ -20,30 +20,78 @@ pub data Plan {
 
 pub fn make_plan(desk: Desk, today: Date) -> Plan {
   claim every task in result.tasks { deserves_time(task, desk, today) }
+  claim result.accounts_for(desk, today)
+  claim is_in_time(result.tasks, desk, today)
+
+  // No other choice of cases that can all be finished in time gains more, in whatever order.
+  claim every ids: List<DisputeId> {
+    is_no_better(
+      plan_everything(desk, today).tasks.filter(task => ids.has(task.id)),
+      result.tasks,
+      desk,
+      today,
+    )
+  }
 
   var plan = plan_everything(desk, today)
-  var candidates = replace(edit plan.tasks, [])
-  candidates.sort_by(task => (task.deadline, -task.gain.units))
-  picks = choosing.choose(jobs_for(candidates, desk, today))
-  for at, task in candidates {
-    invariant every chosen in plan.tasks { deserves_time(chosen, desk, today) }
+  spec unsorted = plan.tasks
+  sort_by_urgency(edit plan.tasks)
+  jobs = jobs_for(plan.tasks, desk, today)
+  picks = choosing.choose(jobs)
+  proof picks_carry_over(plan.tasks, jobs, picks, desk, today)
+  prove every ids: List<DisputeId> {
+    is_no_better(unsorted.filter(task => ids.has(task.id)), picked(plan.tasks, picks), desk, today)
+  } by {
+    best_picks_are_best_tasks(unsorted, plan.tasks, jobs, picks, ids, desk, today)
+  }
+
+  plan.keeping(picks)
+}
+
+fn sort_by_urgency(edit tasks: List<Task>) {
+  claim is_permutation(tasks, old tasks) and is_by_deadline(tasks)
+
+  tasks.sort_by(task => (task.deadline, -task.gain.units))
+}
+
+// The tasks that aren't picked are left out for lack of time.
+fn Plan.keeping(self, picks: [Bool]) -> Plan {
+  proved require picks.size == @tasks.size
+  claim result.tasks == picked(@tasks, picks)
+  claim every id: DisputeId { result.mentions(id) == @mentions(id) }
+  claim every left in result.left_out {
+    @left_out.has(left) or (left.obstacle == :no_time and any task in @tasks { task.id == left.id })
+  }
+
+  var tasks = List<Task>(), left_out = @left_out
+  for at, task in @tasks {
+    invariant tasks == picked(@tasks, picks[..at])
+    invariant every id: DisputeId {
+      tasks.count(it => it.id == id) + left_out.count(it => it.id == id)
+        == @tasks[..at].count(it => it.id == id) + @left_out.count(it => it.id == id)
+    }
 
     if picks[at] {
-      plan.tasks.push(task)
+      tasks.push(task)
     } else {
-      plan.left_out.push(LeftOut { id: task.id, obstacle: :no_time })
+      left_out.push(LeftOut { id: task.id, obstacle: :no_time })
     }
   }
 
-  plan
+  Plan { tasks, left_out }
 }
 
 // Returns the plan that there would be if time were no limit.
 fn plan_everything(desk: Desk, today: Date) -> Plan {
   claim every task in result.tasks { deserves_time(task, desk, today) }
+  claim result.accounts_for(desk, today)
+  claim every left in result.left_out { left.obstacle != :no_time }
 
   var tasks = List<Task>(), left_out = List<LeftOut>()
   for id, dispute in desk.disputes {
+    invariant every task in tasks { task.is_true_of(desk) }
+    invariant every left in left_out { left.is_true_of(desk, today) }
+
     if desk.turn_of(dispute, today) != :analyst { continue }
     tasks.push(task_for(id, dispute, desk, today)) catch obstacle {
       left_out.push(LeftOut { id, obstacle })
@@ -54,6 +102,8 @@ fn plan_everything(desk: Desk, today: Date) -> Plan {
 }
 
 fn jobs_for(tasks: [Task], desk: Desk, today: Date) -> List<Job> {
+  claim are_jobs_for(result, tasks, desk, today)
+
   left_today = minutes_left(desk, today)
   tasks.map(task => Job {
     minutes: task.work.minutes,
@@ -74,7 +124,72 @@ spec fn is_analysts_turn(desk: Desk, id: DisputeId, today: Date) -> Bool {
     and desk.turn_of(dispute, today) == :analyst
 }
 
+// Each case that's the analyst's turn is listed once, with its own figures or its real obstacle.
+pub spec fn Plan.accounts_for(self, desk: Desk, today: Date) -> Bool {
+  (every id: DisputeId {
+    @mentions(id) == if is_analysts_turn(desk, id, today) { 1 } else { 0 }
+  })
+    and (every task in @tasks { task.is_true_of(desk) })
+    and (every left in @left_out { left.is_true_of(desk, today) })
+}
+
+spec fn Plan.mentions(self, id: DisputeId) -> Int {
+  @tasks.count(task => task.id == id) + @left_out.count(left => left.id == id)
+}
+
+spec fn Task.is_true_of(self, desk: Desk) -> Bool {
+  dispute = desk.disputes.get(@id) else return false
+  reason = desk.book.reasons.get(dispute.facts.reason) else return false
+  dispute.deadline(reason) == @deadline
+    and stakes_of(dispute, reason).gain() == @gain
+    and work_for(dispute, desk.book) == @work
+}
+
+spec fn LeftOut.is_true_of(self, desk: Desk, today: Date) -> Bool {
+  dispute = desk.disputes.get(@id) else return false
+  reason = desk.book.reasons.get(dispute.facts.reason) else return false
+  is_live = dispute.deadline(reason) is some(deadline) and deadline >= today
+  is_worth_it = stakes_of(dispute, reason).gain() > 0
+  is_possible = work_for(dispute, desk.book) is not none
+  match @obstacle {
+    :past_deadline => not is_live
+    :not_worth_it => not is_worth_it
+    :no_evidence => not is_possible
+    :no_time => is_live and is_worth_it and is_possible
+  }
+}
+
+// Worked in this order, each task is finished by its deadline.
+pub spec fn is_in_time(tasks: [Task], desk: Desk, today: Date) -> Bool {
+  every at, task in tasks {
+    tasks[..at + 1].sum(it => it.work.minutes) <= minutes_until(task.deadline, desk, today)
+  }
+}
+
+// However the work is ordered or split, what's due by each deadline has to fit before it.
+spec fn could_be_in_time(tasks: [Task], desk: Desk, today: Date) -> Bool {
+  every task in tasks {
+    tasks.sum(it => if it.deadline <= task.deadline { it.work.minutes } else { 0 })
+      <= minutes_until(task.deadline, desk, today)
+  }
+}
+
+spec fn is_no_better(other: [Task], chosen: [Task], desk: Desk, today: Date) -> Bool {
+  not could_be_in_time(other, desk, today)
+    or other.sum(task => task.gain.units) <= chosen.sum(task => task.gain.units)
+}
+
+pub spec fn minutes_until(deadline: Date, desk: Desk, today: Date) -> Int {
+  minutes_left(desk, today) + desk.hours.minutes_after(today, deadline)
+}
+
 fn task_for(id: DisputeId, dispute: Dispute, desk: Desk, today: Date) -> Task {
+  proved require desk.disputes.get(id) is some(found) and identical(found, dispute)
+  claim if succeeds { result.is_true_of(desk) }
+  claim if fails obstacle {
+    obstacle != :no_time and LeftOut { id, obstacle }.is_true_of(desk, today)
+  }
+
   claim if succeeds {
     result.id == id and result.gain > 0 and result.deadline >= today
   }
@@ -89,4 +204,128 @@ fn task_for(id: DisputeId, dispute: Dispute, desk: Desk, today: Date) -> Task {
 
 pub fn minutes_left(desk: Desk, today: Date) -> Size {
   max(0, desk.hours.minutes_on(today) - minutes_spent(desk, today))
+}
+
+// The rest of this file carries what's proved of `choose` over to the plan.
+
+spec fn are_jobs_for(jobs: [Job], tasks: [Task], desk: Desk, today: Date) -> Bool {
+  jobs.size == tasks.size and every at, task in tasks {
+    jobs[at].minutes == task.work.minutes
+      and jobs[at].limit == minutes_until(task.deadline, desk, today)
+      and jobs[at].gain == task.gain.units
+  }
+}
+
+spec fn is_by_deadline(tasks: [Task]) -> Bool {
+  every later in 0..tasks.size {
+    every earlier in 0..=later { tasks[earlier].deadline <= tasks[later].deadline }
+  }
+}
+
+spec fn picked(tasks: [Task], picks: [Bool]) -> [Task] {
+  require picks.size <= tasks.size
+  claim every task in result { tasks.has(task) }
+
+  if picks.is_empty() { return [] }
+  last = picks.size - 1
+  if picks[last] {
+    picked(tasks, picks[..last]) + [tasks[last]]
+  } else {
+    picked(tasks, picks[..last])
+  }
+}
+
+proof fn picks_carry_over(tasks: [Task], jobs: [Job], picks: [Bool], desk: Desk, today: Date) {
+  require picks.size <= tasks.size and are_jobs_for(jobs, tasks, desk, today)
+  claim picked(tasks, picks).sum(task => task.work.minutes) == choosing.minutes_of(jobs, picks)
+  claim picked(tasks, picks).sum(task => task.gain.units) == choosing.gain_of(jobs, picks)
+  claim if choosing.is_on_time(jobs, picks) { is_in_time(picked(tasks, picks), desk, today) }
+
+  if not picks.is_empty() {
+    picks_carry_over(tasks, jobs, picks[..picks.size - 1], desk, today)
+  }
+}
+
+// Cases that could be in time in some order are in time in that of their deadlines.
+proof fn deadline_order_will_do(
+  tasks: [Task],
+  jobs: [Job],
+  picks: [Bool],
+  ids: [DisputeId],
+  desk: Desk,
+  today: Date,
+) {
+  require picks.size <= tasks.size
+    and are_jobs_for(jobs, tasks, desk, today)
+    and is_by_deadline(tasks)
+  require every at, is_picked in picks { is_picked == ids.has(tasks[at].id) }
+  require every task in tasks {
+    if ids.has(task.id) {
+      minutes_due(tasks, ids, task.deadline) <= minutes_until(task.deadline, desk, today)
+    }
+  }
+
+  claim choosing.is_on_time(jobs, picks)
+  claim choosing.minutes_of(jobs, picks)
+    == tasks[..picks.size].sum(task => if ids.has(task.id) { task.work.minutes } else { 0 })
+  claim choosing.gain_of(jobs, picks)
+    == tasks[..picks.size].sum(task => if ids.has(task.id) { task.gain.units } else { 0 })
+
+  if picks.is_empty() { return }
+  last = picks.size - 1
+  deadline_order_will_do(tasks, jobs, picks[..last], ids, desk, today)
+  prove choosing.minutes_of(jobs, picks)
+    == tasks[..picks.size].sum(task => if ids.has(task.id) { task.work.minutes } else { 0 })
+  prove choosing.minutes_of(jobs, picks)
+    == minutes_due(tasks[..picks.size], ids, tasks[last].deadline)
+  prove choosing.minutes_of(jobs, picks) <= minutes_due(tasks, ids, tasks[last].deadline)
+}
+
+spec fn minutes_due(tasks: [Task], ids: [DisputeId], deadline: Date) -> Int {
+  tasks.sum(task => if ids.has(task.id) and task.deadline <= deadline {
+    task.work.minutes
+  } else {
+    0
+  })
+}
+
+proof fn best_picks_are_best_tasks(
+  unsorted: [Task],
+  tasks: List<Task>,
+  jobs: [Job],
+  picks: [Bool],
+  ids: List<DisputeId>,
+  desk: Desk,
+  today: Date,
+) {
+  require is_permutation(tasks, unsorted) and is_by_deadline(tasks)
+  require picks.size == tasks.size and are_jobs_for(jobs, tasks, desk, today)
+  require every other: List<Bool> {
+    if other.size == jobs.size and choosing.is_on_time(jobs, other) {
+      choosing.gain_of(jobs, other) <= choosing.gain_of(jobs, picks)
+    }
+  }
+
+  claim is_no_better(unsorted.filter(task => ids.has(task.id)), picked(tasks, picks), desk, today)
+
+  other = unsorted.filter(task => ids.has(task.id))
+  if not could_be_in_time(other, desk, today) { return }
+  prove every task in tasks {
+    if ids.has(task.id) {
+      minutes_due(tasks, ids, task.deadline) <= minutes_until(task.deadline, desk, today)
+    }
+  } by {
+    prove other.has(task)
+    prove minutes_due(tasks, ids, task.deadline) == minutes_due(unsorted, ids, task.deadline)
+    prove minutes_due(unsorted, ids, task.deadline)
+      == other.sum(it => if it.deadline <= task.deadline { it.work.minutes } else { 0 })
+  }
+
+  other_picks = tasks.map(task => ids.has(task.id))
+  deadline_order_will_do(tasks, jobs, other_picks, ids, desk, today)
+  picks_carry_over(tasks, jobs, picks, desk, today)
+  prove choosing.gain_of(jobs, other_picks) <= choosing.gain_of(jobs, picks)
+  prove other.sum(task => task.gain.units)
+    == unsorted.sum(task => if ids.has(task.id) { task.gain.units } else { 0 })
+  prove other.sum(task => task.gain.units) == choosing.gain_of(jobs, other_picks)
 }
