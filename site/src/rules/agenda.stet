@@ -1,7 +1,9 @@
 // Lays the plan's tasks out over the days, so that each day gets no more than it has time for.
 import time { Date }
 import ./desk { Desk }
-import ./plan { LeftOut, Task, make_plan, minutes_left }
+import ./dispute { DisputeId }
+import ./hours
+import ./plan { LeftOut, Task, make_plan, minutes_left, minutes_until }
 
 // One day's share of a task.
 pub data Sitting { task: Task, minutes: Size, finishes: Bool }
@@ -15,6 +17,10 @@ pub type Day {
 
 pub fn Day.planned(self) -> Int { @sittings.sum(sitting => sitting.minutes) }
 
+spec fn Day.minutes_for(self, id: DisputeId) -> Int {
+  @sittings.sum(sitting => if sitting.task.id == id { sitting.minutes } else { 0 })
+}
+
 pub data Agenda { today: Day, coming: List<Day>, tasks: List<Task>, left_out: List<LeftOut> }
 
 pub fn make_agenda(desk: Desk, today: Date, days_ahead: Size) -> Agenda {
@@ -25,14 +31,51 @@ pub fn make_agenda(desk: Desk, today: Date, days_ahead: Size) -> Agenda {
 
   claim result.today.planned() <= desk.hours.minutes_on(today)
   claim every day in result.coming { day.planned() <= desk.hours.minutes_on(day.date) }
+  claim result.tasks == make_plan(desk, today).tasks
+  claim result.left_out == make_plan(desk, today).left_out
+  claim result.today.date == today
+  claim every at, day in result.coming { today.plus_days(at + 1) == day.date }
+  claim result.coming.size == days_ahead or today.plus_days(days_ahead) is none
+
+  // Today is full, unless the work runs out.
+  claim result.today.planned() == min(minutes_left(desk, today), minutes_of(result.tasks))
+
+  // By its deadline, each task has had just the time that it needs, and it gets none afterward.
+  claim every task in result.tasks {
+    if task.deadline == today { result.today.minutes_for(task.id) == task.work.minutes }
+  }
+
+  claim meets_deadlines(result.tasks, result.today, result.coming)
 
   proposal = make_plan(desk, today)
+  proof listed_once(proposal.tasks)
   first = fill_day(proposal.tasks, today, 0, minutes_left(desk, today))
   var coming = List<Day>(), worked = first.available
-  for ahead in 1..=days_ahead {
-    date = today.plus_days(ahead) else break
+  for passed in 0..days_ahead {
+    invariant coming.size == passed
+    invariant today.plus_days(coming.size) is some(last)
+      and worked == minutes_until(last, desk, today)
+    invariant every at, task in proposal.tasks {
+      first.minutes_for(task.id) + coming.sum(day => day.minutes_for(task.id))
+        == progress(proposal.tasks, at, worked)
+    }
+
+    invariant meets_deadlines(proposal.tasks, first, coming)
+
+    date = today.plus_days(passed + 1) else break
+    proof hours.adds_a_day(desk.hours, today, today.plus_days(passed) else today, date)
+    spec earlier = coming
     coming.push(fill_day(proposal.tasks, date, worked, desk.hours.minutes_on(date)))
     worked += desk.hours.minutes_on(date)
+    proof due_tasks_are_done(proposal.tasks, desk, today, date)
+    prove worked == minutes_until(date, desk, today)
+    prove every at, task in proposal.tasks {
+      first.minutes_for(task.id) + coming.sum(day => day.minutes_for(task.id))
+        == progress(proposal.tasks, at, worked)
+    }
+
+    prove finishes_what_is_due(proposal.tasks, first, coming, date)
+    proof one_more_day(proposal.tasks, first, earlier, coming[passed])
   }
 
   Agenda { today: first, coming, tasks: proposal.tasks, left_out: proposal.left_out }
@@ -41,12 +84,24 @@ pub fn make_agenda(desk: Desk, today: Date, days_ahead: Size) -> Agenda {
 // The tasks are laid end to end, and the day takes the stretch that follows the first `worked`
 // minutes.
 fn fill_day(tasks: [Task], date: Date, worked: Size, available: Size) -> Day {
+  proved require are_distinct(tasks)
   claim result.date == date and result.available == available
   claim every sitting in result.sittings { tasks.has(sitting.task) }
+  claim result.planned() == max(0, min(available, minutes_of(tasks) - worked))
+  claim every at, task in tasks {
+    result.minutes_for(task.id)
+      == progress(tasks, at, worked + available) - progress(tasks, at, worked)
+  }
 
   day_end = worked + available
   var sittings = List<Sitting>(), start = 0
-  for task in tasks {
+  for done, task in tasks {
+    invariant start == minutes_of(tasks[..done])
+    invariant every at, other in tasks {
+      sittings.sum(sitting => if sitting.task.id == other.id { sitting.minutes } else { 0 })
+        == if at < done { progress(tasks, at, day_end) - progress(tasks, at, worked) } else { 0 }
+    }
+
     invariant sittings.sum(sitting => sitting.minutes) == max(0, min(start, day_end) - worked)
 
     end = start + task.work.minutes
@@ -59,4 +114,62 @@ fn fill_day(tasks: [Task], date: Date, worked: Size, available: Size) -> Day {
   }
 
   Day { date, available, sittings }
+}
+
+spec fn minutes_of(tasks: [Task]) -> Int { tasks.sum(task => task.work.minutes) }
+
+spec fn meets_deadlines(tasks: [Task], first: Day, later: [Day]) -> Bool {
+  opaque
+  every at, day in later {
+    finishes_what_is_due(tasks, first, later[..at + 1], day.date)
+  }
+}
+
+spec fn finishes_what_is_due(tasks: [Task], first: Day, later: [Day], date: Date) -> Bool {
+  every task in tasks {
+    task.deadline > date
+      or first.minutes_for(task.id) + later.sum(day => day.minutes_for(task.id))
+        == task.work.minutes
+  }
+}
+
+// How much of the task at `at` is done after the first `worked` minutes.
+spec fn progress(tasks: [Task], at: Int, worked: Int) -> Int {
+  require 0 <= at < tasks.size
+
+  max(0, min(tasks[at].work.minutes, worked - minutes_of(tasks[..at])))
+}
+
+spec fn are_distinct(tasks: [Task]) -> Bool {
+  every later in 0..tasks.size {
+    every earlier in 0..later { tasks[earlier].id != tasks[later].id }
+  }
+}
+
+proof fn listed_once(tasks: [Task]) {
+  require every id: DisputeId { tasks.count(task => task.id == id) <= 1 }
+  claim are_distinct(tasks)
+
+  last = tasks.last() else return
+  prove tasks[..tasks.size - 1].count(task => task.id == last.id) == 0
+  listed_once(tasks[..tasks.size - 1])
+}
+
+proof fn due_tasks_are_done(tasks: [Task], desk: Desk, today: Date, date: Date) {
+  require plan.is_in_time(tasks, desk, today)
+  claim every at, task in tasks {
+    if task.deadline <= date {
+      progress(tasks, at, minutes_until(date, desk, today)) == task.work.minutes
+    }
+  } by {
+    hours.more_days_have_more_time(desk.hours, today, task.deadline, date)
+  }
+}
+
+proof fn one_more_day(tasks: [Task], first: Day, later: [Day], next: Day) {
+  require meets_deadlines(tasks, first, later)
+  require finishes_what_is_due(tasks, first, later + [next], next.date)
+  claim meets_deadlines(tasks, first, later + [next])
+
+  prove every at in 0..later.size { (later + [next])[..at + 1] == later[..at + 1] }
 }

@@ -19,6 +19,8 @@ pub fn Hours.minutes_on(self, day: Date) -> DayMinutes {
 
 // Adds up the minutes from the day after `day` to the end of `last`.
 pub fn Hours.minutes_after(self, day: Date, last: Date) -> Size {
+  claim if last <= day { result == 0 }
+
   day.through(last).sum(other => if other == day { 0 } else { @minutes_on(other) })
 }
 
@@ -32,4 +34,18 @@ pub fn Hours.last_working_day(self, day: Date, last: Date) -> Date? {
   }
 
   day.through(last).last_where(other => other > day and @minutes_on(other) > 0)
+}
+
+pub proof fn adds_a_day(hours: Hours, day: Date, last: Date, next: Date) {
+  require day <= last and next.day_number() == last.day_number() + 1
+  claim hours.minutes_after(day, next) == hours.minutes_after(day, last) + hours.minutes_on(next)
+
+  prove day.through(next) == day.through(last) + [next]
+}
+
+pub proof fn more_days_have_more_time(hours: Hours, day: Date, sooner: Date, later: Date) {
+  require sooner <= later
+  claim hours.minutes_after(day, sooner) <= hours.minutes_after(day, later)
+
+  prove day.through(sooner) == day.through(later)[..day.through(sooner).size]
 }
