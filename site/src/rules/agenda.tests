@@ -1,5 +1,5 @@
 import ./dispute { Odds }
-import ./helpers { facts_of, march, receipt, small_book, tracking }
+import ./helpers { facts_of, march, receipt, signature, small_book, tracking }
 import ./hours { Hours }
 import ./ledger
 import ./standing { Step }
@@ -62,4 +62,126 @@ test "every task gets all its time by its deadline, and no case of ours is forgo
     is_ours = desk.turn_of(dispute, march(12)) == :analyst
     expect listed.count(other => other == id) == if is_ours { 1 } else { 0 }
   }
+}
+
+// The rest of this file is a model of the plan, written from README.md and `small_book`'s figures.
+// Only `enter` and the test call the rules. Today is Friday the 12th, and a case may be up to a day
+// late.
+type Holding = missing | from_before | from_today | unavailable
+type Story = untouched | with_merchant | answered_today | escalated
+
+data Sketch {
+  dollars: u8,
+  odds: Odds,
+  age: Age,
+  is_half_refunded: Bool,
+  holdings: [Holding; 3],
+  story: Story,
+}
+
+type Sketches = List<Sketch> where it.size <= 6
+
+data Wanted { minutes: Int, due: Int, cents: Int }
+
+// These are for the receipt, the tracking and the signature.
+const gathering_minutes = [10, 20, 45]
+
+fn Sketch.cents(self) -> Int { 20_000 + Int(@dollars) * 200 }
+
+fn Sketch.has_answer(self) -> Bool {
+  @story == :escalated or (@story == :answered_today and @age <= 10)
+}
+
+// A case that's been answered has its receipt and its tracking.
+fn Sketch.holding(self, at: Size) -> Holding {
+  if @has_answer() and at < 2 { :from_before } else { @holdings[at] }
+}
+
+fn Sketch.minutes_for(self, held: Holding, kinds: [Size]) -> Int {
+  kinds.sum(at => if @holding(at) == held { gathering_minutes[at] } else { 0 })
+}
+
+fn Sketch.spent(self) -> Int {
+  // A case that's been escalated was answered on the day that it came.
+  was_sent_today = @has_answer() and (@story == :answered_today or @age == 0)
+  @minutes_for(:from_today, [0, 1, 2]) + if was_sent_today { 30 } else { 0 }
+}
+
+fn later_minutes(week: [ShortDay; 7], due: Int) -> Int {
+  var minutes = 0
+  for day in 13..=due { minutes += week[(day - 1) % 7] }
+  minutes
+}
+
+fn Sketch.is_waiting(self, week: [ShortDay; 7]) -> Bool {
+  @story == :with_merchant and later_minutes(week, 22 - @age) > 0
+}
+
+fn Sketch.wanted(self, week: [ShortDay; 7]) -> Wanted? {
+  due = if @story == :escalated { 17 - @age / 2 } else { 22 - @age }
+  if due < 12 or @story == :answered_today or @holding(0) == :unavailable { return none }
+  seconds = [1, 2].filter(at => @holding(at) != :unavailable)
+  gathering = try seconds.map(at => @minutes_for(:missing, [0, at])).min()
+  if @is_waiting(week) and gathering > 0 { return none }
+  open = if @is_half_refunded { @cents() / 2 } else { @cents() }
+  fee = if @story == :escalated { 200 * (100 - @odds) } else { 1_500 }
+  Wanted { minutes: gathering + 30, due, cents: open * @odds / 100 - fee }
+}
+
+// Tries every choice of cases in every order. `spare` is what's left of today, and may be
+// overdrawn.
+fn most_cents(wanted: [Wanted], spare: Int, week: [ShortDay; 7]) -> Int {
+  var most = 0
+  for at, next in wanted {
+    if next.minutes > spare + later_minutes(week, next.due) { continue }
+    most = max(
+      most,
+      next.cents + most_cents(wanted[..at] + wanted[at + 1..], spare - next.minutes, week),
+    )
+  }
+
+  most
+}
+
+fn enter(edit desk: Desk, sketch: Sketch, week: [ShortDay; 7]) {
+  (received, today) = (march(12 - sketch.age), march(12))
+  refunded = ledger.Usd.units(if sketch.is_half_refunded { sketch.cents() / 2 } else { 0 })
+  id = desk.add(facts_of(ledger.Usd.units(sketch.cents()), received), sketch.odds, refunded, today)
+  for at, kind in [receipt, tracking, signature] {
+    match sketch.holding(at) {
+      :missing => {}
+      :from_before => desk.change(id, :mark(kind, :in_hand(march(1))), today)
+      :from_today => desk.change(id, :mark(kind, :in_hand(today)), today)
+      :unavailable => desk.change(id, :mark(kind, :unavailable), today)
+    }
+  }
+
+  if sketch.story == :escalated {
+    desk.change(id, :record(:answer, received), today)
+    desk.change(id, :record(:escalate, march(12 - sketch.age / 2)), today)
+  } else if sketch.has_answer() {
+    desk.change(id, :record(:answer, today), today)
+  } else if sketch.is_waiting(week) {
+    desk.change(id, :record(:ask_merchant(march(13)), today), today)
+  }
+}
+
+test "the agenda gains as much as a model that tries every order" (
+  sketches: Sketches,
+  week: [ShortDay; 7],
+  time_today: u8,
+) {
+  var desk = desk_of([], week)
+  desk.hours.exception = (march(12), Int(time_today))
+  for sketch in sketches { enter(edit desk, sketch, week) }
+  agenda = make_agenda(desk, march(12), 10)
+  for task in agenda.tasks {
+    expect sketches[task.id - 1001].wanted(week)
+      == Wanted { minutes: task.work.minutes, due: task.deadline.day, cents: task.gain.units }
+  }
+
+  spare = max(0, Int(time_today) - sketches.sum(sketch => sketch.spent()))
+  wanted = sketches.filter_map(sketch => sketch.wanted(week))
+  expect agenda.today.available == spare
+  expect agenda.tasks.sum(task => task.gain.units) == most_cents(wanted, spare, week)
 }

@@ -58,6 +58,16 @@ pub fn Dispute.is_open(self) -> Bool { @standing.phase != :decided }
 
 // Returns the last day for whoever has the case, or none if it's closed.
 pub fn Dispute.deadline(self, reason: Reason) -> Date? {
+  claim if @standing.phase is :received | :gathering {
+    result == @facts.received.plus_days(reason.days_to_answer)
+  }
+
+  claim every entry in @history {
+    if @standing.phase == :escalated and entry.step == :escalate {
+      result == entry.day.plus_days(reason.days_to_reply)
+    }
+  }
+
   days = match @standing.phase {
     :received | :gathering => reason.days_to_answer
     :escalated => reason.days_to_reply
@@ -319,6 +329,13 @@ spec fn standing_after(facts: Facts, history: [Entry]) -> Standing? {
   }
 
   claim if result is some(standing) { agrees_with(standing, history) }
+  claim if result is some(standing) and standing.phase is :received | :gathering {
+    standing.since == facts.received
+  }
+
+  claim if result is some(standing) and standing.phase == :escalated {
+    every entry in history { entry.step != :escalate or entry.day == standing.since }
+  }
 
   last = history.last() else return (Standing(facts.amount, facts.received) catch _ { return none })
   before = try standing_after(facts, history[..history.size - 1])

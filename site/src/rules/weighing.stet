@@ -13,6 +13,11 @@ pub fn Stakes.gain(self) -> Usd { @recovery - @fee }
 pub fn stakes_of(dispute: Dispute, reason: Reason) -> Stakes {
   // Money that has been refunded or conceded is never counted on, and a fee is never a profit.
   claim result.gain() <= dispute.standing.ledger.open
+  claim is_share(result.recovery, dispute.standing.ledger.open, dispute.odds)
+  claim if dispute.standing.phase is :received | :gathering { result.fee == reason.answer_fee }
+  claim if dispute.standing.phase == :escalated {
+    is_share(result.fee, reason.arbitration_fee, 100 - dispute.odds)
+  }
 
   fee = if dispute.standing.phase.stage == :escalated {
     percent_of(reason.arbitration_fee, 100 - dispute.odds)
@@ -28,11 +33,30 @@ fn percent_of(amount: Amount, percent: Int) -> Usd {
   Usd.units((amount.units * percent + 50) / 100)
 }
 
+// Whether `share` is that percentage of `whole`, to within half a cent.
+spec fn is_share(share: Usd, whole: Amount, percent: Int) -> Bool {
+  -50 <= share.units * 100 - whole.units * percent <= 50
+}
+
 // `minutes` covers the evidence in `to_gather`, and writing the response.
 pub data Work { to_gather: List<KindId>, minutes: Size }
 
 // Returns none if no acceptable set can be completed.
 pub fn work_for(dispute: Dispute, book: Rulebook) -> Work? {
+  spec rule = book.reason(dispute.facts.reason)
+  claim (result is none) == every set in rule.sets {
+    any kind in set { dispute.evidence.piece(kind).status == :unavailable }
+  }
+
+  // Gathering what's listed completes a set, and none of it is in hand or out of reach.
+  claim if result is some(work) {
+    (any set in rule.sets {
+      every kind in set { dispute.evidence.has(kind) or work.to_gather.has(kind) }
+    })
+      and (every kind in work.to_gather { dispute.evidence.piece(kind).status == :missing })
+      and work.minutes >= rule.writing_minutes
+  }
+
   reason = book.reason(dispute.facts.reason)
   set = try dispute.evidence.quickest_set(reason, book)
   minutes = dispute.evidence.minutes_to_complete(set, book) + reason.writing_minutes
