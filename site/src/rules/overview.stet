@@ -2,7 +2,7 @@
 import time { Date }
 import ./desk { Desk }
 import ./dispute { Dispute, DisputeId, Turn }
-import ./ledger { Totals }
+import ./ledger { Part, Totals }
 import ./rulebook { Reason }
 import ./standing { Stage }
 
@@ -35,6 +35,11 @@ pub fn Case.is_waiting(self) -> Bool { @turn is :merchant | :issuer | :network }
 pub fn Case.totals(self) -> Totals { Totals().plus(@dispute.standing.ledger) }
 
 pub fn totals_of(cases: [Case]) -> Totals {
+  claim result.disputed.units == cases.sum(case => case.dispute.facts.amount.units)
+  claim every part: Part {
+    result.amount(part).units == cases.sum(case => case.dispute.standing.ledger.amount(part).units)
+  }
+
   var totals = Totals()
   for case in cases { totals = totals.plus(case.dispute.standing.ledger) }
   totals
