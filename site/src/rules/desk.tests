@@ -1,4 +1,6 @@
-import ./helpers { facts_of, march, not_received, photo, receipt, small_book, tracking }
+import ./helpers {
+  facts_of, first_backup, march, not_received, photo, receipt, small_book, tracking,
+}
 
 fn desk_with_a_case() -> Desk {
   var desk = Desk(small_book())
@@ -67,9 +69,6 @@ test "a saved case isn't read unless it stands where its history leads" {
   )
   expect tampered(answered_desk(), from, to) is none
 }
-
-// The sample desk, with every phase and step, as the page's first version saved it.
-const first_backup: [u8] = embed "golden/first_backup.json"
 
 test "a backup from the first version is still read" {
   expect json.decode_saved<Desk>(first_backup).disputes.size == 16

@@ -36,3 +36,6 @@ pub fn small_book() -> Rulebook {
 pub fn facts_of(amount: Amount, received: Date) -> Facts {
   Facts { merchant: "Acme", shopper: "Ann", reason: not_received, amount, received }
 }
+
+// The sample desk, with every phase and step, as the page's first version saved it.
+pub const first_backup: [u8] = embed "golden/first_backup.json"

@@ -1,4 +1,5 @@
 import test_tabs { BrowserTab, css, open_tab }
+import ../rules/helpers { first_backup }
 import ./scenes { busy_desk, open_desk }
 
 with test_tabs
@@ -28,6 +29,24 @@ test "a backup whose money doesn't add up is refused" {
   choose_backup(tab, json.encode(busy_desk()).replace(`"open":800.00`, `"open":900.00`))
   expect tab.is_visible("That file isn't a backup of a desk, or it's damaged.")
   expect saved_desk(tab) == busy_desk()
+}
+
+test "a backup that disagrees with its history, or would use an id again, is refused" {
+  tab = open_desk(busy_desk(), address: "/rules")
+  (from, to) = each((`"phase":"answered"`, `"phase":"gathering"`), (`"last_id":5`, `"last_id":0`))
+  choose_backup(tab, json.encode(busy_desk()).replace(from, to))
+  expect tab.is_visible("That file isn't a backup of a desk, or it's damaged.")
+  expect saved_desk(tab) == busy_desk()
+}
+
+test "a desk that the first version left in the browser opens, and can be changed" {
+  tab = open_tab("/")
+  tab.store(:unsent, "desk", first_backup.utf8_lossy().replace("Ember Coffee Gear", "Old Cafe"))
+  tab.reload()
+  tab.click("Time today: more")
+  tab.reload()
+  expect tab.texts(css("#tasks .case-link")).has("Old Cafe")
+  expect tab.texts(css("output")) == ["4 h 30 min"]
 }
 
 test "removing the samples keeps the analyst's own cases" {
