@@ -60,6 +60,7 @@ pub fn make_agenda(desk: Desk, today: Date, days_ahead: Size) -> Agenda {
         == progress(proposal.tasks, at, worked)
     }
 
+    // Each day so far has finished whatever was due by then.
     invariant meets_deadlines(proposal.tasks, first, coming)
 
     date = today.plus_days(passed + 1) else break
@@ -170,6 +171,4 @@ proof fn one_more_day(tasks: [Task], first: Day, later: [Day], next: Day) {
   require meets_deadlines(tasks, first, later)
   require finishes_what_is_due(tasks, first, later + [next], next.date)
   claim meets_deadlines(tasks, first, later + [next])
-
-  prove every at in 0..later.size { (later + [next])[..at + 1] == later[..at + 1] }
 }

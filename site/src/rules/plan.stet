@@ -66,10 +66,6 @@ fn Plan.keeping(self, picks: [Bool]) -> Plan {
   var tasks = List<Task>(), left_out = @left_out
   for at, task in @tasks {
     invariant tasks == picked(@tasks, picks[..at])
-    invariant every id: DisputeId {
-      tasks.count(it => it.id == id) + left_out.count(it => it.id == id)
-        == @tasks[..at].count(it => it.id == id) + @left_out.count(it => it.id == id)
-    }
 
     if picks[at] {
       tasks.push(task)
@@ -274,8 +270,6 @@ proof fn deadline_order_will_do(
   if picks.is_empty() { return }
   last = picks.size - 1
   deadline_order_will_do(tasks, jobs, picks[..last], ids, desk, today)
-  prove choosing.minutes_of(jobs, picks)
-    == tasks[..picks.size].sum(task => if ids.has(task.id) { task.work.minutes } else { 0 })
   prove choosing.minutes_of(jobs, picks)
     == minutes_due(tasks[..picks.size], ids, tasks[last].deadline)
   prove choosing.minutes_of(jobs, picks) <= minutes_due(tasks, ids, tasks[last].deadline)
