@@ -21,25 +21,42 @@ Any change can be undone until the page is reloaded or another tab saves, and a 
 
 ## The rules that it keeps
 
-The claims are in site/src/rules, and cover calls that return.
+The claims are in site/src/rules, and cover calls that return. What's "checked on reading" is checked at run time, whenever a saved desk or a backup is read, and one that fails is refused whole.
 
 **Refunded, conceded, won, lost and open amounts add up to the disputed amount.**
-- Proved: this holds for every case and every total, and no part of a case is negative. A step moves just the amount that it names, and a decision loses the rest. A case is closed exactly when nothing is open.
-- Only tested: that taking a step back leaves the case as it was, and that a saved desk or a backup that doesn't add up is refused.
+- Proved: this holds for every case and every total, and no part of a case is negative. Each part of a total is the sum of its cases'. A step moves just the amount that it names, and a decision loses the rest. A case is closed exactly when nothing is open.
+- Checked on reading: that each case adds up.
+
+**A case's stage and amounts are those that its history records.**
+- Proved: every case stands just where its steps lead. What's refunded, conceded and won is the sum of those steps, and an open case's stage matches its answers and escalations.
+- Proved: each change to a case does what it names and no more, except that marking evidence starts a new case's gathering. It leaves the other cases alone, and it's refused exactly when the claims' conditions say, and then changes nothing. Only taking a step back alters what's been recorded, and it exactly undoes that step. A correction keeps the history, and what was refunded, conceded and won. It can't change the reason or the date of a case that has been answered.
+- Checked on reading: that each case stands where its history leads. A file whose history has been rewritten to match is accepted.
 
 **A case can't be answered without one complete set of acceptable evidence.**
-- Proved: recording an answer, or a reply to an escalation, succeeds only if every piece of one of the reason's sets is in hand, and its date is no later than the deadline. One that's in turn, in time and has its evidence is never refused. An assembled response begins with a complete set, and lists nothing that isn't in hand. A set can't be empty.
-- Only tested: working out the deadline. A restored backup's past answers aren't judged again, since the rules may have changed.
+- Proved: no change to a case adds an answer, or a reply to an escalation, unless every piece of one of the reason's sets is in hand, and its date is no later than the deadline. That's counted from the day the case came, or was escalated. One that's in turn, in time and has its evidence is never refused. A set can't be empty.
+- Proved: the history keeps the response with its answer. It begins with a complete set, and lists just the acceptable pieces that were in hand, with their names and references.
+- Checked on reading: that each answer has a response. Its evidence and its deadline aren't judged again, since the rules may have changed.
+- Only tested: the date by which the other side is expected.
 
 **A case awaiting the other side never takes up planned hours.**
 - Proved: no day of the plan has time for a case that's with the shopper's bank, the card network or the merchant, or that's closed. No day is planned beyond its hours.
-- Only tested: looking up a day's hours, and when a case counts as being with the merchant, except that it's proved to be back on its last day.
+- Proved: the day to chase the merchant has to be after the day of asking, and no later than the case's last working day. A case that's been left is the merchant's turn exactly while that day hasn't come, no set is complete, and there's a working day after today by its deadline. Any step but a refund or a concession ends or replaces the wait.
+- Only tested: looking up a day's hours.
 
 **The plan is the best use of the time.**
-- Proved: given each case's minutes, its gain and the time before its deadline, the chosen cases all finish in time, and no other choice that's worked in the same order gains more.
-- Only tested: working out those three figures, that the order of the deadlines is the best order, and that each case's time is laid out before its deadline.
+- Proved: each case that's the analyst's turn is listed once, either as a task or as left out, and only for a reason that's true of it. The tasks all fit before their deadlines. No other choice of cases that would fit gains more, in any order. "There isn't time" means that a case wasn't in this best choice.
+- Proved: today is filled, unless the work runs out. A task that's due within the days shown gets just its minutes by its deadline, and none afterward.
+- Proved: a case's likely recovery and its fee are as described below, to the nearest cent. Gathering what a task lists would complete a set.
+- Only tested: that the gain is the one less the other, that the set is the quickest, and adding up a task's minutes, today's spent time and the time before a deadline. A plain model checks these on generated desks. That the nearest deadline comes first is also only tested.
 
-Everything that the screens show is only tested, and so are saving and Undo. It has been tried in Chromium alone.
+**An id is never used again.**
+- Proved: a new case, reason or kind of evidence gets an id above all that the desk has given to its like. So it replaces nothing, a new kind has no ticks, and a new case isn't taken for a sample. Saving a reason or a kind that's been removed is refused.
+- Checked on reading: that no id is above its counter. A rulebook that the page's first version saved has its counter raised instead, since that version could leave it too low.
+- Undo and restoring a backup replace the whole desk, counters included. So they bring back what was removed, and an id that they take away can be given again.
+
+Everything that the screens show is only tested, and so are which change each control asks for, saving and Undo. It has been tried in Chromium alone.
+
+Reading a case replays its history through `Standing.after`. So a stricter rule there could make saved desks unreadable, and belongs in `Dispute.record`.
 
 ## Where the brief was silent
 
@@ -47,7 +64,7 @@ Everything that the screens show is only tested, and so are saving and Undo. It 
 - The plan looks past today, so a small case that's due tonight goes before a large one that can wait. A case's work can be split between days. No time is held for cases that may come back.
 - Evidence that's ticked today, and responses that are sent today, use up today's time at their estimates.
 - Deadlines are in calendar days, and the last day counts. An answer can be recorded late, if it was sent in time. Nothing closes by itself, so a missed deadline waits for you to record the outcome.
-- A case that's left with the merchant comes back on the day to chase it, or when its evidence is complete. That day can't be after the last working day before it's due.
+- A case that's left with the merchant comes back on the day to chase it, or when its evidence is complete. That day can't be after the last working day before it's due. If a change of deadline or hours brings that working day forward, the case comes back then.
 - A change to the rules applies to open cases at once. A response keeps the list of evidence that it was sent with, but a copied checklist has the amounts as they are now.
 - Amounts are in US dollars. The page keeps a reference to each piece of evidence, and not the file. A browser's storage holds a few thousand cases.
 

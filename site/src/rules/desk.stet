@@ -72,6 +72,7 @@ pub fn Desk.add(
   claim if fails { identical(self, old self) }
   claim if succeeds {
     not (old @disputes).has(result)
+      and not @samples.has(result)
       and @disputes.get(result) is some(added)
       and added.facts == facts
       and added.odds == odds
