@@ -1,7 +1,7 @@
-import test_tabs { css, open_tab, wait }
+import test_tabs { css, open_tab, role, wait }
 import ../rules/desk { Desk }
 import ../rules/helpers { small_book }
-import ./scenes { busy_desk, open_desk }
+import ./scenes { add_case, busy_desk, open_desk }
 
 with test_tabs
 
@@ -59,4 +59,19 @@ test "an empty desk says so" {
 
 test "a first visit has a full day of samples" {
   expect open_tab("/").texts(css(".figures .big"))[0] == "4 h"
+}
+
+test "a case that was answered last month, and is entered today, takes none of today's time" {
+  var desk = busy_desk()
+  add_case(edit desk, "Toys", 90.00, 50, 14)
+  tab = open_desk(desk)
+  tab.click("Toys")
+  for kind in ["Receipt", "Signature"] { tab.click(role(:checkbox, kind)) }
+  tab.click("Answer")
+  tab.type("Sent on", "2027-02-20")
+  tab.click("Mark as answered")
+  tab.click("Close")
+  expect tab.texts(css("#waiting .case-link")).has("Toys")
+  expect tab.texts(css(".figures .muted"))[0] == "of 2 h left today"
+  expect tab.texts(css("#tasks .case-link")) == ["Cafe", "Hotel", "Bikes"]
 }
