@@ -65,10 +65,10 @@ test "every task gets all its time by its deadline, and no case of ours is forgo
 }
 
 // The rest of this file is a model of the plan, written from README.md and `small_book`'s figures.
-// Only `enter` and the test call the rules. Today is Friday the 12th, and a case may be up to a day
-// late.
+// Only `enter`, `tick` and the test call the rules. Today is Friday the 12th, and a case may be up
+// to a day late.
 type Holding = missing | from_before | from_today | unavailable
-type Story = untouched | with_merchant | answered_today | escalated
+type Story = untouched | with_merchant | answered_today | answered_on_receipt | escalated
 
 data Sketch {
   dollars: u8,
@@ -89,22 +89,36 @@ const gathering_minutes = [10, 20, 45]
 fn Sketch.cents(self) -> Int { 20_000 + Int(@dollars) * 200 }
 
 fn Sketch.has_answer(self) -> Bool {
-  @story == :escalated or (@story == :answered_today and @age <= 10)
+  @story is :answered_on_receipt | :escalated or (@story == :answered_today and @age <= 10)
+}
+
+// A case that's been escalated was answered on the day that it came.
+fn Sketch.was_sent_today(self) -> Bool {
+  @has_answer() and (@story == :answered_today or @age == 0)
 }
 
 // A case that's been answered has its receipt and its tracking.
 fn Sketch.holding(self, at: Size) -> Holding {
-  if @has_answer() and at < 2 { :from_before } else { @holdings[at] }
+  if @has_answer() and at < 2 and @holdings[at] != :from_today {
+    :from_before
+  } else {
+    @holdings[at]
+  }
 }
 
 fn Sketch.minutes_for(self, held: Holding, kinds: [Size]) -> Int {
   kinds.sum(at => if @holding(at) == held { gathering_minutes[at] } else { 0 })
 }
 
+// What went out on an earlier day wasn't gathered today, though it may have been ticked today.
+// An escalated case's signature is ticked after its answer, and so didn't go out.
 fn Sketch.spent(self) -> Int {
-  // A case that's been escalated was answered on the day that it came.
-  was_sent_today = @has_answer() and (@story == :answered_today or @age == 0)
-  @minutes_for(:from_today, [0, 1, 2]) + if was_sent_today { 30 } else { 0 }
+  if @was_sent_today() { return @minutes_for(:from_today, [0, 1, 2]) + 30 }
+  match @story {
+    :answered_on_receipt => 0
+    :escalated => @minutes_for(:from_today, [2])
+    :untouched | :with_merchant | :answered_today => @minutes_for(:from_today, [0, 1, 2])
+  }
 }
 
 fn later_minutes(week: [ShortDay; 7], due: Int) -> Int {
@@ -119,7 +133,10 @@ fn Sketch.is_waiting(self, week: [ShortDay; 7]) -> Bool {
 
 fn Sketch.wanted(self, week: [ShortDay; 7]) -> Wanted? {
   due = if @story == :escalated { 17 - @age / 2 } else { 22 - @age }
-  if due < 12 or @story == :answered_today or @holding(0) == :unavailable { return none }
+  if due < 12 or @story is :answered_today | :answered_on_receipt or @holding(0) == :unavailable {
+    return none
+  }
+
   seconds = [1, 2].filter(at => @holding(at) != :unavailable)
   gathering = try seconds.map(at => @minutes_for(:missing, [0, at])).min()
   if @is_waiting(week) and gathering > 0 { return none }
@@ -143,23 +160,30 @@ fn most_cents(wanted: [Wanted], spare: Int, week: [ShortDay; 7]) -> Int {
   most
 }
 
+fn tick(edit desk: Desk, id: DisputeId, kind: Int, holding: Holding) {
+  match holding {
+    :missing => {}
+    :from_before => desk.change(id, :mark(kind, :in_hand(march(1))), march(12))
+    :from_today => desk.change(id, :mark(kind, :in_hand(march(12))), march(12))
+    :unavailable => desk.change(id, :mark(kind, :unavailable), march(12))
+  }
+}
+
 fn enter(edit desk: Desk, sketch: Sketch, week: [ShortDay; 7]) {
   (received, today) = (march(12 - sketch.age), march(12))
   refunded = ledger.Usd.units(if sketch.is_half_refunded { sketch.cents() / 2 } else { 0 })
   id = desk.add(facts_of(ledger.Usd.units(sketch.cents()), received), sketch.odds, refunded, today)
-  for at, kind in [receipt, tracking, signature] {
-    match sketch.holding(at) {
-      :missing => {}
-      :from_before => desk.change(id, :mark(kind, :in_hand(march(1))), today)
-      :from_today => desk.change(id, :mark(kind, :in_hand(today)), today)
-      :unavailable => desk.change(id, :mark(kind, :unavailable), today)
-    }
-  }
-
+  tick(edit desk, id, receipt, sketch.holding(0))
+  tick(edit desk, id, tracking, sketch.holding(1))
   if sketch.story == :escalated {
     desk.change(id, :record(:answer, received), today)
     desk.change(id, :record(:escalate, march(12 - sketch.age / 2)), today)
-  } else if sketch.has_answer() {
+  }
+
+  tick(edit desk, id, signature, sketch.holding(2))
+  if sketch.story == :answered_on_receipt {
+    desk.change(id, :record(:answer, received), today)
+  } else if sketch.story == :answered_today and sketch.has_answer() {
     desk.change(id, :record(:answer, today), today)
   } else if sketch.is_waiting(week) {
     desk.change(id, :record(:ask_merchant(march(13)), today), today)

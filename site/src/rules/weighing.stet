@@ -66,16 +66,24 @@ pub fn work_for(dispute: Dispute, book: Rulebook) -> Work? {
 // Work that's been done is counted at its estimate, or the plan would refill the day for ever.
 pub fn minutes_spent(desk: Desk, today: Date) -> Size {
   var spent = 0
-  for _, dispute in desk.disputes {
-    for id, piece in dispute.evidence.pieces {
-      if piece.status == :in_hand(today) and desk.book.kinds.get(id) is some(kind) {
-        spent += kind.minutes
-      }
-    }
+  for _, dispute in desk.disputes { spent += minutes_spent_on(dispute, desk.book, today) }
+  spent
+}
 
-    answers = dispute.history.count(entry => entry.step == :answer and entry.day == today)
-    spent += answers * desk.reason_for(dispute).writing_minutes
+fn minutes_spent_on(dispute: Dispute, book: Rulebook, today: Date) -> Size {
+  // A case that the other side has had all day takes none of it, whenever it was entered.
+  claim if dispute.standing.phase is :answered | :in_arbitration
+      and dispute.standing.since < today {
+    result == 0
   }
 
-  spent
+  var spent = 0
+  for id, piece in dispute.evidence.pieces {
+    if piece.status == :in_hand(today) and book.kinds.get(id) is some(kind) {
+      spent += kind.minutes
+    }
+  }
+
+  answers = dispute.history.count(entry => entry.step == :answer and entry.day == today)
+  spent + answers * book.reason(dispute.facts.reason).writing_minutes
 }
