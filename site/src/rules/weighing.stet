@@ -77,13 +77,23 @@ fn minutes_spent_on(dispute: Dispute, book: Rulebook, today: Date) -> Size {
     result == 0
   }
 
+  is_with_other_side = dispute.is_open() and not dispute.standing.phase.is_ours
+  if is_with_other_side and dispute.standing.since < today { return 0 }
   var spent = 0
   for id, piece in dispute.evidence.pieces {
-    if piece.status == :in_hand(today) and book.kinds.get(id) is some(kind) {
-      spent += kind.minutes
-    }
+    if piece.status != :in_hand(today) or was_sent_before(dispute, id, today) { continue }
+    if book.kinds.get(id) is some(kind) { spent += kind.minutes }
   }
 
   answers = dispute.history.count(entry => entry.step == :answer and entry.day == today)
   spent + answers * book.reason(dispute.facts.reason).writing_minutes
+}
+
+// An answer can be recorded late, so a piece that was ticked today may have gone out long ago.
+fn was_sent_before(dispute: Dispute, kind: KindId, day: Date) -> Bool {
+  dispute.history.any(
+    entry => entry.day < day
+      and entry.sent is some(sent)
+      and sent.exhibits.any(exhibit => exhibit.kind == kind)
+  )
 }
