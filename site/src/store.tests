@@ -1,5 +1,5 @@
 import test_tabs { css, open_tab, wait }
-import ./views/scenes { busy_desk, open_desk }
+import ./views/scenes { add_dispute, busy_desk, open_desk }
 
 with test_tabs
 
@@ -33,4 +33,12 @@ test "two tabs build on each other's changes, and neither can undo the other's" 
   second.click("Time today: more")
   expect first.texts(css("output")) == ["3 h"]
   expect first.is_disabled("Undo the last change") and second.is_enabled("Undo the last change")
+}
+
+test "a case that's added after an Undo doesn't get the undone one's number" {
+  tab = open_desk(busy_desk())
+  expect add_dispute(tab, "Toys") == 1007
+  tab.click("Undo the last change")
+  tab.reload()
+  expect add_dispute(tab, "Lamps") == 1008
 }

@@ -1,6 +1,6 @@
 import test_tabs { BrowserTab, css, open_tab }
 import ../rules/helpers { first_backup }
-import ./scenes { busy_desk, open_desk }
+import ./scenes { add_dispute, busy_desk, open_desk }
 
 with test_tabs
 
@@ -22,6 +22,14 @@ test "a backup restores the whole desk in another browser, once that's confirmed
   choose_backup(home, office.downloads()[0].text())
   home.click("Restore")
   expect saved_desk(home) == busy_desk()
+}
+
+test "a case that's added after an old backup is restored doesn't get another's number" {
+  tab = open_desk(busy_desk(), address: "/rules")
+  expect add_dispute(tab, "Toys") == 1007
+  choose_backup(tab, json.encode(busy_desk()))
+  tab.click("Restore")
+  expect add_dispute(tab, "Lamps") == 1008
 }
 
 test "a backup whose money doesn't add up is refused" {

@@ -1,6 +1,6 @@
 // Desks for the page tests. Their clock starts on Monday, March 1, 2027.
 import json
-import test_tabs { BrowserTab, open_tab }
+import test_tabs { BrowserTab, css, open_tab }
 import time { Date }
 import ../rules/desk { Desk }
 import ../rules/dispute { DisputeId, Facts, Odds }
@@ -47,4 +47,17 @@ pub fn open_desk(desk: Desk, address: Str = "/") -> BrowserTab {
   tab.store(:unsent, "desk", json.encode(desk))
   tab.reload()
   tab
+}
+
+// Adds a case through the form, and returns the number that the page shows for it.
+pub fn add_dispute(tab: BrowserTab, merchant: Str) -> ignorable DisputeId {
+  tab.click("Add a dispute")
+  tab.type("Merchant", merchant)
+  tab.type("Shopper", "Bo")
+  tab.type("Reason", "Not received")
+  tab.type("Amount disputed", "90")
+  tab.click("Add the dispute")
+  number = tab.texts(css("dialog .title p"))[0].cut(' ').0.replace("#", "")
+  tab.click("Close")
+  number.to_int() else panic("a case's heading starts with its number")
 }
