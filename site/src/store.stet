@@ -60,14 +60,16 @@ pub action announce(text: Text) {
 
 pub fn undo() {
   var restored = copy @desk
-  if @history.undo(edit restored) { @saved.set(restored) }
+  if @history.undo(edit restored) { restore(restored) }
   end_step()
 }
 
 pub fn redo() {
   var restored = copy @desk
-  if @history.redo(edit restored) { @saved.set(restored) }
+  if @history.redo(edit restored) { restore(restored) }
 }
+
+fn restore(other: Desk) { @saved.change(latest => latest.restore(other)) }
 
 // Undo would otherwise erase what another tab has done.
 fn forget_history() {

@@ -34,14 +34,16 @@ pub type Desk {
   claim every _, dispute in @disputes {
     every kind, _ in dispute.evidence.pieces { kind <= @book.last_id }
   }
+  // The desk never forgets an id that it has given, even when it goes back to an earlier state.
   claim every method {
-    @book.reuses_no_id_of(old @book) and @last_id >= old @last_id
+    @book.last_id >= old @book.last_id and @last_id >= old @last_id
   }
-  claim every method {
+  claim every method except [restore] { @book.reuses_no_id_of(old @book) }
+  claim every method except [restore] {
     every id, _ in @disputes { (old @disputes).has(id) or id > old @last_id }
   }
   // Only `change` alters a case.
-  claim every method except [change] {
+  claim every method except [change, restore] {
     every id, dispute in old @disputes { not @disputes.has(id) or @disputes.get(id) == dispute }
   }
 
@@ -202,6 +204,15 @@ spec fn keeps_the_record(before: Dispute, after: Dispute, book: Rulebook) -> Boo
     and every at in before.history.size..after.history.size {
       after.history[at].step != :answer or after.has_complete_set(reason)
     }
+}
+
+// Takes on all that another desk holds, for Undo or from a backup.
+pub fn Desk.restore(edit self, other: Desk) {
+  claim identical(@disputes, other.disputes) and @samples == other.samples and @hours == other.hours
+  claim identical(@book.kinds, other.book.kinds) and identical(@book.reasons, other.book.reasons)
+  claim @book.last_id >= other.book.last_id and @last_id >= other.last_id
+
+  self = copy other
 }
 
 pub fn Desk.mark_all_as_samples(edit self) { @samples = @disputes.keys() }

@@ -44,7 +44,7 @@ action restore(file: File) {
     accept: "Restore",
     is_destructive: true,
   ) {
-    store.change(desk => desk = copy restored)
+    store.change(desk => desk.restore(restored))
     store.announce("The backup was restored")
   }
 }
