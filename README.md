@@ -53,7 +53,7 @@ The claims are in site/src/rules, and cover calls that return. What's "checked o
 **An id is never used again.**
 - Proved: a new case, reason or kind of evidence gets an id above all that the desk has given to its like. So it replaces nothing, a new kind has no ticks, and a new case isn't taken for a sample. Saving a reason or a kind that's been removed is refused.
 - Checked on reading: that no id is above its counter. A rulebook that the page's first version saved has its counter raised instead, since that version could leave it too low.
-- Undo and restoring a backup replace the whole desk, counters included. So they bring back what was removed, and an id that they take away can be given again.
+- Proved: going back to another desk, as Undo and restoring a backup do, takes all that it holds and lowers no counter. What was removed comes back under its own id. A backup from another browser keeps its own numbers, which this one may have given to other cases.
 
 Everything that the screens show is only tested, and so are which change each control asks for, saving and Undo. It has been tried in Chromium alone.
 

@@ -212,7 +212,10 @@ pub fn Desk.restore(edit self, other: Desk) {
   claim identical(@book.kinds, other.book.kinds) and identical(@book.reasons, other.book.reasons)
   claim @book.last_id >= other.book.last_id and @last_id >= other.last_id
 
+  (last_book_id, last_id) = (@book.last_id, @last_id)
   self = copy other
+  @book.skip_ids_up_to(last_book_id)
+  @last_id = max(@last_id, last_id)
 }
 
 pub fn Desk.mark_all_as_samples(edit self) { @samples = @disputes.keys() }

@@ -83,6 +83,8 @@ fn Reason.uses_only(self, kinds: Map<KindId, Kind>) -> Bool {
   @sets.all(set => set.all(kind => kinds.has(kind)))
 }
 
+pub fn Rulebook.skip_ids_up_to(edit self, id: Int) { @last_id = max(@last_id, id) }
+
 // Adds the kind if it has no id yet.
 pub fn Rulebook.save_kind(edit self, id: KindId?, take kind: Kind) -> ignorable KindId {
   claim fails == (id is some(given) and not old @kinds.has(given))

@@ -21,7 +21,12 @@ test "a backup restores the whole desk in another browser, once that's confirmed
   expect saved_desk(home) is none
   choose_backup(home, office.downloads()[0].text())
   home.click("Restore")
-  expect saved_desk(home) == busy_desk()
+
+  // The samples that it replaced had used more ids.
+  expected = json.encode(busy_desk())
+    .replace(`"last_id":5`, `"last_id":19`)
+    .replace(`"last_id":1006`, `"last_id":1016`)
+  expect saved_desk(home) == json.decode<Desk>(expected)
 }
 
 test "a case that's added after an old backup is restored doesn't get another's number" {
