@@ -51,3 +51,16 @@ test "notes on two cases are two steps for Undo" {
   tab.click("Cafe")
   expect tab.value("Notes") == "Called"
 }
+
+test "Undo brings back a note that was typed over on a later visit" {
+  tab = open_desk(busy_desk())
+  for note in ["The courier will call back", "x"] {
+    tab.click("Cafe")
+    tab.type("Notes", note)
+    tab.click("Close")
+  }
+
+  tab.click("Undo the last change")
+  tab.click("Cafe")
+  expect tab.value("Notes") == "The courier will call back"
+}
