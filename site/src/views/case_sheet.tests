@@ -64,3 +64,23 @@ test "Undo brings back a note that was typed over on a later visit" {
   tab.click("Cafe")
   expect tab.value("Notes") == "The courier will call back"
 }
+
+// These are all the fields that save at each key.
+test "each visit to a field is one step for Undo, however the field was left" {
+  field = each("Notes", "Reference for Receipt", "Odds of winning")
+  tab = open_desk(busy_desk())
+  tab.click("Hotel")
+  for typed in ["1", "12"] { tab.type(field, typed) }
+  if each(false, true) {
+    tab.focus("Close")
+  } else {
+    tab.press("escape")
+    tab.click("Hotel")
+  }
+
+  for typed in ["3", "34"] { tab.type(field, typed) }
+  tab.click("Close")
+  tab.click("Undo the last change")
+  tab.click("Hotel")
+  expect tab.value(field) == "12"
+}
