@@ -31,7 +31,7 @@ pub live can_redo = @history.can_redo()
 pub fn find(id: DisputeId) -> Case? { @cases.first_where(case => case.id == id) }
 
 // Makes a change and saves it, as one step for Undo. A change that's refused does nothing.
-// A run of changes that name the same `field`, as typing makes, is one step in all.
+// A run of changes that name the same `field`, as typing makes, is one step, until `leave_field`.
 pub fn change(make_change: pure fn(edit Desk) fails Refusal, field: Text? = none) fails Refusal {
   before = @saved.change(latest => {
     unchanged = copy latest
@@ -49,6 +49,8 @@ pub fn change_case(id: DisputeId, case_change: CaseChange, field: Str? = none) f
   day = @today
   change(it => it.change(id, case_change, day), field: field.map(name => "{id} {name}"))
 }
+
+pub fn leave_field() { @last_field = none }
 
 // Says what has just been done, and offers to undo it. The offer ends at the next change, since
 // it would undo that one instead.
@@ -78,7 +80,7 @@ fn forget_history() {
 }
 
 fn end_step() {
-  @last_field = none
+  leave_field()
   announce.stop()
 }
 

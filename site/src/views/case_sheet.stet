@@ -16,11 +16,13 @@ import ./paperwork { ResponseList }
 import ./worth { Worth }
 
 pub view CaseSheet(case: Case) {
+  // A field that's closed with the drawer gets no blur, so it's the next focus that ends its step.
   <dialog.Sheet
     side={:right}
     class="case-sheet"
     aria-label="Case {case.id}"
     on.close={opened.close()}
+    on.focusin={store.leave_field()}
   >
     <Heading case={case}/>
     <div class="body">

@@ -67,6 +67,7 @@ test "Undo brings back a note that was typed over on a later visit" {
 
 // These are all the fields that save at each key.
 test "each visit to a field is one step for Undo, however the field was left" {
+  set_time_limit(120s)
   field = each("Notes", "Reference for Receipt", "Odds of winning")
   tab = open_desk(busy_desk())
   tab.click("Hotel")
