@@ -37,6 +37,15 @@ test "a case that's added after an old backup is restored doesn't get another's 
   expect add_dispute(tab, "Lamps") == 1008
 }
 
+test "restoring a backup that changes nothing doesn't offer to undo the change before it" {
+  tab = open_desk(busy_desk(), address: "/rules")
+  tab.click("Monday: more")
+  tab.click("Download a backup")
+  choose_backup(tab, tab.downloads()[0].text())
+  tab.click("Restore")
+  expect tab.is_visible("The backup was restored") and not tab.is_visible("Undo")
+}
+
 test "a backup whose money doesn't add up is refused" {
   tab = open_desk(busy_desk(), address: "/rules")
   choose_backup(tab, json.encode(busy_desk()).replace(`"open":800.00`, `"open":900.00`))
