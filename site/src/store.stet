@@ -32,29 +32,42 @@ pub fn find(id: DisputeId) -> Case? { @cases.first_where(case => case.id == id) 
 
 // Makes a change and saves it, as one step for Undo. A change that's refused does nothing.
 // A run of changes that name the same `field`, as typing makes, is one step, until `leave_field`.
-pub fn change(make_change: pure fn(edit Desk) fails Refusal, field: Text? = none) fails Refusal {
+// `notice` tells the analyst what has been done.
+pub fn change(
+  make_change: pure fn(edit Desk) fails Refusal,
+  field: Text? = none,
+  notice: Str? = none,
+) fails Refusal {
   before = @saved.change(latest => {
     unchanged = copy latest
     make_change(edit latest)
     unchanged
   })
 
-  if before == @desk { return }
-  if field is none or field != @last_field { @history.record(before) }
-  @last_field = field
-  announce.stop()
+  if before != @desk {
+    if field is none or field != @last_field { @history.record(before) }
+    @last_field = field
+    announce.stop()
+  }
+
+  if notice is some(text) { announce(text) }
 }
 
-pub fn change_case(id: DisputeId, case_change: CaseChange, field: Str? = none) fails Refusal {
+pub fn change_case(id: DisputeId, case_change: CaseChange, field: Str? = none, notice: Str? = none)
+    fails Refusal {
   day = @today
-  change(it => it.change(id, case_change, day), field: field.map(name => "{id} {name}"))
+  change(
+    it => it.change(id, case_change, day),
+    field: field.map(name => "{id} {name}"),
+    notice: notice,
+  )
 }
 
 pub fn leave_field() { @last_field = none }
 
 // Says what has just been done, and offers to undo it. The offer ends at the next change, since
 // it would undo that one instead.
-pub action announce(text: Text) {
+action announce(text: Text) {
   restart if running
 
   if await toasts.show_with_button(text, "Undo") { undo() }

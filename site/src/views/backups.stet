@@ -44,8 +44,7 @@ action restore(file: File) {
     accept: "Restore",
     is_destructive: true,
   ) {
-    store.change(desk => desk.restore(restored))
-    store.announce("The backup was restored")
+    store.change(desk => desk.restore(restored), notice: "The backup was restored")
   }
 }
 
@@ -63,6 +62,5 @@ pub view DataNotice() {
 }
 
 fn remove_samples() {
-  store.change(desk => desk.remove(copy desk.samples))
-  store.announce("The samples were removed")
+  store.change(desk => desk.remove(copy desk.samples), notice: "The samples were removed")
 }

@@ -7,8 +7,7 @@ pub view CaseHistory(case: Case) {
   live history = case.dispute.history
 
   fn take_back() {
-    store.change_case(case.id, :take_back)
-    store.announce("The last step was taken back")
+    store.change_case(case.id, :take_back, notice: "The last step was taken back")
   }
 
   <section class="panel stack" id="history" tabindex="-1">

@@ -83,8 +83,7 @@ view EditButtons(case: Case) {
 
   fn delete() {
     id = case.id
-    store.change(desk => desk.remove([id]))
-    store.announce("Case #{id} was deleted")
+    store.change(desk => desk.remove([id]), notice: "Case #{id} was deleted")
   }
 
   <IconButton label="Edit this case" icon={icons.pencil} on.click={@is_editing = true}/>

@@ -69,8 +69,7 @@ view KindForm(id: KindId?, on.close) {
   }
 
   fn delete(saved_id: KindId) {
-    store.change(desk => desk.remove_kind(saved_id))
-    store.announce("The kind of evidence was deleted")
+    store.change(desk => desk.remove_kind(saved_id), notice: "The kind of evidence was deleted")
     on.close()
   }
 

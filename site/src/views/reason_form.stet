@@ -39,8 +39,7 @@ pub view ReasonForm(id: ReasonId?, on.close) {
   }
 
   fn delete(saved_id: ReasonId) {
-    store.change(desk => desk.remove_reason(saved_id))
-    store.announce("The reason was deleted")
+    store.change(desk => desk.remove_reason(saved_id), notice: "The reason was deleted")
     on.close()
   }
 

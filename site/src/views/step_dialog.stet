@@ -38,8 +38,11 @@ pub view StepDialog(case: Case, question: Question, on.close) {
 
   fn record() {
     (step, day) = read_step(question, @amount, @date) else fail Refusal.blank
-    store.change_case(case.id, :record(step, day))
-    store.announce("{case.dispute.facts.merchant}: {describe_step(step)}")
+    store.change_case(
+      case.id,
+      :record(step, day),
+      notice: "{case.dispute.facts.merchant}: {describe_step(step)}",
+    )
     on.close()
   }
 
