@@ -32,7 +32,7 @@ pub fn find(id: DisputeId) -> Case? { @cases.first_where(case => case.id == id) 
 
 // Makes a change and saves it, as one step for Undo. A change that's refused does nothing.
 // A run of changes that name the same `field`, as typing makes, is one step, until `leave_field`.
-// `notice` tells the analyst what has been done.
+// `notice` tells the analyst what has been done, and offers Undo if that changed anything.
 pub fn change(
   make_change: pure fn(edit Desk) fails Refusal,
   field: Text? = none,
@@ -44,12 +44,14 @@ pub fn change(
     unchanged
   })
 
-  if before != @desk {
-    if field is none or field != @last_field { @history.record(before) }
-    @last_field = field
-    announce.stop()
+  if before == @desk {
+    if notice is some(text) { toasts.show(text) }
+    return
   }
 
+  if field is none or field != @last_field { @history.record(before) }
+  @last_field = field
+  announce.stop()
   if notice is some(text) { announce(text) }
 }
 
