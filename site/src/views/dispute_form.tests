@@ -1,4 +1,4 @@
-import test_tabs { BrowserTab, css }
+import test_tabs { BrowserTab, css, open_tab }
 import ./scenes { busy_desk, open_desk }
 
 with test_tabs
@@ -59,4 +59,19 @@ test "a deleted case comes back with Undo, and stays closed" {
   tab.click("Undo")
   expect tab.texts(css("#tasks .case-link")) == ["Cafe", "Hotel", "Bikes"]
   expect tab.count(css("dialog")) == 0
+}
+
+test "correcting the shopper doesn't put back an amount that another tab has corrected" {
+  tab = open_desk(busy_desk())
+  other = open_tab("/")
+  for each_tab in [tab, other] {
+    each_tab.click("Cafe")
+    each_tab.click("Edit this case")
+  }
+
+  other.type("Amount disputed", "900")
+  other.click("Save")
+  tab.type("Shopper", "Anne")
+  tab.click("Save")
+  expect other.texts(css("#money dd"))[5] == "$900.00"
 }
