@@ -1,4 +1,4 @@
-import test_tabs { css, open_tab, wait }
+import test_tabs { css, open_tab, role, wait }
 import ./views/scenes { add_dispute, busy_desk, open_desk }
 
 with test_tabs
@@ -41,4 +41,33 @@ test "a case that's added after an Undo doesn't get the undone one's number" {
   tab.click("Undo the last change")
   tab.reload()
   expect add_dispute(tab, "Lamps") == 1008
+}
+
+// These are all the forms that edit something that's saved.
+table Form | address: Str | buttons: List<Str>         | name_field: Str | number_field: Str {
+  facts    | "/"          | ["Cafe", "Edit this case"] | "Merchant"      | "Amount disputed"
+  reason   | "/rules"     | ["Edit Not received"]      | "Name"          | "Days to answer"
+  kind     | "/rules"     | ["Edit Photo"]             | "Name"          | "Minutes to gather"
+}
+
+test "a form is refused just when another tab has changed what it edits" {
+  set_time_limit(120s)
+  (form, is_same_thing) = (each(Form.facts, :reason, :kind), each(true, false))
+  tab = open_desk(busy_desk(), address: form.address)
+  for button in form.buttons { tab.click(button) }
+  tab.type(role(:field, form.name_field), "Renamed")
+
+  other = open_tab(if is_same_thing { form.address } else { "/" })
+  if is_same_thing {
+    for button in form.buttons { other.click(button) }
+    other.type(form.number_field, "77")
+    other.click("Save")
+  } else {
+    other.click("Time today: more")
+  }
+
+  before = other.stored(:unsent, "desk")
+  tab.click("Save")
+  expect (other.stored(:unsent, "desk") == before) == is_same_thing
+  expect tab.has_text(css("body"), "was changed in another tab") == is_same_thing
 }
