@@ -67,6 +67,7 @@ Reading a case replays its history through `Standing.after`. So a stricter rule 
 - Deadlines are in calendar days, and the last day counts. An answer can be recorded late, if it was sent in time. Nothing closes by itself, so a missed deadline waits for you to record the outcome.
 - A case that's left with the merchant comes back on the day to chase it, or when its evidence is complete. That day can't be after the last working day before it's due. If a change of deadline or hours brings that working day forward, the case comes back then.
 - A change to the rules applies to open cases at once. A response keeps the list of evidence that it was sent with, but a copied checklist has the amounts as they are now.
+- A form isn't saved if another tab has changed its case's details, its reason or its kind since it opened.
 - Amounts are in US dollars. The page keeps a reference to each piece of evidence, and not the file. A browser's storage holds a few thousand cases.
 
 ## Stet's parts

@@ -7,6 +7,7 @@ pub table Refusal     | message: Str {
   evidence_incomplete | "No acceptable set of evidence is complete yet."
   kind_in_use         | "A reason still accepts this evidence, so take it out of that reason first."
   gone                | "Something that this needs has been removed, perhaps in another tab."
+  changed_elsewhere   | "This was changed in another tab. Cancel, and open it again to see how."
   in_the_future       | "That date hasn't come yet."
   past_deadline       | "The deadline had passed by that date."
   bad_chase_date      | "Chase it after today, and no later than the last working day before it's due."

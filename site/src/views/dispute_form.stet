@@ -18,6 +18,7 @@ pub view DisputeForm(case: Case? = none, on.close) {
   var refunded: Amount? = none
   var odds: Odds? = 50
   var problem = ""
+  var opened_with: Facts? = case?.dispute.facts
 
   fn read_facts() -> Facts? {
     if @merchant.is_blank() or @shopper.is_blank() { return none }
@@ -33,6 +34,7 @@ pub view DisputeForm(case: Case? = none, on.close) {
   fn save() {
     facts = read_facts() else fail Refusal.blank
     if case is some(old_case) {
+      if old_case.dispute.facts != @opened_with { fail Refusal.changed_elsewhere }
       store.change_case(old_case.id, :correct(facts))
     } else {
       add_dispute(facts, @odds else fail Refusal.blank, @refunded else 0)

@@ -60,8 +60,10 @@ pub view KindTable() {
 view KindForm(id: KindId?, on.close) {
   var draft = saved_kind(id) else Kind { name: "", minutes: 15 }
   var problem = ""
+  var opened_with = saved_kind(id)
 
   fn save() {
+    if saved_kind(id) is some(saved) and saved != @opened_with { fail Refusal.changed_elsewhere }
     if @draft.name.is_blank() { fail Refusal.blank }
     (saved_id, kind) = (id, Kind { ..@draft, name: @draft.name.trim() })
     store.change(desk => desk.save_kind(saved_id, kind))

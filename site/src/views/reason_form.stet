@@ -25,8 +25,10 @@ pub view ReasonForm(id: ReasonId?, on.close) {
   // These are kept apart from the draft, since a set is empty while it's being filled in.
   var sets = sets_to_edit(saved_reason(id))
   var problem = ""
+  var opened_with = saved_reason(id)
 
   fn save() {
+    if saved_reason(id) is some(saved) and saved != @opened_with { fail Refusal.changed_elsewhere }
     if @draft.name.is_blank() { fail Refusal.blank }
     var reason = Reason { ..@draft, name: @draft.name.trim(), sets: [] }
     for set in @sets {
