@@ -91,3 +91,17 @@ test "a saved desk that can't be read is reported" {
   tab.reload()
   expect tab.has_text(css(".notice"), "Your saved desk couldn't be read")
 }
+
+test "every screen says that changes aren't being saved, for as long as they aren't" {
+  set_time_limit(120s)
+  tab = open_desk(busy_desk(), address: each("/", "/board", "/ledger", "/rules"))
+  tab.set_storage_full(true)
+  add_dispute(tab, "Toys")
+  tab.click("Dismiss")
+  add_dispute(tab, "Lamps")
+  expect tab.has_text(css("body"), "Your latest changes aren't saved")
+  tab.set_storage_full(false)
+  add_dispute(tab, "Clocks")
+  expect not tab.has_text(css("body"), "Your latest changes aren't saved")
+  expect saved_desk(tab)?.disputes.size == 9
+}
