@@ -25,6 +25,7 @@ pub live desk = @saved.value
 pub live agenda = make_agenda(@desk, @today, days_ahead)
 pub live cases = list_cases(@desk, @today)
 pub live is_unreadable = @saved.is_unreadable
+pub live is_unsaved = @saved.has_failed
 pub live can_undo = @history.can_undo()
 pub live can_redo = @history.can_redo()
 

@@ -1,4 +1,5 @@
-// Downloads the desk as a file and restores one, and says when the cases aren't the analyst's own.
+// Downloads the desk as a file and restores one, and warns when the cases aren't the analyst's
+// own, or aren't being saved.
 import browser
 import icons { Icon }
 import json
@@ -49,6 +50,12 @@ action restore(file: File) {
 }
 
 pub view DataNotice() {
+  // The slot's own notice comes only once, and can be dismissed.
+  if store.is_unsaved {
+    <p class="notice danger">
+      "Your latest changes aren't saved, and will go when this page closes. Download a backup under Rules, and then delete some old cases to make room."
+    </p>
+  }
   if store.is_unreadable {
     <p class="notice danger" role="alert">
       "Your saved desk couldn't be read, so these are sample cases. You can restore a backup under Rules."
