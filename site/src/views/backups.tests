@@ -105,3 +105,15 @@ test "every screen says that changes aren't being saved, for as long as they are
   expect not tab.has_text(css("body"), "Your latest changes aren't saved")
   expect saved_desk(tab)?.disputes.size == 9
 }
+
+test "a saved desk that can't be read can be downloaded, before and after it's saved over" {
+  damaged = json.encode(busy_desk()).replace(`"open":800.00`, `"open":900.00`)
+  tab = open_tab("/rules")
+  expect not tab.is_visible("Download the unreadable desk")
+  tab.store(:unsent, "desk", damaged)
+  if each(false, true) { tab.reload() }
+  if each(false, true) { tab.click("Monday: more") }
+  if each(false, true) { tab.reload() }
+  tab.click("Download the unreadable desk")
+  expect tab.downloads().map(file => file.text()) == [damaged]
+}
