@@ -21,7 +21,7 @@ Any change can be undone until the page is reloaded or another tab saves, and a 
 
 ## The rules that it keeps
 
-The claims are in site/src/rules, and cover calls that return. What's "checked on reading" is checked at run time, whenever a saved desk or a backup is read, and one that fails is refused whole.
+The claims are in site/src/rules, and cover calls that return. What's "checked on reading" is checked at run time, whenever a saved desk or a backup is read, and one that fails is refused whole. A saved desk that's refused can still be downloaded, under Rules.
 
 **Refunded, conceded, won, lost and open amounts add up to the disputed amount.**
 - Proved: this holds for every case and every total, and no part of a case is negative. Each part of a total is the sum of its cases'. A step moves just the amount that it names, and a decision loses the rest. A case is closed exactly when nothing is open.

@@ -15,6 +15,9 @@ const days_ahead = 7
 
 pub var today = local_today()
 
+// The text of a saved desk that couldn't be read, which may yet be mended.
+pub var unread_text: Text? = none
+
 var first_desk = sample_desk(local_today())
 var history = History<Desk>.new(max_steps: 100)
 var last_field: Text? = none
@@ -110,4 +113,11 @@ task follow_the_date {
     await sleep(1m)
     @today = local_today()
   }
+}
+
+// The slot moves what it can't read to another key, when it first saves over it.
+task find_unread_text {
+  restart on @is_unreadable
+
+  @unread_text = Storage.get(:unsent, if @is_unreadable { "desk" } else { "desk.unread" })
 }

@@ -26,6 +26,11 @@ pub view Backups() {
     >
       <Icon name={icons.upload}/>"Restore a backup"
     </uploads.FileButton>
+    if store.unread_text is some(text) {
+      <button on.click={Files.download(File([text], "dispute-desk-unreadable.json"))}>
+        <Icon name={icons.download}/>"Download the unreadable desk"
+      </button>
+    }
   </div>
 }
 
@@ -58,7 +63,7 @@ pub view DataNotice() {
   }
   if store.is_unreadable {
     <p class="notice danger" role="alert">
-      "Your saved desk couldn't be read, so these are sample cases. You can restore a backup under Rules."
+      "Your saved desk couldn't be read, so these are sample cases. Under Rules, you can download it as it is, or restore a backup."
     </p>
   } else if not store.desk.samples.is_empty() {
     <p class="notice">
