@@ -75,3 +75,10 @@ test "a case that was answered last month, and is entered today, takes none of t
   expect tab.texts(css(".figures .muted"))[0] == "of 2 h left today"
   expect tab.texts(css("#tasks .case-link")) == ["Cafe", "Hotel", "Bikes"]
 }
+
+test "what each coming day has, and a case's last day, can be read without a pointer" {
+  tab = open_desk(busy_desk())
+  expect tab.texts(css(".week .cases")) == ["Bikes, 30 min · Rugs, 1 h"]
+  tab.press_in("Bikes", "enter")
+  expect tab.is_visible("The last day is Mar 6")
+}
