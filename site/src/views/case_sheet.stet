@@ -13,6 +13,7 @@ import ./money_bar { MoneyBar, MoneyParts }
 import ./next_steps { NextSteps }
 import ./opened
 import ./paperwork { ResponseList }
+import ./words { short_date }
 import ./worth { Worth }
 
 pub view CaseSheet(case: Case) {
@@ -74,6 +75,9 @@ view Heading(case: Case) {
       </ol>
       <TurnLabel turn={case.turn}/>
       <DeadlineBadge case={case}/>
+      if case.dispute.standing.phase.is_ours and case.deadline is some(deadline) {
+        <small class="muted">"The last day is {short_date(deadline)}"</small>
+      }
     </div>
   </div>
 }

@@ -7,7 +7,8 @@
 .big { font: 700 clamp(1.4rem, 3vw, 2rem)/1.25 var(--font-heading) }
 
 .week { display: grid; gap: 0.55rem; margin: 0 }
-.week li { display: grid; grid-template-columns: 3.4rem 1fr 2.8rem; gap: 0.5rem; align-items: center; margin: 0 }
+.week li { display: grid; grid-template-columns: 3.4rem 1fr 2.8rem; gap: 0 0.5rem; align-items: center; margin: 0 }
+.week .cases { grid-column: 2 / -1; min-width: 0; overflow-wrap: anywhere }
 .week .figure { text-align: end; font-weight: 600 }
 
 @media (width < 62rem) {

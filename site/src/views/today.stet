@@ -1,5 +1,6 @@
 // The first screen: what to work on today, what can wait, and who has the rest.
 import locale
+import ../rules/agenda { Sitting }
 import ../rules/hours { DayMinutes }
 import ../rules/overview { totals_of }
 import ../rules/weighing { minutes_spent }
@@ -99,10 +100,18 @@ view ComingDays() {
             </div>
           }
           if due > 0 { <small class="warning figure">"{due} due"</small> }
+          if not day.sittings.is_empty() {
+            <small class="muted cases">{day.sittings.filter_map(describe).join(" · ")}</small>
+          }
         </li>
       }
     </ul>
   </section>
+}
+
+fn describe(sitting: Sitting) -> Text? {
+  case = try store.find(sitting.task.id)
+  "{case.dispute.facts.merchant}, {time_span(sitting.minutes)}"
 }
 
 view Waiting() {
