@@ -104,17 +104,17 @@ pub spec fn Response.covers(self, set: [KindId]) -> Bool {
 }
 
 // It leads with a complete set, and has just the acceptable pieces that are in hand, each with its
-// name and reference.
+// name and reference. The sets are spelled out, so that a slip in `Reason.accepts` can't hide here.
 pub spec fn Response.is_made_of(self, evidence: Evidence, reason: Reason, book: Rulebook) -> Bool {
   (any set in reason.sets { @covers(set) })
     and (every exhibit in @exhibits {
       evidence.has(exhibit.kind)
-        and reason.accepts(exhibit.kind)
+        and (any set in reason.sets { set.has(exhibit.kind) })
         and book.kinds.get(exhibit.kind)?.name == exhibit.name
         and exhibit.note == evidence.piece(exhibit.kind).note
     })
     and every kind, _ in book.kinds {
-      if evidence.has(kind) and reason.accepts(kind) {
+      if evidence.has(kind) and (any set in reason.sets { set.has(kind) }) {
         any exhibit in @exhibits { exhibit.kind == kind }
       }
     }

@@ -40,6 +40,15 @@ pub fn totals_of(cases: [Case]) -> Totals {
     result.amount(part).units == cases.sum(case => case.dispute.standing.ledger.amount(part).units)
   }
 
+  // The fields are spelled out too, so that a slip in `Ledger.amount` can't hide here.
+  claim result.amount(:refunded).units
+    == cases.sum(case => case.dispute.standing.ledger.refunded.units)
+  claim result.amount(:conceded).units
+    == cases.sum(case => case.dispute.standing.ledger.conceded.units)
+  claim result.amount(:won).units == cases.sum(case => case.dispute.standing.ledger.won.units)
+  claim result.amount(:lost).units == cases.sum(case => case.dispute.standing.ledger.lost.units)
+  claim result.amount(:open).units == cases.sum(case => case.dispute.standing.ledger.open.units)
+
   var totals = Totals()
   for case in cases { totals = totals.plus(case.dispute.standing.ledger) }
   totals
