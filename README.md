@@ -7,6 +7,19 @@ A page for a bank's analyst who answers card disputes for merchants. It tracks w
     stet prove
     stet release        # Writes the site to site/dist. Have the host send index.html for any unknown path.
 
+## Questions for the owner
+
+The brief doesn't settle these. Each says what the page does today.
+
+1. **Should half-done work be remembered?** The plan may split a case between days, but only ticks record progress. So an analyst who writes half a response, as planned, can be told the next day that there isn't time for it. The page could take the minutes done, or never split a piece of work.
+2. **Should time be held for a case that's with the merchant?** None is, and it can be left until its last working day. It may then come back with too little time to answer. The day to chase could be limited to one that leaves enough.
+3. **May an answer be dated before its evidence was ticked?** It may, so that old cases can be entered. But a missed deadline can then be recorded as met, with evidence that was found afterward. The alternative is to ask for each piece's date.
+4. **Should every tick use up today's time?** On an unanswered case it does, even if the merchant found the piece, or it was found last week. So entering a backlog shortens that day's plan, until hours are added. Asking for each piece's date would settle this too.
+5. **Should a copied checklist have the amounts as they were sent?** It has them as they are now, so after a decision it lists what was won and lost.
+6. **Should a sample that's been edited be kept?** "Remove the samples" removes it, even if it was made into a real case. Undo brings it back.
+7. **Should a backup's answers be judged again?** They aren't, so a file that's been edited by hand can have an answer without a complete set. Judging them would mean saving the rules that each was sent under.
+8. **Did anyone use the page's first version in two tabs?** If adding a kind of evidence was undone in one, and it was saved from the other, ticked and then deleted, that desk can't be read now. Reading it needs a new saved format, which earlier builds couldn't read.
+
 ## Using it
 
 A first visit has sample cases, which one click removes.
@@ -17,7 +30,7 @@ A first visit has sample cases, which one click removes.
 - **Ledger** shows where every disputed cent is, and downloads as CSV.
 - **Rules** has the deadlines, fees and acceptable evidence for each reason, your usual week, and backups. The figures that it starts with are examples, and no card network's own.
 
-Any change can be undone until the page is reloaded or another tab saves, and a case's last step can be taken back at any time. Ctrl+K or ⌘K finds a case, and lists the other keys.
+The last 100 changes can be undone until the page is reloaded or another tab saves, and a case's last step can be taken back at any time. Ctrl+K or ⌘K finds a case, and lists the other keys.
 
 ## The rules that it keeps
 
@@ -53,7 +66,8 @@ The claims are in site/src/rules, and cover calls that return. What's "checked o
 **An id is never used again.**
 - Proved: a new case, reason or kind of evidence gets an id above all that the desk has given to its like. So it replaces nothing, a new kind has no ticks, and a new case isn't taken for a sample. Saving a reason or a kind that's been removed is refused.
 - Checked on reading: that no id is above its counter. A rulebook that the page's first version saved has its counter raised instead, since that version could leave it too low.
-- Proved: going back to another desk, as Undo and restoring a backup do, takes all that it holds and lowers no counter. What was removed comes back under its own id. A backup from another browser keeps its own numbers, which this one may have given to other cases.
+- Proved: restoring a desk takes all that it holds, and lowers no counter. So what was removed comes back under its own id. A backup from another browser keeps its own numbers, which this one may have given to other cases.
+- Only tested: that Undo and backups restore a desk in that way.
 
 Everything that the screens show is only tested, and so are which change each control asks for, saving and Undo. It has been tried in Chromium alone.
 
@@ -68,7 +82,7 @@ Reading a case replays its history through `Standing.after`. So a stricter rule 
 - A case that's left with the merchant comes back on the day to chase it, or when its evidence is complete. That day can't be after the last working day before it's due. If a change of deadline or hours brings that working day forward, the case comes back then.
 - A change to the rules applies to open cases at once. A response keeps the list of evidence that it was sent with, but a copied checklist has the amounts as they are now.
 - A form isn't saved if another tab has changed its case's details, its reason or its kind since it opened.
-- Amounts are in US dollars. The page keeps a reference to each piece of evidence, and not the file. A browser's storage holds a few thousand cases.
+- Amounts are in US dollars. The page keeps a reference to each piece of evidence, and not the file. A browser's storage holds a few thousand cases, and every screen warns when it's full. Each change plans again, which takes seconds if thousands of cases are open.
 
 ## Stet's parts
 
