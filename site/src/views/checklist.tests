@@ -1,5 +1,6 @@
 import test_tabs { css, role }
-import ./scenes { busy_desk, open_desk }
+import ../rules/helpers { march }
+import ./scenes { add_case, busy_desk, empty_desk, open_desk, time_left, todays_plan }
 
 with test_tabs
 
@@ -32,4 +33,21 @@ test "evidence that can't be had moves the plan to another set, and then drops t
   expect tab.has_text(css("#worth"), "No acceptable set of evidence can be completed.")
   tab.click("Can't get Tracking")
   expect tab.is_visible("It has 1 h of today's plan.")
+}
+
+test "what's ticked while a case is with the merchant uses none of the day, even once it's back" {
+  var desk = empty_desk()
+  add_case(edit desk, "Piano", 5_000.00, 90, 10)
+  cafe = add_case(edit desk, "Cafe", 100.00, 80, 2)
+  desk.change(cafe, :record(:ask_merchant(march(4)), march(1)), march(1))
+  tab = open_desk(desk)
+  tab.click("Cafe")
+  for kind in ["Signature", "Tracking"] { tab.click(role(:checkbox, kind)) }
+  expect tab.texts(css("dialog .turn")) == ["With the merchant"]
+  expect time_left(tab) == "2 h" and todays_plan(tab) == ["Piano, 1 h"]
+
+  tab.click(role(:checkbox, "Receipt"))
+  expect tab.texts(css("dialog .turn")) == ["Your turn"]
+  if each(false, true) { tab.reload() }
+  expect time_left(tab) == "2 h" and todays_plan(tab) == ["Piano, 1 h", "Cafe, 30 min"]
 }

@@ -26,9 +26,14 @@ fn answer(edit desk: Desk, id: DisputeId, day: Date) {
 }
 
 // A weekday has two hours, and a case with no evidence takes one.
-pub fn busy_desk() -> Desk {
+pub fn empty_desk() -> Desk {
   var desk = Desk(small_book())
   desk.hours = Hours { usual: [120, 120, 120, 120, 120, 0, 0] }
+  desk
+}
+
+pub fn busy_desk() -> Desk {
+  var desk = empty_desk()
   bikes = add_case(edit desk, "Bikes", 1_000.00, 60, 5)
   desk.change(bikes, :record(:refund(200.00), days_ago(4)), march(1))
   add_case(edit desk, "Cafe", 100.00, 80, 10)
@@ -60,4 +65,15 @@ pub fn add_dispute(tab: BrowserTab, merchant: Str) -> ignorable DisputeId {
   number = tab.texts(css("dialog .title p"))[0].cut(' ').0.replace("#", "")
   tab.click("Close")
   number.to_int() else panic("a case's heading starts with its number")
+}
+
+// These two read Today's screen, which may be behind an open case.
+pub fn time_left(tab: BrowserTab) -> Text {
+  tab.texts(css(".figures .muted"))[0].replace("of ", "").replace(" left today", "")
+}
+
+pub fn todays_plan(tab: BrowserTab) -> List<Text> {
+  times = tab.texts(css("#tasks .time"))
+  merchants = tab.texts(css("#tasks .case-link"))
+  List.filled_by(merchants.size, at => "{merchants[at]}, {times[at]}")
 }
