@@ -8,6 +8,7 @@ import ./ledger { Amount }
 import ./refusal { Refusal }
 import ./rulebook { Kind, KindId, Reason, ReasonId, Rulebook }
 import ./standing { Step }
+import ./weighing { minutes_spent }
 
 pub type CaseChange =
   | record(step: Step, day: Date)
@@ -114,6 +115,11 @@ pub fn Desk.change(edit self, id: DisputeId, change: CaseChange, today: Date) {
     change == :take_back or keeps_the_record(before, after, @book)
   }
 
+  // Evidence that's ticked while its case is with the merchant never uses the analyst's hours.
+  claim if change is :mark(_, _) and (old self).has_left_with_merchant(id, today) {
+    every day: Date { minutes_spent(self, day) <= minutes_spent(old self, day) }
+  }
+
   edit dispute = @disputes.get(id) else fail Refusal.gone
   match change {
     :record(step, day) => dispute.record(step, day, @book, @hours, today)
@@ -134,6 +140,11 @@ pub fn Desk.change(edit self, id: DisputeId, change: CaseChange, today: Date) {
     :set_odds(odds) => dispute.odds = odds
     :set_notes(notes) => dispute.notes = notes
   }
+}
+
+spec fn Desk.has_left_with_merchant(self, id: DisputeId, today: Date) -> Bool {
+  dispute = @disputes.get(id) else return false
+  dispute.is_with_merchant(@reason_for(dispute), @hours, today)
 }
 
 spec fn Desk.allows(self, id: DisputeId, change: CaseChange, today: Date) -> Bool {
