@@ -55,13 +55,14 @@ The claims are in site/src/rules, and cover calls that return. What's "checked o
 - Proved: no day of the plan has time for a case that's with the shopper's bank, the card network or the merchant, or that's closed. No day is planned beyond its hours.
 - Proved: the day to chase the merchant has to be after the day of asking, and no later than the case's last working day. A case that's been left is the merchant's turn exactly while that day hasn't come, no set is complete, and there's a working day after today by its deadline. Any step but a refund or a concession ends or replaces the wait.
 - Proved: a case that's been with the shopper's bank or the network since before today is charged none of today's time, even if it was entered today.
-- Only tested: looking up a day's hours, and adding up what the cases are charged.
+- Proved: ticking evidence while its case is with the merchant adds nothing to the time that's charged for any day, even if it completes a set. The piece stays the merchant's until it's unticked. Leaving a case with the merchant doesn't change whose the other pieces are.
+- Only tested: looking up a day's hours.
 
 **The plan is the best use of the time.**
 - Proved: each case that's the analyst's turn is listed once, either as a task or as left out, and only for a reason that's true of it. The tasks all fit before their deadlines. No other choice of cases that would fit gains more, in any order. "There isn't time" means that a case wasn't in this best choice.
 - Proved: today is filled, unless the work runs out. A task that's due within the days shown gets just its minutes by its deadline, and none afterward.
 - Proved: a case's likely recovery and its fee are as described below, to the nearest cent. Gathering what a task lists would complete a set.
-- Only tested: that the gain is the one less the other, that the set is the quickest, and adding up a task's minutes, today's spent time and the time before a deadline. A plain model checks these on generated desks. That the nearest deadline comes first is also only tested.
+- Only tested: that the gain is the one less the other, that the set is the quickest, and adding up a task's minutes and the time before a deadline. A plain model checks these on generated desks. That the nearest deadline comes first is also only tested.
 
 **An id is never used again.**
 - Proved: a new case, reason or kind of evidence gets an id above all that the desk has given to its like. So it replaces nothing, a new kind has no ticks, and a new case isn't taken for a sample. Saving a reason or a kind that's been removed is refused.
@@ -77,7 +78,7 @@ Reading a case replays its history through `Standing.after`. So a stricter rule 
 
 - A case's expected gain is its open amount times its odds, less the fee to answer. After an escalation, the fee is the arbitration's, times the odds of losing. The odds are for the whole fight, and a later escalation's cost isn't counted in advance. Fees aren't in the ledger.
 - The plan looks past today, so a small case that's due tonight goes before a large one that can wait. A case's work can be split between days. No time is held for cases that may come back.
-- Evidence that's ticked today, and responses that are sent today, use up today's time at their estimates. Evidence that went out on an earlier day doesn't, whenever it was ticked.
+- Evidence that's ticked today, and responses that are sent today, use up today's time at their estimates. Evidence that went out on an earlier day doesn't, whenever it was ticked. Nor does a piece that's ticked while its case is with the merchant.
 - Deadlines are in calendar days, and the last day counts. An answer can be recorded late, if it was sent in time. Nothing closes by itself, so a missed deadline waits for you to record the outcome.
 - A case that's left with the merchant comes back on the day to chase it, or when its evidence is complete. That day can't be after the last working day before it's due. If a change of deadline or hours brings that working day forward, the case comes back then.
 - A change to the rules applies to open cases at once. A response keeps the list of evidence that it was sent with, but a copied checklist has the amounts as they are now.

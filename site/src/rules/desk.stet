@@ -2,13 +2,13 @@
 import json { Json }
 import time { Date }
 import ./dispute { Dispute, DisputeId, Facts, Odds, Turn }
-import ./evidence { Piece, Status }
+import ./evidence { Piece, Source, Status }
 import ./hours { Hours }
 import ./ledger { Amount }
 import ./refusal { Refusal }
 import ./rulebook { Kind, KindId, Reason, ReasonId, Rulebook }
 import ./standing { Step }
-import ./weighing { minutes_spent }
+import ./weighing { charge }
 
 pub type CaseChange =
   | record(step: Step, day: Date)
@@ -101,7 +101,7 @@ pub fn Desk.change(edit self, id: DisputeId, change: CaseChange, today: Date) {
   claim if succeeds {
     (old @disputes).get(id) is some(before)
       and @disputes.get(id) is some(after)
-      and does_just(change, before, after, @book, today)
+      and does_just(change, before, after, @book, @hours, today)
   }
 
   claim every other: DisputeId {
@@ -116,8 +116,11 @@ pub fn Desk.change(edit self, id: DisputeId, change: CaseChange, today: Date) {
   }
 
   // Evidence that's ticked while its case is with the merchant never uses the analyst's hours.
-  claim if change is :mark(_, _) and (old self).has_left_with_merchant(id, today) {
-    every day: Date { minutes_spent(self, day) <= minutes_spent(old self, day) }
+  claim if change is :mark(_, _)
+      and (old @disputes).get(id) is some(before)
+      and @disputes.get(id) is some(after)
+      and before.is_with_merchant(@reason_for(before), @hours, today) {
+    every day: Date { charge(after, @book, day) <= charge(before, @book, day) }
   }
 
   edit dispute = @disputes.get(id) else fail Refusal.gone
@@ -129,22 +132,21 @@ pub fn Desk.change(edit self, id: DisputeId, change: CaseChange, today: Date) {
     :mark(kind, _) | :annotate(kind, _) if not @book.kinds.has(kind) => fail Refusal.gone
     :mark(_, _) if not dispute.standing.phase.is_ours => fail Refusal.wrong_stage
     :mark(kind, status) => {
+      // The turn is read first, since the tick that completes a set ends the wait.
+      turn = dispute.turn(@book.reason(dispute.facts.reason), @hours, today)
+      source: Source = if turn == :merchant { :merchant } else { :gathered }
+
       // Working on its evidence moves a new case along the board.
       if dispute.standing.phase == :received {
         dispute.record(:gather, today, @book, @hours, today)
       }
 
-      dispute.evidence.mark(kind, status)
+      dispute.evidence.mark(kind, status, source: source)
     }
     :annotate(kind, note) => dispute.evidence.annotate(kind, note)
     :set_odds(odds) => dispute.odds = odds
     :set_notes(notes) => dispute.notes = notes
   }
-}
-
-spec fn Desk.has_left_with_merchant(self, id: DisputeId, today: Date) -> Bool {
-  dispute = @disputes.get(id) else return false
-  dispute.is_with_merchant(@reason_for(dispute), @hours, today)
 }
 
 spec fn Desk.allows(self, id: DisputeId, change: CaseChange, today: Date) -> Bool {
@@ -167,18 +169,26 @@ spec fn does_just(
   before: Dispute,
   after: Dispute,
   book: Rulebook,
+  hours: Hours,
   today: Date,
 ) -> Bool {
+  reason = book.reasons.get(before.facts.reason) else return false
   match change {
     :record(step, day) => after.has_recorded(before, step, day, book)
     :take_back => after.has_taken_back(before)
     :correct(facts) => after.has_corrected(before, facts)
     :mark(_, _) | :annotate(_, _) | :set_odds(_) | :set_notes(_) =>
-      edits_just(change, before, after, today)
+      edits_just(change, before, after, before.is_with_merchant(reason, hours, today), today)
   }
 }
 
-spec fn edits_just(change: CaseChange, before: Dispute, after: Dispute, today: Date) -> Bool {
+spec fn edits_just(
+  change: CaseChange,
+  before: Dispute,
+  after: Dispute,
+  is_with_merchant: Bool,
+  today: Date,
+) -> Bool {
   starts_gathering = change is :mark(_, _) and before.standing.phase == :received
   history_is_right = if starts_gathering {
     after.history.last() is some(entry)
@@ -193,6 +203,7 @@ spec fn edits_just(change: CaseChange, before: Dispute, after: Dispute, today: D
     :mark(kind, status) => after.evidence.is_with_piece(before.evidence, kind, Piece {
       ..before.evidence.piece(kind),
       status,
+      source: if is_with_merchant { :merchant } else { :gathered },
     })
     :annotate(kind, note) => after.evidence.is_with_piece(before.evidence, kind, Piece {
       ..before.evidence.piece(kind),

@@ -6,8 +6,14 @@ import ./rulebook { EvidenceSet, KindId, Reason, Rulebook }
 
 pub type Status = missing | in_hand(filed: Date) | unavailable
 
+// How a piece came to be in hand. Only one that the analyst gathered takes any of the day.
+pub type Source = gathered | merchant
+
 // `note` says where to find it, such as a file's name or a tracking number.
-pub data Piece { status: Status = :missing, note: Text = "" }
+pub data Piece { status: Status = :missing, note: Text = "", source: Source = :gathered }
+
+// A browser's storage is small.
+pub Piece is Json { omits_defaults = true }
 
 pub data Evidence { pieces: Map<KindId, Piece> = Map() }
 
@@ -21,12 +27,14 @@ pub fn Evidence.has(self, kind: KindId) -> Bool {
   @piece(kind).status is :in_hand(_)
 }
 
-pub fn Evidence.mark(edit self, kind: KindId, status: Status) {
+pub fn Evidence.mark(edit self, kind: KindId, status: Status, source: Source = :gathered) {
   claim @has(kind) == (status is :in_hand(_))
   claim every other: KindId { other == kind or @has(other) == old @has(other) }
-  claim @is_with_piece(old self, kind, Piece { ..old @piece(kind), status })
+  claim @is_with_piece(old self, kind, Piece { ..old @piece(kind), status, source })
 
-  @pieces.get_or_insert(kind, Piece {}).status = status
+  edit piece = @pieces.get_or_insert(kind, Piece {})
+  piece.status = status
+  piece.source = source
 }
 
 pub fn Evidence.annotate(edit self, kind: KindId, note: Str) {

@@ -1,7 +1,8 @@
 // What a case is worth fighting for, and how much work that would take.
 import time { Date }
 import ./desk { Desk }
-import ./dispute { Dispute }
+import ./dispute { Dispute, Entry }
+import ./evidence { Piece }
 import ./ledger { Amount, Usd }
 import ./rulebook { KindId, Reason, Rulebook }
 
@@ -65,12 +66,16 @@ pub fn work_for(dispute: Dispute, book: Rulebook) -> Work? {
 
 // Work that's been done is counted at its estimate, or the plan would refill the day for ever.
 pub fn minutes_spent(desk: Desk, today: Date) -> Size {
+  claim result == desk.disputes.values().sum(dispute => charge(dispute, desk.book, today))
+
   var spent = 0
   for _, dispute in desk.disputes { spent += minutes_spent_on(dispute, desk.book, today) }
   spent
 }
 
 fn minutes_spent_on(dispute: Dispute, book: Rulebook, today: Date) -> Size {
+  claim result == charge(dispute, book, today)
+
   // A case that the other side has had all day takes none of it, whenever it was entered.
   claim if dispute.standing.phase is :answered | :in_arbitration
       and dispute.standing.since < today {
@@ -81,7 +86,8 @@ fn minutes_spent_on(dispute: Dispute, book: Rulebook, today: Date) -> Size {
   if is_with_other_side and dispute.standing.since < today { return 0 }
   var spent = 0
   for id, piece in dispute.evidence.pieces {
-    if piece.status != :in_hand(today) or was_sent_before(dispute, id, today) { continue }
+    if piece.status != :in_hand(today) or piece.source != :gathered { continue }
+    if was_sent_before(dispute.history, id, today) { continue }
     if book.kinds.get(id) is some(kind) { spent += kind.minutes }
   }
 
@@ -89,9 +95,36 @@ fn minutes_spent_on(dispute: Dispute, book: Rulebook, today: Date) -> Size {
   spent + answers * book.reason(dispute.facts.reason).writing_minutes
 }
 
+// How much of a day one case has used. Claims call this, since the code's sums could overflow.
+pub spec fn charge(dispute: Dispute, book: Rulebook, day: Date) -> Int {
+  reason = book.reasons.get(dispute.facts.reason) else return 0
+  if dispute.standing.phase is :answered | :in_arbitration and dispute.standing.since < day {
+    return 0
+  }
+
+  dispute.evidence.pieces.entry_list()
+      .sum(it => charge_for_piece(it.key, it.value, dispute.history, book, day))
+    + dispute.history.count(entry => entry.step == :answer and entry.day == day)
+      * reason.writing_minutes
+}
+
+spec fn charge_for_piece(
+  id: KindId,
+  piece: Piece,
+  history: [Entry],
+  book: Rulebook,
+  day: Date,
+) -> Int {
+  kind = book.kinds.get(id) else return 0
+  is_days_work = piece.status == :in_hand(day)
+    and piece.source == :gathered
+    and not was_sent_before(history, id, day)
+  if is_days_work { kind.minutes } else { 0 }
+}
+
 // An answer can be recorded late, so a piece that was ticked today may have gone out long ago.
-fn was_sent_before(dispute: Dispute, kind: KindId, day: Date) -> Bool {
-  dispute.history.any(
+fn was_sent_before(history: [Entry], kind: KindId, day: Date) -> Bool {
+  history.any(
     entry => entry.day < day
       and entry.sent is some(sent)
       and sent.exhibits.any(exhibit => exhibit.kind == kind)
