@@ -78,7 +78,7 @@ Reading a case replays its history through `Standing.after`. So a stricter rule 
 
 - A case's expected gain is its open amount times its odds, less the fee to answer. After an escalation, the fee is the arbitration's, times the odds of losing. The odds are for the whole fight, and a later escalation's cost isn't counted in advance. Fees aren't in the ledger.
 - The plan looks past today, so a small case that's due tonight goes before a large one that can wait. A case's work can be split between days. No time is held for cases that may come back.
-- Evidence that's ticked today, and responses that are sent today, use up today's time at their estimates. Evidence that went out on an earlier day doesn't, whenever it was ticked. Nor does a piece that's ticked while its case is with the merchant.
+- Evidence that's ticked today, and responses that are sent today, use up today's time at their estimates. Evidence that went out on an earlier day doesn't, whenever it was ticked. Nor does a piece that's ticked while its case is with the merchant. Any other tick of today's can be marked "Already had it", even after the answer, and is free while it's marked. Unticking a piece forgets both.
 - Deadlines are in calendar days, and the last day counts. An answer can be recorded late, if it was sent in time. Nothing closes by itself, so a missed deadline waits for you to record the outcome.
 - A case that's left with the merchant comes back on the day to chase it, or when its evidence is complete. That day can't be after the last working day before it's due. If a change of deadline or hours brings that working day forward, the case comes back then.
 - A change to the rules applies to open cases at once. A response keeps the list of evidence that it was sent with, but a copied checklist has the amounts as they are now.

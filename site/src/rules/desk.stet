@@ -15,6 +15,7 @@ pub type CaseChange =
   | take_back
   | correct(Facts)
   | mark(kind: KindId, status: Status)
+  | set_already_had(kind: KindId, is_marked: Bool)
   | annotate(kind: KindId, note: Text)
   | set_odds(Odds)
   | set_notes(Text)
@@ -143,6 +144,13 @@ pub fn Desk.change(edit self, id: DisputeId, change: CaseChange, today: Date) {
 
       dispute.evidence.mark(kind, status, source: source)
     }
+    :set_already_had(kind, _) if not dispute.evidence.piece(kind).is_own_tick_of(today) =>
+      fail Refusal.not_ticked_today
+    :set_already_had(kind, is_marked) => dispute.evidence.mark(
+      kind,
+      :in_hand(today),
+      source: if is_marked { :already_had } else { :gathered },
+    )
     :annotate(kind, note) => dispute.evidence.annotate(kind, note)
     :set_odds(odds) => dispute.odds = odds
     :set_notes(notes) => dispute.notes = notes
@@ -158,6 +166,8 @@ spec fn Desk.allows(self, id: DisputeId, change: CaseChange, today: Date) -> Boo
     :mark(kind, _) => @book.kinds.has(kind)
       and dispute.standing.phase is :received | :gathering | :escalated
       and (dispute.standing.phase != :received or dispute.standing.since <= today)
+    :set_already_had(kind, _) => dispute.evidence.piece(kind).status == :in_hand(today)
+      and dispute.evidence.piece(kind).source != :merchant
     :annotate(kind, _) => @book.kinds.has(kind)
     :take_back | :set_odds(_) | :set_notes(_) => true
   }
@@ -177,7 +187,7 @@ spec fn does_just(
     :record(step, day) => after.has_recorded(before, step, day, book)
     :take_back => after.has_taken_back(before)
     :correct(facts) => after.has_corrected(before, facts)
-    :mark(_, _) | :annotate(_, _) | :set_odds(_) | :set_notes(_) =>
+    :mark(_, _) | :set_already_had(_, _) | :annotate(_, _) | :set_odds(_) | :set_notes(_) =>
       edits_just(change, before, after, before.is_with_merchant(reason, hours, today), today)
   }
 }
@@ -204,6 +214,10 @@ spec fn edits_just(
       ..before.evidence.piece(kind),
       status,
       source: if is_with_merchant { :merchant } else { :gathered },
+    })
+    :set_already_had(kind, is_marked) => after.evidence.is_with_piece(before.evidence, kind, Piece {
+      ..before.evidence.piece(kind),
+      source: if is_marked { :already_had } else { :gathered },
     })
     :annotate(kind, note) => after.evidence.is_with_piece(before.evidence, kind, Piece {
       ..before.evidence.piece(kind),

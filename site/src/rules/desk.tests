@@ -1,6 +1,7 @@
 import ./helpers {
   facts_of, first_backup, march, not_received, photo, receipt, small_book, tracking,
 }
+import ./weighing { minutes_spent }
 
 fn desk_with_a_case() -> Desk {
   var desk = Desk(small_book())
@@ -98,4 +99,26 @@ test "evidence that isn't in the rulebook can't be ticked or given a reference" 
   kind = each(photo, 6)
   expect desk.change(1001, :mark(kind, :in_hand(march(1))), march(1)) fails Refusal.gone
   expect desk.change(1001, :annotate(kind, "a.png"), march(1)) fails Refusal.gone
+}
+
+test "only the analyst's own tick of today can be marked, and unticking drops the mark" {
+  var desk = desk_with_a_case()
+  expect desk.change(1001, :set_already_had(receipt, true), march(1)) fails Refusal.not_ticked_today
+  desk.change(1001, :mark(receipt, :in_hand(march(1))), march(1))
+  expect desk.change(1001, :set_already_had(receipt, true), march(2)) fails Refusal.not_ticked_today
+  desk.change(1001, :set_already_had(receipt, true), march(1))
+  expect minutes_spent(desk, march(1)) == 0
+  for status in [Status.missing, :in_hand(march(1))] {
+    desk.change(1001, :mark(receipt, status), march(1))
+  }
+
+  expect minutes_spent(desk, march(1)) == 10
+
+  desk.change(1001, :record(:ask_merchant(march(4)), march(1)), march(1))
+  desk.change(1001, :mark(tracking, :in_hand(march(1))), march(1))
+  expect desk.change(
+    1001,
+    :set_already_had(tracking, each(true, false)),
+    march(1),
+  ) fails Refusal.not_ticked_today
 }

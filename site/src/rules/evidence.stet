@@ -7,13 +7,18 @@ import ./rulebook { EvidenceSet, KindId, Reason, Rulebook }
 pub type Status = missing | in_hand(filed: Date) | unavailable
 
 // How a piece came to be in hand. Only one that the analyst gathered takes any of the day.
-pub type Source = gathered | merchant
+pub type Source = gathered | merchant | already_had
 
 // `note` says where to find it, such as a file's name or a tracking number.
 pub data Piece { status: Status = :missing, note: Text = "", source: Source = :gathered }
 
 // A browser's storage is small.
 pub Piece is Json { omits_defaults = true }
+
+// Whether the analyst may say, or take back, "Already had it". The merchant's pieces are always free.
+pub fn Piece.is_own_tick_of(self, day: Date) -> Bool {
+  @status == :in_hand(day) and @source != :merchant
+}
 
 pub data Evidence { pieces: Map<KindId, Piece> = Map() }
 

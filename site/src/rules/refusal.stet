@@ -5,6 +5,7 @@ pub table Refusal     | message: Str {
   more_than_open      | "That's more than is still open."
   too_early           | "That date is before the case reached this stage."
   evidence_incomplete | "No acceptable set of evidence is complete yet."
+  not_ticked_today    | "That's only for a piece that you found and ticked today."
   kind_in_use         | "A reason still accepts this evidence, so take it out of that reason first."
   gone                | "Something that this needs has been removed, perhaps in another tab."
   changed_elsewhere   | "This was changed in another tab. Cancel, and open it again to see how."

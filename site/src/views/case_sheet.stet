@@ -6,7 +6,7 @@ import ../rules/standing { Stage }
 import ../store
 import ./badges { DeadlineBadge, TurnLabel }
 import ./case_history { CaseHistory }
-import ./checklist { Checklist }
+import ./checklist { Checklist, OtherTicks }
 import ./dispute_form { DisputeForm }
 import ./icon_button { IconButton }
 import ./money_bar { MoneyBar, MoneyParts }
@@ -35,6 +35,7 @@ pub view CaseSheet(case: Case) {
             <ResponseList case={case} response={response}/>
           </section>
         }
+        <OtherTicks case={case}/>
         <Notes case={case}/>
         <CaseHistory case={case}/>
       </div>

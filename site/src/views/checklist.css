@@ -22,7 +22,7 @@
 
 .piece { display: flex; align-items: center; gap: 0.5rem; min-height: 2.9rem; margin: 0 }
 .piece + .piece { border-top: 1px solid var(--border) }
-.piece label { flex: 1; font-weight: 400 }
+.piece :is(label, .name) { flex: 1; font-weight: 400 }
 .piece small { margin: 0 }
 .reference { width: min(14rem, 45%) }
 .struck { color: var(--muted-foreground); text-decoration: line-through }

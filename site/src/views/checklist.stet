@@ -71,6 +71,7 @@ view PieceRow(case: Case, id: KindId, kind: Kind) {
       <span class.struck={@is_unavailable}>{kind.name}</span>
     </label>
     if case.dispute.evidence.has(id) {
+      <AlreadyHad case={case} id={id} name={kind.name}/>
       <input
         class="reference"
         aria-label="Reference for {kind.name}"
@@ -90,4 +91,44 @@ view PieceRow(case: Case, id: KindId, kind: Kind) {
       </button>
     }
   </li>
+}
+
+// A tick still counts once its case has been answered or closed, or has another reason. So the
+// ones that the checklist doesn't show can be marked here.
+pub view OtherTicks(case: Case) {
+  kinds = store.desk.book.kinds.filter(
+    (id, _) => case.dispute.evidence.piece(id).is_own_tick_of(store.today)
+      and not (case.dispute.standing.phase.is_ours and case.reason.accepts(id))
+  )
+
+  if kinds.is_empty() { return }
+  <section class="panel stack" id="other-ticks">
+    <h3>"Ticked today"</h3>
+    <ul class="bare">
+      for id, kind in kinds {
+        <li class="piece">
+          <span class="name">{kind.name}</span><AlreadyHad case={case} id={id} name={kind.name}/>
+        </li>
+      }
+    </ul>
+  </section>
+}
+
+view AlreadyHad(case: Case, id: KindId, name: Str) {
+  live piece = case.dispute.evidence.piece(id)
+  live is_marked = @piece.source == :already_had
+
+  if @piece.is_own_tick_of(store.today) {
+    <button
+      class="small ghost"
+      aria-label="Already had it: {name}"
+      aria-pressed={@is_marked}
+      data-tip="While this is on, the tick uses none of today's time"
+      on.click={store.change_case(case.id, :set_already_had(id, not @is_marked))}
+    >
+      "Already had it"
+    </button>
+  } else if @piece.source == :merchant {
+    <small class="muted">"From the merchant"</small>
+  }
 }

@@ -1,4 +1,4 @@
-import test_tabs { css, role }
+import test_tabs { css, role, wait }
 import ../rules/helpers { march }
 import ./scenes { add_case, busy_desk, empty_desk, open_desk, time_left, todays_plan }
 
@@ -48,6 +48,42 @@ test "what's ticked while a case is with the merchant uses none of the day, even
 
   tab.click(role(:checkbox, "Receipt"))
   expect tab.texts(css("dialog .turn")) == ["Your turn"]
+  expect tab.is_visible("From the merchant") and not tab.is_visible("Already had it")
   if each(false, true) { tab.reload() }
   expect time_left(tab) == "2 h" and todays_plan(tab) == ["Piano, 1 h", "Cafe, 30 min"]
+}
+
+test "a tick uses none of the day while it's marked, and stays counted when the case is left" {
+  var desk = empty_desk()
+  add_case(edit desk, "Rugs", 300.00, 50, 2)
+  tab = open_desk(desk)
+  tab.click("Rugs")
+  tab.click(role(:checkbox, "Receipt"))
+  expect time_left(tab) == "1 h 50 min"
+  tab.click("Already had it: Receipt")
+  expect time_left(tab) == "2 h"
+  expect tab.attribute("Already had it: Receipt", "aria-pressed") == "true"
+  tab.click("Already had it: Receipt")
+  expect time_left(tab) == "1 h 50 min"
+
+  tab.click("Wait for the merchant")
+  tab.type("Chase on", "2027-03-04")
+  tab.click("Wait")
+  expect tab.texts(css("dialog .turn")) == ["With the merchant"]
+  expect time_left(tab) == "1 h 50 min" and tab.is_visible("Already had it")
+  wait(16h)
+  expect not tab.is_visible("Already had it")
+}
+
+test "today's ticks can still be marked after the answer" {
+  tab = open_desk(busy_desk())
+  tab.click("Rugs")
+  for kind in ["Receipt", "Tracking"] { tab.click(role(:checkbox, kind)) }
+  expect not tab.is_visible("Ticked today")
+  tab.click("Answer")
+  tab.click("Mark as answered")
+  expect tab.is_visible("Ticked today") and time_left(tab) == "1 h"
+  tab.click("Already had it: Tracking")
+  tab.reload()
+  expect time_left(tab) == "1 h 20 min"
 }
