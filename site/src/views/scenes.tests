@@ -77,3 +77,8 @@ pub fn todays_plan(tab: BrowserTab) -> List<Text> {
   merchants = tab.texts(css("#tasks .case-link"))
   List.filled_by(merchants.size, at => "{merchants[at]}, {times[at]}")
 }
+
+pub fn enter_minutes(tab: BrowserTab, work: Str, typed: Str) {
+  tab.type("Minutes done on {work}", typed)
+  tab.press("enter")
+}

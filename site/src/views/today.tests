@@ -1,7 +1,9 @@
 import test_tabs { css, open_tab, role, wait }
 import ../rules/desk { Desk }
-import ../rules/helpers { small_book }
-import ./scenes { add_case, busy_desk, open_desk }
+import ../rules/helpers { march, small_book, tracking }
+import ./scenes {
+  add_case, busy_desk, empty_desk, enter_minutes, open_desk, time_left, todays_plan,
+}
 
 with test_tabs
 
@@ -81,4 +83,25 @@ test "what each coming day has, and a case's last day, can be read without a poi
   expect tab.texts(css(".week .cases")) == ["Bikes, 30 min · Rugs, 1 h"]
   tab.press_in("Bikes", "enter")
   expect tab.is_visible("The last day is Mar 6")
+}
+
+test "a piece that Monday's plan left half done is finished on Tuesday" {
+  var desk = empty_desk()
+  desk.hours.usual = [30, 60, 120, 120, 120, 0, 0]
+  bikes = add_case(edit desk, "Bikes", 1_000.00, 80, 9)
+  desk.change(bikes, :mark(tracking, :unavailable), march(1))
+  tab = open_desk(desk)
+  expect todays_plan(tab) == ["Bikes, 30 min of 1 h 25 min"]
+  tab.click("Bikes")
+  tab.click(role(:checkbox, "Receipt"))
+  enter_minutes(tab, "Signature", "20")
+  expect time_left(tab) == "0 min" and tab.is_disabled("Needs evidence")
+
+  wait(16h)
+  expect todays_plan(tab) == ["Bikes, 55 min"]
+  tab.click(role(:checkbox, "Signature"))
+  expect time_left(tab) == "35 min"
+  tab.click("Answer")
+  tab.click("Mark as answered")
+  expect time_left(tab) == "5 min"
 }
