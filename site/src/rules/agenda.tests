@@ -3,6 +3,7 @@ import ./helpers { facts_of, march, receipt, signature, small_book, tracking }
 import ./hours { Hours }
 import ./ledger
 import ./standing { Step }
+import ./weighing { work_for }
 
 fn describe(day: Day) -> Text {
   day.sittings.map(it => "{it.task.id}:{it.minutes}{if it.finishes { "" } else { "+" }}").join(" ")
@@ -64,9 +65,9 @@ test "every task gets all its time by its deadline, and no case of ours is forgo
   }
 }
 
-// The rest of this file is a model of the plan, written from README.md and `small_book`'s figures.
-// Only `enter`, `tick` and the test call the rules. Today is Friday the 12th, and a case may be up
-// to a day late.
+// Here is a model of the plan, written from README.md and `small_book`'s figures. Only `enter`,
+// `tick` and the tests call the rules. Today is Friday the 12th, and a case may be up to a day
+// late.
 type Holding = missing | from_before | from_today | unavailable
 type Story = untouched | with_merchant | answered_today | answered_on_receipt | escalated
 
@@ -208,4 +209,50 @@ test "the agenda gains as much as a model that tries every order" (
   wanted = sketches.filter_map(sketch => sketch.wanted(week))
   expect agenda.today.available == spare
   expect agenda.tasks.sum(task => task.gain.units) == most_cents(wanted, spare, week)
+}
+
+// Works through a sitting in the order that its card lists, and records all that the page can.
+fn follow(edit desk: Desk, sitting: Sitting, today: Date) {
+  id = sitting.task.id
+  var minutes = sitting.minutes
+  for kind in sitting.task.work.to_gather {
+    needed = desk.book.kind(kind).minutes
+    if minutes < needed { return }
+    desk.change(id, :mark(kind, :in_hand(today)), today)
+    minutes -= needed
+  }
+
+  if sitting.finishes { desk.change(id, :record(:answer, today), today) }
+}
+
+test "if each day's plan is followed and recorded, the rest of it still fits the next day" (
+  sketches: Sketches,
+  week: [ShortDay; 7],
+) {
+  var desk = desk_of([], week)
+  for sketch in sketches { enter(edit desk, sketch, week) }
+  promised = make_plan(desk, march(12)).tasks.sum(task => task.gain)
+  var gained: ledger.Usd = 0
+  for day in 12..=22 {
+    agenda = make_agenda(desk, march(day), 0)
+    for sitting in agenda.today.sittings {
+      follow(edit desk, sitting, march(day))
+      if sitting.finishes { gained += sitting.task.gain }
+    }
+
+    var rest = 0
+    for task in agenda.tasks {
+      dispute = desk.disputes.get(task.id) else panic("no case is removed")
+      if not dispute.standing.phase.is_ours { continue }
+      rest += work_for(dispute, desk.book)?.minutes else panic("its evidence can still be had")
+      expect task.deadline > march(day)
+      expect rest
+        <= minutes_left(desk, march(day + 1))
+          + later_minutes(week, task.deadline.day)
+          - later_minutes(week, day + 1)
+    }
+  }
+
+  // It can be more, since a case may come back from the merchant.
+  expect gained >= promised
 }
