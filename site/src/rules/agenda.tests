@@ -211,18 +211,24 @@ test "the agenda gains as much as a model that tries every order" (
   expect agenda.tasks.sum(task => task.gain.units) == most_cents(wanted, spare, week)
 }
 
-// Works through a sitting in the order that its card lists, and records all that the page can.
+// Works through a sitting in the order that its card lists, and records it.
 fn follow(edit desk: Desk, sitting: Sitting, today: Date) {
   id = sitting.task.id
+  dispute = copy (desk.disputes.get(id) else panic("no case is removed"))
   var minutes = sitting.minutes
   for kind in sitting.task.work.to_gather {
-    needed = desk.book.kind(kind).minutes
-    if minutes < needed { return }
+    done = dispute.evidence.piece(kind).progress.done
+    needed = desk.book.kind(kind).minutes - done
+    if minutes < needed {
+      return desk.change(id, :enter_gathering_minutes(kind, done + minutes), today)
+    }
+
     desk.change(id, :mark(kind, :in_hand(today)), today)
     minutes -= needed
   }
 
-  if sitting.finishes { desk.change(id, :record(:answer, today), today) }
+  if sitting.finishes { return desk.change(id, :record(:answer, today), today) }
+  desk.change(id, :enter_writing_minutes(dispute.writing_progress().done + minutes), today)
 }
 
 test "if each day's plan is followed and recorded, the rest of it still fits the next day" (
@@ -240,6 +246,7 @@ test "if each day's plan is followed and recorded, the rest of it still fits the
       if sitting.finishes { gained += sitting.task.gain }
     }
 
+    expect minutes_left(desk, march(day)) == agenda.today.available - agenda.today.planned()
     var rest = 0
     for task in agenda.tasks {
       dispute = desk.disputes.get(task.id) else panic("no case is removed")

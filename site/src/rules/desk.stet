@@ -17,6 +17,8 @@ pub type CaseChange =
   | mark(kind: KindId, status: Status)
   | set_already_had(kind: KindId, is_marked: Bool)
   | annotate(kind: KindId, note: Text)
+  | enter_gathering_minutes(kind: KindId, minutes: Int)
+  | enter_writing_minutes(Int)
   | set_odds(Odds)
   | set_notes(Text)
 
@@ -125,16 +127,18 @@ pub fn Desk.change(edit self, id: DisputeId, change: CaseChange, today: Date) {
   }
 
   edit dispute = @disputes.get(id) else fail Refusal.gone
+  reason = @book.reason(dispute.facts.reason)
+  turn = dispute.turn(reason, @hours, today)
   match change {
     :record(step, day) => dispute.record(step, day, @book, @hours, today)
     :take_back => dispute.take_back()
     :correct(facts) if not @book.reasons.has(facts.reason) => fail Refusal.gone
     :correct(facts) => dispute.correct(facts, today)
-    :mark(kind, _) | :annotate(kind, _) if not @book.kinds.has(kind) => fail Refusal.gone
+    :mark(kind, _) | :annotate(kind, _) | :enter_gathering_minutes(kind, _)
+      if not @book.kinds.has(kind) => fail Refusal.gone
     :mark(_, _) if not dispute.standing.phase.is_ours => fail Refusal.wrong_stage
     :mark(kind, status) => {
-      // The turn is read first, since the tick that completes a set ends the wait.
-      turn = dispute.turn(@book.reason(dispute.facts.reason), @hours, today)
+      // It's the turn before the tick that counts, since completing a set ends the wait.
       source: Source = if turn == :merchant { :merchant } else { :gathered }
 
       // Working on its evidence moves a new case along the board.
@@ -152,6 +156,11 @@ pub fn Desk.change(edit self, id: DisputeId, change: CaseChange, today: Date) {
       source: if is_marked { :already_had } else { :gathered },
     )
     :annotate(kind, note) => dispute.evidence.annotate(kind, note)
+    :enter_gathering_minutes(_, _) | :enter_writing_minutes(_) if turn != :analyst =>
+      fail Refusal.not_your_turn
+    :enter_gathering_minutes(kind, minutes) =>
+      dispute.evidence.enter_minutes(kind, minutes, @book.kind(kind).minutes, today)
+    :enter_writing_minutes(minutes) => dispute.enter_writing_minutes(minutes, reason, today)
     :set_odds(odds) => dispute.odds = odds
     :set_notes(notes) => dispute.notes = notes
   }
@@ -160,6 +169,8 @@ pub fn Desk.change(edit self, id: DisputeId, change: CaseChange, today: Date) {
 spec fn Desk.allows(self, id: DisputeId, change: CaseChange, today: Date) -> Bool {
   dispute = @disputes.get(id) else return false
   reason = @book.reasons.get(dispute.facts.reason) else return false
+  is_analysts_turn = dispute.standing.phase is :received | :gathering | :escalated
+    and not dispute.is_with_merchant(reason, @hours, today)
   match change {
     :record(step, day) => dispute.may_record(step, day, reason, @hours, today)
     :correct(facts) => @book.reasons.has(facts.reason) and dispute.may_correct(facts, today)
@@ -169,6 +180,11 @@ spec fn Desk.allows(self, id: DisputeId, change: CaseChange, today: Date) -> Boo
     :set_already_had(kind, _) => dispute.evidence.piece(kind).status == :in_hand(today)
       and dispute.evidence.piece(kind).source != :merchant
     :annotate(kind, _) => @book.kinds.has(kind)
+    :enter_gathering_minutes(kind, minutes) => is_analysts_turn
+      and dispute.evidence.piece(kind).status == :missing
+      and @book.kinds.get(kind) is some(found)
+      and 0 <= minutes < found.minutes
+    :enter_writing_minutes(minutes) => is_analysts_turn and 0 <= minutes < reason.writing_minutes
     :take_back | :set_odds(_) | :set_notes(_) => true
   }
 }
@@ -187,8 +203,14 @@ spec fn does_just(
     :record(step, day) => after.has_recorded(before, step, day, book)
     :take_back => after.has_taken_back(before)
     :correct(facts) => after.has_corrected(before, facts)
-    :mark(_, _) | :set_already_had(_, _) | :annotate(_, _) | :set_odds(_) | :set_notes(_) =>
-      edits_just(change, before, after, before.is_with_merchant(reason, hours, today), today)
+    :enter_writing_minutes(minutes) => after.has_entered_writing(before, minutes, today)
+    :mark(_, _)
+      | :set_already_had(_, _)
+      | :annotate(_, _)
+      | :enter_gathering_minutes(_, _)
+      | :set_odds(_)
+      | :set_notes(_) =>
+        edits_just(change, before, after, before.is_with_merchant(reason, hours, today), today)
   }
 }
 
@@ -223,12 +245,16 @@ spec fn edits_just(
       ..before.evidence.piece(kind),
       note,
     })
+    :enter_gathering_minutes(kind, minutes) =>
+      after.evidence.has_entered(before.evidence, kind, minutes, today)
     else => identical(after.evidence, before.evidence)
   }
 
   history_is_right
     and evidence_is_right
     and after.facts == before.facts
+    and after.answer_progress == before.answer_progress
+    and after.reply_progress == before.reply_progress
     and after.odds == (if change is :set_odds(odds) { odds } else { before.odds })
     and after.notes == (if change is :set_notes(notes) { notes } else { before.notes })
 }

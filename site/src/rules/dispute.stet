@@ -4,6 +4,7 @@ import time { Date }
 import ./evidence { Evidence, Response }
 import ./hours { Hours }
 import ./ledger { Amount }
+import ./progress { Progress }
 import ./refusal { Refusal }
 import ./rulebook { Reason, ReasonId, Rulebook }
 import ./standing { Standing, Step }
@@ -33,6 +34,9 @@ pub type Dispute {
   pub evidence: Evidence = Evidence {},
   pub odds: Odds,
   pub notes: Text = "",
+  // A reply is other work than the answer, and one day may have minutes of both.
+  pub readonly answer_progress: Progress = Progress {},
+  pub readonly reply_progress: Progress = Progress {},
 }
   // A case stands just where its history leads, so a saved one that doesn't isn't read.
   claim replay(@facts, @history) == @standing
@@ -40,6 +44,7 @@ pub type Dispute {
   claim if follows_an_answer(@standing) {
     any entry in @history { entry.sent is not none }
   }
+  claim @reply_progress == Progress {} or any entry in @history { entry.step == :escalate }
 
 pub Dispute is Json
 
@@ -128,6 +133,36 @@ pub spec fn Dispute.has_complete_set(self, reason: Reason) -> Bool {
   }
 }
 
+// The minutes done on the response that the case needs next.
+pub fn Dispute.writing_progress(self) -> Progress {
+  if @standing.phase == :escalated { @reply_progress } else { @answer_progress }
+}
+
+pub fn Dispute.enter_writing_minutes(edit self, minutes: Int, reason: Reason, today: Date) {
+  claim succeeds == (0 <= minutes < reason.writing_minutes)
+  claim if succeeds {
+    @has_entered_writing(old self, minutes, today)
+  } else {
+    identical(self, old self)
+  }
+
+  if @standing.phase == :escalated {
+    @reply_progress.enter(minutes, reason.writing_minutes, today)
+  } else {
+    @answer_progress.enter(minutes, reason.writing_minutes, today)
+  }
+}
+
+pub spec fn Dispute.has_entered_writing(self, before: Dispute, minutes: Int, today: Date) -> Bool {
+  if before.standing.phase == :escalated {
+    @reply_progress.has_entered(before.reply_progress, minutes, today)
+      and identical(self, Dispute { ..before, reply_progress: @reply_progress })
+  } else {
+    @answer_progress.has_entered(before.answer_progress, minutes, today)
+      and identical(self, Dispute { ..before, answer_progress: @answer_progress })
+  }
+}
+
 // Records a step that was taken on `day`, which may be earlier than today.
 pub fn Dispute.record(edit self, step: Step, day: Date, book: Rulebook, hours: Hours, today: Date) {
   spec rule = book.reason(old @facts.reason)
@@ -150,6 +185,9 @@ pub fn Dispute.record(edit self, step: Step, day: Date, book: Rulebook, hours: H
       }
     }
   }
+
+  // A reply starts with no minutes done.
+  claim if succeeds and step == :escalate { @writing_progress().done == 0 }
 
   claim if step == :answer and old @may_answer(rule, day, today) { succeeds }
   claim succeeds == old @may_record(step, day, rule, hours, today)
@@ -193,10 +231,15 @@ pub spec fn Dispute.has_recorded(
       or (entry.sent is some(sent) and sent.is_made_of(before.evidence, reason, book)))
     and @facts == before.facts
     and @keeps_work_of(before)
+    and @reply_progress == before.reply_progress
 }
 
+// This is all the work that doesn't depend on an escalation.
 pub spec fn Dispute.keeps_work_of(self, before: Dispute) -> Bool {
-  identical(@evidence, before.evidence) and @odds == before.odds and @notes == before.notes
+  identical(@evidence, before.evidence)
+    and @odds == before.odds
+    and @notes == before.notes
+    and @answer_progress == before.answer_progress
 }
 
 pub spec fn Dispute.may_record(
@@ -253,6 +296,7 @@ pub fn Dispute.take_back(edit self) {
   if @history.is_empty() { return }
   kept = @history.size - 1
   @standing = replay(@facts, @history[..kept]) else fail Refusal.history_conflict
+  if @history[kept].step == :escalate { @reply_progress = Progress {} }
   @history.truncate(kept)
 }
 
@@ -260,6 +304,12 @@ pub spec fn Dispute.has_taken_back(self, before: Dispute) -> Bool {
   @history == before.history[..max(0, before.history.size - 1)]
     and @facts == before.facts
     and @keeps_work_of(before)
+    and @reply_progress
+      == if before.history.last()?.step == Step.escalate {
+        Progress {}
+      } else {
+        before.reply_progress
+      }
 }
 
 pub proof fn taking_back_undoes(
@@ -306,6 +356,7 @@ pub spec fn Dispute.has_corrected(self, before: Dispute, facts: Facts) -> Bool {
     and @standing.ledger.conceded == before.standing.ledger.conceded
     and @standing.ledger.won == before.standing.ledger.won
     and @keeps_work_of(before)
+    and @reply_progress == before.reply_progress
 }
 
 // Returns where these steps lead, or none if one of them can't be taken.

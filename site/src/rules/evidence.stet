@@ -1,8 +1,9 @@
 // The evidence that a case has, what it still lacks, and the response that can be made of it.
 import json { Json }
 import time { Date }
+import ./progress { Progress }
 import ./refusal { Refusal }
-import ./rulebook { EvidenceSet, KindId, Reason, Rulebook }
+import ./rulebook { Effort, EvidenceSet, KindId, Reason, Rulebook }
 
 pub type Status = missing | in_hand(filed: Date) | unavailable
 
@@ -10,12 +11,18 @@ pub type Status = missing | in_hand(filed: Date) | unavailable
 pub type Source = gathered | merchant | already_had
 
 // `note` says where to find it, such as a file's name or a tracking number.
-pub data Piece { status: Status = :missing, note: Text = "", source: Source = :gathered }
+pub data Piece {
+  status: Status = :missing,
+  note: Text = "",
+  source: Source = :gathered,
+  progress: Progress = Progress {},
+}
 
 // A browser's storage is small.
 pub Piece is Json { omits_defaults = true }
 
-// Whether the analyst may say, or take back, "Already had it". The merchant's pieces are always free.
+// Whether the analyst may say, or take back, "Already had it". The merchant's pieces are always
+// free.
 pub fn Piece.is_own_tick_of(self, day: Date) -> Bool {
   @status == :in_hand(day) and @source != :merchant
 }
@@ -48,6 +55,41 @@ pub fn Evidence.annotate(edit self, kind: KindId, note: Str) {
   @pieces.get_or_insert(kind, Piece {}).note = note
 }
 
+pub fn Evidence.enter_minutes(
+  edit self,
+  kind: KindId,
+  minutes: Int,
+  estimate: Effort,
+  today: Date,
+) {
+  claim succeeds == (old @piece(kind).status == :missing and 0 <= minutes < estimate)
+  claim if succeeds {
+    @has_entered(old self, kind, minutes, today)
+  } else {
+    identical(self, old self)
+  }
+
+  // Minutes done never put a piece in hand.
+  claim every other: KindId { @has(other) == old @has(other) }
+
+  if @piece(kind).status != :missing { fail Refusal.not_missing }
+  var progress = @piece(kind).progress
+  progress.enter(minutes, estimate, today)
+  @pieces.get_or_insert(kind, Piece {}).progress = progress
+}
+
+pub spec fn Evidence.has_entered(
+  self,
+  before: Evidence,
+  kind: KindId,
+  minutes: Int,
+  today: Date,
+) -> Bool {
+  progress = @piece(kind).progress
+  progress.has_entered(before.piece(kind).progress, minutes, today)
+    and @is_with_piece(before, kind, Piece { ..before.piece(kind), progress })
+}
+
 pub spec fn Evidence.is_with_piece(self, before: Evidence, kind: KindId, piece: Piece) -> Bool {
   @piece(kind) == piece
     and every other: KindId { other == kind or @piece(other) == before.piece(other) }
@@ -58,7 +100,18 @@ pub fn Evidence.missing(self, set: EvidenceSet) -> List<KindId> {
 }
 
 pub fn Evidence.minutes_to_complete(self, set: EvidenceSet, book: Rulebook) -> Int {
-  @missing(set).sum(kind => book.kind(kind).minutes)
+  claim result == @time_to_find(set, book)
+
+  @missing(set).sum(kind => @piece(kind).progress.left_of(book.kind(kind).minutes))
+}
+
+// Each piece that isn't in hand takes its estimate less the minutes done, and at least a minute.
+pub spec fn Evidence.time_to_find(self, kinds: [KindId], book: Rulebook) -> Int {
+  kinds.sum(id => if not @has(id) and book.kinds.get(id) is some(kind) {
+    max(1, kind.minutes - @piece(id).progress.done)
+  } else {
+    0
+  })
 }
 
 pub fn Evidence.rules_out(self, set: EvidenceSet) -> Bool {
@@ -71,6 +124,13 @@ pub fn Evidence.is_enough_for(self, reason: Reason) -> Bool {
 
 // Returns the set that's nearest to complete, by time, or none if every set is ruled out.
 pub fn Evidence.quickest_set(self, reason: Reason, book: Rulebook) -> EvidenceSet? {
+  claim (result is none) == every set in reason.sets { @rules_out(set) }
+  claim if result is some(quickest) {
+    reason.sets.has(quickest) and not @rules_out(quickest) and every set in reason.sets {
+      @rules_out(set) or @time_to_find(quickest, book) <= @time_to_find(set, book)
+    }
+  }
+
   possible = reason.sets.filter(set => not @rules_out(set))
   possible.min_by(set => @minutes_to_complete(set, book))
 }

@@ -6,6 +6,9 @@ pub table Refusal     | message: Str {
   too_early           | "That date is before the case reached this stage."
   evidence_incomplete | "No acceptable set of evidence is complete yet."
   not_ticked_today    | "That's only for a piece that you found and ticked today."
+  bad_minutes         | "Enter whole minutes, from 0 to one less than the estimate."
+  not_your_turn       | "Minutes can only be entered while it's your turn."
+  not_missing         | "Minutes can only be entered on a piece that's still missing."
   kind_in_use         | "A reason still accepts this evidence, so take it out of that reason first."
   gone                | "Something that this needs has been removed, perhaps in another tab."
   changed_elsewhere   | "This was changed in another tab. Cancel, and open it again to see how."

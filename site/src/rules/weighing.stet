@@ -4,6 +4,7 @@ import ./desk { Desk }
 import ./dispute { Dispute, Entry }
 import ./evidence { Piece }
 import ./ledger { Amount, Usd }
+import ./progress { Progress }
 import ./rulebook { KindId, Reason, Rulebook }
 
 // The expected result of fighting, compared with conceding what's open.
@@ -39,7 +40,7 @@ spec fn is_share(share: Usd, whole: Amount, percent: Int) -> Bool {
   -50 <= share.units * 100 - whole.units * percent <= 50
 }
 
-// `minutes` covers the evidence in `to_gather`, and writing the response.
+// `minutes` is what's left of finding the evidence in `to_gather`, and of writing the response.
 pub data Work { to_gather: List<KindId>, minutes: Size }
 
 // Returns none if no acceptable set can be completed.
@@ -53,14 +54,28 @@ pub fn work_for(dispute: Dispute, book: Rulebook) -> Work? {
   claim if result is some(work) {
     (any set in rule.sets {
       every kind in set { dispute.evidence.has(kind) or work.to_gather.has(kind) }
-    })
-      and (every kind in work.to_gather { dispute.evidence.piece(kind).status == :missing })
-      and work.minutes >= rule.writing_minutes
+    }) and (every kind in work.to_gather { dispute.evidence.piece(kind).status == :missing })
+  }
+
+  // Its time is what's left of those pieces and of the response, and no possible set is quicker.
+  spec written = if dispute.standing.phase == :escalated {
+    dispute.reply_progress
+  } else {
+    dispute.answer_progress
+  }
+
+  claim if result is some(work) {
+    gathering = dispute.evidence.time_to_find(work.to_gather, book)
+    work.minutes == gathering + max(1, rule.writing_minutes - written.done)
+      and every set in rule.sets {
+        dispute.evidence.rules_out(set) or gathering <= dispute.evidence.time_to_find(set, book)
+      }
   }
 
   reason = book.reason(dispute.facts.reason)
   set = try dispute.evidence.quickest_set(reason, book)
-  minutes = dispute.evidence.minutes_to_complete(set, book) + reason.writing_minutes
+  writing = dispute.writing_progress().left_of(reason.writing_minutes)
+  minutes = dispute.evidence.minutes_to_complete(set, book) + writing
   Work { to_gather: dispute.evidence.missing(set), minutes }
 }
 
@@ -84,15 +99,32 @@ fn minutes_spent_on(dispute: Dispute, book: Rulebook, today: Date) -> Size {
 
   is_with_other_side = dispute.is_open() and not dispute.standing.phase.is_ours
   if is_with_other_side and dispute.standing.since < today { return 0 }
+  minutes_spent_gathering(dispute, book, today)
+    + minutes_spent_writing(dispute, book.reason(dispute.facts.reason), today)
+}
+
+fn minutes_spent_gathering(dispute: Dispute, book: Rulebook, today: Date) -> Size {
+  claim result == dispute.evidence.pieces.entry_list()
+    .sum(it => charge_for_piece(it.key, it.value, dispute.history, book, today))
+
   var spent = 0
   for id, piece in dispute.evidence.pieces {
+    spent += piece.progress.rise_on(today)
     if piece.status != :in_hand(today) or piece.source != :gathered { continue }
     if was_sent_before(dispute.history, id, today) { continue }
-    if book.kinds.get(id) is some(kind) { spent += kind.minutes }
+    if book.kinds.get(id) is some(kind) { spent += piece.progress.left_of(kind.minutes) }
   }
 
-  answers = dispute.history.count(entry => entry.step == :answer and entry.day == today)
-  spent + answers * book.reason(dispute.facts.reason).writing_minutes
+  spent
+}
+
+fn minutes_spent_writing(dispute: Dispute, reason: Reason, today: Date) -> Size {
+  (answer, reply) = (dispute.answer_progress, dispute.reply_progress)
+  responses = dispute.history.filter(entry => entry.step == :answer)
+  var spent = answer.rise_on(today) + reply.rise_on(today)
+  if responses.get(0)?.day == today { spent += answer.left_of(reason.writing_minutes) }
+  if responses.get(1)?.day == today { spent += reply.left_of(reason.writing_minutes) }
+  spent
 }
 
 // How much of a day one case has used. Claims call this, since the code's sums could overflow.
@@ -102,10 +134,21 @@ pub spec fn charge(dispute: Dispute, book: Rulebook, day: Date) -> Int {
     return 0
   }
 
+  responses = dispute.history.filter(entry => entry.step == :answer)
   dispute.evidence.pieces.entry_list()
       .sum(it => charge_for_piece(it.key, it.value, dispute.history, book, day))
-    + dispute.history.count(entry => entry.step == :answer and entry.day == day)
-      * reason.writing_minutes
+    + charge_for_work(
+      dispute.answer_progress,
+      reason.writing_minutes,
+      responses.get(0)?.day == day,
+      day,
+    )
+    + charge_for_work(
+      dispute.reply_progress,
+      reason.writing_minutes,
+      responses.get(1)?.day == day,
+      day,
+    )
 }
 
 spec fn charge_for_piece(
@@ -115,11 +158,21 @@ spec fn charge_for_piece(
   book: Rulebook,
   day: Date,
 ) -> Int {
-  kind = book.kinds.get(id) else return 0
+  kind = book.kinds.get(id) else return piece.progress.rise_on(day)
   is_days_work = piece.status == :in_hand(day)
     and piece.source == :gathered
     and not was_sent_before(history, id, day)
-  if is_days_work { kind.minutes } else { 0 }
+  charge_for_work(piece.progress, kind.minutes, is_days_work, day)
+}
+
+// Finishing charges only what was left, so that no minute counts twice.
+spec fn charge_for_work(
+  progress: Progress,
+  estimate: Int,
+  is_finished_that_day: Bool,
+  day: Date,
+) -> Int {
+  progress.rise_on(day) + (if is_finished_that_day { max(1, estimate - progress.done) } else { 0 })
 }
 
 // An answer can be recorded late, so a piece that was ticked today may have gone out long ago.
