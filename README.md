@@ -25,7 +25,7 @@ The brief doesn't settle these. Each says what the page does today.
 A first visit has sample cases, which one click removes.
 
 - **Today** proposes the day's work, with the sum behind each case, and says why any case is left out. Change the day's time, and the plan follows.
-- **Open a case** to tick off its evidence, set its odds, copy the checklist for its response, and record an answer, an escalation, a refund, a concession or the outcome.
+- **Open a case** to tick off its evidence, enter the minutes done on a piece or the response, set its odds, copy the checklist for its response, and record an answer, an escalation, a refund, a concession or the outcome.
 - **Board** has a column for each stage. Drag a card to move it on.
 - **Ledger** shows where every disputed cent is, and downloads as CSV.
 - **Rules** has the deadlines, fees and acceptable evidence for each reason, your usual week, and backups. The figures that it starts with are examples, and no card network's own.
@@ -62,7 +62,13 @@ The claims are in site/src/rules, and cover calls that return. What's "checked o
 - Proved: each case that's the analyst's turn is listed once, either as a task or as left out, and only for a reason that's true of it. The tasks all fit before their deadlines. No other choice of cases that would fit gains more, in any order. "There isn't time" means that a case wasn't in this best choice.
 - Proved: today is filled, unless the work runs out. A task that's due within the days shown gets just its minutes by its deadline, and none afterward.
 - Proved: a case's likely recovery and its fee are as described below, to the nearest cent. Gathering what a task lists would complete a set.
-- Only tested: that the gain is the one less the other, that the set is the quickest, and adding up a task's minutes and the time before a deadline. A plain model checks these on generated desks. That the nearest deadline comes first is also only tested.
+- Proved: a task's minutes are what's left of its pieces and its response, and no set that can still be completed is quicker.
+- Only tested: that the gain is the one less the other, and adding up the time before a deadline. A plain model checks these on generated desks. That the nearest deadline comes first is also only tested.
+
+**If you do just what today's plan says and record it, the rest of that plan still fits tomorrow.**
+- Proved: minutes done are taken exactly when it's your turn, the piece is missing, and they're from 0 to one less than the estimate. They never put a piece in hand, and a reply starts with none.
+- Proved: a day is charged what each entry has risen by since it began, and what was left at each tick or answer, with the exceptions under "Counting time". Finding the evidence that went out on an earlier day is only tested.
+- Only tested: the rule as a whole, by following the plans of generated desks for eleven days. Reading what's typed as a whole number is also only tested.
 
 **An id is never used again.**
 - Proved: a new case, reason or kind of evidence gets an id above all that the desk has given to its like. So it replaces nothing, a new kind has no ticks, and a new case isn't taken for a sample. Saving a reason or a kind that's been removed is refused.
@@ -74,11 +80,18 @@ Everything that the screens show is only tested, and so are which change each co
 
 Reading a case replays its history through `Standing.after`. So a stricter rule there could make saved desks unreadable, and belongs in `Dispute.record`.
 
+## Counting time
+
+- What's left of a piece or a response is its estimate less the minutes done, and at least a minute. A tick or an answer charges that to its day.
+- Today is also charged what the minutes done have risen by since it began. That's for each piece and response by itself, so lowering one below what it began with gives no time back.
+- A tick is free if its case was with the merchant, if the piece went out on an earlier day, or while it's marked "Already had it". Any tick of today's but the merchant's can be marked, even after the answer. Unticking a piece forgets whose it was, and keeps its minutes done.
+- Minutes that you entered today stay charged when the piece is marked, can't be had, or comes from the merchant. But a case that's been with the shopper's bank or the network since before today is charged nothing.
+- Entering minutes doesn't move a case along the board. Taking back an escalation drops the minutes on its reply.
+
 ## Where the brief was silent
 
 - A case's expected gain is its open amount times its odds, less the fee to answer. After an escalation, the fee is the arbitration's, times the odds of losing. The odds are for the whole fight, and a later escalation's cost isn't counted in advance. Fees aren't in the ledger.
 - The plan looks past today, so a small case that's due tonight goes before a large one that can wait. A case's work can be split between days. No time is held for cases that may come back.
-- Evidence that's ticked today, and responses that are sent today, use up today's time at their estimates. Evidence that went out on an earlier day doesn't, whenever it was ticked. Nor does a piece that's ticked while its case is with the merchant. Any other tick of today's can be marked "Already had it", even after the answer, and is free while it's marked. Unticking a piece forgets both.
 - Deadlines are in calendar days, and the last day counts. An answer can be recorded late, if it was sent in time. Nothing closes by itself, so a missed deadline waits for you to record the outcome.
 - A case that's left with the merchant comes back on the day to chase it, or when its evidence is complete. That day can't be after the last working day before it's due. If a change of deadline or hours brings that working day forward, the case comes back then.
 - A change to the rules applies to open cases at once. A response keeps the list of evidence that it was sent with, but a copied checklist has the amounts as they are now.

@@ -22,7 +22,16 @@
 
 .piece { display: flex; align-items: center; gap: 0.5rem; min-height: 2.9rem; margin: 0 }
 .piece + .piece { border-top: 1px solid var(--border) }
-.piece :is(label, .name) { flex: 1; font-weight: 400 }
+.piece label { font-weight: 400 }
+.piece > :first-child { flex: 1 }
 .piece small { margin: 0 }
 .reference { width: min(14rem, 45%) }
 .struck { color: var(--muted-foreground); text-decoration: line-through }
+.name { display: flex; align-items: center; gap: 0.5rem }
+.already-had { font-size: 0.85rem; white-space: nowrap }
+
+@media (width < 32rem) {
+  .piece { flex-wrap: wrap; justify-content: end; padding-block: 0.5rem }
+  .piece > :first-child { flex-basis: 100% }
+  .reference { flex: 1 }
+}

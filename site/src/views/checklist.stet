@@ -4,6 +4,7 @@ import ../rules/evidence { Status }
 import ../rules/overview { Case }
 import ../rules/rulebook { EvidenceSet, Kind, KindId }
 import ../store
+import ./minutes_done { MinutesDone, TimeLeft }
 import ./words { time_span }
 
 pub view Checklist(case: Case) {
@@ -16,6 +17,7 @@ pub view Checklist(case: Case) {
       for id, kind in store.desk.book.kinds if case.reason.accepts(id) {
         <PieceRow case={case} id={id} kind={kind}/>
       }
+      <WritingRow case={case}/>
     </ul>
   </section>
 }
@@ -80,7 +82,16 @@ view PieceRow(case: Case, id: KindId, kind: Kind) {
         on.input={store.change_case(case.id, :annotate(id, value), field: "reference {id}")}
       />
     } else {
-      <small class="muted figure">{time_span(kind.minutes)}</small>
+      <TimeLeft progress={@piece.progress} estimate={kind.minutes}/>
+      if case.turn == :analyst and not @is_unavailable {
+        <MinutesDone
+          case={case}
+          kind={id}
+          name={kind.name}
+          progress={@piece.progress}
+          estimate={kind.minutes}
+        />
+      }
       <button
         class="small ghost"
         aria-label="Can't get {kind.name}"
@@ -89,6 +100,19 @@ view PieceRow(case: Case, id: KindId, kind: Kind) {
       >
         "Can't get"
       </button>
+    }
+  </li>
+}
+
+view WritingRow(case: Case) {
+  name = if case.dispute.standing.phase == :escalated { "the reply" } else { "the answer" }
+  (progress, estimate) = (case.dispute.writing_progress(), case.reason.writing_minutes)
+
+  <li class="piece">
+    <span class="name"><Icon name={icons.pen_line}/>"Write {name}"</span>
+    <TimeLeft progress={progress} estimate={estimate}/>
+    if case.turn == :analyst {
+      <MinutesDone case={case} kind={none} name={name} progress={progress} estimate={estimate}/>
     }
   </li>
 }
@@ -116,18 +140,17 @@ pub view OtherTicks(case: Case) {
 
 view AlreadyHad(case: Case, id: KindId, name: Str) {
   live piece = case.dispute.evidence.piece(id)
-  live is_marked = @piece.source == :already_had
 
   if @piece.is_own_tick_of(store.today) {
-    <button
-      class="small ghost"
-      aria-label="Already had it: {name}"
-      aria-pressed={@is_marked}
-      data-tip="While this is on, the tick uses none of today's time"
-      on.click={store.change_case(case.id, :set_already_had(id, not @is_marked))}
-    >
+    <label class="already-had" data-tip="The tick then uses none of today's time">
+      <input
+        type="checkbox"
+        aria-label="Already had it: {name}"
+        checked={@piece.source == :already_had}
+        on.change={store.change_case(case.id, :set_already_had(id, checked))}
+      />
       "Already had it"
-    </button>
+    </label>
   } else if @piece.source == :merchant {
     <small class="muted">"From the merchant"</small>
   }

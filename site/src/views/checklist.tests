@@ -62,7 +62,7 @@ test "a tick uses none of the day while it's marked, and stays counted when the 
   expect time_left(tab) == "1 h 50 min"
   tab.click("Already had it: Receipt")
   expect time_left(tab) == "2 h"
-  expect tab.attribute("Already had it: Receipt", "aria-pressed") == "true"
+  expect tab.is_checked("Already had it: Receipt")
   tab.click("Already had it: Receipt")
   expect time_left(tab) == "1 h 50 min"
 

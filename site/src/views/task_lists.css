@@ -26,6 +26,8 @@ ol { counter-reset: task; --gap: 0.6rem }
   font-size: 0.82rem;
 }
 
+.part-only { margin-top: 0.35rem }
+
 .worth { display: grid; align-content: space-between; justify-items: end }
 .worth strong { font-size: 1.15rem }
 .time { margin-top: 0.45rem; font-weight: 600 }

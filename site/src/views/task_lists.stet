@@ -62,6 +62,11 @@ view TaskCard(sitting: Sitting, case: Case) {
           if is_escalated { "Write the reply" } else { "Write the answer" }
         </li>
       </ul>
+      if not sitting.finishes {
+        <small class="muted part-only">
+          "Today has time for only part of this. Work in the order above, then open the case to tick what's finished, and record the minutes that you did on the rest."
+        </small>
+      }
     </div>
     <div class="worth figure">
       <strong class="success">"+{money(sitting.task.gain)}"</strong>

@@ -92,6 +92,7 @@ test "a piece that Monday's plan left half done is finished on Tuesday" {
   desk.change(bikes, :mark(tracking, :unavailable), march(1))
   tab = open_desk(desk)
   expect todays_plan(tab) == ["Bikes, 30 min of 1 h 25 min"]
+  expect tab.has_text(css("#tasks"), "record the minutes that you did")
   tab.click("Bikes")
   tab.click(role(:checkbox, "Receipt"))
   enter_minutes(tab, "Signature", "20")
@@ -99,6 +100,7 @@ test "a piece that Monday's plan left half done is finished on Tuesday" {
 
   wait(16h)
   expect todays_plan(tab) == ["Bikes, 55 min"]
+  expect not tab.has_text(css("#tasks"), "record the minutes that you did")
   tab.click(role(:checkbox, "Signature"))
   expect time_left(tab) == "35 min"
   tab.click("Answer")
