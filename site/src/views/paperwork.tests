@@ -1,4 +1,4 @@
-import test_tabs { css, role }
+import test_tabs { BrowserTab, css, open_tab, role }
 import ./scenes { busy_desk, open_desk }
 
 with test_tabs
@@ -37,4 +37,25 @@ test "a request to the merchant asks only for what's missing" {
   tab.click("Copy a request for these")
   expect tab.copied()
     == "Ann has disputed a payment of $300.00 (case #1006). To answer for you, we need:\n- Tracking"
+}
+
+fn copied_amounts(tab: BrowserTab) -> List<Text> {
+  tab.click("Copy the checklist")
+  (tab.copied() else "").lines().filter(line => line.has('$')).map(line => "{line}")
+}
+
+test "a checklist that was sent has its amounts as they stood, whatever has happened since" {
+  tab = open_tab("/board")
+  tab.click("Kestrel Travel")
+  expect copied_amounts(tab) == ["Disputed: $1,380.00", "Refunded: $400.00", "Open: $980.00"]
+  for button in ["Close", "Brightwell Pianos", "Refund"] { tab.click(button) }
+  tab.type("Amount refunded", "100")
+  tab.click("Record the refund")
+  expect tab.texts(css("#money dd"))[0] == "$100.00"
+  expect copied_amounts(tab) == ["Disputed: $3,200.00", "Conceded: $450.00", "Open: $2,750.00"]
+
+  tab.click("Edit this case")
+  tab.type("Amount disputed", "3300")
+  tab.click("Save")
+  expect copied_amounts(tab) == ["Disputed: $3,300.00", "Conceded: $450.00", "Open: $2,850.00"]
 }
