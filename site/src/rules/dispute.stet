@@ -3,7 +3,7 @@ import json { Json }
 import time { Date }
 import ./evidence { Evidence, Response }
 import ./hours { Hours }
-import ./ledger { Amount }
+import ./ledger { Amount, Ledger }
 import ./progress { Progress }
 import ./refusal { Refusal }
 import ./rulebook { Reason, ReasonId, Rulebook }
@@ -286,6 +286,37 @@ pub fn Dispute.last_response(self) -> Response? {
   }
 
   (try @history.last_where(entry => entry.step == :answer)).sent
+}
+
+// The amounts that went with `last_response`. They follow a correction of the case's amount.
+pub fn Dispute.ledger_at_last_response(self) -> Ledger? {
+  claim (result is none) == every entry in @history { entry.step != :answer }
+  claim every at, entry in @history {
+    if entry.step == :answer and (every later in @history[at + 1..] { later.step != :answer }) {
+      result is some(ledger)
+        and ledger.disputed == @facts.amount
+        and ledger.refunded.units == @history[..at].sum(it => it.step.cents_to(:refunded))
+        and ledger.conceded.units == @history[..at].sum(it => it.step.cents_to(:conceded))
+        and ledger.won == 0
+        and ledger.lost == 0
+    }
+  }
+
+  if @last_response() is none { return none }
+  @standing.ledger
+}
+
+// No later step changes the checklist of a response that was sent. A reply has its own.
+pub proof fn later_steps_keep_the_checklist(
+  before: Dispute,
+  after: Dispute,
+  step: Step,
+  day: Date,
+  book: Rulebook,
+) {
+  require after.has_recorded(before, step, day, book) and step != :answer
+  claim after.last_response() == before.last_response()
+  claim after.ledger_at_last_response() == before.ledger_at_last_response()
 }
 
 // Removes the latest entry of the history, as if its step had never been taken.

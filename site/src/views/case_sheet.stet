@@ -29,10 +29,11 @@ pub view CaseSheet(case: Case) {
     <div class="body">
       <div class="stack">
         if case.dispute.standing.phase.is_ours { <Checklist case={case}/> }
-        if case.dispute.last_response() is some(response) {
+        if case.dispute.last_response() is some(response)
+            and case.dispute.ledger_at_last_response() is some(ledger) {
           <section class="panel stack">
             <h3>"What was sent"</h3>
-            <ResponseList case={case} response={response}/>
+            <ResponseList case={case} response={response} ledger={ledger}/>
           </section>
         }
         <OtherTicks case={case}/>

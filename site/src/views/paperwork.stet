@@ -2,13 +2,13 @@
 import icons { Icon }
 import widgets/toasts
 import ../rules/evidence { Response }
-import ../rules/ledger { Part }
+import ../rules/ledger { Ledger, Part }
 import ../rules/overview { Case }
 import ../rules/weighing { work_for }
 import ../store
 import ./words { money }
 
-pub view ResponseList(case: Case, response: Response) {
+pub view ResponseList(case: Case, response: Response, ledger: Ledger) {
   <ol class="exhibits">
     for at, exhibit in response.exhibits key at {
       <li>
@@ -18,14 +18,14 @@ pub view ResponseList(case: Case, response: Response) {
       </li>
     }
   </ol>
-  <CopyButton label="Copy the checklist" text={cover_sheet(case, response)}/>
+  <CopyButton label="Copy the checklist" text={cover_sheet(case, response, ledger)}/>
 }
 
 // The response that would be recorded if the case were answered now.
 pub view DraftResponse(case: Case) {
   response = draft(case) else return
 
-  <ResponseList case={case} response={response}/>
+  <ResponseList case={case} response={response} ledger={case.dispute.standing.ledger}/>
 }
 
 fn draft(case: Case) -> Response? {
@@ -60,7 +60,7 @@ view CopyButton(label: Str, text: Str) {
   </div>
 }
 
-fn cover_sheet(case: Case, response: Response) -> Text {
+fn cover_sheet(case: Case, response: Response, ledger: Ledger) -> Text {
   facts = case.dispute.facts
   var lines: List<Text> = [
     "Response to dispute #{case.id}",
@@ -70,7 +70,7 @@ fn cover_sheet(case: Case, response: Response) -> Text {
     "Disputed: {money(facts.amount)}",
   ]
   for part in Part.all {
-    amount = case.dispute.standing.ledger.amount(part)
+    amount = ledger.amount(part)
     if amount > 0 { lines.push("{part.label}: {money(amount)}") }
   }
 
