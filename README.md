@@ -48,6 +48,7 @@ The claims are in site/src/rules, and cover calls that return. What's "checked o
 **A case can't be answered without one complete set of acceptable evidence.**
 - Proved: no change to a case adds an answer, or a reply to an escalation, unless every piece of one of the reason's sets is in hand, and its date is no later than the deadline. That's counted from the day the case came, or was escalated. One that's in turn, in time and has its evidence is never refused. A set can't be empty.
 - Proved: the history keeps the response with its answer. It begins with a complete set, and lists just the acceptable pieces that were in hand, with their names and references.
+- Proved: the amounts that go with the latest response count just the refunds and concessions that were recorded before it, against the case's corrected amount, and have nothing won or lost. No later step changes those or its evidence. After a reply, "What was sent" shows the reply.
 - Checked on reading: that each answer has a response. Its evidence and its deadline aren't judged again, since the rules may have changed.
 - Only tested: the date by which the other side is expected.
 
@@ -94,7 +95,7 @@ Reading a case replays its history through `Standing.after`. So a stricter rule 
 - The plan looks past today, so a small case that's due tonight goes before a large one that can wait. A case's work can be split between days. No time is held for cases that may come back.
 - Deadlines are in calendar days, and the last day counts. An answer can be recorded late, if it was sent in time. Nothing closes by itself, so a missed deadline waits for you to record the outcome.
 - A case that's left with the merchant comes back on the day to chase it, or when its evidence is complete. That day can't be after the last working day before it's due. If a change of deadline or hours brings that working day forward, the case comes back then.
-- A change to the rules applies to open cases at once. A response keeps the list of evidence that it was sent with, but a copied checklist has the amounts as they are now.
+- A change to the rules applies to open cases at once. A response keeps the evidence and the amounts that it was sent with. Its checklist still follows a correction of the case's details, or a new name for its reason.
 - A form isn't saved if another tab has changed its case's details, its reason or its kind since it opened.
 - Amounts are in US dollars. The page keeps a reference to each piece of evidence, and not the file. A browser's storage holds a few thousand cases, and every screen warns when it's full. Each change plans again, which takes seconds if thousands of cases are open.
 

@@ -75,6 +75,16 @@ test "a backup from the first version is still read" {
   expect json.decode_saved<Desk>(first_backup).disputes.size == 16
 }
 
+test "an old backup has no minutes done and no piece marked, and its checklists are as sent" {
+  desk = json.decode_saved<Desk>(first_backup)
+  for _, dispute in desk.disputes {
+    expect dispute.answer_progress.done == 0 and dispute.reply_progress.done == 0
+    expect dispute.evidence.pieces.all((_, it) => it.progress.done == 0 and it.source == :gathered)
+  }
+
+  expect desk.disputes[1002].ledger_at_last_response()?.open == 980.00
+}
+
 test "a first version's rulebook whose last id is too low is mended" {
   var desk = json.decode<Desk>(first_backup.replace(`"last_id":19`, `"last_id":0`))
   expect desk == json.decode<Desk>(first_backup)

@@ -302,8 +302,9 @@ pub fn Dispute.ledger_at_last_response(self) -> Ledger? {
     }
   }
 
-  if @last_response() is none { return none }
-  @standing.ledger
+  sent_at = try @history.find_last_where(entry => entry.step == :answer)
+  proof earlier_steps_stand(@facts, @history, sent_at)
+  (try replay(@facts, @history[..sent_at])).ledger
 }
 
 // No later step changes the checklist of a response that was sent. A reply has its own.
@@ -411,6 +412,10 @@ spec fn standing_after(facts: Facts, history: [Entry]) -> Standing? {
   }
 
   claim if result is some(standing) { agrees_with(standing, history) }
+  claim if result is some(standing) and standing.phase != :decided {
+    standing.ledger.won == 0 and standing.ledger.lost == 0
+  }
+
   claim if result is some(standing) and standing.phase is :received | :gathering {
     standing.since == facts.received
   }
@@ -440,6 +445,14 @@ spec fn agrees_with(standing: Standing, history: [Entry]) -> Bool {
       :in_arbitration => answers == 2 and escalations == 1
       :decided => ledger.open == 0
     }
+}
+
+// The steps before any entry lead somewhere, and nothing has been won or lost by then.
+proof fn earlier_steps_stand(facts: Facts, history: [Entry], at: Int) {
+  require 0 <= at < history.size and standing_after(facts, history) is not none
+  claim standing_after(facts, history[..at]) is some(standing) and standing.phase != :decided
+
+  if at < history.size - 1 { earlier_steps_stand(facts, history[..history.size - 1], at) }
 }
 
 // Any case's stage and amounts are those that its history records, however the case was made.
