@@ -1,4 +1,4 @@
-import test_tabs { BrowserTab, css, open_tab }
+import test_tabs { BrowserTab, css, open_tab, role }
 import ../rules/helpers { first_backup }
 import ./scenes { add_dispute, busy_desk, open_desk }
 
@@ -83,6 +83,18 @@ test "removing the samples keeps the analyst's own cases" {
   tab.click("Remove the samples")
   tab.reload()
   expect tab.texts(css(".case-link")) == ["Toys"] and not tab.is_visible("Remove the samples")
+}
+
+test "removing the samples keeps one whose details were changed, under its old number" {
+  tab = open_tab("/board")
+  for button in ["Quillpad", "Edit this case"] { tab.click(button) }
+  tab.type(role(:field, "Merchant"), "Real Shop")
+  for button in ["Save", "Close", "Alder Furniture"] { tab.click(button) }
+  tab.click(role(:checkbox, "Inspection report"))
+  for button in ["Close", "Encore Tickets", "Edit this case", "Save", "Close"] { tab.click(button) }
+  tab.click("Remove the samples")
+  expect tab.texts(css(".case-link")) == ["Real Shop"] and not tab.is_visible("Remove the samples")
+  expect tab.is_visible("#1015 · Canceled subscription")
 }
 
 test "a saved desk that can't be read is reported" {
