@@ -46,6 +46,12 @@ pub type Desk {
   claim every method except [restore] {
     every id, _ in @disputes { (old @disputes).has(id) or id > old @last_id }
   }
+  // Whatever changes a case's details makes it the analyst's own, for good.
+  claim every method except [restore, mark_all_as_samples] {
+    every id in @samples {
+      (old @samples).has(id) and @disputes.get(id)?.facts == (old @disputes).get(id)?.facts
+    }
+  }
   // Only `change` alters a case.
   claim every method except [change, restore] {
     every id, dispute in old @disputes { not @disputes.has(id) or @disputes.get(id) == dispute }
@@ -111,7 +117,12 @@ pub fn Desk.change(edit self, id: DisputeId, change: CaseChange, today: Date) {
     other == id or @disputes.get(other) == (old @disputes).get(other)
   }
 
-  claim identical(@book, old @book) and @hours == old @hours and @samples == old @samples
+  claim identical(@book, old @book) and @hours == old @hours
+
+  // A sample stays one for as long as its details stay the same.
+  claim every sample in old @samples {
+    @samples.has(sample) or @disputes.get(sample)?.facts != (old @disputes).get(sample)?.facts
+  }
 
   // This holds of any kind of change, including one that's added later.
   claim if (old @disputes).get(id) is some(before) and @disputes.get(id) is some(after) {
