@@ -22,7 +22,7 @@ The brief doesn't settle these. Each says what the page does today.
 
 ## Using it
 
-A first visit has sample cases, which one click removes.
+A first visit has sample cases, which one click removes. A sample whose details you've changed is your own, and stays.
 
 - **Today** proposes the day's work, with the sum behind each case, and says why any case is left out. Change the day's time, and the plan follows.
 - **Open a case** to tick off its evidence, enter the minutes done on a piece or the response, set its odds, copy the checklist for its response, and record an answer, an escalation, a refund, a concession or the outcome.
@@ -70,6 +70,10 @@ The claims are in site/src/rules, and cover calls that return. What's "checked o
 - Proved: minutes done are taken exactly when it's your turn, the piece is missing, and they're from 0 to one less than the estimate. They never put a piece in hand, and a reply starts with none.
 - Proved: a day is charged what each entry has risen by since it began, and what was left at each tick or answer, with the exceptions under "Counting time". Finding the evidence that went out on an earlier day is only tested.
 - Only tested: the rule as a whole, by following the plans of generated desks for eleven days. Reading what's typed as a whole number is also only tested.
+
+**A real case is never taken for a sample.**
+- Proved: a sample stops being one exactly when its merchant, shopper, reason, amount or date received is changed. Removing some cases leaves the rest as they were.
+- Only tested: that "Remove the samples" removes just those.
 
 **An id is never used again.**
 - Proved: a new case, reason or kind of evidence gets an id above all that the desk has given to its like. So it replaces nothing, a new kind has no ticks, and a new case isn't taken for a sample. Saving a reason or a kind that's been removed is refused.

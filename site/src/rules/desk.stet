@@ -2,7 +2,7 @@
 import json { Json }
 import time { Date }
 import ./dispute { Dispute, DisputeId, Facts, Odds, Turn }
-import ./evidence { Piece, Source, Status }
+import ./evidence { Piece, Status }
 import ./hours { Hours }
 import ./ledger { Amount }
 import ./refusal { Refusal }
@@ -144,20 +144,27 @@ pub fn Desk.change(edit self, id: DisputeId, change: CaseChange, today: Date) {
     :record(step, day) => dispute.record(step, day, @book, @hours, today)
     :take_back => dispute.take_back()
     :correct(facts) if not @book.reasons.has(facts.reason) => fail Refusal.gone
-    :correct(facts) => dispute.correct(facts, today)
+    :correct(facts) => {
+      is_changed = facts != dispute.facts
+      dispute.correct(facts, today)
+      if is_changed { @samples.retain(sample => sample != id) }
+    }
     :mark(kind, _) | :annotate(kind, _) | :enter_gathering_minutes(kind, _)
       if not @book.kinds.has(kind) => fail Refusal.gone
     :mark(_, _) if not dispute.standing.phase.is_ours => fail Refusal.wrong_stage
+    // It's the turn before the tick that counts, since completing a set ends the wait.
+    :mark(kind, status) if turn == :merchant => {
+      spec waiting = dispute
+      dispute.evidence.mark(kind, status, source: :merchant)
+      prove every day: Date { charge(dispute, @book, day) <= charge(waiting, @book, day) }
+    }
     :mark(kind, status) => {
-      // It's the turn before the tick that counts, since completing a set ends the wait.
-      source: Source = if turn == :merchant { :merchant } else { :gathered }
-
       // Working on its evidence moves a new case along the board.
       if dispute.standing.phase == :received {
         dispute.record(:gather, today, @book, @hours, today)
       }
 
-      dispute.evidence.mark(kind, status, source: source)
+      dispute.evidence.mark(kind, status)
     }
     :set_already_had(kind, _) if not dispute.evidence.piece(kind).is_own_tick_of(today) =>
       fail Refusal.not_ticked_today

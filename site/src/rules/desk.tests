@@ -132,3 +132,35 @@ test "only the analyst's own tick of today can be marked, and unticking drops th
     march(1),
   ) fails Refusal.not_ticked_today
 }
+
+test "a sample becomes a real case when any of its details changes, even if that's changed back" {
+  var desk = desk_with_a_case()
+  desk.mark_all_as_samples()
+  desk.save_reason(none, copy desk.book.reason(not_received))
+  facts = facts_of(100.00, march(1))
+  expect desk.change(
+    1001,
+    :correct(facts_of(1.00, march(1))),
+    march(5),
+  ) fails Refusal.history_conflict
+  for change in [
+    CaseChange.correct(facts),
+    :enter_writing_minutes(5),
+    :set_odds(9),
+    :set_notes("Hm"),
+    :record(:gather, march(5)),
+  ] {
+    desk.change(1001, change, march(5))
+  }
+
+  expect desk.samples == [1001]
+  edited = each(
+    Facts { ..facts, merchant: "Real Shop" },
+    Facts { ..facts, shopper: "Bo" },
+    Facts { ..facts, reason: 6 },
+    Facts { ..facts, amount: 100.01 },
+    Facts { ..facts, received: march(1).plus_days(-1) else panic("that's a date") },
+  )
+  for details in [edited, facts] { desk.change(1001, :correct(details), march(5)) }
+  expect desk.samples.is_empty()
+}
