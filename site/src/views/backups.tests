@@ -97,6 +97,19 @@ test "removing the samples keeps one whose details were changed, under its old n
   expect tab.is_visible("#1015 · Canceled subscription")
 }
 
+test "removing the samples keeps those that were edited before a desk kept track of that" {
+  tab = open_tab("/board")
+  edited = first_backup.utf8_lossy()
+    .replace("Quillpad", "Real Shop")
+    .replace(`"received":"2027-02-27"`, `"received":"2027-02-26"`)
+    .replace(`"received","since":"2027-02-27"`, `"received","since":"2027-02-26"`)
+  tab.store(:unsent, "desk", edited)
+  tab.reload()
+  tab.click("Remove the samples")
+  expect tab.texts(css(".case-link")) == ["Skylark Drones", "Real Shop"]
+  expect not tab.is_visible("Remove the samples")
+}
+
 test "a saved desk that can't be read is reported" {
   tab = open_tab("/")
   tab.store(:unsent, "desk", "oops")
