@@ -72,8 +72,8 @@ The claims are in site/src/rules, and cover calls that return. What's "checked o
 - Only tested: the rule as a whole, by following the plans of generated desks for eleven days. Reading what's typed as a whole number is also only tested.
 
 **A real case is never taken for a sample.**
-- Proved: a sample stops being one exactly when its merchant, shopper, reason, amount or date received is changed. Removing some cases leaves the rest as they were.
-- Only tested: that "Remove the samples" removes just those.
+- Proved: a sample stops being one exactly when its merchant, shopper, reason, amount or date received is changed. Removing the samples leaves every other case as it was.
+- Only tested: finding those that were edited in an earlier version, which are kept too. A changed date shows only against the other samples' dates, so it's missed if no others are left, or if most were moved by the same number of days.
 
 **An id is never used again.**
 - Proved: a new case, reason or kind of evidence gets an id above all that the desk has given to its like. So it replaces nothing, a new kind has no ticks, and a new case isn't taken for a sample. Saving a reason or a kind that's been removed is refused.

@@ -309,6 +309,20 @@ pub fn Desk.remove(edit self, ids: [DisputeId]) {
   @samples.retain(id => not ids.has(id))
 }
 
+pub fn Desk.remove_samples(edit self, keeping: [DisputeId]) {
+  claim @samples.is_empty()
+  claim every id: DisputeId {
+    if old @samples.has(id) and not keeping.has(id) {
+      not @disputes.has(id)
+    } else {
+      @disputes.get(id) == (old @disputes).get(id)
+    }
+  }
+
+  @remove(@samples.filter(id => not keeping.has(id)))
+  @samples.clear()
+}
+
 pub fn Desk.save_kind(edit self, id: KindId?, kind: Kind) { @book.save_kind(id, kind) }
 
 pub fn Desk.remove_kind(edit self, id: KindId) { @book.remove_kind(id) }

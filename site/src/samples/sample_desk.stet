@@ -1,12 +1,15 @@
 // Made-up cases for a first visit. They're dated from today, and go through the same rules as any.
 import time { Date }
 import ../rules/desk { CaseChange, Desk }
-import ../rules/dispute { Facts, Odds }
+import ../rules/dispute { DisputeId, Facts, Odds }
 import ../rules/ledger { Amount }
 import ../rules/standing { Step }
 import ./standard_rules { StandardKind, StandardReason, standard_book }
 
-// `age` is how many days ago the case came.
+const first_sample_id = 1001
+
+// `age` is how many days ago the case came. Saved desks are compared with these rows, so a row that
+// changes makes its saved samples real cases.
 table Sample | merchant: Str | shopper: Str | reason: StandardReason | amount: Amount | odds: Odds
     | age: Int {
   lamp     | "Lumen & Oak"       | "Theo Marsh"    | :not_received     | 640.00   | 80 | 58
@@ -56,15 +59,7 @@ fn build(today: Date) -> Desk {
   if desk.hours.minutes_on(today) == 0 { desk.hours.exception = (today, desk.hours.usual[0]) }
   for sample in Sample.all {
     received = days_ago(today, sample.age)
-    facts = Facts {
-      merchant: sample.merchant,
-      shopper: sample.shopper,
-      reason: sample.reason.id(),
-      amount: sample.amount,
-      received,
-    }
-
-    id = desk.add(facts, sample.odds, 0, received)
+    id = desk.add(sample.facts(received), sample.odds, 0, received)
     for event in story_of(sample) {
       (change, day) = change_for(event, received, today)
       desk.change(id, change, day)
@@ -73,6 +68,26 @@ fn build(today: Date) -> Desk {
 
   desk.mark_all_as_samples()
   desk
+}
+
+fn Sample.facts(self, received: Date) -> Facts {
+  Facts { merchant: @merchant, shopper: @shopper, reason: @reason.id(), amount: @amount, received }
+}
+
+// Earlier versions left an edited sample listed as one, so these are found by comparing them with
+// the table. The day of the first visit wasn't saved, and is the one that most of them agree on.
+pub fn edited_samples(desk: Desk) -> List<DisputeId> {
+  days = desk.samples.filter_map(id => day_made(desk, id))
+  first_visit = days.first_where(day => 2 * days.count(other => other == day) > days.size)
+  desk.samples.filter(id => first_visit is none or day_made(desk, id) != first_visit)
+}
+
+// Returns none if the case differs from its sample in more than its date.
+fn day_made(desk: Desk, id: DisputeId) -> Date? {
+  sample = try Sample.all.get(id - first_sample_id)
+  facts = (try desk.disputes.get(id)).facts
+  if facts != sample.facts(facts.received) { return none }
+  facts.received.plus_days(sample.age)
 }
 
 fn change_for(event: Event, received: Date, today: Date) -> (CaseChange, Date) {
@@ -93,6 +108,7 @@ test "the samples show every stage and every turn, on any day of the week" {
   today = Date.of(2027, 3, each(1..8)) else panic("that's a date")
   desk = sample_desk(today)
   cases = desk.disputes.values()
+  expect edited_samples(desk).is_empty()
   expect Set.of(cases.map(it => it.standing.phase)).size == 6
   expect Set.of(cases.map(it => desk.turn_of(it, today))).size == 5
 }

@@ -7,6 +7,7 @@ import uploads
 import widgets/dialog
 import widgets/toasts
 import ../rules/desk { Desk }
+import ../samples/sample_desk { edited_samples }
 import ../store
 
 pub view Backups() {
@@ -74,5 +75,8 @@ pub view DataNotice() {
 }
 
 fn remove_samples() {
-  store.change(desk => desk.remove(copy desk.samples), notice: "The samples were removed")
+  store.change(
+    desk => desk.remove_samples(edited_samples(desk)),
+    notice: "The samples were removed",
+  )
 }
