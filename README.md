@@ -7,19 +7,6 @@ A page for a bank's analyst who answers card disputes for merchants. It tracks w
     stet prove
     stet release        # Writes the site to site/dist. Have the host send index.html for any unknown path.
 
-## Questions for the owner
-
-The brief doesn't settle these. Each says what the page does today.
-
-1. **Should half-done work be remembered?** The plan may split a case between days, but only ticks record progress. So an analyst who writes half a response, as planned, can be told the next day that there isn't time for it. The page could take the minutes done, or never split a piece of work.
-2. **Should time be held for a case that's with the merchant?** None is, and it can be left until its last working day. It may then come back with too little time to answer. The day to chase could be limited to one that leaves enough.
-3. **May an answer be dated before its evidence was ticked?** It may, so that old cases can be entered. But a missed deadline can then be recorded as met, with evidence that was found afterward. The alternative is to ask for each piece's date.
-4. **Should every tick use up today's time?** On an unanswered case it does, even if the merchant found the piece, or it was found last week. So entering a backlog shortens that day's plan, until hours are added. Asking for each piece's date would settle this too.
-5. **Should a copied checklist have the amounts as they were sent?** It has them as they are now, so after a decision it lists what was won and lost.
-6. **Should a sample that's been edited be kept?** "Remove the samples" removes it, even if it was made into a real case. Undo brings it back.
-7. **Should a backup's answers be judged again?** They aren't, so a file that's been edited by hand can have an answer without a complete set. Judging them would mean saving the rules that each was sent under.
-8. **Did anyone use the page's first version in two tabs?** If adding a kind of evidence was undone in one, and it was saved from the other, ticked and then deleted, that desk can't be read now. Reading it needs a new saved format, which earlier builds couldn't read.
-
 ## Using it
 
 A first visit has sample cases, which one click removes. A sample whose details you've changed is your own, and stays.
@@ -101,7 +88,17 @@ Reading a case replays its history through `Standing.after`. So a stricter rule 
 - A case that's left with the merchant comes back on the day to chase it, or when its evidence is complete. That day can't be after the last working day before it's due. If a change of deadline or hours brings that working day forward, the case comes back then.
 - A change to the rules applies to open cases at once. A response keeps the evidence and the amounts that it was sent with. Its checklist still follows a correction of the case's details, or a new name for its reason.
 - A form isn't saved if another tab has changed its case's details, its reason or its kind since it opened.
-- Amounts are in US dollars. The page keeps a reference to each piece of evidence, and not the file. A browser's storage holds a few thousand cases, and every screen warns when it's full. Each change plans again, which takes seconds if thousands of cases are open.
+
+## Limits
+
+- No time is held for a case that's with the merchant, so it can come back with too little time to answer.
+- An answer may be dated before its ticks, so a missed deadline can be recorded as met.
+- A backup's answers aren't judged again, so one that's been edited by hand can have an answer without a complete set.
+- A desk that the first version saved from two tabs may not open, and earlier builds may not read what this one saves.
+- The starting figures are examples, and amounts are in US dollars alone.
+- The host has to send index.html for any unknown path.
+- Case numbers can skip after Undo, or after a backup is restored.
+- The page keeps a reference to each piece of evidence, and not the file. A browser's storage holds a few thousand cases, and every screen warns when it's full. Each change plans again, which takes seconds if thousands of cases are open.
 
 ## Stet's parts
 
