@@ -29,7 +29,7 @@ The claims are in site/src/rules, and cover calls that return. What's "checked o
 
 **A case's stage and amounts are those that its history records.**
 - Proved: every case stands just where its steps lead. What's refunded, conceded and won is the sum of those steps, and an open case's stage matches its answers and escalations.
-- Proved: each change to a case does what it names and no more, except that marking evidence starts a new case's gathering. It leaves the other cases alone, and it's refused exactly when the claims' conditions say, and then changes nothing. Only taking a step back alters what's been recorded, and it exactly undoes that step. A correction keeps the history, and what was refunded, conceded and won. It can't change the reason or the date of a case that has been answered.
+- Proved: each change to a case does what it names and no more, except that marking evidence starts a new case's gathering, and a correction can make a sample real. It leaves the other cases alone, and it's refused exactly when the claims' conditions say, and then changes nothing. Only taking a step back alters what's been recorded, and it exactly undoes that step. A correction keeps the history, and what was refunded, conceded and won. It can't change the reason or the date of a case that has been answered.
 - Checked on reading: that each case stands where its history leads. A file whose history has been rewritten to match is accepted.
 
 **A case can't be answered without one complete set of acceptable evidence.**
@@ -54,9 +54,9 @@ The claims are in site/src/rules, and cover calls that return. What's "checked o
 - Only tested: that the gain is the one less the other, and adding up the time before a deadline. A plain model checks these on generated desks. That the nearest deadline comes first is also only tested.
 
 **If you do just what today's plan says and record it, the rest of that plan still fits tomorrow.**
-- Proved: minutes done are taken exactly when it's your turn, the piece is missing, and they're from 0 to one less than the estimate. They never put a piece in hand, and a reply starts with none.
+- Proved: minutes done are taken exactly when it's your turn, they're on the response or a missing piece, and they're from 0 to one less than the estimate. They never put a piece in hand, and a reply starts with none.
 - Proved: a day is charged what each entry has risen by since it began, and what was left at each tick or answer, with the exceptions under "Counting time". Finding the evidence that went out on an earlier day is only tested.
-- Only tested: the rule as a whole, by following the plans of generated desks for eleven days. Reading what's typed as a whole number is also only tested.
+- Only tested: the rule as a whole, by following the plans of generated desks for eleven days, with each case's evidence before its response. Reading what's typed as a whole number is also only tested.
 
 **A real case is never taken for a sample.**
 - Proved: a sample stops being one exactly when its merchant, shopper, reason, amount or date received is changed. Removing the samples leaves every other case as it was.
@@ -83,7 +83,7 @@ Reading a case replays its history through `Standing.after`. So a stricter rule 
 ## Where the brief was silent
 
 - A case's expected gain is its open amount times its odds, less the fee to answer. After an escalation, the fee is the arbitration's, times the odds of losing. The odds are for the whole fight, and a later escalation's cost isn't counted in advance. Fees aren't in the ledger.
-- The plan looks past today, so a small case that's due tonight goes before a large one that can wait. A case's work can be split between days. No time is held for cases that may come back.
+- The plan looks past today, so a small case that's due tonight goes before a large one that can wait. A case's work can be split between days.
 - Deadlines are in calendar days, and the last day counts. An answer can be recorded late, if it was sent in time. Nothing closes by itself, so a missed deadline waits for you to record the outcome.
 - A case that's left with the merchant comes back on the day to chase it, or when its evidence is complete. That day can't be after the last working day before it's due. If a change of deadline or hours brings that working day forward, the case comes back then.
 - A change to the rules applies to open cases at once. A response keeps the evidence and the amounts that it was sent with. Its checklist still follows a correction of the case's details, or a new name for its reason.
@@ -91,7 +91,7 @@ Reading a case replays its history through `Standing.after`. So a stricter rule 
 
 ## Limits
 
-- No time is held for a case that's with the merchant, so it can come back with too little time to answer.
+- No time is held for a case that may come back. So one that's with the merchant can return with too little time to answer.
 - An answer may be dated before its ticks, so a missed deadline can be recorded as met.
 - A backup's answers aren't judged again, so one that's been edited by hand can have an answer without a complete set.
 - A desk that the first version saved from two tabs may not open, and earlier builds may not read what this one saves.
