@@ -354,6 +354,11 @@ pub proof fn taking_back_undoes(
 ) {
   require after.has_recorded(before, step, day, book) and undone.has_taken_back(after)
   claim identical(undone, before)
+
+  prove undone.history == before.history
+  prove undone.standing == before.standing
+  prove if step == :escalate { before.standing.phase == :answered }
+  prove undone.reply_progress == before.reply_progress
 }
 
 pub fn Dispute.correct(edit self, take facts: Facts, today: Date) {
