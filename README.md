@@ -9,13 +9,14 @@ A page for a bank's analyst who answers card disputes for merchants. It tracks w
 
 ## Using it
 
-A first visit has sample cases, which one click removes. A sample whose details you've changed is your own, and stays.
+A first visit has sample cases, which one click removes. A sample whose details you've changed, or that you've given a reference or a due date, is your own, and stays.
 
 - **Today** proposes the day's work, with the sum behind each case, and says why any case is left out. Change the day's time, and the plan follows.
 - **Open a case** to tick off its evidence, enter the minutes done on a piece or the response, set its odds, copy the checklist for its response, and record an answer, an escalation, a refund, a concession or the outcome.
 - **Board** has a column for each stage. Drag a card to move it on.
 - **Ledger** shows where every disputed cent is, and downloads as CSV.
-- **Rules** has the deadlines, fees and acceptable evidence for each reason, your usual week, and backups. The figures that it starts with are examples, and no card network's own.
+- **Import** reads a CSV file of the day's notices, and shows what each row would do before you confirm it.
+- **Rules** has the codes, deadlines, fees and acceptable evidence for each reason, your usual week, and backups. The figures that it starts with are examples, and no card network's own.
 
 The last 100 changes can be undone until the page is reloaded or another tab saves, and a case's last step can be taken back at any time. Ctrl+K or ⌘K finds a case, and lists the other keys.
 
@@ -72,6 +73,34 @@ Everything that the screens show is only tested, and so are which change each co
 
 Reading a case replays its history through `Standing.after`. So a stricter rule there could make saved desks unreadable, and belongs in `Dispute.record`.
 
+## References and due dates
+
+- A case may have a network reference, which no other case has. It's on the case, its checklist, the ledger and the last column of its download, and every search finds it.
+- References, notice numbers, reasons' names and codes, and a file's headings and types are compared without their outer spaces or capitals.
+- A case may have a due date for its answer, and once it's escalated, one for its reply. Each replaces the reason's days, and is 0 to 999 days after the case came or was escalated. "Edit this case" changes or clears it until that response is recorded.
+- A date received can't be corrected to one that its due date doesn't fit. Taking back an escalation drops its reply's due date.
+
+## Importing notices
+
+The file is CSV, in UTF-8. Its header names the columns in any order: notice, reference, type, date and amount, and where they're needed, merchant, shopper, reason and due. Other columns and blank rows are ignored. Dates are like 2027-03-01, and amounts like 1380 or 1380.50. A file is refused whole if it lacks one of the first five columns, names one of the nine twice, has a stray or unclosed quote, or has a row with more or fewer cells than its header.
+
+| Type | What it does | It also needs |
+|-|-|-|
+| new | Adds a case at 50% odds, with any due date | An amount, a merchant, a shopper, and the name or a code of exactly one reason |
+| refund | Records the amount, no earlier than the day that the case came, was answered, was escalated or was replied to | An amount |
+| escalated | Records the escalation, with any due date for the reply | |
+| decided | Closes the case | The amount won |
+
+New rows go first, in the file's order. The others follow by date, and within a day it's refunds, escalations, decisions, and then the file's order. Those whose type or date can't be read go last. Each row gets the first result that fits:
+
+1. **Already imported:** the desk has its notice number. That's remembered for as long as its case and its step remain.
+2. **Refused:** a cell that it needs is blank or bad, as a reason that doesn't fit is, or its date is after today.
+3. **Matched:** you entered its case or its step by hand, with the same amount, and no notice has matched that yet. The first that you entered takes the number. A missing due date is filled in if you could still enter it, and is otherwise passed over.
+4. **Refused:** a new row's reference is in use, another row's is unknown, or the desk's rules forbid the step or its due date.
+5. **Added** or **Recorded**.
+
+Confirming is one step for Undo, and uses none of your day. If any row's result has changed since the preview, nothing is imported, and you're shown the new results.
+
 ## Counting time
 
 - What's left of a piece or a response is its estimate less the minutes done, and at least a minute. A tick or an answer charges that to its day.
@@ -91,6 +120,7 @@ Reading a case replays its history through `Standing.after`. So a stricter rule 
 
 ## Limits
 
+- A refund that you entered by hand is matched by any notice of the same amount, so an equal but separate refund is matched too.
 - No time is held for a case that may come back. So one that's with the merchant can return with too little time to answer.
 - An answer may be dated before its ticks, so a missed deadline can be recorded as met.
 - A backup's answers aren't judged again, so one that's been edited by hand can have an answer without a complete set.
