@@ -1,6 +1,7 @@
 // Everything that's saved: the rulebook, the cases and the analyst's hours.
 import json { Json }
 import time { Date }
+import ./code { Code }
 import ./dispute { Dispute, DisputeId, Facts, Odds, Turn }
 import ./evidence { Piece, Status }
 import ./hours { Hours }
@@ -33,6 +34,8 @@ pub type Desk {
   claim every id, dispute in @disputes {
     id <= @last_id and @book.reasons.has(dispute.facts.reason)
   }
+  // No two cases share a reference.
+  claim have_distinct_references(@disputes)
   // A new case is never taken for a sample, and a new kind of evidence is in no case's hands.
   claim every id in @samples { id <= @last_id }
   claim every _, dispute in @disputes {
@@ -59,12 +62,53 @@ pub type Desk {
 
 pub Desk is Json { is_saved = true }
 
+// Reading a desk checks this, so it doesn't compare every pair.
+fn have_distinct_references(disputes: Map<DisputeId, Dispute>) -> Bool {
+  claim result == every id, dispute in disputes { is_free(dispute.facts.reference, id, disputes) }
+
+  var seen = Set<Text>()
+  for _, dispute in disputes {
+    reference = dispute.facts.reference else continue
+    if seen.has(reference.key) { return false }
+    seen.add(reference.key)
+  }
+
+  true
+}
+
+// No case has this reference, except perhaps its owner.
+spec fn is_free(reference: Code?, owner: DisputeId?, disputes: Map<DisputeId, Dispute>) -> Bool {
+  wanted = reference else return true
+  every id, dispute in disputes { id == owner or dispute.facts.reference?.key != wanted.key }
+}
+
 pub fn Desk.new(take book: Rulebook) -> Desk { Desk { book } }
 
 pub fn Desk.reason_for(self, dispute: Dispute) -> read Reason { @book.reason(dispute.facts.reason) }
 
 pub fn Desk.turn_of(self, dispute: Dispute, today: Date) -> Turn {
   dispute.turn(@reason_for(dispute), @hours, today)
+}
+
+pub fn Desk.find_reference(self, reference: Code) -> DisputeId? {
+  claim (result is none) == is_free(reference, none, @disputes)
+  claim if result is some(id) {
+    @disputes.get(id)?.facts.reference?.key == reference.key and is_free(reference, id, @disputes)
+  }
+
+  for id, dispute in @disputes {
+    if dispute.facts.has_reference(reference) { return id }
+  }
+
+  none
+}
+
+fn Desk.check_reference(self, reference: Code?, owner: DisputeId?) {
+  claim succeeds == is_free(reference, owner, @disputes)
+
+  if reference is some(wanted) and @find_reference(wanted) is some(id) and id != owner {
+    fail Refusal.reference_in_use
+  }
 }
 
 // `refunded` is what the merchant had given back before the dispute came.
@@ -80,6 +124,7 @@ pub fn Desk.add(
     == (@book.reasons.has(facts.reason)
       and facts.received <= today
       and facts.amount > 0
+      and is_free(facts.reference, none, old @disputes)
       and refunded <= facts.amount)
   claim if fails { identical(self, old self) }
   claim if succeeds {
@@ -94,6 +139,7 @@ pub fn Desk.add(
   }
 
   if not @book.reasons.has(facts.reason) { fail Refusal.gone }
+  @check_reference(facts.reference, none)
   var dispute = Dispute(facts, odds, today)
   if refunded > 0 {
     dispute.record(:refund(refunded), today, @book, @hours, today)
@@ -137,6 +183,7 @@ pub fn Desk.change(edit self, id: DisputeId, change: CaseChange, today: Date) {
     every day: Date { charge(after, @book, day) <= charge(before, @book, day) }
   }
 
+  if change is :correct(facts) { @check_reference(facts.reference, id) }
   edit dispute = @disputes.get(id) else fail Refusal.gone
   reason = @book.reason(dispute.facts.reason)
   turn = dispute.turn(reason, @hours, today)
@@ -191,7 +238,9 @@ spec fn Desk.allows(self, id: DisputeId, change: CaseChange, today: Date) -> Boo
     and not dispute.is_with_merchant(reason, @hours, today)
   match change {
     :record(step, day) => dispute.may_record(step, day, reason, @hours, today)
-    :correct(facts) => @book.reasons.has(facts.reason) and dispute.may_correct(facts, today)
+    :correct(facts) => @book.reasons.has(facts.reason)
+      and is_free(facts.reference, id, @disputes)
+      and dispute.may_correct(facts, today)
     :mark(kind, _) => @book.kinds.has(kind)
       and dispute.standing.phase is :received | :gathering | :escalated
       and (dispute.standing.phase != :received or dispute.standing.since <= today)

@@ -159,8 +159,34 @@ test "a sample becomes a real case when any of its details changes, even if that
     Facts { ..facts, shopper: "Bo" },
     Facts { ..facts, reason: 6 },
     Facts { ..facts, amount: 100.01 },
+    Facts { ..facts, reference: Code.read("R-1") },
     Facts { ..facts, received: march(1).plus_days(-1) else panic("that's a date") },
   )
   for details in [edited, facts] { desk.change(1001, :correct(details), march(5)) }
   expect desk.samples.is_empty()
+}
+
+fn with_reference(reference: Str) -> Facts {
+  Facts { ..facts_of(100.00, march(1)), reference: Code.read(reference) }
+}
+
+test "a case keeps its own reference through a correction, and frees it when it's cleared or gone" {
+  var desk = desk_with_a_case()
+  desk.add(with_reference("l-5"), 50, 0, march(1))
+  desk.change(1002, :correct(with_reference("L-5")), march(1))
+  expect desk.change(1001, :correct(with_reference("l-5")), march(1)) fails Refusal.reference_in_use
+  if each(true, false) {
+    desk.remove([1002])
+  } else {
+    desk.change(1002, :correct(with_reference("")), march(1))
+  }
+
+  expect desk.change(1001, :correct(with_reference("l-5")), march(1)) succeeds
+}
+
+test "a saved desk in which two cases share a reference isn't read" {
+  var desk = desk_with_a_case()
+  for reference in ["R-1", "R-2"] { desk.add(with_reference(reference), 50, 0, march(1)) }
+  expect tampered(desk, `"R-2"`, `"R-3"`) is not none
+  expect tampered(desk, `"R-2"`, `" r-1"`) is none
 }

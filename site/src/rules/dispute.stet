@@ -1,6 +1,7 @@
 // One case: its facts, its evidence, its history and whose turn it is.
 import json { Json }
 import time { Date }
+import ./code { Code }
 import ./evidence { Evidence, Response }
 import ./hours { Hours }
 import ./ledger { Amount, Ledger }
@@ -20,7 +21,18 @@ pub table Turn | label: Str {
   nobody       | "Closed"
 }
 
-pub data Facts { merchant: Text, shopper: Text, reason: ReasonId, amount: Amount, received: Date }
+pub data Facts {
+  merchant: Text,
+  shopper: Text,
+  reason: ReasonId,
+  amount: Amount,
+  received: Date,
+  reference: Code? = none,
+}
+
+pub fn Facts.has_reference(self, other: Code) -> Bool {
+  @reference is some(reference) and reference.key == other.key
+}
 
 pub type Entry { pub readonly day: Date, pub readonly step: Step, pub readonly sent: Response? }
   claim (@step == :answer) == (@sent is not none)

@@ -17,6 +17,7 @@ pub table Refusal     | message: Str {
   bad_chase_date      | "Chase it after today, and no later than the last working day before it's due."
   already_answered    | "The reason and the date received can't change once the case has been answered."
   history_conflict    | "What's already recorded in the case's history doesn't fit that amount or date."
+  reference_in_use    | "Another case has that reference."
   reason_in_use       | "A case has this reason, so it can't be removed."
   blank               | "Fill in every field."
   empty_set           | "Each set needs at least one piece of evidence."

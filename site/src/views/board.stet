@@ -11,7 +11,7 @@ import ../store
 import ./board_card { BoardCard }
 import ./frame { Frame }
 import ./step_dialog { Question, StepDialog }
-import ./words { money }
+import ./words { money, with_reference }
 
 // Closed cases pile up for ever, and the ledger has them all.
 const max_decided_cards = 12
@@ -84,7 +84,7 @@ view ColumnHeading(stage: Stage, cases: [Case]) {
 fn matches(case: Case, search: Str) -> Bool {
   facts = case.dispute.facts
   text_search.contains(
-    "#{case.id} {facts.merchant} {facts.shopper} {case.reason.name}",
+    with_reference("#{case.id} {facts.merchant} {facts.shopper} {case.reason.name}", facts),
     search.trim(),
   )
 }

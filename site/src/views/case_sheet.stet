@@ -13,7 +13,7 @@ import ./money_bar { MoneyBar, MoneyParts }
 import ./next_steps { NextSteps }
 import ./opened
 import ./paperwork { ResponseList }
-import ./words { short_date }
+import ./words { short_date, with_reference }
 import ./worth { Worth }
 
 pub view CaseSheet(case: Case) {
@@ -60,7 +60,7 @@ view Heading(case: Case) {
     <div class="title">
       <hgroup>
         <h2>{facts.merchant}</h2>
-        <p>"#{case.id} · {facts.shopper} · {case.reason.name}"</p>
+        <p>{with_reference("#{case.id} · {facts.shopper} · {case.reason.name}", facts)}</p>
       </hgroup>
       <EditButtons case={case}/>
       <button class="ghost icon" aria-label="Close" autofocus on.click={opened.close()}>

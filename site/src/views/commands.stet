@@ -5,6 +5,7 @@ import ../rules/dispute { DisputeId }
 import ../store
 import ./dispute_form { DisputeForm }
 import ./opened
+import ./words { with_reference }
 
 pub type Action =
   | find
@@ -63,9 +64,12 @@ pub view CommandDialogs() {
 }
 
 fn palette_entries() -> List<Command<Action>> {
-  cases = store.cases.map(case => Command {
-    id: Action.open(case.id),
-    label: "#{case.id} · {case.dispute.facts.merchant} · {case.dispute.facts.shopper}",
+  cases = store.cases.map(case => {
+    facts = case.dispute.facts
+    Command {
+      id: Action.open(case.id),
+      label: with_reference("#{case.id} · {facts.merchant} · {facts.shopper}", facts),
+    }
   })
 
   keyed.filter(command => command.id != :find) + cases

@@ -1,5 +1,6 @@
 // The form for a new dispute, which also corrects the facts of an old one.
 import time { Date }
+import ../rules/code { Code }
 import ../rules/dispute { Facts, Odds }
 import ../rules/ledger { Amount }
 import ../rules/overview { Case }
@@ -15,6 +16,7 @@ pub view DisputeForm(case: Case? = none, on.close) {
   var reason: ReasonId? = case?.dispute.facts.reason
   var amount: Amount? = case?.dispute.facts.amount
   var received: Date? = case?.dispute.facts.received else store.today
+  var reference: Text = case?.dispute.facts.reference?.written else ""
   var refunded: Amount? = none
   var odds: Odds? = 50
   var problem = ""
@@ -28,6 +30,7 @@ pub view DisputeForm(case: Case? = none, on.close) {
       reason: try @reason,
       amount: try @amount,
       received: try @received,
+      reference: Code.read(@reference),
     }
   }
 
@@ -62,6 +65,7 @@ pub view DisputeForm(case: Case? = none, on.close) {
       </label>
       <label>"Received on" <input type="date" required value={edit @received}/></label>
       <label>"Amount disputed" <input inputmode="decimal" required value={edit @amount}/></label>
+      <label>"Network reference" <input placeholder="Optional" value={edit @reference}/></label>
       if case is none {
         <label>
           "Already refunded" <input inputmode="decimal" placeholder="0.00" value={edit @refunded}/>

@@ -75,3 +75,39 @@ test "correcting the shopper doesn't put back an amount that another tab has cor
   tab.click("Save")
   expect other.texts(css("#money dd"))[5] == "$900.00"
 }
+
+test "a reference that's in use can't be given to a new case or an old one" {
+  tab = open_desk(busy_desk())
+  scenes.add_dispute(tab, "Lamps", reference: "l-5")
+  tab.click("Add a dispute")
+  for (field, typed) in [
+    ("Merchant", "Toys"),
+    ("Shopper", "Cy"),
+    ("Reason", "Not received"),
+    ("Amount disputed", "5"),
+    ("Network reference", " L-5 "),
+  ] {
+    tab.type(field, typed)
+  }
+
+  tab.click("Add the dispute")
+  expect tab.is_visible("Another case has that reference.")
+  for button in ["Cancel", "Cafe", "Edit this case"] { tab.click(button) }
+  tab.type("Network reference", " L-5 ")
+  tab.click("Save")
+  expect tab.is_visible("Another case has that reference.")
+  tab.type("Network reference", " C-1 ")
+  tab.click("Save")
+  expect tab.texts(css("dialog .title p")) == ["#1002 · Ann · Not received · C-1"]
+}
+
+test "the board's search and the palette find a reference" {
+  tab = open_desk(busy_desk(), address: "/board")
+  scenes.add_dispute(tab, "Lamps", reference: "l-5")
+  tab.type("Search the board", "L-5")
+  expect tab.texts(css(".case-link")) == ["Lamps"]
+  tab.click("Find a case or a command")
+  tab.type(css("dialog input"), "L-5")
+  tab.press("enter")
+  expect tab.texts(css("dialog h2")) == ["Lamps"]
+}

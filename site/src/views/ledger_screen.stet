@@ -13,7 +13,7 @@ import ../store
 import ./badges { CaseLink }
 import ./frame { Frame }
 import ./money_bar { MoneyBar, MoneyParts }
-import ./words { money }
+import ./words { money, with_reference }
 
 pub data Line {
   id: DisputeId,
@@ -28,6 +28,7 @@ pub data Line {
   lost: Usd,
   open: Usd,
   disputed: Usd,
+  reference: Text,
 }
 
 pub Line is fields.Fields
@@ -35,7 +36,7 @@ Line is csv.Csv
 
 view LedgerScreen() at "/ledger" in Frame {
   live columns = [
-    column("merchant", "Case", cell_class: "wrap", also_shows: ["id", "shopper"]),
+    column("merchant", "Case", cell_class: "wrap", also_shows: ["id", "shopper", "reference"]),
     column("reason", "Reason", filter: true),
     column("stage", "Stage", filter: true),
     column("received", "Received"),
@@ -84,7 +85,10 @@ view Cell(id: DisputeId, field: Str, text: Str) {
   } else {
     match field {
       "merchant" => <div class="case">
-        <CaseLink case={case}/><small class="muted">"#{id} · {case.dispute.facts.shopper}"</small>
+        <CaseLink case={case}/>
+        <small class="muted">
+          {with_reference("#{id} · {case.dispute.facts.shopper}", case.dispute.facts)}
+        </small>
       </div>
       "received" => "{locale.date(case.dispute.facts.received)}"
       "disputed" => <b>{money(case.dispute.facts.amount)}</b>
@@ -109,11 +113,15 @@ fn line_for(case: Case) -> Line {
     lost: ledger.lost,
     open: ledger.open,
     disputed: ledger.disputed,
+    reference: facts.reference?.written else "",
   }
 }
 
 fn download(lines: [Line]) {
-  var writer = csv.Writer.for_people(',')
+  // A spreadsheet would otherwise round a long reference, or drop its leading zeros.
+  formats = csv.column_names<Line>()
+    .map(name => if name == "reference" { csv.ColumnFormat.words } else { :general })
+  var writer = csv.Writer.for_people(',', formats)
   writer.write_header<Line>()
   for line in lines { writer.write_record(line) }
 

@@ -1,7 +1,7 @@
 import test_tabs { BrowserTab, css, role, wait }
 import ../rules/desk { Desk }
 import ../rules/helpers { march, small_book }
-import ./scenes { busy_desk, open_desk }
+import ./scenes { add_dispute, busy_desk, open_desk }
 
 with test_tabs
 
@@ -29,11 +29,23 @@ test "the download has each case's amounts under their own headings" {
   rows = csv.rows(tab.downloads()[0].text(), ',').map(row => row.join(","))
   expect rows.size == 7
   expect rows[0]
-    == "id,merchant,shopper,reason,stage,received,refunded,conceded,won,lost,open,disputed"
+    == "id,merchant,shopper,reason,stage,received,refunded,conceded,won,lost,open,disputed,reference"
   expect rows[3]
-    == "1001,Bikes,Ann,Not received,Received,2027-02-24,200.00,0.00,0.00,0.00,800.00,1000.00"
+    == "1001,Bikes,Ann,Not received,Received,2027-02-24,200.00,0.00,0.00,0.00,800.00,1000.00,"
   expect rows[4]
-    == "1005,Piano,Ann,Not received,Decided,2027-02-20,0.00,450.00,4000.00,550.00,0.00,5000.00"
+    == "1005,Piano,Ann,Not received,Decided,2027-02-20,0.00,450.00,4000.00,550.00,0.00,5000.00,"
+}
+
+test "a reference is shown, found and downloaded, in a way that a spreadsheet won't round" {
+  tab = open_ledger()
+  add_dispute(tab, "Lamps", reference: "l-5")
+  add_dispute(tab, "Toys", reference: "74537604221431003881552")
+  tab.click("Download as CSV")
+  expect csv.rows(tab.downloads()[0].text(), ',').map(row => row[12]).sorted()[6..]
+    == ["'74537604221431003881552", "l-5", "reference"]
+  tab.type(css("input[type=search]"), "L-5")
+  wait(1s)
+  expect tab.texts(css("td .case small")) == ["#1007 · Bo · l-5"]
 }
 
 test "an empty ledger says so" {

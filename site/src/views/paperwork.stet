@@ -9,6 +9,9 @@ import ../store
 import ./words { money }
 
 pub view ResponseList(case: Case, response: Response, ledger: Ledger) {
+  if case.dispute.facts.reference is some(reference) {
+    <small class="muted">"Network reference: {reference.written}"</small>
+  }
   <ol class="exhibits">
     for at, exhibit in response.exhibits key at {
       <li>
@@ -62,8 +65,9 @@ view CopyButton(label: Str, text: Str) {
 
 fn cover_sheet(case: Case, response: Response, ledger: Ledger) -> Text {
   facts = case.dispute.facts
-  var lines: List<Text> = [
-    "Response to dispute #{case.id}",
+  var lines: List<Text> = ["Response to dispute #{case.id}"]
+  if facts.reference is some(code) { lines.push("Network reference: {code.written}") }
+  lines += [
     "Merchant: {facts.merchant}",
     "Shopper: {facts.shopper}",
     "Reason: {case.reason.name}",

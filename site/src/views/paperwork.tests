@@ -1,5 +1,5 @@
 import test_tabs { BrowserTab, css, open_tab, role }
-import ./scenes { busy_desk, open_desk }
+import ./scenes { add_dispute, busy_desk, open_desk }
 
 with test_tabs
 
@@ -27,6 +27,17 @@ test "the checklist is shown before an answer, kept after it, and can be copied"
     1. Receipt
     2. Tracking (1Z 42)
     """
+}
+
+test "a checklist has its case's reference" {
+  tab = open_desk(busy_desk())
+  add_dispute(tab, "Lamps", reference: "l-5")
+  tab.click("Lamps")
+  for kind in ["Tracking", "Receipt"] { tab.click(role(:checkbox, kind)) }
+  for button in ["Answer", "Mark as answered", "Copy the checklist"] { tab.click(button) }
+  expect tab.is_visible("Network reference: l-5")
+  expect (tab.copied() else "").lines()[..3]
+    == ["Response to dispute #1007", "Network reference: l-5", "Merchant: Lamps"]
 }
 
 test "a request to the merchant asks only for what's missing" {

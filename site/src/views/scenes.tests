@@ -55,12 +55,13 @@ pub fn open_desk(desk: Desk, address: Str = "/") -> BrowserTab {
 }
 
 // Adds a case through the form, and returns the number that the page shows for it.
-pub fn add_dispute(tab: BrowserTab, merchant: Str) -> ignorable DisputeId {
+pub fn add_dispute(tab: BrowserTab, merchant: Str, reference: Str = "") -> ignorable DisputeId {
   tab.click("Add a dispute")
   tab.type("Merchant", merchant)
   tab.type("Shopper", "Bo")
   tab.type("Reason", "Not received")
   tab.type("Amount disputed", "90")
+  if not reference.is_empty() { tab.type("Network reference", reference) }
   tab.click("Add the dispute")
   number = tab.texts(css("dialog .title p"))[0].cut(' ').0.replace("#", "")
   tab.click("Close")

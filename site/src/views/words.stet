@@ -1,6 +1,7 @@
 // How amounts, times and deadlines are written.
 import locale
 import time { Date }
+import ../rules/dispute { Facts }
 import ../rules/ledger { Usd }
 import ../rules/standing { Step }
 
@@ -23,6 +24,11 @@ pub fn due_in(days: Int) -> Text {
     _ if days < 0 => "{(-days).with_noun("day", "days")} late"
     else => "Due in {days} days"
   }
+}
+
+// Ends a line of a case's details with its reference, if it has one.
+pub fn with_reference(details: Str, facts: Facts) -> Text {
+  if facts.reference is some(reference) { "{details} · {reference.written}" } else { details }
 }
 
 pub fn describe_step(step: Step) -> Text {
