@@ -2,7 +2,7 @@
 import json { Json }
 import time { Date }
 import ./code { Code }
-import ./dispute { Dispute, DisputeId, Facts, Odds, Turn }
+import ./dispute { Dispute, DisputeId, Facts, Odds, Turn, may_be_due }
 import ./evidence { Piece, Status }
 import ./hours { Hours }
 import ./ledger { Amount }
@@ -15,6 +15,7 @@ pub type CaseChange =
   | record(step: Step, day: Date)
   | take_back
   | correct(Facts)
+  | set_reply_due(Date?)
   | mark(kind: KindId, status: Status)
   | set_already_had(kind: KindId, is_marked: Bool)
   | annotate(kind: KindId, note: Text)
@@ -52,7 +53,10 @@ pub type Desk {
   // Whatever changes a case's details makes it the analyst's own, for good.
   claim every method except [restore, mark_all_as_samples] {
     every id in @samples {
-      (old @samples).has(id) and @disputes.get(id)?.facts == (old @disputes).get(id)?.facts
+      (old @samples).has(id)
+        and @disputes.get(id)?.facts == (old @disputes).get(id)?.facts
+        and (@disputes.get(id)?.reply_due is none
+          or @disputes.get(id)?.reply_due == (old @disputes).get(id)?.reply_due)
     }
   }
   // Only `change` alters a case.
@@ -124,6 +128,7 @@ pub fn Desk.add(
     == (@book.reasons.has(facts.reason)
       and facts.received <= today
       and facts.amount > 0
+      and may_be_due(facts.answer_due, facts.received)
       and is_free(facts.reference, none, old @disputes)
       and refunded <= facts.amount)
   claim if fails { identical(self, old self) }
@@ -167,7 +172,10 @@ pub fn Desk.change(edit self, id: DisputeId, change: CaseChange, today: Date) {
 
   // A sample stays one for as long as its details stay the same.
   claim every sample in old @samples {
-    @samples.has(sample) or @disputes.get(sample)?.facts != (old @disputes).get(sample)?.facts
+    @samples.has(sample)
+      or @disputes.get(sample)?.facts != (old @disputes).get(sample)?.facts
+      or (change is :set_reply_due(_)
+        and @disputes.get(sample)?.reply_due != (old @disputes).get(sample)?.reply_due)
   }
 
   // This holds of any kind of change, including one that's added later.
@@ -194,6 +202,11 @@ pub fn Desk.change(edit self, id: DisputeId, change: CaseChange, today: Date) {
     :correct(facts) => {
       is_changed = facts != dispute.facts
       dispute.correct(facts, today)
+      if is_changed { @samples.retain(sample => sample != id) }
+    }
+    :set_reply_due(due) => {
+      is_changed = due != dispute.reply_due
+      dispute.set_reply_due(due)
       if is_changed { @samples.retain(sample => sample != id) }
     }
     :mark(kind, _) | :annotate(kind, _) | :enter_gathering_minutes(kind, _)
@@ -241,6 +254,7 @@ spec fn Desk.allows(self, id: DisputeId, change: CaseChange, today: Date) -> Boo
     :correct(facts) => @book.reasons.has(facts.reason)
       and is_free(facts.reference, id, @disputes)
       and dispute.may_correct(facts, today)
+    :set_reply_due(due) => dispute.may_set_reply_due(due)
     :mark(kind, _) => @book.kinds.has(kind)
       and dispute.standing.phase is :received | :gathering | :escalated
       and (dispute.standing.phase != :received or dispute.standing.since <= today)
@@ -270,6 +284,7 @@ spec fn does_just(
     :record(step, day) => after.has_recorded(before, step, day, book)
     :take_back => after.has_taken_back(before)
     :correct(facts) => after.has_corrected(before, facts)
+    :set_reply_due(due) => after.has_set_reply_due(before, due)
     :enter_writing_minutes(minutes) => after.has_entered_writing(before, minutes, today)
     :mark(_, _)
       | :set_already_had(_, _)
@@ -322,6 +337,7 @@ spec fn edits_just(
     and after.facts == before.facts
     and after.answer_progress == before.answer_progress
     and after.reply_progress == before.reply_progress
+    and after.reply_due == before.reply_due
     and after.odds == (if change is :set_odds(odds) { odds } else { before.odds })
     and after.notes == (if change is :set_notes(notes) { notes } else { before.notes })
 }

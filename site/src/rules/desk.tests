@@ -159,6 +159,7 @@ test "a sample becomes a real case when any of its details changes, even if that
     Facts { ..facts, shopper: "Bo" },
     Facts { ..facts, reason: 6 },
     Facts { ..facts, amount: 100.01 },
+    Facts { ..facts, answer_due: march(11) },
     Facts { ..facts, reference: Code.read("R-1") },
     Facts { ..facts, received: march(1).plus_days(-1) else panic("that's a date") },
   )
@@ -189,4 +190,14 @@ test "a saved desk in which two cases share a reference isn't read" {
   for reference in ["R-1", "R-2"] { desk.add(with_reference(reference), 50, 0, march(1)) }
   expect tampered(desk, `"R-2"`, `"R-3"`) is not none
   expect tampered(desk, `"R-2"`, `" r-1"`) is none
+}
+
+test "a sample becomes a real case when its reply is given a due date" {
+  var desk = answered_desk()
+  desk.change(1001, :record(:escalate, march(3)), march(3))
+  desk.mark_all_as_samples()
+  desk.change(1001, :set_reply_due(none), march(3))
+  expect desk.samples == [1001]
+  desk.change(1001, :set_reply_due(march(4)), march(3))
+  expect desk.samples.is_empty()
 }

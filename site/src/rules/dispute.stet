@@ -10,6 +10,8 @@ import ./refusal { Refusal }
 import ./rulebook { Reason, ReasonId, Rulebook }
 import ./standing { Standing, Step }
 
+const max_days_until_due = 999
+
 pub type DisputeId = Int
 pub type Odds = Int where 0 <= it <= 100, "Enter from 0 to 100."
 
@@ -28,6 +30,7 @@ pub data Facts {
   amount: Amount,
   received: Date,
   reference: Code? = none,
+  answer_due: Date? = none,  // This replaces the reason's days to answer.
 }
 
 pub fn Facts.has_reference(self, other: Code) -> Bool {
@@ -49,6 +52,7 @@ pub type Dispute {
   // A reply is other work than the answer, and one day may have minutes of both.
   pub readonly answer_progress: Progress = Progress {},
   pub readonly reply_progress: Progress = Progress {},
+  pub readonly reply_due: Date? = none,  // This replaces the reason's days to reply.
 }
   // A case stands just where its history leads, so a saved one that doesn't isn't read.
   claim replay(@facts, @history) == @standing
@@ -57,17 +61,33 @@ pub type Dispute {
     any entry in @history { entry.sent is not none }
   }
   claim @reply_progress == Progress {} or any entry in @history { entry.step == :escalate }
+  claim may_be_due(@facts.answer_due, @facts.received)
+  claim @reply_due is none or any entry in @history {
+    entry.step == :escalate and may_be_due(@reply_due, entry.day)
+  }
 
 pub Dispute is Json
+
+// `since` is the day that the case came, or was escalated.
+pub fn may_be_due(due: Date?, since: Date) -> Bool {
+  claim result == (if due is some(day) { 0 <= day.day_number() - since.day_number() <= 999 })
+
+  day = due else return true
+  0 <= time.days_between(since, day) <= max_days_until_due
+}
 
 fn follows_an_answer(standing: Standing) -> Bool {
   standing.phase is :answered | :escalated | :in_arbitration
 }
 
 pub fn Dispute.new(take facts: Facts, odds: Odds, today: Date) -> Dispute {
-  claim succeeds == (old facts.received <= today and old facts.amount > 0)
+  claim succeeds
+    == (old facts.received <= today
+      and old facts.amount > 0
+      and may_be_due(old facts.answer_due, old facts.received))
 
   if facts.received > today { fail Refusal.in_the_future }
+  if not may_be_due(facts.answer_due, facts.received) { fail Refusal.bad_due_date }
   Dispute { standing: Standing(facts.amount, facts.received), facts, odds }
 }
 
@@ -76,16 +96,24 @@ pub fn Dispute.is_open(self) -> Bool { @standing.phase != :decided }
 // Returns the last day for whoever has the case, or none if it's closed.
 pub fn Dispute.deadline(self, reason: Reason) -> Date? {
   claim if @standing.phase is :received | :gathering {
-    result == @facts.received.plus_days(reason.days_to_answer)
+    result
+      == if @facts.answer_due is none {
+        @facts.received.plus_days(reason.days_to_answer)
+      } else {
+        @facts.answer_due
+      }
   }
 
   claim every entry in @history {
     if @standing.phase == :escalated and entry.step == :escalate {
-      result == entry.day.plus_days(reason.days_to_reply)
+      result
+        == if @reply_due is none { entry.day.plus_days(reason.days_to_reply) } else { @reply_due }
     }
   }
 
   days = match @standing.phase {
+    :received | :gathering if @facts.answer_due is some(due) => return due
+    :escalated if @reply_due is some(due) => return due
     :received | :gathering => reason.days_to_answer
     :escalated => reason.days_to_reply
     :answered | :in_arbitration => reason.days_to_review
@@ -175,6 +203,32 @@ pub spec fn Dispute.has_entered_writing(self, before: Dispute, minutes: Int, tod
   }
 }
 
+pub fn Dispute.escalated_on(self) -> Date? {
+  (try @history.first_where(entry => entry.step == :escalate)).day
+}
+
+// The first is the answer, and the second is the reply.
+pub fn Dispute.responses_sent(self) -> Size { @history.count(entry => entry.step == :answer) }
+
+pub fn Dispute.set_reply_due(edit self, due: Date?) {
+  claim succeeds == old @may_set_reply_due(due)
+  claim if succeeds { @has_set_reply_due(old self, due) } else { identical(self, old self) }
+
+  escalated_on = @escalated_on() else fail Refusal.wrong_stage
+  if @responses_sent() > 1 { fail Refusal.already_sent }
+  if not may_be_due(due, escalated_on) { fail Refusal.bad_due_date }
+  @reply_due = due
+}
+
+pub spec fn Dispute.may_set_reply_due(self, due: Date?) -> Bool {
+  escalation = @history.first_where(entry => entry.step == :escalate) else return false
+  @history.count(entry => entry.step == :answer) <= 1 and may_be_due(due, escalation.day)
+}
+
+pub spec fn Dispute.has_set_reply_due(self, before: Dispute, due: Date?) -> Bool {
+  identical(self, Dispute { ..before, reply_due: due })
+}
+
 // Records a step that was taken on `day`, which may be earlier than today.
 pub fn Dispute.record(edit self, step: Step, day: Date, book: Rulebook, hours: Hours, today: Date) {
   spec rule = book.reason(old @facts.reason)
@@ -244,6 +298,7 @@ pub spec fn Dispute.has_recorded(
     and @facts == before.facts
     and @keeps_work_of(before)
     and @reply_progress == before.reply_progress
+    and @reply_due == before.reply_due
 }
 
 // This is all the work that doesn't depend on an escalation.
@@ -340,7 +395,11 @@ pub fn Dispute.take_back(edit self) {
   if @history.is_empty() { return }
   kept = @history.size - 1
   @standing = replay(@facts, @history[..kept]) else fail Refusal.history_conflict
-  if @history[kept].step == :escalate { @reply_progress = Progress {} }
+  if @history[kept].step == :escalate {
+    @reply_progress = Progress {}
+    @reply_due = none
+  }
+
   @history.truncate(kept)
 }
 
@@ -348,12 +407,11 @@ pub spec fn Dispute.has_taken_back(self, before: Dispute) -> Bool {
   @history == before.history[..max(0, before.history.size - 1)]
     and @facts == before.facts
     and @keeps_work_of(before)
-    and @reply_progress
-      == if before.history.last()?.step == Step.escalate {
-        Progress {}
-      } else {
-        before.reply_progress
-      }
+    and if before.history.last()?.step == Step.escalate {
+      @reply_progress == Progress {} and @reply_due is none
+    } else {
+      @reply_progress == before.reply_progress and @reply_due == before.reply_due
+    }
 }
 
 pub proof fn taking_back_undoes(
@@ -386,13 +444,18 @@ pub fn Dispute.correct(edit self, take facts: Facts, today: Date) {
     fail Refusal.already_answered
   }
 
+  if facts.answer_due != @facts.answer_due and @responses_sent() > 0 { fail Refusal.already_sent }
+  if not may_be_due(facts.answer_due, facts.received) { fail Refusal.bad_due_date }
   @standing = replay(facts, @history) else fail Refusal.history_conflict
   @facts = facts
 }
 
 pub spec fn Dispute.may_correct(self, facts: Facts, today: Date) -> Bool {
-  keeps_terms = facts.reason == @facts.reason and facts.received == @facts.received
+  keeps_terms = facts.reason == @facts.reason
+    and facts.received == @facts.received
+    and facts.answer_due == @facts.answer_due
   facts.received <= today
+    and may_be_due(facts.answer_due, facts.received)
     and (keeps_terms or every entry in @history { entry.sent is none })
     and standing_after(facts, @history) is not none
 }
@@ -406,6 +469,7 @@ pub spec fn Dispute.has_corrected(self, before: Dispute, facts: Facts) -> Bool {
     and @standing.ledger.won == before.standing.ledger.won
     and @keeps_work_of(before)
     and @reply_progress == before.reply_progress
+    and @reply_due == before.reply_due
 }
 
 // Returns where these steps lead, or none if one of them can't be taken.

@@ -113,3 +113,53 @@ test "an answer and a reply each keep the evidence that they were sent with" {
     == ["Receipt Tracking", "Receipt Signature"]
   expect dispute.last_response() == sent[1]
 }
+
+fn due_on(due: Date?, received: Int = 1) -> Facts {
+  Facts { ..facts_of(100.00, march(received)), answer_due: due }
+}
+
+test "a due date is 0 to 999 days after the case came, even when that day is corrected" {
+  for days in [0, 999] {
+    due = march(1).plus_days(days)
+    expect state_on(Dispute(due_on(due), 50, march(1)), 1).1 == due
+  }
+
+  expect Dispute(
+    due_on(march(1).plus_days(each(-1, 1_000))),
+    50,
+    march(1),
+  ) fails Refusal.bad_due_date
+  var dispute = Dispute(due_on(march(2)), 50, march(1))
+  expect dispute.correct(due_on(march(2), received: 3), march(9)) fails Refusal.bad_due_date
+  dispute.correct(due_on(march(4), received: 3), march(9))
+  expect state_on(dispute, 3).1 == march(4)
+}
+
+test "the answer's due date is its deadline, and is fixed until the answer is taken back" {
+  var dispute = ready()
+  dispute.correct(due_on(march(15)), march(1))
+  expect take_step(edit dispute, :answer, 16) fails Refusal.past_deadline
+  take_step(edit dispute, :answer, 15)
+  expect state_on(dispute, 15).1 == march(30)
+  expect dispute.correct(due_on(each(some(march(16)), none)), march(20)) fails Refusal.already_sent
+  dispute.take_back()
+  dispute.correct(due_on(none), march(20))
+  expect state_on(dispute, 20).1 == march(11)
+}
+
+test "the reply's due date counts from the escalation, is fixed by the reply, and goes with the step" {
+  var dispute = ready()
+  take_step(edit dispute, :answer, 2)
+  expect dispute.set_reply_due(march(9)) fails Refusal.wrong_stage
+  take_step(edit dispute, :escalate, 5)
+  expect dispute.set_reply_due(march(5).plus_days(each(-1, 1_000))) fails Refusal.bad_due_date
+  dispute.set_reply_due(march(6))
+  expect take_step(edit dispute, :answer, 7) fails Refusal.past_deadline
+  take_step(edit dispute, :answer, 6)
+  expect dispute.set_reply_due(none) fails Refusal.already_sent
+  dispute.take_back()
+  expect state_on(dispute, 7).1 == march(6)
+  dispute.take_back()
+  take_step(edit dispute, :escalate, 5)
+  expect state_on(dispute, 7).1 == march(10)
+}

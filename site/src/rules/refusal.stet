@@ -15,6 +15,8 @@ pub table Refusal     | message: Str {
   in_the_future       | "That date hasn't come yet."
   past_deadline       | "The deadline had passed by that date."
   bad_chase_date      | "Chase it after today, and no later than the last working day before it's due."
+  bad_due_date        | "A due date has to be 0 to 999 days after the case came, or was escalated."
+  already_sent        | "A due date can't change once its response has been recorded."
   already_answered    | "The reason and the date received can't change once the case has been answered."
   history_conflict    | "What's already recorded in the case's history doesn't fit that amount or date."
   reference_in_use    | "Another case has that reference."

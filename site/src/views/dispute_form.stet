@@ -7,6 +7,7 @@ import ../rules/overview { Case }
 import ../rules/refusal { Refusal }
 import ../rules/rulebook { ReasonId }
 import ../store
+import ./due_field { DueField }
 import ./form_dialog { FormDialog }
 import ./opened
 
@@ -17,10 +18,13 @@ pub view DisputeForm(case: Case? = none, on.close) {
   var amount: Amount? = case?.dispute.facts.amount
   var received: Date? = case?.dispute.facts.received else store.today
   var reference: Text = case?.dispute.facts.reference?.written else ""
+  var answer_due: Date? = case?.dispute.facts.answer_due
+  var reply_due: Date? = case?.dispute.reply_due
   var refunded: Amount? = none
   var odds: Odds? = 50
   var problem = ""
-  var opened_with: Facts? = case?.dispute.facts
+  var opened_with: (Facts?, Date?) = (case?.dispute.facts, case?.dispute.reply_due)
+  live responses_sent = case?.dispute.responses_sent() else 0
 
   fn read_facts() -> Facts? {
     if @merchant.is_blank() or @shopper.is_blank() { return none }
@@ -31,14 +35,18 @@ pub view DisputeForm(case: Case? = none, on.close) {
       amount: try @amount,
       received: try @received,
       reference: Code.read(@reference),
+      answer_due: @answer_due,
     }
   }
 
   fn save() {
     facts = read_facts() else fail Refusal.blank
     if case is some(old_case) {
-      if old_case.dispute.facts != @opened_with { fail Refusal.changed_elsewhere }
-      store.change_case(old_case.id, :correct(facts))
+      if old_case.dispute.facts != @opened_with.0 or old_case.dispute.reply_due != @opened_with.1 {
+        fail Refusal.changed_elsewhere
+      }
+
+      correct(old_case, facts, @reply_due)
     } else {
       add_dispute(facts, @odds else fail Refusal.blank, @refunded else 0)
     }
@@ -66,6 +74,10 @@ pub view DisputeForm(case: Case? = none, on.close) {
       <label>"Received on" <input type="date" required value={edit @received}/></label>
       <label>"Amount disputed" <input inputmode="decimal" required value={edit @amount}/></label>
       <label>"Network reference" <input placeholder="Optional" value={edit @reference}/></label>
+      <DueField label="Answer due on" due={edit @answer_due} is_sent={@responses_sent > 0}/>
+      if case?.dispute.escalated_on() is not none {
+        <DueField label="Reply due on" due={edit @reply_due} is_sent={@responses_sent > 1}/>
+      }
       if case is none {
         <label>
           "Already refunded" <input inputmode="decimal" placeholder="0.00" value={edit @refunded}/>
@@ -76,6 +88,16 @@ pub view DisputeForm(case: Case? = none, on.close) {
       }
     </div>
   </FormDialog>
+}
+
+fn correct(case: Case, facts: Facts, reply_due: Date?) {
+  today = store.today
+  store.change(desk => {
+    desk.change(case.id, :correct(facts), today)
+    if reply_due != case.dispute.reply_due {
+      desk.change(case.id, :set_reply_due(reply_due), today)
+    }
+  })
 }
 
 fn add_dispute(facts: Facts, odds: Odds, refunded: Amount) {

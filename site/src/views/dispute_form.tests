@@ -111,3 +111,42 @@ test "the board's search and the palette find a reference" {
   tab.press("enter")
   expect tab.texts(css("dialog h2")) == ["Lamps"]
 }
+
+test "a new dispute can have a due date of its own" {
+  tab = fill_in_a_dispute()
+  tab.type("Answer due on", "2027-03-02")
+  tab.click("Add the dispute")
+  expect tab.is_visible("The last day is Mar 2")
+}
+
+test "an escalated case's reply can be given a due date, and a bad one saves nothing of the form" {
+  tab = open_desk(busy_desk())
+  for button in ["Hotel", "Edit this case"] { tab.click(button) }
+  expect tab.is_disabled("Answer due on")
+  tab.type("Shopper", "Anne")
+  tab.type("Reply due on", "2027-02-25")
+  tab.click("Save")
+  expect tab.has_text(css("form"), "0 to 999 days")
+  expect tab.texts(css("dialog .title > hgroup p")) == ["#1004 · Ann · Not received"]
+  tab.type("Reply due on", "2027-03-09")
+  tab.click("Save")
+  expect tab.is_visible("The last day is Mar 9")
+  tab.click("Edit this case")
+  tab.type("Reply due on", "")
+  tab.click("Save")
+  expect tab.is_visible("The last day is Mar 3")
+}
+
+test "a form doesn't put back a reply's due date that another tab has changed" {
+  tab = open_desk(busy_desk())
+  other = open_tab("/")
+  for each_tab in [tab, other] {
+    for button in ["Hotel", "Edit this case"] { each_tab.click(button) }
+  }
+
+  other.type("Reply due on", "2027-03-09")
+  other.click("Save")
+  tab.click("Save")
+  expect tab.has_text(css("form"), "was changed in another tab")
+  expect other.is_visible("The last day is Mar 9")
+}

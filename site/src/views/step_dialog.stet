@@ -5,6 +5,7 @@ import ../rules/overview { Case }
 import ../rules/refusal { Refusal }
 import ../rules/standing { Step }
 import ../store
+import ./due_field { DueField }
 import ./form_dialog { FormDialog }
 import ./paperwork { DraftResponse, MerchantRequest }
 import ./words { describe_step, money }
@@ -23,7 +24,7 @@ table explain(question: Question) -> Str {
   :answer       => "The case goes to the shopper's bank, and takes no more of your time unless they escalate."
   :reply        => "The case goes to the card network for a ruling."
   :ask_merchant => "The case leaves your plan until the day to chase it, or until its evidence is complete."
-  :escalate     => "Your time to reply is counted from this date."
+  :escalate     => "Your time to reply is counted from this date, unless you give a due date."
   :refund       => "This is money that the merchant has given back to the shopper."
   :concede      => "This is money that you won't fight for. Conceding all of it closes the case."
   :decide       => "Whatever isn't won is lost. If the shopper has withdrawn, it's all won."
@@ -34,13 +35,17 @@ const usual_wait_days = 3
 pub view StepDialog(case: Case, question: Question, on.close) {
   var amount: Amount? = none
   var date: Date? = if question == :ask_merchant { usual_chase_date(case) } else { store.today }
+  var reply_due: Date? = none
   var problem = ""
 
   fn record() {
     (step, day) = read_step(question, @amount, @date) else fail Refusal.blank
-    store.change_case(
-      case.id,
-      :record(step, day),
+    (id, due, today) = (case.id, @reply_due, store.today)
+    store.change(
+      desk => {
+        desk.change(id, :record(step, day), today)
+        if due is not none { desk.change(id, :set_reply_due(due), today) }
+      },
       notice: "{case.dispute.facts.merchant}: {describe_step(step)}",
     )
     on.close()
@@ -70,6 +75,7 @@ pub view StepDialog(case: Case, question: Question, on.close) {
         {label} <input type="date" required min={earliest} max={latest} value={edit @date}/>
       </label>
     }
+    if question == :escalate { <DueField label="Reply due on" due={edit @reply_due}/> }
   </FormDialog>
 }
 

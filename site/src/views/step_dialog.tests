@@ -131,3 +131,16 @@ test "the analyst can stop waiting, and can't start on a case's last day" {
   tab.click("Cafe")
   expect not tab.is_visible("Wait for the merchant")
 }
+
+test "an escalation is recorded with its reply's due date, or not at all" {
+  tab = open_case("Piano")
+  tab.click("They escalated")
+  tab.type("Reply due on", "2027-02-28")
+  tab.click("Record the escalation")
+  expect tab.has_text(css("form"), "0 to 999 days") and state(tab).starts_with("Answered")
+  tab.type("Reply due on", "2027-03-02")
+  tab.click("Record the escalation")
+  expect state(tab) == "Escalated, Your turn, Due tomorrow"
+  tab.click("Undo")
+  expect state(tab).starts_with("Answered")
+}
