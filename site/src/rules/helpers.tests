@@ -1,10 +1,13 @@
 import time { Date }
+import ./code { Code }
 import ./dispute { Facts }
 import ./ledger { Amount }
 import ./rulebook { Kind, Reason, Rulebook }
 
 // March 1, 2027 is a Monday.
 pub fn march(day: Int) -> Date { Date.of(2027, 3, day) else panic("March has no such day") }
+
+pub fn code(text: Str) -> Code { Code.read(text) else panic("a code isn't blank") }
 
 // These are the ids in `small_book`.
 pub const receipt = 1
@@ -28,6 +31,7 @@ pub fn small_book() -> Rulebook {
     arbitration_fee: 200.00,
     writing_minutes: 30,
     sets: [[receipt, signature], [receipt, tracking]],
+    codes: [code("13.1")],
   })
 
   book

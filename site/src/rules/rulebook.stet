@@ -1,5 +1,6 @@
 // The editable table of reasons, with the deadlines, fees and acceptable evidence of each.
 import json { Json }
+import ./code { Code }
 import ./ledger { Amount }
 import ./refusal { Refusal }
 
@@ -23,6 +24,7 @@ pub data Reason {
   arbitration_fee: Amount,  // This is paid only if an arbitration is lost.
   writing_minutes: Effort,
   sets: List<EvidenceSet>,  // Any one of these is enough.
+  codes: List<Code> = [],   // A notice can name the reason by any of these, such as 13.1.
 }
 
 // Ids are never used again, so a new kind can't inherit the ticks of one that was removed.
@@ -78,6 +80,10 @@ pub fn Rulebook.reason(self, id: ReasonId) -> read Reason {
 }
 
 pub fn Reason.accepts(self, kind: KindId) -> Bool { @sets.any(set => set.has(kind)) }
+
+pub fn Reason.goes_by(self, name: Code) -> Bool {
+  Code.read(@name)?.key == name.key or @codes.any(code => code.key == name.key)
+}
 
 fn Reason.uses_only(self, kinds: Map<KindId, Kind>) -> Bool {
   @sets.all(set => set.all(kind => kinds.has(kind)))

@@ -29,3 +29,9 @@ test "saving a kind or a reason that has been removed doesn't bring its id back"
   expect book.save_kind(id, kind) fails Refusal.gone
   expect book.save_reason(id, reason) fails Refusal.gone
 }
+
+test "a reason goes by its whole name or a whole code" {
+  reason = copy small_book().reason(not_received)
+  expect ["NOT received ", "13.1", "13", "13.10", "Not"].map(it => reason.goes_by(helpers.code(it)))
+    == [true, true, false, false, false]
+}

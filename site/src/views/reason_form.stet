@@ -2,11 +2,13 @@
 import icons
 import text_search
 import widgets/combobox { MultiSelect, Option }
+import ../rules/code { Code }
 import ../rules/refusal { Refusal }
 import ../rules/rulebook { Days, Effort, EvidenceSet, KindId, Reason, ReasonId }
 import ../store
 import ./form_dialog { FormDialog }
 import ./icon_button { IconButton }
+import ./words { list_codes }
 
 const new_reason = Reason {
   name: "",
@@ -24,13 +26,14 @@ pub view ReasonForm(id: ReasonId?, on.close) {
 
   // These are kept apart from the draft, since a set is empty while it's being filled in.
   var sets = sets_to_edit(saved_reason(id))
+  var codes: Text = list_codes(saved_reason(id)?.codes else [])
   var problem = ""
   var opened_with = saved_reason(id)
 
   fn save() {
     if saved_reason(id) is some(saved) and saved != @opened_with { fail Refusal.changed_elsewhere }
     if @draft.name.is_blank() { fail Refusal.blank }
-    var reason = Reason { ..@draft, name: @draft.name.trim(), sets: [] }
+    var reason = Reason { ..@draft, name: @draft.name.trim(), sets: [], codes: read_codes(@codes) }
     for set in @sets {
       reason.sets.push(EvidenceSet.of(set) else fail Refusal.empty_set)
     }
@@ -53,6 +56,10 @@ pub view ReasonForm(id: ReasonId?, on.close) {
     on.close={on.close()}
   >
     <Terms reason={edit @draft}/>
+    <label>
+      "Codes on notices, with commas between"
+      <input placeholder="13.1, 4855" value={edit @codes}/>
+    </label>
     <SetFields sets={edit @sets}/>
     view other_buttons() {
       if id is some(saved_id) {
@@ -69,6 +76,8 @@ pub view ReasonForm(id: ReasonId?, on.close) {
 }
 
 fn saved_reason(id: ReasonId?) -> Reason? { store.desk.book.reasons.get(try id) }
+
+fn read_codes(typed: Str) -> List<Code> { typed.split(',').list().filter_map(Code.read) }
 
 fn sets_to_edit(reason: Reason?) -> List<List<KindId>> {
   saved = reason else return [[]]

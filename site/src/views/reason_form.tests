@@ -65,3 +65,16 @@ test "a new reason needs some evidence, and can be deleted while no case has it"
   tab.click("Delete")
   expect tab.texts(css("#reasons td b")) == ["Not received"]
 }
+
+test "a reason's codes are listed, changed and cleared" {
+  tab = edit_the_reason()
+  expect tab.value("Codes on notices, with commas between") == "13.1"
+  tab.type("Codes on notices, with commas between", " 13.1,, C08 ,")
+  tab.click("Save")
+  tab.reload()
+  expect tab.texts(css(".codes")) == ["13.1, C08"]
+  tab.click("Edit Not received")
+  tab.type("Codes on notices, with commas between", "")
+  tab.click("Save")
+  expect tab.count(css(".codes")) == 0
+}

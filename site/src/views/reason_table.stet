@@ -7,11 +7,12 @@ import ../rules/rulebook { Reason, ReasonId }
 import ../store
 import ./icon_button { IconButton }
 import ./reason_form { ReasonForm }
-import ./words { money }
+import ./words { list_codes, money }
 
 pub data ReasonRow {
   id: ReasonId,
   name: Text,
+  codes: Text,
   answer: Int,
   review: Int,
   reply: Int,
@@ -51,7 +52,10 @@ pub view ReasonTable() {
     <data_table.Table table={@table} label="Reasons" empty="Add a reason before you add a dispute.">
       view cell(row, field) {
         match field {
-          "name" => <b>{row.name}</b>
+          "name" => <div class="name">
+            <b>{row.name}</b>
+            if not row.codes.is_empty() { <small class="muted codes">{row.codes}</small> }
+          </div>
           "sets" => <Sets id={row.id}/>
           "answer" => "{row.answer.with_noun("day", "days")}"
           "review" => "{row.review.with_noun("day", "days")}"
@@ -90,6 +94,7 @@ fn row_for(id: ReasonId, reason: Reason) -> ReasonRow {
   ReasonRow {
     id,
     name: reason.name,
+    codes: list_codes(reason.codes),
     answer: reason.days_to_answer,
     review: reason.days_to_review,
     reply: reason.days_to_reply,
