@@ -24,12 +24,17 @@ pub type CaseChange =
   | set_odds(Odds)
   | set_notes(Text)
 
+// A notice that has been counted, as a case's arrival or as the step at that place in its history.
+pub data Counted { number: Code, case: DisputeId, step: Size? }
+
 pub type Desk {
   pub readonly book: Rulebook,
   pub readonly disputes: Map<DisputeId, Dispute> = Map(),
   pub hours: Hours = Hours {},
   // These cases came with the page, to show what it does.
   pub readonly samples: List<DisputeId> = [],
+  // These are kept by their numbers' keys, so that one number can't be in two places.
+  pub readonly notices: Map<Text, Counted> = Map(),
   last_id: DisputeId = 1000,
 }
   claim every id, dispute in @disputes {
@@ -37,6 +42,16 @@ pub type Desk {
   }
   // No two cases share a reference.
   claim have_distinct_references(@disputes)
+  // A notice is remembered for just as long as its case and its step remain.
+  claim every key, notice in @notices { key == notice.number.key and notice.stands_in(@disputes) }
+  claim every method except [restore] {
+    every key, notice in old @notices {
+      @notices.get(key) == if notice.stands_in(@disputes) { some(notice) } else { none }
+    }
+  }
+  claim every method except [restore, remember] {
+    every key, _ in @notices { (old @notices).has(key) }
+  }
   // A new case is never taken for a sample, and a new kind of evidence is in no case's hands.
   claim every id in @samples { id <= @last_id }
   claim every _, dispute in @disputes {
@@ -65,6 +80,11 @@ pub type Desk {
   }
 
 pub Desk is Json { is_saved = true }
+
+pub fn Counted.stands_in(self, disputes: Map<DisputeId, Dispute>) -> Bool {
+  dispute = disputes.get(@case) else return false
+  if @step is some(at) { at < dispute.history.size } else { true }
+}
 
 // Reading a desk checks this, so it doesn't compare every pair.
 fn have_distinct_references(disputes: Map<DisputeId, Dispute>) -> Bool {
@@ -113,6 +133,33 @@ fn Desk.check_reference(self, reference: Code?, owner: DisputeId?) {
   if reference is some(wanted) and @find_reference(wanted) is some(id) and id != owner {
     fail Refusal.reference_in_use
   }
+}
+
+// Returns none if that case or step was entered by hand, and no notice has matched it.
+pub fn Desk.notice_for(self, case: DisputeId, step: Size?) -> Code? {
+  claim (result is none)
+    == every _, notice in @notices { notice.case != case or notice.step != step }
+
+  for _, notice in @notices {
+    if notice.case == case and notice.step == step { return notice.number }
+  }
+
+  none
+}
+
+pub fn Desk.remember(edit self, notice: Counted) {
+  proved require not @notices.has(notice.number.key) and notice.stands_in(@disputes)
+  claim @has_remembered(old self, notice)
+
+  @notices[notice.number.key] = notice
+}
+
+pub spec fn Desk.has_remembered(self, before: Desk, notice: Counted) -> Bool {
+  identical(self, Desk { ..before, notices: @notices })
+    and @notices.get(notice.number.key) == notice
+    and every key: Text {
+      key == notice.number.key or @notices.get(key) == before.notices.get(key)
+    }
 }
 
 // `refunded` is what the merchant had given back before the dispute came.
@@ -197,7 +244,10 @@ pub fn Desk.change(edit self, id: DisputeId, change: CaseChange, today: Date) {
   turn = dispute.turn(reason, @hours, today)
   match change {
     :record(step, day) => dispute.record(step, day, @book, @hours, today)
-    :take_back => dispute.take_back()
+    :take_back => {
+      dispute.take_back()
+      @notices.retain((_, notice) => notice.case != id or notice.step != dispute.history.size)
+    }
     :correct(facts) if not @book.reasons.has(facts.reason) => fail Refusal.gone
     :correct(facts) => {
       is_changed = facts != dispute.facts
@@ -354,6 +404,7 @@ spec fn keeps_the_record(before: Dispute, after: Dispute, book: Rulebook) -> Boo
 // Takes on all that another desk holds, for Undo or from a backup.
 pub fn Desk.restore(edit self, other: Desk) {
   claim identical(@disputes, other.disputes) and @samples == other.samples and @hours == other.hours
+  claim identical(@notices, other.notices)
   claim identical(@book.kinds, other.book.kinds) and identical(@book.reasons, other.book.reasons)
   claim @book.last_id >= other.book.last_id and @last_id >= other.last_id
 
@@ -372,6 +423,7 @@ pub fn Desk.remove(edit self, ids: [DisputeId]) {
 
   @disputes.retain((id, _) => not ids.has(id))
   @samples.retain(id => not ids.has(id))
+  @notices.retain((_, notice) => not ids.has(notice.case))
 }
 
 pub fn Desk.remove_samples(edit self, keeping: [DisputeId]) {

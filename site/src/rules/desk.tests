@@ -1,5 +1,5 @@
 import ./helpers {
-  facts_of, first_backup, march, not_received, photo, receipt, small_book, tracking,
+  code, facts_of, first_backup, march, not_received, photo, receipt, small_book, tracking,
 }
 import ./weighing { minutes_spent }
 
@@ -200,4 +200,28 @@ test "a sample becomes a real case when its reply is given a due date" {
   expect desk.samples == [1001]
   desk.change(1001, :set_reply_due(march(4)), march(3))
   expect desk.samples.is_empty()
+}
+
+// The case came as N1, and its refund as N2. Its other steps were entered by hand.
+fn desk_with_notices() -> Desk {
+  var desk = answered_desk()
+  desk.remember(Counted { number: code("N1"), case: 1001, step: none })
+  desk.remember(Counted { number: code("N2"), case: 1001, step: 0 })
+  desk
+}
+
+test "a notice is remembered for as long as its case and its step remain" {
+  var desk = desk_with_notices()
+  expect json.try_decode<Desk>(json.encode(desk)) == desk
+  for _ in 0..2 { desk.change(1001, :take_back, march(2)) }
+  expect desk.notices.keys() == ["n1", "n2"]
+  for _ in 0..2 { desk.change(1001, :take_back, march(2)) }
+  expect desk.notices.keys() == ["n1"]
+  desk.remove([1001])
+  expect desk.notices.is_empty()
+}
+
+test "a saved desk isn't read if a notice is under another's number, or its step isn't there" {
+  (from, to) = each((`"N2"`, `"N1"`), (`"step":0`, `"step":3`), (`"case":1001`, `"case":1000`))
+  expect tampered(desk_with_notices(), from, to) is none
 }

@@ -7,6 +7,8 @@ import ./rulebook { Kind, Reason, Rulebook }
 // March 1, 2027 is a Monday.
 pub fn march(day: Int) -> Date { Date.of(2027, 3, day) else panic("March has no such day") }
 
+pub fn days_ago(days: Int) -> Date { march(1).plus_days(-days) else panic("that's a date") }
+
 pub fn code(text: Str) -> Code { Code.read(text) else panic("a code isn't blank") }
 
 // These are the ids in `small_book`.
@@ -43,3 +45,14 @@ pub fn facts_of(amount: Amount, received: Date) -> Facts {
 
 // The sample desk, with every phase and step, as the page's first version saved it.
 pub const first_backup: [u8] = embed "golden/first_backup.json"
+
+pub fn with_header(rows: Str) -> Text {
+  "notice,reference,type,date,amount,merchant,shopper,reason,due\n{rows}"
+}
+
+// A refund that comes before its case, and two new cases.
+pub const first_file = with_header("""
+  N3,r-1,refund,2027-02-20,200,,,,
+  N1,R-1,new,2027-02-26,1000.00,"Bikes, Inc.",Ann,13.1,2027-03-02
+  N2,R-2,New,2027-02-25,300,Rugs,Bo,not received,
+  """)

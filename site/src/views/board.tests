@@ -1,6 +1,6 @@
 import test_tabs { BrowserTab, css }
-import ../rules/helpers { march }
-import ./scenes { add_case, busy_desk, days_ago, open_desk }
+import ../rules/helpers { days_ago, march }
+import ./scenes { add_case, busy_desk, open_desk }
 
 with test_tabs
 

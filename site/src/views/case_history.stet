@@ -19,12 +19,25 @@ pub view CaseHistory(case: Case) {
     </div>
     <ol class="bare">
       for at, entry in @history.reversed() key at {
-        <li><time>{short_date(entry.day)}</time><span>{describe_step(entry.step)}</span></li>
+        <li>
+          <time>{short_date(entry.day)}</time>
+          <span>
+            {describe_step(entry.step)}<Number case={case} step={@history.size - 1 - at}/>
+          </span>
+        </li>
       }
       <li>
         <time>{short_date(case.dispute.facts.received)}</time>
-        <span>"Dispute for {money(case.dispute.facts.amount)} received"</span>
+        <span>
+          "Dispute for {money(case.dispute.facts.amount)} received"<Number case={case} step={none}/>
+        </span>
       </li>
     </ol>
   </section>
+}
+
+view Number(case: Case, step: Size?) {
+  number = store.desk.notice_for(case.id, step) else return
+
+  <small class="muted">" · Notice {number.written}"</small>
 }

@@ -1,4 +1,6 @@
 import test_tabs { css }
+import ../rules/desk { Counted }
+import ../rules/helpers { code }
 import ./scenes { busy_desk, open_desk }
 
 with test_tabs
@@ -18,4 +20,19 @@ test "an escalation that was recorded by mistake on an earlier visit can be take
   tab.click("Close")
   expect tab.texts(css("#waiting .case-link")) == ["Hotel", "Piano"]
   expect tab.texts(css("#tasks .case-link")) == ["Cafe", "Bikes"]
+}
+
+test "the history has each notice's number beside its step" {
+  var desk = busy_desk()
+  desk.remember(Counted { number: code("N1"), case: 1004, step: none })
+  desk.remember(Counted { number: code("N2"), case: 1001, step: 0 })
+  desk.remember(Counted { number: code("N3"), case: 1004, step: 2 })
+  tab = open_desk(desk)
+  tab.click("Hotel")
+  expect tab.texts(css("#history li span")) == [
+    "Escalated by the shopper's bank · Notice N3",
+    "Response sent",
+    "Gathering evidence",
+    "Dispute for $700.00 received · Notice N1",
+  ]
 }

@@ -1,8 +1,8 @@
 import test_tabs { css, role, wait }
 import ../rules/desk { Desk }
-import ../rules/helpers { receipt, signature, tracking }
+import ../rules/helpers { days_ago, receipt, signature, tracking }
 import ./scenes {
-  add_case, busy_desk, days_ago, empty_desk, enter_minutes, open_desk, time_left, todays_plan,
+  add_case, busy_desk, empty_desk, enter_minutes, open_desk, time_left, todays_plan,
 }
 
 with test_tabs

@@ -4,11 +4,9 @@ import test_tabs { BrowserTab, css, open_tab }
 import time { Date }
 import ../rules/desk { Desk }
 import ../rules/dispute { DisputeId, Facts, Odds }
-import ../rules/helpers { facts_of, march, receipt, small_book, tracking }
+import ../rules/helpers { days_ago, facts_of, march, receipt, small_book, tracking }
 import ../rules/hours { Hours }
 import ../rules/ledger { Amount }
-
-pub fn days_ago(days: Int) -> Date { march(1).plus_days(-days) else panic("that's a date") }
 
 pub fn add_case(
   edit desk: Desk,
