@@ -97,6 +97,8 @@ pub fn Row.cell(self, column: Column) -> Code fails Problem {
   @cells.get(column) else fail Problem.blank(column)
 }
 
+pub fn Row.text(self, column: Column) -> Text { @cells.get(column)?.written else "" }
+
 pub fn Row.notice(self, book: Rulebook, today: Date) -> Notice fails Problem {
   reference = @cell(:reference)
   notice_type = @notice_type()
