@@ -15,6 +15,10 @@ h3 { font: 700 1.2rem/1.25 var(--font-heading) }
 
 .shell > header { background: var(--card); padding-inline: clamp(1rem, 3vw, 2rem) }
 .brand { font-family: var(--font-heading); font-size: 1.2rem }
+
+/* Just above a phone's width, the bar has no room for these. */
+@media (48rem < width < 60rem) { .shell > header :is(nav svg, .primary .wide-only) { display: none } }
+
 main.flow { max-width: 82rem }
 main.flow section { border-top: 0 }
 

@@ -1,6 +1,7 @@
 import calls { CallError }
 import ./views/board
 import ./views/frame { Frame }
+import ./views/import_screen
 import ./views/ledger_screen
 import ./views/rules_screen
 import ./views/today

@@ -7,9 +7,18 @@ with test_tabs
 
 test "every screen fits a phone" {
   set_time_limit(120s)
-  tab = open_tab(each("/", "/board", "/ledger", "/rules"))
+  tab = open_tab(each("/", "/board", "/ledger", "/import", "/rules"))
   tab.resize(390, 800)
   expect not tab.overflows_horizontally(css("html"))
+}
+
+test "the bar fits a small window" {
+  set_time_limit(120s)
+  tab = open_tab("/import")
+  for width in [768, 769, 959, 960] {
+    tab.resize(width, 800)
+    expect not tab.overflows_horizontally(css("html"))
+  }
 }
 
 test "an unknown address leads back to today's work" {
@@ -20,7 +29,7 @@ test "an unknown address leads back to today's work" {
 
 test "random use never breaks the page" {
   set_time_limit(5m)
-  tab = open_tab(each("/", "/board", "/ledger", "/rules"))
+  tab = open_tab(each("/", "/board", "/ledger", "/import", "/rules"))
   tab.run_random_steps(80)
 }
 

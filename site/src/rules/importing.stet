@@ -18,7 +18,14 @@ pub type Effect =
 
 // `reference` and `merchant` name the case. Its number is left out, since that of a new one
 // depends on what else is added meanwhile.
-pub data Outcome { line: Int, number: Text, reference: Text, merchant: Text, effect: Effect }
+pub data Outcome {
+  line: Int,
+  number: Text,
+  notice_type: Text,
+  reference: Text,
+  merchant: Text,
+  effect: Effect,
+}
 
 pub fn preview(desk: Desk, rows: [Row], today: Date) -> List<Outcome> {
   try_out(desk, rows, today).outcomes
@@ -155,6 +162,7 @@ fn outcome_of(row: Row, effect: Effect, desk: Desk) -> Outcome {
   Outcome {
     line: row.line,
     number: row.text(:notice),
+    notice_type: row.text(:notice_type),
     reference: facts?.reference?.written else row.text(:reference),
     merchant: facts?.merchant else row.text(:merchant),
     effect,

@@ -62,6 +62,7 @@ test "a number that the desk has is already imported, whatever else its row says
     Outcome {
       line: 2,
       number: "N1",
+      notice_type: "new",
       reference: "H-7",
       merchant: "Acme",
       effect: :already_imported,

@@ -15,6 +15,7 @@ pub type Action =
   | today
   | board
   | ledger
+  | import_notices
   | rules
   | open(DisputeId)
 
@@ -23,6 +24,7 @@ const keyed: List<Command<Action>> = [
   Command { id: :today, label: "Go to today's work", keys: "g t" },
   Command { id: :board, label: "Go to the board", keys: "g b" },
   Command { id: :ledger, label: "Go to the ledger", keys: "g l" },
+  Command { id: :import_notices, label: "Import notices", keys: "g i" },
   Command { id: :rules, label: "Go to the rules", keys: "g r" },
   Command { id: :undo, label: "Undo", keys: "mod+z" },
   Command { id: :redo, label: "Redo", keys: "mod+shift+z" },
@@ -46,6 +48,7 @@ pub fn run(chosen: Action) {
     :today => router.push("/")
     :board => router.push("/board")
     :ledger => router.push("/ledger")
+    :import_notices => router.push("/import")
     :rules => router.push("/rules")
     :open(id) => opened.open(id)
   }

@@ -19,6 +19,7 @@ pub view Frame(children: view()) {
         <NavLink to="/" label="Today" icon={icons.sun}/>
         <NavLink to="/board" label="Board" icon={icons.square_kanban}/>
         <NavLink to="/ledger" label="Ledger" icon={icons.wallet}/>
+        <NavLink to="/import" label="Import" icon={icons.inbox}/>
         <NavLink to="/rules" label="Rules" icon={icons.book_open}/>
       </nav>
       <Tools/>
