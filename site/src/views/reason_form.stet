@@ -8,7 +8,6 @@ import ../rules/rulebook { Days, Effort, EvidenceSet, KindId, Reason, ReasonId }
 import ../store
 import ./form_dialog { FormDialog }
 import ./icon_button { IconButton }
-import ./words { list_codes }
 
 const new_reason = Reason {
   name: "",
@@ -26,14 +25,13 @@ pub view ReasonForm(id: ReasonId?, on.close) {
 
   // These are kept apart from the draft, since a set is empty while it's being filled in.
   var sets = sets_to_edit(saved_reason(id))
-  var codes: Text = list_codes(saved_reason(id)?.codes else [])
   var problem = ""
   var opened_with = saved_reason(id)
 
   fn save() {
     if saved_reason(id) is some(saved) and saved != @opened_with { fail Refusal.changed_elsewhere }
     if @draft.name.is_blank() { fail Refusal.blank }
-    var reason = Reason { ..@draft, name: @draft.name.trim(), sets: [], codes: read_codes(@codes) }
+    var reason = Reason { ..@draft, name: @draft.name.trim(), sets: [] }
     for set in @sets {
       reason.sets.push(EvidenceSet.of(set) else fail Refusal.empty_set)
     }
@@ -56,10 +54,7 @@ pub view ReasonForm(id: ReasonId?, on.close) {
     on.close={on.close()}
   >
     <Terms reason={edit @draft}/>
-    <label>
-      "Codes on notices, with commas between"
-      <input placeholder="13.1, 4855" value={edit @codes}/>
-    </label>
+    <CodesField codes={edit @draft.codes}/>
     <SetFields sets={edit @sets}/>
     view other_buttons() {
       if id is some(saved_id) {
@@ -76,8 +71,6 @@ pub view ReasonForm(id: ReasonId?, on.close) {
 }
 
 fn saved_reason(id: ReasonId?) -> Reason? { store.desk.book.reasons.get(try id) }
-
-fn read_codes(typed: Str) -> List<Code> { typed.split(',').list().filter_map(Code.read) }
 
 fn sets_to_edit(reason: Reason?) -> List<List<KindId>> {
   saved = reason else return [[]]
@@ -110,6 +103,19 @@ view Terms(edit reason: Reason) {
       <input inputmode="numeric" required value={edit @reason.writing_minutes}/>
     </label>
   </div>
+}
+
+view CodesField(edit codes: List<Code>) {
+  <fieldset class="stack">
+    <legend>"Codes that notices give for it, such as 13.1"</legend>
+    <MultiSelect
+      aria-label="Codes"
+      allows_custom={true}
+      options={[]}
+      chosen={@codes.map(code => Option { value: code.written, label: code.written })}
+      on.change={@codes = value.filter_map(option => Code.read(option.value))}
+    />
+  </fieldset>
 }
 
 view SetFields(edit sets: List<List<KindId>>) {

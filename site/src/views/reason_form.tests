@@ -66,15 +66,17 @@ test "a new reason needs some evidence, and can be deleted while no case has it"
   expect tab.texts(css("#reasons td b")) == ["Not received"]
 }
 
-test "a reason's codes are listed, changed and cleared" {
+test "a reason's codes are listed, added to and removed" {
   tab = edit_the_reason()
-  expect tab.value("Codes on notices, with commas between") == "13.1"
-  tab.type("Codes on notices, with commas between", " 13.1,, C08 ,")
+  tab.type("Codes", " C08 ,, 4855")
   tab.click("Save")
   tab.reload()
-  expect tab.texts(css(".codes")) == ["13.1, C08"]
+  expect tab.texts(css(".codes")) == ["13.1, C08, 4855"]
   tab.click("Edit Not received")
-  tab.type("Codes on notices, with commas between", "")
+  for _ in 0..3 {
+    tab.click(css("form > fieldset:first-of-type .chip:first-child .chip-remove"))
+  }
+
   tab.click("Save")
   expect tab.count(css(".codes")) == 0
 }

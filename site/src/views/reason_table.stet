@@ -7,7 +7,7 @@ import ../rules/rulebook { Reason, ReasonId }
 import ../store
 import ./icon_button { IconButton }
 import ./reason_form { ReasonForm }
-import ./words { list_codes, money }
+import ./words { money }
 
 pub data ReasonRow {
   id: ReasonId,
@@ -94,7 +94,7 @@ fn row_for(id: ReasonId, reason: Reason) -> ReasonRow {
   ReasonRow {
     id,
     name: reason.name,
-    codes: list_codes(reason.codes),
+    codes: reason.codes.map(code => code.written).join(", "),
     answer: reason.days_to_answer,
     review: reason.days_to_review,
     reply: reason.days_to_reply,

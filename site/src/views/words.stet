@@ -1,7 +1,6 @@
 // How amounts, times and deadlines are written.
 import locale
 import time { Date }
-import ../rules/code { Code }
 import ../rules/dispute { Facts }
 import ../rules/ledger { Usd }
 import ../rules/standing { Step }
@@ -31,8 +30,6 @@ pub fn due_in(days: Int) -> Text {
 pub fn with_reference(details: Str, facts: Facts) -> Text {
   if facts.reference is some(reference) { "{details} · {reference.written}" } else { details }
 }
-
-pub fn list_codes(codes: [Code]) -> Text { codes.map(code => code.written).join(", ") }
 
 pub fn describe_step(step: Step) -> Text {
   match step {
