@@ -1,7 +1,10 @@
 import json
 import test_tabs { BrowserTab, css, open_tab, role, wait }
 import ../rules/desk { Desk }
-import ../rules/helpers { first_file, with_header }
+import ../rules/dispute { Facts }
+import ../rules/helpers {
+  code, days_ago, facts_of, first_file, march, receipt, tracking, with_header,
+}
 import ./scenes { empty_desk, open_desk, time_left, todays_plan }
 
 with test_tabs
@@ -141,4 +144,161 @@ test "a backup that's restored in another browser has the notices' numbers" {
   home.click("Restore")
   choose_file(home, first_file.bytes)
   expect counts(home) == "3 already imported"
+}
+
+fn answer(tab: BrowserTab, sent_on: Str) {
+  tab.click("Answer")
+  tab.type("Sent on", sent_on)
+  tab.click("Mark as answered")
+}
+
+test "a notice's due date outlasts new rules, and is the deadline for waiting and answering" {
+  set_time_limit(120s)
+  tab = after_first_file()
+  for button in ["Rules", "Edit Not received"] { tab.click(button) }
+  tab.type("Days to answer", "20")
+  tab.click("Save")
+  open_case(tab, "Rugs")
+  expect tab.is_visible("The last day is Mar 17")
+  for button in ["Close", "Bikes, Inc.", "Wait for the merchant"] { tab.click(button) }
+  expect tab.is_visible("The last day is Mar 2") and tab.value("Chase on") == "2027-03-02"
+  tab.type("Chase on", "2027-03-03")
+  tab.click("Wait")
+  expect tab.texts(css("dialog .turn")) == ["Your turn"]
+  tab.type("Chase on", "2027-03-02")
+  tab.click("Wait")
+  expect tab.texts(css("dialog .turn")) == ["With the merchant"]
+
+  tab.click("Edit this case")
+  tab.type("Answer due on", "2027-02-25")
+  tab.click("Save")
+  expect tab.has_text(css("form"), "0 to 999 days")
+  tab.type("Answer due on", "")
+  tab.click("Save")
+  expect tab.is_visible("The last day is Mar 18")
+  tab.click("Edit this case")
+  tab.type("Answer due on", "2027-03-02")
+  tab.click("Save")
+  expect tab.is_visible("The last day is Mar 2")
+
+  for kind in ["Receipt", "Tracking"] { tab.click(role(:checkbox, kind)) }
+  wait(48h)
+  answer(tab, "2027-03-03")
+  expect tab.is_visible("The deadline had passed by that date.")
+  tab.click("Cancel")
+  answer(tab, "2027-03-02")
+  tab.click("Edit this case")
+  expect tab.is_disabled("Answer due on") and tab.value("Answer due on") == "2027-03-02"
+}
+
+test "a refund that was entered by hand is matched, and one that's taken back is imported anew" {
+  set_time_limit(120s)
+  tab = after_first_file()
+  open_case(tab, "Rugs")
+  tab.click("Refund")
+  tab.type("Amount refunded", "50")
+  for button in ["Record the refund", "Close"] { tab.click(button) }
+  file = with_header("""
+    N4,R-2,refund,2027-02-27,50,,,,
+    N5,R-2,refund,2027-02-27,50.00,,,,
+    n5,R-2,refund,2027-02-28,70,,,,
+    """)
+  expect import_file(tab, file) == ["2 Matched", "3 Recorded", "4 Already imported"]
+  open_case(tab, "Rugs")
+  expect amounts(tab) == "$100.00 $0.00 $0.00 $0.00 $200.00 $300.00"
+  tab.click("Take back the last step")
+  expect amounts(tab) == "$50.00 $0.00 $0.00 $0.00 $250.00 $300.00"
+  tab.click("Close")
+  expect import_file(tab, file) == ["2 Already imported", "3 Recorded", "4 Already imported"]
+  open_case(tab, "Rugs")
+  expect amounts(tab) == "$100.00 $0.00 $0.00 $0.00 $200.00 $300.00"
+}
+
+test "an answered case takes an early refund, an escalation with its due date, and a decision" {
+  set_time_limit(120s)
+  var desk = empty_desk()
+  facts = Facts { ..facts_of(700.00, days_ago(19)), merchant: "Hotel", reference: code("H-7") }
+  (id, answered_on) = (desk.add(facts, 70, 0, march(1)), days_ago(14))
+  for kind in [receipt, tracking] {
+    desk.change(id, :mark(kind, :in_hand(answered_on)), answered_on)
+  }
+
+  desk.change(id, :record(:answer, answered_on), march(1))
+  tab = open_desk(desk, address: "/import")
+  file = with_header("N7,H-7,escalated,2027-02-26,,,,,2027-03-02\nN6,H-7,refund,2027-02-12,100,,,,")
+  expect import_file(tab, file) == ["2 Recorded", "3 Recorded"]
+  tab.click("Today")
+  expect todays_plan(tab) == ["Hotel, 30 min"]
+  for button in ["Hotel", "Copy the checklist"] { tab.click(button) }
+  expect tab.texts(css("#history time"))[..2] == ["Feb 26", "Feb 15"]
+  expect tab.is_visible("The last day is Mar 2")
+  expect (tab.copied() else "").contains("Disputed: $700.00\nOpen: $700.00\n")
+  tab.click("Close")
+  import_file(tab, with_header("N8,H-7,decided,2027-03-01,450,,,,"))
+  open_case(tab, "Hotel")
+  expect amounts(tab) == "$100.00 $0.00 $450.00 $150.00 $0.00 $700.00"
+}
+
+test "each refusal comes first with its reason, and a refused row can be imported later" {
+  set_time_limit(120s)
+  tab = after_first_file()
+  file = with_header("""
+    N9,R-2,escalated,2027-02-28,,,,,
+    N10,R-9,refund,2027-03-01,5,,,,
+    N11,R-1,refund,2027-03-01,800.01,,,,
+    N12,R-3,new,2027-03-02,90,Toys,Cy,13.1,
+    N13,R-4,new,2027-03-01,1e3,Toys,Cy,13.1,
+    N14,R-5,new,2027-03-01,90,Toys,Cy,99.9,
+    N15,R-1,new,2027-02-26,1000,Bikes,Ann,13.1,
+    N16,R-1,refund,2027-03-01,800,,,,
+    """)
+  choose_file(tab, file.bytes)
+  expect counts(tab) == "7 refused, 1 recorded"
+  expect cells(tab, 5) == [
+    "The case isn't at a stage where that can happen.",
+    "No case has that reference.",
+    "That's more than is still open.",
+    "That date hasn't come yet.",
+    "Its amount isn't like 1380 or 1380.50, or is over 9,999,999,999.99.",
+    "None of your reasons has that name or code. List their codes under Rules.",
+    "Another case has that reference.",
+    "$800.00 refunded on Mar 1, 2027",
+  ]
+  tab.click("Confirm the import")
+  open_case(tab, "Bikes, Inc.")
+  expect amounts(tab) == "$1,000.00 $0.00 $0.00 $0.00 $0.00 $1,000.00"
+  for button in ["Close", "Rugs"] { tab.click(button) }
+  for kind in ["Receipt", "Tracking"] { tab.click(role(:checkbox, kind)) }
+  answer(tab, "2027-02-26")
+  tab.click("Close")
+  expect import_file(tab, file)
+    == List.filled_by(6, at => "{at + 3} Refused") + ["2 Recorded", "9 Already imported"]
+}
+
+test "a case that was entered by hand is matched by its amount, and gains only its due date" {
+  set_time_limit(120s)
+  var desk = empty_desk()
+  facts = Facts { ..facts_of(400.00, days_ago(4)), merchant: "Lamps", reference: code("l-5") }
+  desk.add(facts, 50, 0, march(1))
+  tab = open_desk(desk, address: "/import")
+  file = with_header("N20,L-5,new,2027-02-24,410,Lamp Co,Di,13.1,2027-03-04")
+  expect import_file(tab, file) == ["2 Refused"]
+  choose_file(tab, file.replace("410", "400").bytes)
+  expect results(tab) == ["2 Matched"] and cells(tab, 3) == ["l-5 · Lamps"]
+  expect cells(tab, 5) == ["You entered this, dated Feb 25, 2027 · now due Mar 4, 2027"]
+  tab.click("Confirm the import")
+  expect saved_desk(tab)?.disputes.values().map(it => it.facts)
+    == [Facts { ..facts, answer_due: march(4) }]
+}
+
+test "a file of 2,000 new rows adds 2,000 cases, and one Undo removes them" {
+  set_time_limit(5m)
+  rows = List.filled_by(2_000, at => "N{at},R-{at},new,2027-03-01,{100 + at},Shop {at},Cy,13.1,")
+  tab = open_desk(empty_desk(), address: "/import")
+  choose_file(tab, with_header(rows.join("\n")).bytes)
+  expect counts(tab) == "2,000 added"
+  tab.click("Confirm the import")
+  expect saved_desk(tab)?.disputes.size == 2_000
+  tab.click("Undo the last change")
+  expect saved_desk(tab)?.disputes.size == 0
 }
