@@ -21,6 +21,7 @@ pub type CaseChange =
   | annotate(kind: KindId, note: Text)
   | enter_gathering_minutes(kind: KindId, minutes: Int)
   | enter_writing_minutes(Int)
+  | excuse_todays_work
   | set_odds(Odds)
   | set_notes(Text)
 
@@ -289,6 +290,7 @@ pub fn Desk.change(edit self, id: DisputeId, change: CaseChange, today: Date) {
     :enter_gathering_minutes(kind, minutes) =>
       dispute.evidence.enter_minutes(kind, minutes, @book.kind(kind).minutes, today)
     :enter_writing_minutes(minutes) => dispute.enter_writing_minutes(minutes, reason, today)
+    :excuse_todays_work => dispute.excuse_work_of(today)
     :set_odds(odds) => dispute.odds = odds
     :set_notes(notes) => dispute.notes = notes
   }
@@ -316,7 +318,7 @@ spec fn Desk.allows(self, id: DisputeId, change: CaseChange, today: Date) -> Boo
       and @book.kinds.get(kind) is some(found)
       and 0 <= minutes < found.minutes
     :enter_writing_minutes(minutes) => is_analysts_turn and 0 <= minutes < reason.writing_minutes
-    :take_back | :set_odds(_) | :set_notes(_) => true
+    :take_back | :excuse_todays_work | :set_odds(_) | :set_notes(_) => true
   }
 }
 
@@ -336,6 +338,7 @@ spec fn does_just(
     :correct(facts) => after.has_corrected(before, facts)
     :set_reply_due(due) => after.has_set_reply_due(before, due)
     :enter_writing_minutes(minutes) => after.has_entered_writing(before, minutes, today)
+    :excuse_todays_work => after.has_excused(before, today)
     :mark(_, _)
       | :set_already_had(_, _)
       | :annotate(_, _)

@@ -203,6 +203,24 @@ pub spec fn Dispute.has_entered_writing(self, before: Dispute, minutes: Int, tod
   }
 }
 
+// The work that was entered on `day` stays done, but uses none of that day.
+pub fn Dispute.excuse_work_of(edit self, day: Date) {
+  claim @has_excused(old self, day)
+
+  @evidence.excuse_work_of(day)
+  @answer_progress = @answer_progress.excused_on(day)
+  @reply_progress = @reply_progress.excused_on(day)
+}
+
+pub spec fn Dispute.has_excused(self, before: Dispute, day: Date) -> Bool {
+  @evidence.has_excused(before.evidence, day) and identical(self, Dispute {
+    ..before,
+    evidence: @evidence,
+    answer_progress: before.answer_progress.excused_on(day),
+    reply_progress: before.reply_progress.excused_on(day),
+  })
+}
+
 pub fn Dispute.escalated_on(self) -> Date? {
   (try @history.first_where(entry => entry.step == :escalate)).day
 }

@@ -27,6 +27,16 @@ pub fn Piece.is_own_tick_of(self, day: Date) -> Bool {
   @status == :in_hand(day) and @source != :merchant
 }
 
+pub fn Piece.excused_on(self, day: Date) -> Piece {
+  claim result.status == @status and result.note == @note and result.progress.done == @progress.done
+
+  Piece {
+    ..self,
+    source: if @is_own_tick_of(day) { :already_had } else { @source },
+    progress: @progress.excused_on(day),
+  }
+}
+
 pub data Evidence { pieces: Map<KindId, Piece> = Map() }
 
 pub Evidence is Json
@@ -53,6 +63,18 @@ pub fn Evidence.annotate(edit self, kind: KindId, note: Str) {
   claim @is_with_piece(old self, kind, Piece { ..old @piece(kind), note })
 
   @pieces.get_or_insert(kind, Piece {}).note = note
+}
+
+pub fn Evidence.excuse_work_of(edit self, day: Date) {
+  claim @has_excused(old self, day)
+
+  for _, edit piece in @pieces { piece = piece.excused_on(day) }
+}
+
+pub spec fn Evidence.has_excused(self, before: Evidence, day: Date) -> Bool {
+  every kind: KindId {
+    @pieces.get(kind) == before.pieces.get(kind).map(piece => piece.excused_on(day))
+  }
 }
 
 pub fn Evidence.enter_minutes(

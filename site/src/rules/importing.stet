@@ -5,6 +5,7 @@ import ./desk { Counted, Desk }
 import ./dispute { Dispute, DisputeId, Facts, may_be_due }
 import ./notice_file { Problem, Row, StepNotice }
 import ./refusal { Refusal }
+import ./weighing { minutes_spent_on }
 
 const odds_of_a_new_case = 50
 
@@ -140,6 +141,7 @@ fn record_step(
   today: Date,
 ) -> Effect fails Problem {
   (since, at) = (case_of(desk, id).standing.since, case_of(desk, id).history.size)
+  spent = minutes_spent_on(case_of(desk, id), desk.book, today)
   day = if notice.step is :refund(_) { max(notice.day, since) } else { notice.day }
   if not may_be_due(notice.reply_due, day) { fail Problem.forbidden(:bad_due_date) }
   desk.change(id, :record(notice.step, day), today) catch refusal {
@@ -150,6 +152,12 @@ fn record_step(
     desk.change(id, :set_reply_due(notice.reply_due), today) catch _ {
       panic("a case that has just been escalated takes a due date that's in range")
     }
+  }
+
+  // A case that's been with the other side all day is free, whatever was entered on it today. The
+  // notice that ends that wait mustn't bring the charge back.
+  if minutes_spent_on(case_of(desk, id), desk.book, today) > spent {
+    desk.change(id, :excuse_todays_work, today) catch _ { panic("that's never refused") }
   }
 
   desk.remember(Counted { number, case: id, step: at })

@@ -1,9 +1,11 @@
+import ./desk { CaseChange }
 import ./helpers {
-  code, days_ago, facts_of, first_file, march, not_received, receipt, small_book, tracking,
+  code, days_ago, facts_of, first_file, march, photo, receipt, signature, small_book, tracking,
   with_header,
 }
 import ./ledger { Amount }
 import ./notice_file { read_rows }
+import ./weighing { minutes_spent }
 
 // Returns the effects in the file's order.
 fn import_rows(edit desk: Desk, lines: Str) -> List<Effect> {
@@ -171,4 +173,27 @@ test "confirming is refused if a row would now do anything else, but not for ano
   expect answered_meanwhile == answered()
   confirm(edit desk, rows, shown, march(1))
   expect desk.disputes.size == 4
+}
+
+test "a notice that ends a wait doesn't charge today for work that was free until then" {
+  var desk = entered_by_hand()
+  for change in [
+    CaseChange.mark(receipt, :in_hand(march(1))),
+    :mark(tracking, :in_hand(march(1))),
+    :mark(photo, :in_hand(march(1))),
+    :enter_gathering_minutes(signature, 7),
+    :enter_writing_minutes(15),
+    :record(:answer, days_ago(14)),
+  ] {
+    desk.change(1001, change, march(1))
+  }
+
+  expect minutes_spent(desk, march(1)) == 0
+  notice_type = each("escalated", "decided", "refund")
+  expect import_rows(edit desk, "N1,H-7,{notice_type},2027-03-01,700,,,,")[0] is :recorded(_)
+  expect minutes_spent(desk, march(1)) == 0
+  if notice_type == "escalated" {
+    desk.change(1001, :enter_gathering_minutes(signature, 10), march(1))
+    expect minutes_spent(desk, march(1)) == 3
+  }
 }

@@ -44,6 +44,13 @@ pub fn Progress.enter(edit self, minutes: Int, estimate: Effort, today: Date) {
   @done = minutes
 }
 
+// The minutes stay done, but count as done before `day` began.
+pub fn Progress.excused_on(self, day: Date) -> Progress {
+  claim result.done == @done and result.rise_on(day) == 0
+
+  if @entered_on == day { Progress { ..self, done_before: @done } } else { self }
+}
+
 pub spec fn Progress.has_entered(self, before: Progress, minutes: Int, today: Date) -> Bool {
   @done == minutes and @entered_on == today and @done_before == before.done_at_start_of(today)
 }

@@ -88,7 +88,7 @@ pub fn minutes_spent(desk: Desk, today: Date) -> Size {
   spent
 }
 
-fn minutes_spent_on(dispute: Dispute, book: Rulebook, today: Date) -> Size {
+pub fn minutes_spent_on(dispute: Dispute, book: Rulebook, today: Date) -> Size {
   claim result == charge(dispute, book, today)
 
   // A case that the other side has had all day takes none of it, whenever it was entered.
