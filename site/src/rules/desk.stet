@@ -91,14 +91,21 @@ pub fn Counted.stands_in(self, disputes: Map<DisputeId, Dispute>) -> Bool {
 fn have_distinct_references(disputes: Map<DisputeId, Dispute>) -> Bool {
   claim result == every id, dispute in disputes { is_free(dispute.facts.reference, id, disputes) }
 
-  var seen = Set<Text>()
-  for _, dispute in disputes {
-    reference = dispute.facts.reference else continue
-    if seen.has(reference.key) { return false }
-    seen.add(reference.key)
+  var owners = Map<Text, DisputeId>()
+  for id, dispute in disputes {
+    invariant every key, owner in owners { disputes.get(owner)?.facts.reference?.key == key }
+    invariant every other, done in disputes {
+      if not _rest.has(other) and done.facts.reference is some(code) { owners.has(code.key) }
+    }
+
+    if dispute.facts.reference is some(code) { owners[code.key] = id }
   }
 
-  true
+  disputes.all((id, dispute) => if dispute.facts.reference is some(code) {
+    owners.get(code.key) == id
+  } else {
+    true
+  })
 }
 
 // No case has this reference, except perhaps its owner.
@@ -205,7 +212,7 @@ pub fn Desk.add(
 
 pub fn Desk.change(edit self, id: DisputeId, change: CaseChange, today: Date) {
   claim succeeds == (old self).allows(id, change, today)
-  claim if fails { self == old self }
+  claim if fails { identical(self, old self) }
   claim if succeeds {
     (old @disputes).get(id) is some(before)
       and @disputes.get(id) is some(after)
@@ -264,11 +271,7 @@ pub fn Desk.change(edit self, id: DisputeId, change: CaseChange, today: Date) {
       if not @book.kinds.has(kind) => fail Refusal.gone
     :mark(_, _) if not dispute.standing.phase.is_ours => fail Refusal.wrong_stage
     // It's the turn before the tick that counts, since completing a set ends the wait.
-    :mark(kind, status) if turn == :merchant => {
-      spec waiting = dispute
-      dispute.evidence.mark(kind, status, source: :merchant)
-      prove every day: Date { charge(dispute, @book, day) <= charge(waiting, @book, day) }
-    }
+    :mark(kind, status) if turn == :merchant => mark_for_merchant(edit dispute, kind, status)
     :mark(kind, status) => {
       // Working on its evidence moves a new case along the board.
       if dispute.standing.phase == :received {
@@ -294,6 +297,24 @@ pub fn Desk.change(edit self, id: DisputeId, change: CaseChange, today: Date) {
     :set_odds(odds) => dispute.odds = odds
     :set_notes(notes) => dispute.notes = notes
   }
+}
+
+fn mark_for_merchant(edit dispute: Dispute, kind: KindId, status: Status) {
+  claim dispute.evidence.is_with_piece(old dispute.evidence, kind, Piece {
+    ..old dispute.evidence.piece(kind),
+    status,
+    source: :merchant,
+  })
+
+  claim every id, _ in dispute.evidence.pieces {
+    id == kind or (old dispute).evidence.pieces.has(id)
+  }
+
+  claim every book: Rulebook {
+    every day: Date { charge(dispute, book, day) <= charge(old dispute, book, day) }
+  }
+
+  dispute.evidence.mark(kind, status, source: :merchant)
 }
 
 spec fn Desk.allows(self, id: DisputeId, change: CaseChange, today: Date) -> Bool {

@@ -80,6 +80,8 @@ fn case_of(desk: Desk, id: DisputeId) -> read Dispute {
 }
 
 fn add_case(edit desk: Desk, number: Code, facts: Facts, today: Date) -> Effect fails Problem {
+  proved require not desk.notices.has(number.key)
+
   id = desk.add(facts, odds_of_a_new_case, 0, today) catch refusal {
     fail Problem.forbidden(refusal)
   }
@@ -90,6 +92,8 @@ fn add_case(edit desk: Desk, number: Code, facts: Facts, today: Date) -> Effect 
 
 fn match_case(edit desk: Desk, number: Code, id: DisputeId, facts: Facts, today: Date) -> Effect
     fails Problem {
+  proved require not desk.notices.has(number.key)
+
   entered = copy case_of(desk, id).facts
   if entered.amount != facts.amount or desk.notice_for(id, none) is not none {
     fail Problem.forbidden(:reference_in_use)
@@ -123,6 +127,8 @@ fn match_step(
   notice: StepNotice,
   today: Date,
 ) -> Effect {
+  proved require not desk.notices.has(number.key)
+
   day = case_of(desk, id).history[at].day
   desk.remember(Counted { number, case: id, step: at })
   if notice.reply_due is none or case_of(desk, id).reply_due is not none {
@@ -140,6 +146,8 @@ fn record_step(
   notice: StepNotice,
   today: Date,
 ) -> Effect fails Problem {
+  proved require not desk.notices.has(number.key)
+
   (since, at) = (case_of(desk, id).standing.since, case_of(desk, id).history.size)
   spent = minutes_spent_on(case_of(desk, id), desk.book, today)
   day = if notice.step is :refund(_) { max(notice.day, since) } else { notice.day }
