@@ -179,6 +179,10 @@ pub fn Desk.add(
   today: Date,
 ) -> ignorable DisputeId {
   claim every id, dispute in old @disputes { @disputes.get(id) == dispute }
+  claim if succeeds {
+    every id, _ in @disputes { id == result or (old @disputes).has(id) }
+  }
+
   claim succeeds
     == (@book.reasons.has(facts.reason)
       and facts.received <= today
@@ -194,6 +198,7 @@ pub fn Desk.add(
       and added.facts == facts
       and added.odds == odds
       and added.evidence.pieces.size == 0
+      and (refunded > 0 or identical(added, Dispute(facts, odds, today)))
       and added.standing.ledger.refunded == refunded
       and added.standing.ledger.open == facts.amount - refunded
   }
@@ -220,7 +225,7 @@ pub fn Desk.change(edit self, id: DisputeId, change: CaseChange, today: Date) {
   }
 
   claim every other: DisputeId {
-    other == id or @disputes.get(other) == (old @disputes).get(other)
+    other == id or identical(@disputes.get(other), (old @disputes).get(other))
   }
 
   claim identical(@book, old @book) and @hours == old @hours

@@ -519,6 +519,10 @@ spec fn standing_after(facts: Facts, history: [Entry]) -> Standing? {
     standing.since == facts.received
   }
 
+  claim if result is some(standing) {
+    every entry in history { entry.step != :answer or entry.day <= standing.since }
+  }
+
   claim if result is some(standing) and standing.phase == :escalated {
     every entry in history { entry.step != :escalate or entry.day == standing.since }
   }

@@ -5,7 +5,7 @@ import ./desk { Counted, Desk }
 import ./dispute { Dispute, DisputeId, Facts, may_be_due }
 import ./notice_file { Problem, Row, StepNotice }
 import ./refusal { Refusal }
-import ./weighing { minutes_spent_on }
+import ./weighing { charge, has_same_work, minutes_spent_on }
 
 const odds_of_a_new_case = 50
 
@@ -33,6 +33,13 @@ pub fn preview(desk: Desk, rows: [Row], today: Date) -> List<Outcome> {
 }
 
 pub fn confirm(edit desk: Desk, rows: [Row], shown: [Outcome], today: Date) fails Refusal {
+  claim succeeds == (preview(old desk, rows, today) == shown)
+  claim if fails { identical(desk, old desk) }
+
+  // Row by row, the desk changes just as each outcome said.
+  claim if succeeds { leads_to(desk, old desk, in_order(rows), shown) }
+  claim takes_no_time(desk, old desk, today)
+
   trial = try_out(desk, rows, today)
   if trial.outcomes != shown { fail Refusal.results_changed }
   desk = trial.desk
@@ -41,14 +48,27 @@ pub fn confirm(edit desk: Desk, rows: [Row], shown: [Outcome], today: Date) fail
 // The desk as an import would leave it, with the rows' outcomes in the order that they're taken.
 data Trial { desk: Desk, outcomes: List<Outcome> }
 
-fn try_out(take desk: Desk, rows: [Row], today: Date) -> Trial {
-  var outcomes = List<Outcome>()
-  for row in rows.sorted_by(place_of) {
+fn try_out(before: Desk, rows: [Row], today: Date) -> Trial {
+  claim leads_to(result.desk, before, in_order(rows), result.outcomes)
+  claim takes_no_time(result.desk, before, today)
+
+  ordered = in_order(rows)
+  var desk = copy before, outcomes = List<Outcome>()
+  for at, row in ordered {
+    invariant leads_to(desk, before, ordered[..at], outcomes)
+    invariant takes_no_time(desk, before, today)
+
     effect = take_row(edit desk, row, today) catch problem { Effect.refused(problem) }
     outcomes.push(outcome_of(row, effect, desk))
   }
 
   Trial { desk, outcomes }
+}
+
+fn in_order(rows: [Row]) -> List<Row> {
+  claim is_permutation(result, rows)
+
+  rows.sorted_by(place_of)
 }
 
 // New rows go first, and those that can't be placed go last.
@@ -60,6 +80,14 @@ fn place_of(row: Row) -> (Int, Int, Int) {
 }
 
 fn take_row(edit desk: Desk, row: Row, today: Date) -> Effect fails Problem {
+  claim (succeeds and result == :already_imported) == is_known(row, old desk)
+  claim if succeeds {
+    is_known(row, desk) and has_effect(desk, old desk, row, result)
+  }
+
+  claim if fails { identical(desk, old desk) }
+  claim takes_no_time(desk, old desk, today)
+
   number = row.cell(:notice)
   if desk.notices.has(number.key) { return :already_imported }
   notice = row.notice(desk.book, today)
@@ -81,6 +109,12 @@ fn case_of(desk: Desk, id: DisputeId) -> read Dispute {
 
 fn add_case(edit desk: Desk, number: Code, facts: Facts, today: Date) -> Effect fails Problem {
   proved require not desk.notices.has(number.key)
+  claim if fails { identical(desk, old desk) }
+  claim if succeeds {
+    result == :added(facts) and has_counted(desk, old desk, number, result)
+  }
+
+  claim takes_no_time(desk, old desk, today)
 
   id = desk.add(facts, odds_of_a_new_case, 0, today) catch refusal {
     fail Problem.forbidden(refusal)
@@ -92,7 +126,15 @@ fn add_case(edit desk: Desk, number: Code, facts: Facts, today: Date) -> Effect 
 
 fn match_case(edit desk: Desk, number: Code, id: DisputeId, facts: Facts, today: Date) -> Effect
     fails Problem {
-  proved require not desk.notices.has(number.key)
+  proved require not desk.notices.has(number.key) and desk.disputes.has(id)
+  claim if fails { identical(desk, old desk) }
+  claim if succeeds {
+    desk.notices.get(number.key) == Counted { number, case: id, step: none }
+      and result is :matched(_, _)
+      and has_counted(desk, old desk, number, result)
+  }
+
+  claim takes_no_time(desk, old desk, today)
 
   entered = copy case_of(desk, id).facts
   if entered.amount != facts.amount or desk.notice_for(id, none) is not none {
@@ -112,6 +154,12 @@ fn match_case(edit desk: Desk, number: Code, id: DisputeId, facts: Facts, today:
 
 // Finds the earliest such step that was entered by hand, and that no notice has matched.
 fn unmatched_step(desk: Desk, id: DisputeId, notice: StepNotice) -> Size? {
+  proved require desk.disputes.has(id)
+  claim if result is some(at) { may_match(desk, id, at, notice) }
+  claim every other: Size {
+    if may_match(desk, id, other, notice) { result is some(at) and at <= other }
+  }
+
   for at, entry in case_of(desk, id).history {
     if entry.step == notice.step and desk.notice_for(id, at) is none { return at }
   }
@@ -127,7 +175,10 @@ fn match_step(
   notice: StepNotice,
   today: Date,
 ) -> Effect {
-  proved require not desk.notices.has(number.key)
+  proved require not desk.notices.has(number.key) and may_match(desk, id, at, notice)
+  claim desk.notices.get(number.key) == Counted { number, case: id, step: at }
+  claim result is :matched(_, _) and has_counted(desk, old desk, number, result)
+  claim takes_no_time(desk, old desk, today)
 
   day = case_of(desk, id).history[at].day
   desk.remember(Counted { number, case: id, step: at })
@@ -146,30 +197,59 @@ fn record_step(
   notice: StepNotice,
   today: Date,
 ) -> Effect fails Problem {
-  proved require not desk.notices.has(number.key)
+  proved require not desk.notices.has(number.key) and desk.disputes.has(id)
+  claim if fails { identical(desk, old desk) }
+  claim if succeeds {
+    desk.notices.get(number.key)?.case == id
+      and result is :recorded(_)
+      and has_counted(desk, old desk, number, result)
+  }
 
-  (since, at) = (case_of(desk, id).standing.since, case_of(desk, id).history.size)
+  claim takes_no_time(desk, old desk, today)
+
+  before = copy case_of(desk, id)
+  day = if notice.step is :refund(_) { max(notice.day, before.standing.since) } else { notice.day }
+  dated = StepNotice { ..notice, day }
+  record_with_due(edit desk, id, dated, today) catch refusal { fail Problem.forbidden(refusal) }
+  keep_free(edit desk, id, before, today)
+  desk.remember(Counted { number, case: id, step: before.history.size })
+  :recorded(dated)
+}
+
+fn record_with_due(edit desk: Desk, id: DisputeId, notice: StepNotice, today: Date) fails Refusal {
+  claim if fails { identical(desk, old desk) }
+  claim if succeeds {
+    changes_only(desk, old desk, id)
+      and (old desk).disputes.get(id) is some(was)
+      and desk.disputes.get(id) is some(now)
+      and has_recorded(now, was, notice)
+      and now.keeps_work_of(was)
+      and now.reply_progress == was.reply_progress
+  }
+
+  if not may_be_due(notice.reply_due, notice.day) { fail Refusal.bad_due_date }
+  desk.change(id, :record(notice.step, notice.day), today)
+  if notice.reply_due is none { return }
+  desk.change(id, :set_reply_due(notice.reply_due), today) catch _ {
+    panic("a case that has just been escalated takes a due date that's in range")
+  }
+}
+
+// A case that's been with the other side all day is free, whatever was entered on it today. The
+// notice that ends that wait mustn't bring the charge back.
+fn keep_free(edit desk: Desk, id: DisputeId, before: Dispute, today: Date) {
+  proved require desk.disputes.get(id) is some(now) and has_same_work(now, before)
+  claim changes_only(desk, old desk, id)
+  claim (old desk).disputes.get(id) is some(was)
+    and desk.disputes.get(id) is some(now)
+    and (identical(now, was) or now.has_excused(was, today))
+    and charge(now, desk.book, today) <= charge(before, desk.book, today)
+
+  spec recorded = case_of(desk, id)
   spent = minutes_spent_on(case_of(desk, id), desk.book, today)
-  day = if notice.step is :refund(_) { max(notice.day, since) } else { notice.day }
-  if not may_be_due(notice.reply_due, day) { fail Problem.forbidden(:bad_due_date) }
-  desk.change(id, :record(notice.step, day), today) catch refusal {
-    fail Problem.forbidden(refusal)
-  }
-
-  if notice.reply_due is not none {
-    desk.change(id, :set_reply_due(notice.reply_due), today) catch _ {
-      panic("a case that has just been escalated takes a due date that's in range")
-    }
-  }
-
-  // A case that's been with the other side all day is free, whatever was entered on it today. The
-  // notice that ends that wait mustn't bring the charge back.
-  if minutes_spent_on(case_of(desk, id), desk.book, today) > spent {
-    desk.change(id, :excuse_todays_work, today) catch _ { panic("that's never refused") }
-  }
-
-  desk.remember(Counted { number, case: id, step: at })
-  :recorded(StepNotice { ..notice, day })
+  if spent <= minutes_spent_on(before, desk.book, today) { return }
+  desk.change(id, :excuse_todays_work, today) catch _ { panic("that's never refused") }
+  proof weighing.excusing_is_enough(before, recorded, case_of(desk, id), desk.book, today)
 }
 
 // A row's case is the one that has its notice, or else its reference.
@@ -191,4 +271,109 @@ fn find_case(row: Row, desk: Desk) -> DisputeId? {
   }
 
   desk.find_reference(try row.cells.get(:reference))
+}
+
+// The rest of this file says what the outcomes mean.
+
+spec fn is_known(row: Row, desk: Desk) -> Bool {
+  row.cells.get(:notice) is some(number) and desk.notices.has(number.key)
+}
+
+spec fn is_unmatched(desk: Desk, id: DisputeId, step: Size?) -> Bool {
+  every _, notice in desk.notices { notice.case != id or notice.step != step }
+}
+
+spec fn may_match(desk: Desk, id: DisputeId, at: Size, notice: StepNotice) -> Bool {
+  desk.disputes.get(id) is some(dispute)
+    and at < dispute.history.size
+    and dispute.history[at].step == notice.step
+    and is_unmatched(desk, id, at)
+}
+
+spec fn leads_to(after: Desk, before: Desk, rows: [Row], outcomes: [Outcome]) -> Bool {
+  row = rows.last() else return outcomes.is_empty() and identical(after, before)
+  outcome = outcomes.last() else return false
+  outcome.line == row.line and any between: Desk {
+    has_effect(after, between, row, outcome.effect)
+      and leads_to(between, before, rows[..rows.size - 1], outcomes[..outcomes.size - 1])
+  }
+}
+
+spec fn has_effect(after: Desk, before: Desk, row: Row, effect: Effect) -> Bool {
+  opaque
+  if effect is :refused(_) | :already_imported { return identical(after, before) }
+  number = row.cells.get(:notice) else return false
+  reference = row.cells.get(:reference) else return false
+  has_counted(after, before, number, effect)
+    and after.notices.get(number.key) is some(counted)
+    and after.disputes.get(counted.case)?.facts.reference?.key == reference.key
+}
+
+// The desk has one more number, at a place that had none, and only that place's case has changed.
+spec fn has_counted(after: Desk, before: Desk, number: Code, effect: Effect) -> Bool {
+  counted = after.notices.get(number.key) else return false
+  now = after.disputes.get(counted.case) else return false
+  not before.notices.has(number.key)
+    and is_unmatched(before, counted.case, counted.step)
+    and (every key: Text {
+      key == number.key or after.notices.get(key) == before.notices.get(key)
+    })
+    and (every id: DisputeId {
+      id == counted.case or after.disputes.get(id) == before.disputes.get(id)
+    })
+    and identical(after.book, before.book)
+    and after.hours == before.hours
+    and match (effect, before.disputes.get(counted.case)) {
+      (:added(facts), none) =>
+        counted.step is none and now.facts == facts and now.odds == 50 and now.history.is_empty()
+      (:matched(_, due), some(was)) => has_matched(now, was, counted.step, due)
+      (:recorded(notice), some(was)) =>
+        counted.step == was.history.size and has_recorded(now, was, notice)
+      else => false
+    }
+}
+
+spec fn changes_only(after: Desk, before: Desk, id: DisputeId) -> Bool {
+  (every other: DisputeId {
+    other == id or identical(after.disputes.get(other), before.disputes.get(other))
+  })
+    and (every key: Text { after.notices.get(key) == before.notices.get(key) })
+    and identical(after.book, before.book)
+    and after.hours == before.hours
+}
+
+// Nothing changes but a due date that was missing.
+spec fn has_matched(now: Dispute, was: Dispute, step: Size?, due: Date?) -> Bool {
+  now.history == was.history
+    and now.standing == was.standing
+    and now.keeps_work_of(was)
+    and now.reply_progress == was.reply_progress
+    and if due is none {
+      now.facts == was.facts and now.reply_due == was.reply_due
+    } else if step is none {
+      was.facts.answer_due is none
+        and now.facts == Facts { ..was.facts, answer_due: due }
+        and now.reply_due == was.reply_due
+    } else {
+      was.reply_due is none and now.reply_due == due and now.facts == was.facts
+    }
+}
+
+spec fn has_recorded(now: Dispute, was: Dispute, notice: StepNotice) -> Bool {
+  entry = now.history.last() else return false
+  now.history == was.history + [entry]
+    and entry.step == notice.step
+    and entry.day == notice.day
+    and now.reply_due == (if notice.reply_due is none { was.reply_due } else { notice.reply_due })
+    and now.facts == was.facts
+    and now.odds == was.odds
+    and now.notes == was.notes
+}
+
+// No case is charged more of today than it was, and a new one is charged nothing.
+spec fn takes_no_time(after: Desk, before: Desk, today: Date) -> Bool {
+  every id, now in after.disputes {
+    charge(now, after.book, today)
+      <= if before.disputes.get(id) is some(was) { charge(was, before.book, today) } else { 0 }
+  }
 }

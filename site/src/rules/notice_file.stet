@@ -83,6 +83,7 @@ fn find_columns(header: [Code?]) -> Map<Column, Int> {
 pub type Notice = new(Facts) | step(StepNotice)
 
 pub data StepNotice { step: Step, day: Date, reply_due: Date? = none }
+  where step is :refund(_) | :escalate | :decide(_) and (reply_due is none or step == :escalate)
 
 // Why one row is refused.
 pub type Problem =
@@ -100,6 +101,8 @@ pub fn Row.cell(self, column: Column) -> Code fails Problem {
 pub fn Row.text(self, column: Column) -> Text { @cells.get(column)?.written else "" }
 
 pub fn Row.notice(self, book: Rulebook, today: Date) -> Notice fails Problem {
+  claim if succeeds and result is :new(facts) { facts.reference == @cells.get(:reference) }
+
   reference = @cell(:reference)
   notice_type = @notice_type()
   day = @date(:date)

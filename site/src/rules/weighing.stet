@@ -183,3 +183,33 @@ fn was_sent_before(history: [Entry], kind: KindId, day: Date) -> Bool {
       and sent.exhibits.any(exhibit => exhibit.kind == kind)
   )
 }
+
+pub spec fn has_same_work(now: Dispute, was: Dispute) -> Bool {
+  now.facts == was.facts
+    and now.answer_progress == was.answer_progress
+    and now.reply_progress == was.reply_progress
+    and now.history.filter(entry => entry.step == :answer)
+      == was.history.filter(entry => entry.step == :answer)
+}
+
+// Whatever stage a case has moved to, excusing its work leaves it charged no more than it was.
+pub proof fn excusing_is_enough(
+  before: Dispute,
+  moved: Dispute,
+  excused: Dispute,
+  book: Rulebook,
+  today: Date,
+) {
+  require has_same_work(moved, before) and excused.has_excused(moved, today)
+  claim charge(excused, book, today) <= charge(before, book, today)
+
+  prove excused.evidence.pieces.entry_list()
+      .sum(it => charge_for_piece(it.key, it.value, excused.history, book, today))
+    == 0
+  prove before.evidence.pieces.entry_list()
+      .sum(it => charge_for_piece(it.key, it.value, before.history, book, today))
+    >= 0
+  prove every entry in before.history.filter(entry => entry.step == :answer) {
+    entry.day <= before.standing.since
+  }
+}
