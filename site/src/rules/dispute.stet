@@ -446,6 +446,10 @@ pub proof fn taking_back_undoes(
   prove undone.history == before.history
   prove undone.standing == before.standing
   prove if step == :escalate { before.standing.phase == :answered }
+  prove if step == :escalate {
+    every entry in before.history { entry.step != :escalate }
+  }
+
   prove undone.reply_progress == before.reply_progress
 }
 

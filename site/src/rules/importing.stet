@@ -1,9 +1,10 @@
 // Takes a file's notices into the desk, through the same rules as a change that's made by hand.
 import time { Date }
+import ./admitting { allows, has_moved_on, is_taken, is_unmatched, may_match }
 import ./code { Code }
 import ./desk { Counted, Desk }
 import ./dispute { Dispute, DisputeId, Facts, may_be_due }
-import ./notice_file { Problem, Row, StepNotice }
+import ./notice_file { Notice, Problem, Row, StepNotice }
 import ./refusal { Refusal }
 import ./weighing { charge, has_same_work, minutes_spent_on }
 
@@ -40,6 +41,9 @@ pub fn confirm(edit desk: Desk, rows: [Row], shown: [Outcome], today: Date) fail
   claim if succeeds { leads_to(desk, old desk, in_order(rows), shown) }
   claim takes_no_time(desk, old desk, today)
 
+  // The same file then changes nothing, even with the rows that were refused.
+  claim if succeeds and try_out(desk, rows, today) returns again { identical(again.desk, desk) }
+
   trial = try_out(desk, rows, today)
   if trial.outcomes != shown { fail Refusal.results_changed }
   desk = trial.desk
@@ -51,32 +55,42 @@ data Trial { desk: Desk, outcomes: List<Outcome> }
 fn try_out(before: Desk, rows: [Row], today: Date) -> Trial {
   claim leads_to(result.desk, before, in_order(rows), result.outcomes)
   claim takes_no_time(result.desk, before, today)
+  claim every row in rows { not is_taken(row, result.desk, today) }
+  claim if every row in rows { not is_taken(row, before, today) } { identical(result.desk, before) }
 
   ordered = in_order(rows)
   var desk = copy before, outcomes = List<Outcome>()
   for at, row in ordered {
     invariant leads_to(desk, before, ordered[..at], outcomes)
     invariant takes_no_time(desk, before, today)
+    invariant every done in ordered[..at] { not is_taken(done, desk, today) }
+    invariant identical(desk, before) or any other in rows { is_taken(other, before, today) }
 
+    spec last = desk
     effect = take_row(edit desk, row, today) catch problem { Effect.refused(problem) }
     outcomes.push(outcome_of(row, effect, desk))
+    prove every done in ordered[..=at] { not is_taken(done, desk, today) } by {
+      admitting.stays_out(done, desk, last, row.is_new(), today)
+    }
   }
 
   Trial { desk, outcomes }
 }
 
 fn in_order(rows: [Row]) -> List<Row> {
-  claim is_permutation(result, rows)
+  claim every row: Row { result.has(row) == rows.has(row) }
+  claim every at, row in result {
+    if row.is_new() {
+      every sooner in result[..at] { sooner.is_new() }
+    }
+  }
 
-  rows.sorted_by(place_of)
+  rows.filter(row => row.is_new()) + rows.filter(row => not row.is_new()).sorted_by(place_of)
 }
 
-// New rows go first, and those that can't be placed go last.
-fn place_of(row: Row) -> (Int, Int, Int) {
-  notice_type = row.notice_type() catch _ { return (2, 0, 0) }
-  if notice_type == :new { return (0, 0, 0) }
-  day = row.date(:date) catch _ { return (2, 0, 0) }
-  (1, day.day_number(), Int(notice_type))
+// A row that can't be placed goes last.
+fn place_of(row: Row) -> (Int, Int) {
+  (Int(row.date(:date).day_number()), Int(row.notice_type())) catch _ { (Int.max_value(), 0) }
 }
 
 fn take_row(edit desk: Desk, row: Row, today: Date) -> Effect fails Problem {
@@ -85,7 +99,15 @@ fn take_row(edit desk: Desk, row: Row, today: Date) -> Effect fails Problem {
     is_known(row, desk) and has_effect(desk, old desk, row, result)
   }
 
-  claim if fails { identical(desk, old desk) }
+  claim (succeeds and result != :already_imported) == is_taken(row, old desk, today)
+  claim if succeeds and result != :already_imported {
+    row.notice(old desk.book, today) returns notice
+      and row.cells.get(:reference) is some(reference)
+      and is_result_for(result, notice, reference, old desk)
+  }
+
+  claim is_taken(row, old desk, today) or identical(desk, old desk)
+  claim not is_taken(row, desk, today) and has_moved_on(desk, old desk, row.is_new())
   claim takes_no_time(desk, old desk, today)
 
   number = row.cell(:notice)
@@ -110,6 +132,7 @@ fn case_of(desk: Desk, id: DisputeId) -> read Dispute {
 fn add_case(edit desk: Desk, number: Code, facts: Facts, today: Date) -> Effect fails Problem {
   proved require not desk.notices.has(number.key)
   claim if fails { identical(desk, old desk) }
+  claim has_moved_on(desk, old desk, true)
   claim if succeeds {
     result == :added(facts) and has_counted(desk, old desk, number, result)
   }
@@ -128,6 +151,10 @@ fn match_case(edit desk: Desk, number: Code, id: DisputeId, facts: Facts, today:
     fails Problem {
   proved require not desk.notices.has(number.key) and desk.disputes.has(id)
   claim if fails { identical(desk, old desk) }
+  claim succeeds
+    == ((old desk).disputes.get(id)?.facts.amount == facts.amount
+      and is_unmatched(old desk, id, none))
+  claim has_moved_on(desk, old desk, true)
   claim if succeeds {
     desk.notices.get(number.key) == Counted { number, case: id, step: none }
       and result is :matched(_, _)
@@ -177,6 +204,7 @@ fn match_step(
 ) -> Effect {
   proved require not desk.notices.has(number.key) and may_match(desk, id, at, notice)
   claim desk.notices.get(number.key) == Counted { number, case: id, step: at }
+  claim has_moved_on(desk, old desk, false)
   claim result is :matched(_, _) and has_counted(desk, old desk, number, result)
   claim takes_no_time(desk, old desk, today)
 
@@ -199,9 +227,13 @@ fn record_step(
 ) -> Effect fails Problem {
   proved require not desk.notices.has(number.key) and desk.disputes.has(id)
   claim if fails { identical(desk, old desk) }
+  claim succeeds == ((old desk).disputes.get(id) is some(was) and allows(was, notice, today))
+  claim has_moved_on(desk, old desk, false)
   claim if succeeds {
     desk.notices.get(number.key)?.case == id
-      and result is :recorded(_)
+      and result is :recorded(done)
+      and (old desk).disputes.get(id) is some(was)
+      and is_as_given(done, notice, was)
       and has_counted(desk, old desk, number, result)
   }
 
@@ -218,11 +250,16 @@ fn record_step(
 
 fn record_with_due(edit desk: Desk, id: DisputeId, notice: StepNotice, today: Date) fails Refusal {
   claim if fails { identical(desk, old desk) }
+  claim succeeds
+    == ((old desk).disputes.get(id) is some(was)
+      and allows(was, notice, today)
+      and notice.day >= was.standing.since)
   claim if succeeds {
     changes_only(desk, old desk, id)
       and (old desk).disputes.get(id) is some(was)
       and desk.disputes.get(id) is some(now)
       and has_recorded(now, was, notice)
+      and admitting.is_further(now, was)
       and now.keeps_work_of(was)
       and now.reply_progress == was.reply_progress
   }
@@ -279,15 +316,30 @@ spec fn is_known(row: Row, desk: Desk) -> Bool {
   row.cells.get(:notice) is some(number) and desk.notices.has(number.key)
 }
 
-spec fn is_unmatched(desk: Desk, id: DisputeId, step: Size?) -> Bool {
-  every _, notice in desk.notices { notice.case != id or notice.step != step }
+// What was entered by hand is matched, and so isn't counted a second time.
+spec fn is_result_for(effect: Effect, notice: Notice, reference: Code, desk: Desk) -> Bool {
+  match (notice, effect) {
+    (:new(given), :added(facts)) => facts == given
+    (:new(given), :matched(_, _)) => any _, case in desk.disputes {
+      case.facts.has_reference(reference) and case.facts.amount == given.amount
+    }
+    (:step(given), :matched(_, _)) => any id, case in desk.disputes {
+      case.facts.has_reference(reference) and any at: Size { may_match(desk, id, at, given) }
+    }
+    (:step(given), :recorded(done)) => any id, case in desk.disputes {
+      case.facts.has_reference(reference)
+        and is_as_given(done, given, case)
+        and every at: Size { not may_match(desk, id, at, given) }
+    }
+    else => false
+  }
 }
 
-spec fn may_match(desk: Desk, id: DisputeId, at: Size, notice: StepNotice) -> Bool {
-  desk.disputes.get(id) is some(dispute)
-    and at < dispute.history.size
-    and dispute.history[at].step == notice.step
-    and is_unmatched(desk, id, at)
+spec fn is_as_given(done: StepNotice, given: StepNotice, case: Dispute) -> Bool {
+  is_early_refund = given.step is :refund(_) and given.day < case.standing.since
+  done.step == given.step
+    and done.reply_due == given.reply_due
+    and done.day == if is_early_refund { case.standing.since } else { given.day }
 }
 
 spec fn leads_to(after: Desk, before: Desk, rows: [Row], outcomes: [Outcome]) -> Bool {

@@ -101,7 +101,12 @@ pub fn Row.cell(self, column: Column) -> Code fails Problem {
 pub fn Row.text(self, column: Column) -> Text { @cells.get(column)?.written else "" }
 
 pub fn Row.notice(self, book: Rulebook, today: Date) -> Notice fails Problem {
-  claim if succeeds and result is :new(facts) { facts.reference == @cells.get(:reference) }
+  claim if succeeds { @cells.has(:reference) and (result is :new(_)) == @is_new() }
+  claim if succeeds and result is :new(facts) {
+    facts.reference == @cells.get(:reference)
+      and facts.received <= today
+      and book.reasons.has(facts.reason)
+  }
 
   reference = @cell(:reference)
   notice_type = @notice_type()
@@ -121,6 +126,10 @@ pub fn Row.notice(self, book: Rulebook, today: Date) -> Notice fails Problem {
     :escalated => :step(StepNotice { step: :escalate, day, reply_due: @due() })
     :decided => :step(StepNotice { step: :decide(@amount()), day })
   }
+}
+
+pub fn Row.is_new(self) -> Bool {
+  (@notice_type() catch _ { return false }) == :new
 }
 
 pub fn Row.notice_type(self) -> NoticeType fails Problem {
