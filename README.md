@@ -30,14 +30,15 @@ The claims are in site/src/rules, and cover calls that return. What's "checked o
 
 **A case's stage and amounts are those that its history records.**
 - Proved: every case stands just where its steps lead. What's refunded, conceded and won is the sum of those steps, and an open case's stage matches its answers and escalations.
-- Proved: each change to a case does what it names and no more, except that marking evidence starts a new case's gathering, and a correction can make a sample real. It leaves the other cases alone, and it's refused exactly when the claims' conditions say, and then changes nothing. Only taking a step back alters what's been recorded, and it exactly undoes that step. A correction keeps the history, and what was refunded, conceded and won. It can't change the reason or the date of a case that has been answered.
+- Proved: each change to a case does what it names and no more, except that marking evidence starts a new case's gathering, a correction or a due date can make a sample real, and taking back a step forgets its notice. It leaves the other cases alone, and it's refused exactly when the claims' conditions say, and then changes nothing. Only taking a step back alters what's been recorded, and it exactly undoes that step. A correction keeps the history, and what was refunded, conceded and won. It can't change the reason, the date or the answer's due date of a case that has been answered.
 - Checked on reading: that each case stands where its history leads. A file whose history has been rewritten to match is accepted.
 
 **A case can't be answered without one complete set of acceptable evidence.**
-- Proved: no change to a case adds an answer, or a reply to an escalation, unless every piece of one of the reason's sets is in hand, and its date is no later than the deadline. That's counted from the day the case came, or was escalated. One that's in turn, in time and has its evidence is never refused. A set can't be empty.
+- Proved: no change to a case adds an answer, or a reply to an escalation, unless every piece of one of the reason's sets is in hand, and its date is no later than the deadline. That's the case's own due date if it has one, and is otherwise counted from the day that it came, or was escalated. One that's in turn, in time and has its evidence is never refused. A set can't be empty.
 - Proved: the history keeps the response with its answer. It begins with a complete set, and lists just the acceptable pieces that were in hand, with their names and references.
 - Proved: the amounts that go with the latest response count just the refunds and concessions that were recorded before it, against the case's corrected amount, and have nothing won or lost. No later step changes those or its evidence. After a reply, "What was sent" shows the reply.
-- Checked on reading: that each answer has a response. Its evidence and its deadline aren't judged again, since the rules may have changed.
+- Proved: a due date is 0 to 999 days after the case came or was escalated, and can be set or cleared exactly until its response is recorded.
+- Checked on reading: that each due date is in that range, and that each answer has a response. Its evidence and its deadline aren't judged again, since the rules may have changed.
 - Only tested: the date by which the other side is expected.
 
 **A case awaiting the other side never takes up planned hours.**
@@ -59,8 +60,26 @@ The claims are in site/src/rules, and cover calls that return. What's "checked o
 - Proved: a day is charged what each entry has risen by since it began, and what was left at each tick or answer, with the exceptions under "Counting time". Finding the evidence that went out on an earlier day is only tested.
 - Only tested: the rule as a whole, by following the plans of generated desks for eleven days, with each case's evidence before its response. Reading what's typed as a whole number is also only tested.
 
+**No notice counts twice.**
+- Proved: the desk has each notice number at one case or step, for just as long as that remains. A row is already imported exactly when the desk has its number.
+- Proved: any other row whose cells can be read is taken exactly when it matches what you entered, or the desk's rules allow it. Its number then goes to a case or step that had none. A step that could be matched is never recorded a second time.
+- Proved: importing the same rows again, straight away and on the same day, changes nothing. That includes the rows that were refused.
+- Checked on reading: that each number's case and step are there.
+- Only tested: reading the file and its cells, finding a row's reason, the order of the rows, and that a missing due date is filled in whenever it could be. A plain model checks the last two, and each row's result, on generated files and desks.
+
+**No two cases share a reference.**
+- Proved: this holds of every desk, and a reference that's free is never the reason for a refusal.
+- Checked on reading: that none is shared.
+- Only tested: that references which differ just in their capitals or outer spaces count as the same.
+
+**An import does exactly what its preview showed.**
+- Proved: confirming succeeds exactly when a new preview would be the same as the one that was shown, and otherwise changes nothing.
+- Proved: row by row, a result that's refused or already imported changes nothing. Any other changes no case but the one with the row's reference, which gains just the details, the step or the missing due date that its result gives. Today's work on it may also be excused, as "Counting time" says.
+- Proved: no case is charged more of today than before, and a new one is charged nothing.
+- Only tested: the counts, and how each row's case and result are worded.
+
 **A real case is never taken for a sample.**
-- Proved: a sample stops being one exactly when its merchant, shopper, reason, amount or date received is changed. Removing the samples leaves every other case as it was.
+- Proved: a sample stops being one exactly when its merchant, shopper, reason, amount or date received is changed, or it's given a reference or a due date. Removing the samples leaves every other case as it was.
 - Only tested: finding those that were edited in an earlier version, which are kept too. A changed date shows only against the other samples' dates, so it's missed if no others are left, or if most were moved by the same number of days.
 
 **An id is never used again.**
@@ -75,7 +94,7 @@ Reading a case replays its history through `Standing.after`. So a stricter rule 
 
 ## References and due dates
 
-- A case may have a network reference, which no other case has. It's on the case, its checklist, the ledger and the last column of its download, and every search finds it.
+- A case may have a network reference, which no other case has. It's on the case, its checklist, the ledger and the last column of its download, and every search finds it. In the download, one that a spreadsheet would round or change has a ' before it.
 - References, notice numbers, reasons' names and codes, and a file's headings and types are compared without their outer spaces or capitals.
 - A case may have a due date for its answer, and once it's escalated, one for its reply. Each replaces the reason's days, and is 0 to 999 days after the case came or was escalated. "Edit this case" changes or clears it until that response is recorded.
 - A date received can't be corrected to one that its due date doesn't fit. Taking back an escalation drops its reply's due date.
@@ -107,6 +126,7 @@ Confirming is one step for Undo, and uses none of your day. If any row's result 
 - Today is also charged what the minutes done have risen by since it began. That's for each piece and response by itself, so lowering one below what it began with gives no time back.
 - A tick is free if its case was with the merchant, if the piece went out on an earlier day, or while it's marked "Already had it". Any tick of today's but the merchant's can be marked, even after the answer. Unticking a piece forgets whose it was, and keeps its minutes done.
 - Minutes that you entered today stay charged when the piece is marked, can't be had, or comes from the merchant. But a case that's been with the shopper's bank or the network since before today is charged nothing.
+- If a notice escalates or closes such a case, what you'd entered on it today stays free: the minutes count as done before today, and the ticks are marked "Already had it". Recording that step by hand charges them.
 - Entering minutes doesn't move a case along the board. Taking back an escalation drops the minutes on its reply.
 
 ## Where the brief was silent
@@ -115,7 +135,7 @@ Confirming is one step for Undo, and uses none of your day. If any row's result 
 - The plan looks past today, so a small case that's due tonight goes before a large one that can wait. A case's work can be split between days.
 - Deadlines are in calendar days, and the last day counts. An answer can be recorded late, if it was sent in time. Nothing closes by itself, so a missed deadline waits for you to record the outcome.
 - A case that's left with the merchant comes back on the day to chase it, or when its evidence is complete. That day can't be after the last working day before it's due. If a change of deadline or hours brings that working day forward, the case comes back then.
-- A change to the rules applies to open cases at once. A response keeps the evidence and the amounts that it was sent with. Its checklist still follows a correction of the case's details, or a new name for its reason.
+- A change to the rules applies to open cases at once, but doesn't move a due date. A response keeps the evidence and the amounts that it was sent with. Its checklist still follows a correction of the case's details, or a new name for its reason.
 - A form isn't saved if another tab has changed its case's details, its reason or its kind since it opened.
 
 ## Limits
@@ -128,11 +148,11 @@ Confirming is one step for Undo, and uses none of your day. If any row's result 
 - The starting figures are examples, and amounts are in US dollars alone.
 - The host has to send index.html for any unknown path.
 - Case numbers can skip after Undo, or after a backup is restored.
-- The page keeps a reference to each piece of evidence, and not the file. A browser's storage holds a few thousand cases, and every screen warns when it's full. Each change plans again, which takes seconds if thousands of cases are open.
+- The page keeps a reference to each piece of evidence, and not the file. A browser's storage holds a few thousand cases, and every screen warns when it's full. Each change plans again, which takes seconds if thousands of cases are open, and up to half a minute if they're also due years ahead.
 
 ## Stet's parts
 
-The page uses the starter's look, icons, data_table, sortable, undo, the uploads' file button, and the widgets dialog, toasts, tooltips, shortcuts and combobox (MultiSelect). These were left:
+The page uses the starter's look, icons, data_table, sortable, undo, the uploads' file button, and the widgets dialog, toasts, tooltips, shortcuts and combobox (MultiSelect, for sets of evidence and for codes). These were left:
 
 - **tabs**, since each screen has its own address, and so is a link.
 - **menus**, since a case's few actions are better all in sight.

@@ -85,6 +85,14 @@ test "an old backup has no minutes done and no piece marked, and its checklists 
   expect desk.disputes[1002].ledger_at_last_response()?.open == 980.00
 }
 
+test "an old backup has no references or notices, and its deadlines come from its reasons" {
+  desk = json.decode_saved<Desk>(first_backup)
+  expect desk.notices.is_empty() and desk.disputes.all((_, it) => it.facts.reference is none)
+  deadlines =
+    [1005, 1008, 1016].map(id => desk.disputes[id].deadline(desk.reason_for(desk.disputes[id])))
+  expect deadlines == [march(3), march(1), march(31)].map(day => some(day))
+}
+
 test "a first version's rulebook whose last id is too low is mended" {
   var desk = json.decode<Desk>(first_backup.replace(`"last_id":19`, `"last_id":0`))
   expect desk == json.decode<Desk>(first_backup)
