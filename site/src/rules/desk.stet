@@ -302,6 +302,9 @@ pub fn Desk.change(edit self, id: DisputeId, change: CaseChange, today: Date) {
     :set_odds(odds) => dispute.odds = odds
     :set_notes(notes) => dispute.notes = notes
   }
+
+  // Without this step, the search for the desk's own claim is long.
+  prove every kind, _ in dispute.evidence.pieces { kind <= @book.last_id }
 }
 
 fn mark_for_merchant(edit dispute: Dispute, kind: KindId, status: Status) {

@@ -73,7 +73,8 @@ pub fn Evidence.excuse_work_of(edit self, day: Date) {
 
 pub spec fn Evidence.has_excused(self, before: Evidence, day: Date) -> Bool {
   (every kind, _ in @pieces { before.pieces.has(kind) })
-    and every kind, piece in before.pieces { @pieces.get(kind) == piece.excused_on(day) }
+    and (every kind, piece in before.pieces { @pieces.get(kind) == piece.excused_on(day) })
+    and every kind: KindId { @piece(kind) == before.piece(kind).excused_on(day) }
 }
 
 pub fn Evidence.enter_minutes(

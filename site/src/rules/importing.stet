@@ -6,6 +6,7 @@ import ./desk { Counted, Desk }
 import ./dispute { Dispute, DisputeId, Facts, may_be_due }
 import ./notice_file { Notice, Problem, Row, StepNotice }
 import ./refusal { Refusal }
+import ./rulebook { KindId }
 import ./weighing { charge, has_same_work, minutes_spent_on }
 
 const odds_of_a_new_case = 50
@@ -280,6 +281,7 @@ fn keep_free(edit desk: Desk, id: DisputeId, before: Dispute, today: Date) {
   claim (old desk).disputes.get(id) is some(was)
     and desk.disputes.get(id) is some(now)
     and (identical(now, was) or now.has_excused(was, today))
+    and keeps_work_done(now, was)
     and charge(now, desk.book, today) <= charge(before, desk.book, today)
 
   spec recorded = case_of(desk, id)
@@ -376,8 +378,11 @@ spec fn has_counted(after: Desk, before: Desk, number: Code, effect: Effect) -> 
     and identical(after.book, before.book)
     and after.hours == before.hours
     and match (effect, before.disputes.get(counted.case)) {
-      (:added(facts), none) =>
-        counted.step is none and now.facts == facts and now.odds == 50 and now.history.is_empty()
+      (:added(facts), none) => counted.step is none
+        and now.facts == facts
+        and now.odds == 50
+        and now.history.is_empty()
+        and now.evidence.pieces.size == 0
       (:matched(_, due), some(was)) => has_matched(now, was, counted.step, due)
       (:recorded(notice), some(was)) =>
         counted.step == was.history.size and has_recorded(now, was, notice)
@@ -420,6 +425,19 @@ spec fn has_recorded(now: Dispute, was: Dispute, notice: StepNotice) -> Bool {
     and now.facts == was.facts
     and now.odds == was.odds
     and now.notes == was.notes
+    and keeps_work_done(now, was)
+}
+
+// This leaves out just what excusing changes, which is the day that the work is charged to.
+spec fn keeps_work_done(now: Dispute, was: Dispute) -> Bool {
+  now.answer_progress.done == was.answer_progress.done
+    and now.reply_progress.done == was.reply_progress.done
+    and every kind: KindId {
+      (piece, earlier) = (now.evidence.piece(kind), was.evidence.piece(kind))
+      piece.status == earlier.status
+        and piece.note == earlier.note
+        and piece.progress.done == earlier.progress.done
+    }
 }
 
 // No case is charged more of today than it was, and a new one is charged nothing.
