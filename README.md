@@ -92,6 +92,17 @@ Everything that the screens show is only tested, and so are which change each co
 
 Reading a case replays its history through `Standing.after`. So a stricter rule there could make saved desks unreadable, and belongs in `Dispute.record`.
 
+## Putting a case first
+
+Any open case can be put first. One case at most has the mark, which shows on Today, on its board card and in the case.
+
+- The plan starts with that case, which gets all the time that it still needs before any other gets any. It's planned even if it gains nothing or makes a loss, and a loss counts in the totals. The other cases are chosen and ordered as usual, in the time that's left.
+- It's left out if its deadline has passed, no set can be completed, or all your time by its deadline isn't enough, and for the first of those that fits. It then keeps the mark, and the plan is as if no case had it.
+- While it's with the merchant, the shopper's bank or the network, it keeps the mark but gets no time, like any case that awaits the other side. It's first again when it comes back, even for a reply.
+- Today shows what the mark costs, unless that's nothing. That's the whole plan's expected gain without the mark, less that with it, over all days.
+- The mark lasts until you clear it, put another case first, or delete the case. A closed case doesn't show it, but has it again if its last step is taken back.
+- Setting, moving or clearing it is one step for Undo. That uses none of your day, adds nothing to a history, and doesn't make a sample real. It's saved and is in backups, and earlier desks open with no mark.
+
 ## References and due dates
 
 - A case may have a network reference, which no other case has. It's on the case, its checklist, the ledger and the last column of its download, and every search finds it. In the download, one that a spreadsheet would round or change has a ' before it.
