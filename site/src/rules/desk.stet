@@ -36,6 +36,9 @@ pub type Desk {
   pub readonly samples: List<DisputeId> = [],
   // These are kept by their numbers' keys, so that one number can't be in two places.
   pub readonly notices: Map<Text, Counted> = Map(),
+  // The case that the analyst has put first. It keeps the mark while it's closed, since that step
+  // can be taken back.
+  pub readonly first: DisputeId? = none,
   last_id: DisputeId = 1000,
 }
   claim every id, dispute in @disputes {
@@ -74,6 +77,11 @@ pub type Desk {
         and (@disputes.get(id)?.reply_due is none
           or @disputes.get(id)?.reply_due == (old @disputes).get(id)?.reply_due)
     }
+  }
+  // The mark lasts until it's cleared or moved, or its case is deleted.
+  claim if @first is some(id) { @disputes.has(id) }
+  claim every method except [restore, put_first, clear_first] {
+    @first == if old @first is some(id) and @disputes.has(id) { some(id) } else { none }
   }
   // Only `change` alters a case.
   claim every method except [change, restore] {
@@ -433,10 +441,25 @@ spec fn keeps_the_record(before: Dispute, after: Dispute, book: Rulebook) -> Boo
     }
 }
 
+pub fn Desk.put_first(edit self, id: DisputeId) {
+  claim succeeds == (@disputes.get(id) is some(dispute) and dispute.standing.phase != :decided)
+  claim identical(self, if succeeds { Desk { ..old self, first: id } } else { old self })
+
+  dispute = @disputes.get(id) else fail Refusal.gone
+  if not dispute.is_open() { fail Refusal.wrong_stage }
+  @first = id
+}
+
+pub fn Desk.clear_first(edit self) {
+  claim identical(self, Desk { ..old self, first: none })
+
+  @first = none
+}
+
 // Takes on all that another desk holds, for Undo or from a backup.
 pub fn Desk.restore(edit self, other: Desk) {
   claim identical(@disputes, other.disputes) and @samples == other.samples and @hours == other.hours
-  claim identical(@notices, other.notices)
+  claim identical(@notices, other.notices) and @first == other.first
   claim identical(@book.kinds, other.book.kinds) and identical(@book.reasons, other.book.reasons)
   claim @book.last_id >= other.book.last_id and @last_id >= other.last_id
 
@@ -456,6 +479,7 @@ pub fn Desk.remove(edit self, ids: [DisputeId]) {
   @disputes.retain((id, _) => not ids.has(id))
   @samples.retain(id => not ids.has(id))
   @notices.retain((_, notice) => not ids.has(notice.case))
+  if @first is some(id) and ids.has(id) { @first = none }
 }
 
 pub fn Desk.remove_samples(edit self, keeping: [DisputeId]) {

@@ -233,3 +233,44 @@ test "a saved desk isn't read if a notice is under another's number, or its step
   (from, to) = each((`"N2"`, `"N1"`), (`"step":0`, `"step":3`), (`"case":1001`, `"case":1000`))
   expect tampered(desk_with_notices(), from, to) is none
 }
+
+test "putting a case first moves the mark, and changes nothing else" {
+  var desk = desk_with_a_case()
+  desk.add(facts_of(10.00, march(1)), 50, 0, march(1))
+  desk.mark_all_as_samples()
+  before = copy desk
+  for id in [1001, 1002] { desk.put_first(id) }
+  expect desk.first == 1002 and json.try_decode<Desk>(json.encode(desk)) == desk
+  desk.clear_first()
+  expect desk == before
+}
+
+test "a case that's closed or gone can't be put first" {
+  var desk = desk_with_a_case()
+  desk.change(1001, :record(:decide(0), march(1)), march(1))
+  expect desk.put_first(1001) fails Refusal.wrong_stage
+  expect desk.put_first(1002) fails Refusal.gone
+}
+
+test "the mark outlasts any change to its case, and goes only with that case" (
+  changes: List<CaseChange>,
+) {
+  var desk = desk_with_a_case()
+  desk.put_first(1001)
+  for change in changes {
+    desk.change(1001, change, march(5)) catch _ { continue }
+  }
+
+  other = desk.add(facts_of(10.00, march(1)), 50, 0, march(1))
+  desk.remove([other])
+  expect desk.first == 1001
+  desk.remove([1001])
+  expect desk.first is none
+}
+
+test "an old backup has no mark, and a desk whose mark is on no case isn't read" {
+  expect json.decode_saved<Desk>(first_backup).first is none
+  var desk = desk_with_a_case()
+  desk.put_first(1001)
+  expect tampered(desk, `"first":1001`, `"first":1002`) is none
+}
