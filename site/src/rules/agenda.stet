@@ -157,7 +157,7 @@ proof fn listed_once(tasks: [Task]) {
 }
 
 proof fn due_tasks_are_done(tasks: [Task], desk: Desk, today: Date, date: Date) {
-  require plan.is_in_time(tasks, desk, today)
+  require plan.is_in_time(tasks, 0, desk, today)
   claim every at, task in tasks {
     if task.deadline <= date and minutes_left(desk, today) returns _ {
       progress(tasks, at, minutes_until(date, desk, today)) == task.work.minutes

@@ -211,6 +211,45 @@ test "the agenda gains as much as a model that tries every order" (
   expect agenda.tasks.sum(task => task.gain.units) == most_cents(wanted, spare, week)
 }
 
+type Sketched { marked: Sketch, before: Few, after: Few }
+type Few = List<Sketch> where it.size <= 3
+
+fn Sketched.enter_all(self, edit desk: Desk, week: [ShortDay; 7]) -> DisputeId {
+  for sketch in @before + [@marked] + @after { enter(edit desk, sketch, week) }
+  1001 + @before.size
+}
+
+test "with a case put first, the agenda is that case and then the model's best of the others" (
+  sketched: Sketched,
+  week: [ShortDay; 7],
+  time_today: u8,
+) {
+  var desk = desk_of([], week)
+  desk.hours.exception = (march(12), Int(time_today))
+  id = sketched.enter_all(edit desk, week)
+  usual = make_agenda(desk, march(12), 10)
+  desk.put_first(id)
+  agenda = make_agenda(desk, march(12), 10)
+
+  spare = usual.today.available
+  first = sketched.marked.wanted(week)
+  if first is some(it) and it.minutes <= spare + later_minutes(week, it.due) {
+    others = (sketched.before + sketched.after).filter_map(sketch => sketch.wanted(week))
+    gained = it.cents + most_cents(others, spare - it.minutes, week)
+    expect agenda.tasks.sum(task => task.gain.units) == gained
+    expect agenda.tasks[1..] == agenda.tasks[1..].sorted_by(task => (task.deadline, -task.gain))
+
+    sittings = ([agenda.today] + agenda.coming).flat_map(day => day.sittings)
+    own = sittings.count(sitting => sitting.task.id == id)
+    expect sittings[..own].all(sitting => sitting.task.id == id)
+    expect sittings[..own].sum(sitting => sitting.minutes) == it.minutes
+  } else {
+    expect agenda.today == usual.today and agenda.coming == usual.coming
+    expect agenda.left_out.map(left => left.id) == usual.left_out.map(left => left.id)
+    expect not agenda.left_out.has(LeftOut { id, obstacle: :not_worth_it })
+  }
+}
+
 // Works through a sitting in the order that its card lists, and records it.
 fn follow(edit desk: Desk, sitting: Sitting, today: Date) {
   id = sitting.task.id
@@ -231,13 +270,8 @@ fn follow(edit desk: Desk, sitting: Sitting, today: Date) {
   desk.change(id, :enter_writing_minutes(dispute.writing_progress().done + minutes), today)
 }
 
-test "if each day's plan is followed and recorded, the rest of it still fits the next day" (
-  sketches: Sketches,
-  week: [ShortDay; 7],
-) {
-  var desk = desk_of([], week)
-  for sketch in sketches { enter(edit desk, sketch, week) }
-  promised = make_plan(desk, march(12)).tasks.sum(task => task.gain)
+// Follows each day's plan, and expects the rest of it to fit the next day. Returns what's gained.
+fn follow_every_plan(edit desk: Desk, week: [ShortDay; 7]) -> ledger.Usd {
   var gained: ledger.Usd = 0
   for day in 12..=22 {
     agenda = make_agenda(desk, march(day), 0)
@@ -260,6 +294,32 @@ test "if each day's plan is followed and recorded, the rest of it still fits the
     }
   }
 
+  gained
+}
+
+test "if each day's plan is followed and recorded, the rest of it still fits the next day" (
+  sketches: Sketches,
+  week: [ShortDay; 7],
+) {
+  var desk = desk_of([], week)
+  for sketch in sketches { enter(edit desk, sketch, week) }
+  promised = make_plan(desk, march(12)).tasks.sum(task => task.gain)
+
   // It can be more, since a case may come back from the merchant.
-  expect gained >= promised
+  expect follow_every_plan(edit desk, week) >= promised
+}
+
+test "the rest of the plan still fits the next day when a case has been put first" (
+  sketched: Sketched,
+  week: [ShortDay; 7],
+) {
+  var desk = desk_of([], week)
+  id = sketched.enter_all(edit desk, week)
+  desk.put_first(id)
+  promised = make_plan(desk, march(12)).tasks.sum(task => task.gain)
+  is_away = desk.turn_of(desk.disputes[id], march(12)) == :merchant
+  gained = follow_every_plan(edit desk, week)
+
+  // No time is held for a case that's away, and this one goes first when it's back.
+  expect is_away or gained >= promised
 }

@@ -5,8 +5,9 @@
 // has a limit of its own. The jobs are done in the order that they're given, which should be that
 // of their deadlines.
 
-// `limit` is how many working minutes there are from now to the job's deadline.
-pub data Job { minutes: Size, limit: Size, gain: Int }
+// `limit` is how many working minutes there are from the first job's start to this one's deadline.
+// It's negative if that deadline comes before any job can start.
+pub data Job { minutes: Size, limit: Int, gain: Int }
 
 // Returns, for each job, whether to do it.
 pub fn choose(jobs: [Job]) -> List<Bool> {

@@ -21,31 +21,95 @@ pub data Plan {
 pub fn make_plan(desk: Desk, today: Date) -> Plan {
   claim every task in result.tasks { deserves_time(task, desk, today) }
   claim result.accounts_for(desk, today)
-  claim is_in_time(result.tasks, desk, today)
+  claim is_in_time(result.tasks, 0, desk, today)
 
-  // No other choice of cases that can all be finished in time gains more, in whatever order.
-  claim every ids: List<DisputeId> {
-    is_no_better(
-      plan_everything(desk, today).tasks.filter(task => ids.has(task.id)),
-      result.tasks,
+  // Nothing comes before the case that's put first, and only its own obstacle keeps it out.
+  claim every at, task in result.tasks { task.id != desk.first or at == 0 }
+  claim if desk.first is some(id) and is_analysts_turn(desk, id, today) {
+    match obstacle_to_first(id, desk, today) {
+      none => result.tasks.first()?.id == id
+      some(obstacle) => result.left_out.has(LeftOut { id, obstacle })
+    }
+  }
+
+  // The other cases make the best use of the time that it leaves.
+  claim if result.tasks.first() is some(first) and first.id == desk.first {
+    is_best_of(
+      plan_everything(desk, today).tasks.filter(task => task.id != first.id),
+      result.tasks[1..],
+      first.work.minutes,
       desk,
       today,
     )
   }
 
-  var plan = plan_everything(desk, today)
-  spec unsorted = plan.tasks
-  sort_by_urgency(edit plan.tasks)
-  jobs = jobs_for(plan.tasks, desk, today)
-  picks = choosing.choose(jobs)
-  proof picks_carry_over(plan.tasks, jobs, picks, desk, today)
-  prove every ids: List<DisputeId> {
-    is_no_better(unsorted.filter(task => ids.has(task.id)), picked(plan.tasks, picks), desk, today)
-  } by {
-    best_picks_are_best_tasks(unsorted, plan.tasks, jobs, picks, ids, desk, today)
+  // Unless it's planned, the mark changes nothing but the reason that's given for that case.
+  claim if every task in result.tasks { task.id != desk.first } {
+    result.tasks == usual_plan(desk, today).tasks
+      and result.left_out.filter(left => left.id != desk.first)
+        == usual_plan(desk, today).left_out.filter(left => left.id != desk.first)
   }
 
-  plan.keeping(picks)
+  id = desk.first else return usual_plan(desk, today)
+  dispute = desk.disputes.get(id) else panic("the mark goes with its case")
+  if desk.turn_of(dispute, today) != :analyst { return usual_plan(desk, today) }
+  first = first_task_for(id, dispute, desk, today) catch obstacle {
+    return usual_plan(desk, today).explaining(id, obstacle)
+  }
+
+  others = plan_everything(desk, today).without(id).fitted(first.work.minutes, desk, today)
+  Plan { ..others, tasks: [first] + others.tasks }
+}
+
+// Returns the plan that there would be if no case were put first.
+fn usual_plan(desk: Desk, today: Date) -> Plan {
+  claim every task in result.tasks { deserves_time(task, desk, today) and task.gain > 0 }
+  claim result.accounts_for(desk, today)
+  claim is_in_time(result.tasks, 0, desk, today)
+  claim is_best_of(plan_everything(desk, today).tasks, result.tasks, 0, desk, today)
+
+  plan_everything(desk, today).fitted(0, desk, today)
+}
+
+// Keeps the tasks that gain most together, in the time that follows the first `taken` minutes.
+fn Plan.fitted(take self, taken: Size, desk: Desk, today: Date) -> Plan {
+  claim result.is_cut_from(old self)
+  claim is_in_time(result.tasks, taken, desk, today)
+  claim is_best_of(old @tasks, result.tasks, taken, desk, today)
+
+  spec unsorted = @tasks
+  sort_by_urgency(edit @tasks)
+  jobs = jobs_for(@tasks, taken, desk, today)
+  picks = choosing.choose(jobs)
+  proof picks_carry_over(@tasks, jobs, picks, taken, desk, today)
+  prove every ids: List<DisputeId> {
+    is_no_better(
+      unsorted.filter(task => ids.has(task.id)),
+      picked(@tasks, picks),
+      taken,
+      desk,
+      today,
+    )
+  } by {
+    best_picks_are_best_tasks(unsorted, @tasks, jobs, picks, ids, taken, desk, today)
+  }
+
+  @keeping(picks)
+}
+
+fn Plan.without(self, id: DisputeId) -> Plan {
+  Plan {
+    tasks: @tasks.filter(task => task.id != id),
+    left_out: @left_out.filter(left => left.id != id),
+  }
+}
+
+// Gives another reason for a case that's left out.
+fn Plan.explaining(self, id: DisputeId, obstacle: Obstacle) -> Plan {
+  Plan {
+    ..self,
+    left_out: @left_out.map(left => if left.id == id { LeftOut { id, obstacle } } else { left }),
+  }
 }
 
 fn sort_by_urgency(edit tasks: List<Task>) {
@@ -58,10 +122,7 @@ fn sort_by_urgency(edit tasks: List<Task>) {
 fn Plan.keeping(self, picks: [Bool]) -> Plan {
   proved require picks.size == @tasks.size
   claim result.tasks == picked(@tasks, picks)
-  claim every id: DisputeId { result.mentions(id) == @mentions(id) }
-  claim every left in result.left_out {
-    @left_out.has(left) or (left.obstacle == :no_time and any task in @tasks { task.id == left.id })
-  }
+  claim result.is_cut_from(self)
 
   var tasks = List<Task>(), left_out = @left_out
   for at, task in @tasks {
@@ -77,9 +138,19 @@ fn Plan.keeping(self, picks: [Bool]) -> Plan {
   Plan { tasks, left_out }
 }
 
-// Returns the plan that there would be if time were no limit.
+// It lists the same cases, and differs only in leaving some out for lack of time.
+spec fn Plan.is_cut_from(self, whole: Plan) -> Bool {
+  (every id: DisputeId { @mentions(id) == whole.mentions(id) })
+    and (every task in @tasks { whole.tasks.has(task) })
+    and every left in @left_out {
+      whole.left_out.has(left)
+        or (left.obstacle == :no_time and any task in whole.tasks { task.id == left.id })
+    }
+}
+
+// Returns the plan that there would be if time were no limit, and no case were put first.
 fn plan_everything(desk: Desk, today: Date) -> Plan {
-  claim every task in result.tasks { deserves_time(task, desk, today) }
+  claim every task in result.tasks { deserves_time(task, desk, today) and task.gain > 0 }
   claim result.accounts_for(desk, today)
   claim every left in result.left_out { left.obstacle != :no_time }
 
@@ -97,19 +168,21 @@ fn plan_everything(desk: Desk, today: Date) -> Plan {
   Plan { tasks, left_out }
 }
 
-fn jobs_for(tasks: [Task], desk: Desk, today: Date) -> List<Job> {
-  claim are_jobs_for(result, tasks, desk, today)
+fn jobs_for(tasks: [Task], taken: Size, desk: Desk, today: Date) -> List<Job> {
+  claim are_jobs_for(result, tasks, taken, desk, today)
 
   left_today = minutes_left(desk, today)
   tasks.map(task => Job {
     minutes: task.work.minutes,
-    limit: left_today + desk.hours.minutes_after(today, task.deadline),
+    limit: left_today + desk.hours.minutes_after(today, task.deadline) - taken,
     gain: task.gain.units,
   })
 }
 
 pub spec fn deserves_time(task: Task, desk: Desk, today: Date) -> Bool {
-  is_analysts_turn(desk, task.id, today) and task.gain > 0 and task.deadline >= today
+  is_analysts_turn(desk, task.id, today)
+    and (task.gain > 0 or task.id == desk.first)
+    and task.deadline >= today
 }
 
 // The phases are spelled out beside the turn, so that a slip in `Dispute.turn` can't hide here.
@@ -151,27 +224,50 @@ spec fn LeftOut.is_true_of(self, desk: Desk, today: Date) -> Bool {
     :past_deadline => not is_live
     :not_worth_it => not is_worth_it
     :no_evidence => not is_possible
-    :no_time => is_live and is_worth_it and is_possible
+    :no_time => is_live and (is_worth_it or @id == desk.first) and is_possible
   }
 }
 
-// Worked in this order, each task is finished by its deadline.
-pub spec fn is_in_time(tasks: [Task], desk: Desk, today: Date) -> Bool {
+// The first of the reasons that can keep a case out even when it's put first.
+spec fn obstacle_to_first(id: DisputeId, desk: Desk, today: Date) -> Obstacle? {
+  dispute = try desk.disputes.get(id)
+  reason = try desk.book.reasons.get(dispute.facts.reason)
+  deadline = dispute.deadline(reason) else return :past_deadline
+  if deadline < today { return :past_deadline }
+  work = work_for(dispute, desk.book) else return :no_evidence
+  if work.minutes > minutes_until(deadline, desk, today) { :no_time } else { none }
+}
+
+// Worked in this order, after the first `taken` minutes, each task is finished by its deadline.
+pub spec fn is_in_time(tasks: [Task], taken: Int, desk: Desk, today: Date) -> Bool {
   every at, task in tasks {
-    tasks[..at + 1].sum(it => it.work.minutes) <= minutes_until(task.deadline, desk, today)
+    taken + tasks[..at + 1].sum(it => it.work.minutes) <= minutes_until(task.deadline, desk, today)
   }
 }
 
 // However the work is ordered or split, what's due by each deadline has to fit before it.
-spec fn could_be_in_time(tasks: [Task], desk: Desk, today: Date) -> Bool {
+spec fn could_be_in_time(tasks: [Task], taken: Int, desk: Desk, today: Date) -> Bool {
   every task in tasks {
-    tasks.sum(it => if it.deadline <= task.deadline { it.work.minutes } else { 0 })
+    taken + tasks.sum(it => if it.deadline <= task.deadline { it.work.minutes } else { 0 })
       <= minutes_until(task.deadline, desk, today)
   }
 }
 
-spec fn is_no_better(other: [Task], chosen: [Task], desk: Desk, today: Date) -> Bool {
-  not could_be_in_time(other, desk, today)
+// No other choice of the candidates that can all be finished in time gains more, in whatever order.
+spec fn is_best_of(
+  candidates: [Task],
+  chosen: [Task],
+  taken: Int,
+  desk: Desk,
+  today: Date,
+) -> Bool {
+  every ids: List<DisputeId> {
+    is_no_better(candidates.filter(task => ids.has(task.id)), chosen, taken, desk, today)
+  }
+}
+
+spec fn is_no_better(other: [Task], chosen: [Task], taken: Int, desk: Desk, today: Date) -> Bool {
+  not could_be_in_time(other, taken, desk, today)
     or other.sum(task => task.gain.units) <= chosen.sum(task => task.gain.units)
 }
 
@@ -198,16 +294,34 @@ fn task_for(id: DisputeId, dispute: Dispute, desk: Desk, today: Date) -> Task {
   Task { id, deadline, gain, work: work_for(dispute, desk.book) else fail Obstacle.no_evidence }
 }
 
+// The case that's put first is planned whatever it gains, and has all the time to itself.
+fn first_task_for(id: DisputeId, dispute: Dispute, desk: Desk, today: Date) -> Task {
+  proved require desk.disputes.get(id) is some(found) and identical(found, dispute)
+  claim succeeds == (obstacle_to_first(id, desk, today) is none)
+  claim if succeeds { result.id == id and result.is_true_of(desk) }
+  claim if fails obstacle { obstacle_to_first(id, desk, today) == obstacle }
+
+  reason = desk.reason_for(dispute)
+  deadline = dispute.deadline(reason) else fail Obstacle.past_deadline
+  if deadline < today { fail Obstacle.past_deadline }
+  work = work_for(dispute, desk.book) else fail Obstacle.no_evidence
+  if work.minutes > minutes_left(desk, today) + desk.hours.minutes_after(today, deadline) {
+    fail Obstacle.no_time
+  }
+
+  Task { id, deadline, gain: stakes_of(dispute, reason).gain(), work }
+}
+
 pub fn minutes_left(desk: Desk, today: Date) -> Size {
   max(0, desk.hours.minutes_on(today) - minutes_spent(desk, today))
 }
 
 // The rest of this file carries what's proved of `choose` over to the plan.
 
-spec fn are_jobs_for(jobs: [Job], tasks: [Task], desk: Desk, today: Date) -> Bool {
+spec fn are_jobs_for(jobs: [Job], tasks: [Task], taken: Int, desk: Desk, today: Date) -> Bool {
   jobs.size == tasks.size and every at, task in tasks {
     jobs[at].minutes == task.work.minutes
-      and jobs[at].limit == minutes_until(task.deadline, desk, today)
+      and jobs[at].limit == minutes_until(task.deadline, desk, today) - taken
       and jobs[at].gain == task.gain.units
   }
 }
@@ -231,14 +345,21 @@ spec fn picked(tasks: [Task], picks: [Bool]) -> [Task] {
   }
 }
 
-proof fn picks_carry_over(tasks: [Task], jobs: [Job], picks: [Bool], desk: Desk, today: Date) {
-  require picks.size <= tasks.size and are_jobs_for(jobs, tasks, desk, today)
+proof fn picks_carry_over(
+  tasks: [Task],
+  jobs: [Job],
+  picks: [Bool],
+  taken: Int,
+  desk: Desk,
+  today: Date,
+) {
+  require picks.size <= tasks.size and are_jobs_for(jobs, tasks, taken, desk, today)
   claim picked(tasks, picks).sum(task => task.work.minutes) == choosing.minutes_of(jobs, picks)
   claim picked(tasks, picks).sum(task => task.gain.units) == choosing.gain_of(jobs, picks)
-  claim if choosing.is_on_time(jobs, picks) { is_in_time(picked(tasks, picks), desk, today) }
+  claim if choosing.is_on_time(jobs, picks) { is_in_time(picked(tasks, picks), taken, desk, today) }
 
   if not picks.is_empty() {
-    picks_carry_over(tasks, jobs, picks[..picks.size - 1], desk, today)
+    picks_carry_over(tasks, jobs, picks[..picks.size - 1], taken, desk, today)
   }
 }
 
@@ -248,16 +369,17 @@ proof fn deadline_order_will_do(
   jobs: [Job],
   picks: [Bool],
   ids: [DisputeId],
+  taken: Int,
   desk: Desk,
   today: Date,
 ) {
   require picks.size <= tasks.size
-    and are_jobs_for(jobs, tasks, desk, today)
+    and are_jobs_for(jobs, tasks, taken, desk, today)
     and is_by_deadline(tasks)
   require every at, is_picked in picks { is_picked == ids.has(tasks[at].id) }
   require every task in tasks {
     if ids.has(task.id) {
-      minutes_due(tasks, ids, task.deadline) <= minutes_until(task.deadline, desk, today)
+      taken + minutes_due(tasks, ids, task.deadline) <= minutes_until(task.deadline, desk, today)
     }
   }
 
@@ -269,7 +391,7 @@ proof fn deadline_order_will_do(
 
   if picks.is_empty() { return }
   last = picks.size - 1
-  deadline_order_will_do(tasks, jobs, picks[..last], ids, desk, today)
+  deadline_order_will_do(tasks, jobs, picks[..last], ids, taken, desk, today)
   prove choosing.minutes_of(jobs, picks)
     == minutes_due(tasks[..picks.size], ids, tasks[last].deadline)
   prove choosing.minutes_of(jobs, picks) <= minutes_due(tasks, ids, tasks[last].deadline)
@@ -289,24 +411,31 @@ proof fn best_picks_are_best_tasks(
   jobs: [Job],
   picks: [Bool],
   ids: List<DisputeId>,
+  taken: Int,
   desk: Desk,
   today: Date,
 ) {
   require is_permutation(tasks, unsorted) and is_by_deadline(tasks)
-  require picks.size == tasks.size and are_jobs_for(jobs, tasks, desk, today)
+  require picks.size == tasks.size and are_jobs_for(jobs, tasks, taken, desk, today)
   require every other: List<Bool> {
     if other.size == jobs.size and choosing.is_on_time(jobs, other) {
       choosing.gain_of(jobs, other) <= choosing.gain_of(jobs, picks)
     }
   }
 
-  claim is_no_better(unsorted.filter(task => ids.has(task.id)), picked(tasks, picks), desk, today)
+  claim is_no_better(
+    unsorted.filter(task => ids.has(task.id)),
+    picked(tasks, picks),
+    taken,
+    desk,
+    today,
+  )
 
   other = unsorted.filter(task => ids.has(task.id))
-  if not could_be_in_time(other, desk, today) { return }
+  if not could_be_in_time(other, taken, desk, today) { return }
   prove every task in tasks {
     if ids.has(task.id) {
-      minutes_due(tasks, ids, task.deadline) <= minutes_until(task.deadline, desk, today)
+      taken + minutes_due(tasks, ids, task.deadline) <= minutes_until(task.deadline, desk, today)
     }
   } by {
     prove other.has(task)
@@ -316,8 +445,8 @@ proof fn best_picks_are_best_tasks(
   }
 
   other_picks = tasks.map(task => ids.has(task.id))
-  deadline_order_will_do(tasks, jobs, other_picks, ids, desk, today)
-  picks_carry_over(tasks, jobs, picks, desk, today)
+  deadline_order_will_do(tasks, jobs, other_picks, ids, taken, desk, today)
+  picks_carry_over(tasks, jobs, picks, taken, desk, today)
   prove choosing.gain_of(jobs, other_picks) <= choosing.gain_of(jobs, picks)
   prove other.sum(task => task.gain.units)
     == unsorted.sum(task => if ids.has(task.id) { task.gain.units } else { 0 })

@@ -78,3 +78,52 @@ test "a case is back from the merchant on Friday, if that has become its last wo
 
   expect planned(desk) == [1001]
 }
+
+test "the case that's put first leads, and the others are chosen for the time that's left" {
+  var desk = desk_of([(900.00, 15), (100.00, 12), (200.00, 16), (40.00, 22)])
+  expect planned(desk) == [1002, 1001, 1003, 1004]
+  desk.put_first(1004)
+  expect planned(desk) == [1004, 1001, 1003] and obstacles(desk) == [(1002, :no_time)]
+}
+
+test "the case that's put first is planned even for nothing, or for a loss" {
+  var desk = desk_of([(900.00, 15), (each(30.00, 20.00), 20)])
+  desk.put_first(1002)
+  expect planned(desk) == [1002, 1001] and obstacles(desk).is_empty()
+}
+
+test "a case that's due before the first one is finished is left out" {
+  var desk = desk_of([(900.00, 12), (100.00, 20)])
+  desk.change(1002, :mark(tracking, :unavailable), march(12))
+  desk.put_first(1002)
+  expect planned(desk) == [1002] and obstacles(desk) == [(1001, :no_time)]
+}
+
+test "a case that's put first is left out for the first reason that fits, and never for its fee" {
+  (due, has_receipt, obstacle) = each(
+    (11, false, Obstacle.past_deadline),
+    (14, false, Obstacle.no_evidence),
+    (14, true, Obstacle.no_time),
+  )
+  var desk = desk_of([(20.00, due), (900.00, 15)])
+  desk.hours.exception = (march(12), 59)
+  if not has_receipt { desk.change(1001, :mark(receipt, :unavailable), march(12)) }
+  desk.put_first(1001)
+  expect planned(desk) == [1002] and obstacles(desk) == [(1001, obstacle)]
+}
+
+test "a case that's put first gets no time while it's with others, and leads when it's back" {
+  var desk = desk_of([(900.00, 16), (100.00, 20)])
+  desk.put_first(1002)
+  desk.change(1002, :record(:ask_merchant(march(15)), march(12)), march(12))
+  expect planned(desk) == [1001] and obstacles(desk).is_empty()
+  for kind in [receipt, tracking] {
+    desk.change(1002, :mark(kind, :in_hand(march(12))), march(12))
+  }
+
+  expect planned(desk) == [1002, 1001]
+  desk.change(1002, :record(:answer, march(12)), march(12))
+  expect planned(desk) == [1001] and obstacles(desk).is_empty()
+  desk.change(1002, :record(:escalate, march(12)), march(12))
+  expect planned(desk) == [1002, 1001]
+}
