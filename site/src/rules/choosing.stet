@@ -54,11 +54,15 @@ fn best_gains(jobs: [Job], horizon: Size) -> List<List<Int>> {
   rows
 }
 
+// This is most of a large plan's time, and changing a copy is far quicker than `List.filled_by`.
 fn next_row(row: [Int], job: Job) -> List<Int> {
-  List.filled_by(row.size, time => {
+  var next: List<Int> = row
+  for time in 0..row.size {
     start = min(time, job.limit) - job.minutes
-    if start < 0 { row[time] } else { max(row[time], row[start] + job.gain) }
-  })
+    if start >= 0 { next[time] = max(row[time], row[start] + job.gain) }
+  }
+
+  next
 }
 
 // A job is picked if its row gains more than the one before it.
