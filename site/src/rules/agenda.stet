@@ -3,6 +3,7 @@ import time { Date }
 import ./desk { Desk }
 import ./dispute { DisputeId }
 import ./hours
+import ./ledger { Usd }
 import ./plan { LeftOut, Task, make_plan, minutes_left, minutes_until }
 
 // One day's share of a task.
@@ -21,7 +22,13 @@ spec fn Day.minutes_for(self, id: DisputeId) -> Int {
   @sittings.sum(sitting => if sitting.task.id == id { sitting.minutes } else { 0 })
 }
 
-pub data Agenda { today: Day, coming: List<Day>, tasks: List<Task>, left_out: List<LeftOut> }
+pub data Agenda {
+  today: Day,
+  coming: List<Day>,
+  tasks: List<Task>,
+  left_out: List<LeftOut>,
+  cost_of_first: Usd,
+}
 
 pub fn make_agenda(desk: Desk, today: Date, days_ahead: Size) -> Agenda {
   claim every sitting in result.today.sittings { plan.deserves_time(sitting.task, desk, today) }
@@ -33,6 +40,7 @@ pub fn make_agenda(desk: Desk, today: Date, days_ahead: Size) -> Agenda {
   claim every day in result.coming { day.planned() <= desk.hours.minutes_on(day.date) }
   claim result.tasks == make_plan(desk, today).tasks
   claim result.left_out == make_plan(desk, today).left_out
+  claim result.cost_of_first == make_plan(desk, today).cost_of_first(desk, today)
   claim result.today.date == today
   claim every at, day in result.coming { today.plus_days(at + 1) == day.date }
   claim result.coming.size == days_ahead or today.plus_days(days_ahead) is none
@@ -79,7 +87,8 @@ pub fn make_agenda(desk: Desk, today: Date, days_ahead: Size) -> Agenda {
     proof one_more_day(proposal.tasks, first, earlier, coming[passed])
   }
 
-  Agenda { today: first, coming, tasks: proposal.tasks, left_out: proposal.left_out }
+  cost_of_first = proposal.cost_of_first(desk, today)
+  Agenda { today: first, coming, tasks: proposal.tasks, left_out: proposal.left_out, cost_of_first }
 }
 
 // The tasks are laid end to end, and the day takes the stretch that follows the first `worked`

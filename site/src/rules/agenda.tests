@@ -237,6 +237,8 @@ test "with a case put first, the agenda is that case and then the model's best o
     others = (sketched.before + sketched.after).filter_map(sketch => sketch.wanted(week))
     gained = it.cents + most_cents(others, spare - it.minutes, week)
     expect agenda.tasks.sum(task => task.gain.units) == gained
+    expect agenda.cost_of_first.units == most_cents(others + [it], spare, week) - gained
+    expect agenda.cost_of_first >= 0
     expect agenda.tasks[1..] == agenda.tasks[1..].sorted_by(task => (task.deadline, -task.gain))
 
     sittings = ([agenda.today] + agenda.coming).flat_map(day => day.sittings)
@@ -245,6 +247,7 @@ test "with a case put first, the agenda is that case and then the model's best o
     expect sittings[..own].sum(sitting => sitting.minutes) == it.minutes
   } else {
     expect agenda.today == usual.today and agenda.coming == usual.coming
+    expect agenda.cost_of_first == 0
     expect agenda.left_out.map(left => left.id) == usual.left_out.map(left => left.id)
     expect not agenda.left_out.has(LeftOut { id, obstacle: :not_worth_it })
   }

@@ -61,6 +61,20 @@ pub fn make_plan(desk: Desk, today: Date) -> Plan {
   Plan { ..others, tasks: [first] + others.tasks }
 }
 
+// Returns how much more the whole plan would gain if no case were put first.
+pub fn Plan.cost_of_first(self, desk: Desk, today: Date) -> Usd {
+  proved require self == make_plan(desk, today)
+  claim result.units
+    == usual_plan(desk, today).tasks.sum(task => task.gain.units)
+      - @tasks.sum(task => task.gain.units)
+
+  // This saves planning twice.
+  if @tasks.all(task => task.id != desk.first) { return 0 }
+  usual_plan(desk, today).gain() - @gain()
+}
+
+fn Plan.gain(self) -> Usd { @tasks.sum(task => task.gain) }
+
 // Returns the plan that there would be if no case were put first.
 fn usual_plan(desk: Desk, today: Date) -> Plan {
   claim every task in result.tasks { deserves_time(task, desk, today) and task.gain > 0 }
