@@ -7,7 +7,14 @@ import ./rulebook { Reason }
 import ./standing { Stage }
 
 // A dispute, with what the rulebook and today's date make of it.
-pub data Case { key id: DisputeId, dispute: Dispute, reason: Reason, turn: Turn, deadline: Date? }
+pub data Case {
+  key id: DisputeId,
+  dispute: Dispute,
+  reason: Reason,
+  turn: Turn,
+  deadline: Date?,
+  is_first: Bool,  // A closed case doesn't show its mark.
+}
 
 // The nearest deadline comes first. Closed cases come last, from the latest back.
 pub fn list_cases(desk: Desk, today: Date) -> List<Case> {
@@ -19,6 +26,7 @@ pub fn list_cases(desk: Desk, today: Date) -> List<Case> {
       reason,
       turn: desk.turn_of(dispute, today),
       deadline: dispute.deadline(reason),
+      is_first: id == desk.first and dispute.is_open(),
     }
   })
 

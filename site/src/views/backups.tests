@@ -1,6 +1,6 @@
 import test_tabs { BrowserTab, css, open_tab, role }
 import ../rules/helpers { first_backup }
-import ./scenes { add_dispute, busy_desk, open_desk }
+import ./scenes { add_dispute, busy_desk, marked, open_desk, put_first, todays_plan }
 
 with test_tabs
 
@@ -141,4 +141,27 @@ test "a saved desk that can't be read can be downloaded, before and after it's s
   if each(false, true) { tab.reload() }
   tab.click("Download the unreadable desk")
   expect tab.downloads().map(file => file.text()) == [damaged]
+}
+
+test "a backup has the mark, and restoring one that has none clears it" {
+  set_time_limit(120s)
+  office = open_desk(busy_desk())
+  put_first(office, "Rugs")
+  for button in ["Rules", "Download a backup"] { office.click(button) }
+  home = open_tab("/rules", browser: "home")
+  choose_backup(home, office.downloads()[0].text())
+  for button in ["Restore", "Today"] { home.click(button) }
+  expect marked(home) == ["Rugs"] and todays_plan(home) == ["Rugs, 1 h", "Cafe, 1 h"]
+  home.click("Rules")
+  choose_backup(home, first_backup.utf8_lossy())
+  for button in ["Restore", "Today"] { home.click(button) }
+  expect marked(home).is_empty()
+}
+
+test "a sample that's been put first still goes with the samples" {
+  tab = open_tab("/board")
+  put_first(tab, "Quillpad")
+  expect marked(tab) == ["Quillpad"]
+  tab.click("Remove the samples")
+  expect tab.count(css(".case-link")) == 0 and saved_desk(tab) is some(desk) and desk.first is none
 }

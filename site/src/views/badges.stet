@@ -1,4 +1,5 @@
 // The small labels that go with a case wherever it's shown.
+import icons { Icon }
 import time
 import ../rules/dispute { Turn }
 import ../rules/overview { Case }
@@ -26,6 +27,13 @@ pub view DeadlineBadge(case: Case) {
   } else {
     <span class="badge deadline">"Expected by {short_date(deadline)}"</span>
   }
+}
+
+pub view FirstBadge(case: Case) {
+  if not case.is_first { return }
+  <span class="badge hue-1 first" data-tip="You put this case first">
+    <Icon name={icons.pin}/>"First"
+  </span>
 }
 
 pub view TurnLabel(turn: Turn) {

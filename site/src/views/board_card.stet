@@ -4,7 +4,7 @@ import ../rules/ledger { Part }
 import ../rules/overview { Case }
 import ../rules/weighing { work_for }
 import ../store
-import ./badges { CaseLink, DeadlineBadge, TurnLabel }
+import ./badges { CaseLink, DeadlineBadge, FirstBadge, TurnLabel }
 import ./money_bar { MoneyBar }
 import ./opened
 import ./words { money }
@@ -29,6 +29,7 @@ pub view BoardCard(case: Case) {
       if case.dispute.standing.phase.is_ours { <WhatsMissing case={case}/> }
       <TurnLabel turn={case.turn}/>
       <div class="row">
+        <FirstBadge case={case}/>
         <DeadlineBadge case={case}/>
         if store.agenda.today.sittings.any(sitting => sitting.task.id == case.id) {
           <span class="badge primary planned">"In today's plan"</span>

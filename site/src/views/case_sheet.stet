@@ -4,7 +4,7 @@ import widgets/dialog
 import ../rules/overview { Case }
 import ../rules/standing { Stage }
 import ../store
-import ./badges { DeadlineBadge, TurnLabel }
+import ./badges { DeadlineBadge, FirstBadge, TurnLabel }
 import ./case_history { CaseHistory }
 import ./checklist { Checklist, OtherTicks }
 import ./dispute_form { DisputeForm }
@@ -62,6 +62,7 @@ view Heading(case: Case) {
         <h2>{facts.merchant}</h2>
         <p>{with_reference("#{case.id} · {facts.shopper} · {case.reason.name}", facts)}</p>
       </hgroup>
+      if case.dispute.is_open() { <PutFirstButton case={case}/> }
       <EditButtons case={case}/>
       <button class="ghost icon" aria-label="Close" autofocus on.click={opened.close()}>
         <Icon name={icons.x}/>
@@ -76,12 +77,31 @@ view Heading(case: Case) {
         }
       </ol>
       <TurnLabel turn={case.turn}/>
+      <FirstBadge case={case}/>
       <DeadlineBadge case={case}/>
       if case.dispute.standing.phase.is_ours and case.deadline is some(deadline) {
         <small class="muted">"The last day is {short_date(deadline)}"</small>
       }
     </div>
   </div>
+}
+
+view PutFirstButton(case: Case) {
+  live label = if case.is_first { "Stop putting first" } else { "Put first" }
+
+  fn toggle() {
+    id = case.id
+    if case.is_first {
+      store.change(desk => desk.clear_first())
+    } else {
+      store.change(desk => desk.put_first(id))
+    }
+  }
+
+  <button class="ghost" aria-label={@label} on.click={toggle()}>
+    <Icon name={if case.is_first { icons.pin_off } else { icons.pin }}/>
+    <span class="wide-only">{@label}</span>
+  </button>
 }
 
 view EditButtons(case: Case) {

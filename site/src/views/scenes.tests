@@ -77,6 +77,14 @@ pub fn todays_plan(tab: BrowserTab) -> List<Text> {
   List.filled_by(merchants.size, at => "{merchants[at]}, {times[at]}")
 }
 
+pub fn put_first(tab: BrowserTab, merchant: Str) {
+  tab.click(css(".case-link", text: merchant))
+  for button in ["Put first", "Close"] { tab.click(button) }
+}
+
+// The cases that show the mark, on Today or on the board.
+pub fn marked(tab: BrowserTab) -> List<Text> { tab.texts(css("main li:has(.first) .case-link")) }
+
 pub fn enter_minutes(tab: BrowserTab, work: Str, typed: Str) {
   tab.type("Minutes done on {work}", typed)
   tab.press("enter")

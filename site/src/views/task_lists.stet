@@ -5,14 +5,17 @@ import ../rules/overview { Case }
 import ../rules/plan { Obstacle }
 import ../rules/weighing { stakes_of }
 import ../store
-import ./badges { CaseLink, DeadlineBadge }
+import ./badges { CaseLink, DeadlineBadge, FirstBadge }
 import ./words { money, time_span }
 
 pub view TodaysTasks() {
+  starts_with_mark = store.agenda.tasks.any(task => task.id == store.desk.first)
+  cases = if starts_with_mark { "The case that you put first, and then those" } else { "The cases" }
+
   <section class="stack" id="tasks">
     <hgroup>
       <h2>"In this order"</h2>
-      <p>"The cases that gain most together within your hours, with the nearest deadline first."</p>
+      <p>"{cases} that gain most together within your hours, with the nearest deadline first."</p>
     </hgroup>
     if store.agenda.today.sittings.is_empty() {
       <p class="panel muted">{why_nothing_is_planned()}</p>
@@ -48,6 +51,7 @@ view TaskCard(sitting: Sitting, case: Case) {
     <div class="what">
       <div class="row">
         <CaseLink case={case}/>
+        <FirstBadge case={case}/>
         <DeadlineBadge case={case}/>
         if is_escalated { <span class="badge hue-2">"Escalated"</span> }
       </div>
@@ -95,6 +99,7 @@ pub view LaterTasks() {
             <CaseLink case={case}/>
             <small>"+{money(task.gain)} for {time_span(task.work.minutes)}"</small>
           </div>
+          <FirstBadge case={case}/>
           <DeadlineBadge case={case}/>
         </li>
       }
@@ -118,6 +123,7 @@ pub view LeftOutCases() {
               "{money(case.dispute.standing.ledger.open)} · {explain(left_out.obstacle)}"
             </small>
           </div>
+          <FirstBadge case={case}/>
           <DeadlineBadge case={case}/>
         </li>
       }

@@ -5,7 +5,7 @@ import ../rules/hours { DayMinutes }
 import ../rules/overview { totals_of }
 import ../rules/weighing { minutes_spent }
 import ../store
-import ./badges { CaseLink, DeadlineBadge }
+import ./badges { CaseLink, DeadlineBadge, FirstBadge }
 import ./day_bar { DayBar }
 import ./frame { Frame }
 import ./hours_stepper { HoursStepper }
@@ -126,6 +126,7 @@ view Waiting() {
             <CaseLink case={case}/>
             <small>"{money(case.dispute.standing.ledger.open)} · {case.turn.label}"</small>
           </div>
+          <FirstBadge case={case}/>
           <DeadlineBadge case={case}/>
         </li>
       }
