@@ -18,7 +18,7 @@ pub fn add_case(
   desk.add(Facts { ..facts_of(amount, days_ago(age)), merchant }, odds, 0, march(1))
 }
 
-fn answer(edit desk: Desk, id: DisputeId, day: Date) {
+pub fn answer(edit desk: Desk, id: DisputeId, day: Date) {
   for kind in [receipt, tracking] { desk.change(id, :mark(kind, :in_hand(day)), day) }
   desk.change(id, :record(:answer, day), day)
 }

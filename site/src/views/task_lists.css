@@ -27,6 +27,7 @@ ol { counter-reset: task; --gap: 0.6rem }
 }
 
 .part-only { margin-top: 0.35rem }
+.alert { max-width: none }
 
 .worth { display: grid; align-content: space-between; justify-items: end }
 .worth strong { font-size: 1.15rem }

@@ -6,7 +6,7 @@ import ../rules/plan { Obstacle }
 import ../rules/weighing { stakes_of }
 import ../store
 import ./badges { CaseLink, DeadlineBadge, FirstBadge }
-import ./words { money, time_span }
+import ./words { gain_or_loss, money, time_span }
 
 pub view TodaysTasks() {
   starts_with_mark = store.agenda.tasks.any(task => task.id == store.desk.first)
@@ -17,6 +17,7 @@ pub view TodaysTasks() {
       <h2>"In this order"</h2>
       <p>"{cases} that gain most together within your hours, with the nearest deadline first."</p>
     </hgroup>
+    <CostOfFirst/>
     if store.agenda.today.sittings.is_empty() {
       <p class="panel muted">{why_nothing_is_planned()}</p>
     } else {
@@ -28,6 +29,16 @@ pub view TodaysTasks() {
       </ol>
     }
   </section>
+}
+
+view CostOfFirst() {
+  cost = store.agenda.cost_of_first
+  case = store.cases.first_where(it => it.is_first) else return
+
+  if cost == 0 { return }
+  <p class="alert warning" id="cost">
+    "Putting {case.dispute.facts.merchant} first costs {money(cost)} of expected gain, over all days."
+  </p>
 }
 
 fn why_nothing_is_planned() -> Str {
@@ -44,6 +55,7 @@ fn why_nothing_is_planned() -> Str {
 
 view TaskCard(sitting: Sitting, case: Case) {
   dispute = case.dispute
+  gain = sitting.task.gain
   fee = stakes_of(dispute, case.reason).fee
   is_escalated = dispute.standing.phase == :escalated
 
@@ -73,7 +85,7 @@ view TaskCard(sitting: Sitting, case: Case) {
       }
     </div>
     <div class="worth figure">
-      <strong class="success">"+{money(sitting.task.gain)}"</strong>
+      <strong class.success={gain > 0} class.danger={gain < 0}>{gain_or_loss(gain)}</strong>
       <small class="muted">
         "{money(dispute.standing.ledger.open)} × {dispute.odds}% − {money(fee)}"
       </small>
@@ -97,7 +109,7 @@ pub view LaterTasks() {
         <li>
           <div>
             <CaseLink case={case}/>
-            <small>"+{money(task.gain)} for {time_span(task.work.minutes)}"</small>
+            <small>"{gain_or_loss(task.gain)} for {time_span(task.work.minutes)}"</small>
           </div>
           <FirstBadge case={case}/>
           <DeadlineBadge case={case}/>

@@ -1,7 +1,9 @@
-import test_tabs { BrowserTab, css }
+import test_tabs { BrowserTab, css, role, wait }
 import ../rules/desk { Desk }
+import ../rules/helpers { days_ago, march }
+import ../rules/hours { DayMinutes }
 import ./scenes {
-  add_case, add_dispute, busy_desk, empty_desk, marked, open_desk, put_first, time_left,
+  add_case, add_dispute, answer, busy_desk, empty_desk, marked, open_desk, put_first, time_left,
   todays_plan,
 }
 
@@ -18,7 +20,29 @@ fn four_cases() -> Desk {
   desk
 }
 
+fn open_with_time(minutes: DayMinutes) -> BrowserTab {
+  var desk = four_cases()
+  desk.hours.exception = (march(1), minutes)
+  open_desk(desk)
+}
+
 fn coming_days(tab: BrowserTab) -> List<Text> { tab.texts(css(".week .cases")) }
+
+fn expected_gain(tab: BrowserTab) -> Text { tab.texts(css(".figures .big"))[1] }
+
+fn shows_a_cost(tab: BrowserTab) -> Bool { tab.is_visible(css("#cost")) }
+
+fn left_out(tab: BrowserTab) -> List<(Text, Obstacle?)> {
+  reasons = tab.texts(css("#left-out small"))
+  merchants = tab.texts(css("#left-out .case-link"))
+  List.filled_by(
+    merchants.size,
+    at => (
+      merchants[at],
+      Obstacle.all.first_where(obstacle => reasons[at].ends_with(explain(obstacle))),
+    ),
+  )
+}
 
 test "a case that's put first starts the plan, until the mark is cleared" {
   set_time_limit(120s)
@@ -26,7 +50,7 @@ test "a case that's put first starts the plan, until the mark is cleared" {
   put_first(tab, "Rugs")
   if each(false, true) { tab.reload() }
   expect todays_plan(tab) == ["Rugs, 1 h", "Cafe, 1 h"] and coming_days(tab) == ["Bikes, 1 h"]
-  expect marked(tab) == ["Rugs"] and time_left(tab) == "2 h"
+  expect marked(tab) == ["Rugs"] and time_left(tab) == "2 h" and not shows_a_cost(tab)
   expect tab.has_text(css("#tasks hgroup"), "The case that you put first, and then those that gain")
 
   tab.click("Board")
@@ -40,6 +64,79 @@ test "a case that's put first starts the plan, until the mark is cleared" {
   expect tab.has_text(css("#tasks hgroup"), "The cases that gain most")
   tab.click("Undo the last change")
   expect marked(tab) == ["Rugs"]
+}
+
+test "the mark costs the gain of a case that it pushes out" {
+  tab = open_desk(four_cases())
+  put_first(tab, "Rugs")
+  tab.click("Time today: less")
+  expect todays_plan(tab) == ["Rugs, 1 h", "Bikes, 30 min of 1 h"]
+  expect left_out(tab) == [("Gym", :not_worth_it), ("Cafe", :no_time)]
+  expect shows_a_cost(tab)
+  expect tab.texts(css("#cost"))
+    == ["Putting Rugs first costs $65.00 of expected gain, over all days."]
+}
+
+test "a case that's put first at a loss counts in the totals, and one Undo moves the mark back" {
+  tab = open_desk(four_cases())
+  for merchant in ["Rugs", "Gym"] { put_first(tab, merchant) }
+  expect marked(tab) == ["Gym"] and todays_plan(tab) == ["Gym, 1 h", "Cafe, 1 h"]
+  expect tab.texts(css(".worth strong")) == ["$5.00 loss", "+$65.00"]
+  expect tab.texts(css(".worth .danger")) == ["$5.00 loss"] and expected_gain(tab) == "$60.00"
+  expect coming_days(tab) == ["Bikes, 1 h · Rugs, 1 h"]
+  expect tab.has_text(css("#cost"), "Gym first costs $5.00 ")
+  tab.click("Undo the last change")
+  expect marked(tab) == ["Rugs"] and left_out(tab) == [("Gym", :not_worth_it)]
+}
+
+test "a loss shows as one when it's all of today's gain, and when today has no time" {
+  tab = open_with_time(60)
+  put_first(tab, "Gym")
+  expect expected_gain(tab) == "-$5.00" and tab.has_text(css("#cost"), "costs $70.00 ")
+  for _ in 0..2 { tab.click("Time today: less") }
+  expect marked(tab) == ["Gym"] and tab.texts(css("#later small"))[0] == "$5.00 loss for 1 h"
+  expect coming_days(tab) == ["Gym, 1 h · Bikes, 1 h", "Rugs, 1 h"]
+}
+
+test "the case that's put first is finished the next day, before any other is begun" {
+  tab = open_with_time(30)
+  put_first(tab, "Rugs")
+  expect todays_plan(tab) == ["Rugs, 30 min of 1 h"] and not shows_a_cost(tab)
+  expect left_out(tab).has(("Cafe", :no_time))
+  tab.click("Rugs")
+  for kind in ["Receipt", "Tracking"] { tab.click(role(:checkbox, kind)) }
+  wait(16h)
+  expect todays_plan(tab) == ["Rugs, 30 min", "Bikes, 1 h"]
+}
+
+test "a case that can't be done in time keeps the mark, and changes nothing" {
+  tab = open_with_time(30)
+  put_first(tab, "Cafe")
+  expect marked(tab) == ["Cafe"] and left_out(tab).has(("Cafe", :no_time))
+  expect todays_plan(tab) == ["Bikes, 30 min of 1 h"] and not shows_a_cost(tab)
+  wait(16h)
+  expect marked(tab) == ["Cafe"] and left_out(tab).has(("Cafe", :past_deadline))
+  expect todays_plan(tab) == ["Bikes, 1 h", "Rugs, 1 h"]
+}
+
+test "a case that's put first is left out for its evidence, and not for its fee" {
+  tab = open_desk(four_cases())
+  put_first(tab, "Gym")
+  tab.click(css(".case-link", text: "Gym"))
+  tab.click("Can't get Receipt")
+  expect left_out(tab) == [("Gym", :no_evidence)] and not shows_a_cost(tab)
+  expect todays_plan(tab) == ["Cafe, 1 h", "Bikes, 1 h"]
+}
+
+test "a reply can be put first" {
+  var desk = four_cases()
+  hotel = add_case(edit desk, "Hotel", 700.00, 70, 20)
+  answer(edit desk, hotel, days_ago(14))
+  desk.change(hotel, :record(:escalate, days_ago(1)), march(1))
+  tab = open_desk(desk)
+  put_first(tab, "Hotel")
+  expect todays_plan(tab) == ["Hotel, 30 min", "Cafe, 1 h", "Bikes, 30 min of 1 h"]
+  expect tab.texts(css(".worth strong"))[0] == "+$430.00" and not shows_a_cost(tab)
 }
 
 test "a closed case hides its mark until that's taken back, and a deleted one loses it" {

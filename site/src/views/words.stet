@@ -7,6 +7,10 @@ import ../rules/standing { Step }
 
 pub fn money(amount: Usd) -> Text { locale.money(amount, "USD") }
 
+pub fn gain_or_loss(gain: Usd) -> Text {
+  if gain < 0 { "{money(-gain)} loss" } else { "+{money(gain)}" }
+}
+
 pub fn short_date(day: Date) -> Text { locale.date(day, :month_and_day) }
 
 pub fn time_span(minutes: Int) -> Text {
