@@ -22,6 +22,11 @@ spec fn Day.minutes_for(self, id: DisputeId) -> Int {
   @sittings.sum(sitting => if sitting.task.id == id { sitting.minutes } else { 0 })
 }
 
+spec fn Day.gives_way_to(self, task: Task, needed: Int) -> Bool {
+  @minutes_for(task.id) == min(needed, @available)
+    and every at, sitting in @sittings { sitting.task.id != task.id or at == 0 }
+}
+
 pub data Agenda {
   today: Day,
   coming: List<Day>,
@@ -40,7 +45,9 @@ pub fn make_agenda(desk: Desk, today: Date, days_ahead: Size) -> Agenda {
   claim every day in result.coming { day.planned() <= desk.hours.minutes_on(day.date) }
   claim result.tasks == make_plan(desk, today).tasks
   claim result.left_out == make_plan(desk, today).left_out
-  claim result.cost_of_first == make_plan(desk, today).cost_of_first(desk, today)
+  claim result.cost_of_first.units
+    == plan.usual_plan(desk, today).tasks.sum(task => task.gain.units)
+      - result.tasks.sum(task => task.gain.units)
   claim result.today.date == today
   claim every at, day in result.coming { today.plus_days(at + 1) == day.date }
   claim result.coming.size == days_ahead or today.plus_days(days_ahead) is none
@@ -54,6 +61,11 @@ pub fn make_agenda(desk: Desk, today: Date, days_ahead: Size) -> Agenda {
   }
 
   claim meets_deadlines(result.tasks, result.today, result.coming)
+
+  // The case that's put first has every minute until it's done, and heads each day that it's in.
+  claim every task in result.tasks {
+    if task.id == desk.first { goes_first(task, result.today, result.coming) }
+  }
 
   proposal = make_plan(desk, today)
   proof listed_once(proposal.tasks)
@@ -70,6 +82,7 @@ pub fn make_agenda(desk: Desk, today: Date, days_ahead: Size) -> Agenda {
 
     // Each day so far has finished whatever was due by then.
     invariant meets_deadlines(proposal.tasks, first, coming)
+    invariant if proposal.tasks.first() is some(task) { goes_first(task, first, coming) }
 
     date = today.plus_days(passed + 1) else break
     proof hours.adds_a_day(desk.hours, today, today.plus_days(passed) else today, date)
@@ -85,6 +98,7 @@ pub fn make_agenda(desk: Desk, today: Date, days_ahead: Size) -> Agenda {
 
     prove finishes_what_is_due(proposal.tasks, first, coming, date)
     proof one_more_day(proposal.tasks, first, earlier, coming[passed])
+    proof still_goes_first(proposal.tasks, first, earlier, coming[passed])
   }
 
   cost_of_first = proposal.cost_of_first(desk, today)
@@ -103,6 +117,10 @@ fn fill_day(tasks: [Task], date: Date, worked: Size, available: Size) -> Day {
       == progress(tasks, at, worked + available) - progress(tasks, at, worked)
   }
 
+  claim if tasks.first() is some(task) {
+    result.gives_way_to(task, task.work.minutes - progress(tasks, 0, worked))
+  }
+
   day_end = worked + available
   var sittings = List<Sitting>(), start = 0
   for done, task in tasks {
@@ -113,6 +131,8 @@ fn fill_day(tasks: [Task], date: Date, worked: Size, available: Size) -> Day {
     }
 
     invariant sittings.sum(sitting => sitting.minutes) == max(0, min(start, day_end) - worked)
+    invariant sittings.size <= done
+    invariant every at, sitting in sittings { at == 0 or sitting.task.id != tasks[0].id }
 
     end = start + task.work.minutes
     minutes = min(end, day_end) - max(start, worked)
@@ -141,6 +161,17 @@ spec fn finishes_what_is_due(tasks: [Task], first: Day, later: [Day], date: Date
       or first.minutes_for(task.id) + later.sum(day => day.minutes_for(task.id))
         == task.work.minutes
   }
+}
+
+spec fn goes_first(task: Task, first: Day, later: [Day]) -> Bool {
+  opaque
+  first.gives_way_to(task, task.work.minutes) and every at, day in later {
+    day.gives_way_to(task, still_needed(task, first, later[..at]))
+  }
+}
+
+spec fn still_needed(task: Task, first: Day, later: [Day]) -> Int {
+  task.work.minutes - first.minutes_for(task.id) - later.sum(day => day.minutes_for(task.id))
 }
 
 // How much of the task at `at` is done after the first `worked` minutes.
@@ -180,4 +211,12 @@ proof fn one_more_day(tasks: [Task], first: Day, later: [Day], next: Day) {
   require meets_deadlines(tasks, first, later)
   require finishes_what_is_due(tasks, first, later + [next], next.date)
   claim meets_deadlines(tasks, first, later + [next])
+}
+
+proof fn still_goes_first(tasks: [Task], first: Day, later: [Day], next: Day) {
+  require if tasks.first() is some(task) {
+    goes_first(task, first, later) and next.gives_way_to(task, still_needed(task, first, later))
+  }
+
+  claim if tasks.first() is some(task) { goes_first(task, first, later + [next]) }
 }

@@ -56,8 +56,16 @@ fn best_gains(jobs: [Job], horizon: Size) -> List<List<Int>> {
 
 // This is most of a large plan's time, and changing a copy is far quicker than `List.filled_by`.
 fn next_row(row: [Int], job: Job) -> List<Int> {
+  claim result.size == row.size
+  claim every time, gain in result { gain == best_with(job, row, time) }
+
   var next: List<Int> = row
   for time in 0..row.size {
+    invariant next.size == row.size
+    invariant every at, gain in next {
+      gain == if at < time { best_with(job, row, at) } else { row[at] }
+    }
+
     start = min(time, job.limit) - job.minutes
     if start >= 0 { next[time] = max(row[time], row[start] + job.gain) }
   }
@@ -118,6 +126,13 @@ spec fn best_gain(jobs: [Job], count: Int, time: Int) -> Int {
   start = min(time, job.limit) - job.minutes
   without = best_gain(jobs, count - 1, time)
   if start < 0 { without } else { max(without, best_gain(jobs, count - 1, start) + job.gain) }
+}
+
+spec fn best_with(job: Job, row: [Int], time: Int) -> Int {
+  require 0 <= time < row.size
+
+  start = min(time, job.limit) - job.minutes
+  if start < 0 { row[time] } else { max(row[time], row[start] + job.gain) }
 }
 
 spec fn is_best_row(jobs: [Job], count: Int, row: [Int], horizon: Int) -> Bool {

@@ -51,23 +51,47 @@ pub fn make_plan(desk: Desk, today: Date) -> Plan {
   }
 
   id = desk.first else return usual_plan(desk, today)
-  dispute = desk.disputes.get(id) else panic("the mark goes with its case")
+  dispute = desk.disputes[id]
   if desk.turn_of(dispute, today) != :analyst { return usual_plan(desk, today) }
   first = first_task_for(id, dispute, desk, today) catch obstacle {
-    return usual_plan(desk, today).explaining(id, obstacle)
+    usual = usual_plan(desk, today)
+    prove every task in usual.tasks { task.id != id } by {
+      each_fits_alone(usual.tasks, desk, today)
+    }
+
+    prove usual.tasks.count(task => task.id == id) == 0
+    prove usual.mentions(id) == 1
+    prove usual.left_out.any(left => left.id == id)
+    return usual.explaining(id, obstacle)
   }
 
-  others = plan_everything(desk, today).without(id).fitted(first.work.minutes, desk, today)
+  plan_led_by(first, desk, today)
+}
+
+fn plan_led_by(first: Task, desk: Desk, today: Date) -> Plan {
+  proved require deserves_time(first, desk, today) and first.is_true_of(desk)
+  proved require first.work.minutes <= minutes_until(first.deadline, desk, today)
+  claim result.tasks.first() == first
+  claim every at, task in result.tasks { task.id != first.id or at == 0 }
+  claim every task in result.tasks { deserves_time(task, desk, today) }
+  claim result.accounts_for(desk, today)
+  claim is_in_time(result.tasks, 0, desk, today)
+  claim is_best_of(
+    plan_everything(desk, today).tasks.filter(task => task.id != first.id),
+    result.tasks[1..],
+    first.work.minutes,
+    desk,
+    today,
+  )
+
+  others = plan_everything(desk, today).without(first.id).fitted(first.work.minutes, desk, today)
+  proof goes_ahead(first, others.tasks, desk, today)
+  prove ([first] + others.tasks)[1..] == others.tasks
   Plan { ..others, tasks: [first] + others.tasks }
 }
 
 // Returns how much more the whole plan would gain if no case were put first.
 pub fn Plan.cost_of_first(self, desk: Desk, today: Date) -> Usd {
-  proved require self == make_plan(desk, today)
-  claim result.units
-    == usual_plan(desk, today).tasks.sum(task => task.gain.units)
-      - @tasks.sum(task => task.gain.units)
-
   // This saves planning twice.
   if @tasks.all(task => task.id != desk.first) { return 0 }
   usual_plan(desk, today).gain() - @gain()
@@ -76,7 +100,7 @@ pub fn Plan.cost_of_first(self, desk: Desk, today: Date) -> Usd {
 fn Plan.gain(self) -> Usd { @tasks.sum(task => task.gain) }
 
 // Returns the plan that there would be if no case were put first.
-fn usual_plan(desk: Desk, today: Date) -> Plan {
+pub fn usual_plan(desk: Desk, today: Date) -> Plan {
   claim every task in result.tasks { deserves_time(task, desk, today) and task.gain > 0 }
   claim result.accounts_for(desk, today)
   claim is_in_time(result.tasks, 0, desk, today)
@@ -112,6 +136,10 @@ fn Plan.fitted(take self, taken: Size, desk: Desk, today: Date) -> Plan {
 }
 
 fn Plan.without(self, id: DisputeId) -> Plan {
+  claim every other: DisputeId {
+    result.mentions(other) == if other == id { 0 } else { @mentions(other) }
+  }
+
   Plan {
     tasks: @tasks.filter(task => task.id != id),
     left_out: @left_out.filter(left => left.id != id),
@@ -120,6 +148,10 @@ fn Plan.without(self, id: DisputeId) -> Plan {
 
 // Gives another reason for a case that's left out.
 fn Plan.explaining(self, id: DisputeId, obstacle: Obstacle) -> Plan {
+  claim every other: DisputeId { result.mentions(other) == @mentions(other) }
+  claim if @left_out.any(left => left.id == id) { result.left_out.has(LeftOut { id, obstacle }) }
+  claim result.left_out.filter(left => left.id != id) == @left_out.filter(left => left.id != id)
+
   Plan {
     ..self,
     left_out: @left_out.map(left => if left.id == id { LeftOut { id, obstacle } } else { left }),
@@ -328,6 +360,29 @@ fn first_task_for(id: DisputeId, dispute: Dispute, desk: Desk, today: Date) -> T
 
 pub fn minutes_left(desk: Desk, today: Date) -> Size {
   max(0, desk.hours.minutes_on(today) - minutes_spent(desk, today))
+}
+
+proof fn each_fits_alone(tasks: [Task], desk: Desk, today: Date) {
+  require is_in_time(tasks, 0, desk, today)
+  claim every at, task in tasks {
+    task.work.minutes <= minutes_until(task.deadline, desk, today)
+  } by {
+    prove tasks[..at].sum(it => it.work.minutes) >= 0
+  }
+}
+
+proof fn goes_ahead(first: Task, others: [Task], desk: Desk, today: Date) {
+  require first.work.minutes <= minutes_until(first.deadline, desk, today)
+  require is_in_time(others, first.work.minutes, desk, today)
+  claim is_in_time([first] + others, 0, desk, today)
+
+  tasks = [first] + others
+  prove every at, task in tasks {
+    tasks[..at + 1].sum(it => it.work.minutes) <= minutes_until(task.deadline, desk, today)
+  } by {
+    prove tasks[..at + 1] == [first] + others[..at]
+    prove if at > 0 { task == others[at - 1] }
+  }
 }
 
 // The rest of this file carries what's proved of `choose` over to the plan.
