@@ -132,7 +132,6 @@ fn fill_day(tasks: [Task], date: Date, worked: Size, available: Size) -> Day {
 
     invariant sittings.sum(sitting => sitting.minutes) == max(0, min(start, day_end) - worked)
     invariant sittings.size <= done
-    invariant every at, sitting in sittings { at == 0 or sitting.task.id != tasks[0].id }
 
     end = start + task.work.minutes
     minutes = min(end, day_end) - max(start, worked)

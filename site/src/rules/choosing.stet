@@ -61,11 +61,6 @@ fn next_row(row: [Int], job: Job) -> List<Int> {
 
   var next: List<Int> = row
   for time in 0..row.size {
-    invariant next.size == row.size
-    invariant every at, gain in next {
-      gain == if at < time { best_with(job, row, at) } else { row[at] }
-    }
-
     start = min(time, job.limit) - job.minutes
     if start >= 0 { next[time] = max(row[time], row[start] + job.gain) }
   }

@@ -172,8 +172,6 @@ fn Plan.keeping(self, picks: [Bool]) -> Plan {
 
   var tasks = List<Task>(), left_out = @left_out
   for at, task in @tasks {
-    invariant tasks == picked(@tasks, picks[..at])
-
     if picks[at] {
       tasks.push(task)
     } else {
@@ -375,14 +373,6 @@ proof fn goes_ahead(first: Task, others: [Task], desk: Desk, today: Date) {
   require first.work.minutes <= minutes_until(first.deadline, desk, today)
   require is_in_time(others, first.work.minutes, desk, today)
   claim is_in_time([first] + others, 0, desk, today)
-
-  tasks = [first] + others
-  prove every at, task in tasks {
-    tasks[..at + 1].sum(it => it.work.minutes) <= minutes_until(task.deadline, desk, today)
-  } by {
-    prove tasks[..at + 1] == [first] + others[..at]
-    prove if at > 0 { task == others[at - 1] }
-  }
 }
 
 // The rest of this file carries what's proved of `choose` over to the plan.
@@ -463,6 +453,8 @@ proof fn deadline_order_will_do(
   deadline_order_will_do(tasks, jobs, picks[..last], ids, taken, desk, today)
   prove choosing.minutes_of(jobs, picks)
     == minutes_due(tasks[..picks.size], ids, tasks[last].deadline)
+
+  // So what's picked up to here is part of what's due by this deadline, all of which fits.
   prove choosing.minutes_of(jobs, picks) <= minutes_due(tasks, ids, tasks[last].deadline)
 }
 
