@@ -51,3 +51,13 @@ test "a backlog of 200 cases, among 1,000, fills each working day until the last
   // There are nine working days up to March 11, and each has time for four cases.
   expect (tab.count(css("#later li")), tab.count(css("#left-out li"))) == (32, 164)
 }
+
+test "in that backlog, a case that's put first at a loss costs that and one other case" {
+  set_time_limit(120s)
+  var desk = large_desk()
+  gym = add_case(edit desk, "Gym", 20.00, 50, 0)
+  desk.put_first(gym)
+  tab = open_desk(desk)
+  expect tab.texts(css(".figures .big"))[1] == "$295.00"
+  expect tab.has_text(css("#cost"), "Gym first costs $105.00 ")
+}

@@ -1,5 +1,5 @@
 import test_tabs { css, open_tab, role, wait }
-import ./views/scenes { add_dispute, busy_desk, open_desk }
+import ./views/scenes { add_dispute, busy_desk, marked, open_desk }
 
 with test_tabs
 
@@ -33,6 +33,17 @@ test "two tabs build on each other's changes, and neither can undo the other's" 
   second.click("Time today: more")
   expect first.texts(css("output")) == ["3 h"]
   expect first.is_disabled("Undo the last change") and second.is_enabled("Undo the last change")
+}
+
+test "two tabs that each put a case first end with the same one mark" {
+  first = open_desk(busy_desk())
+  second = open_tab("/")
+  first.click("Rugs")
+  second.click("Gym")
+  for tab in [first, second] { tab.click("Put first") }
+  expect marked(first) == ["Gym"] and marked(second) == ["Gym"]
+  first.click("Put first")
+  expect marked(first) == ["Rugs"] and marked(second) == ["Rugs"]
 }
 
 test "a case that's added after an Undo doesn't get the undone one's number" {

@@ -177,6 +177,17 @@ test "confirming is refused if a row would now do anything else, but not for ano
   expect desk.disputes.size == 4
 }
 
+test "an import leaves the mark where it is, even on a case that it closes" {
+  var desk = answered()
+  desk.put_first(1001)
+  effects = import_rows(edit desk, """
+    A,R-1,new,2027-02-26,300,Rugs,Bo,13.1,
+    B,H-7,escalated,2027-02-27,,,,,
+    C,H-7,decided,2027-02-28,700,,,,
+    """)
+  expect effects is [:added(_), :recorded(_), :recorded(_)] and desk.first == 1001
+}
+
 test "a notice that ends a wait doesn't charge today for work that was free until then" {
   var desk = entered_by_hand()
   for change in [
