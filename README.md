@@ -12,7 +12,7 @@ A page for a bank's analyst who answers card disputes for merchants. It tracks w
 A first visit has sample cases, which one click removes. A sample whose details you've changed, or that you've given a reference or a due date, is your own, and stays.
 
 - **Today** proposes the day's work, with the sum behind each case, and says why any case is left out. Change the day's time, and the plan follows.
-- **Open a case** to tick off its evidence, enter the minutes done on a piece or the response, set its odds, copy the checklist for its response, and record an answer, an escalation, a refund, a concession or the outcome.
+- **Open a case** to put it first, tick off its evidence, enter the minutes done on a piece or the response, set its odds, copy the checklist for its response, and record an answer, an escalation, a refund, a concession or the outcome.
 - **Board** has a column for each stage. Drag a card to move it on.
 - **Ledger** shows where every disputed cent is, and downloads as CSV.
 - **Import** reads a CSV file of the day's notices, and shows what each row would do before you confirm it.
@@ -49,11 +49,19 @@ The claims are in site/src/rules, and cover calls that return. What's "checked o
 - Only tested: looking up a day's hours.
 
 **The plan is the best use of the time.**
-- Proved: each case that's the analyst's turn is listed once, either as a task or as left out, and only for a reason that's true of it. The tasks all fit before their deadlines. No other choice of cases that would fit gains more, in any order. "There isn't time" means that a case wasn't in this best choice.
+- Proved: each case that's the analyst's turn is listed once, either as a task or as left out, and only for a reason that's true of it. The tasks all fit before their deadlines. Unless the plan starts with a case that's put first, no other choice of cases that would fit gains more, in any order. "There isn't time" means that a case wasn't in the best choice, or was put first and can't fit even alone.
 - Proved: today is filled, unless the work runs out. A task that's due within the days shown gets just its minutes by its deadline, and none afterward.
 - Proved: a case's likely recovery and its fee are as described below, to the nearest cent. Gathering what a task lists would complete a set.
 - Proved: a task's minutes are what's left of its pieces and its response, and no set that can still be completed is quicker.
 - Only tested: that the gain is the one less the other, and adding up the time before a deadline. A plain model checks these on generated desks. That the nearest deadline comes first is also only tested.
+
+**If the case that you put first is in the plan, nothing comes before it.**
+- Proved: when it's your turn on that case, it's planned unless one of its three reasons fits, and is then left out for the first that does. Once planned, it heads the plan and each day that it's in, and has every minute until it's done.
+- Proved: no other choice of the other cases that would fit in the time that it leaves gains more, in any order.
+- Proved: with no mark, or a marked case that isn't planned, the tasks and the other cases' reasons are those of the usual plan, which is the best choice of all. The mark's cost is that plan's gain less this one's.
+- Proved: a case can be put first exactly when it's open. That and clearing the mark change nothing else on the desk. Otherwise the mark changes only when its case is removed, or a desk is restored.
+- Checked on reading: that the mark's case is there.
+- Only tested: that the usual plan takes no notice of the mark, even in a tie, that the others keep their usual order, that the cost is never negative, and that an import leaves the mark alone. A plain model checks the plan and its cost on generated desks.
 
 **If you do just what today's plan says and record it, the rest of that plan still fits tomorrow.**
 - Proved: minutes done are taken exactly when it's your turn, they're on the response or a missing piece, and they're from 0 to one less than the estimate. They never put a piece in hand, and a reply starts with none.
@@ -152,7 +160,7 @@ Confirming is one step for Undo, and uses none of your day. If any row's result 
 ## Limits
 
 - A refund that you entered by hand is matched by any notice of the same amount, so an equal but separate refund is matched too.
-- No time is held for a case that may come back. So one that's with the merchant can return with too little time to answer.
+- No time is held for a case that may come back. So one that's with the merchant can return with too little time to answer, and one that's put first can return and push others out.
 - An answer may be dated before its ticks, so a missed deadline can be recorded as met.
 - A backup's answers aren't judged again, so one that's been edited by hand can have an answer without a complete set.
 - A desk that the first version saved from two tabs may not open, and earlier builds may not read what this one saves.
