@@ -173,10 +173,13 @@ fn match_case(edit desk: Desk, number: Code, id: DisputeId, facts: Facts, today:
   if entered.answer_due is not none { return :matched(entered.received, none) }
 
   // A due date that could no longer be entered by hand is passed over.
+  spec before = case_of(desk, id)
   desk.change(id, :correct(Facts { ..entered, answer_due: facts.answer_due }), today) catch _ {
     return :matched(entered.received, none)
   }
 
+  // Without this step, the search is long.
+  prove desk.disputes.get(id)?.standing == before.standing
   :matched(entered.received, facts.answer_due)
 }
 
