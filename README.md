@@ -22,7 +22,11 @@ The last 100 changes can be undone until the page is reloaded or another tab sav
 
 ## The rules that it keeps
 
-The claims are in site/src/rules, and cover calls that return. What's "checked on reading" is checked at run time, whenever a saved desk or a backup is read, and one that fails is refused whole. A saved desk that's refused can still be downloaded, under Rules.
+The proofs are in site/src/rules. They show that a result is right, and not that the browser has the memory or the time to reach it. What's "checked on reading" is checked whenever a saved desk or a backup is read, and one that fails is refused whole. A saved desk that's refused can still be downloaded, under Rules.
+
+Several of the rules below share two gaps:
+- What the screens show, which change each control asks for, saving and Undo are only tested, and in Chromium alone.
+- The proofs about the plan take your free time as given. Working it out is only tested: looking up a day's hours, taking today's work off them, and adding up the days before a deadline.
 
 **Refunded, conceded, won, lost and open amounts add up to the disputed amount.**
 - Proved: this holds for every case and every total, and no part of a case is negative. Each part of a total is the sum of its cases'. A step moves just the amount that it names, and a decision loses the rest. A case is closed exactly when nothing is open.
@@ -30,42 +34,47 @@ The claims are in site/src/rules, and cover calls that return. What's "checked o
 
 **A case's stage and amounts are those that its history records.**
 - Proved: every case stands just where its steps lead. What's refunded, conceded and won is the sum of those steps, and an open case's stage matches its answers and escalations.
-- Proved: each change to a case does what it names and no more, except that marking evidence starts a new case's gathering, a correction or a due date can make a sample real, and taking back a step forgets its notice. It leaves the other cases alone, and it's refused exactly when the claims' conditions say, and then changes nothing. Only taking a step back alters what's been recorded, and it exactly undoes that step. A correction keeps the history, and what was refunded, conceded and won. It can't change the reason, the date or the answer's due date of a case that has been answered.
+- Proved: a change to a case does just what you asked, and leaves the other cases alone. It has three side effects: marking evidence starts a new case's gathering, a correction or a due date can make a sample real, and taking back a step forgets its notice.
+- Proved: a change that the rules allow is never refused, and one that's refused changes nothing.
+- Proved: only taking a step back alters what's been recorded, and it exactly undoes that step.
+- Proved: a correction keeps the history, and what was refunded, conceded and won. Once a case is answered, its reason, its date and its answer's due date can't be corrected.
 - Checked on reading: that each case stands where its history leads. A file whose history has been rewritten to match is accepted.
 
 **A case can't be answered without one complete set of acceptable evidence.**
-- Proved: no change to a case adds an answer, or a reply to an escalation, unless every piece of one of the reason's sets is in hand, and its date is no later than the deadline. That's the case's own due date if it has one, and is otherwise counted from the day that it came, or was escalated. One that's in turn, in time and has its evidence is never refused. A set can't be empty.
+- Proved: an answer, or a reply to an escalation, is recorded only if every piece of one of the reason's sets is in hand. A set can't be empty.
+- Proved: the date that you give it is no later than the deadline. That's the case's own due date if it has one, and is otherwise counted from the day that it came, or was escalated. A response that's in turn, in time and has its evidence is never refused.
 - Proved: the history keeps the response with its answer. It begins with a complete set, and lists just the acceptable pieces that were in hand, with their names and references.
-- Proved: the amounts that go with the latest response count just the refunds and concessions that were recorded before it, against the case's corrected amount, and have nothing won or lost. No later step changes those or its evidence. After a reply, "What was sent" shows the reply.
+- Proved: the latest response's checklist counts just the refunds and concessions that were recorded before it, and has nothing won or lost. Its disputed amount follows a correction. No later step changes its amounts or its evidence, but a reply's checklist replaces the answer's.
 - Proved: a due date is 0 to 999 days after the case came or was escalated, and can be set or cleared exactly until its response is recorded.
 - Checked on reading: that each due date is in that range, and that each answer has a response. Its evidence and its deadline aren't judged again, since the rules may have changed.
 - Only tested: the date by which the other side is expected.
 
 **A case awaiting the other side never takes up planned hours.**
 - Proved: no day of the plan has time for a case that's with the shopper's bank, the card network or the merchant, or that's closed. No day is planned beyond its hours.
-- Proved: the day to chase the merchant has to be after the day of asking, and no later than the case's last working day. A case that's been left is the merchant's turn exactly while that day hasn't come, no set is complete, and there's a working day after today by its deadline. Any step but a refund or a concession ends or replaces the wait.
+- Proved: the day to chase the merchant has to be after the day of asking, and no later than the case's last working day.
+- Proved: a case stays with the merchant until the day to chase comes, a set is complete, or its last working day comes. Any step but a refund or a concession also ends or replaces the wait.
 - Proved: a case that's been with the shopper's bank or the network since before today is charged none of today's time, even if it was entered today.
 - Proved: ticking evidence while its case is with the merchant adds nothing to the time that's charged for any day, even if it completes a set. The piece stays the merchant's until it's unticked. Leaving a case with the merchant doesn't change whose the other pieces are.
-- Only tested: looking up a day's hours.
 
 **The plan is the best use of the time.**
-- Proved: each case that's the analyst's turn is listed once, either as a task or as left out, and only for a reason that's true of it. The tasks all fit before their deadlines. Unless the plan starts with a case that's put first, no other choice of cases that would fit gains more, in any order. "There isn't time" means that a case wasn't in the best choice, or was put first and can't fit even alone.
-- Proved: today is filled, unless the work runs out. A task that's due within the days shown gets just its minutes by its deadline, and none afterward.
-- Proved: a case's likely recovery and its fee are as described below, to the nearest cent. Gathering what a task lists would complete a set.
+- Proved: each case that's your turn is listed once, either as a task or as left out for a reason that's true of it. "There isn't time" means that a case wasn't in the best choice, or was put first and can't fit even alone.
+- Proved: the tasks all fit before their deadlines. Unless the plan starts with a case that's put first, no other choice of cases that would fit gains more, in any order.
+- Proved: the time that's left today is filled, unless the work runs out. A task that's due within the days shown gets just its minutes by its deadline, and none afterward.
+- Proved: a case's likely recovery and its fee are as "Where the brief was silent" says, to the nearest cent. Gathering what a task lists would complete a set.
 - Proved: a task's minutes are what's left of its pieces and its response, and no set that can still be completed is quicker.
-- Only tested: that the gain is the one less the other, and adding up the time before a deadline. A plain model checks these on generated desks. That the nearest deadline comes first is also only tested.
+- Only tested: that a case's gain is its likely recovery less its fee, and that the nearest deadline comes first. A plain model checks the plan's gain on generated desks.
 
 **If the case that you put first is in the plan, nothing comes before it.**
-- Proved: when it's your turn on that case, it's planned unless one of its three reasons fits, and is then left out for the first that does. Once planned, it heads the plan and each day that it's in, and has every minute until it's done.
+- Proved: when it's your turn on that case, it's planned unless its deadline has passed, no set can be completed, or all your time by its deadline isn't enough. It's then left out for the first of those that fits. Once planned, it heads the plan and each day that it's in, and has every minute until it's done.
 - Proved: no other choice of the other cases that would fit in the time that it leaves gains more, in any order.
-- Proved: with no mark, or a marked case that isn't planned, the tasks and the other cases' reasons are those of the usual plan, which is the best choice of all. The mark's cost is that plan's gain less this one's.
+- Proved: with no mark, or a marked case that isn't planned, the other cases get the usual plan, which is the best choice of all. The mark's cost is the usual plan's gain less that of the plan with the mark.
 - Proved: a case can be put first exactly when it's open. That and clearing the mark change nothing else on the desk. Otherwise the mark changes only when its case is removed, or a desk is restored.
 - Checked on reading: that the mark's case is there.
 - Only tested: that the usual plan takes no notice of the mark, even in a tie, that the others keep their usual order, that the cost is never negative, and that an import leaves the mark alone. A plain model checks the plan and its cost on generated desks.
 
 **If you do just what today's plan says and record it, the rest of that plan still fits tomorrow.**
-- Proved: minutes done are taken exactly when it's your turn, they're on the response or a missing piece, and they're from 0 to one less than the estimate. They never put a piece in hand, and a reply starts with none.
-- Proved: a day is charged what each entry has risen by since it began, and what was left at each tick or answer, with the exceptions under "Counting time". Finding the evidence that went out on an earlier day is only tested.
+- Proved: minutes done are accepted exactly when it's your turn, they're on the response or a missing piece, and they're from 0 to one less than the estimate. They never put a piece in hand, and a reply starts with none.
+- Proved: a day is charged the minutes done that you added on it, and what was left of each piece that you ticked or response that you sent. "Counting time" has the exceptions. Finding the evidence that went out on an earlier day is only tested.
 - Only tested: the rule as a whole, by following the plans of generated desks for eleven days, with each case's evidence before its response. Reading what's typed as a whole number is also only tested.
 
 **No notice counts twice.**
@@ -95,8 +104,6 @@ The claims are in site/src/rules, and cover calls that return. What's "checked o
 - Checked on reading: that no id is above its counter. A rulebook that the page's first version saved has its counter raised instead, since that version could leave it too low.
 - Proved: restoring a desk takes all that it holds, and lowers no counter. So what was removed comes back under its own id. A backup from another browser keeps its own numbers, which this one may have given to other cases.
 - Only tested: that Undo and backups restore a desk in that way.
-
-Everything that the screens show is only tested, and so are which change each control asks for, saving and Undo. It has been tried in Chromium alone.
 
 Reading a case replays its history through `Standing.after`. So a stricter rule there could make saved desks unreadable, and belongs in `Dispute.record`.
 
