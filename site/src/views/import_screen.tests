@@ -1,10 +1,13 @@
 import json
 import test_tabs { BrowserTab, css, open_tab, role, wait }
+import time { Date }
 import ../rules/desk { Desk }
-import ../rules/dispute { Facts }
+import ../rules/dispute { DisputeId, Facts }
 import ../rules/helpers {
   code, days_ago, facts_of, first_file, march, receipt, tracking, with_header,
 }
+import ../rules/ledger { Amount }
+import ../samples/standard_rules { StandardKind, StandardReason, standard_book }
 import ./scenes { empty_desk, open_desk, time_left, todays_plan }
 
 with test_tabs
@@ -289,6 +292,92 @@ test "a case that was entered by hand is matched by its amount, and gains only i
   tab.click("Confirm the import")
   expect saved_desk(tab)?.disputes.values().map(it => it.facts)
     == [Facts { ..facts, answer_due: march(4) }]
+}
+
+// Bikes' reply is due on March 11, Cafe's answer on March 31, and Rugs' on March 21.
+fn three_cases() -> Desk {
+  var desk = Desk(standard_book())
+  for (merchant, amount, reason, age) in [
+    ("Bikes", Amount(900.00), StandardReason.duplicate, 20),
+    ("Cafe", 100.00, :not_as_described, 0),
+    ("Rugs", 300.00, :duplicate, 0),
+  ] {
+    facts = Facts { ..facts_of(amount, days_ago(age)), merchant, reason: reason.id() }
+    desk.add(Facts { ..facts, reference: code(merchant[..1]) }, 50, 0, march(1))
+  }
+
+  answer_with_everything(edit desk, 1001, days_ago(15))
+  desk.change(1001, :record(:escalate, march(1)), march(1))
+  with_answer_due(desk, 1003, march(21))
+}
+
+fn answer_with_everything(edit desk: Desk, id: DisputeId, day: Date) {
+  for kind in StandardKind.all { desk.change(id, :mark(kind.id(), :in_hand(day)), day) }
+  desk.change(id, :record(:answer, day), day)
+}
+
+fn with_answer_due(take desk: Desk, id: DisputeId, answer_due: Date?) -> Desk {
+  desk.change(id, :correct(Facts { ..copy desk.disputes[id].facts, answer_due }), march(1))
+  desk
+}
+
+test "a matched escalation brings its reply's deadline forward, but not past the day entered" {
+  (date, due, badge, detail) = each(
+    ("2027-02-21", march(3), "Due in 2 days", "now due Mar 3, 2027"),
+    (
+      "2027-02-16",
+      march(1),
+      "Due today",
+      "now due Mar 1, 2027 · the notice's deadline was Feb 26, 2027",
+    ),
+  )
+  tab = open_desk(three_cases(), address: "/import")
+  file = with_header("N1,B,escalated,{date},,,,,")
+  choose_file(tab, file.bytes)
+  expect results(tab) == ["2 Matched"]
+  expect cells(tab, 5) == ["You entered this, dated Mar 1, 2027 · was due Mar 11, 2027 · {detail}"]
+  tab.click("Confirm the import")
+  var expected = three_cases()
+  expected.change(1001, :set_reply_due(due), march(1))
+  expect saved_desk(tab)?.disputes == expected.disputes
+  expect import_file(tab, file) == ["2 Already imported"]
+  tab.click("Today")
+  expect tab.texts(css("li:has(.hue-2) .deadline")) == [badge]
+  tab.click("Undo the last change")
+  expect saved_desk(tab) == three_cases()
+}
+
+test "a matched new row brings its answer's deadline forward, unless that's been sent" {
+  is_answered = each(false, true)
+  var desk = three_cases()
+  if is_answered { answer_with_everything(edit desk, 1002, march(1)) }
+  tab = open_desk(desk, address: "/import")
+  expect import_file(tab, with_header("""
+    N1,C,new,2027-02-17,100,Cafe,Ann,Duplicate charge,
+    N2,R,new,2027-03-01,300,Rugs,Ann,Duplicate charge,2027-03-03
+    """))
+    == ["2 Matched", "3 Matched"]
+  if not is_answered { desk = with_answer_due(desk, 1002, march(3)) }
+  expect saved_desk(tab)?.disputes == with_answer_due(desk, 1003, march(3)).disputes
+}
+
+test "a matched row that's due no earlier only fills in a due date that's missing" {
+  (row, filled_in, detail) = each(
+    ("R,new,2027-03-01,300,Rugs,Ann,Duplicate charge,2027-03-25", none, ""),
+    ("R,new,2027-02-17,300,Rugs,Ann,Duplicate charge,", none, ""),
+    ("C,new,2027-03-01,100,Cafe,Ann,Not as described,", none, ""),
+    (
+      "C,new,2027-03-01,100,Cafe,Ann,Not as described,2027-04-05",
+      Date.of(2027, 4, 5),
+      " · was due Mar 31, 2027 · now due Apr 5, 2027",
+    ),
+  )
+  tab = open_desk(three_cases(), address: "/import")
+  choose_file(tab, with_header("N1,{row}").bytes)
+  expect results(tab) == ["2 Matched"]
+  expect cells(tab, 5) == ["You entered this, dated Mar 1, 2027{detail}"]
+  tab.click("Confirm the import")
+  expect saved_desk(tab)?.disputes == with_answer_due(three_cases(), 1002, filled_in).disputes
 }
 
 test "a file of 2,000 new rows adds 2,000 cases, and one Undo removes them" {
