@@ -107,6 +107,13 @@ fn take_row(edit desk: Desk, row: Row, today: Date) -> Effect fails Problem {
       and is_result_for(result, notice, reference, old desk)
   }
 
+  // A match never leaves a case due later than its notice says.
+  claim if succeeds and result is :matched(_, _) {
+    row.notice(old desk.book, today) returns notice
+      and row.cells.get(:notice) is some(number)
+      and heeds_deadline(desk, old desk, number, notice)
+  }
+
   claim is_taken(row, old desk, today) or identical(desk, old desk)
   claim not is_taken(row, desk, today) and has_moved_on(desk, old desk, row.is_new())
   claim takes_no_time(desk, old desk, today)
@@ -337,6 +344,33 @@ spec fn is_result_for(effect: Effect, notice: Notice, reference: Code, desk: Des
         and every at: Size { not may_match(desk, id, at, given) }
     }
     else => false
+  }
+}
+
+// This goes by `Dispute.deadline`, since that's what the screens show and the plan uses.
+spec fn heeds_deadline(after: Desk, before: Desk, number: Code, notice: Notice) -> Bool {
+  counted = after.notices.get(number.key) else return false
+  was = before.disputes.get(counted.case) else return false
+  now = after.disputes.get(counted.case) else return false
+  reason = before.book.reasons.get(was.facts.reason) else return false
+  (own_due, rows_due, counted_out) = match (notice, was.standing.phase) {
+    (:new(facts), :received | :gathering) => (
+      was.facts.answer_due,
+      facts.answer_due,
+      facts.received.plus_days(before.book.reason(facts.reason).days_to_answer),
+    )
+    (:step(step), :escalated) if step.step == :escalate =>
+      (was.reply_due, step.reply_due, step.day.plus_days(reason.days_to_reply))
+    else => return now.deadline(reason) == was.deadline(reason)
+  }
+
+  deadline = was.deadline(reason) else return true
+  given = if rows_due is none and own_due is none { counted_out } else { rows_due }
+  now.deadline(reason) == match given {
+    some(day) if day < was.standing.since => was.standing.since
+    some(day) if day < deadline => day
+    some(day) if own_due is none and day == rows_due and may_be_due(day, was.standing.since) => day
+    else => deadline
   }
 }
 

@@ -1,11 +1,12 @@
 import json
 import ./desk { CaseChange }
 import ./helpers {
-  code, days_ago, facts_of, first_file, march, photo, receipt, signature, small_book, tracking,
-  with_header,
+  code, days_ago, facts_of, first_file, march, not_received, photo, receipt, signature, small_book,
+  tracking, with_header,
 }
 import ./ledger { Amount, Usd }
 import ./notice_file { read_rows }
+import ./rulebook { Reason }
 import ./standing { Step }
 import ./weighing { minutes_spent }
 
@@ -226,12 +227,20 @@ data Drawn {
   day: Day,
   tens: Tens,
   due: Day?,
+  is_quick: Bool,  // Its reason has 3 days to answer and 2 to reply, in place of 10 and 5.
 }
 
 type Move = import_file([Drawn; 6]) | enter(Drawn) | respond(Reference, Day) | take_back(Reference)
 
 // A case is a list of these, which starts with its arrival. A response has no `what`.
-data Event { what: Happening?, day: Int, dollars: Int, due: Int? = none, number: Int? = none }
+data Event {
+  what: Happening?,
+  day: Int,
+  dollars: Int,
+  due: Int? = none,
+  number: Int? = none,
+  is_quick: Bool = false,
+}
 
 fn Drawn.dollars(self) -> Int {
   match @what {
@@ -256,6 +265,7 @@ fn last_handover(events: [Event]) -> Int {
 fn model_record(edit events: List<Event>, drawn: Drawn, number: Int?) -> Bool {
   var event = Event { what: drawn.what, day: drawn.day, dollars: drawn.dollars(), number }
   if drawn.what is :came | :escalation { event.due = drawn.due }
+  if drawn.what == :came { event.is_quick = drawn.is_quick }
   if event.day > 7 or (event.due else 99) < event.day { return false }
   if events.is_empty() != (drawn.what == :came) { return false }
   if drawn.what is :came | :refund and event.dollars == 0 { return false }
@@ -271,19 +281,37 @@ fn model_record(edit events: List<Event>, drawn: Drawn, number: Int?) -> Bool {
   true
 }
 
+fn model_deadline(edit event: Event, its_days: Int, row: Drawn, rows_days: Int) {
+  if row.due is none and event.due is not none { return }
+  deadline: Int = row.due else (row.day + rows_days)
+  if deadline < event.day {
+    event.due = event.day
+  } else if deadline < (event.due else (event.day + its_days)) {
+    event.due = deadline
+  } else if event.due is none {
+    event.due = row.due
+  }
+}
+
 fn model_row(edit cases: List<List<Event>>, drawn: Drawn) -> Str {
   if cases.any(events => events.any(event => event.number == drawn.number)) { return "known" }
   if drawn.day > 7 { return "refused" }
   edit events = cases[drawn.reference]
-  responses = count_of(events, none)
+  (responses, is_quick) = (count_of(events, none), events.first()?.is_quick == true)
   for edit event in events {
     if event.what != drawn.what or event.dollars != drawn.dollars() { continue }
     if event.number is not none { continue }
     event.number = drawn.number
-    is_unsent =
-      (drawn.what == :came and responses == 0) or (drawn.what == :escalation and responses == 1)
-    if is_unsent and event.due is none and (drawn.due else -1) >= event.day {
-      event.due = drawn.due
+    if drawn.what == :came and responses == 0 {
+      model_deadline(
+        edit event,
+        if is_quick { 3 } else { 10 },
+        drawn,
+        if drawn.is_quick { 3 } else { 10 },
+      )
+    } else if drawn.what == :escalation and responses == 1 {
+      days = if is_quick { 2 } else { 5 }
+      model_deadline(edit event, days, drawn, days)
     }
 
     return "matched"
@@ -310,6 +338,22 @@ fn model_file(edit cases: List<List<Event>>, rows: [Drawn]) -> List<Text> {
 }
 
 // The rest of this file puts the same moves to a real desk, and reads it back as a model.
+const quick = 6
+
+fn desk_with_two_reasons() -> Desk {
+  var desk = Desk(small_book())
+  usual = copy desk.book.reason(not_received)
+  desk.save_reason(none, Reason {
+    ..usual,
+    name: "Quick",
+    days_to_answer: 3,
+    days_to_reply: 2,
+    codes: [],
+  })
+
+  desk
+}
+
 fn date_of(day: Int) -> Date { days_ago(7 - day) }
 
 fn day_of(date: Date) -> Int { time.days_between(date_of(0), date) }
@@ -317,7 +361,8 @@ fn day_of(date: Date) -> Int { time.days_between(date_of(0), date) }
 fn Drawn.line(self) -> Text {
   notice_type = ["new", "refund", "escalated", "decided"][Int(@what)]
   due = @due.map(day => "{date_of(day)}") else ""
-  "N{@number},r{@reference},{notice_type},{date_of(@day)},{@dollars()},Toys,Cy,13.1,{due}"
+  reason = if @is_quick { "Quick" } else { "13.1" }
+  "N{@number},r{@reference},{notice_type},{date_of(@day)},{@dollars()},Toys,Cy,{reason},{due}"
 }
 
 fn id_of(desk: Desk, reference: Int) -> DisputeId? { desk.find_reference(code("R{reference}")) }
@@ -326,7 +371,7 @@ fn enter_by_hand(edit desk: Desk, reference: Int, event: Event) {
   (amount, day, due) = (Usd.units(event.dollars * 100), date_of(event.day), event.due.map(date_of))
   id = id_of(desk, reference) else {
     facts = Facts { ..facts_of(amount, day), reference: code("R{reference}"), answer_due: due }
-    desk.add(facts, 50, 0, march(1))
+    desk.add(if event.is_quick { Facts { ..facts, reason: quick } } else { facts }, 50, 0, march(1))
     return
   }
 
@@ -364,6 +409,7 @@ fn events_of(desk: Desk, reference: Int) -> List<Event> {
       dollars: dispute.facts.amount.units / 100,
       due: dispute.facts.answer_due.map(day_of),
       number: number_of(desk.notice_for(id, none)),
+      is_quick: dispute.facts.reason == quick,
     },
   ]
   for at, entry in dispute.history {
@@ -399,7 +445,7 @@ table result_of(effect: Effect) -> Text {
 test "imports agree with a plain model, use none of the day, and change nothing when repeated" (
   moves: [Move; 24],
 ) {
-  var desk = Desk(small_book()), cases: List<List<Event>> = [[], []]
+  var desk = desk_with_two_reasons(), cases: List<List<Event>> = [[], []]
   for move in moves {
     match move {
       :import_file(rows) => {
