@@ -82,7 +82,11 @@ Several of the rules below share two gaps:
 - Proved: any other row whose cells can be read is taken exactly when it matches what you entered, or the desk's rules allow it. Its number then goes to a case or step that had none. A step that could be matched is never recorded a second time.
 - Proved: importing the same rows again, straight away and on the same day, changes nothing. That includes the rows that were refused.
 - Checked on reading: that each number's case and step are there.
-- Only tested: reading the file and its cells, finding a row's reason, the order of the rows, and that a missing due date is filled in whenever it could be. A plain model checks the last two, and each row's result, on generated files and desks.
+- Only tested: reading the file and its cells, finding a row's reason, and the order of the rows. A plain model checks that order, and each row's result, on generated files and desks.
+
+**A matched notice's earlier deadline is never hidden.**
+- Proved: if a case is waiting for the answer or the reply that a matched row is about, its deadline becomes just what "Importing notices" says. No other match moves a deadline.
+- Only tested: the due date that a closed case gets, and the old deadline and the row's own as the preview gives them. The plain model checks the first.
 
 **No two cases share a reference.**
 - Proved: this holds of every desk, and a reference that's free is never the reason for a refusal.
@@ -91,7 +95,7 @@ Several of the rules below share two gaps:
 
 **An import does exactly what its preview showed.**
 - Proved: confirming succeeds exactly when a new preview would be the same as the one that was shown, and otherwise changes nothing.
-- Proved: row by row, a result that's refused or already imported changes nothing. Any other changes no case but the one with the row's reference, which gains just the details, the step or the missing due date that its result gives. Today's work on it may also be excused, as "Counting time" says.
+- Proved: row by row, a result that's refused or already imported changes nothing. Any other changes no case but the one with the row's reference, which gains just the details, the step or the due date that its result gives. Today's work on it may also be excused, as "Counting time" says.
 - Proved: no case is charged more of today than before, and a new one is charged nothing.
 - Only tested: the counts, and how each row's case and result are worded.
 
@@ -140,9 +144,15 @@ New rows go first, in the file's order. The others follow by date, and within a 
 
 1. **Already imported:** the desk has its notice number. That's remembered for as long as its case and its step remain.
 2. **Refused:** a cell that it needs is blank or bad, as a reason that doesn't fit is, or its date is after today.
-3. **Matched:** you entered its case or its step by hand, with the same amount, and no notice has matched that yet. The first that you entered takes the number. A missing due date is filled in if you could still enter it, and is otherwise passed over.
+3. **Matched:** you entered its case or its step by hand, with the same amount, and no notice has matched that yet. The first that you entered takes the number. Its due date may change, as below, and nothing else on the case does.
 4. **Refused:** a new row's reference is in use, another row's is unknown, or the desk's rules forbid the step or its due date.
 5. **Added** or **Recorded**.
+
+When a new or escalated row is matched, and that response isn't recorded yet, even on a case that's closed:
+- The row's deadline is its due date. If neither it nor the case has one, it's the row's date plus the reason's days. A new row uses its own reason, and an escalation the case's.
+- If that's earlier than the case's deadline, it becomes the case's due date. The preview gives the old deadline and the new one.
+- If it's before the day that you entered for the case or its escalation, the due date is that day instead, and the preview also gives the row's deadline.
+- A missing due date is filled in from the row's, even a later one, unless that's over 999 days after the day that you entered.
 
 Confirming is one step for Undo, and uses none of your day. If any row's result has changed since the preview, nothing is imported, and you're shown the new results.
 
@@ -167,6 +177,7 @@ Confirming is one step for Undo, and uses none of your day. If any row's result 
 ## Limits
 
 - A refund that you entered by hand is matched by any notice of the same amount, so an equal but separate refund is matched too.
+- When a notice is matched, the earlier deadline wins, even if yours was right. "Edit this case" puts it back. A row with no due date never moves one that the case has, however early the row is dated.
 - No time is held for a case that may come back. So one that's with the merchant can return with too little time to answer, and one that's put first can return and push others out.
 - An answer may be dated before its ticks, so a missed deadline can be recorded as met.
 - A backup's answers aren't judged again, so one that's been edited by hand can have an answer without a complete set.

@@ -5,6 +5,7 @@ import ./code { Code }
 import ./desk { Counted, Desk }
 import ./dispute { Dispute, DisputeId, Facts, may_be_due }
 import ./notice_file { Notice, Problem, Row, StepNotice }
+import ./redating { Redating, Term, redate }
 import ./refusal { Refusal }
 import ./rulebook { KindId }
 import ./weighing { charge, has_same_work, minutes_spent_on }
@@ -15,7 +16,7 @@ const odds_of_a_new_case = 50
 pub type Effect =
   | refused(Problem)
   | already_imported
-  | matched(entered_for: Date, due_filled_in: Date?)
+  | matched(entered_for: Date, redating: Redating?)
   | added(Facts)
   | recorded(StepNotice)
 
@@ -169,6 +170,7 @@ fn match_case(edit desk: Desk, number: Code, id: DisputeId, facts: Facts, today:
       and has_counted(desk, old desk, number, result)
   }
 
+  claim if succeeds { heeds_deadline(desk, old desk, number, :new(facts)) }
   claim takes_no_time(desk, old desk, today)
 
   entered = copy case_of(desk, id).facts
@@ -177,17 +179,25 @@ fn match_case(edit desk: Desk, number: Code, id: DisputeId, facts: Facts, today:
   }
 
   desk.remember(Counted { number, case: id, step: none })
-  if entered.answer_due is not none { return :matched(entered.received, none) }
+  if case_of(desk, id).responses_sent() > 0 { return :matched(entered.received, none) }
+  redating = redate(time_to_answer(entered, desk), time_to_answer(facts, desk))
+    else return :matched(entered.received, none)
 
-  // A due date that could no longer be entered by hand is passed over.
+  // A case that was entered in another time zone may have come tomorrow.
+  day = max(today, entered.received)
   spec before = case_of(desk, id)
-  desk.change(id, :correct(Facts { ..entered, answer_due: facts.answer_due }), today) catch _ {
-    return :matched(entered.received, none)
+  desk.change(id, :correct(Facts { ..entered, answer_due: redating.now }), day) catch _ {
+    panic("a case that hasn't been answered takes a due date that's in range")
   }
 
   // Without this step, the search is long.
   prove desk.disputes.get(id)?.standing == before.standing
-  :matched(entered.received, facts.answer_due)
+  :matched(entered.received, redating)
+}
+
+fn time_to_answer(facts: Facts, desk: Desk) -> Term {
+  days = desk.book.reason(facts.reason).days_to_answer
+  Term { since: facts.received, due: facts.answer_due, days }
 }
 
 // Finds the earliest such step that was entered by hand, and that no notice has matched.
@@ -217,16 +227,23 @@ fn match_step(
   claim desk.notices.get(number.key) == Counted { number, case: id, step: at }
   claim has_moved_on(desk, old desk, false)
   claim result is :matched(_, _) and has_counted(desk, old desk, number, result)
+  claim heeds_deadline(desk, old desk, number, :step(notice))
   claim takes_no_time(desk, old desk, today)
 
-  day = case_of(desk, id).history[at].day
+  entered = copy case_of(desk, id)
+  day = entered.history[at].day
   desk.remember(Counted { number, case: id, step: at })
-  if notice.reply_due is none or case_of(desk, id).reply_due is not none {
-    return :matched(day, none)
+  if notice.step != :escalate or entered.responses_sent() > 1 { return :matched(day, none) }
+  days = desk.reason_for(entered).days_to_reply
+  redating = redate(
+    Term { since: day, due: entered.reply_due, days },
+    Term { since: notice.day, due: notice.reply_due, days },
+  ) else return :matched(day, none)
+  desk.change(id, :set_reply_due(redating.now), today) catch _ {
+    panic("an escalation that has no reply takes a due date that's in range")
   }
 
-  desk.change(id, :set_reply_due(notice.reply_due), today) catch _ { return :matched(day, none) }
-  :matched(day, notice.reply_due)
+  :matched(day, redating)
 }
 
 fn record_step(
@@ -349,6 +366,7 @@ spec fn is_result_for(effect: Effect, notice: Notice, reference: Code, desk: Des
 
 // This goes by `Dispute.deadline`, since that's what the screens show and the plan uses.
 spec fn heeds_deadline(after: Desk, before: Desk, number: Code, notice: Notice) -> Bool {
+  opaque
   counted = after.notices.get(number.key) else return false
   was = before.disputes.get(counted.case) else return false
   now = after.disputes.get(counted.case) else return false
@@ -420,7 +438,7 @@ spec fn has_counted(after: Desk, before: Desk, number: Code, effect: Effect) -> 
         and now.odds == 50
         and now.history.is_empty()
         and now.evidence.pieces.size == 0
-      (:matched(_, due), some(was)) => has_matched(now, was, counted.step, due)
+      (:matched(_, redating), some(was)) => has_matched(now, was, counted.step, redating?.now)
       (:recorded(notice), some(was)) =>
         counted.step == was.history.size and has_recorded(now, was, notice)
       else => false
@@ -436,7 +454,7 @@ spec fn changes_only(after: Desk, before: Desk, id: DisputeId) -> Bool {
     and after.hours == before.hours
 }
 
-// Nothing changes but a due date that was missing.
+// Nothing changes but the due date of the response that the notice is about.
 spec fn has_matched(now: Dispute, was: Dispute, step: Size?, due: Date?) -> Bool {
   now.history == was.history
     and now.standing == was.standing
@@ -445,11 +463,9 @@ spec fn has_matched(now: Dispute, was: Dispute, step: Size?, due: Date?) -> Bool
     and if due is none {
       now.facts == was.facts and now.reply_due == was.reply_due
     } else if step is none {
-      was.facts.answer_due is none
-        and now.facts == Facts { ..was.facts, answer_due: due }
-        and now.reply_due == was.reply_due
+      now.facts == Facts { ..was.facts, answer_due: due } and now.reply_due == was.reply_due
     } else {
-      was.reply_due is none and now.reply_due == due and now.facts == was.facts
+      now.reply_due == due and now.facts == was.facts
     }
 }
 

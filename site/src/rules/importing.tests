@@ -95,43 +95,74 @@ test "a case is matched once, and not by a row that has a bad cell" {
   var desk = entered_by_hand()
   expect import_rows(edit desk, """
     N1,H-7,new,2027-02-09,700,Inn,Di,99.9,
-    N2,h-7,new,2027-02-09,700,Inn,Di,13.1,
+    N2,h-7,new,2027-02-11,700,Inn,Di,13.1,
     N3,H-7,new,2027-02-09,700,Inn,Di,13.1,
     """)
     == [:refused(:no_reason_fits), :matched(days_ago(19), none), forbidden(:reference_in_use)]
   expect desk.disputes == entered_by_hand().disputes
 }
 
-type Obstacle = nothing | has_one | is_sent | is_too_early
+type Entered = no_due_date | due_earlier | due_later | sent | closed
 
-test "a match fills in the answer's due date only if it's missing, and could still be entered" {
-  obstacle = each(Obstacle.nothing, :has_one, :is_sent, :is_too_early)
-  var desk = if obstacle == :is_sent { answered() } else { entered_by_hand() }
-  facts = copy case_of(desk, 1001).facts
-  if obstacle == :has_one {
-    desk.change(1001, :correct(Facts { ..facts, answer_due: march(9) }), march(1))
+// Without a due date, the answer is due on February 20.
+test "a match gives the answer the earlier due date, or one that was missing, until it's sent" {
+  (entered, given, was, now) = each<(Entered, Date, Date?, Date)>(
+    (:no_due_date, march(4), days_ago(9), march(4)),
+    (:no_due_date, days_ago(20), days_ago(9), days_ago(19)),
+    (:no_due_date, days_ago(-980), days_ago(9), days_ago(-980)),
+    (:no_due_date, days_ago(-981), none, march(1)),
+    (:due_earlier, march(4), none, march(1)),
+    (:due_later, march(9), none, march(1)),
+    (:due_later, march(4), march(9), march(4)),
+    (:sent, days_ago(12), none, march(1)),
+    (:closed, days_ago(12), days_ago(9), days_ago(12)),
+  )
+  var desk = if entered == :sent { answered() } else { entered_by_hand() }
+  var facts = copy case_of(desk, 1001).facts
+  if entered == :due_earlier { facts.answer_due = march(2) }
+  if entered == :due_later { facts.answer_due = march(9) }
+  desk.change(1001, :correct(facts), march(1))
+  if entered == :closed {
+    desk.change(1001, :record(:concede(700.00), march(1)), march(1))
   }
 
-  due = if obstacle == :is_too_early { days_ago(20) } else { march(4) }
-  filled_in: Date? = if obstacle == :nothing { due } else { none }
-  expect import_rows(edit desk, "N1,H-7,new,2027-02-01,700,Inn,Di,13.1,{due}")
-    == [:matched(days_ago(19), filled_in)]
-  expect case_of(desk, 1001).facts
-    == Facts { ..facts, answer_due: if obstacle == :has_one { march(9) } else { filled_in } }
+  expect import_rows(edit desk, "N1,H-7,new,2027-02-01,700,Inn,Di,13.1,{given}")
+    == [:matched(days_ago(19), was.map(day => Redating { was: day, now, given }))]
+  if was is not none { facts.answer_due = now }
+  expect case_of(desk, 1001).facts == facts
 }
 
-test "a match fills in the reply's due date in the same way" {
-  obstacle = each(Obstacle.nothing, :has_one, :is_sent, :is_too_early)
+// Without a due date, the reply is due on March 4.
+test "a match changes the reply's due date in the same way" {
+  (entered, given, was, now) = each<(Entered, Date, Date?, Date)>(
+    (:no_due_date, march(4), march(4), march(4)),
+    (:no_due_date, days_ago(3), march(4), days_ago(2)),
+    (:due_earlier, march(4), none, march(1)),
+    (:due_later, march(4), march(9), march(4)),
+    (:sent, march(2), none, march(1)),
+    (:closed, march(2), march(4), march(2)),
+  )
   var desk = answered()
   desk.change(1001, :record(:escalate, days_ago(2)), march(1))
-  if obstacle == :has_one { desk.change(1001, :set_reply_due(march(9)), march(1)) }
-  if obstacle == :is_sent { desk.change(1001, :record(:answer, march(1)), march(1)) }
-  due = if obstacle == :is_too_early { days_ago(3) } else { march(4) }
-  filled_in: Date? = if obstacle == :nothing { due } else { none }
-  expect import_rows(edit desk, "N1,H-7,escalated,2027-02-20,9,,,,{due}")
-    == [:matched(days_ago(2), filled_in)]
-  expect case_of(desk, 1001).reply_due
-    == if obstacle == :has_one { some(march(9)) } else { filled_in }
+  match entered {
+    :no_due_date => {}
+    :due_earlier => desk.change(1001, :set_reply_due(march(2)), march(1))
+    :due_later => desk.change(1001, :set_reply_due(march(9)), march(1))
+    :sent => desk.change(1001, :record(:answer, march(1)), march(1))
+    :closed => desk.change(1001, :record(:concede(700.00), march(1)), march(1))
+  }
+
+  before = case_of(desk, 1001).reply_due
+  expect import_rows(edit desk, "N1,H-7,escalated,2027-02-20,9,,,,{given}")
+    == [:matched(days_ago(2), was.map(day => Redating { was: day, now, given }))]
+  expect case_of(desk, 1001).reply_due == if was is none { before } else { some(now) }
+}
+
+test "a case that's dated tomorrow, by a clock that was ahead, still takes an earlier deadline" {
+  var desk = Desk(small_book())
+  desk.add(Facts { ..facts_of(700.00, march(2)), reference: code("H-7") }, 70, 0, march(2))
+  expect import_rows(edit desk, "N1,H-7,new,2027-02-25,700,Inn,Di,13.1,")
+    == [:matched(march(2), Redating { was: march(12), now: march(7), given: march(7) })]
 }
 
 test "a decision is matched only by the same amount won" {

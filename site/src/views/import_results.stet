@@ -5,6 +5,7 @@ import time { Date }
 import extra/data_table { DataTable, column }
 import ../rules/importing { Effect, Outcome }
 import ../rules/notice_file { Problem }
+import ../rules/redating { Redating }
 import ../store
 import ./words { describe_step, money }
 
@@ -88,7 +89,7 @@ fn describe(effect: Effect) -> Text {
   match effect {
     :refused(problem) => explain(problem)
     :already_imported => ""
-    :matched(day, due) => "You entered this, dated {locale.date(day)}{and_due("now due", due)}"
+    :matched(day, redating) => "You entered this, dated {locale.date(day)}{redating.map(and_redated) else ""}"
     :added(facts) => {
       reason = store.desk.book.reasons.get(facts.reason)?.name else ""
       dispute = "{money(facts.amount)} disputed by {facts.shopper} on {locale.date(facts.received)}"
@@ -96,6 +97,12 @@ fn describe(effect: Effect) -> Text {
     }
     :recorded(notice) => "{describe_step(notice.step)} on {locale.date(notice.day)}{and_due("reply due", notice.reply_due)}"
   }
+}
+
+fn and_redated(redating: Redating) -> Text {
+  Redating { was, now, given } = redating
+  moved = if now == was { and_due("still due", now) } else { and_due("was due", was) + and_due("now due", now) }
+  if given == now { moved } else { moved + and_due("the notice's deadline was", given) }
 }
 
 fn and_due(words: Str, due: Date?) -> Text {

@@ -288,7 +288,8 @@ test "a case that was entered by hand is matched by its amount, and gains only i
   expect import_file(tab, file) == ["2 Refused"]
   choose_file(tab, file.replace("410", "400").bytes)
   expect results(tab) == ["2 Matched"] and cells(tab, 3) == ["l-5 · Lamps"]
-  expect cells(tab, 5) == ["You entered this, dated Feb 25, 2027 · now due Mar 4, 2027"]
+  expect cells(tab, 5)
+    == ["You entered this, dated Feb 25, 2027 · was due Mar 7, 2027 · now due Mar 4, 2027"]
   tab.click("Confirm the import")
   expect saved_desk(tab)?.disputes.values().map(it => it.facts)
     == [Facts { ..facts, answer_due: march(4) }]

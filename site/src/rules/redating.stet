@@ -1,0 +1,27 @@
+// What a notice does to the deadline of a response that was entered by hand, and isn't yet sent.
+import time { Date }
+import ./dispute { may_be_due }
+import ./rulebook { Days }
+
+// The time for a response. `since` is the day that the case came, or was escalated.
+pub data Term { since: Date, due: Date?, days: Days }
+
+fn Term.deadline(self) -> Date? {
+  if @due is none { @since.plus_days(@days) } else { @due }
+}
+
+// `given` is the notice's own deadline, which may be too early to be the due date.
+pub data Redating { was: Date, now: Date, given: Date }
+
+// Returns none if the due date stays as it was entered.
+pub fn redate(entered: Term, noticed: Term) -> Redating? {
+  claim if result is some(redating) {
+    entered.deadline() == redating.was and noticed.deadline() == redating.given
+  }
+
+  if noticed.due is none and entered.due is not none { return none }
+  (was, given) = (try entered.deadline(), try noticed.deadline())
+  fills_in = entered.due is none and noticed.due is not none and may_be_due(given, entered.since)
+  if given >= was and not fills_in { return none }
+  Redating { was, now: max(given, entered.since), given }
+}
