@@ -381,6 +381,35 @@ test "a matched row that's due no earlier only fills in a due date that's missin
   expect saved_desk(tab)?.disputes == with_answer_due(three_cases(), 1002, filled_in).disputes
 }
 
+test "a row whose number another notice has is refused, under its own reference" {
+  tab = open_desk(empty_desk(), address: "/import")
+  import_file(tab, with_header("1,A,new,2027-03-01,500,Bikes,Ann,13.1,"))
+  before = saved_desk(tab)
+  choose_file(
+    tab,
+    with_header("""
+      1,Z,new,2027-03-01,900,Rugs,Bo,13.1,
+      1,A,refund,2027-03-01,100,,,,
+      1,A,new,2027-03-01,550,Bikes,Ann,13.1,
+      1,a,new,2027-02-20,500.00,Bikes,Ann,13.1,
+      """).bytes,
+  )
+  expect results(tab) == ["2 Refused", "3 Refused", "4 Refused", "5 Already imported"]
+  expect cells(tab, 3) == ["Z · Rugs", "A · Bikes", "A · Bikes", "A · Bikes"]
+  expect cells(tab, 5)[..3].all(it => it == "Its number belongs to another notice, on A · Bikes.")
+  tab.click("Confirm the import")
+  expect saved_desk(tab) == before
+}
+
+test "of two new rows with one number, the second is refused each time" {
+  tab = open_desk(empty_desk(), address: "/import")
+  file = with_header("7,X,new,2027-03-01,90,Toys,Cy,13.1,\n7,Y,new,2027-03-01,90,Lamps,Di,13.1,")
+  expect import_file(tab, file) == ["3 Refused", "2 Added"]
+  before = saved_desk(tab)
+  expect import_file(tab, file) == ["3 Refused", "2 Already imported"]
+  expect saved_desk(tab) == before and before?.disputes.size == 1
+}
+
 test "a file of 2,000 new rows adds 2,000 cases, and one Undo removes them" {
   set_time_limit(5m)
   rows = List.filled_by(2_000, at => "N{at},R-{at},new,2027-03-01,{100 + at},Shop {at},Cy,13.1,")
