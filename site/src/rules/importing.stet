@@ -4,7 +4,8 @@ import ./admitting { allows, has_moved_on, is_taken, is_unmatched, may_match }
 import ./code { Code }
 import ./desk { Counted, Desk }
 import ./dispute { Dispute, DisputeId, Facts, may_be_due }
-import ./notice_file { Notice, Problem, Row, StepNotice }
+import ./ledger { Amount }
+import ./notice_file { Notice, NoticeType, Problem, Row, StepNotice }
 import ./redating { Redating, Term, redate }
 import ./refusal { Refusal }
 import ./rulebook { KindId }
@@ -320,6 +321,13 @@ fn keep_free(edit desk: Desk, id: DisputeId, before: Dispute, today: Date) {
 
 // A row's case is the one that has its notice, or else its reference.
 fn outcome_of(row: Row, effect: Effect, desk: Desk) -> Outcome {
+  // No row is shown under another's reference.
+  claim result.reference == row.text(:reference) or any _, case in desk.disputes {
+    case.facts.reference is some(shown)
+      and result.reference == shown.written
+      and row.cells.get(:reference)?.key == shown.key
+  }
+
   facts = find_case(row, desk).map(id => case_of(desk, id).facts)
   Outcome {
     line: row.line,
@@ -341,8 +349,31 @@ fn find_case(row: Row, desk: Desk) -> DisputeId? {
 
 // The rest of this file says what the outcomes mean.
 
+// The case or the step that has the row's number has its reference, its type and its amount too.
 spec fn is_known(row: Row, desk: Desk) -> Bool {
-  row.cells.get(:notice) is some(number) and desk.notices.has(number.key)
+  opaque
+  number = row.cells.get(:notice) else return false
+  reference = row.cells.get(:reference) else return false
+  counted = desk.notices.get(number.key) else return false
+  case = desk.disputes.get(counted.case) else return false
+  case.facts.has_reference(reference)
+    and if counted.step is some(at) {
+      case.history.get(at) is some(entry) and match entry.step {
+        :refund(amount) => says(row, :refund, amount)
+        :decide(won) => says(row, :decided, won)
+        :escalate => row.notice_type() returns :escalated
+        else => false
+      }
+    } else {
+      says(row, :new, case.facts.amount)
+    }
+}
+
+spec fn says(row: Row, notice_type: NoticeType, amount: Amount) -> Bool {
+  row.notice_type() returns given
+    and given == notice_type
+    and row.amount() returns sum
+    and sum == amount
 }
 
 // What was entered by hand is matched, and so isn't counted a second time.

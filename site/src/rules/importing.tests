@@ -325,7 +325,13 @@ fn model_deadline(edit event: Event, its_days: Int, row: Drawn, rows_days: Int) 
 }
 
 fn model_row(edit cases: List<List<Event>>, drawn: Drawn) -> Str {
-  if cases.any(events => events.any(event => event.number == drawn.number)) { return "known" }
+  for reference, events in cases {
+    holder = events.first_where(event => event.number == drawn.number) else continue
+    is_same =
+      (reference, holder.what, holder.dollars) == (drawn.reference, drawn.what, drawn.dollars())
+    return if is_same { "known" } else { "refused" }
+  }
+
   if drawn.day > 7 { return "refused" }
   edit events = cases[drawn.reference]
   (responses, is_quick) = (count_of(events, none), events.first()?.is_quick == true)
@@ -481,10 +487,14 @@ test "imports agree with a plain model, use none of the day, and change nothing 
     match move {
       :import_file(rows) => {
         (lines, spent) = (rows.map(row => row.line()).join("\n"), minutes_spent(desk, march(1)))
+        for outcome in preview(desk, read_rows(with_header(lines)), march(1)) {
+          expect code(outcome.reference).key == "r{rows[outcome.line - 2].reference}"
+        }
+
         expect import_rows(edit desk, lines).map(result_of) == model_file(edit cases, rows)
         expect minutes_spent(desk, march(1)) == spent
         var again = copy desk
-        _ = import_rows(edit again, lines)
+        expect import_rows(edit again, lines).map(result_of) == model_file(edit cases, rows)
         expect again == desk
       }
       :enter(drawn) => if model_record(edit cases[drawn.reference], drawn, none) {

@@ -144,7 +144,7 @@ fn Row.due(self) -> Date? fails Problem {
   if @cells.has(:due) { @date(:due) } else { none }
 }
 
-fn Row.amount(self) -> Amount fails Problem {
+pub fn Row.amount(self) -> Amount fails Problem {
   read_amount(@cell(:amount).written) else fail Problem.bad(:amount)
 }
 
