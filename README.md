@@ -77,9 +77,9 @@ Several of the rules below share two gaps:
 - Proved: a day is charged the minutes done that you added on it, and what was left of each piece that you ticked or response that you sent. "Counting time" has the exceptions. Finding the evidence that went out on an earlier day is only tested.
 - Only tested: the rule as a whole, by following the plans of generated desks for eleven days, with each case's evidence before its response. Reading what's typed as a whole number is also only tested.
 
-**No notice counts twice.**
-- Proved: the desk has each notice number at one case or step, for just as long as that remains. A row is already imported exactly when the desk has its number.
-- Proved: any other row whose cells can be read is taken exactly when it matches what you entered, or the desk's rules allow it. Its number then goes to a case or step that had none. A step that could be matched is never recorded a second time.
+**No notice counts twice, and none is passed off as another.**
+- Proved: the desk has each notice number at one case or step, for just as long as that remains. A row is already imported exactly when the case or step that has its number has its reference, type and amount too. Any other row whose number is in use is refused, and every row is shown under its own reference.
+- Proved: a row whose number is free and whose cells can be read is taken exactly when it matches what you entered, or the desk's rules allow it. Its number then goes to a case or step that had none. A step that could be matched is never recorded a second time.
 - Proved: importing the same rows again, straight away and on the same day, changes nothing. That includes the rows that were refused.
 - Checked on reading: that each number's case and step are there.
 - Only tested: reading the file and its cells, finding a row's reason, and the order of the rows. A plain model checks that order, and each row's result, on generated files and desks.
@@ -97,7 +97,7 @@ Several of the rules below share two gaps:
 - Proved: confirming succeeds exactly when a new preview would be the same as the one that was shown, and otherwise changes nothing.
 - Proved: row by row, a result that's refused or already imported changes nothing. Any other changes no case but the one with the row's reference, which gains just the details, the step or the due date that its result gives. Today's work on it may also be excused, as "Counting time" says.
 - Proved: no case is charged more of today than before, and a new one is charged nothing.
-- Only tested: the counts, and how each row's case and result are worded.
+- Only tested: the counts, and how each row's merchant and result are worded.
 
 **A real case is never taken for a sample.**
 - Proved: a sample stops being one exactly when its merchant, shopper, reason, amount or date received is changed, or it's given a reference or a due date. Removing the samples leaves every other case as it was.
@@ -142,8 +142,8 @@ The file is CSV, in UTF-8. Its header names the columns in any order: notice, re
 
 New rows go first, in the file's order. The others follow by date, and within a day it's refunds, escalations, decisions, and then the file's order. Those whose type or date can't be read go last. Each row gets the first result that fits:
 
-1. **Already imported:** the desk has its notice number. That's remembered for as long as its case and its step remain.
-2. **Refused:** a cell that it needs is blank or bad, as a reason that doesn't fit is, or its date is after today.
+1. **Already imported:** the desk has its notice number, and its reference, type and amount agree with the case or step that has it, as those now stand. An escalation's amount is ignored. A number is remembered for as long as its case and its step remain.
+2. **Refused:** its number is in use, and the reason names the case that has it. Or a cell that it needs is blank or bad, as a reason that doesn't fit is, or its date is after today.
 3. **Matched:** you entered its case or its step by hand, with the same amount, and no notice has matched that yet. The first that you entered takes the number. Its due date may change, as below, and nothing else on the case does.
 4. **Refused:** a new row's reference is in use, another row's is unknown, or the desk's rules forbid the step or its due date.
 5. **Added** or **Recorded**.
@@ -177,6 +177,7 @@ Confirming is one step for Undo, and uses none of your day. If any row's result 
 ## Limits
 
 - A refund that you entered by hand is matched by any notice of the same amount, so an equal but separate refund is matched too.
+- If you correct a case's reference or amount, an old row for it may be refused, where it was already imported. Two notices that share their number, reference, type and amount are taken to be one.
 - When a notice is matched, the earlier deadline wins, even if yours was right. "Edit this case" puts it back. A row with no due date never moves one that the case has, however early the row is dated.
 - No time is held for a case that may come back. So one that's with the merchant can return with too little time to answer, and one that's put first can return and push others out.
 - An answer may be dated before its ticks, so a missed deadline can be recorded as met.

@@ -121,7 +121,13 @@ fn take_row(edit desk: Desk, row: Row, today: Date) -> Effect fails Problem {
   claim takes_no_time(desk, old desk, today)
 
   number = row.cell(:notice)
-  if desk.notices.has(number.key) { return :already_imported }
+  if desk.notices.get(number.key) is some(counted) {
+    holder = case_of(desk, counted.case)
+    is_repeat = repeats(row, holder, counted.step) catch _ { false }
+    if is_repeat { return :already_imported }
+    fail Problem.number_in_use(holder.facts.merchant, holder.facts.reference)
+  }
+
   notice = row.notice(desk.book, today)
   match (notice, desk.find_reference(row.cell(:reference))) {
     (:new(facts), some(id)) => match_case(edit desk, number, id, facts, today)
@@ -132,6 +138,17 @@ fn take_row(edit desk: Desk, row: Row, today: Date) -> Effect fails Problem {
       record_step(edit desk, number, id, step, today)
     }
     (:step(_), none) => fail Problem.unknown_reference
+  }
+}
+
+// It reads no other cell, since a reason that fitted then may have been renamed since.
+fn repeats(row: Row, case: Dispute, step: Size?) -> Bool fails Problem {
+  if not case.facts.has_reference(row.cell(:reference)) { return false }
+  match (row.notice_type(), step.map(at => case.history[at].step)) {
+    (:new, none) => row.amount() == case.facts.amount
+    (:refund, some(:refund(amount))) | (:decided, some(:decide(amount))) => row.amount() == amount
+    (:escalated, some(:escalate)) => true
+    else => false
   }
 }
 
@@ -319,7 +336,6 @@ fn keep_free(edit desk: Desk, id: DisputeId, before: Dispute, today: Date) {
   proof weighing.excusing_is_enough(before, recorded, case_of(desk, id), desk.book, today)
 }
 
-// A row's case is the one that has its notice, or else its reference.
 fn outcome_of(row: Row, effect: Effect, desk: Desk) -> Outcome {
   // No row is shown under another's reference.
   claim result.reference == row.text(:reference) or any _, case in desk.disputes {
@@ -328,7 +344,13 @@ fn outcome_of(row: Row, effect: Effect, desk: Desk) -> Outcome {
       and row.cells.get(:reference)?.key == shown.key
   }
 
-  facts = find_case(row, desk).map(id => case_of(desk, id).facts)
+  found = if row.cells.get(:reference) is some(reference) {
+    desk.find_reference(reference)
+  } else {
+    none
+  }
+
+  facts = found.map(id => case_of(desk, id).facts)
   Outcome {
     line: row.line,
     number: row.text(:notice),
@@ -337,14 +359,6 @@ fn outcome_of(row: Row, effect: Effect, desk: Desk) -> Outcome {
     merchant: facts?.merchant else row.text(:merchant),
     effect,
   }
-}
-
-fn find_case(row: Row, desk: Desk) -> DisputeId? {
-  if row.cells.get(:notice) is some(number) and desk.notices.get(number.key) is some(notice) {
-    return notice.case
-  }
-
-  desk.find_reference(try row.cells.get(:reference))
 }
 
 // The rest of this file says what the outcomes mean.

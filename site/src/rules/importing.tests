@@ -54,25 +54,50 @@ test "new rows go first, and the others by date, then by type, then as they came
   expect outcomes.count(outcome => outcome.effect is :refused(_)) == 1
 }
 
-test "a number that the desk has is already imported, whatever else its row says" {
-  var desk = entered_by_hand()
-  effects = import_rows(edit desk, """
-    n1,,junk,,,,,,
-    N1,H-7,refund,2027-03-01,5,,,,
-    ,H-7,refund,2027-03-01,5,,,,
+fn number_in_use(reference: Code?) -> Effect { :refused(:number_in_use("Acme", reference)) }
+
+test "a number that the desk has is already imported if its reference, type and amount agree" {
+  var desk = answered()
+  _ = import_rows(edit desk, """
+    N1,H-7,new,2027-02-10,700,Inn,Di,13.1,
+    N2,H-7,refund,2027-03-01,5,,,,
+    N3,H-7,escalated,2027-03-01,695,,,,
+    N4,H-7,decided,2027-03-01,5,,,,
     """)
-  expect effects[0] == :already_imported and effects[2] == :refused(:blank(:notice))
-  again = preview(desk, read_rows(with_header("N1,R-9,new,2027-03-01,5,Toys,Cy,13.1,")), march(1))
-  expect again == [
-    Outcome {
-      line: 2,
-      number: "N1",
-      notice_type: "new",
-      reference: "H-7",
-      merchant: "Acme",
-      effect: :already_imported,
-    },
-  ]
+  expect import_rows(edit desk, """
+    n1,h-7,NEW,someday,700.00,,,99.9,never
+    N2,H-7,refund,2027-03-09,5.0,,,,
+    N3,H-7,escalated,,junk,,,,
+    N4,H-7,decided,2027-02-01,5,,,,
+    """)
+    .all(effect => effect == :already_imported)
+  expect import_rows(edit desk, """
+    n1,,junk,,,,,,
+    N1,H-7,new,2027-02-10,,Inn,Di,13.1,
+    N2,H-7,decided,2027-03-01,5,,,,
+    N3,H-8,escalated,2027-03-01,,,,,
+    N4,H-7,decided,2027-03-01,6,,,,
+    """)
+    .all(effect => effect == number_in_use(code("H-7")))
+  expect import_rows(edit desk, ",H-7,refund,2027-03-01,5,,,,") == [:refused(:blank(:notice))]
+}
+
+test "a row is compared with its case as that now stands" {
+  var desk = entered_by_hand()
+  row = "N1,H-7,new,2027-02-11,700,Inn,Di,13.1,"
+  _ = import_rows(edit desk, row)
+  (reference, amount) =
+    each<(Code?, Amount)>((code("H-7"), 750.00), (code("H-8"), 700.00), (none, 700.00))
+  desk.change(
+    1001,
+    :correct(Facts { ..copy case_of(desk, 1001).facts, reference, amount }),
+    march(1),
+  )
+  expect import_rows(edit desk, row) == [number_in_use(reference)]
+  if reference is some(now) {
+    expect import_rows(edit desk, "N1,{now.written},new,2027-02-11,{amount},Inn,Di,13.1,")
+      == [:already_imported]
+  }
 }
 
 test "each refund that was entered by hand is matched once, from the earliest, even on a closed case" {

@@ -92,6 +92,7 @@ pub type Problem =
   | no_reason_fits
   | several_reasons_fit
   | unknown_reference
+  | number_in_use(merchant: Text, reference: Code?)  // These name the case that has it.
   | forbidden(Refusal)
 
 pub fn Row.cell(self, column: Column) -> Code fails Problem {

@@ -120,6 +120,8 @@ fn explain(problem: Problem) -> Text {
     :no_reason_fits => "None of your reasons has that name or code. List their codes under Rules."
     :several_reasons_fit => "More than one of your reasons has that name or code."
     :unknown_reference => "No case has that reference."
+    :number_in_use(merchant, reference) =>
+      "Its number belongs to another notice, on {join_parts(reference?.written else "", merchant)}."
     :forbidden(refusal) => refusal.message
   }
 }

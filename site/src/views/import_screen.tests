@@ -205,14 +205,16 @@ test "a refund that was entered by hand is matched, and one that's taken back is
     N4,R-2,refund,2027-02-27,50,,,,
     N5,R-2,refund,2027-02-27,50.00,,,,
     n5,R-2,refund,2027-02-28,70,,,,
+    n5,R-2,refund,2027-02-28,50,,,,
     """)
-  expect import_file(tab, file) == ["2 Matched", "3 Recorded", "4 Already imported"]
+  expect import_file(tab, file) == ["4 Refused", "2 Matched", "3 Recorded", "5 Already imported"]
   open_case(tab, "Rugs")
   expect amounts(tab) == "$100.00 $0.00 $0.00 $0.00 $200.00 $300.00"
   tab.click("Take back the last step")
   expect amounts(tab) == "$50.00 $0.00 $0.00 $0.00 $250.00 $300.00"
   tab.click("Close")
-  expect import_file(tab, file) == ["2 Already imported", "3 Recorded", "4 Already imported"]
+  expect import_file(tab, file)
+    == ["4 Refused", "2 Already imported", "3 Recorded", "5 Already imported"]
   open_case(tab, "Rugs")
   expect amounts(tab) == "$100.00 $0.00 $0.00 $0.00 $200.00 $300.00"
 }
