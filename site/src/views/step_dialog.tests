@@ -1,4 +1,8 @@
 import test_tabs { BrowserTab, css, open_tab, role, wait }
+import ../rules/desk { Desk }
+import ../rules/dispute { Facts }
+import ../rules/helpers { days_ago, facts_of, march }
+import ../samples/standard_rules { StandardKind, StandardReason, standard_book }
 import ./scenes { busy_desk, open_desk }
 
 with test_tabs
@@ -143,4 +147,56 @@ test "an escalation is recorded with its reply's due date, or not at all" {
   expect state(tab) == "Escalated, Your turn, Due tomorrow"
   tab.click("Undo")
   expect state(tab).starts_with("Answered")
+}
+
+const case_changed = "This case has changed since you opened this form, so nothing was recorded."
+
+// Its one case came on February 19, and has its evidence.
+fn ready_desk() -> Desk {
+  var desk = Desk(standard_book())
+  facts = Facts { ..facts_of(900.00, days_ago(10)), reason: StandardReason.duplicate.id() }
+  id = desk.add(facts, 50, 0, march(1))
+  for kind in [StandardKind.receipt, :second_order] {
+    desk.change(id, :mark(kind.id(), :in_hand(days_ago(10))), days_ago(10))
+  }
+
+  desk
+}
+
+fn answer_and_escalate(tab: BrowserTab) {
+  for button in ["Acme", "Answer"] { tab.click(button) }
+  tab.type("Sent on", "2027-02-24")
+  for button in ["Mark as answered", "They escalated", "Record the escalation"] {
+    tab.click(button)
+  }
+}
+
+test "an answer's form that was left open doesn't record the reply" {
+  set_time_limit(120s)
+  tab = open_desk(ready_desk(), address: "/board")
+  if each(false, true) {
+    tab.drag(css(".name small"), css("#stage-answered ul"))
+  } else {
+    for button in ["Acme", "Answer"] { tab.click(button) }
+  }
+
+  other = open_tab("/")
+  answer_and_escalate(other)
+  tab.click("Mark as answered")
+  expect state(other) == "Escalated, Your turn, Due in 10 days"
+  expect tab.is_visible(case_changed)
+}
+
+test "a reply's form that was left open doesn't record the answer" {
+  tab = open_desk(ready_desk())
+  answer_and_escalate(tab)
+  tab.click("Reply")
+  other = open_tab("/")
+  for button in ["Acme", "Take back the last step", "Take back the last step"] {
+    other.click(button)
+  }
+
+  tab.click("Mark as replied")
+  expect state(other) == "Gathering evidence, Your turn, Due in 4 days"
+  expect tab.is_visible(case_changed)
 }
