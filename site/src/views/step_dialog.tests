@@ -1,7 +1,9 @@
+import json
 import test_tabs { BrowserTab, css, open_tab, role, wait }
 import ../rules/desk { Desk }
 import ../rules/dispute { Facts }
 import ../rules/helpers { days_ago, facts_of, march }
+import ../rules/standing { Phase }
 import ../samples/standard_rules { StandardKind, StandardReason, standard_book }
 import ./scenes { busy_desk, open_desk }
 
@@ -199,4 +201,64 @@ test "a reply's form that was left open doesn't record the answer" {
   tab.click("Mark as replied")
   expect state(other) == "Gathering evidence, Your turn, Due in 4 days"
   expect tab.is_visible(case_changed)
+}
+
+// A case goes through these phases, by one step each.
+const phases: List<Phase> = [:gathering, :answered, :escalated, :in_arbitration, :decided]
+
+fn desk_at(phase: Phase) -> Desk {
+  var desk = ready_desk()
+  for step in [Step.answer, :escalate, :answer, :decide(0)] {
+    if desk.disputes[1001].standing.phase != phase {
+      desk.change(1001, :record(step, days_ago(1)), march(1))
+    }
+  }
+
+  desk
+}
+
+// Gives the phase that the step which a form names leads to, or none if it can't be taken.
+table named_step_leads(question: Question, from: Phase) -> Phase? {
+  _                   | :decided   => none
+  :answer             | :gathering => :answered
+  :reply              | :escalated => :in_arbitration
+  :ask_merchant       | :gathering => :gathering
+  :escalate           | :answered  => :escalated
+  :refund or :concede | _          => from
+  :decide             | _          => :decided
+  _                   | _          => none
+}
+
+test "a form records the step that it names or nothing, wherever its case has got to meanwhile" {
+  set_time_limit(120s)
+  (question, opened_at, button) = each(
+    (Question.answer, Phase.gathering, "Answer"),
+    (:reply, :escalated, "Reply"),
+    (:ask_merchant, :gathering, "Wait for the merchant"),
+    (:escalate, :answered, "They escalated"),
+    (:refund, :gathering, "Refund"),
+    (:concede, :gathering, "Concede"),
+    (:decide, :gathering, "Record outcome"),
+  )
+  var desk = desk_at(opened_at)
+  if question == :ask_merchant {
+    desk.change(1001, :mark(StandardKind.receipt.id(), :missing), march(1))
+  }
+
+  tab = open_desk(desk)
+  for name in ["Acme", button] { tab.click(name) }
+  if question.amount_label is some(label) { tab.type(label, "5") }
+  moved = desk_at(phases[each(0..phases.size)])
+  tab.store(:unsent, "desk", json.encode(moved))
+  tab.click(question.button)
+
+  was = moved.disputes[1001]
+  now = json.decode<Desk>(tab.stored(:unsent, "desk") else "").disputes[1001]
+  if named_step_leads(question, was.standing.phase) is some(phase) {
+    expect now.standing.phase == phase and now.history.size == was.history.size + 1
+  } else {
+    expect now == was
+    expect tab.texts(css("form .alert"))
+      == [if question is :answer | :reply { case_changed } else { Refusal.wrong_stage.message }]
+  }
 }
