@@ -49,6 +49,10 @@ Several of the rules below share two gaps:
 - Checked on reading: that each due date is in that range, and that each answer has a response. Its evidence and its deadline aren't judged again, since the rules may have changed.
 - Only tested: the date by which the other side is expected.
 
+**A form records only the step that it names.**
+- Proved: sending an answer records a case's first response or nothing, and sending a reply its second or nothing. If the case awaits that response, it's refused only by the rules above.
+- Only tested: that each form asks for its own step, and says why it's refused, whatever stage another tab has left its case at.
+
 **A case awaiting the other side never takes up planned hours.**
 - Proved: no day of the plan has time for a case that's with the shopper's bank, the card network or the merchant, or that's closed. No day is planned beyond its hours.
 - Proved: the day to chase the merchant has to be after the day of asking, and no later than the case's last working day.
@@ -172,7 +176,7 @@ Confirming is one step for Undo, and uses none of your day. If any row's result 
 - Deadlines are in calendar days, and the last day counts. An answer can be recorded late, if it was sent in time. Nothing closes by itself, so a missed deadline waits for you to record the outcome.
 - A case that's left with the merchant comes back on the day to chase it, or when its evidence is complete. That day can't be after the last working day before it's due. If a change of deadline or hours brings that working day forward, the case comes back then.
 - A change to the rules applies to open cases at once, but doesn't move a due date. A response keeps the evidence and the amounts that it was sent with. Its checklist still follows a correction of the case's details, or a new name for its reason.
-- A form isn't saved if another tab has changed its case's details, its reason or its kind since it opened.
+- A form isn't saved if another tab has changed its case's details, its reason or its kind since it opened. An answer's or a reply's form records nothing, and says that the case has changed, if the case no longer awaits that response.
 
 ## Limits
 

@@ -333,7 +333,7 @@ fn mark_for_merchant(edit dispute: Dispute, kind: KindId, status: Status) {
   dispute.evidence.mark(kind, status, source: :merchant)
 }
 
-spec fn Desk.allows(self, id: DisputeId, change: CaseChange, today: Date) -> Bool {
+pub spec fn Desk.allows(self, id: DisputeId, change: CaseChange, today: Date) -> Bool {
   dispute = @disputes.get(id) else return false
   reason = @book.reasons.get(dispute.facts.reason) else return false
   is_analysts_turn = dispute.standing.phase is :received | :gathering | :escalated

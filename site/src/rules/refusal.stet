@@ -12,6 +12,7 @@ pub table Refusal     | message: Str {
   kind_in_use         | "A reason still accepts this evidence, so take it out of that reason first."
   gone                | "Something that this needs has been removed, perhaps in another tab."
   changed_elsewhere   | "This was changed in another tab. Cancel, and open it again to see how."
+  case_changed        | "This case has changed since you opened this form, so nothing was recorded."
   results_changed     | "The results have changed, so nothing was imported. Check these, and confirm again."
   in_the_future       | "That date hasn't come yet."
   past_deadline       | "The deadline had passed by that date."

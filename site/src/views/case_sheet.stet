@@ -49,7 +49,7 @@ pub view CaseSheet(case: Case) {
         if case.dispute.standing.phase.is_ours { <Worth case={case}/> }
       </div>
     </div>
-    if case.dispute.is_open() { <NextSteps case={case}/> }
+    <NextSteps case={case}/>
   </dialog.Sheet>
 }
 

@@ -89,7 +89,8 @@ fn describe(effect: Effect) -> Text {
   match effect {
     :refused(problem) => explain(problem)
     :already_imported => ""
-    :matched(day, redating) => "You entered this, dated {locale.date(day)}{redating.map(and_redated) else ""}"
+    :matched(day, redating) =>
+      "You entered this, dated {locale.date(day)}{redating.map(and_redated) else ""}"
     :added(facts) => {
       reason = store.desk.book.reasons.get(facts.reason)?.name else ""
       dispute = "{money(facts.amount)} disputed by {facts.shopper} on {locale.date(facts.received)}"
@@ -101,7 +102,12 @@ fn describe(effect: Effect) -> Text {
 
 fn and_redated(redating: Redating) -> Text {
   Redating { was, now, given } = redating
-  moved = if now == was { and_due("still due", now) } else { and_due("was due", was) + and_due("now due", now) }
+  moved = if now == was {
+    and_due("still due", now)
+  } else {
+    and_due("was due", was) + and_due("now due", now)
+  }
+
   if given == now { moved } else { moved + and_due("the notice's deadline was", given) }
 }
 

@@ -6,26 +6,33 @@ import ./step_dialog { Question, StepDialog, latest_chase_date }
 
 pub view NextSteps(case: Case) {
   var asking: Question? = none
-  live phase = case.dispute.standing.phase
 
-  <div class="next-steps row">
-    <button on.click={@asking = :refund}>"Refund"</button>
-    <button on.click={@asking = :concede}>"Concede"</button>
-    if @phase.is_ours {
-      <button on.click={@asking = :decide}>"Record outcome"</button>
-      <div class="row end"><Respond case={case} on.ask={@asking = value}/></div>
-    } else {
-      <div class="row end">
-        if @phase == :answered {
-          <button on.click={@asking = :escalate}>"They escalated"</button>
-        }
-        <button class="primary" on.click={@asking = :decide}>"Record outcome"</button>
-      </div>
-    }
-  </div>
+  if case.dispute.is_open() { <StepButtons case={case} on.ask={@asking = value}/> }
+
+  // If another tab closes the case, a form that just vanished could pass for one that was recorded.
   if @asking is some(question) {
     <StepDialog case={case} question={question} on.close={@asking = none}/>
   }
+}
+
+view StepButtons(case: Case, on.ask: Question) {
+  live phase = case.dispute.standing.phase
+
+  <div class="next-steps row">
+    <button on.click={on.ask(:refund)}>"Refund"</button>
+    <button on.click={on.ask(:concede)}>"Concede"</button>
+    if @phase.is_ours {
+      <button on.click={on.ask(:decide)}>"Record outcome"</button>
+      <div class="row end"><Respond case={case} on.ask={on.ask(value)}/></div>
+    } else {
+      <div class="row end">
+        if @phase == :answered {
+          <button on.click={on.ask(:escalate)}>"They escalated"</button>
+        }
+        <button class="primary" on.click={on.ask(:decide)}>"Record outcome"</button>
+      </div>
+    }
+  </div>
 }
 
 view Respond(case: Case, on.ask: Question) {

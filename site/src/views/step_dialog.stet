@@ -3,6 +3,7 @@ import time { Date }
 import ../rules/ledger { Amount }
 import ../rules/overview { Case }
 import ../rules/refusal { Refusal }
+import ../rules/responding { respond }
 import ../rules/standing { Step }
 import ../store
 import ./due_field { DueField }
@@ -40,10 +41,15 @@ pub view StepDialog(case: Case, question: Question, on.close) {
 
   fn record() {
     (step, day) = read_step(question, @amount, @date) else fail Refusal.blank
-    (id, due, today) = (case.id, @reply_due, store.today)
+    (id, asked, due, today) = (case.id, question, @reply_due, store.today)
     store.change(
       desk => {
-        desk.change(id, :record(step, day), today)
+        match asked {
+          :answer => respond(edit desk, id, :answer, day, today)
+          :reply => respond(edit desk, id, :reply, day, today)
+          else => desk.change(id, :record(step, day), today)
+        }
+
         if due is not none { desk.change(id, :set_reply_due(due), today) }
       },
       notice: "{case.dispute.facts.merchant}: {describe_step(step)}",
