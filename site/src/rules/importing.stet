@@ -6,9 +6,9 @@ import ./desk { Counted, Desk }
 import ./dispute { Dispute, DisputeId, Facts, may_be_due }
 import ./ledger { Amount }
 import ./notice_file { Notice, NoticeType, Problem, Row, StepNotice }
-import ./redating { Redating, Term, redate }
+import ./redating { Redating, Term, heeded, redate }
 import ./refusal { Refusal }
-import ./rulebook { KindId }
+import ./rulebook { KindId, Rulebook }
 import ./weighing { charge, has_same_work, minutes_spent_on }
 
 const odds_of_a_new_case = 50
@@ -210,6 +210,7 @@ fn match_case(edit desk: Desk, number: Code, id: DisputeId, facts: Facts, today:
 
   // Without this step, the search is long.
   prove desk.disputes.get(id)?.standing == before.standing
+  prove is_redated(case_of(desk, id), before, :new(facts), desk.book)
   :matched(entered.received, redating)
 }
 
@@ -261,6 +262,7 @@ fn match_step(
     panic("an escalation that has no reply takes a due date that's in range")
   }
 
+  prove is_redated(case_of(desk, id), entered, :step(notice), desk.book)
   :matched(day, redating)
 }
 
@@ -415,25 +417,27 @@ spec fn heeds_deadline(after: Desk, before: Desk, number: Code, notice: Notice) 
   counted = after.notices.get(number.key) else return false
   was = before.disputes.get(counted.case) else return false
   now = after.disputes.get(counted.case) else return false
-  reason = before.book.reasons.get(was.facts.reason) else return false
-  (own_due, rows_due, counted_out) = match (notice, was.standing.phase) {
-    (:new(facts), :received | :gathering) => (
-      was.facts.answer_due,
-      facts.answer_due,
-      facts.received.plus_days(before.book.reason(facts.reason).days_to_answer),
-    )
-    (:step(step), :escalated) if step.step == :escalate =>
-      (was.reply_due, step.reply_due, step.day.plus_days(reason.days_to_reply))
-    else => return now.deadline(reason) == was.deadline(reason)
-  }
+  is_redated(now, was, notice, before.book)
+}
 
-  deadline = was.deadline(reason) else return true
-  given = if rows_due is none and own_due is none { counted_out } else { rows_due }
-  now.deadline(reason) == match given {
-    some(day) if day < was.standing.since => was.standing.since
-    some(day) if day < deadline => day
-    some(day) if own_due is none and day == rows_due and may_be_due(day, was.standing.since) => day
-    else => deadline
+spec fn is_redated(now: Dispute, was: Dispute, notice: Notice, book: Rulebook) -> Bool {
+  opaque
+  reason = book.reason(was.facts.reason)
+  since = was.standing.since
+  now.deadline(reason) == match (notice, was.standing.phase) {
+    (:new(facts), :received | :gathering) => heeded(
+      Term { since, due: was.facts.answer_due, days: reason.days_to_answer },
+      Term {
+        since: facts.received,
+        due: facts.answer_due,
+        days: book.reason(facts.reason).days_to_answer,
+      },
+    )
+    (:step(step), :escalated) if step.step == :escalate => heeded(
+      Term { since, due: was.reply_due, days: reason.days_to_reply },
+      Term { since: step.day, due: step.reply_due, days: reason.days_to_reply },
+    )
+    else => was.deadline(reason)
   }
 }
 

@@ -6,7 +6,7 @@ import ./rulebook { Days }
 // The time for a response. `since` is the day that the case came, or was escalated.
 pub data Term { since: Date, due: Date?, days: Days }
 
-fn Term.deadline(self) -> Date? {
+pub fn Term.deadline(self) -> Date? {
   if @due is none { @since.plus_days(@days) } else { @due }
 }
 
@@ -19,9 +19,30 @@ pub fn redate(entered: Term, noticed: Term) -> Redating? {
     entered.deadline() == redating.was and noticed.deadline() == redating.given
   }
 
+  claim (if result is some(redating) { some(redating.now) } else { entered.deadline() })
+    == heeded(entered, noticed)
+
   if noticed.due is none and entered.due is not none { return none }
   (was, given) = (try entered.deadline(), try noticed.deadline())
   fills_in = entered.due is none and noticed.due is not none and may_be_due(given, entered.since)
   if given >= was and not fills_in { return none }
   Redating { was, now: max(given, entered.since), given }
+}
+
+// The deadline that a response has once its notice is matched, in README.md's words.
+pub spec fn heeded(entered: Term, noticed: Term) -> Date? {
+  opaque
+  deadline = try entered.deadline()
+  given = if noticed.due is none and entered.due is none {
+    noticed.since.plus_days(noticed.days)
+  } else {
+    noticed.due
+  }
+
+  match given {
+    some(day) if day < deadline => if day < entered.since { entered.since } else { day }
+    some(day) if entered.due is none and day == noticed.due and may_be_due(day, entered.since) =>
+      day
+    else => deadline
+  }
 }
