@@ -41,6 +41,9 @@ window.choose = (name, text) => {
 
 class Site(http.server.SimpleHTTPRequestHandler):
     def do_GET(self):
+        if self.path == "/hold":
+            self.server.hold.wait()
+            self.server.hold.wait()
         if not os.path.isfile(self.translate_path(self.path)):
             self.path = "/index.html"
         super().do_GET()
@@ -50,8 +53,9 @@ class Site(http.server.SimpleHTTPRequestHandler):
 
 
 class Browser:
-    def __init__(self, address, profile):
-        self.address, self.ids, self.replies = address, itertools.count(1), {}
+    def __init__(self, server, profile):
+        self.address, self.hold = f"http://127.0.0.1:{server.server_port}", server.hold
+        self.ids, self.replies = itertools.count(1), {}
         (its_input, self.output), (self.input, its_output) = os.pipe(), os.pipe()
 
         def connect():
@@ -124,6 +128,15 @@ class Tab:
     def run(self, script):
         return self.start(script)()
 
+    @contextlib.contextmanager
+    def busy(self, before="", after=""):
+        """Keeps the tab busy for as long as the block takes, with no pause from one script to the other."""
+        done = self.start(f"{{ {before}; const it = new XMLHttpRequest(); it.open('GET', '/hold', false); it.send(); {after} }}")
+        self.browser.hold.wait()
+        yield
+        self.browser.hold.wait()
+        done()
+
     def wait_for(self, condition):
         deadline = time.monotonic() + PATIENCE
         while not self.run(f"Boolean({condition})"):
@@ -157,9 +170,10 @@ class Tab:
 def open_browser():
     """Gives a browser with nothing saved, for the site that's in $SITE."""
     server = http.server.ThreadingHTTPServer(("127.0.0.1", 0), functools.partial(Site, directory=os.environ["SITE"]))
+    server.hold = threading.Barrier(2, timeout=PATIENCE)
     threading.Thread(target=server.serve_forever, daemon=True).start()
     with tempfile.TemporaryDirectory(ignore_cleanup_errors=True) as profile:
-        browser = Browser(f"http://127.0.0.1:{server.server_port}", profile)
+        browser = Browser(server, profile)
         try:
             yield browser
         finally:
