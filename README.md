@@ -3,7 +3,7 @@
 A page for a bank's analyst who answers card disputes for merchants. It tracks whose turn it is, what evidence is missing, and which cases deserve the day's hours. It has no server, and keeps its data in the browser. It's written in Stet, whose pages are experimental.
 
     stet run --watch    # Serves it at http://127.0.0.1:8080. Needs Node 22.15 or later.
-    stet test           # Some tests need Chromium.
+    stet test           # Some tests need Chromium. With --scripts, they need Python 3 too.
     stet prove
     stet release        # Writes the site to site/dist. Have the host send index.html for any unknown path.
 
@@ -103,6 +103,10 @@ Several of the rules below share two gaps:
 - Proved: no case is charged more of today than before, and a new one is charged nothing.
 - Only tested: the counts, and how each row's merchant and result are worded.
 
+**A change that was shown as saved isn't lost without a warning.**
+- Checked on every save: that no other tab has saved since the change was begun, or is saving now. Otherwise the change is refused, and its tab says so until you dismiss that. "Limits" has the moment that this leaves.
+- Only tested: all of it, with two tabs that run at once in Chromium.
+
 **A real case is never taken for a sample.**
 - Proved: a sample stops being one exactly when its merchant, shopper, reason, amount or date received is changed, or it's given a reference or a due date. Removing the samples leaves every other case as it was.
 - Only tested: finding those that were edited in an earlier version, which are kept too. A changed date shows only against the other samples' dates, so it's missed if no others are left, or if most were moved by the same number of days.
@@ -186,6 +190,8 @@ Confirming is one step for Undo, and uses none of your day. If any row's result 
 - No time is held for a case that may come back. So one that's with the merchant can return with too little time to answer, and one that's put first can return and push others out.
 - An answer may be dated before its ticks, so a missed deadline can be recorded as met.
 - A backup's answers aren't judged again, so one that's been edited by hand can have an answer without a complete set.
+- A browser has no lock on its storage, so if two tabs begin to save within about 10 ms of each other, one change can be lost without a warning. That was measured in Chromium on a desk of 6,001 cases: in 120 tries at a collision, the widest gap that lost a change was 6 ms. A slower or busier computer may leave more. A tab that's still running an earlier build takes no such care, so reload it.
+- A change shows a moment before it's saved. If a tab is killed while it saves, changes are refused for the next 10 seconds.
 - A desk that the first version saved from two tabs may not open, and earlier builds may not read what this one saves.
 - The starting figures are examples, and amounts are in US dollars alone.
 - The host has to send index.html for any unknown path.

@@ -4,6 +4,7 @@ import storage
 import time { Date }
 import extra/undo { History }
 import widgets/toasts
+import ./other_tabs
 import ./rules/agenda { make_agenda }
 import ./rules/desk { CaseChange, Desk }
 import ./rules/dispute { DisputeId }
@@ -13,6 +14,10 @@ import ./samples/sample_desk { sample_desk }
 
 const days_ahead = 7
 
+// A change shows at once, as a field needs it to, and is saved a moment later. `replaces` is the
+// text that was saved when the draft was begun.
+data Draft { desk: Desk, replaces: Text? }
+
 pub var today = local_today()
 
 // The text of a saved desk that couldn't be read, which may yet be mended.
@@ -21,11 +26,14 @@ pub var unread_text: Text? = none
 var first_desk = sample_desk(local_today())
 var history = History<Desk>.new(max_steps: 100)
 var last_field: Text? = none
+var draft: Draft? = none
 
 live saved = storage.slot("desk", @first_desk, area: :unsent, on.outside_change: forget_history())
 
-pub live desk = @saved.value
-pub live agenda = make_agenda(@desk, @today, days_ahead)
+pub live desk = @draft?.desk else @saved.value
+
+// Planning can take seconds, so it follows the save and doesn't hold it up.
+pub live agenda = make_agenda(@saved.value, @today, days_ahead)
 pub live cases = list_cases(@desk, @today)
 pub live is_unreadable = @saved.is_unreadable
 pub live is_unsaved = @saved.has_failed
@@ -42,21 +50,42 @@ pub fn change(
   field: Text? = none,
   notice: Str? = none,
 ) fails Refusal {
-  before = @saved.change(latest => {
-    unchanged = copy latest
-    make_change(edit latest)
-    unchanged
-  })
+  @saved.read_again()
+  var changed = copy @desk
+  make_change(edit changed)
+  is_step = changed != @desk
+  if is_step {
+    if field is none or field != @last_field { @history.record(@desk) }
+    @last_field = field
+    announce.stop()
+  }
 
-  if before == @desk {
-    if notice is some(text) { toasts.show(text) }
+  save(changed, notice.map(text => Text(text)), is_step)
+}
+
+// This is the only way to storage. It refuses a change that would erase another tab's.
+action save(changed: Desk, notice: Text?, offers_undo: Bool) {
+  restart if running
+
+  replaces = if @draft is some(draft) { copy draft.replaces } else { Storage.get(:unsent, "desk") }
+  @draft = Draft { desk: changed, replaces }
+  await other_tabs.catch_up()
+  @draft = none
+  if other_tabs.is_one_saving() or Storage.get(:unsent, "desk") != replaces {
+    forget_history()
+    toasts.show(
+      "Your last change here was refused, because another tab saved while this one was busy. Please make it again.",
+      kind: :error,
+      duration: 0s,
+    )
     return
   }
 
-  if field is none or field != @last_field { @history.record(before) }
-  @last_field = field
-  announce.stop()
-  if notice is some(text) { announce(text) }
+  other_tabs.begin_saving()
+  @saved.change(latest => latest = copy changed)
+  other_tabs.end_saving()
+  text = notice else return
+  if offers_undo { announce(text) } else { toasts.show(text) }
 }
 
 pub fn change_case(id: DisputeId, case_change: CaseChange, field: Str? = none, notice: Str? = none)
@@ -80,17 +109,23 @@ action announce(text: Text) {
 }
 
 pub fn undo() {
+  @saved.read_again()
   var restored = copy @desk
   if @history.undo(edit restored) { restore(restored) }
   end_step()
 }
 
 pub fn redo() {
+  @saved.read_again()
   var restored = copy @desk
   if @history.redo(edit restored) { restore(restored) }
 }
 
-fn restore(other: Desk) { @saved.change(latest => latest.restore(other)) }
+fn restore(other: Desk) {
+  var changed = copy @desk
+  changed.restore(other)
+  save(changed, none, false)
+}
 
 // Undo would otherwise erase what another tab has done.
 fn forget_history() {

@@ -1,3 +1,4 @@
+import json
 import test_tabs { css, open_tab, role, wait }
 import ./views/scenes { add_dispute, busy_desk, marked, open_desk }
 
@@ -33,6 +34,29 @@ test "two tabs build on each other's changes, and neither can undo the other's" 
   second.click("Time today: more")
   expect first.texts(css("output")) == ["3 h"]
   expect first.is_disabled("Undo the last change") and second.is_enabled("Undo the last change")
+}
+
+test "a tab that missed another's save builds on it, and doesn't undo it" {
+  tab = open_desk(busy_desk())
+  tab.click("Time today: more")
+  var other = busy_desk()
+  other.put_first(1006)
+  tab.store(:unsent, "desk", json.encode(other), is_heard: false)
+  tab.click(each("Time today: less", "Undo the last change"))
+  tab.reload()
+  expect marked(tab) == ["Rugs"]
+}
+
+test "a change is refused while another tab is saving, but not for ever if that tab was killed" {
+  tab = open_desk(busy_desk())
+  tab.store(:local, "desk.saving", "{Clock.now().ms()}")
+  tab.click("Time today: more")
+  expect tab.texts(css("output")) == ["2 h"] and tab.is_disabled("Undo the last change")
+  wait(1m)
+  expect tab.has_text(css("body"), "Your last change here was refused")
+  tab.click("Time today: more")
+  tab.reload()
+  expect tab.texts(css("output")) == ["2 h 30 min"]
 }
 
 test "two tabs that each put a case first end with the same one mark" {
