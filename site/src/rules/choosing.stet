@@ -30,7 +30,8 @@ pub fn choose(jobs: [Job]) -> List<Bool> {
     }
   }
 
-  trace_back(jobs, best_gains(jobs, horizon), jobs.size, horizon)
+  least = least_times(jobs, horizon)
+  trace_back(jobs, weigh_all(jobs, least), least)
 }
 
 // No choice that's on time ends later than this.
@@ -43,44 +44,130 @@ fn latest_finish(jobs: [Job]) -> Size {
   finish
 }
 
-// Row n has, for each number of minutes, the most that the first n jobs can gain in that time.
-fn best_gains(jobs: [Job], horizon: Size) -> List<List<Int>> {
-  claim result.size == jobs.size + 1
-  claim every count, row in result { is_best_row(jobs, count, row, horizon) }
+// Item n is the least time that the first n jobs can be left with, whichever later ones are picked.
+// Shorter times needn't be weighed, so there's little to do if nearly everything fits.
+fn least_times(jobs: [Job], horizon: Size) -> List<Size> {
+  claim are_least_times(result, jobs) and result[jobs.size] == horizon
 
-  var rows: List<List<Int>> = [List.filled(horizon + 1, 0)]
-  for at in 0..jobs.size { rows.push(next_row(rows[at], jobs[at])) }
-
-  rows
-}
-
-// This is most of a large plan's time, and changing a copy is far quicker than `List.filled_by`.
-fn next_row(row: [Int], job: Job) -> List<Int> {
-  claim result.size == row.size
-  claim every time, gain in result { gain == best_with(job, row, time) }
-
-  var next: List<Int> = row
-  for time in 0..row.size {
-    start = min(time, job.limit) - job.minutes
-    if start >= 0 { next[time] = max(row[time], row[start] + job.gain) }
+  var times = List<Size>.filled(jobs.size + 1, horizon)
+  for at, job in reverse jobs {
+    times[at] = max(0, min(times[at + 1], job.limit) - job.minutes)
   }
 
-  next
+  times
 }
 
-// A job is picked if its row gains more than the one before it.
-fn trace_back(jobs: [Job], rows: [List<Int>], count: Size, time: Size) -> List<Bool> {
-  proved require count <= jobs.size and rows.size == jobs.size + 1
-  proved require every at, row in rows { is_best_row(jobs, at, row, time) }
-  claim result.size == count and is_on_time(jobs, result) and minutes_of(jobs, result) <= time
-  claim gain_of(jobs, result) == best_gain(jobs, count, time)
+// For each time from `first` to `last`, one bit says whether a job adds to what the jobs before it
+// can gain in that time. A longer time is no better than the last.
+type Verdicts { first: Size, last: Size, bits: List<u8> }
+  claim @first <= @last and @bits.size == (@last - @first) / 8 + 1
 
-  if count == 0 { return [] }
-  job = jobs[count - 1]
-  is_picked = rows[count][time] > rows[count - 1][time]
-  time_before = if is_picked { min(time, job.limit) - job.minutes } else { time }
-  var picks = trace_back(jobs, rows, count - 1, time_before)
-  picks.push(is_picked)
+fn Verdicts.new(first: Size, last: Size) -> Verdicts {
+  proved require first <= last
+  claim result.first == first and result.last == last
+  claim every time in first..=last { not result.picks(time) }
+
+  Verdicts { first, last, bits: List.filled((last - first) / 8 + 1, u8(0)) }
+}
+
+fn Verdicts.picks(self, time: Size) -> Bool {
+  require time >= @first
+
+  at = min(time, @last) - @first
+  (@bits[at >> 3] >> (at & 7)) & 1 == 1
+}
+
+fn Verdicts.pick(edit self, time: Size) {
+  proved require @first <= time <= @last
+  claim @first == old @first and @last == old @last
+  claim every other in @first..=@last { @picks(other) == (other == time or old @picks(other)) }
+
+  at = time - @first
+  @bits[at >> 3] |= u8(1) << (at & 7)
+}
+
+// The gains are kept only for the jobs so far, since those of every job would fill a tab's memory.
+fn weigh_all(jobs: [Job], least: [Size]) -> List<Verdicts> {
+  proved require are_least_times(least, jobs)
+  claim result.size == jobs.size
+  claim every at, verdicts in result { verdicts.are_right(jobs, at, least[at + 1]) }
+
+  var gains: List<Int> = [0], all = List<Verdicts>()
+  for at in 0..jobs.size {
+    invariant are_best_gains(gains, jobs, at, least[at])
+    invariant all.size == at
+    invariant every done, verdicts in all { verdicts.are_right(jobs, done, least[done + 1]) }
+
+    all.push(weigh(edit gains, jobs, at, least))
+  }
+
+  all
+}
+
+// `gains` has, for each number of minutes, the most that the jobs before this one can gain in that
+// time. This adds the job to it.
+fn weigh(edit gains: List<Int>, jobs: [Job], at: Size, least: [Size]) -> Verdicts {
+  proved require at < jobs.size and are_least_times(least, jobs)
+  proved require are_best_gains(gains, jobs, at, least[at])
+  claim are_best_gains(gains, jobs, at + 1, least[at + 1])
+  claim result.are_right(jobs, at, least[at + 1])
+
+  job = jobs[at]
+  end = gains.size - 1
+  last = max(end, min(end + job.minutes, job.limit))
+  first = min(least[at + 1], last)
+  gains.grow_by(last - end, gains[end])
+  prove every time in min(least[at], end)..=last { gains[time] == best_gain(jobs, at, time) } by {
+    if time > end { more_time_is_no_use(jobs, at, time) }
+  }
+
+  // From the longest time down, so that the gains that it reads are still those without the job.
+  var verdicts = Verdicts(first, last)
+  for time in reverse first..last + 1 {
+    invariant gains.size == last + 1 and verdicts.first == first and verdicts.last == last
+    invariant every other in min(least[at], end)..=last {
+      gains[other] == best_gain(jobs, if other >= time { at + 1 } else { at }, other)
+    }
+
+    invariant every other in first..=last {
+      verdicts.picks(other) == (other >= time and is_worth_picking(jobs, at, other))
+    }
+
+    start = min(time, job.limit) - job.minutes
+    if start >= 0 and gains[start] + job.gain > gains[time] {
+      gains[time] = gains[start] + job.gain
+      verdicts.pick(time)
+    }
+  }
+
+  prove every time: Size {
+    if time >= least[at + 1] { verdicts.picks(time) == is_worth_picking(jobs, at, time) }
+  } by {
+    if time > last {
+      more_time_is_no_use(jobs, at + 1, time)
+      more_time_is_no_use(jobs, at, time)
+      more_time_is_no_use(jobs, at, last)
+    }
+  }
+
+  verdicts
+}
+
+fn trace_back(jobs: [Job], all: [Verdicts], least: [Size]) -> List<Bool> {
+  proved require are_least_times(least, jobs) and all.size == jobs.size
+  proved require every at, verdicts in all { verdicts.are_right(jobs, at, least[at + 1]) }
+  claim result == best_picks(jobs, jobs.size, least[jobs.size])
+
+  var picks = List.filled(jobs.size, false), time: Size = least[jobs.size]
+  for at, job in reverse jobs {
+    invariant picks.size == jobs.size and time >= least[at]
+    invariant best_picks(jobs, jobs.size, least[jobs.size])
+      == best_picks(jobs, at, time) + picks[at..]
+
+    picks[at] = all[at].picks(time)
+    if picks[at] { time = min(time, job.limit) - job.minutes }
+  }
+
   picks
 }
 
@@ -123,25 +210,70 @@ spec fn best_gain(jobs: [Job], count: Int, time: Int) -> Int {
   if start < 0 { without } else { max(without, best_gain(jobs, count - 1, start) + job.gain) }
 }
 
-spec fn best_with(job: Job, row: [Int], time: Int) -> Int {
-  require 0 <= time < row.size
+spec fn is_worth_picking(jobs: [Job], at: Int, time: Int) -> Bool {
+  require 0 <= at < jobs.size
 
-  start = min(time, job.limit) - job.minutes
-  if start < 0 { row[time] } else { max(row[time], row[start] + job.gain) }
+  best_gain(jobs, at + 1, time) > best_gain(jobs, at, time)
 }
 
-spec fn is_best_row(jobs: [Job], count: Int, row: [Int], horizon: Int) -> Bool {
-  require 0 <= count <= jobs.size
+spec fn best_picks(jobs: [Job], count: Int, time: Int) -> [Bool] {
+  require 0 <= count <= jobs.size and time >= 0
+  claim result.size == count and is_on_time(jobs, result) and minutes_of(jobs, result) <= time
+  claim gain_of(jobs, result) == best_gain(jobs, count, time)
 
-  horizon < row.size and every time, gain in row { gain == best_gain(jobs, count, time) }
+  if count == 0 { return [] }
+  job = jobs[count - 1]
+  if is_worth_picking(jobs, count - 1, time) {
+    best_picks(jobs, count - 1, min(time, job.limit) - job.minutes) + [true]
+  } else {
+    best_picks(jobs, count - 1, time) + [false]
+  }
+}
+
+spec fn are_least_times(times: [Size], jobs: [Job]) -> Bool {
+  times.size == jobs.size + 1 and every at, job in jobs {
+    times[at] == max(0, min(times[at + 1], job.limit) - job.minutes)
+  }
+}
+
+spec fn are_best_gains(gains: [Int], jobs: [Job], count: Int, least: Int) -> Bool {
+  require 0 <= count <= jobs.size and least >= 0
+
+  end = latest(jobs, count)
+  gains.size == end + 1
+    and every time in min(least, end)..=end { gains[time] == best_gain(jobs, count, time) }
+}
+
+spec fn Verdicts.are_right(self, jobs: [Job], at: Int, least: Int) -> Bool {
+  require 0 <= at < jobs.size
+
+  @first <= least and every time: Size {
+    if time >= least { @picks(time) == is_worth_picking(jobs, at, time) }
+  }
 }
 
 spec fn latest(jobs: [Job], count: Int) -> Int {
   require 0 <= count <= jobs.size
+  claim result >= 0
 
   if count == 0 { return 0 }
   before = latest(jobs, count - 1)
   max(before, min(before + jobs[count - 1].minutes, jobs[count - 1].limit))
+}
+
+proof fn more_time_is_no_use(jobs: [Job], count: Int, time: Int) {
+  require 0 <= count <= jobs.size and time >= latest(jobs, count)
+  claim best_gain(jobs, count, time) == best_gain(jobs, count, latest(jobs, count))
+
+  if count == 0 { return }
+  before = latest(jobs, count - 1)
+  prove every other: Int {
+    if other >= before {
+      best_gain(jobs, count - 1, other) == best_gain(jobs, count - 1, before)
+    }
+  } by {
+    if other >= before { more_time_is_no_use(jobs, count - 1, other) }
+  }
 }
 
 proof fn ends_in_time(jobs: [Job], picks: [Bool]) {

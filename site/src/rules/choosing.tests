@@ -42,3 +42,8 @@ test "no other order does better than that of the deadlines" (drawn: [(Small, Sm
 
   expect gained == most_in_any_order(jobs, 0)
 }
+
+test "there can be far more jobs than a stack is deep" {
+  picks = choose(List.filled(200_000, job(60, 120, 5)))
+  expect picks[..2] == [true, true] and picks.count(is_picked => is_picked) == 2
+}
