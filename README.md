@@ -5,6 +5,7 @@ A page for a bank's analyst who answers card disputes for merchants. It tracks w
     stet run --watch    # Serves it at http://127.0.0.1:8080. Needs Node 22.15 or later.
     stet test           # Some tests need Chromium. With --scripts, they need Python 3 too.
     stet prove
+    stet build && SITE=site/tmp/site slow/largest_desks.py    # Takes minutes, so the gate leaves it out.
     stet release        # Writes the site to site/dist. Have the host send index.html for any unknown path.
 
 ## Using it
@@ -66,6 +67,7 @@ Several of the rules below share two gaps:
 - Proved: the time that's left today is filled, unless the work runs out. A task that's due within the days shown gets just its minutes by its deadline, and none afterward.
 - Proved: a case's likely recovery and its fee are as "Where the brief was silent" says, to the nearest cent. Gathering what a task lists would complete a set.
 - Proved: a task's minutes are what's left of its pieces and its response, and no set that can still be completed is quicker.
+- Only tested: which desks are too large to plan, and that the others are planned in the time that "Limits" gives.
 - Only tested: that a case's gain is its likely recovery less its fee, and that the nearest deadline comes first. A plain model checks the plan's gain on generated desks.
 
 **If the case that you put first is in the plan, nothing comes before it.**
@@ -197,6 +199,7 @@ Confirming is one step for Undo, and uses none of your day. If any row's result 
 - The host has to send index.html for any unknown path.
 - Case numbers can skip after Undo, or after a backup is restored.
 - The page keeps a reference to each piece of evidence, and not the file. A browser's storage holds a few thousand cases, and every screen warns when it's full. Each change plans again, which takes seconds if thousands of cases are open, and up to half a minute if they're also due years ahead.
+- A desk is too large to plan if the cases that are worth your time, times the working minutes that they could fill by their deadlines, come to over 1.5 billion. Any 1,041 cases are planned. If each takes 1 h 30 min and is due in 999 days, 8,741 are planned with the starting hours, and 4,370 with 8 hours on each weekday. Beyond that Today says so, and the other screens still work.
 
 ## Stet's parts
 

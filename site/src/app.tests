@@ -1,6 +1,9 @@
-import test_tabs { css, open_tab }
+import test_tabs { css, open_tab, role }
 import ./rules/desk { Desk }
-import ./rules/helpers { march, small_book }
+import ./rules/dispute { Facts }
+import ./rules/helpers { days_ago, facts_of, march, not_received, small_book }
+import ./rules/hours { Hours }
+import ./rules/rulebook { Reason }
 import ./views/scenes { add_case, open_desk }
 
 with test_tabs
@@ -60,4 +63,33 @@ test "in that backlog, a case that's put first at a loss costs that and one othe
   tab = open_desk(desk)
   expect tab.texts(css(".figures .big"))[1] == "$295.00"
   expect tab.has_text(css("#cost"), "Gym first costs $105.00 ")
+}
+
+// Each case takes a whole day, so that few are needed.
+test "a desk that's too large to plan says so, and its cases can still be worked on" {
+  set_time_limit(120s)
+  var desk = Desk(small_book())
+  desk.hours = Hours { usual: [1440; 7] }
+  desk.save_reason(not_received, Reason {
+    ..copy desk.book.reason(not_received),
+    writing_minutes: 1410,
+  })
+
+  for number in 0..1_042 {
+    facts = Facts {
+      ..facts_of(500.00, march(1)),
+      merchant: "Shop {number}",
+      answer_due: days_ago(-999),
+    }
+
+    desk.add(facts, 50, 0, march(1))
+  }
+
+  tab = open_desk(desk)
+  expect tab.has_text(css("main .alert"), "This desk is too large to plan")
+  tab.click(role(:link, "Board"))
+  tab.click("Shop 7")
+  expect tab.has_text(css("#worth"), "This desk is too large to plan.")
+  for button in ["Delete this case", "Today"] { tab.click(button) }
+  expect tab.count(css("main .alert")) == 0 and tab.count(css("#left-out li")) == 41
 }

@@ -5,10 +5,11 @@ import time { Date }
 import extra/undo { History }
 import widgets/toasts
 import ./other_tabs
-import ./rules/agenda { make_agenda }
+import ./rules/agenda { Agenda, make_agenda }
 import ./rules/desk { CaseChange, Desk }
 import ./rules/dispute { DisputeId }
 import ./rules/overview { Case, list_cases }
+import ./rules/plan { is_too_large_to_plan }
 import ./rules/refusal { Refusal }
 import ./samples/sample_desk { sample_desk }
 
@@ -33,7 +34,12 @@ live saved = storage.slot("desk", @first_desk, area: :unsent, on.outside_change:
 pub live desk = @draft?.desk else @saved.value
 
 // Planning can take seconds, so it follows the save and doesn't hold it up.
-pub live agenda = make_agenda(@saved.value, @today, days_ahead)
+pub live agenda: Agenda? = if is_too_large_to_plan(@saved.value, @today) {
+  none
+} else {
+  make_agenda(@saved.value, @today, days_ahead)
+}
+
 pub live cases = list_cases(@desk, @today)
 pub live is_unreadable = @saved.is_unreadable
 pub live is_unsaved = @saved.has_failed

@@ -9,6 +9,12 @@
 // It's negative if that deadline comes before any job can start.
 pub data Job { minutes: Size, limit: Int, gain: Int }
 
+// Choosing takes up to a step and a bit of memory for each job and each minute. With this many, a
+// browser needs about ten seconds and 200 MB.
+const max_job_minutes = 1_500_000_000
+
+pub fn are_too_many(jobs: [Job]) -> Bool { jobs.size * latest_finish(jobs) > max_job_minutes }
+
 // Returns, for each job, whether to do it.
 pub fn choose(jobs: [Job]) -> List<Bool> {
   claim result.size == jobs.size and is_on_time(jobs, result)

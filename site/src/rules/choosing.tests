@@ -47,3 +47,9 @@ test "there can be far more jobs than a stack is deep" {
   picks = choose(List.filled(200_000, job(60, 120, 5)))
   expect picks[..2] == [true, true] and picks.count(is_picked => is_picked) == 2
 }
+
+test "jobs are too many by their number, times the minutes that they could fill" {
+  expect not are_too_many(List.filled(10_000, job(90, 150_000, 1)))
+  expect are_too_many(List.filled(10_000, job(90, 150_001, 1)))
+  expect not are_too_many(List.filled(10_000, job(90, 900, 1)) + [job(90, 1_440_000, 1)])
+}

@@ -18,6 +18,13 @@ pub data Plan {
   left_out: List<LeftOut>,
 }
 
+// A case that's put first only leaves fewer others to choose among, and less time for them.
+pub fn is_too_large_to_plan(desk: Desk, today: Date) -> Bool {
+  var tasks = plan_everything(desk, today).tasks
+  sort_by_urgency(edit tasks)
+  choosing.are_too_many(jobs_for(tasks, 0, desk, today))
+}
+
 pub fn make_plan(desk: Desk, today: Date) -> Plan {
   claim every task in result.tasks { deserves_time(task, desk, today) }
   claim result.accounts_for(desk, today)

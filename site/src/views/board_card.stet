@@ -31,7 +31,8 @@ pub view BoardCard(case: Case) {
       <div class="row">
         <FirstBadge case={case}/>
         <DeadlineBadge case={case}/>
-        if store.agenda.today.sittings.any(sitting => sitting.task.id == case.id) {
+        if store.agenda is some(agenda)
+            and agenda.today.sittings.any(sitting => sitting.task.id == case.id) {
           <span class="badge primary planned">"In today's plan"</span>
         }
       </div>

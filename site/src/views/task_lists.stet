@@ -1,6 +1,7 @@
 // The cases that are the analyst's turn: those for today, those for later, and those left out.
 import icons { Icon }
-import ../rules/agenda { Sitting }
+import ../rules/agenda { Agenda, Sitting }
+import ../rules/ledger { Usd }
 import ../rules/overview { Case }
 import ../rules/plan { Obstacle }
 import ../rules/weighing { stakes_of }
@@ -8,8 +9,8 @@ import ../store
 import ./badges { CaseLink, DeadlineBadge, FirstBadge }
 import ./words { gain_or_loss, money, time_span }
 
-pub view TodaysTasks() {
-  starts_with_mark = store.agenda.tasks.any(task => task.id == store.desk.first)
+pub view TodaysTasks(agenda: Agenda) {
+  starts_with_mark = agenda.tasks.any(task => task.id == store.desk.first)
   cases = if starts_with_mark { "The case that you put first, and then those" } else { "The cases" }
 
   <section class="stack" id="tasks">
@@ -17,12 +18,12 @@ pub view TodaysTasks() {
       <h2>"In this order"</h2>
       <p>"{cases} that gain most together within your hours, with the nearest deadline first."</p>
     </hgroup>
-    <CostOfFirst/>
-    if store.agenda.today.sittings.is_empty() {
-      <p class="panel muted">{why_nothing_is_planned()}</p>
+    <CostOfFirst cost={agenda.cost_of_first}/>
+    if agenda.today.sittings.is_empty() {
+      <p class="panel muted">{why_nothing_is_planned(agenda)}</p>
     } else {
       <ol class="bare stack">
-        for sitting in store.agenda.today.sittings key sitting.task.id {
+        for sitting in agenda.today.sittings key sitting.task.id {
           case = store.find(sitting.task.id) else continue
           <TaskCard sitting={sitting} case={case}/>
         }
@@ -31,8 +32,7 @@ pub view TodaysTasks() {
   </section>
 }
 
-view CostOfFirst() {
-  cost = store.agenda.cost_of_first
+view CostOfFirst(cost: Usd) {
   case = store.cases.first_where(it => it.is_first) else return
 
   if cost == 0 { return }
@@ -41,14 +41,12 @@ view CostOfFirst() {
   </p>
 }
 
-fn why_nothing_is_planned() -> Str {
+fn why_nothing_is_planned(agenda: Agenda) -> Str {
   if store.cases.is_empty() {
     return "There are no disputes yet. Add one when it comes in."
   }
 
-  if store.agenda.today.available == 0 {
-    return "There's no time left today. Add hours to plan more."
-  }
+  if agenda.today.available == 0 { return "There's no time left today. Add hours to plan more." }
 
   "Nothing is planned for today."
 }
@@ -97,8 +95,8 @@ view TaskCard(sitting: Sitting, case: Case) {
   </li>
 }
 
-pub view LaterTasks() {
-  later = store.agenda.tasks[store.agenda.today.sittings.size..]
+pub view LaterTasks(agenda: Agenda) {
+  later = agenda.tasks[agenda.today.sittings.size..]
 
   if later.is_empty() { return }
   <section class="stack" id="later">
@@ -119,14 +117,14 @@ pub view LaterTasks() {
   </section>
 }
 
-pub view LeftOutCases() {
-  if store.agenda.left_out.is_empty() { return }
+pub view LeftOutCases(agenda: Agenda) {
+  if agenda.left_out.is_empty() { return }
   <section class="stack" id="left-out">
     <hgroup>
       <h2>"Left out"</h2><p>"It's your turn on these, but the plan gives them no time."</p>
     </hgroup>
     <ul class="panel rows">
-      for left_out in store.agenda.left_out {
+      for left_out in agenda.left_out {
         case = store.find(left_out.id) else continue
         <li>
           <div>

@@ -1,6 +1,6 @@
 // The first screen: what to work on today, what can wait, and who has the rest.
 import locale
-import ../rules/agenda { Sitting }
+import ../rules/agenda { Agenda, Day, Sitting }
 import ../rules/hours { DayMinutes }
 import ../rules/overview { totals_of }
 import ../rules/weighing { minutes_spent }
@@ -13,8 +13,6 @@ import ./task_lists { LaterTasks, LeftOutCases, TodaysTasks }
 import ./words { money, time_span }
 
 view Today() at "/" in Frame {
-  live spent = minutes_spent(store.desk, store.today)
-
   <title>"Today · Dispute Desk"</title>
   <main class="flow">
     <header>
@@ -25,19 +23,29 @@ view Today() at "/" in Frame {
         on.change={set_time_today(value)}
       />
     </header>
-    <div class="panel stack">
-      <Figures/>
-      <DayBar
-        day={store.agenda.today}
-        spent={@spent}
-        scale={@spent + store.agenda.today.available}
-      />
-    </div>
-    <div class="layout">
-      <div class="pile"><TodaysTasks/><LeftOutCases/><LaterTasks/></div>
-      <div class="pile"><ComingDays/><Waiting/></div>
-    </div>
+    if store.agenda is some(agenda) {
+      <Proposal agenda={agenda}/>
+    } else {
+      <p class="alert warning" role="alert">
+        "This desk is too large to plan, because thousands of its cases are due far ahead. The other screens still work, and the board lists the nearest deadlines first. The plan comes back once enough cases are answered or closed."
+      </p>
+    }
   </main>
+}
+
+view Proposal(agenda: Agenda) {
+  live spent = minutes_spent(store.desk, store.today)
+
+  <div class="panel stack">
+    <Figures day={agenda.today}/>
+    <DayBar day={agenda.today} spent={@spent} scale={@spent + agenda.today.available}/>
+  </div>
+  <div class="layout">
+    <div class="pile">
+      <TodaysTasks agenda={agenda}/><LeftOutCases agenda={agenda}/><LaterTasks agenda={agenda}/>
+    </div>
+    <div class="pile"><ComingDays days={agenda.coming}/><Waiting/></div>
+  </div>
 }
 
 fn set_time_today(minutes: DayMinutes) {
@@ -45,8 +53,7 @@ fn set_time_today(minutes: DayMinutes) {
   store.change(desk => desk.hours.exception = (today, minutes))
 }
 
-view Figures() {
-  day = store.agenda.today
+view Figures(day: Day) {
   finished = day.sittings.filter(sitting => sitting.finishes)
   ours = store.cases.filter(case => case.turn == :analyst)
   theirs = store.cases.filter(case => case.is_waiting())
@@ -79,13 +86,13 @@ view Figure(label: Str, value: Str, note: Str) {
   <div><dt>{label}</dt><dd class="big figure">{value}</dd><dd class="muted">{note}</dd></div>
 }
 
-view ComingDays() {
-  longest = store.agenda.coming.map(day => day.available).max() else 0
+view ComingDays(days: [Day]) {
+  longest = days.map(day => day.available).max() else 0
 
   <section class="stack">
     <h2>"The week ahead"</h2>
     <ul class="panel week">
-      for day in store.agenda.coming {
+      for day in days {
         due = store.cases.count(
           case => case.dispute.standing.phase.is_ours and case.deadline == day.date
         )

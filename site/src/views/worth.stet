@@ -41,11 +41,12 @@ fn fee_label(case: Case) -> Text {
 }
 
 fn verdict(case: Case) -> Text {
-  if store.agenda.left_out.first_where(it => it.id == case.id) is some(left_out) {
+  agenda = store.agenda else return "This desk is too large to plan."
+  if agenda.left_out.first_where(it => it.id == case.id) is some(left_out) {
     return explain(left_out.obstacle)
   }
 
-  if store.agenda.today.sittings.first_where(it => it.task.id == case.id) is some(sitting) {
+  if agenda.today.sittings.first_where(it => it.task.id == case.id) is some(sitting) {
     return "It has {time_span(sitting.minutes)} of today's plan."
   }
 
