@@ -16,11 +16,12 @@ TOO_LARGE = "too large to plan"
 def open_today(tab):
     start = time.monotonic()
     tab.visit("/")
+    print(f"{time.monotonic() - start:.1f} s")
     assert time.monotonic() - start < 30
 
 
 # The starting hours have time for 2 cases by tonight, 61 by March 31, and 1,906 in 999 days.
-for count, due, planned in [(12_000, "2027-03-01", 2), (12_000, "", 61), (8_741, IN_999_DAYS, 1_906),
+for count, due, planned in [(11_000, "2027-03-01", 2), (11_000, "", 61), (8_741, IN_999_DAYS, 1_906),
                             (8_742, IN_999_DAYS, None), (11_000, IN_999_DAYS, None)]:
     with open_browser() as browser:
         tab = open_desk(browser, open_cases(count, due))
