@@ -45,3 +45,13 @@ for name in CHANGES:
     for is_busy_first in (True, False):
         with open_browser() as browser:
             a_change_in_a_busy_tab(browser, name, is_busy_first)
+
+# Each pause is long on a slow computer, or on a screen with thousands of cards.
+with open_browser() as browser:
+    tab = open_desk(browser, ONE_CASE)
+    tab.visit("/rules")
+    tab.run("""const { port1, port2 } = new MessageChannel();
+      port1.onmessage = () => { for (const end = performance.now() + 30; performance.now() < end;); port2.postMessage(0) };
+      port2.postMessage(0)""")
+    tab.click("Friday: more")
+    tab.wait_for(f"{SAVED}.includes('270,0,0]')")
