@@ -2,18 +2,20 @@
 // what the others have stored only while that tab is idle.
 
 const saving_key = "desk.saving"
-const short_pause = 5ms
 
 // A tab that's killed while it saves leaves its sign up.
 const longest_save = 10s
 
 // Waits until this tab has heard what the others have stored. It may have been busy during a pause
-// that took long, so only a short one counts.
+// that took long, so only a short one counts. On a large screen none is very short, so it asks less
+// each time.
 pub fn catch_up() {
+  var short = 4ms
   loop {
     start = Clock.monotonic()
     await sleep(0s)
-    if Clock.monotonic() - start <= short_pause { return }
+    if Clock.monotonic() - start <= short { return }
+    short = short * 2
   }
 }
 
