@@ -35,7 +35,7 @@ pub view ImportResults(outcomes: [Outcome]) {
     column("notice", "Notice", width: 180, cell_class: "wrap"),
     column("case", "Case", width: 260, cell_class: "wrap"),
     column("result", "Result", filter: true, width: 160),
-    column("detail", "Details", sortable: false, width: 480, cell_class: "wrap"),
+    column("detail", "Details", sortable: false, width: 440, cell_class: "wrap"),
   ]
   live table = data_table.table(
     outcomes.sorted_by(it => (it.effect is not :refused(_), it.line)).map(row_for),

@@ -27,7 +27,7 @@ view Today() at "/" in Frame {
       <Proposal agenda={agenda}/>
     } else {
       <p class="alert warning" role="alert">
-        "This desk is too large to plan, because thousands of its cases are due far ahead. The other screens still work, and the board lists the nearest deadlines first. The plan comes back once enough cases are answered or closed."
+        "This desk is too large to plan, because so many of its cases are due far ahead. The other screens still work, and the board lists the nearest deadlines first. The plan comes back once enough cases are answered or closed."
       </p>
     }
   </main>
