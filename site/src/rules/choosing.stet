@@ -100,9 +100,7 @@ fn weigh_all(jobs: [Job], least: [Size]) -> List<Verdicts> {
 
   var gains: List<Int> = [0], all = List<Verdicts>()
   for at in 0..jobs.size {
-    invariant are_best_gains(gains, jobs, at, least[at])
     invariant all.size == at
-    invariant every done, verdicts in all { verdicts.are_right(jobs, done, least[done + 1]) }
 
     all.push(weigh(edit gains, jobs, at, least))
   }
@@ -123,14 +121,11 @@ fn weigh(edit gains: List<Int>, jobs: [Job], at: Size, least: [Size]) -> Verdict
   last = max(end, min(end + job.minutes, job.limit))
   first = min(least[at + 1], last)
   gains.grow_by(last - end, gains[end])
-  prove every time in min(least[at], end)..=last { gains[time] == best_gain(jobs, at, time) } by {
-    if time > end { more_time_is_no_use(jobs, at, time) }
-  }
 
   // From the longest time down, so that the gains that it reads are still those without the job.
   var verdicts = Verdicts(first, last)
   for time in reverse first..last + 1 {
-    invariant gains.size == last + 1 and verdicts.first == first and verdicts.last == last
+    // The job has been added to the times that are done, and to no others.
     invariant every other in min(least[at], end)..=last {
       gains[other] == best_gain(jobs, if other >= time { at + 1 } else { at }, other)
     }
@@ -149,11 +144,7 @@ fn weigh(edit gains: List<Int>, jobs: [Job], at: Size, least: [Size]) -> Verdict
   prove every time: Size {
     if time >= least[at + 1] { verdicts.picks(time) == is_worth_picking(jobs, at, time) }
   } by {
-    if time > last {
-      more_time_is_no_use(jobs, at + 1, time)
-      more_time_is_no_use(jobs, at, time)
-      more_time_is_no_use(jobs, at, last)
-    }
+    if time > last { more_time_is_no_use(jobs, at + 1, time) }
   }
 
   verdicts

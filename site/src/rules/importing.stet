@@ -72,6 +72,9 @@ fn try_out(before: Desk, rows: [Row], today: Date) -> Trial {
     spec last = desk
     effect = take_row(edit desk, row, today) catch problem { Effect.refused(problem) }
     outcomes.push(outcome_of(row, effect, desk))
+
+    // Without this step, the search is long.
+    prove rows.has(row) and (identical(desk, last) or is_taken(row, last, today))
     prove every done in ordered[..=at] { not is_taken(done, desk, today) } by {
       admitting.stays_out(done, desk, last, row.is_new(), today)
     }

@@ -13,7 +13,7 @@ pub fn Term.deadline(self) -> Date? {
 // `given` is the notice's own deadline, which may be too early to be the due date.
 pub data Redating { was: Date, now: Date, given: Date }
 
-// Returns none if the due date stays as it was entered.
+// Returns none unless the notice has an earlier deadline, or a due date where there was none.
 pub fn redate(entered: Term, noticed: Term) -> Redating? {
   claim if result is some(redating) {
     entered.deadline() == redating.was and noticed.deadline() == redating.given
