@@ -193,7 +193,7 @@ Confirming is one step for Undo, and uses none of your day. If any row's result 
 - An answer may be dated before its ticks, so a missed deadline can be recorded as met.
 - A backup's answers aren't judged again, so one that's been edited by hand can have an answer without a complete set.
 - A browser has no lock on its storage, so if two tabs begin to save within about 10 ms of each other, one change can be lost without a warning. That was measured in Chromium on a desk of 6,001 cases: in 120 tries at a collision, the widest gap that lost a change was 6 ms. A slower or busier computer may leave more, and a board of 11,000 cards adds about 25 ms. A tab that's still running an earlier build takes no such care, so reload it.
-- A change shows a moment before it's saved. If a tab is killed while it saves, changes are refused for the next 10 seconds.
+- A change shows a moment before it's saved. Closing its tab in that moment still saves it, unless another tab has just saved, and there's then no tab to say so. If a tab is killed while it saves, changes are refused for the next 10 seconds.
 - A desk that the first version saved from two tabs may not open, and earlier builds may not read what this one saves.
 - The starting figures are examples, and amounts are in US dollars alone.
 - The host has to send index.html for any unknown path.

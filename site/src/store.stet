@@ -69,29 +69,41 @@ pub fn change(
   save(changed, notice.map(text => Text(text)), is_step)
 }
 
-// This is the only way to storage. It refuses a change that would erase another tab's.
 action save(changed: Desk, notice: Text?, offers_undo: Bool) {
   restart if running
 
   replaces = if @draft is some(draft) { copy draft.replaces } else { Storage.get(:unsent, "desk") }
   @draft = Draft { desk: changed, replaces }
   await other_tabs.catch_up()
-  @draft = none
-  if other_tabs.is_one_saving() or Storage.get(:unsent, "desk") != replaces {
+  if write_draft() and notice is some(text) {
+    if offers_undo { announce(text) } else { toasts.show(text) }
+  }
+}
+
+task save_on_leaving {
+  loop {
+    await Window.wait_for(["pagehide"])
+    _ = write_draft()
+  }
+}
+
+// This is the only way to storage. It refuses a draft that would erase another tab's change.
+fn write_draft() -> Bool {
+  pending = @draft.take() else return false
+  if other_tabs.is_one_saving() or Storage.get(:unsent, "desk") != pending.replaces {
     forget_history()
     toasts.show(
       "Your last change here was refused, because another tab saved while this one was busy. Please make it again.",
       kind: :error,
       duration: 0s,
     )
-    return
+    return false
   }
 
   other_tabs.begin_saving()
-  @saved.change(latest => latest = copy changed)
+  @saved.change(latest => latest = copy pending.desk)
   other_tabs.end_saving()
-  text = notice else return
-  if offers_undo { announce(text) } else { toasts.show(text) }
+  true
 }
 
 pub fn change_case(id: DisputeId, case_change: CaseChange, field: Str? = none, notice: Str? = none)

@@ -104,8 +104,8 @@ class Browser:
 class Tab:
     def __init__(self, browser, path):
         self.browser = browser
-        target = browser.start("Target.createTarget", url="about:blank", newWindow=True)()["targetId"]
-        self.session = browser.start("Target.attachToTarget", targetId=target, flatten=True)()["sessionId"]
+        self.target = browser.start("Target.createTarget", url="about:blank", newWindow=True)()["targetId"]
+        self.session = browser.start("Target.attachToTarget", targetId=self.target, flatten=True)()["sessionId"]
         self.call("Page.enable")
         self.call("Page.addScriptToEvaluateOnNewDocument", source=HELPERS)
         self.visit(path)
@@ -161,6 +161,9 @@ class Tab:
 
     def texts(self, selector):
         return self.run(f"texts({json.dumps(selector)})")
+
+    def close(self):
+        self.browser.start("Target.closeTarget", targetId=self.target)()
 
     def count(self, selector):
         return self.run(f"document.querySelectorAll({json.dumps(selector)}).length")
