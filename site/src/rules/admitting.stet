@@ -3,7 +3,7 @@
 import time { Date }
 import ./code { Code }
 import ./desk { Desk }
-import ./dispute { Dispute, DisputeId, Facts, may_be_due }
+import ./dispute { Dispute, DisputeId, may_be_due }
 import ./notice_file { Notice, Row, StepNotice }
 import ./rulebook { Rulebook }
 

@@ -1,5 +1,5 @@
 import ./dispute { Odds }
-import ./helpers { facts_of, march, receipt, signature, small_book, tracking }
+import ./helpers { facts_of, gather_a_set, march, receipt, signature, small_book, tracking }
 import ./hours { Hours }
 import ./ledger
 import ./standing { Step }
@@ -23,7 +23,7 @@ type ShortDay = Int where 0 <= it <= 100
 
 data Drawn { dollars: u8, odds: Odds, age: Age, has_evidence: Bool, steps: [Step; 3] }
 
-fn desk_of(cases: [Drawn], week: [ShortDay; 7]) -> Desk {
+fn drawn_desk(cases: [Drawn], week: [ShortDay; 7]) -> Desk {
   var desk = Desk(small_book())
   for day, minutes in week { desk.hours.usual[day] = minutes }
   for drawn in cases {
@@ -34,9 +34,7 @@ fn desk_of(cases: [Drawn], week: [ShortDay; 7]) -> Desk {
       0,
       day,
     )
-    if drawn.has_evidence {
-      for kind in [receipt, tracking] { desk.change(id, :mark(kind, :in_hand(day)), day) }
-    }
+    if drawn.has_evidence { gather_a_set(edit desk, id, day) }
 
     for step in drawn.steps {
       desk.change(id, :record(step, day), day) catch _ { continue }
@@ -50,7 +48,7 @@ test "every task gets all its time by its deadline, and no case of ours is forgo
   cases: List<Drawn>,
   week: [ShortDay; 7],
 ) {
-  desk = desk_of(cases, week)
+  desk = drawn_desk(cases, week)
   agenda = make_agenda(desk, march(12), 10)
   for task in agenda.tasks {
     in_time = ([agenda.today] + agenda.coming).filter(day => day.date <= task.deadline)
@@ -196,7 +194,7 @@ test "the agenda gains as much as a model that tries every order" (
   week: [ShortDay; 7],
   time_today: u8,
 ) {
-  var desk = desk_of([], week)
+  var desk = drawn_desk([], week)
   desk.hours.exception = (march(12), Int(time_today))
   for sketch in sketches { enter(edit desk, sketch, week) }
   agenda = make_agenda(desk, march(12), 10)
@@ -224,7 +222,7 @@ test "with a case put first, the agenda is that case and then the model's best o
   week: [ShortDay; 7],
   time_today: u8,
 ) {
-  var desk = desk_of([], week)
+  var desk = drawn_desk([], week)
   desk.hours.exception = (march(12), Int(time_today))
   id = sketched.enter_all(edit desk, week)
   usual = make_agenda(desk, march(12), 10)
@@ -304,7 +302,7 @@ test "if each day's plan is followed and recorded, the rest of it still fits the
   sketches: Sketches,
   week: [ShortDay; 7],
 ) {
-  var desk = desk_of([], week)
+  var desk = drawn_desk([], week)
   for sketch in sketches { enter(edit desk, sketch, week) }
   promised = make_plan(desk, march(12)).tasks.sum(task => task.gain)
 
@@ -316,7 +314,7 @@ test "the rest of the plan still fits the next day when a case has been put firs
   sketched: Sketched,
   week: [ShortDay; 7],
 ) {
-  var desk = desk_of([], week)
+  var desk = drawn_desk([], week)
   id = sketched.enter_all(edit desk, week)
   desk.put_first(id)
   promised = make_plan(desk, march(12)).tasks.sum(task => task.gain)

@@ -1,5 +1,6 @@
 import ./helpers {
-  code, facts_of, first_backup, march, not_received, photo, receipt, small_book, tracking,
+  code, facts_of, first_backup, gather_a_set, march, not_received, photo, receipt, small_book,
+  tracking,
 }
 import ./weighing { minutes_spent }
 
@@ -19,7 +20,7 @@ test "a case can come in partly refunded, but not refunded by more than it's for
 
 test "ticking evidence starts the gathering, and an answer locks it" {
   var desk = desk_with_a_case()
-  for kind in [receipt, tracking] { desk.change(1001, :mark(kind, :in_hand(march(1))), march(1)) }
+  gather_a_set(edit desk, 1001, march(1))
   expect desk.disputes.get(1001)?.standing.phase == :gathering
   desk.change(1001, :record(:answer, march(1)), march(1))
   expect desk.change(1001, :mark(receipt, :missing), march(1)) fails Refusal.wrong_stage
@@ -45,7 +46,7 @@ test "a desk reads back as it was saved" (changes: List<CaseChange>) {
 fn answered_desk() -> Desk {
   var desk = Desk(small_book())
   id = desk.add(facts_of(500.00, march(1)), 50, 100.00, march(1))
-  for kind in [receipt, tracking] { desk.change(id, :mark(kind, :in_hand(march(1))), march(1)) }
+  gather_a_set(edit desk, id, march(1))
   desk.change(id, :record(:answer, march(2)), march(2))
   desk
 }

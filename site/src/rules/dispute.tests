@@ -1,11 +1,13 @@
-import ./helpers { facts_of, march, not_received, receipt, signature, small_book, tracking }
+import ./helpers {
+  facts_of, holding, march, not_received, receipt, signature, small_book, tracking,
+}
 
 // It's due on March 11.
 fn fresh() -> Dispute { Dispute(facts_of(100.00, march(1)), 50, march(1)) }
 
 fn ready() -> Dispute {
   var dispute = fresh()
-  for kind in [receipt, tracking] { dispute.evidence.mark(kind, :in_hand(march(1))) }
+  dispute.evidence = holding([receipt, tracking])
   dispute
 }
 

@@ -1,10 +1,4 @@
-import ./helpers { march, not_received, photo, receipt, signature, small_book, tracking }
-
-fn holding(kinds: [KindId]) -> Evidence {
-  var evidence = Evidence {}
-  for kind in kinds { evidence.mark(kind, :in_hand(march(1))) }
-  evidence
-}
+import ./helpers { holding, not_received, photo, receipt, signature, small_book, tracking }
 
 test "parts of two sets don't make one" {
   book = small_book()

@@ -1,8 +1,10 @@
 import time { Date }
 import ./code { Code }
-import ./dispute { Facts }
+import ./desk { Desk }
+import ./dispute { DisputeId, Facts }
+import ./evidence { Evidence }
 import ./ledger { Amount }
-import ./rulebook { Kind, Reason, Rulebook }
+import ./rulebook { Kind, KindId, Reason, Rulebook }
 
 // March 1, 2027 is a Monday.
 pub fn march(day: Int) -> Date { Date.of(2027, 3, day) else panic("March has no such day") }
@@ -41,6 +43,22 @@ pub fn small_book() -> Rulebook {
 
 pub fn facts_of(amount: Amount, received: Date) -> Facts {
   Facts { merchant: "Acme", shopper: "Ann", reason: not_received, amount, received }
+}
+
+pub fn holding(kinds: [KindId]) -> Evidence {
+  var evidence = Evidence {}
+  for kind in kinds { evidence.mark(kind, :in_hand(march(1))) }
+  evidence
+}
+
+// Ticks the receipt and the tracking, which are the quicker of `small_book`'s two sets.
+pub fn gather_a_set(edit desk: Desk, id: DisputeId, day: Date) {
+  for kind in [receipt, tracking] { desk.change(id, :mark(kind, :in_hand(day)), day) }
+}
+
+pub fn gather_and_answer(edit desk: Desk, id: DisputeId, day: Date) {
+  gather_a_set(edit desk, id, day)
+  desk.change(id, :record(:answer, day), day)
 }
 
 // The sample desk, with every phase and step, as the page's first version saved it.

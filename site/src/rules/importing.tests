@@ -1,8 +1,8 @@
 import json
 import ./desk { CaseChange }
 import ./helpers {
-  code, days_ago, facts_of, first_file, march, not_received, photo, receipt, signature, small_book,
-  tracking, with_header,
+  code, days_ago, facts_of, first_file, gather_a_set, gather_and_answer, march, not_received, photo,
+  receipt, signature, small_book, tracking, with_header,
 }
 import ./ledger { Amount, Usd }
 import ./notice_file { read_rows }
@@ -30,11 +30,7 @@ fn entered_by_hand() -> Desk {
 // It was answered on February 15.
 fn answered() -> Desk {
   var desk = entered_by_hand()
-  for kind in [receipt, tracking] {
-    desk.change(1001, :mark(kind, :in_hand(days_ago(14))), days_ago(14))
-  }
-
-  desk.change(1001, :record(:answer, days_ago(14)), march(1))
+  gather_and_answer(edit desk, 1001, days_ago(14))
   desk
 }
 
@@ -452,10 +448,7 @@ fn enter_by_hand(edit desk: Desk, reference: Int, event: Event) {
 // The minutes are there to be charged by mistake.
 fn respond(edit desk: Desk, id: DisputeId, day: Date) {
   var responded = copy desk
-  for kind in [receipt, tracking] {
-    responded.change(id, :mark(kind, :in_hand(march(1))), march(1))
-  }
-
+  gather_a_set(edit responded, id, march(1))
   responded.change(id, :enter_writing_minutes(5), march(1))
   responded.change(id, :record(:answer, day), march(1))
   desk = responded

@@ -1,5 +1,5 @@
 import ./desk { CaseChange }
-import ./helpers { facts_of, march, receipt, small_book, tracking }
+import ./helpers { facts_of, gather_a_set, march, receipt, small_book, tracking }
 import ./standing { Step }
 
 fn weigh(desk: Desk) -> (Stakes, Work?) {
@@ -27,7 +27,7 @@ test "an answer's fee is certain, and an arbitration's is weighed by the odds of
 test "an answer and its reply on one day are each charged once" {
   var desk = Desk(small_book())
   id = desk.add(facts_of(700.00, march(1)), 70, 0, march(1))
-  for kind in [receipt, tracking] { desk.change(id, :mark(kind, :in_hand(march(1))), march(1)) }
+  gather_a_set(edit desk, id, march(1))
   desk.change(id, :enter_writing_minutes(12), march(1))
   desk.change(id, :enter_writing_minutes(20), march(2))
   for step in [Step.answer, :escalate] { desk.change(id, :record(step, march(2)), march(2)) }
@@ -52,7 +52,7 @@ test "minutes that are entered for an answer which went out earlier take none of
   id = desk.add(facts_of(700.00, march(1)), 70, 0, march(5))
   desk.change(id, :enter_gathering_minutes(receipt, 5), march(5))
   desk.change(id, :enter_writing_minutes(20), march(5))
-  for kind in [receipt, tracking] { desk.change(id, :mark(kind, :in_hand(march(5))), march(5)) }
+  gather_a_set(edit desk, id, march(5))
   desk.change(id, :record(:answer, march(2)), march(5))
   expect minutes_spent(desk, march(5)) == 0
 }

@@ -1,16 +1,10 @@
-import test_tabs { BrowserTab, css, open_tab, role }
+import test_tabs { css, open_tab, role }
 import ../rules/helpers { first_backup }
-import ./scenes { add_dispute, busy_desk, marked, open_desk, put_first, todays_plan }
-
-with test_tabs
-
-fn choose_backup(tab: BrowserTab, text: Str) {
-  tab.add_file("backup.json", "application/json", text.bytes)
-  tab.click("Restore a backup")
-  tab.type(css("input[type=file]"), "backup.json")
+import ./scenes {
+  add_dispute, busy_desk, choose_backup, marked, open_desk, put_first, saved_desk, todays_plan,
 }
 
-fn saved_desk(tab: BrowserTab) -> Desk? { json.try_decode<Desk>(try tab.stored(:unsent, "desk")) }
+with test_tabs
 
 test "a backup restores the whole desk in another browser, once that's confirmed" {
   office = open_desk(busy_desk(), address: "/rules")

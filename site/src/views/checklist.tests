@@ -1,6 +1,6 @@
 import test_tabs { css, role, wait }
 import ../rules/helpers { march }
-import ./scenes { add_case, busy_desk, empty_desk, open_desk, time_left, todays_plan }
+import ./scenes { add_case, busy_desk, empty_desk, open_desk, tick, time_left, todays_plan }
 
 with test_tabs
 
@@ -42,7 +42,7 @@ test "what's ticked while a case is with the merchant uses none of the day, even
   desk.change(cafe, :record(:ask_merchant(march(4)), march(1)), march(1))
   tab = open_desk(desk)
   tab.click("Cafe")
-  for kind in ["Signature", "Tracking"] { tab.click(role(:checkbox, kind)) }
+  tick(tab, ["Signature", "Tracking"])
   expect tab.texts(css("dialog .turn")) == ["With the merchant"]
   expect time_left(tab) == "2 h" and todays_plan(tab) == ["Piano, 1 h"]
 
@@ -78,7 +78,7 @@ test "a tick uses none of the day while it's marked, and stays counted when the 
 test "today's ticks can still be marked after the answer" {
   tab = open_desk(busy_desk())
   tab.click("Rugs")
-  for kind in ["Receipt", "Tracking"] { tab.click(role(:checkbox, kind)) }
+  tick(tab, ["Receipt", "Tracking"])
   expect not tab.is_visible("Ticked today")
   tab.click("Answer")
   tab.click("Mark as answered")

@@ -1,5 +1,5 @@
 import test_tabs { BrowserTab, css, open_tab }
-import ./scenes { busy_desk, open_desk }
+import ./scenes { amounts, busy_desk, open_desk }
 
 with test_tabs
 
@@ -20,7 +20,7 @@ test "a new dispute opens with its deadline, its refund and its odds" {
   tab = fill_in_a_dispute()
   tab.click("Add the dispute")
   expect tab.texts(css("dialog h2, dialog .deadline")) == ["Toys", "Due in 6 days"]
-  expect tab.texts(css("#money dd")).join(" ") == "$50.50 $0.00 $0.00 $0.00 $200.00 $250.50"
+  expect amounts(tab) == "$50.50 $0.00 $0.00 $0.00 $200.00 $250.50"
   expect tab.texts(css("#worth dd")) == ["$150.00", "-$15.00", "$135.00"]
 }
 
@@ -48,7 +48,7 @@ test "correcting the amount keeps the refund, and can't go below it" {
   expect tab.has_text(css("form"), "doesn't fit that amount or date")
   tab.type("Amount disputed", "900")
   tab.click("Save")
-  expect tab.texts(css("#money dd")).join(" ") == "$200.00 $0.00 $0.00 $0.00 $700.00 $900.00"
+  expect amounts(tab) == "$200.00 $0.00 $0.00 $0.00 $700.00 $900.00"
 }
 
 test "a deleted case comes back with Undo, and stays closed" {

@@ -1,23 +1,18 @@
-import json
 import test_tabs { BrowserTab, css, open_tab, role, wait }
 import time { Date }
 import ../rules/desk { Desk }
 import ../rules/dispute { DisputeId, Facts }
 import ../rules/helpers {
-  code, days_ago, facts_of, first_file, march, receipt, tracking, with_header,
+  code, days_ago, facts_of, first_file, gather_and_answer, march, with_header,
 }
 import ../rules/ledger { Amount }
 import ../samples/standard_rules { StandardKind, StandardReason, standard_book }
-import ./scenes { empty_desk, open_desk, time_left, todays_plan }
+import ./scenes {
+  amounts, choose_backup, choose_notices, empty_desk, open_desk, saved_desk, tick, time_left,
+  todays_plan,
+}
 
 with test_tabs
-
-fn choose_file(tab: BrowserTab, bytes: [u8]) {
-  if tab.address() != "/import" { tab.click(role(:link, "Import")) }
-  tab.add_file("notices.csv", "text/csv", bytes)
-  tab.click("Choose a file")
-  tab.type(css("input[type=file]"), "notices.csv")
-}
 
 fn counts(tab: BrowserTab) -> Text { tab.texts(css("#counts li")).join(", ") }
 
@@ -32,7 +27,7 @@ fn results(tab: BrowserTab) -> List<Text> {
 }
 
 fn import_file(tab: BrowserTab, text: Str) -> ignorable List<Text> {
-  choose_file(tab, text.bytes)
+  choose_notices(tab, text.bytes)
   shown = results(tab)
   tab.click("Confirm the import")
   shown
@@ -44,19 +39,14 @@ fn after_first_file() -> BrowserTab {
   tab
 }
 
-fn saved_desk(tab: BrowserTab) -> Desk? { json.try_decode<Desk>(try tab.stored(:unsent, "desk")) }
-
-fn open_case(tab: BrowserTab, merchant: Str) {
+fn open_from_board(tab: BrowserTab, merchant: Str) {
   tab.click(role(:link, "Board"))
   tab.click(merchant)
 }
 
-// Refunded, conceded, won, lost, open and disputed.
-fn amounts(tab: BrowserTab) -> Text { tab.texts(css("#money dd")).join(" ") }
-
 test "a preview shows each row, and canceling it changes nothing" {
   tab = open_desk(empty_desk(), address: "/import")
-  choose_file(tab, first_file.bytes)
+  choose_notices(tab, first_file.bytes)
   expect counts(tab) == "2 added, 1 recorded"
   expect results(tab) == ["2 Recorded", "3 Added", "4 Added"]
   expect cells(tab, 2) == ["N3 · refund", "N1 · new", "N2 · New"]
@@ -107,26 +97,26 @@ test "a file that won't do is refused whole, in place of the last preview" {
     (with_header(`N1,R-1,new,2027-03-01,5,"Toys,Cy,13.1,`), "On line 2, a quote isn't closed."),
   )
   tab = open_desk(empty_desk(), address: "/import")
-  choose_file(tab, first_file.bytes)
-  choose_file(tab, text.bytes)
+  choose_notices(tab, first_file.bytes)
+  choose_notices(tab, text.bytes)
   expect tab.is_visible("That file was refused. {message}")
     and not tab.is_visible("Confirm the import")
-  choose_file(tab, concat([with_header("N1,R-1,new,2027-03-01,5,Caf"), [0xe9], ",Cy,13.1,"]))
+  choose_notices(tab, concat([with_header("N1,R-1,new,2027-03-01,5,Caf"), [0xe9], ",Cy,13.1,"]))
   expect tab.has_text(css("main"), "Save it as CSV in UTF-8")
-  choose_file(tab, "\u{feff}{first_file.replace("\n", "\r\n")}\r\n,,,,,,,,\r\n".bytes)
+  choose_notices(tab, "\u{feff}{first_file.replace("\n", "\r\n")}\r\n,,,,,,,,\r\n".bytes)
   expect results(tab) == ["2 Recorded", "3 Added", "4 Added"] and tab.count(css("main .alert")) == 0
 }
 
 test "the example can be imported on a first visit" {
   tab = open_tab("/import")
   tab.click("Download an example")
-  choose_file(tab, tab.downloads()[0].text().bytes)
+  choose_notices(tab, tab.downloads()[0].text().bytes)
   expect counts(tab) == "2 added, 2 recorded"
 }
 
 test "a file that another tab has imported since the preview is shown again, and adds nothing" {
   first = open_desk(empty_desk(), address: "/import")
-  choose_file(first, first_file.bytes)
+  choose_notices(first, first_file.bytes)
   second = open_tab("/import")
   import_file(second, first_file)
   before = saved_desk(second)
@@ -141,15 +131,13 @@ test "a backup that's restored in another browser has the notices' numbers" {
   office = after_first_file()
   for button in ["Rules", "Download a backup"] { office.click(button) }
   home = open_tab("/rules", browser: "home")
-  home.add_file("backup.json", "application/json", office.downloads()[0].text().bytes)
-  home.click("Restore a backup")
-  home.type(css("input[type=file]"), "backup.json")
+  choose_backup(home, office.downloads()[0].text())
   home.click("Restore")
-  choose_file(home, first_file.bytes)
+  choose_notices(home, first_file.bytes)
   expect counts(home) == "3 already imported"
 }
 
-fn answer(tab: BrowserTab, sent_on: Str) {
+fn send_answer(tab: BrowserTab, sent_on: Str) {
   tab.click("Answer")
   tab.type("Sent on", sent_on)
   tab.click("Mark as answered")
@@ -161,7 +149,7 @@ test "a notice's due date outlasts new rules, and is the deadline for waiting an
   for button in ["Rules", "Edit Not received"] { tab.click(button) }
   tab.type("Days to answer", "20")
   tab.click("Save")
-  open_case(tab, "Rugs")
+  open_from_board(tab, "Rugs")
   expect tab.is_visible("The last day is Mar 17")
   for button in ["Close", "Bikes, Inc.", "Wait for the merchant"] { tab.click(button) }
   expect tab.is_visible("The last day is Mar 2") and tab.value("Chase on") == "2027-03-02"
@@ -184,12 +172,12 @@ test "a notice's due date outlasts new rules, and is the deadline for waiting an
   tab.click("Save")
   expect tab.is_visible("The last day is Mar 2")
 
-  for kind in ["Receipt", "Tracking"] { tab.click(role(:checkbox, kind)) }
+  tick(tab, ["Receipt", "Tracking"])
   wait(48h)
-  answer(tab, "2027-03-03")
+  send_answer(tab, "2027-03-03")
   expect tab.is_visible("The deadline had passed by that date.")
   tab.click("Cancel")
-  answer(tab, "2027-03-02")
+  send_answer(tab, "2027-03-02")
   tab.click("Edit this case")
   expect tab.is_disabled("Answer due on") and tab.value("Answer due on") == "2027-03-02"
 }
@@ -197,7 +185,7 @@ test "a notice's due date outlasts new rules, and is the deadline for waiting an
 test "a refund that was entered by hand is matched, and one that's taken back is imported anew" {
   set_time_limit(120s)
   tab = after_first_file()
-  open_case(tab, "Rugs")
+  open_from_board(tab, "Rugs")
   tab.click("Refund")
   tab.type("Amount refunded", "50")
   for button in ["Record the refund", "Close"] { tab.click(button) }
@@ -208,14 +196,14 @@ test "a refund that was entered by hand is matched, and one that's taken back is
     n5,R-2,refund,2027-02-28,50,,,,
     """)
   expect import_file(tab, file) == ["4 Refused", "2 Matched", "3 Recorded", "5 Already imported"]
-  open_case(tab, "Rugs")
+  open_from_board(tab, "Rugs")
   expect amounts(tab) == "$100.00 $0.00 $0.00 $0.00 $200.00 $300.00"
   tab.click("Take back the last step")
   expect amounts(tab) == "$50.00 $0.00 $0.00 $0.00 $250.00 $300.00"
   tab.click("Close")
   expect import_file(tab, file)
     == ["4 Refused", "2 Already imported", "3 Recorded", "5 Already imported"]
-  open_case(tab, "Rugs")
+  open_from_board(tab, "Rugs")
   expect amounts(tab) == "$100.00 $0.00 $0.00 $0.00 $200.00 $300.00"
 }
 
@@ -223,12 +211,8 @@ test "an answered case takes an early refund, an escalation with its due date, a
   set_time_limit(120s)
   var desk = empty_desk()
   facts = Facts { ..facts_of(700.00, days_ago(19)), merchant: "Hotel", reference: code("H-7") }
-  (id, answered_on) = (desk.add(facts, 70, 0, march(1)), days_ago(14))
-  for kind in [receipt, tracking] {
-    desk.change(id, :mark(kind, :in_hand(answered_on)), answered_on)
-  }
-
-  desk.change(id, :record(:answer, answered_on), march(1))
+  id = desk.add(facts, 70, 0, march(1))
+  gather_and_answer(edit desk, id, days_ago(14))
   tab = open_desk(desk, address: "/import")
   file = with_header("N7,H-7,escalated,2027-02-26,,,,,2027-03-02\nN6,H-7,refund,2027-02-12,100,,,,")
   expect import_file(tab, file) == ["2 Recorded", "3 Recorded"]
@@ -240,7 +224,7 @@ test "an answered case takes an early refund, an escalation with its due date, a
   expect (tab.copied() else "").contains("Disputed: $700.00\nOpen: $700.00\n")
   tab.click("Close")
   import_file(tab, with_header("N8,H-7,decided,2027-03-01,450,,,,"))
-  open_case(tab, "Hotel")
+  open_from_board(tab, "Hotel")
   expect amounts(tab) == "$100.00 $0.00 $450.00 $150.00 $0.00 $700.00"
 }
 
@@ -257,7 +241,7 @@ test "each refusal comes first with its reason, and a refused row can be importe
     N15,R-1,new,2027-02-26,1000,Bikes,Ann,13.1,
     N16,R-1,refund,2027-03-01,800,,,,
     """)
-  choose_file(tab, file.bytes)
+  choose_notices(tab, file.bytes)
   expect counts(tab) == "7 refused, 1 recorded"
   expect cells(tab, 5) == [
     "The case isn't at a stage where that can happen.",
@@ -270,11 +254,11 @@ test "each refusal comes first with its reason, and a refused row can be importe
     "$800.00 refunded on Mar 1, 2027",
   ]
   tab.click("Confirm the import")
-  open_case(tab, "Bikes, Inc.")
+  open_from_board(tab, "Bikes, Inc.")
   expect amounts(tab) == "$1,000.00 $0.00 $0.00 $0.00 $0.00 $1,000.00"
   for button in ["Close", "Rugs"] { tab.click(button) }
-  for kind in ["Receipt", "Tracking"] { tab.click(role(:checkbox, kind)) }
-  answer(tab, "2027-02-26")
+  tick(tab, ["Receipt", "Tracking"])
+  send_answer(tab, "2027-02-26")
   tab.click("Close")
   expect import_file(tab, file)
     == List.filled_by(6, at => "{at + 3} Refused") + ["2 Recorded", "9 Already imported"]
@@ -288,7 +272,7 @@ test "a case that was entered by hand is matched by its amount, and gains only i
   tab = open_desk(desk, address: "/import")
   file = with_header("N20,L-5,new,2027-02-24,410,Lamp Co,Di,13.1,2027-03-04")
   expect import_file(tab, file) == ["2 Refused"]
-  choose_file(tab, file.replace("410", "400").bytes)
+  choose_notices(tab, file.replace("410", "400").bytes)
   expect results(tab) == ["2 Matched"] and cells(tab, 3) == ["l-5 · Lamps"]
   expect cells(tab, 5)
     == ["You entered this, dated Feb 25, 2027 · was due Mar 7, 2027 · now due Mar 4, 2027"]
@@ -336,7 +320,7 @@ test "a matched escalation brings its reply's deadline forward, but not past the
   )
   tab = open_desk(three_cases(), address: "/import")
   file = with_header("N1,B,escalated,{date},,,,,")
-  choose_file(tab, file.bytes)
+  choose_notices(tab, file.bytes)
   expect results(tab) == ["2 Matched"]
   expect cells(tab, 5) == ["You entered this, dated Mar 1, 2027 · was due Mar 11, 2027 · {detail}"]
   tab.click("Confirm the import")
@@ -376,7 +360,7 @@ test "a matched row that's due no earlier only fills in a due date that's missin
     ),
   )
   tab = open_desk(three_cases(), address: "/import")
-  choose_file(tab, with_header("N1,{row}").bytes)
+  choose_notices(tab, with_header("N1,{row}").bytes)
   expect results(tab) == ["2 Matched"]
   expect cells(tab, 5) == ["You entered this, dated Mar 1, 2027{detail}"]
   tab.click("Confirm the import")
@@ -387,7 +371,7 @@ test "a row whose number another notice has is refused, under its own reference"
   tab = open_desk(empty_desk(), address: "/import")
   import_file(tab, with_header("1,A,new,2027-03-01,500,Bikes,Ann,13.1,"))
   before = saved_desk(tab)
-  choose_file(
+  choose_notices(
     tab,
     with_header("""
       1,Z,new,2027-03-01,900,Rugs,Bo,13.1,
@@ -416,7 +400,7 @@ test "a file of 2,000 new rows adds 2,000 cases, and one Undo removes them" {
   set_time_limit(5m)
   rows = List.filled_by(2_000, at => "N{at},R-{at},new,2027-03-01,{100 + at},Shop {at},Cy,13.1,")
   tab = open_desk(empty_desk(), address: "/import")
-  choose_file(tab, with_header(rows.join("\n")).bytes)
+  choose_notices(tab, with_header(rows.join("\n")).bytes)
   expect counts(tab) == "2,000 added"
   tab.click("Confirm the import")
   expect saved_desk(tab)?.disputes.size == 2_000

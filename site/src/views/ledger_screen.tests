@@ -1,4 +1,4 @@
-import test_tabs { BrowserTab, css, role, wait }
+import test_tabs { BrowserTab, css, wait }
 import ../rules/desk { Desk }
 import ../rules/helpers { march, small_book }
 import ./scenes { add_dispute, busy_desk, open_desk }

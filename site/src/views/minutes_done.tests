@@ -1,6 +1,6 @@
 import test_tabs { css, role, wait }
 import ../rules/desk { Desk }
-import ../rules/helpers { days_ago, receipt, signature, tracking }
+import ../rules/helpers { days_ago, gather_a_set, signature }
 import ./scenes {
   add_case, busy_desk, empty_desk, enter_minutes, open_desk, time_left, todays_plan,
 }
@@ -10,10 +10,7 @@ with test_tabs
 fn desk_with_hotel() -> Desk {
   var desk = empty_desk()
   hotel = add_case(edit desk, "Hotel", 700.00, 70, 4)
-  for kind in [receipt, tracking] {
-    desk.change(hotel, :mark(kind, :in_hand(days_ago(4))), days_ago(4))
-  }
-
+  gather_a_set(edit desk, hotel, days_ago(4))
   desk
 }
 

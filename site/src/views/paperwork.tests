@@ -1,12 +1,12 @@
 import test_tabs { BrowserTab, css, open_tab, role }
-import ./scenes { add_dispute, busy_desk, open_desk }
+import ./scenes { add_dispute, busy_desk, open_desk, tick }
 
 with test_tabs
 
 test "the checklist is shown before an answer, kept after it, and can be copied" {
   tab = open_desk(busy_desk())
   tab.click("Bikes")
-  for kind in ["Tracking", "Receipt"] { tab.click(role(:checkbox, kind)) }
+  tick(tab, ["Tracking", "Receipt"])
   tab.type("Reference for Tracking", "1Z 42")
   tab.type("Notes", "A weak case")
   tab.click("Answer")
@@ -33,7 +33,7 @@ test "a checklist has its case's reference" {
   tab = open_desk(busy_desk())
   add_dispute(tab, "Lamps", reference: "l-5")
   tab.click("Lamps")
-  for kind in ["Tracking", "Receipt"] { tab.click(role(:checkbox, kind)) }
+  tick(tab, ["Tracking", "Receipt"])
   for button in ["Answer", "Mark as answered", "Copy the checklist"] { tab.click(button) }
   expect tab.is_visible("Network reference: l-5")
   expect (tab.copied() else "").lines()[..3]

@@ -4,7 +4,7 @@ import text_search
 import widgets/combobox { MultiSelect, Option }
 import ../rules/code { Code }
 import ../rules/refusal { Refusal }
-import ../rules/rulebook { Days, Effort, EvidenceSet, KindId, Reason, ReasonId }
+import ../rules/rulebook { Days, EvidenceSet, KindId, Reason, ReasonId }
 import ../store
 import ./form_dialog { FormDialog }
 import ./icon_button { IconButton }

@@ -1,10 +1,9 @@
 // Desks for the page tests. Their clock starts on Monday, March 1, 2027.
 import json
-import test_tabs { BrowserTab, css, open_tab }
-import time { Date }
+import test_tabs { BrowserTab, css, open_tab, role }
 import ../rules/desk { Desk }
 import ../rules/dispute { DisputeId, Facts, Odds }
-import ../rules/helpers { days_ago, facts_of, march, receipt, small_book, tracking }
+import ../rules/helpers { days_ago, facts_of, gather_and_answer, march, small_book }
 import ../rules/hours { Hours }
 import ../rules/ledger { Amount }
 
@@ -16,11 +15,6 @@ pub fn add_case(
   age: Int,
 ) -> ignorable DisputeId {
   desk.add(Facts { ..facts_of(amount, days_ago(age)), merchant }, odds, 0, march(1))
-}
-
-pub fn answer(edit desk: Desk, id: DisputeId, day: Date) {
-  for kind in [receipt, tracking] { desk.change(id, :mark(kind, :in_hand(day)), day) }
-  desk.change(id, :record(:answer, day), day)
 }
 
 // A weekday has two hours, and a case with no evidence takes one.
@@ -37,10 +31,10 @@ pub fn busy_desk() -> Desk {
   add_case(edit desk, "Cafe", 100.00, 80, 10)
   add_case(edit desk, "Gym", 20.00, 50, 2)
   hotel = add_case(edit desk, "Hotel", 700.00, 70, 20)
-  answer(edit desk, hotel, days_ago(15))
+  gather_and_answer(edit desk, hotel, days_ago(15))
   desk.change(hotel, :record(:escalate, days_ago(3)), march(1))
   piano = add_case(edit desk, "Piano", 5_000.00, 90, 9)
-  answer(edit desk, piano, days_ago(9))
+  gather_and_answer(edit desk, piano, days_ago(9))
   add_case(edit desk, "Rugs", 300.00, 50, 0)
   desk
 }
@@ -50,6 +44,25 @@ pub fn open_desk(desk: Desk, address: Str = "/") -> BrowserTab {
   tab.store(:unsent, "desk", json.encode(desk))
   tab.reload()
   tab
+}
+
+pub fn saved_desk(tab: BrowserTab) -> Desk? {
+  json.try_decode<Desk>(try tab.stored(:unsent, "desk"))
+}
+
+fn choose_file(tab: BrowserTab, button: Str, name: Str, media_type: Str, bytes: [u8]) {
+  tab.add_file(name, media_type, bytes)
+  tab.click(button)
+  tab.type(css("input[type=file]"), name)
+}
+
+pub fn choose_notices(tab: BrowserTab, bytes: [u8]) {
+  if tab.address() != "/import" { tab.click(role(:link, "Import")) }
+  choose_file(tab, "Choose a file", "notices.csv", "text/csv", bytes)
+}
+
+pub fn choose_backup(tab: BrowserTab, text: Str) {
+  choose_file(tab, "Restore a backup", "backup.json", "application/json", text.bytes)
 }
 
 // Adds a case through the form, and returns the number that the page shows for it.
@@ -89,3 +102,10 @@ pub fn enter_minutes(tab: BrowserTab, work: Str, typed: Str) {
   tab.type("Minutes done on {work}", typed)
   tab.press("enter")
 }
+
+pub fn tick(tab: BrowserTab, kinds: [Str]) {
+  for kind in kinds { tab.click(role(:checkbox, kind)) }
+}
+
+// The open case's refunded, conceded, won, lost, open and disputed amounts.
+pub fn amounts(tab: BrowserTab) -> Text { tab.texts(css("#money dd")).join(" ") }

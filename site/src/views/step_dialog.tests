@@ -5,11 +5,11 @@ import ../rules/dispute { Facts }
 import ../rules/helpers { days_ago, facts_of, march }
 import ../rules/standing { Phase }
 import ../samples/standard_rules { StandardKind, StandardReason, standard_book }
-import ./scenes { busy_desk, open_desk }
+import ./scenes { amounts, busy_desk, open_desk, saved_desk }
 
 with test_tabs
 
-fn open_case(merchant: Str) -> BrowserTab {
+fn open_busy_desk_at(merchant: Str) -> BrowserTab {
   tab = open_desk(busy_desk())
   tab.click(merchant)
   tab
@@ -19,11 +19,8 @@ fn state(tab: BrowserTab) -> Text {
   tab.texts(css("dialog [aria-current], dialog .turn, dialog .deadline")).join(", ")
 }
 
-// Refunded, conceded, won, lost, open and disputed.
-fn amounts(tab: BrowserTab) -> Text { tab.texts(css("#money dd")).join(" ") }
-
 test "a case is answered, escalated, partly conceded and split" {
-  tab = open_case("Bikes")
+  tab = open_busy_desk_at("Bikes")
   tab.click(role(:checkbox, "Tracking"))
   tab.click(role(:checkbox, "Signature"))
   expect tab.is_disabled("Needs evidence")
@@ -54,7 +51,7 @@ test "a case is answered, escalated, partly conceded and split" {
 }
 
 test "a refund of too much is refused, and can be put right and undone" {
-  tab = open_case("Bikes")
+  tab = open_busy_desk_at("Bikes")
   tab.click("Refund")
   tab.type("Amount refunded", "800.01")
   tab.click("Record the refund")
@@ -68,7 +65,7 @@ test "a refund of too much is refused, and can be put right and undone" {
 }
 
 test "a form that's blank or abandoned records nothing" {
-  tab = open_case("Cafe")
+  tab = open_busy_desk_at("Cafe")
   tab.click("Refund")
   tab.click("Record the refund")
   tab.type("Amount refunded", "40")
@@ -80,7 +77,7 @@ test "a form that's blank or abandoned records nothing" {
 }
 
 test "the offer to undo a step goes when something else is changed" {
-  tab = open_case("Rugs")
+  tab = open_busy_desk_at("Rugs")
   tab.click("Wait for the merchant")
   tab.click("Wait")
   expect tab.is_visible("Undo")
@@ -89,7 +86,7 @@ test "the offer to undo a step goes when something else is changed" {
 }
 
 test "a case that's with the merchant is out of the plan until the day to chase it" {
-  tab = open_case("Bikes")
+  tab = open_busy_desk_at("Bikes")
   tab.click("Wait for the merchant")
   expect tab.value("Chase on") == "2027-03-04"
   tab.type("Chase on", "2027-03-02")
@@ -103,7 +100,7 @@ test "a case that's with the merchant is out of the plan until the day to chase 
 }
 
 test "an answer is refused if another tab has taken its evidence away meanwhile" {
-  tab = open_case("Hotel")
+  tab = open_busy_desk_at("Hotel")
   tab.click("Reply")
   other = open_tab("/")
   other.click("Hotel")
@@ -127,7 +124,7 @@ test "a case that's due on Saturday can't be left with the merchant past Friday"
 }
 
 test "the analyst can stop waiting, and can't start on a case's last day" {
-  tab = open_case("Rugs")
+  tab = open_busy_desk_at("Rugs")
   tab.click("Wait for the merchant")
   tab.click("Wait")
   expect state(tab) == "Gathering evidence, With the merchant, Due in 10 days"
@@ -139,7 +136,7 @@ test "the analyst can stop waiting, and can't start on a case's last day" {
 }
 
 test "an escalation is recorded with its reply's due date, or not at all" {
-  tab = open_case("Piano")
+  tab = open_busy_desk_at("Piano")
   tab.click("They escalated")
   tab.type("Reply due on", "2027-02-28")
   tab.click("Record the escalation")
@@ -253,7 +250,7 @@ test "a form records the step that it names or nothing, wherever its case has go
   tab.click(question.button)
 
   was = moved.disputes[1001]
-  now = json.decode<Desk>(tab.stored(:unsent, "desk") else "").disputes[1001]
+  now = saved_desk(tab)?.disputes.get(1001) else panic("the case is still saved")
   if named_step_leads(question, was.standing.phase) is some(phase) {
     expect now.standing.phase == phase and now.history.size == was.history.size + 1
   } else {

@@ -1,9 +1,9 @@
-import test_tabs { BrowserTab, css, role, wait }
+import test_tabs { BrowserTab, css, wait }
 import ../rules/desk { Desk }
-import ../rules/helpers { days_ago, march }
+import ../rules/helpers { days_ago, gather_and_answer, march }
 import ../rules/hours { DayMinutes }
 import ./scenes {
-  add_case, add_dispute, answer, busy_desk, empty_desk, marked, open_desk, put_first, time_left,
+  add_case, add_dispute, busy_desk, empty_desk, marked, open_desk, put_first, tick, time_left,
   todays_plan,
 }
 
@@ -104,7 +104,7 @@ test "the case that's put first is finished the next day, before any other is be
   expect todays_plan(tab) == ["Rugs, 30 min of 1 h"] and not shows_a_cost(tab)
   expect left_out(tab).has(("Cafe", :no_time))
   tab.click("Rugs")
-  for kind in ["Receipt", "Tracking"] { tab.click(role(:checkbox, kind)) }
+  tick(tab, ["Receipt", "Tracking"])
   wait(16h)
   expect todays_plan(tab) == ["Rugs, 30 min", "Bikes, 1 h"]
 }
@@ -131,7 +131,7 @@ test "a case that's put first is left out for its evidence, and not for its fee"
 test "a reply can be put first" {
   var desk = four_cases()
   hotel = add_case(edit desk, "Hotel", 700.00, 70, 20)
-  answer(edit desk, hotel, days_ago(14))
+  gather_and_answer(edit desk, hotel, days_ago(14))
   desk.change(hotel, :record(:escalate, days_ago(1)), march(1))
   tab = open_desk(desk)
   put_first(tab, "Hotel")

@@ -2,7 +2,7 @@ import test_tabs { css, open_tab, role, wait }
 import ../rules/desk { Desk }
 import ../rules/helpers { march, small_book, tracking }
 import ./scenes {
-  add_case, busy_desk, empty_desk, enter_minutes, open_desk, time_left, todays_plan,
+  add_case, busy_desk, empty_desk, enter_minutes, open_desk, tick, time_left, todays_plan,
 }
 
 with test_tabs
@@ -68,7 +68,7 @@ test "a case that was answered last month, and is entered today, takes none of t
   add_case(edit desk, "Toys", 90.00, 50, 14)
   tab = open_desk(desk)
   tab.click("Toys")
-  for kind in ["Receipt", "Signature"] { tab.click(role(:checkbox, kind)) }
+  tick(tab, ["Receipt", "Signature"])
   tab.click("Answer")
   tab.type("Sent on", "2027-02-20")
   tab.click("Mark as answered")
