@@ -1,5 +1,5 @@
 import test_tabs { BrowserTab, css, open_tab }
-import ./scenes { amounts, busy_desk, open_desk }
+import ./scenes { amounts, busy_desk, open_desk, three_cases }
 
 with test_tabs
 
@@ -135,6 +135,17 @@ test "an escalated case's reply can be given a due date, and a bad one saves not
   tab.type("Reply due on", "")
   tab.click("Save")
   expect tab.is_visible("The last day is Mar 3")
+}
+
+test "a new amount and a reply's new due date are one step for Undo" {
+  tab = open_desk(three_cases(), address: "/board")
+  for button in ["Bikes", "Edit this case"] { tab.click(button) }
+  tab.type("Amount disputed", "800")
+  tab.type("Reply due on", "2027-03-05")
+  tab.click("Save")
+  expect amounts(tab).ends_with("$800.00") and tab.is_visible("The last day is Mar 5")
+  for button in ["Close", "Undo the last change", "Bikes"] { tab.click(button) }
+  expect amounts(tab).ends_with("$900.00") and tab.is_visible("The last day is Mar 11")
 }
 
 test "a form doesn't put back a reply's due date that another tab has changed" {

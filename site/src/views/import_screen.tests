@@ -1,15 +1,15 @@
 import test_tabs { BrowserTab, css, open_tab, role, wait }
 import time { Date }
-import ../rules/desk { Desk }
-import ../rules/dispute { DisputeId, Facts }
+import ../rules/desk
+import ../rules/dispute { Facts }
 import ../rules/helpers {
   code, days_ago, facts_of, first_file, gather_and_answer, march, with_header,
 }
 import ../rules/ledger { Amount }
-import ../samples/standard_rules { StandardKind, StandardReason, standard_book }
+import ../samples/standard_rules
 import ./scenes {
-  amounts, choose_backup, choose_notices, empty_desk, open_desk, saved_desk, tick, time_left,
-  todays_plan,
+  amounts, answer_with_everything, choose_backup, choose_notices, empty_desk, open_desk, saved_desk,
+  three_cases, tick, time_left, todays_plan, with_answer_due,
 }
 
 with test_tabs
@@ -112,6 +112,28 @@ test "the example can be imported on a first visit" {
   tab.click("Download an example")
   choose_notices(tab, tab.downloads()[0].text().bytes)
   expect counts(tab) == "2 added, 2 recorded"
+}
+
+// README.md walks a newcomer through this.
+test "the example gives the same plan and ledger on a first visit, on any day of the week" {
+  set_time_limit(120s)
+  wait(24h * each(0..7))
+  tab = open_tab("/")
+  for button in ["Remove the samples", "Import", "Download an example"] { tab.click(button) }
+  choose_notices(tab, tab.downloads()[0].text().bytes)
+  expect counts(tab) == "2 added, 2 recorded"
+  for button in ["Confirm the import", "Today"] { tab.click(button) }
+  expect todays_plan(tab) == ["Bikes, Inc., 45 min"]
+  expect tab.texts(css("#tasks .deadline")) == ["Due in 14 days"]
+  expect tab.texts(css(".to-do li")) == ["3-D Secure record", "Receipt", "Write the answer"]
+  expect tab.texts(css(".worth strong, .worth small")) == ["+$565.25", "$1,180.50 × 50% − $25.00"]
+  tab.click("Ledger")
+  expect tab.texts(css("#totals dd")).join(" ") == "$200.00 $0.00 $300.00 $0.00 $1,180.50 $1,680.50"
+
+  for button in ["Today", "Bikes, Inc."] { tab.click(button) }
+  tick(tab, ["3-D Secure record", "Receipt"])
+  for button in ["Answer", "Mark as answered", "Close"] { tab.click(button) }
+  expect tab.texts(css("#waiting .case-link")) == ["Bikes, Inc."] and time_left(tab) == "3 h 15 min"
 }
 
 test "a file that another tab has imported since the preview is shown again, and adds nothing" {
@@ -281,33 +303,6 @@ test "a case that was entered by hand is matched by its amount, and gains only i
     == [Facts { ..facts, answer_due: march(4) }]
 }
 
-// Bikes' reply is due on March 11, Cafe's answer on March 31, and Rugs' on March 21.
-fn three_cases() -> Desk {
-  var desk = Desk(standard_book())
-  for (merchant, amount, reason, age) in [
-    ("Bikes", Amount(900.00), StandardReason.duplicate, 20),
-    ("Cafe", 100.00, :not_as_described, 0),
-    ("Rugs", 300.00, :duplicate, 0),
-  ] {
-    facts = Facts { ..facts_of(amount, days_ago(age)), merchant, reason: reason.id() }
-    desk.add(Facts { ..facts, reference: code(merchant[..1]) }, 50, 0, march(1))
-  }
-
-  answer_with_everything(edit desk, 1001, days_ago(15))
-  desk.change(1001, :record(:escalate, march(1)), march(1))
-  with_answer_due(desk, 1003, march(21))
-}
-
-fn answer_with_everything(edit desk: Desk, id: DisputeId, day: Date) {
-  for kind in StandardKind.all { desk.change(id, :mark(kind.id(), :in_hand(day)), day) }
-  desk.change(id, :record(:answer, day), day)
-}
-
-fn with_answer_due(take desk: Desk, id: DisputeId, answer_due: Date?) -> Desk {
-  desk.change(id, :correct(Facts { ..copy desk.disputes[id].facts, answer_due }), march(1))
-  desk
-}
-
 test "a matched escalation brings its reply's deadline forward, but not past the day entered" {
   (date, due, badge, detail) = each(
     ("2027-02-21", march(3), "Due in 2 days", "now due Mar 3, 2027"),
@@ -332,6 +327,49 @@ test "a matched escalation brings its reply's deadline forward, but not past the
   expect tab.texts(css("li:has(.hue-2) .deadline")) == [badge]
   tab.click("Undo the last change")
   expect saved_desk(tab) == three_cases()
+}
+
+test "a closed case takes a matched escalation's deadline, and has it when it's open again" {
+  var desk = three_cases()
+  desk.change(1001, :record(:concede(900.00), march(1)), march(1))
+  tab = open_desk(desk, address: "/import")
+  choose_notices(tab, with_header("N1,B,escalated,2027-02-21,,,,,").bytes)
+  expect results(tab) == ["2 Matched"]
+  expect cells(tab, 5)
+    == ["You entered this, dated Mar 1, 2027 · was due Mar 11, 2027 · now due Mar 3, 2027"]
+  tab.click("Confirm the import")
+  open_from_board(tab, "Bikes")
+  expect tab.texts(css("dialog .turn")) == ["Closed"]
+  tab.click("Take back the last step")
+  expect tab.texts(css("dialog .turn")) == ["Your turn"] and tab.is_visible("The last day is Mar 3")
+  expect tab.texts(css("#history li span"))[0] == "Escalated by the shopper's bank · Notice N1"
+}
+
+const notice_for_cafe = with_header("1,C,new,2027-03-01,100,Cafe,Ann,Not as described,2027-03-31")
+
+test "a matched due date that moves no deadline still outlasts new rules" {
+  set_time_limit(120s)
+  tab = open_desk(three_cases(), address: "/import")
+  choose_notices(tab, notice_for_cafe.bytes)
+  expect results(tab) == ["2 Matched"]
+  expect cells(tab, 5) == ["You entered this, dated Mar 1, 2027 · still due Mar 31, 2027"]
+  for button in ["Confirm the import", "Rules", "Edit Not as described"] { tab.click(button) }
+  tab.type("Days to answer", "20")
+  tab.click("Save")
+  open_from_board(tab, "Cafe")
+  expect tab.is_visible("The last day is Mar 31")
+}
+
+test "once a case's reference is cleared, its old row is refused under the row's own" {
+  tab = open_desk(three_cases(), address: "/import")
+  import_file(tab, notice_for_cafe)
+  open_from_board(tab, "Cafe")
+  tab.click("Edit this case")
+  tab.type("Network reference", "")
+  for button in ["Save", "Close"] { tab.click(button) }
+  choose_notices(tab, notice_for_cafe.bytes)
+  expect results(tab) == ["2 Refused"] and cells(tab, 3) == ["C · Cafe"]
+  expect cells(tab, 5) == ["Its number belongs to another notice, on Cafe."]
 }
 
 test "a matched new row brings its answer's deadline forward, unless that's been sent" {

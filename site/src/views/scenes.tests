@@ -1,11 +1,13 @@
 // Desks for the page tests. Their clock starts on Monday, March 1, 2027.
 import json
 import test_tabs { BrowserTab, css, open_tab, role }
+import time { Date }
 import ../rules/desk { Desk }
 import ../rules/dispute { DisputeId, Facts, Odds }
-import ../rules/helpers { days_ago, facts_of, gather_and_answer, march, small_book }
+import ../rules/helpers { code, days_ago, facts_of, gather_and_answer, march, small_book }
 import ../rules/hours { Hours }
 import ../rules/ledger { Amount }
+import ../samples/standard_rules { StandardKind, StandardReason, standard_book }
 
 pub fn add_case(
   edit desk: Desk,
@@ -36,6 +38,34 @@ pub fn busy_desk() -> Desk {
   piano = add_case(edit desk, "Piano", 5_000.00, 90, 9)
   gather_and_answer(edit desk, piano, days_ago(9))
   add_case(edit desk, "Rugs", 300.00, 50, 0)
+  desk
+}
+
+// It has the starting rules and hours, and each case's reference is its initial. Bikes' reply is due
+// on March 11, Cafe's answer on March 31, and Rugs' on March 21.
+pub fn three_cases() -> Desk {
+  var desk = Desk(standard_book())
+  for (merchant, amount, reason, age) in [
+    ("Bikes", Amount(900.00), StandardReason.duplicate, 20),
+    ("Cafe", 100.00, :not_as_described, 0),
+    ("Rugs", 300.00, :duplicate, 0),
+  ] {
+    facts = Facts { ..facts_of(amount, days_ago(age)), merchant, reason: reason.id() }
+    desk.add(Facts { ..facts, reference: code(merchant[..1]) }, 50, 0, march(1))
+  }
+
+  answer_with_everything(edit desk, 1001, days_ago(15))
+  desk.change(1001, :record(:escalate, march(1)), march(1))
+  with_answer_due(desk, 1003, march(21))
+}
+
+pub fn answer_with_everything(edit desk: Desk, id: DisputeId, day: Date) {
+  for kind in StandardKind.all { desk.change(id, :mark(kind.id(), :in_hand(day)), day) }
+  desk.change(id, :record(:answer, day), day)
+}
+
+pub fn with_answer_due(take desk: Desk, id: DisputeId, answer_due: Date?) -> Desk {
+  desk.change(id, :correct(Facts { ..copy desk.disputes[id].facts, answer_due }), march(1))
   desk
 }
 

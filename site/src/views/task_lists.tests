@@ -1,10 +1,12 @@
 import test_tabs { BrowserTab, css, wait }
 import ../rules/desk { Desk }
-import ../rules/helpers { days_ago, gather_and_answer, march }
+import ../rules/dispute { Facts }
+import ../rules/helpers { days_ago, facts_of, gather_and_answer, march, with_header }
 import ../rules/hours { DayMinutes }
+import ../samples/standard_rules { StandardKind, StandardReason, standard_book }
 import ./scenes {
-  add_case, add_dispute, busy_desk, empty_desk, marked, open_desk, put_first, tick, time_left,
-  todays_plan,
+  add_case, add_dispute, busy_desk, choose_notices, empty_desk, marked, open_desk, put_first, tick,
+  time_left, todays_plan,
 }
 
 with test_tabs
@@ -126,6 +128,36 @@ test "a case that's put first is left out for its evidence, and not for its fee"
   tab.click("Can't get Receipt")
   expect left_out(tab) == [("Gym", :no_evidence)] and not shows_a_cost(tab)
   expect todays_plan(tab) == ["Cafe, 1 h", "Bikes, 1 h"]
+}
+
+test "of equal cases the first to come are planned, and putting another first costs nothing" {
+  tab = open_desk(Desk(standard_book()), address: "/import")
+  rows = ["Cafe", "Bikes", "Rugs"].map(
+    name => "{name},{name},new,2027-03-01,500,{name},Ann,Not as described,2027-03-01"
+  )
+  choose_notices(tab, with_header(rows.join("\n")).bytes)
+  for button in ["Confirm the import", "Today"] { tab.click(button) }
+  expect todays_plan(tab) == ["Cafe, 1 h 30 min", "Bikes, 1 h 30 min"]
+  expect left_out(tab) == [("Rugs", :no_time)]
+  put_first(tab, "Rugs")
+  expect todays_plan(tab) == ["Rugs, 1 h 30 min", "Cafe, 1 h 30 min"]
+  expect left_out(tab) == [("Bikes", :no_time)] and not shows_a_cost(tab)
+}
+
+test "a case is left out for its deadline before its fee, and for its fee before its evidence" {
+  var desk = Desk(standard_book())
+  for (merchant, age) in [("Gym", 0), ("Toys", 15)] {
+    facts = Facts {
+      ..facts_of(20.00, days_ago(age)),
+      merchant,
+      reason: StandardReason.duplicate.id(),
+    }
+
+    id = desk.add(facts, 50, 0, march(1))
+    desk.change(id, :mark(StandardKind.receipt.id(), :unavailable), march(1))
+  }
+
+  expect left_out(open_desk(desk)) == [("Gym", :not_worth_it), ("Toys", :past_deadline)]
 }
 
 test "a reply can be put first" {
