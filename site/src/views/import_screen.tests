@@ -6,7 +6,6 @@ import ../rules/helpers {
   code, days_ago, facts_of, first_file, gather_and_answer, march, with_header,
 }
 import ../rules/ledger { Amount }
-import ../samples/standard_rules
 import ./scenes {
   amounts, answer_with_everything, choose_backup, choose_notices, empty_desk, open_desk, saved_desk,
   three_cases, tick, time_left, todays_plan, with_answer_due,
