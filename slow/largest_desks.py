@@ -8,7 +8,7 @@ import time
 
 sys.path.insert(0, "test")
 from support.chromium import open_browser
-from support.desks import IN_999_DAYS, open_cases, open_desk, plan_sizes, shows
+from support.desks import IN_999_DAYS, SAVED, open_cases, open_desk, plan_sizes, shows
 
 TOO_LARGE = "too large to plan"
 
@@ -37,6 +37,6 @@ for count, due, planned in [(11_000, "2027-03-01", 2), (11_000, "", 61), (8_741,
         assert tab.count(".case-card") == count
         tab.click("Shop 7")
         tab.click("Put first")
-        tab.wait_for("localStorage.getItem(Object.keys(localStorage).find(key => key.endsWith('/desk'))).includes('\"first\":1')")
+        tab.wait_for(f"{SAVED}.includes('\"first\":1')")
         open_today(tab)
         assert tab.texts("#tasks .case-link")[:1] == (["Shop 7"] if planned else [])

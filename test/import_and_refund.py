@@ -3,13 +3,13 @@
 import time
 
 from support.chromium import open_browser
-from support.desks import HEADER, open_desk, shows
+from support.desks import HEADER, ONE_CASE, open_desk, shows
 
 REFUNDED = ["$300.00", "$0.00", "$0.00", "$0.00", "$600.00", "$900.00"]
 
 
 def a_large_import_and_a_refund(browser):
-    first = open_desk(browser, "B,B,new,2027-03-01,900,Bikes,Ann,Duplicate charge,")
+    first = open_desk(browser, ONE_CASE)
     second = browser.open_tab("/")
     second.click("Bikes")
     second.click("Refund")

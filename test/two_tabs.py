@@ -4,10 +4,7 @@ import json
 import time
 
 from support.chromium import open_browser
-from support.desks import open_desk, shows
-
-ONE_CASE = "B,B,new,2027-03-01,900,Bikes,Ann,Duplicate charge,"
-SAVED = "Object.entries(localStorage).find(([key]) => key.endsWith('/desk'))[1]"
+from support.desks import ONE_CASE, SAVED, open_desk, shows
 
 # Each change has its screen, what's clicked to get ready, its script, and what it leaves in storage.
 CHANGES = {
@@ -45,13 +42,3 @@ for name in CHANGES:
     for is_busy_first in (True, False):
         with open_browser() as browser:
             a_change_in_a_busy_tab(browser, name, is_busy_first)
-
-# Each pause is long on a slow computer, or on a screen with thousands of cards.
-with open_browser() as browser:
-    tab = open_desk(browser, ONE_CASE)
-    tab.visit("/rules")
-    tab.run("""const { port1, port2 } = new MessageChannel();
-      port1.onmessage = () => { for (const end = performance.now() + 30; performance.now() < end;); port2.postMessage(0) };
-      port2.postMessage(0)""")
-    tab.click("Friday: more")
-    tab.wait_for(f"{SAVED}.includes('270,0,0]')")

@@ -2,6 +2,10 @@
 
 HEADER = "notice,reference,type,date,amount,merchant,shopper,reason,due\n"
 IN_999_DAYS = "2029-11-24"
+ONE_CASE = "B,B,new,2027-03-01,900,Bikes,Ann,Duplicate charge,"
+
+# A script whose value is the saved desk's text.
+SAVED = "Object.entries(localStorage).find(([key]) => key.endsWith('/desk'))[1]"
 
 
 def shows(text):
