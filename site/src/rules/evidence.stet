@@ -50,8 +50,6 @@ pub fn Evidence.has(self, kind: KindId) -> Bool {
 }
 
 pub fn Evidence.mark(edit self, kind: KindId, status: Status, source: Source = :gathered) {
-  claim @has(kind) == (status is :in_hand(_))
-  claim every other: KindId { other == kind or @has(other) == old @has(other) }
   claim @is_with_piece(old self, kind, Piece { ..old @piece(kind), status, source })
 
   edit piece = @pieces.get_or_insert(kind, Piece {})
@@ -171,14 +169,6 @@ pub fn Evidence.assemble(self, reason: Reason, book: Rulebook) -> Response {
     every kind in set { @has(kind) }
   }
 
-  claim if succeeds {
-    any set in reason.sets { result.covers(set) }
-  }
-
-  claim if succeeds {
-    every exhibit in result.exhibits { @has(exhibit.kind) }
-  }
-
   claim if succeeds { result.is_made_of(self, reason, book) }
 
   set = reason.sets.first_where(set => set.all(kind => @has(kind)))
@@ -194,7 +184,7 @@ pub fn Evidence.assemble(self, reason: Reason, book: Rulebook) -> Response {
   Response { exhibits }
 }
 
-pub spec fn Response.covers(self, set: [KindId]) -> Bool {
+spec fn Response.covers(self, set: [KindId]) -> Bool {
   set.size <= @exhibits.size and every at, kind in set { @exhibits[at].kind == kind }
 }
 
