@@ -106,9 +106,9 @@ fn most_cents(wanted: [Wanted], spare: Int, week: [ShortDay; 7]) -> Int {
 fn tick(edit desk: Desk, id: DisputeId, kind: Int, holding: Holding) {
   match holding {
     :missing => {}
-    :from_before => desk.change(id, :mark(kind, :in_hand(march(1))), march(12))
-    :from_today => desk.change(id, :mark(kind, :in_hand(march(12))), march(12))
-    :unavailable => desk.change(id, :mark(kind, :unavailable), march(12))
+    :from_before => desk.change(id, :set_status(kind, :in_hand(march(1))), march(12))
+    :from_today => desk.change(id, :set_status(kind, :in_hand(march(12))), march(12))
+    :unavailable => desk.change(id, :set_status(kind, :unavailable), march(12))
   }
 }
 
@@ -207,7 +207,7 @@ fn follow(edit desk: Desk, sitting: Sitting, today: Date) {
       return desk.change(id, :enter_gathering_minutes(kind, done + minutes), today)
     }
 
-    desk.change(id, :mark(kind, :in_hand(today)), today)
+    desk.change(id, :set_status(kind, :in_hand(today)), today)
     minutes -= needed
   }
 

@@ -16,8 +16,8 @@ pub type CaseChange =
   | take_back
   | correct(Facts)
   | set_reply_due(Date?)
-  | mark(kind: KindId, status: Status)
-  | set_already_had(kind: KindId, is_marked: Bool)
+  | set_status(kind: KindId, status: Status)
+  | set_already_had(kind: KindId, had_it: Bool)
   | annotate(kind: KindId, note: Text)
   | enter_gathering_minutes(kind: KindId, minutes: Int)
   | enter_writing_minutes(Int)
@@ -70,7 +70,7 @@ pub type Desk {
     every id, _ in @disputes { (old @disputes).has(id) or id > old @last_id }
   }
   // Whatever changes a case's details makes it the analyst's own, for good.
-  claim every method except [restore, mark_all_as_samples] {
+  claim every method except [restore, label_all_as_samples] {
     every id in @samples {
       (old @samples).has(id)
         and @disputes.get(id)?.facts == (old @disputes).get(id)?.facts
@@ -252,7 +252,7 @@ pub fn Desk.change(edit self, id: DisputeId, change: CaseChange, today: Date) {
   }
 
   // Evidence that's ticked while its case is with the merchant never uses the analyst's hours.
-  claim if change is :mark(_, _)
+  claim if change is :set_status(_, _)
       and (old @disputes).get(id) is some(before)
       and @disputes.get(id) is some(after)
       and before.is_with_merchant(@reason_for(before), @hours, today) {
@@ -280,25 +280,26 @@ pub fn Desk.change(edit self, id: DisputeId, change: CaseChange, today: Date) {
       dispute.set_reply_due(due)
       if is_changed { @samples.retain(sample => sample != id) }
     }
-    :mark(kind, _) | :annotate(kind, _) | :enter_gathering_minutes(kind, _)
+    :set_status(kind, _) | :annotate(kind, _) | :enter_gathering_minutes(kind, _)
       if not @book.kinds.has(kind) => fail Refusal.gone
-    :mark(_, _) if not dispute.standing.phase.is_ours => fail Refusal.wrong_stage
+    :set_status(_, _) if not dispute.standing.phase.is_ours => fail Refusal.wrong_stage
     // It's the turn before the tick that counts, since completing a set ends the wait.
-    :mark(kind, status) if turn == :merchant => mark_for_merchant(edit dispute, kind, status)
-    :mark(kind, status) => {
+    :set_status(kind, status) if turn == :merchant =>
+      set_status_for_merchant(edit dispute, kind, status)
+    :set_status(kind, status) => {
       // Working on its evidence moves a new case along the board.
       if dispute.standing.phase == :received {
         dispute.record(:gather, today, @book, @hours, today)
       }
 
-      dispute.evidence.mark(kind, status)
+      dispute.evidence.set_status(kind, status)
     }
     :set_already_had(kind, _) if not dispute.evidence.piece(kind).is_own_tick_of(today) =>
       fail Refusal.not_ticked_today
-    :set_already_had(kind, is_marked) => dispute.evidence.mark(
+    :set_already_had(kind, had_it) => dispute.evidence.set_status(
       kind,
       :in_hand(today),
-      source: if is_marked { :already_had } else { :gathered },
+      source: if had_it { :already_had } else { :gathered },
     )
     :annotate(kind, note) => dispute.evidence.annotate(kind, note)
     :enter_gathering_minutes(_, _) | :enter_writing_minutes(_) if turn != :analyst =>
@@ -315,7 +316,7 @@ pub fn Desk.change(edit self, id: DisputeId, change: CaseChange, today: Date) {
   prove every kind, _ in dispute.evidence.pieces { kind <= @book.last_id }
 }
 
-fn mark_for_merchant(edit dispute: Dispute, kind: KindId, status: Status) {
+fn set_status_for_merchant(edit dispute: Dispute, kind: KindId, status: Status) {
   claim dispute.evidence.is_with_piece(old dispute.evidence, kind, Piece {
     ..old dispute.evidence.piece(kind),
     status,
@@ -330,7 +331,7 @@ fn mark_for_merchant(edit dispute: Dispute, kind: KindId, status: Status) {
     every day: Date { charge(dispute, book, day) <= charge(old dispute, book, day) }
   }
 
-  dispute.evidence.mark(kind, status, source: :merchant)
+  dispute.evidence.set_status(kind, status, source: :merchant)
 }
 
 pub spec fn Desk.allows(self, id: DisputeId, change: CaseChange, today: Date) -> Bool {
@@ -344,7 +345,7 @@ pub spec fn Desk.allows(self, id: DisputeId, change: CaseChange, today: Date) ->
       and is_free(facts.reference, id, @disputes)
       and dispute.may_correct(facts, today)
     :set_reply_due(due) => dispute.may_set_reply_due(due)
-    :mark(kind, _) => @book.kinds.has(kind)
+    :set_status(kind, _) => @book.kinds.has(kind)
       and dispute.standing.phase is :received | :gathering | :escalated
       and (dispute.standing.phase != :received or dispute.standing.since <= today)
     :set_already_had(kind, _) => dispute.evidence.piece(kind).status == :in_hand(today)
@@ -376,7 +377,7 @@ spec fn does_just(
     :set_reply_due(due) => after.has_set_reply_due(before, due)
     :enter_writing_minutes(minutes) => after.has_entered_writing(before, minutes, today)
     :excuse_todays_work => after.has_excused(before, today)
-    :mark(_, _)
+    :set_status(_, _)
       | :set_already_had(_, _)
       | :annotate(_, _)
       | :enter_gathering_minutes(_, _)
@@ -393,7 +394,7 @@ spec fn edits_just(
   is_with_merchant: Bool,
   today: Date,
 ) -> Bool {
-  starts_gathering = change is :mark(_, _) and before.standing.phase == :received
+  starts_gathering = change is :set_status(_, _) and before.standing.phase == :received
   history_is_right = if starts_gathering {
     after.history.last() is some(entry)
       and after.history == before.history + [entry]
@@ -404,14 +405,14 @@ spec fn edits_just(
   }
 
   evidence_is_right = match change {
-    :mark(kind, status) => after.evidence.is_with_piece(before.evidence, kind, Piece {
+    :set_status(kind, status) => after.evidence.is_with_piece(before.evidence, kind, Piece {
       ..before.evidence.piece(kind),
       status,
       source: if is_with_merchant { :merchant } else { :gathered },
     })
-    :set_already_had(kind, is_marked) => after.evidence.is_with_piece(before.evidence, kind, Piece {
+    :set_already_had(kind, had_it) => after.evidence.is_with_piece(before.evidence, kind, Piece {
       ..before.evidence.piece(kind),
-      source: if is_marked { :already_had } else { :gathered },
+      source: if had_it { :already_had } else { :gathered },
     })
     :annotate(kind, note) => after.evidence.is_with_piece(before.evidence, kind, Piece {
       ..before.evidence.piece(kind),
@@ -469,7 +470,7 @@ pub fn Desk.restore(edit self, other: Desk) {
   @last_id = max(@last_id, last_id)
 }
 
-pub fn Desk.mark_all_as_samples(edit self) { @samples = @disputes.keys() }
+pub fn Desk.label_all_as_samples(edit self) { @samples = @disputes.keys() }
 
 pub fn Desk.remove(edit self, ids: [DisputeId]) {
   claim every id: DisputeId {

@@ -23,7 +23,7 @@ test "ticking evidence starts the gathering, and an answer locks it" {
   gather_a_set(edit desk, 1001, march(1))
   expect desk.disputes.get(1001)?.standing.phase == :gathering
   desk.change(1001, :record(:answer, march(1)), march(1))
-  expect desk.change(1001, :mark(receipt, :missing), march(1)) fails Refusal.wrong_stage
+  expect desk.change(1001, :set_status(receipt, :missing), march(1)) fails Refusal.wrong_stage
 }
 
 test "a reason stays while a case has it" {
@@ -76,7 +76,7 @@ test "a backup from the first version is still read" {
   expect json.decode_saved<Desk>(first_backup).disputes.size == 16
 }
 
-test "an old backup has no minutes done and no piece marked, and its checklists are as sent" {
+test "an old backup has no minutes done and no piece that was already had, and its checklists are as sent" {
   desk = json.decode_saved<Desk>(first_backup)
   for _, dispute in desk.disputes {
     expect dispute.answer_progress.done == 0 and dispute.reply_progress.done == 0
@@ -116,25 +116,25 @@ test "evidence that isn't in the rulebook can't be ticked or given a reference" 
   var desk = desk_with_a_case()
   desk.remove_kind(photo)
   kind = each(photo, 6)
-  expect desk.change(1001, :mark(kind, :in_hand(march(1))), march(1)) fails Refusal.gone
+  expect desk.change(1001, :set_status(kind, :in_hand(march(1))), march(1)) fails Refusal.gone
   expect desk.change(1001, :annotate(kind, "a.png"), march(1)) fails Refusal.gone
 }
 
-test "only the analyst's own tick of today can be marked, and unticking drops the mark" {
+test "only the analyst's own tick of today can be one that was already had, until it's unticked" {
   var desk = desk_with_a_case()
   expect desk.change(1001, :set_already_had(receipt, true), march(1)) fails Refusal.not_ticked_today
-  desk.change(1001, :mark(receipt, :in_hand(march(1))), march(1))
+  desk.change(1001, :set_status(receipt, :in_hand(march(1))), march(1))
   expect desk.change(1001, :set_already_had(receipt, true), march(2)) fails Refusal.not_ticked_today
   desk.change(1001, :set_already_had(receipt, true), march(1))
   expect minutes_spent(desk, march(1)) == 0
   for status in [Status.missing, :in_hand(march(1))] {
-    desk.change(1001, :mark(receipt, status), march(1))
+    desk.change(1001, :set_status(receipt, status), march(1))
   }
 
   expect minutes_spent(desk, march(1)) == 10
 
   desk.change(1001, :record(:ask_merchant(march(4)), march(1)), march(1))
-  desk.change(1001, :mark(tracking, :in_hand(march(1))), march(1))
+  desk.change(1001, :set_status(tracking, :in_hand(march(1))), march(1))
   expect desk.change(
     1001,
     :set_already_had(tracking, each(true, false)),
@@ -144,7 +144,7 @@ test "only the analyst's own tick of today can be marked, and unticking drops th
 
 test "a sample becomes a real case when any of its details changes, even if that's changed back" {
   var desk = desk_with_a_case()
-  desk.mark_all_as_samples()
+  desk.label_all_as_samples()
   desk.save_reason(none, copy desk.book.reason(not_received))
   facts = facts_of(100.00, march(1))
   expect desk.change(
@@ -204,7 +204,7 @@ test "a saved desk in which two cases share a reference isn't read" {
 test "a sample becomes a real case when its reply is given a due date" {
   var desk = answered_desk()
   desk.change(1001, :record(:escalate, march(3)), march(3))
-  desk.mark_all_as_samples()
+  desk.label_all_as_samples()
   desk.change(1001, :set_reply_due(none), march(3))
   expect desk.samples == [1001]
   desk.change(1001, :set_reply_due(march(4)), march(3))
@@ -238,7 +238,7 @@ test "a saved desk isn't read if a notice is under another's number, or its step
 test "putting a case first moves the mark, and changes nothing else" {
   var desk = desk_with_a_case()
   desk.add(facts_of(10.00, march(1)), 50, 0, march(1))
-  desk.mark_all_as_samples()
+  desk.label_all_as_samples()
   before = copy desk
   for id in [1001, 1002] { desk.put_first(id) }
   expect desk.first == 1002 and json.try_decode<Desk>(json.encode(desk)) == desk

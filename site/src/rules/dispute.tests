@@ -107,8 +107,8 @@ test "a corrected amount changes what was lost, and not what was refunded, conce
 test "an answer and a reply each keep the evidence that they were sent with" {
   var dispute = ready()
   for step in [Step.answer, :escalate] { take_step(edit dispute, step, 2) }
-  dispute.evidence.mark(tracking, :missing)
-  dispute.evidence.mark(signature, :in_hand(march(3)))
+  dispute.evidence.set_status(tracking, :missing)
+  dispute.evidence.set_status(signature, :in_hand(march(3)))
   take_step(edit dispute, :answer, 3)
   sent = dispute.history.filter_map(entry => entry.sent)
   expect sent.map(it => it.exhibits.map(exhibit => exhibit.name).join(" "))

@@ -49,7 +49,7 @@ pub fn Evidence.has(self, kind: KindId) -> Bool {
   @piece(kind).status is :in_hand(_)
 }
 
-pub fn Evidence.mark(edit self, kind: KindId, status: Status, source: Source = :gathered) {
+pub fn Evidence.set_status(edit self, kind: KindId, status: Status, source: Source = :gathered) {
   claim @is_with_piece(old self, kind, Piece { ..old @piece(kind), status, source })
 
   edit piece = @pieces.get_or_insert(kind, Piece {})

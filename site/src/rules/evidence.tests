@@ -23,8 +23,8 @@ test "the quickest set goes by what's still missing, and avoids what can't be ha
 
   var evidence = Evidence {}
   expect evidence.quickest_set(reason, book) == [receipt, tracking]
-  evidence.mark(tracking, :unavailable)
+  evidence.set_status(tracking, :unavailable)
   expect evidence.quickest_set(reason, book) == [receipt, signature]
-  evidence.mark(receipt, :unavailable)
+  evidence.set_status(receipt, :unavailable)
   expect evidence.quickest_set(reason, book) is none
 }

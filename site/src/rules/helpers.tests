@@ -47,13 +47,13 @@ pub fn facts_of(amount: Amount, received: Date) -> Facts {
 
 pub fn holding(kinds: [KindId]) -> Evidence {
   var evidence = Evidence {}
-  for kind in kinds { evidence.mark(kind, :in_hand(march(1))) }
+  for kind in kinds { evidence.set_status(kind, :in_hand(march(1))) }
   evidence
 }
 
 // Ticks the receipt and the tracking, which are the quicker of `small_book`'s two sets.
 pub fn gather_a_set(edit desk: Desk, id: DisputeId, day: Date) {
-  for kind in [receipt, tracking] { desk.change(id, :mark(kind, :in_hand(day)), day) }
+  for kind in [receipt, tracking] { desk.change(id, :set_status(kind, :in_hand(day)), day) }
 }
 
 pub fn gather_and_answer(edit desk: Desk, id: DisputeId, day: Date) {

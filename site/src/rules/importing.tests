@@ -241,9 +241,9 @@ test "an import leaves the mark where it is, even on a case that it closes" {
 test "a notice that ends a wait doesn't charge today for work that was free until then" {
   var desk = entered_by_hand()
   for change in [
-    CaseChange.mark(receipt, :in_hand(march(1))),
-    :mark(tracking, :in_hand(march(1))),
-    :mark(photo, :in_hand(march(1))),
+    CaseChange.set_status(receipt, :in_hand(march(1))),
+    :set_status(tracking, :in_hand(march(1))),
+    :set_status(photo, :in_hand(march(1))),
     :enter_gathering_minutes(signature, 7),
     :enter_writing_minutes(15),
     :record(:answer, days_ago(14)),

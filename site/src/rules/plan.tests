@@ -35,7 +35,7 @@ test "of two cases with one deadline, the one that gains more goes first" {
 
 test "each case that's left out has its reason" {
   var desk = desk_with_deadlines([(900.00, 11), (30.00, 20), (30.02, 20), (900.00, 20)])
-  desk.change(1004, :mark(receipt, :unavailable), march(12))
+  desk.change(1004, :set_status(receipt, :unavailable), march(12))
   expect planned(desk) == [1003]
   expect obstacles(desk) == [(1001, :past_deadline), (1002, :not_worth_it), (1004, :no_evidence)]
 }
@@ -91,7 +91,7 @@ test "the case that's put first is planned even for nothing, or for a loss" {
 
 test "a case that's due before the first one is finished is left out" {
   var desk = desk_with_deadlines([(900.00, 12), (100.00, 20)])
-  desk.change(1002, :mark(tracking, :unavailable), march(12))
+  desk.change(1002, :set_status(tracking, :unavailable), march(12))
   desk.put_first(1002)
   expect planned(desk) == [1002] and obstacles(desk) == [(1001, :no_time)]
 }
@@ -104,7 +104,10 @@ test "a case that's put first is left out for the first reason that fits, and ne
   )
   var desk = desk_with_deadlines([(20.00, due), (900.00, 15)])
   desk.hours.exception = (march(12), 59)
-  if not has_receipt { desk.change(1001, :mark(receipt, :unavailable), march(12)) }
+  if not has_receipt {
+    desk.change(1001, :set_status(receipt, :unavailable), march(12))
+  }
+
   desk.put_first(1001)
   expect planned(desk) == [1002] and obstacles(desk) == [(1001, obstacle)]
 }

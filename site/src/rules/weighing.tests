@@ -13,9 +13,9 @@ test "an answer's fee is certain, and an arbitration's is weighed by the odds of
   expect weigh(desk).0 == Stakes { recovery: 560.01, fee: 15.00 }
   expect weigh(desk).1 == Work { to_gather: [receipt, tracking], minutes: 60 }
 
-  desk.change(id, :mark(receipt, :in_hand(march(1))), march(1))
+  desk.change(id, :set_status(receipt, :in_hand(march(1))), march(1))
   expect weigh(desk).1 == Work { to_gather: [tracking], minutes: 50 }
-  desk.change(id, :mark(tracking, :in_hand(march(2))), march(2))
+  desk.change(id, :set_status(tracking, :in_hand(march(2))), march(2))
   desk.change(id, :record(:answer, march(2)), march(2))
   expect [1, 2, 3].map(day => minutes_spent(desk, march(day))) == [10, 50, 0]
 
@@ -80,7 +80,7 @@ data Chore {
   done_at_dawn: Int = 0,
   is_finished: Bool = false,
   did_it_today: Bool = false,
-  is_marked: Bool = false,
+  had_it: Bool = false,
   has_gone_out: Bool = false,
   went_out_before: Bool = false,
 }
@@ -90,16 +90,16 @@ fn Chore.left(self) -> Int {
 }
 
 fn Chore.spent(self) -> Int {
-  is_charged = @did_it_today and not @is_marked and not @went_out_before
+  is_charged = @did_it_today and not @had_it and not @went_out_before
   max(0, @done - @done_at_dawn) + (if is_charged { @estimate - @done } else { 0 })
 }
 
 fn change_for(deed: Deed, day: Int) -> CaseChange? {
   today = march(day)
   match deed {
-    :tick(at) => :mark(at + 1, :in_hand(today))
-    :untick(at) => :mark(at + 1, :missing)
-    :already_had(at, is_marked) => :set_already_had(at + 1, is_marked)
+    :tick(at) => :set_status(at + 1, :in_hand(today))
+    :untick(at) => :set_status(at + 1, :missing)
+    :already_had(at, had_it) => :set_already_had(at + 1, had_it)
     :gather_for(at, minutes) => :enter_gathering_minutes(at + 1, minutes)
     :write_for(minutes) => :enter_writing_minutes(minutes)
     :leave_with_merchant => :record(:ask_merchant(march(day + 2)), today)
@@ -125,11 +125,11 @@ test "the time that's spent and the time that's left agree with a diary" (deeds:
       :tick(at) | :untick(at) => if is_taken {
         chores[at].is_finished = deed is :tick(_)
         chores[at].did_it_today = deed is :tick(_) and turn == :analyst
-        chores[at].is_marked = false
+        chores[at].had_it = false
       }
-      :already_had(at, is_marked) => {
+      :already_had(at, had_it) => {
         expect is_taken == chores[at].did_it_today
-        if is_taken { chores[at].is_marked = is_marked }
+        if is_taken { chores[at].had_it = had_it }
       }
       :gather_for(at, minutes) => {
         expect is_taken

@@ -66,7 +66,7 @@ fn build(today: Date) -> Desk {
     }
   }
 
-  desk.mark_all_as_samples()
+  desk.label_all_as_samples()
   desk
 }
 
@@ -92,8 +92,8 @@ fn day_made(desk: Desk, id: DisputeId) -> Date? {
 
 fn change_for(event: Event, received: Date, today: Date) -> (CaseChange, Date) {
   match event {
-    :found(kind) => (:mark(kind.id(), :in_hand(received)), received)
-    :cannot_get(kind) => (:mark(kind.id(), :unavailable), received)
+    :found(kind) => (:set_status(kind.id(), :in_hand(received)), received)
+    :cannot_get(kind) => (:set_status(kind.id(), :unavailable), received)
     :asked_merchant(age) =>
       (:record(:ask_merchant(days_ago(today, -3)), days_ago(today, age)), today)
     :took(step, age) => (:record(step, days_ago(today, age)), today)

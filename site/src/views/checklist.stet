@@ -61,14 +61,14 @@ view PieceRow(case: Case, id: KindId, kind: Kind) {
   live piece = case.dispute.evidence.piece(id)
   live is_unavailable = @piece.status == :unavailable
 
-  fn mark(status: Status) { store.change_case(case.id, :mark(id, status)) }
+  fn set_status(status: Status) { store.change_case(case.id, :set_status(id, status)) }
 
   <li class="piece">
     <label>
       <input
         type="checkbox"
         checked={case.dispute.evidence.has(id)}
-        on.change={mark(if checked { :in_hand(store.today) } else { :missing })}
+        on.change={set_status(if checked { :in_hand(store.today) } else { :missing })}
       />
       <span class.struck={@is_unavailable}>{kind.name}</span>
     </label>
@@ -96,7 +96,7 @@ view PieceRow(case: Case, id: KindId, kind: Kind) {
         class="small ghost"
         aria-label="Can't get {kind.name}"
         aria-pressed={@is_unavailable}
-        on.click={mark(if @is_unavailable { :missing } else { :unavailable })}
+        on.click={set_status(if @is_unavailable { :missing } else { :unavailable })}
       >
         "Can't get"
       </button>
@@ -118,7 +118,7 @@ view WritingRow(case: Case) {
 }
 
 // A tick still counts once its case has been answered or closed, or has another reason. So the
-// ones that the checklist doesn't show can be marked here.
+// ones that the checklist doesn't show have their "Already had it" here.
 pub view OtherTicks(case: Case) {
   kinds = store.desk.book.kinds.filter(
     (id, _) => case.dispute.evidence.piece(id).is_own_tick_of(store.today)

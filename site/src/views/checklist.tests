@@ -53,7 +53,7 @@ test "what's ticked while a case is with the merchant uses none of the day, even
   expect time_left(tab) == "2 h" and todays_plan(tab) == ["Piano, 1 h", "Cafe, 30 min"]
 }
 
-test "a tick uses none of the day while it's marked, and stays counted when the case is left" {
+test "a tick that was already had uses none of the day, and any other stays counted when the case is left" {
   var desk = empty_desk()
   add_case(edit desk, "Rugs", 300.00, 50, 2)
   tab = open_desk(desk)
@@ -75,7 +75,7 @@ test "a tick uses none of the day while it's marked, and stays counted when the 
   expect not tab.is_visible("Already had it")
 }
 
-test "today's ticks can still be marked after the answer" {
+test "today's ticks still offer Already had it after the answer" {
   tab = open_desk(busy_desk())
   tab.click("Rugs")
   tick(tab, ["Receipt", "Tracking"])

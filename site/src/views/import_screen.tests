@@ -1,11 +1,9 @@
 import test_tabs { BrowserTab, css, open_tab, role, wait }
 import time { Date }
-import ../rules/desk
 import ../rules/dispute { Facts }
 import ../rules/helpers {
   code, days_ago, facts_of, first_file, gather_and_answer, march, with_header,
 }
-import ../rules/ledger { Amount }
 import ./scenes {
   amounts, answer_with_everything, choose_backup, choose_notices, empty_desk, open_desk, saved_desk,
   three_cases, tick, time_left, todays_plan, with_answer_due,

@@ -41,8 +41,8 @@ pub fn busy_desk() -> Desk {
   desk
 }
 
-// It has the starting rules and hours, and each case's reference is its initial. Bikes' reply is due
-// on March 11, Cafe's answer on March 31, and Rugs' on March 21.
+// It has the starting rules and hours, and each case's reference is its initial. Bikes' reply is
+// due on March 11, Cafe's answer on March 31, and Rugs' on March 21.
 pub fn three_cases() -> Desk {
   var desk = Desk(standard_book())
   for (merchant, amount, reason, age) in [
@@ -60,7 +60,7 @@ pub fn three_cases() -> Desk {
 }
 
 pub fn answer_with_everything(edit desk: Desk, id: DisputeId, day: Date) {
-  for kind in StandardKind.all { desk.change(id, :mark(kind.id(), :in_hand(day)), day) }
+  for kind in StandardKind.all { desk.change(id, :set_status(kind.id(), :in_hand(day)), day) }
   desk.change(id, :record(:answer, day), day)
 }
 

@@ -156,7 +156,7 @@ fn ready_desk() -> Desk {
   facts = Facts { ..facts_of(900.00, days_ago(10)), reason: StandardReason.duplicate.id() }
   id = desk.add(facts, 50, 0, march(1))
   for kind in [StandardKind.receipt, :second_order] {
-    desk.change(id, :mark(kind.id(), :in_hand(days_ago(10))), days_ago(10))
+    desk.change(id, :set_status(kind.id(), :in_hand(days_ago(10))), days_ago(10))
   }
 
   desk
@@ -239,7 +239,7 @@ test "a form records the step that it names or nothing, wherever its case has go
   )
   var desk = desk_at(opened_at)
   if question == :ask_merchant {
-    desk.change(1001, :mark(StandardKind.receipt.id(), :missing), march(1))
+    desk.change(1001, :set_status(StandardKind.receipt.id(), :missing), march(1))
   }
 
   tab = open_desk(desk)

@@ -154,7 +154,7 @@ test "a case is left out for its deadline before its fee, and for its fee before
     }
 
     id = desk.add(facts, 50, 0, march(1))
-    desk.change(id, :mark(StandardKind.receipt.id(), :unavailable), march(1))
+    desk.change(id, :set_status(StandardKind.receipt.id(), :unavailable), march(1))
   }
 
   expect left_out(open_desk(desk)) == [("Gym", :not_worth_it), ("Toys", :past_deadline)]

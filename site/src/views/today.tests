@@ -89,7 +89,7 @@ test "a piece that Monday's plan left half done is finished on Tuesday" {
   var desk = empty_desk()
   desk.hours.usual = [30, 60, 120, 120, 120, 0, 0]
   bikes = add_case(edit desk, "Bikes", 1_000.00, 80, 9)
-  desk.change(bikes, :mark(tracking, :unavailable), march(1))
+  desk.change(bikes, :set_status(tracking, :unavailable), march(1))
   tab = open_desk(desk)
   expect todays_plan(tab) == ["Bikes, 30 min of 1 h 25 min"]
   expect tab.has_text(css("#tasks"), "record the minutes that you did")
