@@ -7,12 +7,14 @@ import ./evidence { Piece, Status }
 import ./hours { Hours }
 import ./ledger { Amount }
 import ./refusal { Refusal }
+import ./round { Round }
 import ./rulebook { Kind, KindId, Reason, ReasonId, Rulebook }
 import ./standing { Step }
 import ./weighing { charge }
 
 pub type CaseChange =
   | record(step: Step, day: Date)
+  | respond(round: Round, day: Date)  // Unlike `record`, this can't pass one off as the other.
   | take_back
   | correct(Facts)
   | set_reply_due(Date?)
@@ -24,6 +26,15 @@ pub type CaseChange =
   | excuse_todays_work
   | set_odds(Odds)
   | set_notes(Text)
+
+// Returns the step that it asks to record, if any.
+pub fn CaseChange.step(self) -> Step? {
+  match self {
+    :record(step, _) => step
+    :respond(_, _) => :answer
+    else => none
+  }
+}
 
 // A notice that has been counted, as a case's arrival or as the step at that place in its history.
 pub data Counted { number: Code, case: DisputeId, step: Size? }
@@ -265,6 +276,7 @@ pub fn Desk.change(edit self, id: DisputeId, change: CaseChange, today: Date) {
   turn = dispute.turn(reason, @hours, today)
   match change {
     :record(step, day) => dispute.record(step, day, @book, @hours, today)
+    :respond(round, day) => dispute.respond(round, day, @book, @hours, today)
     :take_back => {
       dispute.take_back()
       @notices.retain((_, notice) => notice.case != id or notice.step != dispute.history.size)
@@ -341,6 +353,7 @@ pub spec fn Desk.allows(self, id: DisputeId, change: CaseChange, today: Date) ->
     and not dispute.is_with_merchant(reason, @hours, today)
   match change {
     :record(step, day) => dispute.may_record(step, day, reason, @hours, today)
+    :respond(round, day) => dispute.may_respond(round, day, reason, @hours, today)
     :correct(facts) => @book.reasons.has(facts.reason)
       and is_free(facts.reference, id, @disputes)
       and dispute.may_correct(facts, today)
@@ -372,6 +385,7 @@ spec fn does_just(
   reason = book.reasons.get(before.facts.reason) else return false
   match change {
     :record(step, day) => after.has_recorded(before, step, day, book)
+    :respond(round, day) => after.has_responded(before, round, day, book)
     :take_back => after.has_taken_back(before)
     :correct(facts) => after.has_corrected(before, facts)
     :set_reply_due(due) => after.has_set_reply_due(before, due)

@@ -7,6 +7,7 @@ import ./hours { Hours }
 import ./ledger { Amount, Ledger }
 import ./progress { Progress }
 import ./refusal { Refusal }
+import ./round { Round, Term, awaited_in }
 import ./rulebook { Reason, ReasonId, Rulebook }
 import ./standing { Standing, Step }
 
@@ -35,6 +36,10 @@ pub data Facts {
 
 pub fn Facts.has_reference(self, other: Code) -> Bool {
   @reference is some(reference) and reference.key == other.key
+}
+
+pub fn Facts.term(self, reason: Reason) -> Term {
+  Round.answer.term(reason, @received, @answer_due)
 }
 
 pub type Entry { pub readonly day: Date, pub readonly step: Step, pub readonly sent: Response? }
@@ -93,6 +98,42 @@ pub fn Dispute.new(take facts: Facts, odds: Odds, today: Date) -> Dispute {
 
 pub fn Dispute.is_open(self) -> Bool { @standing.phase != :decided }
 
+// Returns the response that the case needs next, or none if it's closed or with the other side.
+pub fn Dispute.awaited(self) -> Round? {
+  // The phase and the history agree on this.
+  claim (result == :answer) == (@is_open() and not @has_sent(:answer))
+  claim (result == :reply) == (@is_open() and @escalated_on() is not none and not @has_sent(:reply))
+
+  awaited_in(@standing.phase)
+}
+
+pub fn Dispute.sent_on(self, round: Round) -> Date? {
+  claim result == @history.filter(entry => entry.step == :answer).get(Int(round))?.day
+
+  var earlier = 0
+  for entry in @history {
+    if entry.step != :answer { continue }
+    if earlier == Int(round) { return entry.day }
+    earlier += 1
+  }
+
+  none
+}
+
+pub fn Dispute.has_sent(self, round: Round) -> Bool { @sent_on(round) is not none }
+
+pub fn Dispute.escalated_on(self) -> Date? {
+  (try @history.first_where(entry => entry.step == :escalate)).day
+}
+
+// Returns none for the reply of a case that hasn't been escalated.
+pub fn Dispute.term(self, round: Round, reason: Reason) -> Term? {
+  match round {
+    :answer => @facts.term(reason)
+    :reply => round.term(reason, try @escalated_on(), @reply_due)
+  }
+}
+
 // Returns the last day for whoever has the case, or none if it's closed.
 pub fn Dispute.deadline(self, reason: Reason) -> Date? {
   claim if @standing.phase is :received | :gathering {
@@ -111,16 +152,8 @@ pub fn Dispute.deadline(self, reason: Reason) -> Date? {
     }
   }
 
-  days = match @standing.phase {
-    :received | :gathering if @facts.answer_due is some(due) => return due
-    :escalated if @reply_due is some(due) => return due
-    :received | :gathering => reason.days_to_answer
-    :escalated => reason.days_to_reply
-    :answered | :in_arbitration => reason.days_to_review
-    :decided => return none
-  }
-
-  @standing.since.plus_days(days)
+  if @awaited() is some(round) { return (try @term(round, reason)).deadline() }
+  if @is_open() { @standing.since.plus_days(reason.days_to_review) } else { none }
 }
 
 // A case that came back on a day off could lapse before anyone saw it. Returns none if there's no
@@ -173,10 +206,15 @@ pub spec fn Dispute.has_complete_set(self, reason: Reason) -> Bool {
   }
 }
 
-// The minutes done on the response that the case needs next.
-pub fn Dispute.writing_progress(self) -> Progress {
-  if @standing.phase == :escalated { @reply_progress } else { @answer_progress }
+pub fn Dispute.progress_on(self, round: Round) -> Progress {
+  match round {
+    :answer => @answer_progress
+    :reply => @reply_progress
+  }
 }
+
+// The minutes done on the response that the case needs next, or on its answer if it needs none.
+pub fn Dispute.writing_progress(self) -> Progress { @progress_on(@awaited() else :answer) }
 
 pub fn Dispute.enter_writing_minutes(edit self, minutes: Int, reason: Reason, today: Date) {
   claim succeeds == (0 <= minutes < reason.writing_minutes)
@@ -186,7 +224,7 @@ pub fn Dispute.enter_writing_minutes(edit self, minutes: Int, reason: Reason, to
     identical(self, old self)
   }
 
-  if @standing.phase == :escalated {
+  if @awaited() == :reply {
     @reply_progress.enter(minutes, reason.writing_minutes, today)
   } else {
     @answer_progress.enter(minutes, reason.writing_minutes, today)
@@ -221,19 +259,12 @@ pub spec fn Dispute.has_excused(self, before: Dispute, day: Date) -> Bool {
   })
 }
 
-pub fn Dispute.escalated_on(self) -> Date? {
-  (try @history.first_where(entry => entry.step == :escalate)).day
-}
-
-// The first is the answer, and the second is the reply.
-pub fn Dispute.responses_sent(self) -> Size { @history.count(entry => entry.step == :answer) }
-
 pub fn Dispute.set_reply_due(edit self, due: Date?) {
   claim succeeds == old @may_set_reply_due(due)
   claim if succeeds { @has_set_reply_due(old self, due) } else { identical(self, old self) }
 
   escalated_on = @escalated_on() else fail Refusal.wrong_stage
-  if @responses_sent() > 1 { fail Refusal.already_sent }
+  if @has_sent(:reply) { fail Refusal.already_sent }
   if not may_be_due(due, escalated_on) { fail Refusal.bad_due_date }
   @reply_due = due
 }
@@ -295,6 +326,50 @@ pub fn Dispute.record(edit self, step: Step, day: Date, book: Rulebook, hours: H
 
   @history.push(Entry { day, step, sent })
   @standing = standing
+}
+
+// Records a response only if it's the one that the case awaits.
+pub fn Dispute.respond(
+  edit self,
+  round: Round,
+  day: Date,
+  book: Rulebook,
+  hours: Hours,
+  today: Date,
+) {
+  claim succeeds == old @may_respond(round, day, book.reason(@facts.reason), hours, today)
+  claim if succeeds {
+    @has_responded(old self, round, day, book)
+  } else {
+    identical(self, old self)
+  }
+
+  if @awaited() != round { fail Refusal.case_changed }
+  @record(:answer, day, book, hours, today)
+}
+
+pub spec fn Dispute.may_respond(
+  self,
+  round: Round,
+  day: Date,
+  reason: Reason,
+  hours: Hours,
+  today: Date,
+) -> Bool {
+  (round, @standing.phase) is (:answer, :received | :gathering) | (:reply, :escalated)
+    and @may_record(:answer, day, reason, hours, today)
+}
+
+// An answer is a case's first response, and a reply is its second.
+pub spec fn Dispute.has_responded(
+  self,
+  before: Dispute,
+  round: Round,
+  day: Date,
+  book: Rulebook,
+) -> Bool {
+  @has_recorded(before, :answer, day, book)
+    and before.history.count(entry => entry.step == :answer) == if round == :answer { 0 } else { 1 }
 }
 
 // The history has one more entry, with the response if it's an answer. The standing follows from
@@ -462,11 +537,8 @@ pub fn Dispute.correct(edit self, take facts: Facts, today: Date) {
 
   if facts.received > today { fail Refusal.in_the_future }
   changes_terms = facts.reason != @facts.reason or facts.received != @facts.received
-  if changes_terms and @history.any(entry => entry.step == :answer) {
-    fail Refusal.already_answered
-  }
-
-  if facts.answer_due != @facts.answer_due and @responses_sent() > 0 { fail Refusal.already_sent }
+  if changes_terms and @has_sent(:answer) { fail Refusal.already_answered }
+  if facts.answer_due != @facts.answer_due and @has_sent(:answer) { fail Refusal.already_sent }
   if not may_be_due(facts.answer_due, facts.received) { fail Refusal.bad_due_date }
   @standing = replay(facts, @history) else fail Refusal.history_conflict
   @facts = facts

@@ -35,6 +35,20 @@ test "the turn and the deadline follow the case" {
   expect state_on(dispute, 20) == (:nobody, none)
 }
 
+test "a case awaits its answer and then its reply, and each has its own day, even once it's closed" {
+  var dispute = ready(), awaited: List<Round?> = [dispute.awaited()]
+  for day, step in [Step.gather, :answer, :escalate, :answer, :decide(0)] {
+    take_step(edit dispute, step, day + 1)
+    awaited.push(dispute.awaited())
+  }
+
+  expect awaited == [some(Round.answer), :answer, none, :reply, none, none]
+  expect Round.all.map(round => dispute.sent_on(round)) == [some(march(2)), march(4)]
+  reason = copy small_book().reason(not_received)
+  expect Round.all.map(round => dispute.term(round, reason)?.deadline())
+    == [some(march(11)), march(8)]
+}
+
 test "an answer needs its evidence, and a date from receipt to the deadline" {
   var bare = fresh(), dispute = ready()
   expect take_step(edit bare, :answer, 2) fails Refusal.evidence_incomplete

@@ -2,12 +2,13 @@
 import time { Date }
 import ./admitting { allows, has_moved_on, is_taken, is_unmatched, may_match }
 import ./code { Code }
-import ./desk { Counted, Desk }
+import ./desk { CaseChange, Counted, Desk }
 import ./dispute { Dispute, DisputeId, Facts, may_be_due }
 import ./ledger { Amount }
 import ./notice_file { Notice, NoticeType, Problem, Row, StepNotice }
-import ./redating { Redating, Term, heeded, redate }
+import ./redating { Redating, heeded, redate }
 import ./refusal { Refusal }
+import ./round { Round, Term }
 import ./rulebook { KindId, Rulebook }
 import ./weighing { charge, has_same_work, minutes_spent_on }
 
@@ -200,26 +201,8 @@ fn match_case(edit desk: Desk, number: Code, id: DisputeId, facts: Facts, today:
   }
 
   desk.remember(Counted { number, case: id, step: none })
-  if case_of(desk, id).responses_sent() > 0 { return :matched(entered.received, none) }
-  redating = redate(time_to_answer(entered, desk), time_to_answer(facts, desk))
-    else return :matched(entered.received, none)
-
-  // A case that was entered in another time zone may have come tomorrow.
-  day = max(today, entered.received)
-  spec before = case_of(desk, id)
-  desk.change(id, :correct(Facts { ..entered, answer_due: redating.now }), day) catch _ {
-    panic("a case that hasn't been answered takes a due date that's in range")
-  }
-
-  // Without this step, the search is long.
-  prove desk.disputes.get(id)?.standing == before.standing
-  prove is_redated(case_of(desk, id), before, :new(facts), desk.book)
-  :matched(entered.received, redating)
-}
-
-fn time_to_answer(facts: Facts, desk: Desk) -> Term {
-  days = desk.book.reason(facts.reason).days_to_answer
-  Term { since: facts.received, due: facts.answer_due, days }
+  noticed = facts.term(desk.book.reason(facts.reason))
+  :matched(entered.received, heed(edit desk, id, :answer, noticed, today))
 }
 
 // Finds the earliest such step that was entered by hand, and that no notice has matched.
@@ -252,21 +235,30 @@ fn match_step(
   claim heeds_deadline(desk, old desk, number, :step(notice))
   claim takes_no_time(desk, old desk, today)
 
-  entered = copy case_of(desk, id)
-  day = entered.history[at].day
+  day = case_of(desk, id).history[at].day
   desk.remember(Counted { number, case: id, step: at })
-  if notice.step != :escalate or entered.responses_sent() > 1 { return :matched(day, none) }
-  days = desk.reason_for(entered).days_to_reply
-  redating = redate(
-    Term { since: day, due: entered.reply_due, days },
-    Term { since: notice.day, due: notice.reply_due, days },
-  ) else return :matched(day, none)
-  desk.change(id, :set_reply_due(redating.now), today) catch _ {
-    panic("an escalation that has no reply takes a due date that's in range")
+  if notice.step != :escalate { return :matched(day, none) }
+  noticed = Round.reply.term(desk.reason_for(case_of(desk, id)), notice.day, notice.reply_due)
+  :matched(day, heed(edit desk, id, :reply, noticed, today))
+}
+
+// Gives a response that hasn't been sent the due date that its notice calls for, if any.
+fn heed(edit desk: Desk, id: DisputeId, round: Round, noticed: Term, today: Date) -> Redating? {
+  case = case_of(desk, id)
+  if case.has_sent(round) { return none }
+  redating = try redate(try case.term(round, desk.reason_for(case)), noticed)
+  change: CaseChange = match round {
+    :answer => :correct(Facts { ..case.facts, answer_due: redating.now })
+    :reply => :set_reply_due(redating.now)
   }
 
-  prove is_redated(case_of(desk, id), entered, :step(notice), desk.book)
-  :matched(day, redating)
+  // A case that was entered in another time zone may have come tomorrow.
+  day = max(today, case.facts.received)
+  desk.change(id, change, day) catch _ {
+    panic("a response that hasn't been sent takes a due date that's in range")
+  }
+
+  redating
 }
 
 fn record_step(

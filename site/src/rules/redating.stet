@@ -1,14 +1,7 @@
 // What a notice does to the deadline of a response that was entered by hand, and isn't yet sent.
 import time { Date }
 import ./dispute { may_be_due }
-import ./rulebook { Days }
-
-// The time for a response. `since` is the day that the case came, or was escalated.
-pub data Term { since: Date, due: Date?, days: Days }
-
-pub fn Term.deadline(self) -> Date? {
-  if @due is none { @since.plus_days(@days) } else { @due }
-}
+import ./round { Term }
 
 // `given` is the notice's own deadline, which may be too early to be the due date.
 pub data Redating { was: Date, now: Date, given: Date }

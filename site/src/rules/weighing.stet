@@ -5,6 +5,7 @@ import ./dispute { Dispute, Entry }
 import ./evidence { Piece }
 import ./ledger { Amount, Usd }
 import ./progress { Progress }
+import ./round { Round }
 import ./rulebook { KindId, Reason, Rulebook }
 
 // The expected result of fighting, compared with conceding what's open.
@@ -119,11 +120,13 @@ fn minutes_spent_gathering(dispute: Dispute, book: Rulebook, today: Date) -> Siz
 }
 
 fn minutes_spent_writing(dispute: Dispute, reason: Reason, today: Date) -> Size {
-  (answer, reply) = (dispute.answer_progress, dispute.reply_progress)
-  responses = dispute.history.filter(entry => entry.step == :answer)
-  var spent = answer.rise_on(today) + reply.rise_on(today)
-  if responses.get(0)?.day == today { spent += answer.left_of(reason.writing_minutes) }
-  if responses.get(1)?.day == today { spent += reply.left_of(reason.writing_minutes) }
+  var spent = 0
+  for round in Round.all {
+    progress = dispute.progress_on(round)
+    spent += progress.rise_on(today)
+    if dispute.sent_on(round) == today { spent += progress.left_of(reason.writing_minutes) }
+  }
+
   spent
 }
 

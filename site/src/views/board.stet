@@ -35,7 +35,7 @@ view Board(edit search: Text = "") at "/board" in Frame {
       (:received, :gathering) => store.change_case(id, :record(:gather, store.today))
       (:received | :gathering, :answered) if not case.dispute.evidence.is_enough_for(case.reason) =>
         toasts.show(Refusal.evidence_incomplete.message, kind: :warning)
-      (:received | :gathering, :answered) => @asking = (id, :answer)
+      (:received | :gathering, :answered) => @asking = (id, :respond(:answer))
       (:answered, :escalated) => @asking = (id, :escalate)
       (_, :decided) => @asking = (id, :decide)
       else => toasts.show("A case can't go from {from.label} to {to.label}.", kind: :warning)

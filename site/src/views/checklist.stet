@@ -105,8 +105,9 @@ view PieceRow(case: Case, id: KindId, kind: Kind) {
 }
 
 view WritingRow(case: Case) {
-  name = if case.dispute.standing.phase == :escalated { "the reply" } else { "the answer" }
-  (progress, estimate) = (case.dispute.writing_progress(), case.reason.writing_minutes)
+  round = case.dispute.awaited() else return
+  name = "the {round.name}"
+  (progress, estimate) = (case.dispute.progress_on(round), case.reason.writing_minutes)
 
   <li class="piece">
     <span class="name"><Icon name={icons.pen_line}/>"Write {name}"</span>

@@ -5,6 +5,7 @@ import ../rules/dispute { Facts, Odds }
 import ../rules/ledger { Amount }
 import ../rules/overview { Case }
 import ../rules/refusal { Refusal }
+import ../rules/round { Round }
 import ../rules/rulebook { ReasonId }
 import ../store
 import ./due_field { DueField }
@@ -24,7 +25,6 @@ pub view DisputeForm(case: Case? = none, on.close) {
   var odds: Odds? = 50
   var problem = ""
   var opened_with: (Facts?, Date?) = (case?.dispute.facts, case?.dispute.reply_due)
-  live responses_sent = case?.dispute.responses_sent() else 0
 
   fn read_facts() -> Facts? {
     if @merchant.is_blank() or @shopper.is_blank() { return none }
@@ -74,9 +74,9 @@ pub view DisputeForm(case: Case? = none, on.close) {
       <label>"Received on" <input type="date" required value={edit @received}/></label>
       <label>"Amount disputed" <input inputmode="decimal" required value={edit @amount}/></label>
       <label>"Network reference" <input placeholder="Optional" value={edit @reference}/></label>
-      <DueField label="Answer due on" due={edit @answer_due} is_sent={@responses_sent > 0}/>
+      <DueField label="Answer due on" due={edit @answer_due} is_sent={has_sent(case, :answer)}/>
       if case?.dispute.escalated_on() is not none {
-        <DueField label="Reply due on" due={edit @reply_due} is_sent={@responses_sent > 1}/>
+        <DueField label="Reply due on" due={edit @reply_due} is_sent={has_sent(case, :reply)}/>
       }
       if case is none {
         <label>
@@ -89,6 +89,8 @@ pub view DisputeForm(case: Case? = none, on.close) {
     </div>
   </FormDialog>
 }
+
+fn has_sent(case: Case?, round: Round) -> Bool { case?.dispute.has_sent(round) else false }
 
 fn correct(case: Case, facts: Facts, reply_due: Date?) {
   today = store.today

@@ -1,6 +1,7 @@
 // The buttons for whatever can happen to a case next.
 import icons { Icon }
 import ../rules/overview { Case }
+import ../rules/round { Round }
 import ../store
 import ./step_dialog { Question, StepDialog, latest_chase_date }
 
@@ -16,17 +17,15 @@ pub view NextSteps(case: Case) {
 }
 
 view StepButtons(case: Case, on.ask: Question) {
-  live phase = case.dispute.standing.phase
-
   <div class="next-steps row">
     <button on.click={on.ask(:refund)}>"Refund"</button>
     <button on.click={on.ask(:concede)}>"Concede"</button>
-    if @phase.is_ours {
+    if case.dispute.awaited() is some(round) {
       <button on.click={on.ask(:decide)}>"Record outcome"</button>
-      <div class="row end"><Respond case={case} on.ask={on.ask(value)}/></div>
+      <div class="row end"><Respond case={case} round={round} on.ask={on.ask(value)}/></div>
     } else {
       <div class="row end">
-        if @phase == :answered {
+        if case.dispute.standing.phase == :answered {
           <button on.click={on.ask(:escalate)}>"They escalated"</button>
         }
         <button class="primary" on.click={on.ask(:decide)}>"Record outcome"</button>
@@ -35,23 +34,18 @@ view StepButtons(case: Case, on.ask: Question) {
   </div>
 }
 
-view Respond(case: Case, on.ask: Question) {
-  live is_escalated = case.dispute.standing.phase == :escalated
+view Respond(case: Case, round: Round, on.ask: Question) {
   live is_ready = case.dispute.evidence.is_enough_for(case.reason)
 
   if case.turn == :merchant {
     <button on.click={store.change_case(case.id, :record(:gather, store.today))}>
       "Stop waiting"
     </button>
-  } else if not @is_ready and not @is_escalated and latest_chase_date(case) is not none {
+  } else if not @is_ready and round == :answer and latest_chase_date(case) is not none {
     <button on.click={on.ask(:ask_merchant)}>"Wait for the merchant"</button>
   }
-  <button
-    class="primary"
-    disabled={not @is_ready}
-    on.click={on.ask(if @is_escalated { :reply } else { :answer })}
-  >
+  <button class="primary" disabled={not @is_ready} on.click={on.ask(:respond(round))}>
     <Icon name={if @is_ready { icons.send } else { icons.lock }}/>
-    if not @is_ready { "Needs evidence" } else if @is_escalated { "Reply" } else { "Answer" }
+    if @is_ready { "{round.label}" } else { "Needs evidence" }
   </button>
 }

@@ -1,34 +1,43 @@
 // Asks for the amount and the date of a step, and records it.
 import time { Date }
+import ../rules/desk { CaseChange }
 import ../rules/ledger { Amount }
 import ../rules/overview { Case }
 import ../rules/refusal { Refusal }
-import ../rules/responding { respond }
-import ../rules/standing { Step }
+import ../rules/round { Round }
 import ../store
 import ./due_field { DueField }
 import ./form_dialog { FormDialog }
 import ./paperwork { DraftResponse, MerchantRequest }
 import ./words { describe_step, money }
 
-pub table Question | title: Str                     | amount_label: Str?  | date_label: Str? | button: Str {
-  answer           | "Answer the dispute"           | none                | "Sent on"        | "Mark as answered"
-  reply            | "Reply to the escalation"      | none                | "Sent on"        | "Mark as replied"
-  ask_merchant     | "Wait for the merchant"        | none                | "Chase on"       | "Wait"
-  escalate         | "The shopper's bank escalated" | none                | "Escalated on"   | "Record the escalation"
-  refund           | "Record a refund"              | "Amount refunded"   | none             | "Record the refund"
-  concede          | "Concede some or all"          | "Amount to concede" | none             | "Concede this amount"
-  decide           | "How was it decided?"          | "Amount won"        | "Decided on"     | "Close the case"
+pub table Question | amount_label: Str?  | date_label: Str? {
+  respond(Round)   | none                | "Sent on"
+  ask_merchant     | none                | "Chase on"
+  escalate         | none                | "Escalated on"
+  refund           | "Amount refunded"   | none
+  concede          | "Amount to concede" | none
+  decide           | "Amount won"        | "Decided on"
+}
+
+table title_and_button(question: Question) -> (Str, Str) {
+  :respond(:answer) => ("Answer the dispute", "Mark as answered")
+  :respond(:reply)  => ("Reply to the escalation", "Mark as replied")
+  :ask_merchant     => ("Wait for the merchant", "Wait")
+  :escalate         => ("The shopper's bank escalated", "Record the escalation")
+  :refund           => ("Record a refund", "Record the refund")
+  :concede          => ("Concede some or all", "Concede this amount")
+  :decide           => ("How was it decided?", "Close the case")
 }
 
 table explain(question: Question) -> Str {
-  :answer       => "The case goes to the shopper's bank, and takes no more of your time unless they escalate."
-  :reply        => "The case goes to the card network for a ruling."
-  :ask_merchant => "The case leaves your plan until the day to chase it, or until its evidence is complete."
-  :escalate     => "Your time to reply is counted from this date, unless you give a due date."
-  :refund       => "This is money that the merchant has given back to the shopper."
-  :concede      => "This is money that you won't fight for. Conceding all of it closes the case."
-  :decide       => "Whatever isn't won is lost. If the shopper has withdrawn, it's all won."
+  :respond(:answer) => "The case goes to the shopper's bank, and takes no more of your time unless they escalate."
+  :respond(:reply)  => "The case goes to the card network for a ruling."
+  :ask_merchant     => "The case leaves your plan until the day to chase it, or until its evidence is complete."
+  :escalate         => "Your time to reply is counted from this date, unless you give a due date."
+  :refund           => "This is money that the merchant has given back to the shopper."
+  :concede          => "This is money that you won't fight for. Conceding all of it closes the case."
+  :decide           => "Whatever isn't won is lost. If the shopper has withdrawn, it's all won."
 }
 
 const usual_wait_days = 3
@@ -40,32 +49,28 @@ pub view StepDialog(case: Case, question: Question, on.close) {
   var problem = ""
 
   fn record() {
-    (step, day) = read_step(question, @amount, @date) else fail Refusal.blank
-    (id, asked, due, today) = (case.id, question, @reply_due, store.today)
-    store.change(
-      desk => {
-        match asked {
-          :answer => respond(edit desk, id, :answer, day, today)
-          :reply => respond(edit desk, id, :reply, day, today)
-          else => desk.change(id, :record(step, day), today)
-        }
+    change = read_change(question, @amount, @date) else fail Refusal.blank
+    (id, due, today) = (case.id, @reply_due, store.today)
+    notice = change.step().map(step => Text("{case.dispute.facts.merchant}: {describe_step(step)}"))
+    store.change(desk => {
+      desk.change(id, change, today)
+      if due is not none { desk.change(id, :set_reply_due(due), today) }
+    }, notice: notice)
 
-        if due is not none { desk.change(id, :set_reply_due(due), today) }
-      },
-      notice: "{case.dispute.facts.merchant}: {describe_step(step)}",
-    )
     on.close()
   }
 
+  (title, button) = title_and_button(question)
+
   <FormDialog
-    title={question.title}
+    title={title}
     detail={explain(question)}
-    button={question.button}
+    button={button}
     problem={edit @problem}
     on.submit={record() catch refusal { @problem = refusal.message }}
     on.close={on.close()}
   >
-    if question is :answer | :reply { <DraftResponse case={case}/> }
+    if question is :respond(_) { <DraftResponse case={case}/> }
     if question == :ask_merchant { <MerchantRequest case={case}/> }
     if question.amount_label is some(label) {
       <AmountField
@@ -117,14 +122,14 @@ fn date_range(case: Case, question: Question) -> (Date?, Date?) {
   }
 }
 
-// Returns the step and the day that it was taken, or none if a field that it needs is blank.
-fn read_step(question: Question, amount: Amount?, date: Date?) -> (Step, Date)? {
+// Returns none if a field that it needs is blank.
+fn read_change(question: Question, amount: Amount?, date: Date?) -> CaseChange? {
   match question {
-    :answer | :reply => (:answer, try date)
-    :ask_merchant => (:ask_merchant(try date), store.today)
-    :escalate => (:escalate, try date)
-    :refund => (:refund(try amount), store.today)
-    :concede => (:concede(try amount), store.today)
-    :decide => (:decide(try amount), try date)
+    :respond(round) => :respond(round, try date)
+    :ask_merchant => :record(:ask_merchant(try date), store.today)
+    :escalate => :record(:escalate, try date)
+    :refund => :record(:refund(try amount), store.today)
+    :concede => :record(:concede(try amount), store.today)
+    :decide => :record(:decide(try amount), try date)
   }
 }

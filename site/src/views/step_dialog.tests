@@ -3,7 +3,7 @@ import test_tabs { BrowserTab, css, open_tab, role, wait }
 import ../rules/desk { Desk }
 import ../rules/dispute { Facts }
 import ../rules/helpers { days_ago, facts_of, march }
-import ../rules/standing { Phase }
+import ../rules/standing { Phase, Step }
 import ../samples/standard_rules { StandardKind, StandardReason, standard_book }
 import ./scenes { amounts, busy_desk, open_desk, saved_desk }
 
@@ -217,8 +217,8 @@ fn desk_at(phase: Phase) -> Desk {
 // Gives the phase that the step which a form names leads to, or none if it can't be taken.
 table named_step_leads(question: Question, from: Phase) -> Phase? {
   _                   | :decided   => none
-  :answer             | :gathering => :answered
-  :reply              | :escalated => :in_arbitration
+  :respond(:answer)   | :gathering => :answered
+  :respond(:reply)    | :escalated => :in_arbitration
   :ask_merchant       | :gathering => :gathering
   :escalate           | :answered  => :escalated
   :refund or :concede | _          => from
@@ -229,8 +229,8 @@ table named_step_leads(question: Question, from: Phase) -> Phase? {
 test "a form records the step that it names or nothing, wherever its case has got to meanwhile" {
   set_time_limit(120s)
   (question, opened_at, button) = each(
-    (Question.answer, Phase.gathering, "Answer"),
-    (:reply, :escalated, "Reply"),
+    (Question.respond(:answer), Phase.gathering, "Answer"),
+    (:respond(:reply), :escalated, "Reply"),
     (:ask_merchant, :gathering, "Wait for the merchant"),
     (:escalate, :answered, "They escalated"),
     (:refund, :gathering, "Refund"),
@@ -247,7 +247,7 @@ test "a form records the step that it names or nothing, wherever its case has go
   if question.amount_label is some(label) { tab.type(label, "5") }
   moved = desk_at(phases[each(0..phases.size)])
   tab.store(:unsent, "desk", json.encode(moved))
-  tab.click(question.button)
+  tab.click(title_and_button(question).1)
 
   was = moved.disputes[1001]
   now = saved_desk(tab)?.disputes.get(1001) else panic("the case is still saved")
@@ -256,6 +256,6 @@ test "a form records the step that it names or nothing, wherever its case has go
   } else {
     expect now == was
     expect tab.texts(css("form .alert"))
-      == [if question is :answer | :reply { case_changed } else { Refusal.wrong_stage.message }]
+      == [if question is :respond(_) { case_changed } else { Refusal.wrong_stage.message }]
   }
 }

@@ -55,7 +55,7 @@ view TaskCard(sitting: Sitting, case: Case) {
   dispute = case.dispute
   gain = sitting.task.gain
   fee = stakes_of(dispute, case.reason).fee
-  is_escalated = dispute.standing.phase == :escalated
+  is_reply = dispute.awaited() == :reply
 
   <li class="panel task">
     <div class="what">
@@ -63,7 +63,7 @@ view TaskCard(sitting: Sitting, case: Case) {
         <CaseLink case={case}/>
         <FirstBadge case={case}/>
         <DeadlineBadge case={case}/>
-        if is_escalated { <span class="badge hue-2">"Escalated"</span> }
+        if is_reply { <span class="badge hue-2">"Escalated"</span> }
       </div>
       <small class="muted">"#{case.id} · {case.reason.name}"</small>
       <ul class="bare to-do">
@@ -73,7 +73,7 @@ view TaskCard(sitting: Sitting, case: Case) {
         }
         <li>
           <Icon name={icons.pen_line}/>
-          if is_escalated { "Write the reply" } else { "Write the answer" }
+          if is_reply { "Write the reply" } else { "Write the answer" }
         </li>
       </ul>
       if not sitting.finishes {

@@ -36,7 +36,7 @@ pub view Worth(case: Case) {
 }
 
 fn fee_label(case: Case) -> Text {
-  if case.dispute.standing.phase != :escalated { return "Fee to answer" }
+  if case.dispute.awaited() != :reply { return "Fee to answer" }
   "{100 - case.dispute.odds}% risk of a {money(case.reason.arbitration_fee)} fee"
 }
 
