@@ -1,6 +1,7 @@
 // Everything that's saved: the rulebook, the cases and the analyst's hours.
 import json { Json }
 import time { Date }
+import ./charging { charge, minutes_spent_on }
 import ./code { Code }
 import ./dispute { Dispute, DisputeId, Facts, Odds, Turn, may_be_due }
 import ./evidence { Piece, Status }
@@ -10,7 +11,6 @@ import ./refusal { Refusal }
 import ./round { Round }
 import ./rulebook { Kind, KindId, Reason, ReasonId, Rulebook }
 import ./standing { Step }
-import ./weighing { charge }
 
 pub type CaseChange =
   | record(step: Step, day: Date)
@@ -139,6 +139,14 @@ pub fn Desk.reason_for(self, dispute: Dispute) -> read Reason { @book.reason(dis
 
 pub fn Desk.turn_of(self, dispute: Dispute, today: Date) -> Turn {
   dispute.turn(@reason_for(dispute), @hours, today)
+}
+
+pub fn Desk.minutes_spent(self, today: Date) -> Size {
+  claim result == @disputes.values().sum(dispute => charge(dispute, @book, today))
+
+  var spent = 0
+  for _, dispute in @disputes { spent += minutes_spent_on(dispute, @book, today) }
+  spent
 }
 
 pub fn Desk.find_reference(self, reference: Code) -> DisputeId? {

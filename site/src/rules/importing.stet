@@ -1,6 +1,7 @@
 // Takes a file's notices into the desk, through the same rules as a change that's made by hand.
 import time { Date }
 import ./admitting { allows, has_moved_on, is_taken, is_unmatched, may_match }
+import ./charging { charge, has_same_work, minutes_spent_on }
 import ./code { Code }
 import ./desk { CaseChange, Counted, Desk }
 import ./dispute { Dispute, DisputeId, Facts, may_be_due }
@@ -10,7 +11,6 @@ import ./redating { Redating, heeded, redate }
 import ./refusal { Refusal }
 import ./round { Round, Term }
 import ./rulebook { KindId, Rulebook }
-import ./weighing { charge, has_same_work, minutes_spent_on }
 
 const odds_of_a_new_case = 50
 
@@ -330,7 +330,7 @@ fn keep_free(edit desk: Desk, id: DisputeId, before: Dispute, today: Date) {
   spent = minutes_spent_on(case_of(desk, id), desk.book, today)
   if spent <= minutes_spent_on(before, desk.book, today) { return }
   desk.change(id, :excuse_todays_work, today) catch _ { panic("that's never refused") }
-  proof weighing.excusing_is_enough(before, recorded, case_of(desk, id), desk.book, today)
+  proof charging.excusing_is_enough(before, recorded, case_of(desk, id), desk.book, today)
 }
 
 fn outcome_of(row: Row, effect: Effect, desk: Desk) -> Outcome {

@@ -5,7 +5,6 @@ import ./helpers {
 }
 import ./ledger { Amount }
 import ./notice_file { read_rows }
-import ./weighing { minutes_spent }
 
 // Returns the effects in the file's order.
 pub fn import_rows(edit desk: Desk, lines: Str) -> List<Effect> {
@@ -251,12 +250,12 @@ test "a notice that ends a wait doesn't charge today for work that was free unti
     desk.change(1001, change, march(1))
   }
 
-  expect minutes_spent(desk, march(1)) == 0
+  expect desk.minutes_spent(march(1)) == 0
   notice_type = each("escalated", "decided", "refund")
   expect import_rows(edit desk, "N1,H-7,{notice_type},2027-03-01,700,,,,")[0] is :recorded(_)
-  expect minutes_spent(desk, march(1)) == 0
+  expect desk.minutes_spent(march(1)) == 0
   if notice_type == "escalated" {
     desk.change(1001, :enter_gathering_minutes(signature, 10), march(1))
-    expect minutes_spent(desk, march(1)) == 3
+    expect desk.minutes_spent(march(1)) == 3
   }
 }

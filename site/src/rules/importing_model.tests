@@ -11,7 +11,6 @@ import ./ledger { Usd }
 import ./notice_file { read_rows }
 import ./rulebook { Reason }
 import ./standing { Step }
-import ./weighing { minutes_spent }
 
 // Days are counted from February 22, so today is day 7. There are few references, numbers and
 // amounts, so that rows often meet.
@@ -255,13 +254,13 @@ test "imports agree with a plain model, use none of the day, and change nothing 
   for move in moves {
     match move {
       :import_file(rows) => {
-        (lines, spent) = (rows.map(row => row.line()).join("\n"), minutes_spent(desk, march(1)))
+        (lines, spent) = (rows.map(row => row.line()).join("\n"), desk.minutes_spent(march(1)))
         for outcome in preview(desk, read_rows(with_header(lines)), march(1)) {
           expect code(outcome.reference).key == "r{rows[outcome.line - 2].reference}"
         }
 
         expect import_rows(edit desk, lines).map(result_of) == model_file(edit cases, rows)
-        expect minutes_spent(desk, march(1)) == spent
+        expect desk.minutes_spent(march(1)) == spent
         var again = copy desk
         expect import_rows(edit again, lines).map(result_of) == model_file(edit cases, rows)
         expect again == desk

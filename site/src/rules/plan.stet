@@ -4,7 +4,7 @@ import ./choosing { Job }
 import ./desk { Desk }
 import ./dispute { Dispute, DisputeId }
 import ./ledger { Usd }
-import ./weighing { Work, minutes_spent, stakes_of, work_for }
+import ./weighing { Work, stakes_of, work_for }
 
 pub data Task { key id: DisputeId, deadline: Date, gain: Usd, work: Work }
 
@@ -364,7 +364,7 @@ fn first_task_for(id: DisputeId, dispute: Dispute, desk: Desk, today: Date) -> T
 }
 
 pub fn minutes_left(desk: Desk, today: Date) -> Size {
-  max(0, desk.hours.minutes_on(today) - minutes_spent(desk, today))
+  max(0, desk.hours.minutes_on(today) - desk.minutes_spent(today))
 }
 
 proof fn each_fits_alone(tasks: [Task], desk: Desk, today: Date) {

@@ -3,7 +3,6 @@ import locale
 import ../rules/agenda { Agenda, Day, Sitting }
 import ../rules/hours { DayMinutes }
 import ../rules/overview { totals_of }
-import ../rules/weighing { minutes_spent }
 import ../store
 import ./badges { CaseLink, DeadlineBadge, FirstBadge }
 import ./day_bar { DayBar }
@@ -34,7 +33,7 @@ view Today() at "/" in Frame {
 }
 
 view Proposal(agenda: Agenda) {
-  live spent = minutes_spent(store.desk, store.today)
+  live spent = store.desk.minutes_spent(store.today)
 
   <div class="panel stack">
     <Figures day={agenda.today}/>
