@@ -6,7 +6,8 @@ import extra/undo { History }
 import widgets/toasts
 import ./other_tabs
 import ./rules/agenda { Agenda, make_agenda }
-import ./rules/desk { CaseChange, Desk }
+import ./rules/case_change { CaseChange }
+import ./rules/desk { Desk }
 import ./rules/dispute { DisputeId }
 import ./rules/overview { Case, list_cases }
 import ./rules/plan { is_too_large_to_plan }

@@ -1,4 +1,5 @@
-import ./desk { CaseChange, Desk }
+import ./case_change { CaseChange }
+import ./desk { Desk }
 import ./helpers { facts_of, gather_a_set, march, receipt, small_book }
 import ./standing { Step }
 import ./weighing { weigh }

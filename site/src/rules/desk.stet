@@ -1,40 +1,15 @@
 // Everything that's saved: the rulebook, the cases and the analyst's hours.
 import json { Json }
 import time { Date }
+import ./case_change { CaseChange, does_just, does_no_harm, is_allowed }
 import ./charging { charge, minutes_spent_on }
 import ./code { Code }
 import ./dispute { Dispute, DisputeId, Facts, Odds, Turn, may_be_due }
-import ./evidence { Piece, Status }
+import ./evidence { Status }
 import ./hours { Hours }
 import ./ledger { Amount }
 import ./refusal { Refusal }
-import ./round { Round }
 import ./rulebook { Kind, KindId, Reason, ReasonId, Rulebook }
-import ./standing { Step }
-
-pub type CaseChange =
-  | record(step: Step, day: Date)
-  | respond(round: Round, day: Date)  // Unlike `record`, this can't pass one off as the other.
-  | take_back
-  | correct(Facts)
-  | set_reply_due(Date?)
-  | set_status(kind: KindId, status: Status)
-  | set_already_had(kind: KindId, had_it: Bool)
-  | annotate(kind: KindId, note: Text)
-  | enter_gathering_minutes(kind: KindId, minutes: Int)
-  | enter_writing_minutes(Int)
-  | excuse_todays_work
-  | set_odds(Odds)
-  | set_notes(Text)
-
-// Returns the step that it asks to record, if any.
-pub fn CaseChange.step(self) -> Step? {
-  match self {
-    :record(step, _) => step
-    :respond(_, _) => :answer
-    else => none
-  }
-}
 
 // A notice that has been counted, as a case's arrival or as the step at that place in its history.
 pub data Counted { number: Code, case: DisputeId, step: Size? }
@@ -127,12 +102,6 @@ fn have_distinct_references(disputes: Map<DisputeId, Dispute>) -> Bool {
   })
 }
 
-// No case has this reference, except perhaps its owner.
-spec fn is_free(reference: Code?, owner: DisputeId?, disputes: Map<DisputeId, Dispute>) -> Bool {
-  wanted = reference else return true
-  every id, dispute in disputes { id == owner or dispute.facts.reference?.key != wanted.key }
-}
-
 pub fn Desk.new(take book: Rulebook) -> Desk { Desk { book } }
 
 pub fn Desk.reason_for(self, dispute: Dispute) -> read Reason { @book.reason(dispute.facts.reason) }
@@ -189,14 +158,6 @@ pub fn Desk.remember(edit self, notice: Counted) {
   @notices[notice.number.key] = notice
 }
 
-pub spec fn Desk.has_remembered(self, before: Desk, notice: Counted) -> Bool {
-  identical(self, Desk { ..before, notices: @notices })
-    and @notices.get(notice.number.key) == notice
-    and every key: Text {
-      key == notice.number.key or @notices.get(key) == before.notices.get(key)
-    }
-}
-
 // `refunded` is what the merchant had given back before the dispute came.
 pub fn Desk.add(
   edit self,
@@ -242,6 +203,7 @@ pub fn Desk.add(
   @last_id
 }
 
+// The rules about one case are in case_change.stet. Those here are about the rest of the desk.
 pub fn Desk.change(edit self, id: DisputeId, change: CaseChange, today: Date) {
   claim succeeds == (old self).allows(id, change, today)
   claim if fails { identical(self, old self) }
@@ -249,6 +211,7 @@ pub fn Desk.change(edit self, id: DisputeId, change: CaseChange, today: Date) {
     (old @disputes).get(id) is some(before)
       and @disputes.get(id) is some(after)
       and does_just(change, before, after, @book, @hours, today)
+      and does_no_harm(change, before, after, @book, @hours, today)
   }
 
   claim every other: DisputeId {
@@ -265,203 +228,14 @@ pub fn Desk.change(edit self, id: DisputeId, change: CaseChange, today: Date) {
         and @disputes.get(sample)?.reply_due != (old @disputes).get(sample)?.reply_due)
   }
 
-  // This holds of any kind of change, including one that's added later.
-  claim if (old @disputes).get(id) is some(before) and @disputes.get(id) is some(after) {
-    change == :take_back or keeps_the_record(before, after, @book)
-  }
-
-  // Evidence that's ticked while its case is with the merchant never uses the analyst's hours.
-  claim if change is :set_status(_, _)
-      and (old @disputes).get(id) is some(before)
-      and @disputes.get(id) is some(after)
-      and before.is_with_merchant(@reason_for(before), @hours, today) {
-    every day: Date { charge(after, @book, day) <= charge(before, @book, day) }
-  }
-
   if change is :correct(facts) { @check_reference(facts.reference, id) }
   edit dispute = @disputes.get(id) else fail Refusal.gone
-  reason = @book.reason(dispute.facts.reason)
-  turn = dispute.turn(reason, @hours, today)
-  match change {
-    :record(step, day) => dispute.record(step, day, @book, @hours, today)
-    :respond(round, day) => dispute.respond(round, day, @book, @hours, today)
-    :take_back => {
-      dispute.take_back()
-      @notices.retain((_, notice) => notice.case != id or notice.step != dispute.history.size)
-    }
-    :correct(facts) if not @book.reasons.has(facts.reason) => fail Refusal.gone
-    :correct(facts) => {
-      is_changed = facts != dispute.facts
-      dispute.correct(facts, today)
-      if is_changed { @samples.retain(sample => sample != id) }
-    }
-    :set_reply_due(due) => {
-      is_changed = due != dispute.reply_due
-      dispute.set_reply_due(due)
-      if is_changed { @samples.retain(sample => sample != id) }
-    }
-    :set_status(kind, _) | :annotate(kind, _) | :enter_gathering_minutes(kind, _)
-      if not @book.kinds.has(kind) => fail Refusal.gone
-    :set_status(_, _) if not dispute.standing.phase.is_ours => fail Refusal.wrong_stage
-    // It's the turn before the tick that counts, since completing a set ends the wait.
-    :set_status(kind, status) if turn == :merchant =>
-      set_status_for_merchant(edit dispute, kind, status)
-    :set_status(kind, status) => {
-      // Working on its evidence moves a new case along the board.
-      if dispute.standing.phase == :received {
-        dispute.record(:gather, today, @book, @hours, today)
-      }
-
-      dispute.evidence.set_status(kind, status)
-    }
-    :set_already_had(kind, _) if not dispute.evidence.piece(kind).is_own_tick_of(today) =>
-      fail Refusal.not_ticked_today
-    :set_already_had(kind, had_it) => dispute.evidence.set_status(
-      kind,
-      :in_hand(today),
-      source: if had_it { :already_had } else { :gathered },
-    )
-    :annotate(kind, note) => dispute.evidence.annotate(kind, note)
-    :enter_gathering_minutes(_, _) | :enter_writing_minutes(_) if turn != :analyst =>
-      fail Refusal.not_your_turn
-    :enter_gathering_minutes(kind, minutes) =>
-      dispute.evidence.enter_minutes(kind, minutes, @book.kind(kind).minutes, today)
-    :enter_writing_minutes(minutes) => dispute.enter_writing_minutes(minutes, reason, today)
-    :excuse_todays_work => dispute.excuse_work_of(today)
-    :set_odds(odds) => dispute.odds = odds
-    :set_notes(notes) => dispute.notes = notes
+  makes_it_real = change.alters_details_of(dispute)
+  change.apply_to(edit dispute, @book, @hours, today)
+  if makes_it_real { @samples.retain(sample => sample != id) }
+  if change == :take_back {
+    @notices.retain((_, notice) => notice.case != id or notice.step != dispute.history.size)
   }
-
-  // Without this step, the search for the desk's own claim is long.
-  prove every kind, _ in dispute.evidence.pieces { kind <= @book.last_id }
-}
-
-fn set_status_for_merchant(edit dispute: Dispute, kind: KindId, status: Status) {
-  claim dispute.evidence.is_with_piece(old dispute.evidence, kind, Piece {
-    ..old dispute.evidence.piece(kind),
-    status,
-    source: :merchant,
-  })
-
-  claim every id, _ in dispute.evidence.pieces {
-    id == kind or (old dispute).evidence.pieces.has(id)
-  }
-
-  claim every book: Rulebook {
-    every day: Date { charge(dispute, book, day) <= charge(old dispute, book, day) }
-  }
-
-  dispute.evidence.set_status(kind, status, source: :merchant)
-}
-
-pub spec fn Desk.allows(self, id: DisputeId, change: CaseChange, today: Date) -> Bool {
-  dispute = @disputes.get(id) else return false
-  reason = @book.reasons.get(dispute.facts.reason) else return false
-  is_analysts_turn = dispute.standing.phase is :received | :gathering | :escalated
-    and not dispute.is_with_merchant(reason, @hours, today)
-  match change {
-    :record(step, day) => dispute.may_record(step, day, reason, @hours, today)
-    :respond(round, day) => dispute.may_respond(round, day, reason, @hours, today)
-    :correct(facts) => @book.reasons.has(facts.reason)
-      and is_free(facts.reference, id, @disputes)
-      and dispute.may_correct(facts, today)
-    :set_reply_due(due) => dispute.may_set_reply_due(due)
-    :set_status(kind, _) => @book.kinds.has(kind)
-      and dispute.standing.phase is :received | :gathering | :escalated
-      and (dispute.standing.phase != :received or dispute.standing.since <= today)
-    :set_already_had(kind, _) => dispute.evidence.piece(kind).status == :in_hand(today)
-      and dispute.evidence.piece(kind).source != :merchant
-    :annotate(kind, _) => @book.kinds.has(kind)
-    :enter_gathering_minutes(kind, minutes) => is_analysts_turn
-      and dispute.evidence.piece(kind).status == :missing
-      and @book.kinds.get(kind) is some(found)
-      and 0 <= minutes < found.minutes
-    :enter_writing_minutes(minutes) => is_analysts_turn and 0 <= minutes < reason.writing_minutes
-    :take_back | :excuse_todays_work | :set_odds(_) | :set_notes(_) => true
-  }
-}
-
-// A case's stage and amounts follow from its facts and its history, so this settles those too.
-spec fn does_just(
-  change: CaseChange,
-  before: Dispute,
-  after: Dispute,
-  book: Rulebook,
-  hours: Hours,
-  today: Date,
-) -> Bool {
-  reason = book.reasons.get(before.facts.reason) else return false
-  match change {
-    :record(step, day) => after.has_recorded(before, step, day, book)
-    :respond(round, day) => after.has_responded(before, round, day, book)
-    :take_back => after.has_taken_back(before)
-    :correct(facts) => after.has_corrected(before, facts)
-    :set_reply_due(due) => after.has_set_reply_due(before, due)
-    :enter_writing_minutes(minutes) => after.has_entered_writing(before, minutes, today)
-    :excuse_todays_work => after.has_excused(before, today)
-    :set_status(_, _)
-      | :set_already_had(_, _)
-      | :annotate(_, _)
-      | :enter_gathering_minutes(_, _)
-      | :set_odds(_)
-      | :set_notes(_) =>
-        edits_just(change, before, after, before.is_with_merchant(reason, hours, today), today)
-  }
-}
-
-spec fn edits_just(
-  change: CaseChange,
-  before: Dispute,
-  after: Dispute,
-  is_with_merchant: Bool,
-  today: Date,
-) -> Bool {
-  starts_gathering = change is :set_status(_, _) and before.standing.phase == :received
-  history_is_right = if starts_gathering {
-    after.history.last() is some(entry)
-      and after.history == before.history + [entry]
-      and entry.step == :gather
-      and entry.day == today
-  } else {
-    after.history == before.history
-  }
-
-  evidence_is_right = match change {
-    :set_status(kind, status) => after.evidence.is_with_piece(before.evidence, kind, Piece {
-      ..before.evidence.piece(kind),
-      status,
-      source: if is_with_merchant { :merchant } else { :gathered },
-    })
-    :set_already_had(kind, had_it) => after.evidence.is_with_piece(before.evidence, kind, Piece {
-      ..before.evidence.piece(kind),
-      source: if had_it { :already_had } else { :gathered },
-    })
-    :annotate(kind, note) => after.evidence.is_with_piece(before.evidence, kind, Piece {
-      ..before.evidence.piece(kind),
-      note,
-    })
-    :enter_gathering_minutes(kind, minutes) =>
-      after.evidence.has_entered(before.evidence, kind, minutes, today)
-    else => identical(after.evidence, before.evidence)
-  }
-
-  history_is_right
-    and evidence_is_right
-    and after.facts == before.facts
-    and after.answer_progress == before.answer_progress
-    and after.reply_progress == before.reply_progress
-    and after.reply_due == before.reply_due
-    and after.odds == (if change is :set_odds(odds) { odds } else { before.odds })
-    and after.notes == (if change is :set_notes(notes) { notes } else { before.notes })
-}
-
-// Nothing that has been recorded is altered, and no answer is added without a complete set.
-spec fn keeps_the_record(before: Dispute, after: Dispute, book: Rulebook) -> Bool {
-  reason = book.reasons.get(after.facts.reason) else return false
-  before.history.is_prefix_of(after.history)
-    and every at in before.history.size..after.history.size {
-      after.history[at].step != :answer or after.has_complete_set(reason)
-    }
 }
 
 pub fn Desk.put_first(edit self, id: DisputeId) {
@@ -528,4 +302,26 @@ pub fn Desk.save_reason(edit self, id: ReasonId?, reason: Reason) { @book.save_r
 pub fn Desk.remove_reason(edit self, id: ReasonId) {
   if @disputes.any((_, dispute) => dispute.facts.reason == id) { fail Refusal.reason_in_use }
   @book.remove_reason(id)
+}
+
+// The rest of this file has the words that the claims above use.
+
+pub spec fn Desk.allows(self, id: DisputeId, change: CaseChange, today: Date) -> Bool {
+  dispute = @disputes.get(id) else return false
+  is_allowed(change, dispute, @book, @hours, today)
+    and (if change is :correct(facts) { is_free(facts.reference, id, @disputes) } else { true })
+}
+
+// No case has this reference, except perhaps its owner.
+spec fn is_free(reference: Code?, owner: DisputeId?, disputes: Map<DisputeId, Dispute>) -> Bool {
+  wanted = reference else return true
+  every id, dispute in disputes { id == owner or dispute.facts.reference?.key != wanted.key }
+}
+
+pub spec fn Desk.has_remembered(self, before: Desk, notice: Counted) -> Bool {
+  identical(self, Desk { ..before, notices: @notices })
+    and @notices.get(notice.number.key) == notice
+    and every key: Text {
+      key == notice.number.key or @notices.get(key) == before.notices.get(key)
+    }
 }

@@ -57,6 +57,11 @@ pub fn Evidence.set_status(edit self, kind: KindId, status: Status, source: Sour
   piece.source = source
 }
 
+pub fn Evidence.set_already_had(edit self, kind: KindId, had_it: Bool, today: Date) {
+  if not @piece(kind).is_own_tick_of(today) { fail Refusal.not_ticked_today }
+  @set_status(kind, :in_hand(today), source: if had_it { :already_had } else { :gathered })
+}
+
 pub fn Evidence.annotate(edit self, kind: KindId, note: Str) {
   claim @is_with_piece(old self, kind, Piece { ..old @piece(kind), note })
 

@@ -1,9 +1,10 @@
 // Takes a file's notices into the desk, through the same rules as a change that's made by hand.
 import time { Date }
 import ./admitting { allows, has_moved_on, is_taken, is_unmatched, may_match }
+import ./case_change { CaseChange }
 import ./charging { charge, has_same_work, minutes_spent_on }
 import ./code { Code }
-import ./desk { CaseChange, Counted, Desk }
+import ./desk { Counted, Desk }
 import ./dispute { Dispute, DisputeId, Facts, may_be_due }
 import ./ledger { Amount }
 import ./notice_file { Notice, NoticeType, Problem, Row, StepNotice }

@@ -1,4 +1,4 @@
-import ./desk { CaseChange }
+import ./case_change { CaseChange }
 import ./helpers {
   code, days_ago, facts_of, first_file, gather_and_answer, march, photo, receipt, signature,
   small_book, tracking, with_header,

@@ -1,6 +1,7 @@
 // Made-up cases for a first visit. They're dated from today, and go through the same rules as any.
 import time { Date }
-import ../rules/desk { CaseChange, Desk }
+import ../rules/case_change { CaseChange }
+import ../rules/desk { Desk }
 import ../rules/dispute { DisputeId, Facts, Odds }
 import ../rules/ledger { Amount }
 import ../rules/standing { Step }

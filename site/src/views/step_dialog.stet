@@ -1,6 +1,6 @@
 // Asks for the amount and the date of a step, and records it.
 import time { Date }
-import ../rules/desk { CaseChange }
+import ../rules/case_change { CaseChange }
 import ../rules/ledger { Amount }
 import ../rules/overview { Case }
 import ../rules/refusal { Refusal }
