@@ -10,8 +10,8 @@ import ./rulebook { Rulebook }
 // Whether the row would be matched, added or recorded.
 pub spec fn is_taken(row: Row, desk: Desk, today: Date) -> Bool {
   opaque
-  number = row.cells.get(:notice) else return false
-  reference = row.cells.get(:reference) else return false
+  number = row.number else return false
+  reference = row.reference else return false
   notice = notice_of(row, desk.book, today) else return false
   not desk.notices.has(number.key) and fits(notice, reference, desk, today)
 }
@@ -90,7 +90,7 @@ pub proof fn stays_out(row: Row, after: Desk, before: Desk, may_add: Bool, today
   require has_moved_on(after, before, may_add) and (row.is_new() or not may_add)
   claim if is_taken(row, after, today) { is_taken(row, before, today) }
 
-  reference = row.cells.get(:reference) else return
+  reference = row.reference else return
   prove identical(after.book, before.book)
   notice = notice_of(row, after.book, today) else return
   never_fits_anew(notice, reference, after, before, may_add, today)

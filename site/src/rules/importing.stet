@@ -98,7 +98,7 @@ fn in_order(rows: [Row]) -> List<Row> {
 
 // A row that can't be placed goes last.
 fn place_of(row: Row) -> (Int, Int) {
-  (Int(row.date(:date).day_number()), Int(row.notice_type())) catch _ { (Int.max_value(), 0) }
+  (Int(row.read_date().day_number()), Int(row.read_type())) catch _ { (Int.max_value(), 0) }
 }
 
 fn take_row(edit desk: Desk, row: Row, today: Date) -> Effect fails Problem {
@@ -110,14 +110,14 @@ fn take_row(edit desk: Desk, row: Row, today: Date) -> Effect fails Problem {
   claim (succeeds and result != :already_imported) == is_taken(row, old desk, today)
   claim if succeeds and result != :already_imported {
     row.notice(old desk.book, today) returns notice
-      and row.cells.get(:reference) is some(reference)
+      and row.reference is some(reference)
       and is_result_for(result, notice, reference, old desk)
   }
 
   // A match never leaves a case due later than its notice says.
   claim if succeeds and result is :matched(_, _) {
     row.notice(old desk.book, today) returns notice
-      and row.cells.get(:notice) is some(number)
+      and row.number is some(number)
       and heeds_deadline(desk, old desk, number, notice)
   }
 
@@ -125,7 +125,7 @@ fn take_row(edit desk: Desk, row: Row, today: Date) -> Effect fails Problem {
   claim not is_taken(row, desk, today) and has_moved_on(desk, old desk, row.is_new())
   claim takes_no_time(desk, old desk, today)
 
-  number = row.cell(:notice)
+  number = row.number else fail Problem.blank(:notice)
   if desk.notices.get(number.key) is some(counted) {
     holder = case_of(desk, counted.case)
     is_repeat = repeats(row, holder, counted.step) catch _ { false }
@@ -134,7 +134,7 @@ fn take_row(edit desk: Desk, row: Row, today: Date) -> Effect fails Problem {
   }
 
   notice = row.notice(desk.book, today)
-  match (notice, desk.find_reference(row.cell(:reference))) {
+  match (notice, case_for(row, desk)) {
     (:new(facts), some(id)) => match_case(edit desk, number, id, facts, today)
     (:new(facts), none) => add_case(edit desk, number, facts, today)
     (:step(step), some(id)) => if unmatched_step(desk, id, step) is some(at) {
@@ -148,14 +148,18 @@ fn take_row(edit desk: Desk, row: Row, today: Date) -> Effect fails Problem {
 
 // It reads no other cell, since a reason that fitted then may have been renamed since.
 fn repeats(row: Row, case: Dispute, step: Size?) -> Bool fails Problem {
-  if not case.facts.has_reference(row.cell(:reference)) { return false }
-  match (row.notice_type(), step.map(at => case.history[at].step)) {
-    (:new, none) => row.amount() == case.facts.amount
-    (:refund, some(:refund(amount))) | (:decided, some(:decide(amount))) => row.amount() == amount
+  reference = row.reference else return false
+  if not case.facts.has_reference(reference) { return false }
+  match (row.read_type(), step.map(at => case.history[at].step)) {
+    (:new, none) => row.read_amount() == case.facts.amount
+    (:refund, some(:refund(amount))) | (:decided, some(:decide(amount))) =>
+      row.read_amount() == amount
     (:escalated, some(:escalate)) => true
     else => false
   }
 }
+
+fn case_for(row: Row, desk: Desk) -> DisputeId? { desk.find_reference(try row.reference) }
 
 fn case_of(desk: Desk, id: DisputeId) -> read Dispute {
   desk.disputes.get(id) else panic("the case has just been found")
@@ -336,25 +340,19 @@ fn keep_free(edit desk: Desk, id: DisputeId, before: Dispute, today: Date) {
 
 fn outcome_of(row: Row, effect: Effect, desk: Desk) -> Outcome {
   // No row is shown under another's reference.
-  claim result.reference == row.text(:reference) or any _, case in desk.disputes {
+  claim result.reference == (row.reference?.written else "") or any _, case in desk.disputes {
     case.facts.reference is some(shown)
       and result.reference == shown.written
-      and row.cells.get(:reference)?.key == shown.key
+      and row.reference?.key == shown.key
   }
 
-  found = if row.cells.get(:reference) is some(reference) {
-    desk.find_reference(reference)
-  } else {
-    none
-  }
-
-  facts = found.map(id => case_of(desk, id).facts)
+  facts = case_for(row, desk).map(id => case_of(desk, id).facts)
   Outcome {
     line: row.line,
-    number: row.text(:notice),
-    notice_type: row.text(:notice_type),
-    reference: facts?.reference?.written else row.text(:reference),
-    merchant: facts?.merchant else row.text(:merchant),
+    number: row.number?.written else "",
+    notice_type: row.notice_type,
+    reference: facts?.reference?.written else row.reference?.written else "",
+    merchant: facts?.merchant else row.merchant,
     effect,
   }
 }
@@ -364,8 +362,8 @@ fn outcome_of(row: Row, effect: Effect, desk: Desk) -> Outcome {
 // The case or the step that has the row's number has its reference, its type and its amount too.
 spec fn is_known(row: Row, desk: Desk) -> Bool {
   opaque
-  number = row.cells.get(:notice) else return false
-  reference = row.cells.get(:reference) else return false
+  number = row.number else return false
+  reference = row.reference else return false
   counted = desk.notices.get(number.key) else return false
   case = desk.disputes.get(counted.case) else return false
   case.facts.has_reference(reference)
@@ -373,7 +371,7 @@ spec fn is_known(row: Row, desk: Desk) -> Bool {
       case.history.get(at) is some(entry) and match entry.step {
         :refund(amount) => says(row, :refund, amount)
         :decide(won) => says(row, :decided, won)
-        :escalate => row.notice_type() returns :escalated
+        :escalate => row.read_type() returns :escalated
         else => false
       }
     } else {
@@ -382,9 +380,9 @@ spec fn is_known(row: Row, desk: Desk) -> Bool {
 }
 
 spec fn says(row: Row, notice_type: NoticeType, amount: Amount) -> Bool {
-  row.notice_type() returns given
+  row.read_type() returns given
     and given == notice_type
-    and row.amount() returns sum
+    and row.read_amount() returns sum
     and sum == amount
 }
 
@@ -456,8 +454,8 @@ spec fn leads_to(after: Desk, before: Desk, rows: [Row], outcomes: [Outcome]) ->
 spec fn has_effect(after: Desk, before: Desk, row: Row, effect: Effect) -> Bool {
   opaque
   if effect is :refused(_) | :already_imported { return identical(after, before) }
-  number = row.cells.get(:notice) else return false
-  reference = row.cells.get(:reference) else return false
+  number = row.number else return false
+  reference = row.reference else return false
   has_counted(after, before, number, effect)
     and after.notices.get(number.key) is some(counted)
     and after.disputes.get(counted.case)?.facts.reference?.key == reference.key

@@ -1,6 +1,7 @@
 // Reads a CSV file of notices into rows, and a row into the notice that it gives.
 import csv
 import time { Date }
+import unicode
 import ./code { Code }
 import ./dispute { Facts }
 import ./ledger { Amount, Usd }
@@ -23,8 +24,20 @@ pub table Column | heading: Str | is_required: Bool {
 // Within a day, notices are taken in this order.
 pub type NoticeType = new | refund | escalated | decided
 
-// `cells` has those that aren't blank.
-pub data Row { line: Int, cells: Map<Column, Code> }
+// The cells are as they were written, without their outer spaces. One that's blank, or that the
+// file has no column for, is none or empty.
+pub data Row {
+  line: Int,
+  number: Code?,
+  reference: Code?,
+  notice_type: Text,
+  date: Text,
+  amount: Text,
+  merchant: Text,
+  shopper: Text,
+  reason: Code?,
+  due: Text,
+}
 
 // Why a whole file is refused.
 pub type BadFile =
@@ -41,33 +54,47 @@ pub fn read_rows(text: Str) -> List<Row> fails BadFile {
   for (line, cells) in lines[1..] {
     // A stray comma, or a file that's cut short, would otherwise give a wrong amount.
     if cells.size != header.size { fail BadFile.wrong_cell_count(line) }
-    var row = Row { line, cells: Map() }
-    for column, at in positions {
-      if cells[at] is some(cell) { row.cells[column] = cell }
-    }
-
-    rows.push(row)
+    rows.push(row_of(line, cells, positions))
   }
 
   rows
 }
 
+fn row_of(line: Int, cells: [Text], positions: Map<Column, Int>) -> Row {
+  Row {
+    line,
+    number: Code.read(cell_in(:notice, cells, positions)),
+    reference: Code.read(cell_in(:reference, cells, positions)),
+    notice_type: cell_in(:notice_type, cells, positions),
+    date: cell_in(:date, cells, positions),
+    amount: cell_in(:amount, cells, positions),
+    merchant: cell_in(:merchant, cells, positions),
+    shopper: cell_in(:shopper, cells, positions),
+    reason: Code.read(cell_in(:reason, cells, positions)),
+    due: cell_in(:due, cells, positions),
+  }
+}
+
+fn cell_in(column: Column, cells: [Text], positions: Map<Column, Int>) -> Text {
+  if positions.get(column) is some(at) { cells[at] } else { "" }
+}
+
 // Returns each line that isn't blank, with its number.
-fn read_lines(text: Str) -> List<(Int, List<Code?>)> {
+fn read_lines(text: Str) -> List<(Int, List<Text>)> {
   strict = csv.repair(text, ',', csv.Leniency { trim_around_quotes: true })
-  var reader = csv.reader(strict, ','), lines = List<(Int, List<Code?>)>()
+  var reader = csv.reader(strict, ','), lines = List<(Int, List<Text>)>()
   while reader.next() {
-    cells = reader.row.map(cell => Code.read(cell))
-    if cells.any(cell => cell is not none) { lines.push((reader.line, cells)) }
+    cells = reader.row.map(cell => Text(unicode.trim(cell)))
+    if cells.any(cell => not cell.is_empty()) { lines.push((reader.line, cells)) }
   }
 
   lines
 }
 
-fn find_columns(header: [Code?]) -> Map<Column, Int> {
+fn find_columns(header: [Text]) -> Map<Column, Int> {
   var positions = Map<Column, Int>()
   for at, cell in header {
-    column = Column.all.first_where(it => cell?.key == it.heading) else continue
+    column = Column.all.first_where(it => unicode.name_key(cell) == it.heading) else continue
     if positions.has(column) { fail BadFile.repeated(column) }
     positions[column] = at
   }
@@ -95,62 +122,61 @@ pub type Problem =
   | number_in_use(merchant: Text, reference: Code?)  // These name the case that has it.
   | forbidden(Refusal)
 
-pub fn Row.cell(self, column: Column) -> Code fails Problem {
-  @cells.get(column) else fail Problem.blank(column)
-}
-
-pub fn Row.text(self, column: Column) -> Text { @cells.get(column)?.written else "" }
-
 pub fn Row.notice(self, book: Rulebook, today: Date) -> Notice fails Problem {
-  claim if succeeds { @cells.has(:reference) and (result is :new(_)) == @is_new() }
+  claim if succeeds { @reference is not none and (result is :new(_)) == @is_new() }
   claim if succeeds and result is :new(facts) {
-    facts.reference == @cells.get(:reference)
-      and facts.received <= today
-      and book.reasons.has(facts.reason)
+    facts.reference == @reference and facts.received <= today and book.reasons.has(facts.reason)
   }
 
-  reference = @cell(:reference)
-  notice_type = @notice_type()
-  day = @date(:date)
+  reference = @reference else fail Problem.blank(:reference)
+  notice_type = @read_type()
+  day = @read_date()
   if day > today { fail Problem.forbidden(:in_the_future) }
   match notice_type {
     :new => :new(Facts {
-      amount: @amount(),
-      merchant: @cell(:merchant).written,
-      shopper: @cell(:shopper).written,
-      reason: @reason(book),
+      amount: @read_amount(),
+      merchant: filled(@merchant, :merchant),
+      shopper: filled(@shopper, :shopper),
+      reason: @read_reason(book),
       received: day,
       reference,
-      answer_due: @due(),
+      answer_due: @read_due(),
     })
-    :refund => :step(StepNotice { step: :refund(@amount()), day })
-    :escalated => :step(StepNotice { step: :escalate, day, reply_due: @due() })
-    :decided => :step(StepNotice { step: :decide(@amount()), day })
+    :refund => :step(StepNotice { step: :refund(@read_amount()), day })
+    :escalated => :step(StepNotice { step: :escalate, day, reply_due: @read_due() })
+    :decided => :step(StepNotice { step: :decide(@read_amount()), day })
   }
 }
 
 pub fn Row.is_new(self) -> Bool {
-  (@notice_type() catch _ { return false }) == :new
+  (@read_type() catch _ { return false }) == :new
 }
 
-pub fn Row.notice_type(self) -> NoticeType fails Problem {
-  NoticeType.from_name(@cell(:notice_type).key) else fail Problem.bad(:notice_type)
+fn filled(cell: Str, column: Column) -> Str fails Problem {
+  if cell.is_empty() { fail Problem.blank(column) }
+  cell
 }
 
-pub fn Row.date(self, column: Column) -> Date fails Problem {
-  Date.parse(@cell(column).written) else fail Problem.bad(column)
+pub fn Row.read_type(self) -> NoticeType fails Problem {
+  name = unicode.name_key(filled(@notice_type, :notice_type))
+  NoticeType.from_name(name) else fail Problem.bad(:notice_type)
 }
 
-fn Row.due(self) -> Date? fails Problem {
-  if @cells.has(:due) { @date(:due) } else { none }
+pub fn Row.read_date(self) -> Date fails Problem {
+  Date.parse(filled(@date, :date)) else fail Problem.bad(:date)
 }
 
-pub fn Row.amount(self) -> Amount fails Problem {
-  read_amount(@cell(:amount).written) else fail Problem.bad(:amount)
+fn Row.read_due(self) -> Date? fails Problem {
+  if @due.is_empty() { return none }
+  Date.parse(@due) else fail Problem.bad(:due)
+}
+
+pub fn Row.read_amount(self) -> Amount fails Problem {
+  parse_amount(filled(@amount, :amount)) else fail Problem.bad(:amount)
 }
 
 // `Usd.read` alone would take 1e3, +5, or a 1.500 that may mean 1500.
-fn read_amount(text: Str) -> Amount? {
+fn parse_amount(text: Str) -> Amount? {
   (dollars, cents) = text.cut('.')
   if not is_digits(dollars) { return none }
   if cents is some(places) and (places.size > 2 or not is_digits(places)) { return none }
@@ -161,8 +187,8 @@ fn is_digits(text: Str) -> Bool {
   not text.is_empty() and text.bytes.all(byte => byte.is_digit())
 }
 
-fn Row.reason(self, book: Rulebook) -> ReasonId fails Problem {
-  name = @cell(:reason)
+fn Row.read_reason(self, book: Rulebook) -> ReasonId fails Problem {
+  name = @reason else fail Problem.blank(:reason)
   fitting = book.reasons.keys().filter(id => book.reason(id).goes_by(name))
   if fitting.size > 1 { fail Problem.several_reasons_fit }
   fitting.first() else fail Problem.no_reason_fits

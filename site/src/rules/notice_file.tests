@@ -46,10 +46,10 @@ test "a row is refused for a cell that's blank or bad, or a date that's after to
     and found == problem
 }
 
-expect read_amount("9999999999.99") == 9_999_999_999.99 and read_amount("007") == 7.00
+expect parse_amount("9999999999.99") == 9_999_999_999.99 and parse_amount("007") == 7.00
 
 expect ["1e3", "+5", "-5", ".5", "5.", "1.500", "1,380", "$5", "1.2.3", "10000000000"].all(
-  text => read_amount(text) is none
+  text => parse_amount(text) is none
 )
 
 test "a name or a code has to fit just one reason, though it may fit that one twice" {
