@@ -33,12 +33,14 @@ pub spec fn fits(notice: Notice, reference: Code, desk: Desk, today: Date) -> Bo
     }
     :step(step) => any id, case in desk.disputes {
       case.facts.has_reference(reference)
-        and (allows(case, step, today) or any at: Size { may_match(desk, id, at, step) })
+        and (takes_step(case, step, today) or any at: Size { may_match(desk, id, at, step) })
     }
   }
 }
 
-pub spec fn allows(case: Dispute, notice: StepNotice, today: Date) -> Bool {
+// Whether the desk's rules let the case take the notice's step. An early refund is given a later
+// day.
+pub spec fn takes_step(case: Dispute, notice: StepNotice, today: Date) -> Bool {
   (phase, since, open) = (case.standing.phase, case.standing.since, case.standing.ledger.open)
   notice.day <= today and match notice.step {
     :refund(amount) => 0 < amount <= open and since <= today
@@ -111,7 +113,7 @@ proof fn never_fits_anew(
   prove every id, now in after.disputes {
     before.disputes.get(id) is some(was)
       and now.facts.reference == was.facts.reference
-      and (if allows(now, step, today) { allows(was, step, today) })
+      and (if takes_step(now, step, today) { takes_step(was, step, today) })
   }
 
   prove every id, _ in after.disputes {

@@ -105,7 +105,8 @@ fn was_sent_before(history: [Entry], kind: KindId, day: Date) -> Bool {
   )
 }
 
-pub spec fn has_same_work(now: Dispute, was: Dispute) -> Bool {
+// This is all that a charge depends on, apart from the evidence and the stage.
+pub spec fn has_same_facts_and_writing(now: Dispute, was: Dispute) -> Bool {
   now.facts == was.facts
     and now.answer_progress == was.answer_progress
     and now.reply_progress == was.reply_progress
@@ -121,7 +122,7 @@ pub proof fn excusing_is_enough(
   book: Rulebook,
   today: Date,
 ) {
-  require has_same_work(moved, before) and excused.has_excused(moved, today)
+  require has_same_facts_and_writing(moved, before) and excused.has_excused(moved, today)
   claim charge(excused, book, today) <= charge(before, book, today)
 
   prove excused.evidence.pieces.entry_list()

@@ -389,17 +389,17 @@ pub spec fn Dispute.has_recorded(
     and (step != :answer
       or (entry.sent is some(sent) and sent.is_made_of(before.evidence, reason, book)))
     and @facts == before.facts
-    and @keeps_work_of(before)
-    and @reply_progress == before.reply_progress
+    and @keeps_work_exactly(before)
     and @reply_due == before.reply_due
 }
 
-// This is all the work that doesn't depend on an escalation.
-pub spec fn Dispute.keeps_work_of(self, before: Dispute) -> Bool {
+// All of the analyst's work is as it was, even the days that it's charged to.
+pub spec fn Dispute.keeps_work_exactly(self, before: Dispute) -> Bool {
   identical(@evidence, before.evidence)
     and @odds == before.odds
     and @notes == before.notes
     and @answer_progress == before.answer_progress
+    and @reply_progress == before.reply_progress
 }
 
 pub spec fn Dispute.may_record(
@@ -499,7 +499,10 @@ pub fn Dispute.take_back(edit self) {
 pub spec fn Dispute.has_taken_back(self, before: Dispute) -> Bool {
   @history == before.history[..max(0, before.history.size - 1)]
     and @facts == before.facts
-    and @keeps_work_of(before)
+    and identical(@evidence, before.evidence)
+    and @odds == before.odds
+    and @notes == before.notes
+    and @answer_progress == before.answer_progress
     and if before.history.last()?.step == Step.escalate {
       @reply_progress == Progress {} and @reply_due is none
     } else {
@@ -561,8 +564,7 @@ pub spec fn Dispute.has_corrected(self, before: Dispute, facts: Facts) -> Bool {
     and @standing.ledger.refunded == before.standing.ledger.refunded
     and @standing.ledger.conceded == before.standing.ledger.conceded
     and @standing.ledger.won == before.standing.ledger.won
-    and @keeps_work_of(before)
-    and @reply_progress == before.reply_progress
+    and @keeps_work_exactly(before)
     and @reply_due == before.reply_due
 }
 

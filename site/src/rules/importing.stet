@@ -1,8 +1,8 @@
 // Takes a file's notices into the desk, through the same rules as a change that's made by hand.
 import time { Date }
-import ./admitting { allows, has_moved_on, is_taken, is_unmatched, may_match }
+import ./admitting { takes_step, has_moved_on, is_taken, is_unmatched, may_match }
 import ./case_change { CaseChange }
-import ./charging { charge, has_same_work, minutes_spent_on }
+import ./charging { charge, has_same_facts_and_writing, minutes_spent_on }
 import ./code { Code }
 import ./desk { Counted, Desk }
 import ./dispute { Dispute, DisputeId, Facts, may_be_due }
@@ -275,7 +275,7 @@ fn record_step(
 ) -> Effect fails Problem {
   proved require not desk.notices.has(number.key) and desk.disputes.has(id)
   claim if fails { identical(desk, old desk) }
-  claim succeeds == ((old desk).disputes.get(id) is some(was) and allows(was, notice, today))
+  claim succeeds == ((old desk).disputes.get(id) is some(was) and takes_step(was, notice, today))
   claim has_moved_on(desk, old desk, false)
   claim if succeeds {
     desk.notices.get(number.key)?.case == id
@@ -300,16 +300,15 @@ fn record_with_due(edit desk: Desk, id: DisputeId, notice: StepNotice, today: Da
   claim if fails { identical(desk, old desk) }
   claim succeeds
     == ((old desk).disputes.get(id) is some(was)
-      and allows(was, notice, today)
+      and takes_step(was, notice, today)
       and notice.day >= was.standing.since)
   claim if succeeds {
     changes_only(desk, old desk, id)
       and (old desk).disputes.get(id) is some(was)
       and desk.disputes.get(id) is some(now)
-      and has_recorded(now, was, notice)
+      and has_gained_step(now, was, notice)
       and admitting.is_further(now, was)
-      and now.keeps_work_of(was)
-      and now.reply_progress == was.reply_progress
+      and now.keeps_work_exactly(was)
   }
 
   if not may_be_due(notice.reply_due, notice.day) { fail Refusal.bad_due_date }
@@ -323,12 +322,12 @@ fn record_with_due(edit desk: Desk, id: DisputeId, notice: StepNotice, today: Da
 // A case that's been with the other side all day is free, whatever was entered on it today. The
 // notice that ends that wait mustn't bring the charge back.
 fn keep_free(edit desk: Desk, id: DisputeId, before: Dispute, today: Date) {
-  proved require desk.disputes.get(id) is some(now) and has_same_work(now, before)
+  proved require desk.disputes.get(id) is some(now) and has_same_facts_and_writing(now, before)
   claim changes_only(desk, old desk, id)
   claim (old desk).disputes.get(id) is some(was)
     and desk.disputes.get(id) is some(now)
     and (identical(now, was) or now.has_excused(was, today))
-    and keeps_work_done(now, was)
+    and keeps_work_but_for_excusing(now, was)
     and charge(now, desk.book, today) <= charge(before, desk.book, today)
 
   spec recorded = case_of(desk, id)
@@ -483,7 +482,7 @@ spec fn has_counted(after: Desk, before: Desk, number: Code, effect: Effect) -> 
         and now.evidence.pieces.size == 0
       (:matched(_, redating), some(was)) => has_matched(now, was, counted.step, redating?.now)
       (:recorded(notice), some(was)) =>
-        counted.step == was.history.size and has_recorded(now, was, notice)
+        counted.step == was.history.size and has_gained_step(now, was, notice)
       else => false
     }
 }
@@ -501,8 +500,7 @@ spec fn changes_only(after: Desk, before: Desk, id: DisputeId) -> Bool {
 spec fn has_matched(now: Dispute, was: Dispute, step: Size?, due: Date?) -> Bool {
   now.history == was.history
     and now.standing == was.standing
-    and now.keeps_work_of(was)
-    and now.reply_progress == was.reply_progress
+    and now.keeps_work_exactly(was)
     and if due is none {
       now.facts == was.facts and now.reply_due == was.reply_due
     } else if step is none {
@@ -512,21 +510,21 @@ spec fn has_matched(now: Dispute, was: Dispute, step: Size?, due: Date?) -> Bool
     }
 }
 
-spec fn has_recorded(now: Dispute, was: Dispute, notice: StepNotice) -> Bool {
+spec fn has_gained_step(now: Dispute, was: Dispute, notice: StepNotice) -> Bool {
   entry = now.history.last() else return false
   now.history == was.history + [entry]
     and entry.step == notice.step
     and entry.day == notice.day
     and now.reply_due == (if notice.reply_due is none { was.reply_due } else { notice.reply_due })
     and now.facts == was.facts
-    and now.odds == was.odds
-    and now.notes == was.notes
-    and keeps_work_done(now, was)
+    and keeps_work_but_for_excusing(now, was)
 }
 
 // This leaves out just what excusing changes, which is the day that the work is charged to.
-spec fn keeps_work_done(now: Dispute, was: Dispute) -> Bool {
-  now.answer_progress.done == was.answer_progress.done
+spec fn keeps_work_but_for_excusing(now: Dispute, was: Dispute) -> Bool {
+  now.odds == was.odds
+    and now.notes == was.notes
+    and now.answer_progress.done == was.answer_progress.done
     and now.reply_progress.done == was.reply_progress.done
     and every kind: KindId {
       (piece, earlier) = (now.evidence.piece(kind), was.evidence.piece(kind))
