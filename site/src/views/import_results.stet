@@ -3,9 +3,8 @@ import fields
 import locale
 import time { Date }
 import extra/data_table { DataTable, column }
-import ../rules/importing { Effect, Outcome }
+import ../rules/importing { Effect, Outcome, Redating }
 import ../rules/notice_file { Problem }
-import ../rules/redating { Redating }
 import ../store
 import ./words { describe_step, money }
 
