@@ -69,20 +69,20 @@ pub fn make_agenda(desk: Desk, today: Date, days_ahead: Size) -> Agenda {
 
   proposal = make_plan(desk, today)
   proof listed_once(proposal.tasks)
-  first = fill_day(proposal.tasks, today, 0, minutes_left(desk, today))
-  var coming = List<Day>(), worked = first.available
+  day_one = fill_day(proposal.tasks, today, 0, minutes_left(desk, today))
+  var coming = List<Day>(), worked = day_one.available
   for passed in 0..days_ahead {
     invariant coming.size == passed
     invariant today.plus_days(coming.size) is some(last)
       and worked == minutes_until(last, desk, today)
     invariant every at, task in proposal.tasks {
-      first.minutes_for(task.id) + coming.sum(day => day.minutes_for(task.id))
+      day_one.minutes_for(task.id) + coming.sum(day => day.minutes_for(task.id))
         == progress(proposal.tasks, at, worked)
     }
 
     // Each day so far has finished whatever was due by then.
-    invariant meets_deadlines(proposal.tasks, first, coming)
-    invariant if proposal.tasks.first() is some(task) { goes_first(task, first, coming) }
+    invariant meets_deadlines(proposal.tasks, day_one, coming)
+    invariant if proposal.tasks.first() is some(task) { goes_first(task, day_one, coming) }
 
     date = today.plus_days(passed + 1) else break
     proof hours.adds_a_day(desk.hours, today, today.plus_days(passed) else today, date)
@@ -92,17 +92,23 @@ pub fn make_agenda(desk: Desk, today: Date, days_ahead: Size) -> Agenda {
     proof due_tasks_are_done(proposal.tasks, desk, today, date)
     prove worked == minutes_until(date, desk, today)
     prove every at, task in proposal.tasks {
-      first.minutes_for(task.id) + coming.sum(day => day.minutes_for(task.id))
+      day_one.minutes_for(task.id) + coming.sum(day => day.minutes_for(task.id))
         == progress(proposal.tasks, at, worked)
     }
 
-    prove finishes_what_is_due(proposal.tasks, first, coming, date)
-    proof one_more_day(proposal.tasks, first, earlier, coming[passed])
-    proof still_goes_first(proposal.tasks, first, earlier, coming[passed])
+    prove finishes_what_is_due(proposal.tasks, day_one, coming, date)
+    proof one_more_day(proposal.tasks, day_one, earlier, coming[passed])
+    proof still_goes_first(proposal.tasks, day_one, earlier, coming[passed])
   }
 
   cost_of_first = proposal.cost_of_first(desk, today)
-  Agenda { today: first, coming, tasks: proposal.tasks, left_out: proposal.left_out, cost_of_first }
+  Agenda {
+    today: day_one,
+    coming,
+    tasks: proposal.tasks,
+    left_out: proposal.left_out,
+    cost_of_first,
+  }
 }
 
 // The tasks are laid end to end, and the day takes the stretch that follows the first `worked`
@@ -147,30 +153,30 @@ fn fill_day(tasks: [Task], date: Date, worked: Size, available: Size) -> Day {
 
 spec fn minutes_of(tasks: [Task]) -> Int { tasks.sum(task => task.work.minutes) }
 
-spec fn meets_deadlines(tasks: [Task], first: Day, later: [Day]) -> Bool {
+spec fn meets_deadlines(tasks: [Task], day_one: Day, later: [Day]) -> Bool {
   opaque
   every at, day in later {
-    finishes_what_is_due(tasks, first, later[..at + 1], day.date)
+    finishes_what_is_due(tasks, day_one, later[..at + 1], day.date)
   }
 }
 
-spec fn finishes_what_is_due(tasks: [Task], first: Day, later: [Day], date: Date) -> Bool {
+spec fn finishes_what_is_due(tasks: [Task], day_one: Day, later: [Day], date: Date) -> Bool {
   every task in tasks {
     task.deadline > date
-      or first.minutes_for(task.id) + later.sum(day => day.minutes_for(task.id))
+      or day_one.minutes_for(task.id) + later.sum(day => day.minutes_for(task.id))
         == task.work.minutes
   }
 }
 
-spec fn goes_first(task: Task, first: Day, later: [Day]) -> Bool {
+spec fn goes_first(task: Task, day_one: Day, later: [Day]) -> Bool {
   opaque
-  first.gives_way_to(task, task.work.minutes) and every at, day in later {
-    day.gives_way_to(task, still_needed(task, first, later[..at]))
+  day_one.gives_way_to(task, task.work.minutes) and every at, day in later {
+    day.gives_way_to(task, still_needed(task, day_one, later[..at]))
   }
 }
 
-spec fn still_needed(task: Task, first: Day, later: [Day]) -> Int {
-  task.work.minutes - first.minutes_for(task.id) - later.sum(day => day.minutes_for(task.id))
+spec fn still_needed(task: Task, day_one: Day, later: [Day]) -> Int {
+  task.work.minutes - day_one.minutes_for(task.id) - later.sum(day => day.minutes_for(task.id))
 }
 
 // How much of the task at `at` is done after the first `worked` minutes.
@@ -206,16 +212,16 @@ proof fn due_tasks_are_done(tasks: [Task], desk: Desk, today: Date, date: Date) 
   }
 }
 
-proof fn one_more_day(tasks: [Task], first: Day, later: [Day], next: Day) {
-  require meets_deadlines(tasks, first, later)
-  require finishes_what_is_due(tasks, first, later + [next], next.date)
-  claim meets_deadlines(tasks, first, later + [next])
+proof fn one_more_day(tasks: [Task], day_one: Day, later: [Day], next: Day) {
+  require meets_deadlines(tasks, day_one, later)
+  require finishes_what_is_due(tasks, day_one, later + [next], next.date)
+  claim meets_deadlines(tasks, day_one, later + [next])
 }
 
-proof fn still_goes_first(tasks: [Task], first: Day, later: [Day], next: Day) {
+proof fn still_goes_first(tasks: [Task], day_one: Day, later: [Day], next: Day) {
   require if tasks.first() is some(task) {
-    goes_first(task, first, later) and next.gives_way_to(task, still_needed(task, first, later))
+    goes_first(task, day_one, later) and next.gives_way_to(task, still_needed(task, day_one, later))
   }
 
-  claim if tasks.first() is some(task) { goes_first(task, first, later + [next]) }
+  claim if tasks.first() is some(task) { goes_first(task, day_one, later + [next]) }
 }

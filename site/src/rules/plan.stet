@@ -3,6 +3,7 @@ import time { Date }
 import ./choosing { Job }
 import ./desk { Desk }
 import ./dispute { Dispute, DisputeId }
+import ./hours { Hours }
 import ./ledger { Usd }
 import ./weighing { Work, stakes_of, work_for }
 
@@ -60,7 +61,7 @@ pub fn make_plan(desk: Desk, today: Date) -> Plan {
   id = desk.first else return usual_plan(desk, today)
   dispute = desk.disputes[id]
   if desk.turn_of(dispute, today) != :analyst { return usual_plan(desk, today) }
-  first = first_task_for(id, dispute, desk, today) catch obstacle {
+  first = task_for(id, desk, today, as_first: true) catch obstacle {
     usual = usual_plan(desk, today)
     prove every task in usual.tasks { task.id != id } by {
       each_fits_alone(usual.tasks, desk, today)
@@ -211,9 +212,7 @@ fn plan_everything(desk: Desk, today: Date) -> Plan {
     invariant every left in left_out { left.is_true_of(desk, today) }
 
     if desk.turn_of(dispute, today) != :analyst { continue }
-    tasks.push(task_for(id, dispute, desk, today)) catch obstacle {
-      left_out.push(LeftOut { id, obstacle })
-    }
+    tasks.push(task_for(id, desk, today)) catch obstacle { left_out.push(LeftOut { id, obstacle }) }
   }
 
   Plan { tasks, left_out }
@@ -222,10 +221,10 @@ fn plan_everything(desk: Desk, today: Date) -> Plan {
 fn jobs_for(tasks: [Task], taken: Size, desk: Desk, today: Date) -> List<Job> {
   claim are_jobs_for(result, tasks, taken, desk, today)
 
-  left_today = minutes_left(desk, today)
+  free = free_time(desk, today)
   tasks.map(task => Job {
     minutes: task.work.minutes,
-    limit: left_today + desk.hours.minutes_after(today, task.deadline) - taken,
+    limit: free.until(task.deadline) - taken,
     gain: task.gain.units,
   })
 }
@@ -326,41 +325,40 @@ pub spec fn minutes_until(deadline: Date, desk: Desk, today: Date) -> Int {
   minutes_left(desk, today) + desk.hours.minutes_after(today, deadline)
 }
 
-fn task_for(id: DisputeId, dispute: Dispute, desk: Desk, today: Date) -> Task {
-  proved require desk.disputes.get(id) is some(found) and identical(found, dispute)
-  claim if succeeds { result.is_true_of(desk) }
-  claim if fails obstacle {
+// A case that's taken as the first is planned whatever it gains, and has all the time to itself.
+fn task_for(id: DisputeId, desk: Desk, today: Date, as_first: Bool = false) -> Task {
+  proved require desk.disputes.has(id)
+  claim if succeeds {
+    result.id == id and result.is_true_of(desk) and result.deadline >= today
+  }
+
+  claim if as_first { succeeds == (obstacle_to_first(id, desk, today) is none) }
+  claim if as_first and fails obstacle { obstacle_to_first(id, desk, today) == obstacle }
+  claim if not as_first and succeeds { result.gain > 0 }
+  claim if not as_first and fails obstacle {
     obstacle != :no_time and LeftOut { id, obstacle }.is_true_of(desk, today)
   }
 
-  claim if succeeds {
-    result.id == id and result.gain > 0 and result.deadline >= today
-  }
-
+  dispute = desk.disputes[id]
   reason = desk.reason_for(dispute)
   deadline = dispute.deadline(reason) else fail Obstacle.past_deadline
   if deadline < today { fail Obstacle.past_deadline }
   gain = stakes_of(dispute, reason).gain()
-  if gain <= 0 { fail Obstacle.not_worth_it }
-  Task { id, deadline, gain, work: work_for(dispute, desk.book) else fail Obstacle.no_evidence }
+  if gain <= 0 and not as_first { fail Obstacle.not_worth_it }
+  work = work_for(dispute, desk.book) else fail Obstacle.no_evidence
+  if as_first and work.minutes > free_time(desk, today).until(deadline) { fail Obstacle.no_time }
+  Task { id, deadline, gain, work }
 }
 
-// The case that's put first is planned whatever it gains, and has all the time to itself.
-fn first_task_for(id: DisputeId, dispute: Dispute, desk: Desk, today: Date) -> Task {
-  proved require desk.disputes.get(id) is some(found) and identical(found, dispute)
-  claim succeeds == (obstacle_to_first(id, desk, today) is none)
-  claim if succeeds { result.id == id and result.is_true_of(desk) }
-  claim if fails obstacle { obstacle_to_first(id, desk, today) == obstacle }
+// What's left of today is kept here, since finding it goes through every case.
+data FreeTime { today: Date, left_today: Size, hours: Hours }
 
-  reason = desk.reason_for(dispute)
-  deadline = dispute.deadline(reason) else fail Obstacle.past_deadline
-  if deadline < today { fail Obstacle.past_deadline }
-  work = work_for(dispute, desk.book) else fail Obstacle.no_evidence
-  if work.minutes > minutes_left(desk, today) + desk.hours.minutes_after(today, deadline) {
-    fail Obstacle.no_time
-  }
+fn free_time(desk: Desk, today: Date) -> FreeTime {
+  FreeTime { today, left_today: minutes_left(desk, today), hours: desk.hours }
+}
 
-  Task { id, deadline, gain: stakes_of(dispute, reason).gain(), work }
+fn FreeTime.until(self, deadline: Date) -> Int {
+  @left_today + @hours.minutes_after(@today, deadline)
 }
 
 pub fn minutes_left(desk: Desk, today: Date) -> Size {
