@@ -5,12 +5,11 @@ import time { Date }
 import extra/undo { History }
 import widgets/toasts
 import ./other_tabs
-import ./rules/agenda { Agenda, make_agenda }
+import ./rules/agenda { outlook_for }
 import ./rules/case_change { CaseChange }
 import ./rules/desk { Desk }
 import ./rules/dispute { DisputeId }
 import ./rules/overview { Case, list_cases }
-import ./rules/plan { is_too_large_to_plan }
 import ./rules/refusal { Refusal }
 import ./samples/sample_desk { sample_desk }
 
@@ -35,11 +34,7 @@ live saved = storage.slot("desk", @first_desk, area: :unsent, on.outside_change:
 pub live desk = @draft?.desk else @saved.value
 
 // Planning can take seconds, so it follows the save and doesn't hold it up.
-pub live agenda: Agenda? = if is_too_large_to_plan(@saved.value, @today) {
-  none
-} else {
-  make_agenda(@saved.value, @today, days_ahead)
-}
+pub live outlook = outlook_for(@saved.value, @today, days_ahead)
 
 pub live cases = list_cases(@desk, @today)
 pub live is_unreadable = @saved.is_unreadable

@@ -4,7 +4,7 @@ import ./desk { Desk }
 import ./dispute { DisputeId }
 import ./hours
 import ./ledger { Usd }
-import ./plan { LeftOut, Task, make_plan, minutes_left, minutes_until }
+import ./plan { LeftOut, Plan, Task, TooLarge, make_plan, minutes_left, minutes_until }
 
 // One day's share of a task.
 pub data Sitting { task: Task, minutes: Size, finishes: Bool }
@@ -35,7 +35,25 @@ pub data Agenda {
   cost_of_first: Usd,
 }
 
-pub fn make_agenda(desk: Desk, today: Date, days_ahead: Size) -> Agenda {
+// What the screens can say of the days ahead.
+pub type Outlook = planned(Agenda) | too_large
+
+pub fn outlook_for(desk: Desk, today: Date, days_ahead: Size) -> Outlook {
+  :planned(make_agenda(desk, today, days_ahead) catch _ { return :too_large })
+}
+
+pub fn make_agenda(desk: Desk, today: Date, days_ahead: Size) -> Agenda fails TooLarge {
+  claim succeeds == (make_plan(desk, today) succeeds)
+  claim if succeeds {
+    result == lay_out(make_plan(desk, today), desk, today, days_ahead)
+  }
+
+  lay_out(make_plan(desk, today), desk, today, days_ahead)
+}
+
+fn lay_out(proposal: Plan, desk: Desk, today: Date, days_ahead: Size) -> Agenda {
+  proved require proposal.is_workable(desk, today)
+  proved require every at, task in proposal.tasks { task.id != desk.first or at == 0 }
   claim every sitting in result.today.sittings { plan.deserves_time(sitting.task, desk, today) }
   claim every day in result.coming {
     every sitting in day.sittings { plan.deserves_time(sitting.task, desk, today) }
@@ -43,11 +61,8 @@ pub fn make_agenda(desk: Desk, today: Date, days_ahead: Size) -> Agenda {
 
   claim result.today.planned() <= desk.hours.minutes_on(today)
   claim every day in result.coming { day.planned() <= desk.hours.minutes_on(day.date) }
-  claim result.tasks == make_plan(desk, today).tasks
-  claim result.left_out == make_plan(desk, today).left_out
-  claim result.cost_of_first.units
-    == plan.usual_plan(desk, today).tasks.sum(task => task.gain.units)
-      - result.tasks.sum(task => task.gain.units)
+  claim result.tasks == proposal.tasks and result.left_out == proposal.left_out
+  claim result.cost_of_first == proposal.cost_of_first
   claim result.today.date == today
   claim every at, day in result.coming { today.plus_days(at + 1) == day.date }
   claim result.coming.size == days_ahead or today.plus_days(days_ahead) is none
@@ -67,7 +82,6 @@ pub fn make_agenda(desk: Desk, today: Date, days_ahead: Size) -> Agenda {
     if task.id == desk.first { goes_first(task, result.today, result.coming) }
   }
 
-  proposal = make_plan(desk, today)
   proof listed_once(proposal.tasks)
   day_one = fill_day(proposal.tasks, today, 0, minutes_left(desk, today))
   var coming = List<Day>(), worked = day_one.available
@@ -101,13 +115,12 @@ pub fn make_agenda(desk: Desk, today: Date, days_ahead: Size) -> Agenda {
     proof still_goes_first(proposal.tasks, day_one, earlier, coming[passed])
   }
 
-  cost_of_first = proposal.cost_of_first(desk, today)
   Agenda {
     today: day_one,
     coming,
     tasks: proposal.tasks,
     left_out: proposal.left_out,
-    cost_of_first,
+    cost_of_first: proposal.cost_of_first,
   }
 }
 

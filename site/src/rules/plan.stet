@@ -17,131 +17,73 @@ pub data LeftOut { key id: DisputeId, obstacle: Obstacle }
 pub data Plan {
   tasks: List<Task>,  // These are in the order to do them.
   left_out: List<LeftOut>,
+  cost_of_first: Usd = 0,  // How much more the whole plan would gain if no case were put first.
 }
 
-// A case that's put first only leaves fewer others to choose among, and less time for them.
-pub fn is_too_large_to_plan(desk: Desk, today: Date) -> Bool {
-  var tasks = plan_everything(desk, today).tasks
-  sort_by_urgency(edit tasks)
-  choosing.are_too_many(jobs_for(tasks, 0, desk, today))
-}
+// Choosing among the desk's cases would take more time or memory than a browser has.
+pub data TooLarge {}
 
-pub fn make_plan(desk: Desk, today: Date) -> Plan {
-  claim every task in result.tasks { deserves_time(task, desk, today) }
-  claim result.accounts_for(desk, today)
-  claim is_in_time(result.tasks, 0, desk, today)
+pub fn make_plan(desk: Desk, today: Date) -> Plan fails TooLarge {
+  claim succeeds == (usual_plan(desk, today) succeeds)
+  claim if succeeds { result.is_workable(desk, today) }
+  claim if succeeds { result.heeds_the_mark(usual_plan(desk, today), desk, today) }
+  claim if succeeds { result.has_cost_beside(usual_plan(desk, today)) }
 
-  // Nothing comes before the case that's put first, and only its own obstacle keeps it out.
-  claim every at, task in result.tasks { task.id != desk.first or at == 0 }
-  claim if desk.first is some(id) and is_analysts_turn(desk, id, today) {
-    match obstacle_to_first(id, desk, today) {
-      none => result.tasks.first()?.id == id
-      some(obstacle) => result.left_out.has(LeftOut { id, obstacle })
-    }
-  }
-
-  // The other cases make the best use of the time that it leaves.
-  claim if result.tasks.first() is some(first) and first.id == desk.first {
-    is_best_of(
-      plan_everything(desk, today).tasks.filter(task => task.id != first.id),
-      result.tasks[1..],
-      first.work.minutes,
-      desk,
-      today,
-    )
-  }
-
-  // Unless it's planned, the mark changes nothing but the reason that's given for that case.
-  claim if every task in result.tasks { task.id != desk.first } {
-    result.tasks == usual_plan(desk, today).tasks
-      and result.left_out.filter(left => left.id != desk.first)
-        == usual_plan(desk, today).left_out.filter(left => left.id != desk.first)
-  }
-
-  id = desk.first else return usual_plan(desk, today)
-  dispute = desk.disputes[id]
-  if desk.turn_of(dispute, today) != :analyst { return usual_plan(desk, today) }
+  usual = usual_plan(desk, today)
+  id = desk.first else return usual
+  if desk.turn_of(desk.disputes[id], today) != :analyst { return usual }
   first = task_for(id, desk, today, as_first: true) catch obstacle {
-    usual = usual_plan(desk, today)
-    prove every task in usual.tasks { task.id != id } by {
-      each_fits_alone(usual.tasks, desk, today)
-    }
-
-    prove usual.tasks.count(task => task.id == id) == 0
-    prove usual.mentions(id) == 1
-    prove usual.left_out.any(left => left.id == id)
+    proof is_left_out(id, usual, desk, today)
     return usual.explaining(id, obstacle)
   }
 
-  plan_led_by(first, desk, today)
+  led = plan_led_by(first, desk, today)
+  Plan { ..led, cost_of_first: usual.gain() - led.gain() }
 }
 
+// Returns the plan that there would be if no case were put first.
+pub fn usual_plan(desk: Desk, today: Date) -> Plan fails TooLarge {
+  spec candidates = plan_everything(desk, today).tasks
+  claim fails == choosing.are_too_many(jobs_for(candidates, 0, desk, today))
+  claim if succeeds {
+    result.is_workable(desk, today) and result.cost_of_first == 0
+  }
+
+  claim if succeeds {
+    every task in result.tasks { task.gain > 0 }
+  }
+
+  claim if succeeds { is_best_of(candidates, result.tasks, 0, desk, today) }
+
+  everything = plan_everything(desk, today)
+  jobs = jobs_for(everything.tasks, 0, desk, today)
+  if choosing.are_too_many(jobs) { fail TooLarge {} }
+  picks = choosing.choose(jobs)
+  proof best_picks_make_the_best_plan(everything.tasks, jobs, picks, 0, desk, today)
+  everything.keeping(picks)
+}
+
+// This has no more cases to choose among than the usual plan, and less time for them. So it can't
+// be too large once that's been made.
 fn plan_led_by(first: Task, desk: Desk, today: Date) -> Plan {
   proved require deserves_time(first, desk, today) and first.is_true_of(desk)
   proved require first.work.minutes <= minutes_until(first.deadline, desk, today)
+  claim result.is_workable(desk, today)
   claim result.tasks.first() == first
   claim every at, task in result.tasks { task.id != first.id or at == 0 }
-  claim every task in result.tasks { deserves_time(task, desk, today) }
-  claim result.accounts_for(desk, today)
-  claim is_in_time(result.tasks, 0, desk, today)
-  claim is_best_of(
-    plan_everything(desk, today).tasks.filter(task => task.id != first.id),
-    result.tasks[1..],
-    first.work.minutes,
-    desk,
-    today,
-  )
+  claim result.is_best_after(first, desk, today)
 
-  others = plan_everything(desk, today).without(first.id).fitted(first.work.minutes, desk, today)
-  proof goes_ahead(first, others.tasks, desk, today)
-  prove ([first] + others.tasks)[1..] == others.tasks
-  Plan { ..others, tasks: [first] + others.tasks }
-}
-
-// Returns how much more the whole plan would gain if no case were put first.
-pub fn Plan.cost_of_first(self, desk: Desk, today: Date) -> Usd {
-  // This saves planning twice.
-  if @tasks.all(task => task.id != desk.first) { return 0 }
-  usual_plan(desk, today).gain() - @gain()
+  others = plan_everything(desk, today).without(first.id)
+  jobs = jobs_for(others.tasks, first.work.minutes, desk, today)
+  picks = choosing.choose(jobs)
+  proof best_picks_make_the_best_plan(others.tasks, jobs, picks, first.work.minutes, desk, today)
+  rest = others.keeping(picks)
+  proof goes_ahead(first, rest.tasks, desk, today)
+  prove ([first] + rest.tasks)[1..] == rest.tasks
+  Plan { ..rest, tasks: [first] + rest.tasks }
 }
 
 fn Plan.gain(self) -> Usd { @tasks.sum(task => task.gain) }
-
-// Returns the plan that there would be if no case were put first.
-pub fn usual_plan(desk: Desk, today: Date) -> Plan {
-  claim every task in result.tasks { deserves_time(task, desk, today) and task.gain > 0 }
-  claim result.accounts_for(desk, today)
-  claim is_in_time(result.tasks, 0, desk, today)
-  claim is_best_of(plan_everything(desk, today).tasks, result.tasks, 0, desk, today)
-
-  plan_everything(desk, today).fitted(0, desk, today)
-}
-
-// Keeps the tasks that gain most together, in the time that follows the first `taken` minutes.
-fn Plan.fitted(take self, taken: Size, desk: Desk, today: Date) -> Plan {
-  claim result.is_cut_from(old self)
-  claim is_in_time(result.tasks, taken, desk, today)
-  claim is_best_of(old @tasks, result.tasks, taken, desk, today)
-
-  spec unsorted = @tasks
-  sort_by_urgency(edit @tasks)
-  jobs = jobs_for(@tasks, taken, desk, today)
-  picks = choosing.choose(jobs)
-  proof picks_carry_over(@tasks, jobs, picks, taken, desk, today)
-  prove every ids: List<DisputeId> {
-    is_no_better(
-      unsorted.filter(task => ids.has(task.id)),
-      picked(@tasks, picks),
-      taken,
-      desk,
-      today,
-    )
-  } by {
-    best_picks_are_best_tasks(unsorted, @tasks, jobs, picks, ids, taken, desk, today)
-  }
-
-  @keeping(picks)
-}
 
 fn Plan.without(self, id: DisputeId) -> Plan {
   claim every other: DisputeId {
@@ -164,12 +106,6 @@ fn Plan.explaining(self, id: DisputeId, obstacle: Obstacle) -> Plan {
     ..self,
     left_out: @left_out.map(left => if left.id == id { LeftOut { id, obstacle } } else { left }),
   }
-}
-
-fn sort_by_urgency(edit tasks: List<Task>) {
-  claim is_permutation(tasks, old tasks) and is_by_deadline(tasks)
-
-  tasks.sort_by(task => (task.deadline, -task.gain.units))
 }
 
 // The tasks that aren't picked are left out for lack of time.
@@ -203,7 +139,7 @@ spec fn Plan.is_cut_from(self, whole: Plan) -> Bool {
 // Returns the plan that there would be if time were no limit, and no case were put first.
 fn plan_everything(desk: Desk, today: Date) -> Plan {
   claim every task in result.tasks { deserves_time(task, desk, today) and task.gain > 0 }
-  claim result.accounts_for(desk, today)
+  claim result.accounts_for(desk, today) and is_by_deadline(result.tasks)
   claim every left in result.left_out { left.obstacle != :no_time }
 
   var tasks = List<Task>(), left_out = List<LeftOut>()
@@ -215,6 +151,7 @@ fn plan_everything(desk: Desk, today: Date) -> Plan {
     tasks.push(task_for(id, desk, today)) catch obstacle { left_out.push(LeftOut { id, obstacle }) }
   }
 
+  tasks.sort_by(task => (task.deadline, -task.gain.units))
   Plan { tasks, left_out }
 }
 
@@ -227,6 +164,48 @@ fn jobs_for(tasks: [Task], taken: Size, desk: Desk, today: Date) -> List<Job> {
     limit: free.until(task.deadline) - taken,
     gain: task.gain.units,
   })
+}
+
+// It lists each case once, plans only those that deserve time, and finishes each by its deadline.
+pub spec fn Plan.is_workable(self, desk: Desk, today: Date) -> Bool {
+  (every task in @tasks { deserves_time(task, desk, today) })
+    and @accounts_for(desk, today)
+    and is_in_time(@tasks, 0, desk, today)
+}
+
+spec fn Plan.heeds_the_mark(self, usual: Plan, desk: Desk, today: Date) -> Bool {
+  // Nothing comes before the case that's put first, and only its own obstacle keeps it out.
+  comes_first = every at, task in @tasks { task.id != desk.first or at == 0 }
+  is_in_if_it_can_be = if desk.first is some(id) and is_analysts_turn(desk, id, today) {
+    match obstacle_to_first(id, desk, today) {
+      none => @tasks.first()?.id == id
+      some(obstacle) => @left_out.has(LeftOut { id, obstacle })
+    }
+  } else {
+    true
+  }
+
+  // Unless it's planned, the mark changes nothing but the reason that's given for that case.
+  rest_is_right = if @tasks.first() is some(first) and first.id == desk.first {
+    @is_best_after(first, desk, today)
+  } else {
+    @tasks == usual.tasks
+      and @left_out.filter(left => left.id != desk.first)
+        == usual.left_out.filter(left => left.id != desk.first)
+  }
+
+  comes_first and is_in_if_it_can_be and rest_is_right
+}
+
+// The other cases make the best use of the time that the first one leaves.
+spec fn Plan.is_best_after(self, first: Task, desk: Desk, today: Date) -> Bool {
+  others = plan_everything(desk, today).tasks.filter(task => task.id != first.id)
+  @tasks.size > 0 and is_best_of(others, @tasks[1..], first.work.minutes, desk, today)
+}
+
+spec fn Plan.has_cost_beside(self, usual: Plan) -> Bool {
+  @cost_of_first.units
+    == usual.tasks.sum(task => task.gain.units) - @tasks.sum(task => task.gain.units)
 }
 
 pub spec fn deserves_time(task: Task, desk: Desk, today: Date) -> Bool {
@@ -365,6 +344,18 @@ pub fn minutes_left(desk: Desk, today: Date) -> Size {
   max(0, desk.hours.minutes_on(today) - desk.minutes_spent(today))
 }
 
+// A case that can't be planned even by itself isn't in any workable plan.
+proof fn is_left_out(id: DisputeId, plan: Plan, desk: Desk, today: Date) {
+  require plan.is_workable(desk, today) and is_analysts_turn(desk, id, today)
+  require obstacle_to_first(id, desk, today) is not none
+  claim every task in plan.tasks { task.id != id }
+  claim plan.left_out.any(left => left.id == id)
+
+  prove every task in plan.tasks { task.id != id } by { each_fits_alone(plan.tasks, desk, today) }
+  prove plan.tasks.count(task => task.id == id) == 0
+  prove plan.mentions(id) == 1
+}
+
 proof fn each_fits_alone(tasks: [Task], desk: Desk, today: Date) {
   require is_in_time(tasks, 0, desk, today)
   claim every at, task in tasks {
@@ -471,33 +462,35 @@ spec fn minutes_due(tasks: [Task], ids: [DisputeId], deadline: Date) -> Int {
   })
 }
 
-proof fn best_picks_are_best_tasks(
-  unsorted: [Task],
-  tasks: List<Task>,
-  jobs: [Job],
-  picks: [Bool],
-  ids: List<DisputeId>,
-  taken: Int,
-  desk: Desk,
-  today: Date,
-) {
-  require is_permutation(tasks, unsorted) and is_by_deadline(tasks)
-  require picks.size == tasks.size and are_jobs_for(jobs, tasks, taken, desk, today)
-  require every other: List<Bool> {
+// No other choice of jobs that's on time gains more.
+spec fn are_best_picks(picks: [Bool], jobs: [Job]) -> Bool {
+  picks.size == jobs.size and choosing.is_on_time(jobs, picks) and every other: List<Bool> {
     if other.size == jobs.size and choosing.is_on_time(jobs, other) {
       choosing.gain_of(jobs, other) <= choosing.gain_of(jobs, picks)
     }
   }
+}
 
+proof fn no_cases_gain_more(
+  ids: List<DisputeId>,
+  tasks: List<Task>,
+  jobs: [Job],
+  picks: [Bool],
+  taken: Int,
+  desk: Desk,
+  today: Date,
+) {
+  require is_by_deadline(tasks) and are_jobs_for(jobs, tasks, taken, desk, today)
+  require are_best_picks(picks, jobs)
   claim is_no_better(
-    unsorted.filter(task => ids.has(task.id)),
+    tasks.filter(task => ids.has(task.id)),
     picked(tasks, picks),
     taken,
     desk,
     today,
   )
 
-  other = unsorted.filter(task => ids.has(task.id))
+  other = tasks.filter(task => ids.has(task.id))
   if not could_be_in_time(other, taken, desk, today) { return }
   prove every task in tasks {
     if ids.has(task.id) {
@@ -505,8 +498,7 @@ proof fn best_picks_are_best_tasks(
     }
   } by {
     prove other.has(task)
-    prove minutes_due(tasks, ids, task.deadline) == minutes_due(unsorted, ids, task.deadline)
-    prove minutes_due(unsorted, ids, task.deadline)
+    prove minutes_due(tasks, ids, task.deadline)
       == other.sum(it => if it.deadline <= task.deadline { it.work.minutes } else { 0 })
   }
 
@@ -515,6 +507,27 @@ proof fn best_picks_are_best_tasks(
   picks_carry_over(tasks, jobs, picks, taken, desk, today)
   prove choosing.gain_of(jobs, other_picks) <= choosing.gain_of(jobs, picks)
   prove other.sum(task => task.gain.units)
-    == unsorted.sum(task => if ids.has(task.id) { task.gain.units } else { 0 })
+    == tasks.sum(task => if ids.has(task.id) { task.gain.units } else { 0 })
   prove other.sum(task => task.gain.units) == choosing.gain_of(jobs, other_picks)
+}
+
+proof fn best_picks_make_the_best_plan(
+  tasks: List<Task>,
+  jobs: [Job],
+  picks: [Bool],
+  taken: Int,
+  desk: Desk,
+  today: Date,
+) {
+  require is_by_deadline(tasks) and are_jobs_for(jobs, tasks, taken, desk, today)
+  require are_best_picks(picks, jobs)
+  claim is_in_time(picked(tasks, picks), taken, desk, today)
+  claim is_best_of(tasks, picked(tasks, picks), taken, desk, today)
+
+  picks_carry_over(tasks, jobs, picks, taken, desk, today)
+  prove every ids: List<DisputeId> {
+    is_no_better(tasks.filter(task => ids.has(task.id)), picked(tasks, picks), taken, desk, today)
+  } by {
+    no_cases_gain_more(ids, tasks, jobs, picks, taken, desk, today)
+  }
 }

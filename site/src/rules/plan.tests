@@ -1,4 +1,7 @@
-import ./helpers { facts_of, gather_a_set, march, not_received, receipt, small_book, tracking }
+import ./dispute { Facts }
+import ./helpers {
+  days_ago, facts_of, gather_a_set, march, not_received, receipt, small_book, tracking,
+}
 import ./hours { Hours }
 import ./ledger { Amount }
 import ./rulebook { Reason }
@@ -123,4 +126,19 @@ test "a case that's put first gets no time while it's with others, and leads whe
   expect planned(desk) == [1001] and obstacles(desk).is_empty()
   desk.change(1002, :record(:escalate, march(12)), march(12))
   expect planned(desk) == [1002, 1001]
+}
+
+// Each case takes a whole day, so that few are needed. One fewer could be planned.
+test "a desk that's too large is refused, even if putting a case first leaves few enough others" {
+  var desk = Desk(small_book())
+  desk.hours = Hours { usual: [1440; 7] }
+  desk.save_reason(not_received, Reason {
+    ..copy desk.book.reason(not_received),
+    writing_minutes: 1410,
+  })
+
+  facts = Facts { ..facts_of(500.00, march(1)), answer_due: days_ago(-999) }
+  for _ in 0..1_042 { desk.add(facts, 50, 0, march(1)) }
+  if each(false, true) { desk.put_first(1001) }
+  expect make_plan(desk, march(1)) fails TooLarge {}
 }

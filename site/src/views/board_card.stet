@@ -31,7 +31,7 @@ pub view BoardCard(case: Case) {
       <div class="row">
         <FirstBadge case={case}/>
         <DeadlineBadge case={case}/>
-        if store.agenda is some(agenda)
+        if store.outlook is :planned(agenda)
             and agenda.today.sittings.any(sitting => sitting.task.id == case.id) {
           <span class="badge primary planned">"In today's plan"</span>
         }

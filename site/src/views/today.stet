@@ -22,10 +22,9 @@ view Today() at "/" in Frame {
         on.change={set_time_today(value)}
       />
     </header>
-    if store.agenda is some(agenda) {
-      <Proposal agenda={agenda}/>
-    } else {
-      <p class="alert warning" role="alert">
+    match store.outlook {
+      :planned(agenda) => <Proposal agenda={agenda}/>
+      :too_large => <p class="alert warning" role="alert">
         "This desk is too large to plan, because so many of its cases are due far ahead. The other screens still work, and the board lists the nearest deadlines first. The plan comes back once enough cases are answered or closed."
       </p>
     }

@@ -41,7 +41,7 @@ fn fee_label(case: Case) -> Text {
 }
 
 fn verdict(case: Case) -> Text {
-  agenda = store.agenda else return "This desk is too large to plan."
+  :planned(agenda) = store.outlook else return "This desk is too large to plan."
   if agenda.left_out.first_where(it => it.id == case.id) is some(left_out) {
     return explain(left_out.obstacle)
   }
