@@ -1,9 +1,8 @@
-// The desk that the page shows, which is kept in the browser, and today's date.
-import locale
+// The desk that the page shows, which is kept in the browser.
 import storage
-import time { Date }
 import extra/undo { History }
 import widgets/toasts
+import ./calendar
 import ./other_tabs
 import ./rules/agenda { outlook_for }
 import ./rules/case_change { CaseChange }
@@ -19,12 +18,10 @@ const days_ahead = 7
 // text that was saved when the draft was begun.
 data Draft { desk: Desk, replaces: Text? }
 
-pub var today = local_today()
-
 // The text of a saved desk that couldn't be read, which may yet be mended.
 pub var unread_text: Text? = none
 
-var first_desk = sample_desk(local_today())
+var first_desk = sample_desk(calendar.today)
 var history = History<Desk>.new(max_steps: 100)
 var last_field: Text? = none
 var draft: Draft? = none
@@ -34,9 +31,9 @@ live saved = storage.slot("desk", @first_desk, area: :unsent, on.outside_change:
 pub live desk = @draft?.desk else @saved.value
 
 // Planning can take seconds, so it follows the save and doesn't hold it up.
-pub live outlook = outlook_for(@saved.value, @today, days_ahead)
+pub live outlook = outlook_for(@saved.value, calendar.today, days_ahead)
 
-pub live cases = list_cases(@desk, @today)
+pub live cases = list_cases(@desk, calendar.today)
 pub live is_unreadable = @saved.is_unreadable
 pub live is_unsaved = @saved.has_failed
 pub live can_undo = @history.can_undo()
@@ -104,7 +101,7 @@ fn write_draft() -> Bool {
 
 pub fn change_case(id: DisputeId, case_change: CaseChange, field: Str? = none, notice: Str? = none)
     fails Refusal {
-  day = @today
+  day = calendar.today
   change(
     it => it.change(id, case_change, day),
     field: field.map(name => "{id} {name}"),
@@ -150,18 +147,6 @@ fn forget_history() {
 fn end_step() {
   leave_field()
   announce.stop()
-}
-
-fn local_today() -> Date {
-  locale.local_date(Clock.now()) else panic("the clock is far off")
-}
-
-// A desk is often left open overnight.
-task follow_the_date {
-  loop {
-    await sleep(1m)
-    @today = local_today()
-  }
 }
 
 // The slot moves what it can't read to another key, when it first saves over it.

@@ -4,7 +4,7 @@ part plan/tasks, plan/meaning, plan/lemmas
 import time { Date }
 import ./choosing { Job }
 import ./desk { Desk }
-import ./dispute { Dispute, DisputeId }
+import ./dispute { DisputeId }
 import ./hours { Hours }
 import ./ledger { Usd }
 import ./weighing { Work, stakes_of, work_for }

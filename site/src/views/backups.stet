@@ -6,6 +6,7 @@ import json
 import uploads
 import widgets/dialog
 import widgets/toasts
+import ../calendar
 import ../rules/desk { Desk }
 import ../samples/sample_desk { edited_samples }
 import ../store
@@ -16,7 +17,9 @@ pub view Backups() {
       <h2>"Your data"</h2><p>"It's kept in this browser alone, so back it up now and then."</p>
     </hgroup>
     <button
-      on.click={Files.download(File([json.encode(store.desk)], "dispute-desk-{store.today}.json"))}
+      on.click={Files.download(
+        File([json.encode(store.desk)], "dispute-desk-{calendar.today}.json")
+      )}
     >
       <Icon name={icons.download}/>"Download a backup"
     </button>

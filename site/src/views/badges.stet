@@ -1,9 +1,9 @@
 // The small labels that go with a case wherever it's shown.
 import icons { Icon }
 import time
+import ../calendar
 import ../rules/dispute { Turn }
 import ../rules/overview { Case }
-import ../store
 import ./opened
 import ./words { due_in, short_date }
 
@@ -11,7 +11,7 @@ const soon_days = 3
 
 pub view DeadlineBadge(case: Case) {
   deadline = case.deadline else return
-  days = time.days_between(store.today, deadline)
+  days = time.days_between(calendar.today, deadline)
 
   if case.dispute.standing.phase.is_ours {
     <span

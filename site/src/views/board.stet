@@ -3,6 +3,7 @@
 import text_search
 import extra/sortable
 import widgets/toasts
+import ../calendar
 import ../rules/dispute { DisputeId }
 import ../rules/overview { Case, totals_of }
 import ../rules/refusal { Refusal }
@@ -32,7 +33,7 @@ view Board(edit search: Text = "") at "/board" in Frame {
     from = case.stage()
     match (from, to) {
       _ if from == to => toasts.show("A column keeps its cases in order of their dates.")
-      (:received, :gathering) => store.change_case(id, :record(:gather, store.today))
+      (:received, :gathering) => store.change_case(id, :record(:gather, calendar.today))
       (:received | :gathering, :answered) if not case.dispute.evidence.is_enough_for(case.reason) =>
         toasts.show(Refusal.evidence_incomplete.message, kind: :warning)
       (:received | :gathering, :answered) => @asking = (id, :respond(:answer))

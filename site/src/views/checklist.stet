@@ -1,5 +1,6 @@
 // The evidence checklist: the sets that would do, and each piece to tick off.
 import icons { Icon }
+import ../calendar
 import ../rules/evidence { Status }
 import ../rules/overview { Case }
 import ../rules/rulebook { EvidenceSet, Kind, KindId }
@@ -68,7 +69,7 @@ view PieceRow(case: Case, id: KindId, kind: Kind) {
       <input
         type="checkbox"
         checked={case.dispute.evidence.has(id)}
-        on.change={set_status(if checked { :in_hand(store.today) } else { :missing })}
+        on.change={set_status(if checked { :in_hand(calendar.today) } else { :missing })}
       />
       <span class.struck={@is_unavailable}>{kind.name}</span>
     </label>
@@ -122,7 +123,7 @@ view WritingRow(case: Case) {
 // ones that the checklist doesn't show have their "Already had it" here.
 pub view OtherTicks(case: Case) {
   kinds = store.desk.book.kinds.filter(
-    (id, _) => case.dispute.evidence.piece(id).is_own_tick_of(store.today)
+    (id, _) => case.dispute.evidence.piece(id).is_own_tick_of(calendar.today)
       and not (case.dispute.standing.phase.is_ours and case.reason.accepts(id))
   )
 
@@ -142,7 +143,7 @@ pub view OtherTicks(case: Case) {
 view AlreadyHad(case: Case, id: KindId, name: Str) {
   live piece = case.dispute.evidence.piece(id)
 
-  if @piece.is_own_tick_of(store.today) {
+  if @piece.is_own_tick_of(calendar.today) {
     <label class="already-had" data-tip="The tick then uses none of today's time">
       <input
         type="checkbox"

@@ -1,5 +1,6 @@
 // The form for a new dispute, which also corrects the facts of an old one.
 import time { Date }
+import ../calendar
 import ../rules/code { Code }
 import ../rules/dispute { Facts, Odds }
 import ../rules/ledger { Amount }
@@ -17,7 +18,7 @@ pub view DisputeForm(case: Case? = none, on.close) {
   var shopper: Text = case?.dispute.facts.shopper else ""
   var reason: ReasonId? = case?.dispute.facts.reason
   var amount: Amount? = case?.dispute.facts.amount
-  var received: Date? = case?.dispute.facts.received else store.today
+  var received: Date? = case?.dispute.facts.received else calendar.today
   var reference: Text = case?.dispute.facts.reference?.written else ""
   var answer_due: Date? = case?.dispute.facts.answer_due
   var reply_due: Date? = case?.dispute.reply_due
@@ -93,7 +94,7 @@ pub view DisputeForm(case: Case? = none, on.close) {
 fn has_sent(case: Case?, round: Round) -> Bool { case?.dispute.has_sent(round) else false }
 
 fn correct(case: Case, facts: Facts, reply_due: Date?) {
-  today = store.today
+  today = calendar.today
   store.change(desk => {
     desk.change(case.id, :correct(facts), today)
     if reply_due != case.dispute.reply_due {
@@ -103,7 +104,7 @@ fn correct(case: Case, facts: Facts, reply_due: Date?) {
 }
 
 fn add_dispute(facts: Facts, odds: Odds, refunded: Amount) {
-  today = store.today
+  today = calendar.today
   store.change(desk => { desk.add(facts, odds, refunded, today) })
   if store.desk.disputes.keys().max() is some(newest) { opened.open(newest) }
 }

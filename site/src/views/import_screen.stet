@@ -3,6 +3,7 @@ import browser
 import csv
 import icons { Icon }
 import uploads
+import ../calendar
 import ../rules/importing { Outcome }
 import ../rules/notice_file { BadFile, Column, Row, read_rows }
 import ../store
@@ -34,11 +35,11 @@ view ImportScreen() at "/import" in Frame {
   }
 
   fn show(name: Str, rows: List<Row>) {
-    @chosen = Chosen { name, rows, shown: importing.preview(store.desk, rows, store.today) }
+    @chosen = Chosen { name, rows, shown: importing.preview(store.desk, rows, calendar.today) }
   }
 
   fn confirm(file: Chosen) {
-    today = store.today
+    today = calendar.today
     store.change(
       desk => importing.confirm(edit desk, file.rows, file.shown, today),
       notice: "Imported {file.name}: {count_results(file.shown).join(", ")}",
@@ -122,8 +123,8 @@ view FileGuide() {
 // It has no escalation, since that would be refused until its case had been answered.
 fn download_example() {
   reason = store.desk.book.reasons.values().first()?.name else "13.1"
-  today = "{store.today}"
-  due = "{store.today.plus_days(14) else store.today}"
+  today = "{calendar.today}"
+  due = "{calendar.today.plus_days(14) else calendar.today}"
   var writer = csv.Writer.for_people(',')
   writer.write_row(Column.all.map(column => column.heading))
   writer.write_row([

@@ -6,6 +6,7 @@ import icons { Icon }
 import locale
 import time { Date }
 import extra/data_table { DataTable, column }
+import ../calendar
 import ../rules/dispute { DisputeId }
 import ../rules/ledger { Part, Usd }
 import ../rules/overview { Case, totals_of }
@@ -126,5 +127,5 @@ fn download(lines: [Line]) {
   for line in lines { writer.write_record(line) }
 
   // Excel needs the byte-order mark to read the file as UTF-8.
-  Files.download(File(["\u{feff}{writer.take_text()}"], "disputes-{store.today}.csv"))
+  Files.download(File(["\u{feff}{writer.take_text()}"], "disputes-{calendar.today}.csv"))
 }

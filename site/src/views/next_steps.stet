@@ -1,5 +1,6 @@
 // The buttons for whatever can happen to a case next.
 import icons { Icon }
+import ../calendar
 import ../rules/overview { Case }
 import ../rules/round { Round }
 import ../store
@@ -38,7 +39,7 @@ view Respond(case: Case, round: Round, on.ask: Question) {
   live is_ready = case.dispute.evidence.is_enough_for(case.reason)
 
   if case.turn == :merchant {
-    <button on.click={store.change_case(case.id, :record(:gather, store.today))}>
+    <button on.click={store.change_case(case.id, :record(:gather, calendar.today))}>
       "Stop waiting"
     </button>
   } else if not @is_ready and round == :answer and latest_chase_date(case) is not none {

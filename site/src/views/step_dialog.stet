@@ -1,5 +1,6 @@
 // Asks for the amount and the date of a step, and records it.
 import time { Date }
+import ../calendar
 import ../rules/case_change { CaseChange }
 import ../rules/ledger { Amount }
 import ../rules/overview { Case }
@@ -44,13 +45,13 @@ const usual_wait_days = 3
 
 pub view StepDialog(case: Case, question: Question, on.close) {
   var amount: Amount? = none
-  var date: Date? = if question == :ask_merchant { usual_chase_date(case) } else { store.today }
+  var date: Date? = if question == :ask_merchant { usual_chase_date(case) } else { calendar.today }
   var reply_due: Date? = none
   var problem = ""
 
   fn record() {
     change = read_change(question, @amount, @date) else fail Refusal.blank
-    (id, due, today) = (case.id, @reply_due, store.today)
+    (id, due, today) = (case.id, @reply_due, calendar.today)
     notice = change.step().map(step => Text("{case.dispute.facts.merchant}: {describe_step(step)}"))
     store.change(desk => {
       desk.change(id, change, today)
@@ -106,17 +107,17 @@ view AmountField(label: Str, open: Amount, is_outcome: Bool, edit amount: Amount
 }
 
 pub fn latest_chase_date(case: Case) -> Date? {
-  case.dispute.latest_chase_date(case.reason, store.desk.hours, store.today)
+  case.dispute.latest_chase_date(case.reason, store.desk.hours, calendar.today)
 }
 
 fn usual_chase_date(case: Case) -> Date? {
-  min(try store.today.plus_days(usual_wait_days), try latest_chase_date(case))
+  min(try calendar.today.plus_days(usual_wait_days), try latest_chase_date(case))
 }
 
 // Other dates are left for the rules to judge, since they say what's wrong more plainly.
 fn date_range(case: Case, question: Question) -> (Date?, Date?) {
   if question == :ask_merchant {
-    (store.today.plus_days(1), latest_chase_date(case))
+    (calendar.today.plus_days(1), latest_chase_date(case))
   } else {
     (none, none)
   }
@@ -126,10 +127,10 @@ fn date_range(case: Case, question: Question) -> (Date?, Date?) {
 fn read_change(question: Question, amount: Amount?, date: Date?) -> CaseChange? {
   match question {
     :respond(round) => :respond(round, try date)
-    :ask_merchant => :record(:ask_merchant(try date), store.today)
+    :ask_merchant => :record(:ask_merchant(try date), calendar.today)
     :escalate => :record(:escalate, try date)
-    :refund => :record(:refund(try amount), store.today)
-    :concede => :record(:concede(try amount), store.today)
+    :refund => :record(:refund(try amount), calendar.today)
+    :concede => :record(:concede(try amount), calendar.today)
     :decide => :record(:decide(try amount), try date)
   }
 }

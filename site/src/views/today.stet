@@ -1,5 +1,6 @@
 // The first screen: what to work on today, what can wait, and who has the rest.
 import locale
+import ../calendar
 import ../rules/agenda { Agenda, Day, Sitting }
 import ../rules/hours { DayMinutes }
 import ../rules/overview { totals_of }
@@ -15,10 +16,10 @@ view Today() at "/" in Frame {
   <title>"Today · Dispute Desk"</title>
   <main class="flow">
     <header>
-      <hgroup><h1>"Today's work"</h1><p>{locale.date(store.today, :full)}</p></hgroup>
+      <hgroup><h1>"Today's work"</h1><p>{locale.date(calendar.today, :full)}</p></hgroup>
       <HoursStepper
         label="Time today"
-        minutes={store.desk.hours.minutes_on(store.today)}
+        minutes={store.desk.hours.minutes_on(calendar.today)}
         on.change={set_time_today(value)}
       />
     </header>
@@ -32,7 +33,7 @@ view Today() at "/" in Frame {
 }
 
 view Proposal(agenda: Agenda) {
-  live spent = store.desk.minutes_spent(store.today)
+  live spent = store.desk.minutes_spent(calendar.today)
 
   <div class="panel stack">
     <Figures day={agenda.today}/>
@@ -47,7 +48,7 @@ view Proposal(agenda: Agenda) {
 }
 
 fn set_time_today(minutes: DayMinutes) {
-  today = store.today
+  today = calendar.today
   store.change(desk => desk.hours.exception = (today, minutes))
 }
 
