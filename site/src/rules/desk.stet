@@ -5,7 +5,6 @@ import ./case_change { CaseChange, does_just, does_no_harm, is_allowed }
 import ./charging { charge, minutes_spent_on }
 import ./code { Code }
 import ./dispute { Dispute, DisputeId, Facts, Odds, Turn, may_be_due }
-import ./evidence { Status }
 import ./hours { Hours }
 import ./ledger { Amount }
 import ./refusal { Refusal }

@@ -10,6 +10,7 @@ import ../calendar
 import ../rules/desk { Desk }
 import ../samples/sample_desk { edited_samples }
 import ../store
+import ../unreadable
 
 pub view Backups() {
   <div class="panel stack">
@@ -30,7 +31,7 @@ pub view Backups() {
     >
       <Icon name={icons.upload}/>"Restore a backup"
     </uploads.FileButton>
-    if store.unread_text is some(text) {
+    if unreadable.text is some(text) {
       <button on.click={Files.download(File([text], "dispute-desk-unreadable.json"))}>
         <Icon name={icons.download}/>"Download the unreadable desk"
       </button>
