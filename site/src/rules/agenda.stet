@@ -4,7 +4,7 @@ import ./desk { Desk }
 import ./dispute { DisputeId }
 import ./hours
 import ./ledger { Usd }
-import ./plan { LeftOut, Plan, Task, TooLarge, make_plan, minutes_left, minutes_until }
+import ./plan { LeftOut, Plan, Task, make_plan, minutes_left, minutes_until }
 
 // One day's share of a task.
 pub data Sitting { task: Task, minutes: Size, finishes: Bool }
@@ -39,16 +39,13 @@ pub data Agenda {
 pub type Outlook = planned(Agenda) | too_large
 
 pub fn outlook_for(desk: Desk, today: Date, days_ahead: Size) -> Outlook {
-  :planned(make_agenda(desk, today, days_ahead) catch _ { return :too_large })
-}
-
-pub fn make_agenda(desk: Desk, today: Date, days_ahead: Size) -> Agenda fails TooLarge {
-  claim succeeds == (make_plan(desk, today) succeeds)
-  claim if succeeds {
-    result == lay_out(make_plan(desk, today), desk, today, days_ahead)
+  claim (result == :too_large) == (make_plan(desk, today) fails)
+  claim if result is :planned(agenda) {
+    agenda == lay_out(make_plan(desk, today), desk, today, days_ahead)
   }
 
-  lay_out(make_plan(desk, today), desk, today, days_ahead)
+  proposal = make_plan(desk, today) catch _ { return :too_large }
+  :planned(lay_out(proposal, desk, today, days_ahead))
 }
 
 fn lay_out(proposal: Plan, desk: Desk, today: Date, days_ahead: Size) -> Agenda {

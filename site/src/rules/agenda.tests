@@ -4,6 +4,11 @@ import ./hours { Hours }
 import ./ledger
 import ./standing { Step }
 
+pub fn make_agenda(desk: Desk, today: Date, days_ahead: Size) -> Agenda {
+  :planned(agenda) = outlook_for(desk, today, days_ahead) else panic("the tests' desks are small")
+  agenda
+}
+
 fn describe(day: Day) -> Text {
   day.sittings.map(it => "{it.task.id}:{it.minutes}{if it.finishes { "" } else { "+" }}").join(" ")
 }

@@ -2,7 +2,7 @@ import ./helpers {
   code, facts_of, first_backup, gather_a_set, march, not_received, photo, receipt, small_book,
   tracking,
 }
-import ./evidence
+import ./evidence { Status }
 
 fn desk_with_a_case() -> Desk {
   var desk = Desk(small_book())
@@ -127,7 +127,7 @@ test "only the analyst's own tick of today can be one that was already had, unti
   expect desk.change(1001, :set_already_had(receipt, true), march(2)) fails Refusal.not_ticked_today
   desk.change(1001, :set_already_had(receipt, true), march(1))
   expect desk.minutes_spent(march(1)) == 0
-  for status in [evidence.Status.missing, :in_hand(march(1))] {
+  for status in [Status.missing, :in_hand(march(1))] {
     desk.change(1001, :set_status(receipt, status), march(1))
   }
 

@@ -337,6 +337,7 @@ pub fn Dispute.respond(
   hours: Hours,
   today: Date,
 ) {
+  proved require book.reasons.has(@facts.reason)
   claim succeeds == old @may_respond(round, day, book.reason(@facts.reason), hours, today)
   claim if succeeds {
     @has_responded(old self, round, day, book)

@@ -44,7 +44,7 @@ pub fn make_plan(desk: Desk, today: Date) -> Plan fails TooLarge {
 }
 
 // Returns the plan that there would be if no case were put first.
-pub fn usual_plan(desk: Desk, today: Date) -> Plan fails TooLarge {
+fn usual_plan(desk: Desk, today: Date) -> Plan fails TooLarge {
   spec candidates = plan_everything(desk, today).tasks
   claim fails == choosing.are_too_many(jobs_for(candidates, 0, desk, today))
   claim if succeeds {
@@ -75,12 +75,14 @@ fn plan_led_by(first: Task, desk: Desk, today: Date) -> Plan {
   claim every at, task in result.tasks { task.id != first.id or at == 0 }
   claim result.is_best_after(first, desk, today)
 
-  others = plan_everything(desk, today).without(first.id)
+  everything = plan_everything(desk, today)
+  others = everything.without(first.id)
   jobs = jobs_for(others.tasks, first.work.minutes, desk, today)
   picks = choosing.choose(jobs)
   proof best_picks_make_the_best_plan(others.tasks, jobs, picks, first.work.minutes, desk, today)
   rest = others.keeping(picks)
   proof goes_ahead(first, rest.tasks, desk, today)
+  proof still_accounts_for(first, rest, everything, desk, today)
   prove ([first] + rest.tasks)[1..] == rest.tasks
   Plan { ..rest, tasks: [first] + rest.tasks }
 }
@@ -114,7 +116,7 @@ fn Plan.explaining(self, id: DisputeId, obstacle: Obstacle) -> Plan {
 fn Plan.keeping(self, picks: [Bool]) -> Plan {
   proved require picks.size == @tasks.size
   claim result.tasks == picked(@tasks, picks)
-  claim result.is_cut_from(self)
+  claim result.is_cut_from(self) and result.cost_of_first == 0
 
   var tasks = List<Task>(), left_out = @left_out
   for at, task in @tasks {

@@ -67,6 +67,14 @@ fn match_step(
 
 // Gives a response that hasn't been sent the due date that its notice calls for, if any.
 fn heed(edit desk: Desk, id: DisputeId, round: Round, noticed: Term, today: Date) -> Redating? {
+  proved require desk.disputes.has(id)
+  claim changes_only(desk, old desk, id)
+  claim (old desk).disputes.get(id) is some(was)
+    and desk.disputes.get(id) is some(now)
+    and has_matched(now, was, round, result?.now)
+    and has_heeded(now, was, round, noticed, desk.book)
+    and charge(now, desk.book, today) == charge(was, desk.book, today)
+
   case = case_of(desk, id)
   if case.has_sent(round) { return none }
   redating = try redate(try case.term(round, desk.reason_for(case)), noticed)

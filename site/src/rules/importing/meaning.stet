@@ -153,7 +153,8 @@ spec fn has_counted(after: Desk, before: Desk, number: Code, effect: Effect) -> 
         and now.odds == 50
         and now.history.is_empty()
         and now.evidence.pieces.size == 0
-      (:matched(_, redating), some(was)) => has_matched(now, was, counted.step, redating?.now)
+      (:matched(_, redating), some(was)) =>
+        has_matched(now, was, if counted.step is none { :answer } else { :reply }, redating?.now)
       (:recorded(notice), some(was)) =>
         counted.step == was.history.size and has_gained_step(now, was, notice)
       else => false
@@ -170,13 +171,13 @@ spec fn changes_only(after: Desk, before: Desk, id: DisputeId) -> Bool {
 }
 
 // Nothing changes but the due date of the response that the notice is about.
-spec fn has_matched(now: Dispute, was: Dispute, step: Size?, due: Date?) -> Bool {
+spec fn has_matched(now: Dispute, was: Dispute, round: Round, due: Date?) -> Bool {
   now.history == was.history
     and now.standing == was.standing
     and now.keeps_work_exactly(was)
     and if due is none {
       now.facts == was.facts and now.reply_due == was.reply_due
-    } else if step is none {
+    } else if round == :answer {
       now.facts == Facts { ..was.facts, answer_due: due } and now.reply_due == was.reply_due
     } else {
       now.reply_due == due and now.facts == was.facts
@@ -225,22 +226,42 @@ spec fn heeds_deadline(after: Desk, before: Desk, number: Code, notice: Notice) 
 }
 
 spec fn is_redated(now: Dispute, was: Dispute, notice: Notice, book: Rulebook) -> Bool {
+  reason = book.reason(was.facts.reason)
+  match notice {
+    :new(facts) => {
+      days = book.reason(facts.reason).days_to_answer
+      has_heeded(
+        now,
+        was,
+        :answer,
+        Term { since: facts.received, due: facts.answer_due, days },
+        book,
+      )
+    }
+    :step(step) if step.step == :escalate => {
+      days = reason.days_to_reply
+      has_heeded(now, was, :reply, Term { since: step.day, due: step.reply_due, days }, book)
+    }
+    :step(_) => now.deadline(reason) == was.deadline(reason)
+  }
+}
+
+// The case's term is spelled out, so that a slip in `Dispute.term` can't hide here.
+spec fn has_heeded(
+  now: Dispute,
+  was: Dispute,
+  round: Round,
+  noticed: Term,
+  book: Rulebook,
+) -> Bool {
   opaque
   reason = book.reason(was.facts.reason)
   since = was.standing.since
-  now.deadline(reason) == match (notice, was.standing.phase) {
-    (:new(facts), :received | :gathering) => heeded(
-      Term { since, due: was.facts.answer_due, days: reason.days_to_answer },
-      Term {
-        since: facts.received,
-        due: facts.answer_due,
-        days: book.reason(facts.reason).days_to_answer,
-      },
-    )
-    (:step(step), :escalated) if step.step == :escalate => heeded(
-      Term { since, due: was.reply_due, days: reason.days_to_reply },
-      Term { since: step.day, due: step.reply_due, days: reason.days_to_reply },
-    )
+  now.deadline(reason) == match (round, was.standing.phase) {
+    (:answer, :received | :gathering) =>
+      heeded(Term { since, due: was.facts.answer_due, days: reason.days_to_answer }, noticed)
+    (:reply, :escalated) =>
+      heeded(Term { since, due: was.reply_due, days: reason.days_to_reply }, noticed)
     else => was.deadline(reason)
   }
 }

@@ -2,7 +2,7 @@
 part of importing
 
 fn in_order(rows: [Row]) -> List<Row> {
-  claim every row: Row { result.has(row) == rows.has(row) }
+  claim (every row in result { rows.has(row) }) and (every row in rows { result.has(row) })
   claim every at, row in result {
     if row.is_new() {
       every sooner in result[..at] { sooner.is_new() }

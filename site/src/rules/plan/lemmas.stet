@@ -28,6 +28,21 @@ proof fn goes_ahead(first: Task, others: [Task], desk: Desk, today: Date) {
   claim is_in_time([first] + others, 0, desk, today)
 }
 
+proof fn still_accounts_for(first: Task, rest: Plan, whole: Plan, desk: Desk, today: Date) {
+  require deserves_time(first, desk, today) and first.is_true_of(desk)
+  require whole.accounts_for(desk, today) and rest.is_cut_from(whole.without(first.id))
+  require every task in whole.tasks { deserves_time(task, desk, today) and task.gain > 0 }
+  claim every id: DisputeId {
+    rest.mentions(id) == if id != first.id and is_analysts_turn(desk, id, today) { 1 } else { 0 }
+  }
+
+  claim every task in rest.tasks {
+    task.id != first.id and task.is_true_of(desk) and deserves_time(task, desk, today)
+  }
+
+  claim every left in rest.left_out { left.is_true_of(desk, today) }
+}
+
 // The rest of this file carries what's proved of `choose` over to the plan.
 
 spec fn are_jobs_for(jobs: [Job], tasks: [Task], taken: Int, desk: Desk, today: Date) -> Bool {

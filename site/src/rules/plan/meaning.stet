@@ -59,7 +59,7 @@ spec fn is_analysts_turn(desk: Desk, id: DisputeId, today: Date) -> Bool {
 }
 
 // Each case that's the analyst's turn is listed once, with its own figures or its real obstacle.
-pub spec fn Plan.accounts_for(self, desk: Desk, today: Date) -> Bool {
+spec fn Plan.accounts_for(self, desk: Desk, today: Date) -> Bool {
   (every id: DisputeId {
     @mentions(id) == if is_analysts_turn(desk, id, today) { 1 } else { 0 }
   })

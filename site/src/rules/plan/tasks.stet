@@ -1,7 +1,8 @@
 // Turns cases into tasks, and works out the time that there is for them.
 part of plan
 
-// Returns the plan that there would be if time were no limit, and no case were put first.
+// Returns the plan that there would be if time were no limit, and no case were put first. The
+// nearest deadline comes first, and then the larger gain.
 fn plan_everything(desk: Desk, today: Date) -> Plan {
   claim every task in result.tasks { deserves_time(task, desk, today) and task.gain > 0 }
   claim result.accounts_for(desk, today) and is_by_deadline(result.tasks)
