@@ -99,11 +99,7 @@ fn weigh_all(jobs: [Job], least: [Size]) -> List<Verdicts> {
   claim every at, verdicts in result { verdicts.are_right(jobs, at, least[at + 1]) }
 
   var gains: List<Int> = [0], all = List<Verdicts>()
-  for at in 0..jobs.size {
-    invariant all.size == at
-
-    all.push(weigh(edit gains, jobs, at, least))
-  }
+  for at in 0..jobs.size { all.push(weigh(edit gains, jobs, at, least)) }
 
   all
 }

@@ -9,8 +9,6 @@ proof fn is_left_out(id: DisputeId, plan: Plan, desk: Desk, today: Date) {
   claim plan.left_out.any(left => left.id == id)
 
   prove every task in plan.tasks { task.id != id } by { each_fits_alone(plan.tasks, desk, today) }
-  prove plan.tasks.count(task => task.id == id) == 0
-  prove plan.mentions(id) == 1
 }
 
 proof fn each_fits_alone(tasks: [Task], desk: Desk, today: Date) {
@@ -119,8 +117,6 @@ proof fn deadline_order_will_do(
   if picks.is_empty() { return }
   last = picks.size - 1
   deadline_order_will_do(tasks, jobs, picks[..last], ids, taken, desk, today)
-  prove choosing.minutes_of(jobs, picks)
-    == minutes_due(tasks[..picks.size], ids, tasks[last].deadline)
 
   // So what's picked up to here is part of what's due by this deadline, all of which fits.
   prove choosing.minutes_of(jobs, picks) <= minutes_due(tasks, ids, tasks[last].deadline)
@@ -169,7 +165,6 @@ proof fn no_cases_gain_more(
       taken + minutes_due(tasks, ids, task.deadline) <= minutes_until(task.deadline, desk, today)
     }
   } by {
-    prove other.has(task)
     prove minutes_due(tasks, ids, task.deadline)
       == other.sum(it => if it.deadline <= task.deadline { it.work.minutes } else { 0 })
   }
@@ -177,9 +172,6 @@ proof fn no_cases_gain_more(
   other_picks = tasks.map(task => ids.has(task.id))
   deadline_order_will_do(tasks, jobs, other_picks, ids, taken, desk, today)
   picks_carry_over(tasks, jobs, picks, taken, desk, today)
-  prove choosing.gain_of(jobs, other_picks) <= choosing.gain_of(jobs, picks)
-  prove other.sum(task => task.gain.units)
-    == tasks.sum(task => if ids.has(task.id) { task.gain.units } else { 0 })
   prove other.sum(task => task.gain.units) == choosing.gain_of(jobs, other_picks)
 }
 
