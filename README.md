@@ -19,7 +19,7 @@ These steps give the same figures on any day, in a browser that hasn't opened th
 5. Go to **Ledger**. It has $200.00 refunded, $300.00 won and $1,180.50 open, of $1,680.50 disputed.
 6. Back on **Today**, open Bikes, Inc., and tick "3-D Secure record" and "Receipt". Press **Answer**, and then **Mark as answered**. The case moves to "With others", and 3 h 15 min of the day is left.
 
-Today also says why any case is left out, and its plan follows when you change the day's time. An open case is where you set its odds, copy its checklist and record each step. **Board** has a column for each stage, and you drag a card to move it on. **Ledger** downloads as CSV. **Rules** has your usual week, backups, and each reason's codes, deadlines, fees and acceptable evidence. Its starting figures are examples, and no card network's own. Ctrl+K or ⌘K finds a case, and lists the other keys.
+Today also says why any case is left out, and its plan follows when you change the day's time. Open a case to put it first, set its odds, copy its checklist, or record a step such as a refund or the outcome. **Board** has a column for each stage, and you drag a card to move it on. **Ledger** downloads as CSV. **Rules** has your usual week, backups, and each reason's codes, deadlines, fees and acceptable evidence. Its starting figures are examples, and no card network's own. Ctrl+K or ⌘K finds a case, and lists the other keys.
 
 ## The rules
 
