@@ -122,6 +122,9 @@ fn take_row(edit desk: Desk, row: Row, today: Date) -> Effect fails Problem {
   }
 
   notice = row.notice(desk.book, today)
+
+  // Without this step, the search is long.
+  prove is_read_from(notice, row)
   match (notice, case_for(row, desk)) {
     (:new(facts), some(id)) => match_case(edit desk, number, id, facts, today)
     (:new(facts), none) => add_case(edit desk, number, facts, today)

@@ -24,6 +24,17 @@ spec fn is_known(row: Row, desk: Desk) -> Bool {
     }
 }
 
+spec fn is_read_from(notice: Notice, row: Row) -> Bool {
+  match notice {
+    :new(facts) => says(row, :new, facts.amount)
+    :step(given) => match given.step {
+      :refund(amount) => says(row, :refund, amount)
+      :decide(won) => says(row, :decided, won)
+      else => row.read_type() returns :escalated
+    }
+  }
+}
+
 spec fn says(row: Row, notice_type: NoticeType, amount: Amount) -> Bool {
   row.read_type() returns given
     and given == notice_type
